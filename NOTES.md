@@ -1,0 +1,44 @@
+# Notes
+
+## Open questions
+The brief leaves these open. Each says what the app does today.
+
+1. **Is a limit for one purchase or for the whole stay?** For the whole stay, in each category.
+2. **Does a request ask for a total, or for more?** For more, on top of the limit. A purchase uses up the limit first, and then the requests that the sitter says it was for.
+3. **Whose word is the time of a purchase?** The sitter's, since costs are handed in later. So a purchase that's entered after a refusal, but dated before it, keeps its permission. The sheet points that out to the owner, but they can't return it.
+4. **Does an approval reach back to a purchase that came before it?** No. The purchase stays unapproved, and the owner can pay for it by accepting the sheet.
+5. **May a sitter ask again after a refusal?** Yes. The new request has a full wait of its own, so the owner has to refuse that one too.
+6. **What if the two never agree?** The sheet stays open. The app shows what isn't in dispute, and moves no money.
+
+## Rules that always hold
+
+### Who may see and do what
+- Anyone may join. The same person can be the owner of one stay and the sitter of another, but never both of the same one.
+- Only a stay's owner and its sitter can see it. Someone who is invited sees the invitation, with its dates and limits, and nothing more. The site's staff manage accounts, and can't see stays.
+- Only the owner sets limits and the wait, answers requests, and accepts or returns the sheet.
+- Only the sitter asks to spend more, records or corrects purchases, and hands in the sheet.
+- Both can write in the discussion. Nobody can edit it, or the history of what was done.
+
+### Permission
+- Every cent of a purchase is in exactly one of four groups: within the limit, approved, allowed after silence, or unapproved.
+- A purchase is judged by the permission that was in force when it was made, in whatever order the costs are entered.
+- Silence is permission only if the full wait passed before the purchase, and the owner hadn't refused by then.
+- A request never covers more than was asked for, however many purchases name it.
+- Nothing that the owner does later, such as refusing or lowering a limit, changes how a recorded purchase is judged.
+- Nobody can backdate a request, an answer or a limit, and no purchase is dated in the future.
+
+### The sheet
+- The owner can return only unapproved parts. Whatever had permission is always owed.
+- The owner decides on the sheet that they were shown. Purchases can't change while it's handed in.
+- An accepted sheet never changes.
+
+## Other rules
+- A request keeps the wait that was in force when it was posted.
+- The owner may approve less than was asked. Silence then doesn't cover the rest.
+- The owner may refuse a request even after approving it, or after its wait is over. That ends it for later purchases, for good. So does the sitter's withdrawing it.
+- A purchase at the very instant that the wait ends is allowed. A purchase at the very instant of an answer or a new limit counts as coming first.
+- A time that's typed means the start of that minute, so the end of a wait is shown rounded up to the next one. Times are shown in the reader's own time zone.
+- An unapproved amount doesn't use up a limit that's raised later.
+- Limits apply from when they're saved. The dates of the stay are only a reminder.
+- Entering an earlier purchase uses the limit first, so it can push a later one over.
+- The sitter may offer to pay some or all of an unapproved part themselves. The owner then owes that much less.
