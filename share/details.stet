@@ -1,0 +1,16 @@
+// What describes a stay. None of it affects how a purchase is judged.
+import time
+
+pub type HomeName = Text
+  where not it.is_blank() and it.char_count() <= 60, "Name the home, in up to 60 characters."
+
+pub type Instructions = Text where it.char_count() <= 2_000, "Keep this to 2,000 characters."
+
+pub data Details {
+  home: HomeName,
+  first_day: time.Date,
+  last_day: time.Date,
+  instructions: Instructions = "",
+} where first_day <= last_day, "The last day can't come before the first."
+
+pub type Side = owner | sitter

@@ -1,0 +1,35 @@
+// The first screen lists the stays that someone owns or sits.
+import icons { Icon }
+import ../../src/stays { Heading }
+import ./layout { Shell }
+import ./wording
+
+view Home() at "/" in Shell {
+  live mine = await Server.stays.mine()
+
+  <title>"Your stays"</title>
+  <main class="flow">
+    <header>
+      <h1>"Your stays"</h1>
+      <a class="button primary" href="/new"><Icon name={icons.plus}/>"Plan a stay"</a>
+    </header>
+    if @mine.is_empty() {
+      <div class="empty">
+        <Icon name={icons.house}/>
+        <h2>"No stays yet"</h2>
+        <p>"Going away? Plan a stay, set your limits and invite your sitter."</p>
+        <p>"Sitting for someone? Their invitation will appear here."</p>
+      </div>
+    }
+    <ul class="cards">
+      for heading in @mine { <StayCard heading={heading}/> }
+    </ul>
+  </main>
+}
+
+view StayCard(heading: Heading) {
+  <li class="card stay-card">
+    <h3>{heading.details.home}</h3>
+    <p class="muted">{wording.dates(heading.details)}</p>
+  </li>
+}

@@ -1,0 +1,47 @@
+// Where an owner sets up a stay.
+import editing { Draft }
+import router
+import ../../share/money { Currency }
+import ../../src/stays { Plan }
+import ./layout { Settings }
+import ./plan_fields { DetailsFields, TermsFields }
+
+view NewStay() at "/new" in Settings {
+  var draft = Draft<Plan>.blank().preset((edit plan) => {
+    plan.currency.set(:usd)
+    plan.terms.wait.set(:four_hours)
+  })
+
+  <title>"Plan a stay"</title>
+  <h1>"Plan a stay"</h1>
+  <form
+    edits={edit @draft}
+    key={1}
+    on.submit={
+      _ = await Server.stays.create(form)
+      router.push("/")
+    }
+  >
+    <section class="card stack">
+      <h2>"The home"</h2>
+      <DetailsFields details={edit @draft.details}/>
+    </section>
+    <section class="card stack">
+      <hgroup>
+        <h2>"What may your sitter spend without asking?"</h2>
+        <p>"Each limit is for the whole stay. Leave one at 0 to be asked every time."</p>
+      </hgroup>
+      <label>
+        "Currency"
+        <select value={edit @draft.currency}>
+          for currency in Currency.all { <option value={currency.name}>{currency.label}</option> }
+        </select>
+      </label>
+      <TermsFields terms={edit @draft.terms} currency={@draft.currency.value() else :usd}/>
+    </section>
+    <footer>
+      <button type="button" on.click={router.push("/")}>"Cancel"</button>
+      <button class="primary">"Create the stay"</button>
+    </footer>
+  </form>
+}

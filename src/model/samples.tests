@@ -1,0 +1,28 @@
+// Values that the tests start from.
+import time
+import /share/details { Details }
+import /share/terms { Limits, Terms }
+import ./stay { DatedTerms, Stay }
+
+pub fn march(day: Int) -> time.Date { time.Date.of(2027, 3, day) else panic("March has that day") }
+
+// The moment that's `elapsed` after the sample stay was set up.
+pub fn after(elapsed: Duration) -> Moment { march(1).start_of_day() + elapsed }
+
+pub fn sample_details() -> Details {
+  Details { home: "Rose Cottage", first_day: march(1), last_day: march(14) }
+}
+
+pub fn sample_terms() -> Terms {
+  Terms { limits: Limits { pet_food: 60, vet: 200, repairs: 100 }, wait: :four_hours }
+}
+
+// Olive owns this one, and has no sitter yet.
+pub fn sample_stay() -> Stay {
+  Stay {
+    owner_id: "olive",
+    details: sample_details(),
+    currency: :usd,
+    terms_history: [DatedTerms { since: after(0s), terms: sample_terms() }],
+  }
+}

@@ -1,0 +1,53 @@
+// Setting up a stay, and listing one's own.
+import server/backend { Tx, User }
+import server/private_rows { Private }
+import /share/details { Details, Side }
+import /share/money { Currency }
+import /share/terms { Terms }
+import ./access
+import ./account
+import ./model/stay { DatedTerms, Stay }
+import ./state { State }
+
+pub data Plan { details: Details, currency: Currency, terms: Terms }
+
+export mutation create(user: User, edit db: State, edit tx: Tx, plan: Plan) -> Text {
+  id = tx.new_id()
+  stay = Stay {
+    owner_id: user.id,
+    details: plan.details,
+    currency: plan.currency,
+    terms_history: [DatedTerms { since: tx.now, terms: plan.terms }],
+  }
+
+  db.stays.insert(id, Private(id, stay))
+  id
+}
+
+// What heads each of a stay's screens. `side` is the reader's.
+pub data Heading {
+  key id: Text,
+  side: Side,
+  details: Details,
+  currency: Currency,
+  owner: Text,
+  sitter: Text?,
+}
+
+fn heading_of(db: State, opened: access.Opened) -> Heading {
+  stay = opened.stay
+  Heading {
+    id: opened.id,
+    side: opened.side,
+    details: stay.details,
+    currency: stay.currency,
+    owner: account.name_of(db, stay.owner_id),
+    sitter: stay.sitter_id.map(sitter_id => account.name_of(db, sitter_id)),
+  }
+}
+
+// The stay that starts last comes first.
+export query mine(user: User, db: State) -> List<Heading> {
+  headings = access.stay_ids(db, user).map(id => heading_of(db, access.open(db, user, id)))
+  headings.sorted_by(heading => heading.details.first_day).reversed()
+}

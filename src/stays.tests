@@ -1,0 +1,38 @@
+import test_tabs { css }
+import server/scenarios { anonymous }
+import ./account { joined }
+import ./main { play }
+import ./model/samples { sample_details, sample_terms }
+
+with scenarios
+
+pub fn sample_plan() -> Plan {
+  Plan { details: sample_details(), currency: :usd, terms: sample_terms() }
+}
+
+test "an owner sets up a stay, and is told if its dates are backward" with test_tabs {
+  play(() => {
+    tab = joined("Olive").open_tab("/")
+    expect tab.is_visible("No stays yet")
+    tab.click("Plan a stay")
+    tab.type("Name of the home", "Rose Cottage")
+    tab.type("First day", "2027-03-10")
+    tab.type("Last day", "2027-03-02")
+    tab.click("Create the stay")
+    expect tab.has_text(css("form"), "The last day can't come before the first.")
+    tab.type("Last day", "2027-03-20")
+    tab.click("Create the stay")
+    tab.visit("/")
+    expect tab.texts(css(".stay-card h3")) == ["Rose Cottage"]
+  })
+}
+
+test "a stay is listed only for the people in it" {
+  play(() => {
+    olive = joined("Olive")
+    _ = olive.send(Server.stays.create(sample_plan()))
+    expect olive.send(Server.stays.mine()).size == 1
+    expect joined("Mal").send(Server.stays.mine()).is_empty()
+    expect anonymous().send(Server.stays.mine()) fails e and e.kind is :signed_out
+  })
+}
