@@ -36,7 +36,7 @@ The brief leaves these open. Each says what the app does today.
 - A request keeps the wait that was in force when it was posted.
 - The owner may approve less than was asked. Silence then doesn't cover the rest.
 - The owner may refuse a request even after approving it, or after its wait is over. That ends it for later purchases, for good. So does the sitter's withdrawing it.
-- A purchase at the very instant that the wait ends is allowed. A purchase at the very instant of an answer or a new limit counts as coming first.
+- A purchase at the very instant that the wait ends is allowed. An answer or a new limit also applies from its very instant.
 - A time that's typed means the start of that minute, so the end of a wait is shown rounded up to the next one. Times are shown in the reader's own time zone.
 - An unapproved amount doesn't use up a limit that's raised later.
 - Limits apply from when they're saved. The dates of the stay are only a reminder.

@@ -1,0 +1,98 @@
+// Splits each cost among the allowances that it may use, and remembers how much of each is gone.
+import /share/money { Money, Price }
+import /share/permission { Basis }
+import /share/terms { Category }
+
+// A request goes by its position in the stay's list.
+pub type Source = limit(Category) | request(Size)
+
+// Permission for one purchase to use a source, until `ceiling` has been taken from it in all.
+pub data Allowance { source: Source, basis: Basis, ceiling: Money }
+
+// A cost, with the allowances that were in force for it, in the order that they're used.
+pub data Charge { amount: Price, allowances: List<Allowance> }
+
+pub data Share { allowance: Allowance, amount: Money }
+pub data Verdict { shares: List<Share>, unapproved: Money }
+
+pub fn Verdict.permitted(self) -> Money { @shares.sum(share => share.amount) }
+
+spec fn taken_from(shares: [Share], source: Source) -> Money {
+  shares.sum(share => if share.allowance.source == source { share.amount } else { 0 })
+}
+
+// How much all these verdicts have taken from one limit or request.
+pub spec fn total_taken(verdicts: [Verdict], source: Source) -> Money {
+  verdicts.sum(verdict => taken_from(verdict.shares, source))
+}
+
+// Whether a verdict accounts for every cent of a charge, and uses only that charge's allowances.
+pub spec fn Verdict.fits(self, charge: Charge) -> Bool {
+  @permitted() + @unapproved == charge.amount
+    and @unapproved >= 0
+    and every share in @shares { share.amount > 0 and charge.allowances.has(share.allowance) }
+}
+
+spec fn Charge.reaches(self, source: Source, total: Money) -> Bool {
+  any allowance in @allowances { allowance.source == source and total <= allowance.ceiling }
+}
+
+type Ledger { totals: Map<Source, Money> = Map() }
+
+fn Ledger.used(self, source: Source) -> Money { @totals.get(source) else 0 }
+
+fn Ledger.enter(edit self, charge: Charge) -> Verdict {
+  claim result.fits(charge)
+  claim every source: Source {
+    @used(source) == old @used(source) + taken_from(result.shares, source)
+      and (@used(source) == old @used(source) or charge.reaches(source, @used(source)))
+  }
+
+  claim result.unapproved == 0
+    or every allowance in charge.allowances { @used(allowance.source) >= allowance.ceiling }
+
+  var shares = List<Share>(), rest: Money = charge.amount
+  for allowance in charge.allowances {
+    invariant shares.sum(share => share.amount) + rest == charge.amount
+    invariant every source: Source {
+      @used(source) == old @used(source) + taken_from(shares, source)
+    }
+
+    // The ceiling may have been lowered to less than what's already used.
+    amount = min(rest, allowance.ceiling - @used(allowance.source))
+    if amount <= 0 { continue }
+    shares.push(Share { allowance, amount })
+    @totals[allowance.source] = @used(allowance.source) + amount
+    rest -= amount
+  }
+
+  Verdict { shares, unapproved: rest }
+}
+
+// Gives a verdict for each charge. They come in the order that they were bought.
+pub fn judge(charges: [Charge]) -> List<Verdict> {
+  claim result.size == charges.size
+  claim every i in 0..charges.size { result[i].fits(charges[i]) }
+
+  // No more is taken from a limit or a request, in all, than it has ever allowed.
+  claim every source: Source {
+    total_taken(result, source) == 0
+      or any charge in charges { charge.reaches(source, total_taken(result, source)) }
+  }
+
+  // Nothing is called unapproved while there's permission left for it.
+  claim every i in 0..charges.size {
+    result[i].unapproved == 0 or every allowance in charges[i].allowances {
+      total_taken(result[..i + 1], allowance.source) >= allowance.ceiling
+    }
+  }
+
+  var ledger = Ledger {}, verdicts = List<Verdict>()
+  for charge in charges {
+    invariant every source: Source { ledger.used(source) == total_taken(verdicts, source) }
+
+    verdicts.push(ledger.enter(charge))
+  }
+
+  verdicts
+}

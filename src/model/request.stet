@@ -1,0 +1,41 @@
+// A sitter's request to spend more than the limit, and where it stands at any moment.
+import /share/money { Price }
+import /share/permission { Standing }
+import /share/terms { Category, Wait }
+import /share/texts { Note, Purpose }
+
+// What the sitter asks for. It can't be changed once it's posted.
+pub data Ask { category: Category, amount: Price, purpose: Purpose, note: Note = "" }
+
+pub data Approval { at: Moment, amount: Price, note: Note = "" }
+pub data Refusal { at: Moment, note: Note = "" }
+
+// An approval stays on record after a refusal, since it still covers what was bought in between.
+pub data Request {
+  ask: Ask,
+  asked_at: Moment,
+  wait: Wait,  // The one that was in force at `asked_at`.
+  approval: Approval? = none,
+  refusal: Refusal? = none,
+  withdrawn_at: Moment? = none,
+} where (approval?.amount else ask.amount) <= ask.amount
+
+pub fn Request.wait_ends(self) -> Moment { @asked_at + @wait.length }
+
+// Whatever happened after `at` makes no difference.
+pub fn Request.standing_at(self, at: Moment) -> Standing {
+  spec was_refused = @refusal is some(refusal) and refusal.at <= at
+  spec was_approved = @approval is some(approval) and approval.at <= at
+  spec was_withdrawn = @withdrawn_at is some(withdrawn_at) and withdrawn_at <= at
+  spec is_ended = was_refused or was_withdrawn
+  claim (result is :silent)
+    == (@asked_at + @wait.length <= at and not was_approved and not is_ended)
+  claim (result is :approved(_)) == (was_approved and not is_ended)
+  claim if result is :approved(amount) { amount == @approval?.amount and amount <= @ask.amount }
+
+  if @refusal is some(refusal) and refusal.at <= at { return :refused }
+  if @withdrawn_at is some(withdrawn_at) and withdrawn_at <= at { return :withdrawn }
+  if @approval is some(approval) and approval.at <= at { return :approved(approval.amount) }
+  if @wait_ends() <= at { return :silent }
+  if @asked_at <= at { :waiting } else { :not_asked }
+}

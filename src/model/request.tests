@@ -1,0 +1,43 @@
+import ./samples { after }
+
+// This is posted an hour in, so its wait ends at five hours.
+fn x_ray() -> Request {
+  Request {
+    ask: Ask { category: :vet, amount: 150, purpose: "X-ray" },
+    asked_at: after(1h),
+    wait: :four_hours,
+  }
+}
+
+test "silence takes the full wait, to the millisecond" {
+  expect x_ray().standing_at(after(59m)) == :not_asked
+  expect x_ray().standing_at(after(1h)) == :waiting
+  expect x_ray().standing_at(after(5h - 1ms)) == :waiting
+  expect x_ray().standing_at(after(5h)) == :silent
+  expect x_ray().standing_at(after(24h * 36_500)) == :silent
+}
+
+test "a refusal in time means that silence never begins, even at the last instant" {
+  refused = Request { ..x_ray(), refusal: Refusal { at: after(each(2h, 5h)) } }
+  expect refused.standing_at(after(each(5h, 100h))) == :refused
+}
+
+test "a late refusal ends the silence from then on" {
+  refused = Request { ..x_ray(), refusal: Refusal { at: after(7h) } }
+  expect refused.standing_at(after(7h - 1ms)) == :silent
+  expect refused.standing_at(after(7h)) == :refused
+}
+
+test "an approval of a part doesn't grow when the wait ends, or reach back" {
+  approved = Request { ..x_ray(), approval: Approval { at: after(2h), amount: 90 } }
+  expect approved.standing_at(after(90m)) == :waiting
+  expect approved.standing_at(after(each(2h, 6h))) == :approved(90)
+}
+
+test "an approval lasts until the owner refuses or the sitter withdraws" {
+  approved = Request { ..x_ray(), approval: Approval { at: after(2h), amount: 150 } }
+  refused = Request { ..approved, refusal: Refusal { at: after(3h) } }
+  expect refused.standing_at(after(150m)) == :approved(150)
+  expect refused.standing_at(after(6h)) == :refused
+  expect Request { ..approved, withdrawn_at: after(3h) }.standing_at(after(6h)) == :withdrawn
+}
