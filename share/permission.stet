@@ -3,10 +3,10 @@ import ./money { Price }
 
 // The four groups that a cost is sorted into.
 pub table Basis | label: Str {
-  within_limit | "Within the limit"
-  approved | "Approved"
+  within_limit  | "Within the limit"
+  approved      | "Approved"
   after_silence | "Allowed after silence"
-  unapproved | "Unapproved"
+  unapproved    | "Unapproved"
 }
 
 // Where a request stands at some moment. `silent` means that its wait is over, with no answer.

@@ -18,6 +18,7 @@ export mutation create(user: User, edit db: State, edit tx: Tx, plan: Plan) -> T
     details: plan.details,
     currency: plan.currency,
     terms_history: [DatedTerms { since: tx.now, terms: plan.terms }],
+    changed_at: tx.now,
   }
 
   db.stays.insert(id, Private(id, stay))

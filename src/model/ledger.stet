@@ -15,7 +15,12 @@ pub data Charge { amount: Price, allowances: List<Allowance> }
 pub data Share { allowance: Allowance, amount: Money }
 pub data Verdict { shares: List<Share>, unapproved: Money }
 
-pub fn Verdict.permitted(self) -> Money { @shares.sum(share => share.amount) }
+pub spec fn Verdict.permitted(self) -> Money { @shares.sum(share => share.amount) }
+
+pub fn Verdict.amount_in(self, basis: Basis) -> Money {
+  if basis is :unapproved { return @unapproved }
+  @shares.filter(share => share.allowance.basis == basis).sum(share => share.amount)
+}
 
 spec fn taken_from(shares: [Share], source: Source) -> Money {
   shares.sum(share => if share.allowance.source == source { share.amount } else { 0 })

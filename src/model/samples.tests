@@ -1,7 +1,10 @@
 // Values that the tests start from.
 import time
 import /share/details { Details }
+import /share/money { Limit, Price }
 import /share/terms { Limits, Terms }
+import ./purchase { Cost, RequestIds }
+import ./request { Ask }
 import ./stay { DatedTerms, Stay }
 
 pub fn march(day: Int) -> time.Date { time.Date.of(2027, 3, day) else panic("March has that day") }
@@ -24,5 +27,17 @@ pub fn sample_stay() -> Stay {
     details: sample_details(),
     currency: :usd,
     terms_history: [DatedTerms { since: after(0s), terms: sample_terms() }],
+    changed_at: after(0s),
   }
 }
+
+// The same, with Sam as its sitter.
+pub fn staffed_stay() -> Stay { Stay { ..sample_stay(), sitter_id: "sam" } }
+
+pub fn vet_ask(amount: Price) -> Ask { Ask { category: :vet, amount, purpose: "X-ray" } }
+
+pub fn vet_cost(amount: Price, elapsed: Duration, request_ids: RequestIds = []) -> Cost {
+  Cost { purpose: "Vet bill", category: :vet, amount, bought_at: after(elapsed), request_ids }
+}
+
+pub fn vet_limit(vet: Limit) -> Terms { Terms { ..sample_terms(), limits: Limits { vet } } }

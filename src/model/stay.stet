@@ -2,17 +2,24 @@
 import /share/details { Details, Side }
 import /share/money { Currency }
 import /share/terms { Terms }
+import ./purchase { Purchase }
+import ./request { Request }
 
-// Terms that apply to whatever is bought after `since`, until the next ones.
+// Terms that apply to whatever is bought from `since` on, until the next ones.
 pub data DatedTerms { since: Moment, terms: Terms }
 
+// Terms and requests are only ever added, oldest first.
 pub data Stay {
   owner_id: Text,
   sitter_id: Text? = none,
   details: Details,
   currency: Currency,
-  terms_history: List<DatedTerms>,  // Oldest first. Entries are only ever added.
-} where not terms_history.is_empty()
+  terms_history: List<DatedTerms>,
+  requests: List<Request> = [],
+  purchases: List<Purchase> = [],
+  next_purchase_id: Int = 1,
+  changed_at: Moment,
+} where not terms_history.is_empty() and purchases.all(it => it.cost.bought_at <= changed_at)
 
 pub fn Stay.side_of(self, user_id: Str) -> Side? {
   claim (result is some(:owner)) == (user_id == @owner_id)
@@ -23,3 +30,20 @@ pub fn Stay.side_of(self, user_id: Str) -> Side? {
 }
 
 pub fn Stay.latest_terms(self) -> Terms { @terms_history[@terms_history.size - 1].terms }
+
+// The time by the stay's own clock, which is always after its last change. So an owner's decision
+// comes after every recorded purchase, even in the same millisecond, or if the server's clock has
+// been set back.
+pub fn Stay.present(self, now: Moment) -> Moment {
+  claim result > @changed_at and result >= now
+
+  present = max(now, @changed_at + 1ms)
+  if present <= @changed_at { panic("a Moment has room for thousands of years more") }
+  present
+}
+
+// Returns the time for a change that's about to be made.
+pub fn Stay.tick(edit self, now: Moment) -> Moment {
+  @changed_at = @present(now)
+  @changed_at
+}

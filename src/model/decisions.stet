@@ -1,0 +1,58 @@
+// What an owner can decide while a stay goes on. Each decision applies from that moment, so it
+// leaves every recorded purchase judged as it was.
+import calls
+import /share/money { Price }
+import /share/terms { Terms }
+import /share/texts { Note }
+import ./judging
+import ./request { Approval, Refusal, Request }
+import ./stay { DatedTerms, Stay }
+
+const max_changes_of_terms = 500
+
+pub fn change_terms(edit stay: Stay, terms: Terms, now: Moment) {
+  claim if succeeds { stay.latest_terms() == terms }
+  claim judging.verdicts(stay) == judging.verdicts(old stay)
+
+  if stay.terms_history.size >= max_changes_of_terms {
+    fail calls.invalid("These limits have been changed too often. Plan a new stay instead.")
+  }
+
+  since = stay.tick(now)
+  stay.terms_history.push(DatedTerms { since, terms })
+  proof judging.later_decisions_change_nothing(old stay, stay)
+}
+
+pub fn approve(edit stay: Stay, id: Size, amount: Price, note: Note, now: Moment) {
+  claim judging.verdicts(stay) == judging.verdicts(old stay)
+
+  request = open_request(stay, id)
+  if request.approval is not none { fail calls.invalid("You've already approved this request.") }
+  if amount > request.ask.amount {
+    fail calls.invalid(
+      "That's more than was asked for. You can raise the limit instead.",
+      field: "amount",
+    )
+  }
+
+  at = stay.tick(now)
+  stay.requests[id] = Request { ..request, approval: Approval { at, amount, note } }
+  proof judging.later_decisions_change_nothing(old stay, stay)
+}
+
+pub fn refuse(edit stay: Stay, id: Size, note: Note, now: Moment) {
+  claim judging.verdicts(stay) == judging.verdicts(old stay)
+
+  request = open_request(stay, id)
+  at = stay.tick(now)
+  stay.requests[id] = Request { ..request, refusal: Refusal { at, note } }
+  proof judging.later_decisions_change_nothing(old stay, stay)
+}
+
+// Returns a request that neither side has ended.
+pub fn open_request(stay: Stay, id: Size) -> Request {
+  request = stay.requests.get(id) else fail calls.not_found("There's no such request.")
+  if request.refusal is not none { fail calls.invalid("This request has been refused.") }
+  if request.withdrawn_at is not none { fail calls.invalid("This request has been withdrawn.") }
+  request
+}

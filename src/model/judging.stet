@@ -1,0 +1,104 @@
+// Finds the permission that was in force when each purchase was made, and has the ledger apply it.
+// No verdict is saved, so the order in which costs are entered makes no difference.
+part judging_proofs
+
+import /share/money { Limit }
+import /share/terms { Category }
+import ./ledger { Allowance, Charge, Verdict }
+import ./purchase { Cost, Purchase }
+import ./request { Request }
+import ./stay { DatedTerms, Stay }
+
+// Before the first terms were set, nothing was allowed.
+pub fn limit_at(history: [DatedTerms], category: Category, at: Moment) -> Limit {
+  claim if every dated in history { dated.since > at } { result == 0 }
+  claim every i in 0..history.size {
+    if history[i].since <= at and every j in i + 1..history.size { history[j].since > at } {
+      result == history[i].terms.limits.on(category)
+    }
+  }
+
+  history.last_where(dated => dated.since <= at)?.terms.limits.on(category) else 0
+}
+
+// What one request allows a purchase that names it.
+fn request_allowance(requests: [Request], id: Size, cost: Cost) -> Allowance? {
+  request = try requests.get(id)
+  if request.ask.category != cost.category { return none }
+  match request.standing_at(cost.bought_at) {
+    :approved(amount) => Allowance { source: :request(id), basis: :approved, ceiling: amount }
+    :silent => Allowance {
+      source: :request(id),
+      basis: :after_silence,
+      ceiling: request.ask.amount,
+    }
+    else => none
+  }
+}
+
+// A cost uses the limit first, then what the owner approved, and silence only as a last resort.
+pub fn charge_for(stay: Stay, cost: Cost) -> Charge {
+  claim every allowance: Allowance {
+    result.allowances.has(allowance) == was_in_force(stay, cost, allowance)
+  }
+
+  limit = Allowance {
+    source: :limit(cost.category),
+    basis: :within_limit,
+    ceiling: limit_at(stay.terms_history, cost.category, cost.bought_at),
+  }
+
+  Charge { amount: cost.amount, allowances: [limit] + approved_first(answers(stay.requests, cost)) }
+}
+
+fn answers(requests: [Request], cost: Cost) -> List<Allowance?> {
+  cost.request_ids.map(id => request_allowance(requests, id, cost))
+}
+
+fn approved_first(answers: [Allowance?]) -> List<Allowance> {
+  granted = answers.filter_map(answer => answer)
+  granted.filter(it => it.basis is :approved) + granted.filter(it => it.basis is not :approved)
+}
+
+// Purchases at the same instant stay in the order that they were entered.
+pub fn in_order(purchases: [Purchase]) -> List<Purchase> {
+  purchases.sorted_by(purchase => purchase.cost.bought_at)
+}
+
+fn charges(stay: Stay) -> List<Charge> {
+  in_order(stay.purchases).map(purchase => charge_for(stay, purchase.cost))
+}
+
+// There's one for each purchase, as `in_order` lists them.
+pub fn verdicts(stay: Stay) -> List<Verdict> {
+  spec purchases = in_order(stay.purchases)
+  claim result.size == stay.purchases.size
+
+  // Every cent is accounted for.
+  claim every i, verdict in result {
+    verdict.unapproved >= 0 and verdict.permitted() + verdict.unapproved == purchases[i].cost.amount
+  }
+
+  // Each part that's permitted has a permission that was in force when it was bought.
+  claim every i, verdict in result {
+    every share in verdict.shares {
+      share.amount > 0 and was_in_force(stay, purchases[i].cost, share.allowance)
+    }
+  }
+
+  // The sitter is never left with a cost that a permission still had room for.
+  claim every i, verdict in result {
+    every allowance: Allowance {
+      if verdict.unapproved > 0 and was_in_force(stay, purchases[i].cost, allowance) {
+        ledger.total_taken(result[..i + 1], allowance.source) >= allowance.ceiling
+      }
+    }
+  }
+
+  // The owner is never charged more for a request than it asked for.
+  claim every id, request in stay.requests {
+    ledger.total_taken(result, :request(id)) <= request.ask.amount
+  }
+
+  ledger.judge(charges(stay))
+}

@@ -1,0 +1,85 @@
+// The sample stay has a vet limit of 200, and a wait of four hours.
+import /share/money { Money }
+import /share/permission { Basis }
+import /share/terms { Terms }
+import ./decisions
+import ./samples { after, sample_terms, staffed_stay, vet_ask, vet_cost, vet_limit }
+import ./spending
+
+// For each purchase: within the limit, approved, allowed after silence, and unapproved.
+pub fn groups(stay: Stay) -> List<List<Money>> {
+  verdicts(stay).map(verdict => Basis.all.map(basis => verdict.amount_in(basis)))
+}
+
+// Sam asks for 150 more, an hour in.
+fn stay_with_request() -> Stay {
+  var stay = staffed_stay()
+  spending.post_request(edit stay, vet_ask(150), after(1h))
+  stay
+}
+
+// Enters a cost days later, as a sitter would.
+fn enter(edit stay: Stay, cost: Cost) { _ = spending.record(edit stay, cost, after(100h)) }
+
+test "silence covers only what's bought after the wait, and only what was asked for" {
+  var stay = stay_with_request()
+  enter(edit stay, vet_cost(230, 5h - 1ms, [0]))
+  enter(edit stay, vet_cost(100, 5h, [0]))
+  enter(edit stay, vet_cost(100, 6h, [0]))
+  expect groups(stay) == [[200, 0, 0, 30], [0, 0, 100, 0], [0, 0, 50, 50]]
+}
+
+test "a request covers only the purchases that name it" {
+  var stay = stay_with_request()
+  enter(edit stay, vet_cost(230, 6h))
+  expect groups(stay) == [[200, 0, 0, 30]]
+}
+
+test "one bill can use two requests, and an approval goes before silence" {
+  var stay = stay_with_request()
+  spending.post_request(edit stay, vet_ask(40), after(2h))
+  decisions.approve(edit stay, 1, 25, "", after(3h))
+  enter(edit stay, vet_cost(300, 6h, [0, 1]))
+  expect groups(stay) == [[200, 25, 75, 0]]
+}
+
+test "a late refusal spares what was bought before it, even if that's entered afterward" {
+  var stay = stay_with_request()
+  decisions.refuse(edit stay, 0, "", after(7h))
+  enter(edit stay, vet_cost(250, 6h, [0]))
+  enter(edit stay, vet_cost(20, 8h, [0]))
+  expect groups(stay) == [[200, 0, 50, 0], [0, 0, 0, 20]]
+}
+
+test "a request keeps its wait when the owner changes that" {
+  var stay = stay_with_request()
+  decisions.change_terms(edit stay, Terms { ..sample_terms(), wait: each(:hour, :week) }, after(2h))
+  enter(edit stay, vet_cost(210, 4h, [0]))
+  enter(edit stay, vet_cost(20, 5h, [0]))
+  expect groups(stay) == [[200, 0, 0, 10], [0, 0, 20, 0]]
+}
+
+test "each cost meets the limit of its own time, in whatever order they're entered" {
+  var stay = staffed_stay()
+  decisions.change_terms(edit stay, vet_limit(300), after(2h))
+  costs = [vet_cost(5, -1h), vet_cost(220, 1h), vet_cost(120, 3h)]
+  for i in each([0, 1, 2], [2, 1, 0], [1, 2, 0]) { enter(edit stay, costs[i]) }
+  expect groups(stay) == [[0, 0, 0, 5], [200, 0, 0, 20], [100, 0, 0, 20]]
+}
+
+test "a refusal or a lower limit comes after a recorded purchase, whatever the clock says" {
+  var stay = stay_with_request()
+  _ = spending.record(edit stay, vet_cost(300, 6h, [0]), after(6h))
+  now = after(each(6h, 2h))
+  decisions.refuse(edit stay, 0, "", now)
+  decisions.change_terms(edit stay, vet_limit(0), now)
+  expect groups(stay) == [[200, 0, 100, 0]]
+}
+
+test "a cost can't be in the future, or for another category's request" {
+  var stay = stay_with_request()
+  expect spending.record(edit stay, vet_cost(10, 3h), after(2h)) fails _
+  expect spending.record(edit stay, vet_cost(10, 2h, [1]), after(3h)) fails _
+  repair = Cost { ..vet_cost(10, 2h, [0]), category: :repairs }
+  expect spending.record(edit stay, repair, after(3h)) fails _
+}

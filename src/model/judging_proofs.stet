@@ -1,0 +1,70 @@
+// The terms in which judging.stet's claims are written, and why a later decision changes nothing.
+part of judging
+
+// The brief's conditions for each kind of permission, in terms of what's saved.
+pub spec fn was_in_force(stay: Stay, cost: Cost, allowance: Allowance) -> Bool {
+  match allowance.source {
+    :limit(category) => category == cost.category
+      and allowance.basis is :within_limit
+      and allowance.ceiling == limit_at(stay.terms_history, category, cost.bought_at)
+    :request(id) => cost.request_ids.has(id)
+      and id < stay.requests.size
+      and is_granted(stay.requests[id], cost, allowance)
+  }
+}
+
+spec fn is_granted(request: Request, cost: Cost, allowance: Allowance) -> Bool {
+  was_refused = request.refusal is some(refusal) and refusal.at <= cost.bought_at
+  was_withdrawn = request.withdrawn_at is some(at) and at <= cost.bought_at
+  if was_refused or was_withdrawn or request.ask.category != cost.category { return false }
+  if request.approval is some(approval) and approval.at <= cost.bought_at {
+    return allowance.basis is :approved and allowance.ceiling == approval.amount
+  }
+
+  allowance.basis is :after_silence
+    and request.asked_at + request.wait.length <= cost.bought_at
+    and allowance.ceiling == request.ask.amount
+}
+
+// Whether two stays have the same purchases, and allowed the same up to the first's last change.
+pub spec fn share_a_past(before: Stay, after: Stay) -> Bool {
+  identical(after.purchases, before.purchases)
+    and after.requests.size == before.requests.size
+    and (every id, request in before.requests { after.requests[id].ask == request.ask })
+    and every at: Moment { at > before.changed_at or allow_the_same(before, after, at) }
+}
+
+spec fn allow_the_same(before: Stay, after: Stay, at: Moment) -> Bool {
+  (every category: Category {
+    limit_at(after.terms_history, category, at) == limit_at(before.terms_history, category, at)
+  })
+    and every id, request in before.requests {
+      id < after.requests.size and after.requests[id].standing_at(at) == request.standing_at(at)
+    }
+}
+
+pub proof fn later_decisions_change_nothing(before: Stay, after: Stay) {
+  require share_a_past(before, after)
+  claim identical(charges(after), charges(before))
+
+  prove every purchase in in_order(before.purchases) {
+    identical(charge_for(after, purchase.cost), charge_for(before, purchase.cost))
+  } by {
+    same_charge(before, after, purchase.cost)
+  }
+}
+
+proof fn same_charge(before: Stay, after: Stay, cost: Cost) {
+  require share_a_past(before, after) and cost.bought_at <= before.changed_at
+  claim identical(charge_for(after, cost), charge_for(before, cost))
+
+  prove allow_the_same(before, after, cost.bought_at)
+  prove every id: Size {
+    identical(
+      request_allowance(after.requests, id, cost),
+      request_allowance(before.requests, id, cost),
+    )
+  }
+
+  prove identical(answers(after.requests, cost), answers(before.requests, cost))
+}

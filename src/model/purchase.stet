@@ -1,0 +1,18 @@
+// What the sitter actually spent.
+import /share/money { Price }
+import /share/terms { Category }
+import /share/texts { Purpose }
+
+// The requests that a purchase was for, by their positions in the stay's list.
+pub type RequestIds = List<Size> where it.size <= 10, "Choose up to 10 requests."
+
+pub data Cost {
+  purpose: Purpose,
+  category: Category,
+  amount: Price,
+  bought_at: Moment,
+  request_ids: RequestIds = [],
+}
+
+// `recorded_at` is when the cost was entered, or last corrected.
+pub data Purchase { id: Int, cost: Cost, recorded_at: Moment }

@@ -1,0 +1,51 @@
+// What a sitter can do while a stay goes on: ask for more, and record what they've spent.
+import calls
+import ./decisions
+import ./purchase { Cost, Purchase }
+import ./request { Ask, Request }
+import ./stay { Stay }
+
+// A stay is saved and judged whole, so it can't be allowed to grow for ever.
+const max_requests = 200
+const max_purchases = 500
+
+pub fn post_request(edit stay: Stay, ask: Ask, now: Moment) {
+  if stay.requests.size >= max_requests {
+    fail calls.invalid("A stay can have up to {max_requests} requests.")
+  }
+
+  asked_at = stay.tick(now)
+  stay.requests.push(Request { ask, asked_at, wait: stay.latest_terms().wait })
+}
+
+pub fn withdraw_request(edit stay: Stay, id: Size, now: Moment) {
+  request = decisions.open_request(stay, id)
+  withdrawn_at = stay.tick(now)
+  stay.requests[id] = Request { ..request, withdrawn_at }
+}
+
+// Returns the new purchase's id.
+pub fn record(edit stay: Stay, cost: Cost, now: Moment) -> Int {
+  if stay.purchases.size >= max_purchases {
+    fail calls.invalid("A stay can have up to {max_purchases} purchases.")
+  }
+
+  recorded_at = stay.tick(now)
+  check_cost(stay, cost)
+  id = stay.next_purchase_id
+  stay.purchases.push(Purchase { id, cost, recorded_at })
+  stay.next_purchase_id += 1
+  id
+}
+
+fn check_cost(stay: Stay, cost: Cost) {
+  if cost.bought_at > stay.changed_at {
+    fail calls.invalid("That time hasn't come yet. Record a purchase once you've made it.")
+  }
+
+  for id in cost.request_ids {
+    if stay.requests.get(id)?.ask.category != cost.category {
+      fail calls.invalid("A purchase can only be for a request in the same category.")
+    }
+  }
+}
