@@ -12,5 +12,3 @@ pub data Details {
   last_day: time.Date,
   instructions: Instructions = "",
 } where first_day <= last_day, "The last day can't come before the first."
-
-pub type Side = owner | sitter

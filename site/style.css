@@ -23,3 +23,37 @@
 .sign-in-again > .row { order: -1 }
 .sign-in-again::backdrop { background: var(--background) }
 fieldset[name=code] { display: contents }
+
+.typed { white-space: pre-line; overflow-wrap: anywhere }
+
+.category-icon {
+  display: inline-grid;
+  place-items: center;
+  flex: none;
+  width: 2.25rem;
+  height: 2.25rem;
+  border-radius: 50%;
+  background: var(--muted);
+  color: var(--primary-text);
+}
+
+/* Each of the four groups has one color, wherever it's shown. */
+.within_limit { --group: light-dark(#3c8560, #6dbb91) }
+.approved { --group: light-dark(#3b6fb6, #7fabe8) }
+.after_silence { --group: light-dark(#c08a1e, #e2b553) }
+.unapproved { --group: light-dark(#c2452f, #ef8470) }
+
+.bar { display: flex; height: 0.4rem; border-radius: 1rem; overflow: hidden; background: var(--muted) }
+.bar > * { background: var(--group); print-color-adjust: exact }
+
+/* A stay's first screen */
+.overview { display: grid; gap: 1.5rem; align-items: start }
+@media (min-width: 56rem) { .overview { grid-template-columns: minmax(0, 1fr) 22rem } }
+
+.limits { display: grid; gap: 0.9rem; margin: 0; padding: 0; list-style: none }
+.limits li { display: grid; grid-template-columns: auto 1fr auto; gap: 0.2rem 0.75rem; align-items: center }
+.limits li:not(.unset) .category-icon { grid-row: span 3; align-self: start }
+.limits .bar, .limits small { grid-column: 2 / -1 }
+.limits .left { font-weight: 600; font-variant-numeric: tabular-nums }
+.limits .unset :is(.left, .category-icon) { color: var(--muted-foreground); font-weight: 400 }
+.wait { display: flex; gap: 0.75rem; align-items: center; padding-top: 1rem; border-top: 1px solid var(--border) }

@@ -3,7 +3,7 @@
 import calls
 import server/backend { User }
 import server/private_rows
-import /share/details { Side }
+import /share/parties { Action, Side }
 import ./model/stay { Stay }
 import ./state { State }
 
@@ -29,4 +29,22 @@ fn no_such_stay() -> calls.CallError {
 // The stays that the user owns or sits.
 pub fn stay_ids(db: State, user: User) -> List<Text> {
   db.stays.all_with_key(it => it.party, user.id).keys()
+}
+
+// Returns why someone may not do this, or none if they may. The first row that matches wins.
+table refusal(action: Action, side: Side) -> Str? {
+  :manage or :decide | :sitter => "Only the owner can do that."
+  _                  | _       => none
+}
+
+// The page offers just these.
+pub fn Opened.allowed(self) -> List<Action> {
+  Action.all.filter(action => refusal(action, @side) is none)
+}
+
+// Returns the stay if the user may do `action` to it. Otherwise the page shows why they may not.
+pub fn stay_to(db: State, user: User, id: Str, action: Action) -> Stay {
+  opened = open(db, user, id)
+  if refusal(action, opened.side) is some(reason) { fail calls.forbidden(reason) }
+  opened.stay
 }

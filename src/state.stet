@@ -30,6 +30,8 @@ pub type State {
 
 pub State is store.Tables
 
+pub fn State.save(edit self, id: Str, take stay: Stay) { @stays.put(id, Private(id, stay)) }
+
 pub const database = saved_state.Database<State>.new()
 
 // Users sign in with an email address that they've shown is theirs. Their session is in a cookie.

@@ -1,8 +1,10 @@
-// Setting up a stay, and listing one's own.
+// Setting up a stay, describing it, and listing one's own.
+import calls { Edit }
 import server/backend { Tx, User }
 import server/private_rows { Private }
-import /share/details { Details, Side }
+import /share/details { Details }
 import /share/money { Currency }
+import /share/parties { Action, Side }
 import /share/terms { Terms }
 import ./access
 import ./account
@@ -25,10 +27,19 @@ export mutation create(user: User, edit db: State, edit tx: Tx, plan: Plan) -> T
   id
 }
 
-// What heads each of a stay's screens. `side` is the reader's.
+export mutation describe(user: User, edit db: State, id: Text, typed: Edit<Details>) -> Details {
+  var stay = access.stay_to(db, user, id, :manage)
+  details = typed.over(stay.details)
+  stay.details = details
+  db.save(id, stay)
+  details
+}
+
+// What heads each of a stay's screens. `side` and `may` are the reader's.
 pub data Heading {
   key id: Text,
   side: Side,
+  may: List<Action>,
   details: Details,
   currency: Currency,
   owner: Text,
@@ -40,6 +51,7 @@ fn heading_of(db: State, opened: access.Opened) -> Heading {
   Heading {
     id: opened.id,
     side: opened.side,
+    may: opened.allowed(),
     details: stay.details,
     currency: stay.currency,
     owner: account.name_of(db, stay.owner_id),
@@ -47,8 +59,12 @@ fn heading_of(db: State, opened: access.Opened) -> Heading {
   }
 }
 
+export query heading(user: User, db: State, id: Text) -> Heading {
+  heading_of(db, access.open(db, user, id))
+}
+
 // The stay that starts last comes first.
 export query mine(user: User, db: State) -> List<Heading> {
   headings = access.stay_ids(db, user).map(id => heading_of(db, access.open(db, user, id)))
-  headings.sorted_by(heading => heading.details.first_day).reversed()
+  headings.sorted_by(it => it.details.first_day).reversed()
 }

@@ -22,8 +22,15 @@ test "an owner sets up a stay, and is told if its dates are backward" with test_
     expect tab.has_text(css("form"), "The last day can't come before the first.")
     tab.type("Last day", "2027-03-20")
     tab.click("Create the stay")
+    expect tab.texts(css("h1")) == ["Rose Cottage"]
+
+    tab.click("Edit details")
+    tab.type("Name of the home", "Ivy House")
+    tab.type("Notes for the sitter", "The key is under the pot.")
+    tab.click("Save")
+    expect tab.is_visible("The key is under the pot.")
     tab.visit("/")
-    expect tab.texts(css(".stay-card h3")) == ["Rose Cottage"]
+    expect tab.texts(css(".stay-card h3")) == ["Ivy House"]
   })
 }
 

@@ -29,7 +29,7 @@ view Home() at "/" in Shell {
 
 view StayCard(heading: Heading) {
   <li class="card stay-card">
-    <h3>{heading.details.home}</h3>
+    <h3><a href="/stays/{heading.id}">{heading.details.home}</a></h3>
     <p class="muted">{wording.dates(heading.details)}</p>
   </li>
 }

@@ -18,8 +18,8 @@ view NewStay() at "/new" in Settings {
     edits={edit @draft}
     key={1}
     on.submit={
-      _ = await Server.stays.create(form)
-      router.push("/")
+      id = await Server.stays.create(form)
+      router.push("/stays/{id}")
     }
   >
     <section class="card stack">

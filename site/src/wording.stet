@@ -1,8 +1,23 @@
 // How amounts and times are put into words.
 import locale
 import ../../share/details { Details }
+import ../../share/money { Money }
+import ../../src/stays { Heading }
 
 pub fn dates(details: Details) -> Text {
   first_day = locale.date(details.first_day, :month_and_day)
   "{first_day} – {locale.date(details.last_day)}"
+}
+
+pub fn money(stay: Heading, amount: Money) -> Text { locale.money(amount, stay.currency.code) }
+
+// How much of a bar `part` fills, from 0 to 100.
+pub fn percent(part: Money, whole: Money) -> F64 {
+  if part >= whole { 100.0 } else { F64(part.units) * 100.0 / F64(whole.units) }
+}
+
+// Who the reader shares the stay with.
+pub fn company(stay: Heading) -> Text {
+  if stay.side is :sitter { return "You're sitting for {stay.owner}" }
+  if stay.sitter is some(sitter) { "{sitter} is sitting for you" } else { "No sitter yet" }
 }

@@ -22,6 +22,15 @@ pub fn Verdict.amount_in(self, basis: Basis) -> Money {
   @shares.filter(share => share.allowance.basis == basis).sum(share => share.amount)
 }
 
+// How much these verdicts have used of one limit or request.
+pub fn used(verdicts: [Verdict], source: Source) -> Money {
+  claim result == total_taken(verdicts, source)
+
+  verdicts.sum(verdict => {
+    verdict.shares.sum(share => if share.allowance.source == source { share.amount } else { 0 })
+  })
+}
+
 spec fn taken_from(shares: [Share], source: Source) -> Money {
   shares.sum(share => if share.allowance.source == source { share.amount } else { 0 })
 }

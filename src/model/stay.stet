@@ -1,6 +1,7 @@
 // One house sit, with everything that decides how its purchases are judged.
-import /share/details { Details, Side }
+import /share/details { Details }
 import /share/money { Currency }
+import /share/parties { Side }
 import /share/terms { Terms }
 import ./purchase { Purchase }
 import ./request { Request }

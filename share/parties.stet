@@ -1,0 +1,6 @@
+// The two people in a stay, and what they can do. src/access.stet says who may do which.
+pub type Side = owner | sitter
+
+pub type Action =
+  | manage  // Edit the details, invite the sitter or cancel the stay.
+  | decide  // Change the terms, or answer a request.

@@ -1,0 +1,46 @@
+// The owner's notes for the sitter, and the form for a stay's details.
+import editing { Draft }
+import widgets/dialog
+import ../../src/stays { Heading }
+import ./parts { FormButtons }
+import ./plan_fields { DetailsFields }
+
+pub view DetailsCard(stay: Heading) {
+  var is_editing = false
+
+  <section class="card stack">
+    <div class="row">
+      <h2>"About the home"</h2>
+      if stay.may.has(:manage) {
+        <button class="small end" on.click={@is_editing = true}>"Edit details"</button>
+      }
+    </div>
+    if stay.details.instructions.is_blank() {
+      <p class="muted">"There are no notes for the sitter."</p>
+    } else {
+      <p class="typed">{stay.details.instructions}</p>
+    }
+    if @is_editing {
+      <DetailsEditor stay={stay} on.close={@is_editing = false}/>
+    }
+  </section>
+}
+
+view DetailsEditor(stay: Heading, on.close) {
+  var draft = Draft.of(stay.details)
+
+  <dialog.Dialog aria-label="The stay's details" on.close={on.close()}>
+    <form
+      edits={edit @draft}
+      key={stay.id}
+      on.submit={
+        await Server.stays.describe(stay.id, form)
+        on.close()
+      }
+    >
+      <h2>"The stay's details"</h2>
+      <DetailsFields details={edit @draft}/>
+      <FormButtons submit="Save" on.cancel={on.close()}/>
+    </form>
+  </dialog.Dialog>
+}

@@ -1,0 +1,18 @@
+// A stay's first screen, with what may be spent now.
+import ./details_card { DetailsCard }
+import ./limits_card { LimitsCard }
+import ../../src/limits
+import ../../src/stays
+import ./stay_layout { StayLayout }
+
+view Overview(id: Text) at "/stays/{id}" in StayLayout {
+  live stay = await Server.stays.heading(id)
+  live current = await Server.limits.current(id)
+
+  <div class="overview">
+    <div class="stack">
+      <LimitsCard stay={@stay} current={@current}/>
+      <DetailsCard stay={@stay}/>
+    </div>
+  </div>
+}

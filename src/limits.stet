@@ -1,0 +1,43 @@
+// A stay's terms, and how much of each limit is left.
+import calls { Edit }
+import server/backend { Now, User }
+import /share/money { Money }
+import /share/terms { Category, Terms }
+import ./access
+import ./model/decisions
+import ./model/judging
+import ./model/ledger
+import ./state { State }
+
+// `used` is more than `limit` if that has been lowered since.
+pub data LimitUse { key category: Category, limit: Money, used: Money, left: Money }
+
+pub data CurrentTerms { terms: Terms, uses: List<LimitUse> }
+
+export query current(user: User, db: State, stay_id: Text) -> CurrentTerms {
+  stay = access.open(db, user, stay_id).stay
+  (terms, verdicts) = (stay.latest_terms(), judging.verdicts(stay))
+  uses = Category.all.map(category => {
+    (limit, used) = (terms.limits.on(category), ledger.used(verdicts, :limit(category)))
+    LimitUse { category, limit, used, left: max(limit - used, 0) }
+  })
+
+  CurrentTerms { terms, uses }
+}
+
+export mutation change(
+  user: User,
+  edit db: State,
+  now: Now,
+  stay_id: Text,
+  typed: Edit<Terms>,
+) -> Terms {
+  var stay = access.stay_to(db, user, stay_id, :decide)
+  terms = typed.over(stay.latest_terms())
+  if terms != stay.latest_terms() {
+    decisions.change_terms(edit stay, terms, now)
+    db.save(stay_id, stay)
+  }
+
+  terms
+}
