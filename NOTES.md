@@ -42,3 +42,4 @@ The brief leaves these open. Each says what the app does today.
 - Limits apply from when they're saved. The dates of the stay are only a reminder.
 - Entering an earlier purchase uses the limit first, so it can push a later one over.
 - The sitter may offer to pay some or all of an unapproved part themselves. The owner then owes that much less.
+- A stay has one sitter. Until they accept, the owner can invite someone else or delete the stay, and afterward neither.

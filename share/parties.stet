@@ -2,5 +2,5 @@
 pub type Side = owner | sitter
 
 pub type Action =
-  | manage  // Edit the details, invite the sitter or cancel the stay.
+  | manage  // Edit the details, invite the sitter or delete the stay.
   | decide  // Change the terms, or answer a request.

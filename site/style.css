@@ -24,6 +24,8 @@
 .sign-in-again::backdrop { background: var(--background) }
 fieldset[name=code] { display: contents }
 
+.chips { margin: 0; padding: 0; list-style: none; --gap: 0.5rem }
+.attention { border-color: var(--primary); box-shadow: 0 0 0 1px var(--primary) }
 .typed { white-space: pre-line; overflow-wrap: anywhere }
 
 .category-icon {

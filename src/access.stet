@@ -2,6 +2,7 @@
 // test the user themselves.
 import calls
 import server/backend { User }
+import server/members { Members }
 import server/private_rows
 import /share/parties { Action, Side }
 import ./model/stay { Stay }
@@ -47,4 +48,33 @@ pub fn stay_to(db: State, user: User, id: Str, action: Action) -> Stay {
   opened = open(db, user, id)
   if refusal(action, opened.side) is some(reason) { fail calls.forbidden(reason) }
   opened.stay
+}
+
+// An account's email address, if its holder has shown that it's theirs.
+pub fn address_of(members: Members, user_id: Str) -> Text? {
+  member = try members.get(user_id)
+  if member.unconfirmed { none } else { member.name.lower_ascii() }
+}
+
+// The stays that the user has been invited to sit.
+pub fn invitation_ids(db: State, members: Members, user: User) -> List<Text> {
+  address = address_of(members, user.id) else return []
+  db.stays.all_with_key(it => it.invited, address).keys()
+}
+
+pub fn invited_stay(db: State, members: Members, user: User, id: Str) -> Stay {
+  claim if succeeds {
+    result.invited is some(address) and address_of(members, user.id) == address
+  }
+
+  if db.stays.get(id) is some(stored)
+      and stored.read(private_rows.read_as(id)) is some(stay)
+      and stay.invited is some(address)
+      and address_of(members, user.id) == address
+      and stay.sitter_id is none
+      and stay.owner_id != user.id {
+    return stay
+  }
+
+  fail calls.not_found("This invitation is no longer open.")
 }

@@ -18,7 +18,7 @@ import ./routes
 import ./state { database }
 
 // Only these can look inside a saved stay. Each one in access.stet claims whom it does that for.
-claim never uses private_rows.read_as except [access.open, state.State.rules]
+claim never uses private_rows.read_as except [access.open, access.invited_stay, state.State.rules]
 
 fn main() {
   system.private_file_modes()  // so that this machine's other users can't read what it saves

@@ -11,13 +11,14 @@ import ./roles { Role }
 pub type UserName = Text
   where not it.is_blank() and it.char_count() <= 100, "Enter a name of up to 100 characters."
 
-pub data StayIndexes { party: store.Index<Text> }
+pub data StayIndexes { party: store.Index<Text>, invited: store.Index<Text> }
 
 pub StayIndexes is store.Indexes<Text, Private<Stay>> {
   fn add_keys(edit self, _id: Text, stored: Private<Stay>) {
     stay = stored.read_for_index(@party)
     @party.add(stay.owner_id)
     if stay.sitter_id is some(sitter_id) { @party.add(sitter_id) }
+    if stay.invited is some(address) { @invited.add(address) }
   }
 }
 

@@ -35,6 +35,14 @@ export mutation describe(user: User, edit db: State, id: Text, typed: Edit<Detai
   details
 }
 
+export mutation delete(user: User, edit db: State, id: Text) {
+  if access.stay_to(db, user, id, :manage).sitter_id is not none {
+    fail calls.invalid("Your sitter has accepted, so this stay is their record too.")
+  }
+
+  db.stays.remove(id)
+}
+
 // What heads each of a stay's screens. `side` and `may` are the reader's.
 pub data Heading {
   key id: Text,
@@ -44,6 +52,7 @@ pub data Heading {
   currency: Currency,
   owner: Text,
   sitter: Text?,
+  invited: Text?,
 }
 
 fn heading_of(db: State, opened: access.Opened) -> Heading {
@@ -56,6 +65,7 @@ fn heading_of(db: State, opened: access.Opened) -> Heading {
     currency: stay.currency,
     owner: account.name_of(db, stay.owner_id),
     sitter: stay.sitter_id.map(sitter_id => account.name_of(db, sitter_id)),
+    invited: stay.invited,
   }
 }
 

@@ -1,5 +1,6 @@
 // A stay's first screen, with what may be spent now.
 import ./details_card { DetailsCard }
+import ./invitation_cards { InviteCard }
 import ./limits_card { LimitsCard }
 import ../../src/limits
 import ../../src/stays
@@ -10,6 +11,9 @@ view Overview(id: Text) at "/stays/{id}" in StayLayout {
   live current = await Server.limits.current(id)
 
   <div class="overview">
+    <div class="stack">
+      if @stay.sitter is none { <InviteCard stay={@stay}/> }
+    </div>
     <div class="stack">
       <LimitsCard stay={@stay} current={@current}/>
       <DetailsCard stay={@stay}/>

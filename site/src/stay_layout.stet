@@ -11,7 +11,9 @@ pub view StayLayout(id: Text, children: view()) at "/stays/{id}" in Shell {
     <header>
       <hgroup>
         <h1>{@stay.details.home}</h1>
-        <p>"{wording.dates(@stay.details)} · {wording.company(@stay)}"</p>
+        <p>
+          "{wording.dates(@stay.details.first_day, @stay.details.last_day)} · {wording.company(@stay)}"
+        </p>
       </hgroup>
     </header>
     children()

@@ -1,12 +1,11 @@
 // How amounts and times are put into words.
 import locale
-import ../../share/details { Details }
+import time
 import ../../share/money { Money }
 import ../../src/stays { Heading }
 
-pub fn dates(details: Details) -> Text {
-  first_day = locale.date(details.first_day, :month_and_day)
-  "{first_day} – {locale.date(details.last_day)}"
+pub fn dates(first_day: time.Date, last_day: time.Date) -> Text {
+  "{locale.date(first_day, :month_and_day)} – {locale.date(last_day)}"
 }
 
 pub fn money(stay: Heading, amount: Money) -> Text { locale.money(amount, stay.currency.code) }

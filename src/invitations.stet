@@ -1,0 +1,72 @@
+// Getting a sitter. An invitation goes to an email address, and only the account that has
+// confirmed that address can see or accept it.
+import calls
+import email { Email }
+import time
+import server/backend { Tx, User }
+import /share/details { HomeName }
+import /share/money { Currency }
+import /share/terms { Terms }
+import ./access
+import ./account
+import ./state { database, State }
+
+// The owner's notes are left out, since they may say where the key is.
+pub data Invitation {
+  key stay_id: Text,
+  owner: Text,
+  home: HomeName,
+  first_day: time.Date,
+  last_day: time.Date,
+  currency: Currency,
+  terms: Terms,
+}
+
+export query mine(user: User) -> List<Invitation> {
+  (db, members) = (database.state(), database.members())
+  access.invitation_ids(db, members, user).map(stay_id => {
+    stay = access.invited_stay(db, members, user, stay_id)
+    Invitation {
+      stay_id,
+      owner: account.name_of(db, stay.owner_id),
+      home: stay.details.home,
+      first_day: stay.details.first_day,
+      last_day: stay.details.last_day,
+      currency: stay.currency,
+      terms: stay.latest_terms(),
+    }
+  })
+}
+
+// This replaces any earlier invitation. The answer doesn't say whether the address has an account.
+export mutation send(user: User, edit db: State, edit tx: Tx, stay_id: Text, email: Email) {
+  var stay = access.stay_to(db, user, stay_id, :manage)
+  if stay.sitter_id is not none { fail calls.invalid("This stay already has a sitter.") }
+  address = "{email}"
+  if access.address_of(tx.members, user.id) == address {
+    fail calls.invalid("That's your own address. Enter your sitter's.", field: "email")
+  }
+
+  stay.invited = address
+  db.save(stay_id, stay)
+}
+
+export mutation withdraw(user: User, edit db: State, stay_id: Text) {
+  var stay = access.stay_to(db, user, stay_id, :manage)
+  if stay.sitter_id is not none { fail calls.invalid("Your sitter has already accepted.") }
+  stay.invited = none
+  db.save(stay_id, stay)
+}
+
+export mutation accept(user: User, edit db: State, edit tx: Tx, stay_id: Text) {
+  var stay = access.invited_stay(db, tx.members, user, stay_id)
+  stay.invited = none
+  stay.sitter_id = user.id
+  db.save(stay_id, stay)
+}
+
+export mutation decline(user: User, edit db: State, edit tx: Tx, stay_id: Text) {
+  var stay = access.invited_stay(db, tx.members, user, stay_id)
+  stay.invited = none
+  db.save(stay_id, stay)
+}
