@@ -4,3 +4,4 @@ pub type Side = owner | sitter
 pub type Action =
   | manage  // Edit the details, invite the sitter or delete the stay.
   | decide  // Change the terms, or answer a request.
+  | ask  // Post or withdraw a request.

@@ -59,3 +59,20 @@ fieldset[name=code] { display: contents }
 .limits .left { font-weight: 600; font-variant-numeric: tabular-nums }
 .limits .unset :is(.left, .category-icon) { color: var(--muted-foreground); font-weight: 400 }
 .wait { display: flex; gap: 0.75rem; align-items: center; padding-top: 1rem; border-top: 1px solid var(--border) }
+
+.titled { display: grid; grid-template-columns: auto minmax(0, 1fr) auto; gap: 0.75rem; align-items: center }
+.titled :is(h2, h3) { overflow-wrap: anywhere }
+.amount { font-size: 1.15rem; font-variant-numeric: tabular-nums }
+
+.standing { display: grid; gap: 0.35rem; padding: 0.75rem 1rem; border-radius: var(--radius); background: var(--muted) }
+.standing > span { color: var(--muted-foreground); font-size: 0.9em }
+.standing progress { width: 100% }
+.standing > strong::before {
+  content: "";
+  display: inline-block;
+  width: 0.6rem;
+  height: 0.6rem;
+  margin-inline-end: 0.5rem;
+  border-radius: 50%;
+  background: var(--group, var(--muted-foreground));
+}

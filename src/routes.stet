@@ -6,6 +6,7 @@ import ./account_mail
 import ./invitations
 import ./limits
 import ./people
+import ./requests
 import ./reset
 import ./state { database }
 import ./stays
@@ -23,6 +24,7 @@ pub fn add(edit router: backend.Router) {
   invitations.add_routes(edit router)
   limits.add_routes(edit router)
   people.add_routes(edit router)
+  requests.add_routes(edit router)
   reset.add_routes(edit router)
   stays.add_routes(edit router)
   backend.add_sign_out(edit router, database)

@@ -3,16 +3,19 @@ import ./details_card { DetailsCard }
 import ./invitation_cards { InviteCard }
 import ./limits_card { LimitsCard }
 import ../../src/limits
+import ../../src/requests
 import ../../src/stays
+import ./request_list { RequestList }
 import ./stay_layout { StayLayout }
 
 view Overview(id: Text) at "/stays/{id}" in StayLayout {
   live stay = await Server.stays.heading(id)
   live current = await Server.limits.current(id)
+  live asked = await Server.requests.list(id)
 
   <div class="overview">
     <div class="stack">
-      if @stay.sitter is none { <InviteCard stay={@stay}/> }
+      if @stay.sitter is none { <InviteCard stay={@stay}/> } else { <RequestList stay={@stay} current={@current} all={@asked}/> }
     </div>
     <div class="stack">
       <LimitsCard stay={@stay} current={@current}/>

@@ -1,5 +1,6 @@
 // Small views that several screens use.
 import icons { Icon }
+import ../../share/money { Currency }
 import ../../share/terms { Category }
 
 pub view CategoryIcon(category: Category) {
@@ -13,6 +14,22 @@ pub view CategoryIcon(category: Category) {
       :other => <Icon name={icons.shapes}/>
     }
   </span>
+}
+
+pub view AmountField(label: Str, currency: Currency, ...input) {
+  <div>
+    <label>
+      {label}
+      <span class="input">
+        <span aria-hidden="true">{currency.sign}</span>
+        <input aria-label={label} inputmode="decimal" autocomplete="off" required .../>
+      </span>
+    </label>
+  </div>
+}
+
+pub view NoteField(label: Str, ...textarea) {
+  <div><label>{label} <textarea name="note" rows="2" ...></textarea></label></div>
 }
 
 // The foot of a dialog's form.

@@ -4,6 +4,7 @@ import ../../share/details { Details }
 import ../../share/money { Currency, Limit }
 import ../../share/terms { Category, Terms, Wait }
 import ./layout { Field }
+import ./parts { AmountField }
 
 pub view DetailsFields(edit details: Draft<Details>) {
   <Field label="Name of the home" placeholder="Rose Cottage" value={edit @details.home} required/>
@@ -46,13 +47,5 @@ pub view TermsFields(edit terms: Draft<Terms>, currency: Currency) {
 }
 
 view LimitField(category: Category, currency: Currency, edit limit: Draft<Limit>) {
-  <div>
-    <label>
-      {category.label}
-      <span class="input">
-        <span aria-hidden="true">{currency.sign}</span>
-        <input aria-label={category.label} inputmode="decimal" value={edit @limit} required/>
-      </span>
-    </label>
-  </div>
+  <AmountField label={category.label} currency={currency} value={edit @limit}/>
 }

@@ -20,3 +20,10 @@ pub fn company(stay: Heading) -> Text {
   if stay.side is :sitter { return "You're sitting for {stay.owner}" }
   if stay.sitter is some(sitter) { "{sitter} is sitting for you" } else { "No sitter yet" }
 }
+
+pub fn moment(at: Moment) -> Text { "{locale.moment_date(at, :month_and_day)}, {locale.moment_time(at)}" }
+
+// A time that's typed means the start of its minute, so the end of a wait is rounded up.
+pub fn deadline(at: Moment) -> Text { moment(at + 1m - 1ms) }
+
+pub fn minutes(count: Int) -> Text { locale.duration(1m * count) }

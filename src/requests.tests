@@ -1,0 +1,125 @@
+import tasks
+import test_tabs { css }
+import server/scenarios { TestClient, becomes_true, kill, start, wait }
+import ./invitations { olive_and_sam }
+import ./main { play }
+import ./model/samples { vet_ask }
+
+with scenarios
+
+fn standing(client: TestClient, stay_id: Str) -> Standing {
+  client.send(Server.requests.list(stay_id))[0].standing
+}
+
+test "a sitter asks, watches the wait run out, and is then told that it's allowed" with test_tabs {
+  play(() => {
+    (_, sam, id) = olive_and_sam()
+    tab = sam.open_tab("/stays/{id}")
+    tab.click("Ask to spend more")
+    tab.type("What's it for?", "X-ray")
+    tab.type("Category", "Vet visits ($200.00 left)")
+    tab.type("How much more?", "0")
+    tab.click("Send the request")
+    expect tab.is_visible("Enter an amount from 0.01 to 1,000,000.")
+    tab.type("How much more?", "150")
+    tab.click("Send the request")
+    expect tab.texts(css(".request .amount")) == ["+$150.00"]
+    expect tab.is_visible("Waiting: 4h to go") and not tab.is_visible("Approve X-ray")
+
+    // It was asked some seconds after 9:00, so a purchase that's dated 1:00 would be too early.
+    expect tab.has_text(css(".standing"), "from Mar 1, 1:01")
+
+    tab.hide()
+    wait(3h + 59m)
+    tab.show()
+    expect becomes_true(5s, () => tab.is_visible("Waiting: 1m to go"))
+    expect tab.attribute(css("progress"), "value") == "239"
+    expect becomes_true(65s, () => tab.is_visible("Allowed after silence"))
+    expect tab.has_text(css(".standing"), "$0.00 used, $150.00 left.")
+  })
+}
+
+test "an owner approves a part, and later refuses, while the sitter watches" with test_tabs {
+  play(() => {
+    (olive, sam, id) = olive_and_sam()
+    sam.send(Server.requests.post(id, vet_ask(150)))
+    (owner, sitter) = (olive.open_tab("/stays/{id}"), sam.open_tab("/stays/{id}"))
+    expect not owner.is_visible("Ask to spend more") and not owner.is_visible("Withdraw X-ray")
+    owner.click("Approve X-ray")
+    owner.type("Amount", "150.01")
+    owner.click("Send the approval")
+    expect owner.has_text(css("dialog"), "That's more than was asked for.")
+    owner.type("Amount", "90")
+    owner.type("A note, if you like", "One leg only")
+    owner.click("Send the approval")
+    expect becomes_true(5s, () => sitter.is_visible("Approved up to $90.00"))
+    expect sitter.is_visible("Olive: One leg only")
+      and sitter.is_visible("$0.00 used, $90.00 left.")
+
+    owner.click("Refuse X-ray")
+    owner.click("Send the refusal")
+    expect becomes_true(5s, () => sitter.is_visible("Refused"))
+  })
+}
+
+test "a request is posted once, whatever the network does" with test_tabs {
+  play(() => {
+    (_, sam, id) = olive_and_sam()
+    tab = sam.open_tab("/stays/{id}")
+    tab.click("Ask to spend more")
+    tab.type("What's it for?", "X-ray")
+    tab.type("Category", "Vet visits ($200.00 left)")
+    tab.type("How much more?", "150")
+    tab.set_network(each(:lost_request(1), :lost_reply(1), :repeat(5s)), only: "requests/post")
+    tab.click("Send the request")
+    wait(45s)
+    expect sam.send(Server.requests.list(id)).size == 1
+  })
+}
+
+test "the wait goes on through a restart" {
+  play(() => {
+    (_, sam, id) = olive_and_sam()
+    sam.send(Server.requests.post(id, vet_ask(150)))
+    kill()
+    wait(3h)
+    start([])
+    expect standing(sam, id) is :waiting
+    wait(1h)
+    expect standing(sam, id) is :silent
+  })
+}
+
+test "a sitter can't answer, an owner can't ask, and a refusal is final" {
+  play(() => {
+    (olive, sam, id) = olive_and_sam()
+    sam.send(Server.requests.post(id, vet_ask(150)))
+    expect sam.send(Server.requests.approve(id, 0, 150, "")) fails e and e.kind is :forbidden
+    expect sam.send(Server.requests.refuse(id, 0, "")) fails e and e.kind is :forbidden
+    expect olive.send(Server.requests.post(id, vet_ask(1))) fails e and e.kind is :forbidden
+    expect olive.send(Server.requests.withdraw(id, 0)) fails e and e.kind is :forbidden
+    expect olive.send(Server.requests.refuse(id, 1, "")) fails e and e.kind is :not_found
+
+    olive.send(Server.requests.refuse(id, 0, ""))
+    expect olive.send(Server.requests.approve(id, 0, 150, "")) fails e
+      and e.message == "This request has been refused."
+    wait(5h)
+    expect standing(sam, id) is :refused
+  })
+}
+
+test "of a refusal and a withdrawal that cross, just one counts" {
+  play(() => {
+    (olive, sam, id) = olive_and_sam()
+    sam.send(Server.requests.post(id, vet_ask(150)))
+    simulate(only: [], () => {
+      crossing = [
+        olive.new_call(Server.requests.refuse(id, 0, "")),
+        sam.new_call(Server.requests.withdraw(id, 0)),
+      ]
+      saved = tasks.map_index(2, i => crossing[i].send().status() == 200)
+      expect saved[0] != saved[1]
+      expect standing(sam, id) == if saved[0] { Standing.refused } else { Standing.withdrawn }
+    })
+  })
+}
