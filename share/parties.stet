@@ -4,4 +4,5 @@ pub type Side = owner | sitter
 pub type Action =
   | manage  // Edit the details, invite the sitter or delete the stay.
   | decide  // Change the terms, or answer a request.
-  | ask  // Post or withdraw a request.
+  | ask     // Post or withdraw a request.
+  | record  // Add, correct or remove a purchase.

@@ -1,5 +1,6 @@
 // The words in which a purchase is judged.
-import ./money { Price }
+import fields
+import ./money { Money, Price }
 
 // The four groups that a cost is sorted into.
 pub table Basis | label: Str {
@@ -8,6 +9,22 @@ pub table Basis | label: Str {
   after_silence | "Allowed after silence"
   unapproved    | "Unapproved"
 }
+
+// How much of an amount is in each group.
+pub data Split { within_limit: Money, approved: Money, after_silence: Money, unapproved: Money }
+
+pub Split is fields.Fields
+
+pub fn Split.part(self, basis: Basis) -> Money {
+  match basis {
+    :within_limit => @within_limit
+    :approved => @approved
+    :after_silence => @after_silence
+    :unapproved => @unapproved
+  }
+}
+
+pub fn Split.total(self) -> Money { @within_limit + @approved + @after_silence + @unapproved }
 
 // Where a request stands at some moment. `silent` means that its wait is over, with no answer.
 pub type Standing = not_asked | waiting | silent | approved(amount: Price) | refused | withdrawn

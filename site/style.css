@@ -45,8 +45,8 @@ fieldset[name=code] { display: contents }
 .after_silence { --group: light-dark(#c08a1e, #e2b553) }
 .unapproved { --group: light-dark(#c2452f, #ef8470) }
 
-.bar { display: flex; height: 0.4rem; border-radius: 1rem; overflow: hidden; background: var(--muted) }
-.bar > * { background: var(--group); print-color-adjust: exact }
+.bar { display: block; width: 100%; height: 0.4rem; border-radius: 1rem; overflow: hidden; background: var(--muted) }
+.bar rect { fill: var(--group) }
 
 /* A stay's first screen */
 .overview { display: grid; gap: 1.5rem; align-items: start }
@@ -67,7 +67,7 @@ fieldset[name=code] { display: contents }
 .standing { display: grid; gap: 0.35rem; padding: 0.75rem 1rem; border-radius: var(--radius); background: var(--muted) }
 .standing > span { color: var(--muted-foreground); font-size: 0.9em }
 .standing progress { width: 100% }
-.standing > strong::before {
+.standing > strong::before, .dot::before {
   content: "";
   display: inline-block;
   width: 0.6rem;
@@ -75,4 +75,24 @@ fieldset[name=code] { display: contents }
   margin-inline-end: 0.5rem;
   border-radius: 50%;
   background: var(--group, var(--muted-foreground));
+}
+
+/* The sheet */
+.panel { --gap: 1.25rem }
+.spent { color: var(--muted-foreground) }
+.spent strong { color: var(--foreground); font: 600 2rem var(--font-heading) }
+.totals .bar { height: 0.9rem }
+.totals dl { display: grid; grid-template-columns: repeat(auto-fit, minmax(9.5rem, 1fr)); gap: 1rem; margin: 0 }
+.totals dt { color: var(--muted-foreground); font-size: 0.9em }
+.totals dd { margin: 0 1.1rem; font-size: 1.2rem; font-weight: 600; font-variant-numeric: tabular-nums }
+
+.tags { display: inline-flex; flex-wrap: wrap; gap: 0.3rem }
+.tag {
+  padding: 0.1rem 0.55rem;
+  border-radius: 1rem;
+  background: color-mix(in srgb, var(--group) 16%, transparent);
+  color: color-mix(in srgb, var(--group) 55%, var(--foreground));
+  font-size: 0.85em;
+  font-weight: 500;
+  white-space: nowrap;
 }

@@ -35,7 +35,7 @@ pub fn stay_ids(db: State, user: User) -> List<Text> {
 // Returns why someone may not do this, or none if they may. The first row that matches wins.
 table refusal(action: Action, side: Side) -> Str? {
   :manage or :decide | :sitter => "Only the owner can do that."
-  :ask | :owner => "Only the sitter can do that."
+  :ask or :record    | :owner  => "Only the sitter can do that."
   _                  | _       => none
 }
 

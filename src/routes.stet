@@ -6,8 +6,10 @@ import ./account_mail
 import ./invitations
 import ./limits
 import ./people
+import ./purchases
 import ./requests
 import ./reset
+import ./sheet
 import ./state { database }
 import ./stays
 
@@ -24,8 +26,10 @@ pub fn add(edit router: backend.Router) {
   invitations.add_routes(edit router)
   limits.add_routes(edit router)
   people.add_routes(edit router)
+  purchases.add_routes(edit router)
   requests.add_routes(edit router)
   reset.add_routes(edit router)
+  sheet.add_routes(edit router)
   stays.add_routes(edit router)
   backend.add_sign_out(edit router, database)
   router.background(() => account_mail.send_codes(database))

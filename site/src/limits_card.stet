@@ -44,9 +44,9 @@ view LimitRow(stay: Heading, use: LimitUse) {
       if @is_set { "{wording.money(stay, use.left)} left" } else { "Ask first" }
     </span>
     if @is_set {
-      <span class="bar" aria-hidden="true">
-        <span class="within_limit" style.width="{wording.percent(use.used, use.limit)}%"></span>
-      </span>
+      <svg class="bar" viewBox="0 0 100 1" preserveAspectRatio="none" aria-hidden="true">
+        <rect class="within_limit" width={wording.percent(use.used, use.limit)} height="1"/>
+      </svg>
       <small class="muted">
         "{wording.money(stay, use.used)} used of {wording.money(stay, use.limit)}"
       </small>

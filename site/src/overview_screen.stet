@@ -15,7 +15,11 @@ view Overview(id: Text) at "/stays/{id}" in StayLayout {
 
   <div class="overview">
     <div class="stack">
-      if @stay.sitter is none { <InviteCard stay={@stay}/> } else { <RequestList stay={@stay} current={@current} all={@asked}/> }
+      if @stay.sitter is none {
+        <InviteCard stay={@stay}/>
+      } else {
+        <RequestList stay={@stay} current={@current} all={@asked}/>
+      }
     </div>
     <div class="stack">
       <LimitsCard stay={@stay} current={@current}/>

@@ -56,7 +56,9 @@ pub view ApproveDialog(stay: Heading, listed: ListedRequest, on.close) {
     >
       <hgroup>
         <h2>"Approve “{@ask.purpose}”"</h2>
-        <p>"You can approve less than the {wording.money(stay, @ask.amount)} that was asked for."</p>
+        <p>
+          "You can approve less than the {wording.money(stay, @ask.amount)} that was asked for."
+        </p>
       </hgroup>
       <AmountField label="Amount" currency={stay.currency} name="amount" value="{@ask.amount}"/>
       <NoteField label="A note, if you like"/>

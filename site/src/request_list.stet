@@ -27,7 +27,9 @@ pub view RequestList(stay: Heading, current: CurrentTerms, all: List<ListedReque
     </div>
   }
   for listed in all { <RequestCard stay={stay} listed={listed}/> }
-  if @is_asking { <AskDialog stay={stay} current={current} on.close={@is_asking = false}/> }
+  if @is_asking {
+    <AskDialog stay={stay} current={current} on.close={@is_asking = false}/>
+  }
 }
 
 view RequestCard(stay: Heading, listed: ListedRequest) {
@@ -50,7 +52,9 @@ view RequestCard(stay: Heading, listed: ListedRequest) {
     if (@request.refusal?.note else @request.approval?.note) is some(note) and not note.is_blank() {
       <blockquote class="typed">"{stay.owner}: {note}"</blockquote>
     }
-    if listed.standing is not :refused | :withdrawn { <RequestButtons stay={stay} listed={listed}/> }
+    if listed.standing is not :refused | :withdrawn {
+      <RequestButtons stay={stay} listed={listed}/>
+    }
   </article>
 }
 
@@ -83,7 +87,9 @@ view Status(stay: Heading, listed: ListedRequest) {
         <strong class={if listed.standing is :refused { "unapproved" } else { "ended" }}>
           if listed.standing is :refused { "Refused" } else { "Withdrawn" }
         </strong>
-        if listed.used > 0 { <span>"The {@used} that was spent before then stays allowed."</span> }
+        if listed.used > 0 {
+          <span>"The {@used} that was spent before then stays allowed."</span>
+        }
       }
     }
   </div>

@@ -10,9 +10,9 @@ pub fn dates(first_day: time.Date, last_day: time.Date) -> Text {
 
 pub fn money(stay: Heading, amount: Money) -> Text { locale.money(amount, stay.currency.code) }
 
-// How much of a bar `part` fills, from 0 to 100.
+// How much of a bar `part` fills, from 0 to 100, in tenths.
 pub fn percent(part: Money, whole: Money) -> F64 {
-  if part >= whole { 100.0 } else { F64(part.units) * 100.0 / F64(whole.units) }
+  if part >= whole { 100.0 } else { F64(part.units * 1000 / whole.units) / 10.0 }
 }
 
 // Who the reader shares the stay with.
@@ -21,7 +21,9 @@ pub fn company(stay: Heading) -> Text {
   if stay.sitter is some(sitter) { "{sitter} is sitting for you" } else { "No sitter yet" }
 }
 
-pub fn moment(at: Moment) -> Text { "{locale.moment_date(at, :month_and_day)}, {locale.moment_time(at)}" }
+pub fn moment(at: Moment) -> Text {
+  "{locale.moment_date(at, :month_and_day)}, {locale.moment_time(at)}"
+}
 
 // A time that's typed means the start of its minute, so the end of a wait is rounded up.
 pub fn deadline(at: Moment) -> Text { moment(at + 1m - 1ms) }

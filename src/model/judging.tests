@@ -8,7 +8,7 @@ import ./spending
 
 // For each purchase: within the limit, approved, allowed after silence, and unapproved.
 pub fn groups(stay: Stay) -> List<List<Money>> {
-  verdicts(stay).map(verdict => Basis.all.map(basis => verdict.amount_in(basis)))
+  verdicts(stay).map(verdict => Basis.all.map(basis => verdict.split().part(basis)))
 }
 
 // Sam asks for 150 more, an hour in.

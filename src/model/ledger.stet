@@ -1,6 +1,6 @@
 // Splits each cost among the allowances that it may use, and remembers how much of each is gone.
 import /share/money { Money, Price }
-import /share/permission { Basis }
+import /share/permission { Basis, Split }
 import /share/terms { Category }
 
 // A request goes by its position in the stay's list.
@@ -17,18 +17,28 @@ pub data Verdict { shares: List<Share>, unapproved: Money }
 
 pub spec fn Verdict.permitted(self) -> Money { @shares.sum(share => share.amount) }
 
-pub fn Verdict.amount_in(self, basis: Basis) -> Money {
-  if basis is :unapproved { return @unapproved }
-  @shares.filter(share => share.allowance.basis == basis).sum(share => share.amount)
+pub fn Verdict.split(self) -> Split {
+  Split {
+    within_limit: @covered_by(:within_limit),
+    approved: @covered_by(:approved),
+    after_silence: @covered_by(:after_silence),
+    unapproved: @unapproved,
+  }
+}
+
+fn Verdict.covered_by(self, basis: Basis) -> Money {
+  @shares.sum(share => if share.allowance.basis == basis { share.amount } else { 0 })
 }
 
 // How much these verdicts have used of one limit or request.
 pub fn used(verdicts: [Verdict], source: Source) -> Money {
   claim result == total_taken(verdicts, source)
 
-  verdicts.sum(verdict => {
-    verdict.shares.sum(share => if share.allowance.source == source { share.amount } else { 0 })
-  })
+  verdicts.sum(verdict => verdict.used(source))
+}
+
+pub fn Verdict.used(self, source: Source) -> Money {
+  @shares.sum(share => if share.allowance.source == source { share.amount } else { 0 })
 }
 
 spec fn taken_from(shares: [Share], source: Source) -> Money {

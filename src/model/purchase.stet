@@ -4,7 +4,8 @@ import /share/terms { Category }
 import /share/texts { Purpose }
 
 // The requests that a purchase was for, by their positions in the stay's list.
-pub type RequestIds = List<Size> where it.size <= 10, "Choose up to 10 requests."
+pub type RequestIds = List<Size>
+  where it.size <= 10 and Set.of(it).size == it.size, "Choose up to 10 different requests."
 
 pub data Cost {
   purpose: Purpose,

@@ -1,0 +1,53 @@
+// The table of purchases.
+import fields
+import extra/data_table
+import ../../share/money { Money }
+import ../../share/permission { Split }
+import ../../src/sheet { Sheet }
+import ../../src/stays { Heading }
+import ./split_views { SplitTags }
+import ./wording
+
+data Row { id: Int, purpose: Text, bought_at: Moment, category: Text, amount: Money, split: Split }
+
+Row is fields.Fields
+
+pub view SheetTable(stay: Heading, sheet: Sheet) {
+  // One page holds as many purchases as a stay can have, so a printout has them all.
+  var query = data_table.Query { page_size: 500 }
+  live rows = sheet.lines.map(line => Row {
+    id: line.purchase.id,
+    purpose: line.purchase.cost.purpose,
+    bought_at: line.purchase.cost.bought_at,
+    category: line.purchase.cost.category.label,
+    amount: line.purchase.cost.amount,
+    split: line.split,
+  })
+
+  live columns = [
+    data_table.column("purpose", "Purchase", cell_class: "wrap"),
+    data_table.column("bought_at", "Bought"),
+    data_table.column("category", "Category"),
+    data_table.column("verdict", "Permission", cell_class: "wrap", has_data: false),
+    data_table.column("amount", "Cost", cell_class: "card-top"),
+  ]
+  live table = data_table.table(
+    @rows,
+    row => "{row.id}",
+    @columns,
+    @query,
+    default_sort: "bought_at",
+    on.query: @query = value,
+  )
+
+  <data_table.Table table={@table} label="Purchases" empty="Nothing has been recorded yet.">
+    view cell(row, field) {
+      match field {
+        "bought_at" => "{wording.moment(row.bought_at)}"
+        "verdict" => <SplitTags stay={stay} split={row.split}/>
+        "amount" => "{wording.money(stay, row.amount)}"
+        else => "{@table.cell_text(row, field)}"
+      }
+    }
+  </data_table.Table>
+}

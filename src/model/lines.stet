@@ -1,0 +1,68 @@
+// The lines of an expense sheet: each purchase with its verdict, and the facts behind that.
+import /share/money { Money }
+import /share/permission { Split, Standing }
+import ./judging
+import ./ledger { Verdict }
+import ./purchase { Cost, Purchase }
+import ./request { Request }
+import ./stay { Stay }
+
+// A request that a purchase named, as it stood when that was bought.
+pub data RequestUse {
+  key id: Size,
+  request: Request,
+  wait_ends: Moment,
+  standing: Standing,
+  covered: Money,
+}
+
+pub data Line {
+  purchase: Purchase,
+  split: Split,
+  limit: Money,  // The one that was in force.
+  requests: List<RequestUse>,
+  // It relies on a permission that had been cut by the time that it was entered. It keeps that,
+  // but only on the sitter's word for when it was bought.
+  is_entered_late: Bool,
+}
+
+// The earliest purchase comes first.
+pub fn of(stay: Stay) -> List<Line> {
+  (purchases, verdicts) = (judging.in_order(stay.purchases), judging.verdicts(stay))
+  List.filled_by(purchases.size, i => line_for(stay, purchases[i], verdicts[i]))
+}
+
+fn line_for(stay: Stay, purchase: Purchase, verdict: Verdict) -> Line {
+  cost = purchase.cost
+  Line {
+    purchase,
+    split: verdict.split(),
+    limit: judging.limit_at(stay.terms_history, cost.category, cost.bought_at),
+    requests: cost.request_ids.map(id => RequestUse {
+      id,
+      request: stay.requests[id],
+      wait_ends: stay.requests[id].wait_ends(),
+      standing: stay.requests[id].standing_at(cost.bought_at),
+      covered: verdict.used(:request(id)),
+    }),
+    is_entered_late: was_cut_before_entry(stay, purchase, verdict),
+  }
+}
+
+fn was_cut_before_entry(stay: Stay, purchase: Purchase, verdict: Verdict) -> Bool {
+  at_entry = judging.charge_for(stay, Cost { ..purchase.cost, bought_at: purchase.recorded_at })
+  verdict.shares.any(share => {
+    not at_entry.allowances.any(later => {
+      later.source == share.allowance.source and later.ceiling >= share.allowance.ceiling
+    })
+  })
+}
+
+pub fn totals(lines: [Line]) -> Split {
+  Split {
+    within_limit: lines.sum(line => line.split.within_limit),
+    approved: lines.sum(line => line.split.approved),
+    after_silence: lines.sum(line => line.split.after_silence),
+    unapproved: lines.sum(line => line.split.unapproved),
+  }
+}

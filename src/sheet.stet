@@ -1,0 +1,13 @@
+// The expense sheet, which the owner and the sitter see alike.
+import server/backend { User }
+import /share/permission { Split }
+import ./access
+import ./model/lines { Line }
+import ./state { State }
+
+pub data Sheet { lines: List<Line>, totals: Split }
+
+export query get(user: User, db: State, stay_id: Text) -> Sheet {
+  judged = lines.of(access.open(db, user, stay_id).stay)
+  Sheet { lines: judged, totals: lines.totals(judged) }
+}
