@@ -96,3 +96,7 @@ fieldset[name=code] { display: contents }
   font-weight: 500;
   white-space: nowrap;
 }
+
+.reasons { display: grid; gap: 0.7rem; margin: 0; padding: 0; list-style: none }
+.reasons li { display: grid; gap: 0.1rem }
+.reasons span { padding-inline-start: 1.1rem; color: var(--muted-foreground); font-size: 0.9em }

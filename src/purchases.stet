@@ -1,10 +1,12 @@
-// Recording what was spent.
+// Recording what was spent, and correcting it.
+import calls { Edit, Seen }
 import server/backend { Now, User }
-import /share/money { Price }
+import /share/money { Money, Price }
 import /share/terms { Category }
 import /share/texts { Purpose }
 import ./access
-import ./model/purchase { Cost, RequestIds }
+import ./model/lines { Line }
+import ./model/purchase { Cost, Purchase, RequestIds }
 import ./model/spending
 import ./model/stay { Stay }
 import ./state { State }
@@ -18,6 +20,16 @@ pub data Entry {
   amount: Price,
   when: When,
   request_ids: RequestIds = [],
+}
+
+fn Entry.of(cost: Cost) -> Entry {
+  Entry {
+    purpose: cost.purpose,
+    category: cost.category,
+    amount: cost.amount,
+    when: :earlier(cost.bought_at),
+    request_ids: cost.request_ids,
+  }
 }
 
 fn Entry.cost(self, stay: Stay, now: Moment) -> Cost {
@@ -36,4 +48,63 @@ export mutation record(user: User, edit db: State, now: Now, stay_id: Text, entr
   id = spending.record(edit stay, entry.cost(stay, now), now)
   db.save(stay_id, stay)
   id
+}
+
+export mutation correct(
+  user: User,
+  edit db: State,
+  now: Now,
+  stay_id: Text,
+  id: Int,
+  typed: Edit<Entry>,
+) -> Entry {
+  var stay = access.stay_to(db, user, stay_id, :record)
+  saved = copy stay.purchase(id).cost
+  cost = typed.over(Entry.of(saved)).cost(stay, now)
+  if cost != saved {
+    spending.correct(edit stay, id, cost, now)
+    db.save(stay_id, stay)
+  }
+
+  Entry.of(cost)
+}
+
+export mutation remove(user: User, edit db: State, stay_id: Text, seen: Seen<Purchase>) {
+  var stay = access.stay_to(db, user, stay_id, :record)
+  seen.check_unchanged(stay.purchase(seen.value.id))
+  spending.remove(edit stay, seen.value.id)
+  db.save(stay_id, stay)
+}
+
+// `displaced` is how much more of the other purchases would be unapproved, since one that's dated
+// earlier uses a permission first.
+pub data Preview { line: Line, displaced: Money }
+
+// How an entry would be judged, as a new purchase or as a correction. This saves nothing.
+export query preview(
+  user: User,
+  db: State,
+  now: Now,
+  stay_id: Text,
+  correcting: Int?,
+  entry: Entry,
+) -> Preview {
+  saved = access.stay_to(db, user, stay_id, :record)
+  var stay = copy saved
+  id = correcting else stay.next_purchase_id
+  if correcting is none {
+    _ = spending.record(edit stay, entry.cost(saved, now), now)
+  } else {
+    spending.correct(edit stay, id, entry.cost(saved, now), now)
+  }
+
+  judged = lines.of(stay)
+  Preview {
+    line: judged.first_where(it => it.purchase.id == id) else panic("it has just been entered"),
+    displaced: max(unapproved_besides(judged, id) - unapproved_besides(lines.of(saved), id), 0),
+  }
+}
+
+fn unapproved_besides(judged: [Line], id: Int) -> Money {
+  judged.sum(line => if line.purchase.id == id { 0 } else { line.split.unapproved })
 }

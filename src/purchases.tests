@@ -3,10 +3,11 @@ import server/scenarios { TestClient, wait }
 import ./account { sign_in_by_form }
 import ./invitations { olive_and_sam }
 import ./main { play }
-import ./model/samples { after, vet_ask }
+import ./model/samples { after, sample_terms, vet_ask, vet_limit }
 import ./requests
 import ./sheet
 import ./model/request
+import ./limits
 
 with scenarios
 
@@ -97,9 +98,89 @@ test "a sitter has to say when they paid, in their own time zone, and not in the
   })
 }
 
-test "an owner can't record a purchase" with test_tabs {
+test "a purchase explains its verdict" with test_tabs {
   play(() => {
-    (olive, _, id) = olive_and_sam()
+    (olive, sam, id) = olive_and_sam()
+    spend_in_every_group(olive, sam, id)
+    tab = olive.open_tab("/stays/{id}/sheet")
+    tab.click("Vet bill")
+    expect tab.texts(css(".reasons strong"))
+      == ["$200.00 within the limit", "$150.00 allowed after silence", "$25.00 unapproved"]
+    expect tab.has_text(css(".reasons"), "was $200.00 at the time, and this took all that was left")
+    expect tab.has_text(css(".reasons"), "had no answer when its wait ended on Mar 1, 1:01")
+    expect not tab.is_visible("Correct") and tab.count(css("dialog .warning")) == 0
+  })
+}
+
+test "a later refusal and a lower limit spare what's bought, and a late entry is pointed out"
+    with test_tabs {
+  play(() => {
+    (olive, sam, id) = olive_and_sam()
+    sam.send(Server.requests.post(id, vet_ask(150)))
+    wait(5h)
+    _ = sam.send(Server.purchases.record(id, bought_now("Vet bill", :vet, 260, [0])))
+    wait(2h)
+    olive.send(Server.requests.refuse(id, 0, ""))
+    _ = olive.send(Server.limits.change(id, Edit.of(sample_terms(), vet_limit(0))))
+    _ = sam.send(Server.purchases.record(id, bought_now("Drops", :vet, 7, [0])))
+    pills = Entry { ..bought_now("Pills", :vet, 20, [0]), when: :earlier(after(15h)) }
+    _ = sam.send(Server.purchases.record(id, pills))
+
+    expect olive.send(Server.sheet.get(id)).lines.map(it => it.is_entered_late)
+      == [false, true, false]
+    tab = olive.open_tab("/stays/{id}/sheet")
+    expect tab.texts(css(".totals dd")) == ["$200.00", "$0.00", "$80.00", "$7.00"]
+    tab.click("Pills")
+    expect tab.has_text(css("dialog"), "entered after its permission was ended")
+    tab.click("Close")
+    tab.click("Permissions")
+    expect tab.is_visible("The $80.00 that was spent before then stays allowed.")
+  })
+}
+
+test "a sitter sees how a cost will be judged, and what it would push over" with test_tabs {
+  play(() => {
+    (_, sam, id) = olive_and_sam()
+    wait(2h)
+    _ = sam.send(Server.purchases.record(id, bought_now("Kibble", :pet_food, 50)))
+    tab = sam.open_tab("/stays/{id}/sheet")
+    fill_in(tab, "Treats", "Pet food", "14")
+    tab.click("Just now")
+    expect tab.texts(css(".preview strong")) == ["$10.00 within the limit", "$4.00 unapproved"]
+    tab.click("Earlier")
+    tab.type("Date and time", "2027-03-01T10:00")
+    expect tab.texts(css(".preview strong")) == ["$14.00 within the limit"]
+    expect tab.has_text(css(".preview"), "$4.00 of your later purchases would become unapproved")
+    expect sam.send(Server.sheet.get(id)).lines.size == 1
+  })
+}
+
+test "a sitter corrects one purchase and removes another" with test_tabs {
+  play(() => {
+    (olive, sam, id) = olive_and_sam()
+    spend_in_every_group(olive, sam, id)
+    bought_at = sam.send(Server.sheet.get(id)).lines[1].purchase.cost.bought_at
+    tab = sam.open_tab("/stays/{id}/sheet?purchase=2")
+    tab.click("Correct")
+    tab.type("What did it cost?", "275")
+    tab.click("Save")
+    expect sam.send(Server.sheet.get(id)).lines[1].purchase.cost.bought_at == bought_at
+    tab.click("Close")
+    tab.click("Kibble")
+    tab.click("Remove")
+    tab.click("Remove it")
+    expect tab.texts(css(".totals dd")) == ["$200.00", "$30.00", "$75.00", "$12.25"]
+  })
+}
+
+test "an owner can't record, correct or remove a purchase" with test_tabs {
+  play(() => {
+    (olive, sam, id) = olive_and_sam()
+    _ = sam.send(Server.purchases.record(id, bought_now("Kibble", :pet_food, 50)))
+    kibble = copy olive.send(Server.sheet.get(id)).lines[0].purchase
+    cheaper = Edit.of(Entry.of(kibble.cost), bought_now("Kibble", :pet_food, 5))
+    expect olive.send(Server.purchases.correct(id, 1, cheaper)) fails e and e.kind is :forbidden
+    expect olive.send(Server.purchases.remove(id, Seen.of(kibble))) fails e and e.kind is :forbidden
     expect not olive.open_tab("/stays/{id}/sheet").is_visible("Record a purchase")
     expect olive.send(Server.purchases.record(id, bought_now("Wine", :other, 9))) fails e
       and e.message == "Only the sitter can do that."

@@ -2,8 +2,11 @@
 import server/backend { User }
 import /share/permission { Split }
 import ./access
-import ./model/lines { Line }
+import ./model/lines
 import ./state { State }
+
+pub type Line = lines.Line
+pub type RequestUse = lines.RequestUse
 
 pub data Sheet { lines: List<Line>, totals: Split }
 

@@ -1,12 +1,15 @@
-// The dialog for recording a purchase.
+// The forms for recording a purchase and for correcting one.
+import calls
 import editing { Draft }
 import widgets/dialog
 import ../../share/terms { Category }
 import ../../src/purchases { Entry }
 import ../../src/requests
+import ../../src/sheet { Line }
 import ../../src/stays { Heading }
 import ./layout { Field }
 import ./parts { AmountField, FormButtons }
+import ./reasons { Reasons }
 import ./wording
 
 pub view RecordDialog(stay: Heading, on.close) {
@@ -23,9 +26,53 @@ pub view RecordDialog(stay: Heading, on.close) {
     >
       <h2>"Record a purchase"</h2>
       <EntryFields stay={stay} entry={edit @draft}/>
+      if @draft.value() is some(entry) { <Preview stay={stay} entry={entry}/> }
       <FormButtons submit="Add to the sheet" on.cancel={on.close()}/>
     </form>
   </dialog.Dialog>
+}
+
+pub view CorrectionForm(stay: Heading, line: Line, on.close) {
+  live id = line.purchase.id
+  live cost = line.purchase.cost
+  var draft = Draft.of(Entry {
+    purpose: @cost.purpose,
+    category: @cost.category,
+    amount: @cost.amount,
+    when: :earlier(@cost.bought_at),
+    request_ids: @cost.request_ids,
+  })
+
+  <form
+    edits={edit @draft}
+    key={@id}
+    on.submit={
+      await Server.purchases.correct(stay.id, @id, form)
+      on.close()
+    }
+  >
+    <h2>"Correct a purchase"</h2>
+    <EntryFields stay={stay} entry={edit @draft}/>
+    if @draft.value() is some(entry) { <Preview stay={stay} entry={entry} correcting={@id}/> }
+    <FormButtons submit="Save" on.cancel={on.close()}/>
+  </form>
+}
+
+view Preview(stay: Heading, entry: Entry, correcting: Int? = none) {
+  live answer = Server.purchases.preview(stay.id, correcting, entry)
+  live shown = calls.keep_previous(@answer)
+
+  if @answer.failure is none and @shown.value is some(preview) {
+    <div class="standing preview">
+      <h3>"How this will be judged"</h3>
+      <Reasons stay={stay} line={preview.line}/>
+      if preview.displaced > 0 {
+        <p class="alert warning">
+          "This came first, so {wording.money(stay, preview.displaced)} of your later purchases would become unapproved."
+        </p>
+      }
+    </div>
+  }
 }
 
 view EntryFields(stay: Heading, edit entry: Draft<Entry>) {

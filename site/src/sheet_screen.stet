@@ -1,13 +1,16 @@
 // The expense sheet.
 import icons { Icon }
+import router
 import ../../src/sheet
 import ../../src/stays
+import ./purchase_dialog { PurchaseDialog }
 import ./purchase_forms { RecordDialog }
 import ./sheet_table { SheetTable }
 import ./split_views { Totals }
 import ./stay_layout { StayLayout }
 
-view SheetScreen(id: Text) at "/stays/{id}/sheet" in StayLayout {
+// `purchase` is the one that's open.
+view SheetScreen(id: Text, purchase: Int? = none) at "/stays/{id}/sheet" in StayLayout {
   live stay = await Server.stays.heading(id)
   live current = await Server.sheet.get(id)
   var is_recording = false
@@ -22,6 +25,9 @@ view SheetScreen(id: Text) at "/stays/{id}/sheet" in StayLayout {
     }
   </div>
   <SheetTable stay={@stay} sheet={@current}/>
+  if @current.lines.first_where(it => it.purchase.id == purchase) is some(line) {
+    <PurchaseDialog key={line.purchase.id} stay={@stay} line={line} on.close={router.return_to("/stays/{id}/sheet")}/>
+  }
   if @is_recording {
     <RecordDialog stay={@stay} on.close={@is_recording = false}/>
   }

@@ -43,6 +43,9 @@ pub view SheetTable(stay: Heading, sheet: Sheet) {
   <data_table.Table table={@table} label="Purchases" empty="Nothing has been recorded yet.">
     view cell(row, field) {
       match field {
+        "purpose" => {
+          <a class="row-link" href="/stays/{stay.id}/sheet?purchase={row.id}">{row.purpose}</a>
+        }
         "bought_at" => "{wording.moment(row.bought_at)}"
         "verdict" => <SplitTags stay={stay} split={row.split}/>
         "amount" => "{wording.money(stay, row.amount)}"

@@ -38,6 +38,17 @@ pub fn record(edit stay: Stay, cost: Cost, now: Moment) -> Int {
   id
 }
 
+pub fn correct(edit stay: Stay, id: Int, cost: Cost, now: Moment) {
+  position = stay.position_of(id)
+  recorded_at = stay.tick(now)
+  check_cost(stay, cost)
+  stay.purchases[position] = Purchase { id, cost, recorded_at }
+}
+
+pub fn remove(edit stay: Stay, id: Int) {
+  stay.purchases.retain(purchase => purchase.id != id)
+}
+
 fn check_cost(stay: Stay, cost: Cost) {
   if cost.bought_at > stay.changed_at {
     fail calls.invalid("That time hasn't come yet. Record a purchase once you've made it.")

@@ -1,4 +1,5 @@
 // One house sit, with everything that decides how its purchases are judged.
+import calls
 import /share/details { Details }
 import /share/money { Currency }
 import /share/parties { Side }
@@ -32,6 +33,13 @@ pub fn Stay.side_of(self, user_id: Str) -> Side? {
 }
 
 pub fn Stay.latest_terms(self) -> Terms { @terms_history[@terms_history.size - 1].terms }
+
+pub fn Stay.position_of(self, purchase_id: Int) -> Size {
+  @purchases.find_where(purchase => purchase.id == purchase_id)
+    else fail calls.not_found("That purchase has been removed.")
+}
+
+pub fn Stay.purchase(self, id: Int) -> Purchase { @purchases[@position_of(id)] }
 
 // The time by the stay's own clock, which is always after its last change. So an owner's decision
 // comes after every recorded purchase, even in the same millisecond, or if the server's clock has

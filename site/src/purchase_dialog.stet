@@ -1,0 +1,59 @@
+// One purchase, with the reasons for its verdict.
+import calls
+import widgets/dialog
+import ../../src/purchases
+import ../../src/sheet { Line }
+import ../../src/stays { Heading }
+import ./parts { CategoryIcon }
+import ./purchase_forms { CorrectionForm }
+import ./reasons { Reasons }
+import ./split_views { SplitBar }
+import ./wording
+
+pub view PurchaseDialog(stay: Heading, line: Line, on.close) {
+  var is_correcting = false
+  live cost = line.purchase.cost
+  live decision = calls.deciding_on(line.purchase)
+
+  <dialog.Dialog aria-label={@cost.purpose} on.close={on.close()}>
+    if @is_correcting {
+      <CorrectionForm stay={stay} line={line} on.close={@is_correcting = false}/>
+    } else {
+      <div class="stack">
+        <div class="titled">
+          <CategoryIcon category={@cost.category}/>
+          <div>
+            <h2>{@cost.purpose}</h2>
+            <small class="muted">
+              "Bought {wording.moment(@cost.bought_at)} · entered {wording.moment(line.purchase.recorded_at)}"
+            </small>
+          </div>
+          <strong class="amount">{wording.money(stay, @cost.amount)}</strong>
+        </div>
+        <SplitBar split={line.split}/>
+        <Reasons stay={stay} line={line}/>
+        if line.is_entered_late {
+          <p class="alert warning">
+            "This was entered after its permission was ended or lowered. It's judged by the time that the sitter says it was bought."
+          </p>
+        }
+        <div class="row">
+          if stay.may.has(:record) {
+            <button on.click={@is_correcting = true}>"Correct"</button>
+            <button
+              class="ghost"
+              on.click={
+                if await dialog.confirm("Remove this purchase?", accept: "Remove it", is_destructive: true) {
+                  await Server.purchases.remove(stay.id, @decision.seen)
+                }
+              }
+            >
+              "Remove"
+            </button>
+          }
+          <button class="end" autofocus on.click={on.close()}>"Close"</button>
+        </div>
+      </div>
+    }
+  </dialog.Dialog>
+}

@@ -1,0 +1,56 @@
+// Why a purchase was judged as it was, a permission at a time.
+import ../../share/money { Money }
+import ../../share/permission { Basis }
+import ../../src/sheet { Line, RequestUse }
+import ../../src/stays { Heading }
+import ./wording
+
+pub view Reasons(stay: Heading, line: Line) {
+  <ul class="reasons">
+    <Reason stay={stay} basis={:within_limit} amount={line.split.within_limit} why={about_limit(stay, line)}/>
+    for use in line.requests {
+      <Reason
+        stay={stay}
+        basis={if use.standing is :silent { :after_silence } else { :approved }}
+        amount={use.covered}
+        why={about_request(stay, use)}
+      />
+    }
+    if line.split.unapproved > 0 {
+      <Reason stay={stay} basis={:unapproved} amount={line.split.unapproved} why="No permission covered this part."/>
+    }
+  </ul>
+}
+
+// A permission that covered nothing is still listed, since that's what needs explaining.
+view Reason(stay: Heading, basis: Basis, amount: Money, why: Str) {
+  <li class={if amount > 0 { basis.name } else { "unused" }}>
+    if amount > 0 {
+      <strong class="dot">"{wording.money(stay, amount)} {basis.label.lower_ascii()}"</strong>
+    }
+    <span>{why}</span>
+  </li>
+}
+
+fn about_limit(stay: Heading, line: Line) -> Text {
+  cost = line.purchase.cost
+  if line.limit == 0 { return "“{cost.category.label}” had no allowance at the time." }
+  limit = "The limit for “{cost.category.label}” was {wording.money(stay, line.limit)} at the time"
+  if line.split.within_limit == cost.amount { return "{limit}." }
+  if line.split.within_limit == 0 { return "{limit}, and it had all been used." }
+  "{limit}, and this took all that was left of it."
+}
+
+fn about_request(stay: Heading, use: RequestUse) -> Text {
+  request = use.request
+  name = "“{request.ask.purpose}”"
+  wait_ends = wording.deadline(use.wait_ends)
+  match use.standing {
+    :not_asked => "{name} wasn't asked until {wording.moment(request.asked_at)}, after this purchase."
+    :waiting => "{name} had no answer yet, and its wait ran until {wait_ends}."
+    :silent => "{name} asked for {wording.money(stay, request.ask.amount)}, and had no answer when its wait ended on {wait_ends}."
+    :approved(amount) => "{name} had been approved up to {wording.money(stay, amount)}."
+    :refused => "{name} had already been refused."
+    :withdrawn => "{name} had already been withdrawn."
+  }
+}
