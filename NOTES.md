@@ -43,3 +43,5 @@ The brief leaves these open. Each says what the app does today.
 - Entering an earlier purchase uses the limit first, so it can push a later one over.
 - The sitter may offer to pay some or all of an unapproved part themselves. The owner then owes that much less.
 - A stay has one sitter. Until they accept, the owner can invite someone else or delete the stay, and afterward neither.
+- A sitter can take back a sheet until the owner has answered it, and can hand in an empty one.
+- Returning some parts doesn't accept the others. Only a whole sheet is accepted, and that closes the stay.

@@ -5,4 +5,6 @@ pub type Action =
   | manage  // Edit the details, invite the sitter or delete the stay.
   | decide  // Change the terms, or answer a request.
   | ask     // Post or withdraw a request.
-  | record  // Add, correct or remove a purchase.
+  | record  // Change the purchases, or hand them in.
+  | take_back
+  | review  // Accept the sheet, or return parts of it.

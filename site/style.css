@@ -100,3 +100,15 @@ fieldset[name=code] { display: contents }
 .reasons { display: grid; gap: 0.7rem; margin: 0; padding: 0; list-style: none }
 .reasons li { display: grid; gap: 0.1rem }
 .reasons span { padding-inline-start: 1.1rem; color: var(--muted-foreground); font-size: 0.9em }
+
+.summary { display: grid; gap: 1.25rem }
+@media (min-width: 56rem) { .summary { grid-template-columns: minmax(0, 1fr) minmax(0, 1fr) } }
+
+.sums { display: grid; gap: 0.3rem; margin: 0; font-variant-numeric: tabular-nums }
+.sums div { display: flex; justify-content: space-between; gap: 1rem }
+.sums dd { margin: 0 }
+.sums .owed { padding-top: 0.4rem; border-top: 1px solid var(--border); font-size: 1.1em }
+.sums .owed > * { color: var(--foreground); font-weight: 600 }
+
+tr:has(.returned) { --row-background: light-dark(#fdf1ed, #35211d) }
+form.inline { display: grid; grid-template-columns: 1fr auto; gap: 0.5rem; align-items: end }

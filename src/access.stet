@@ -5,6 +5,7 @@ import server/backend { User }
 import server/members { Members }
 import server/private_rows
 import /share/parties { Action, Side }
+import /share/stage { Stage }
 import ./model/stay { Stay }
 import ./state { State }
 
@@ -33,21 +34,28 @@ pub fn stay_ids(db: State, user: User) -> List<Text> {
 }
 
 // Returns why someone may not do this, or none if they may. The first row that matches wins.
-table refusal(action: Action, side: Side) -> Str? {
-  :manage or :decide | :sitter => "Only the owner can do that."
-  :ask or :record    | :owner  => "Only the sitter can do that."
-  _                  | _       => none
+table refusal(action: Action, side: Side, stage: Stage) -> Str? {
+  :manage or :decide or :review | :sitter | _             => "Only the owner can do that."
+  :ask or :record or :take_back | :owner  | _             => "Only the sitter can do that."
+  _                             | _       | :accepted(_)  => "The sheet has been accepted, so this stay is closed."
+  :record                       | _       | :handed_in(_) => "The sheet is handed in. Take it back to change it."
+  :take_back or :review         | _       | :handed_in(_) => none
+  :take_back or :review         | _       | _             => "The sheet isn't handed in at the moment."
+  _                             | _       | _             => none
 }
 
 // The page offers just these.
 pub fn Opened.allowed(self) -> List<Action> {
-  Action.all.filter(action => refusal(action, @side) is none)
+  Action.all.filter(action => refusal(action, @side, @stay.stage) is none)
 }
 
 // Returns the stay if the user may do `action` to it. Otherwise the page shows why they may not.
 pub fn stay_to(db: State, user: User, id: Str, action: Action) -> Stay {
   opened = open(db, user, id)
-  if refusal(action, opened.side) is some(reason) { fail calls.forbidden(reason) }
+  if refusal(action, opened.side, opened.stay.stage) is some(reason) {
+    fail calls.forbidden(reason)
+  }
+
   opened.stay
 }
 

@@ -9,6 +9,7 @@ import ./people
 import ./purchases
 import ./requests
 import ./reset
+import ./review
 import ./sheet
 import ./state { database }
 import ./stays
@@ -29,6 +30,7 @@ pub fn add(edit router: backend.Router) {
   purchases.add_routes(edit router)
   requests.add_routes(edit router)
   reset.add_routes(edit router)
+  review.add_routes(edit router)
   sheet.add_routes(edit router)
   stays.add_routes(edit router)
   backend.add_sign_out(edit router, database)

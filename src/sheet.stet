@@ -1,16 +1,24 @@
 // The expense sheet, which the owner and the sitter see alike.
 import server/backend { User }
 import /share/permission { Split }
+import /share/stage { Stage }
 import ./access
 import ./model/lines
+import ./model/settling { Settlement }
 import ./state { State }
 
 pub type Line = lines.Line
 pub type RequestUse = lines.RequestUse
 
-pub data Sheet { lines: List<Line>, totals: Split }
+pub data Sheet { lines: List<Line>, totals: Split, settlement: Settlement, stage: Stage }
 
 export query get(user: User, db: State, stay_id: Text) -> Sheet {
-  judged = lines.of(access.open(db, user, stay_id).stay)
-  Sheet { lines: judged, totals: lines.totals(judged) }
+  stay = access.open(db, user, stay_id).stay
+  judged = lines.of(stay)
+  Sheet {
+    lines: judged,
+    totals: lines.totals(judged),
+    settlement: settling.settlement(judged),
+    stage: stay.stage,
+  }
 }

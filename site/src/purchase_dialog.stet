@@ -2,9 +2,10 @@
 import calls
 import widgets/dialog
 import ../../src/purchases
+import ../../src/review
 import ../../src/sheet { Line }
 import ../../src/stays { Heading }
-import ./parts { CategoryIcon }
+import ./parts { AmountField, CategoryIcon }
 import ./purchase_forms { CorrectionForm }
 import ./reasons { Reasons }
 import ./split_views { SplitBar }
@@ -37,13 +38,18 @@ pub view PurchaseDialog(stay: Heading, line: Line, on.close) {
             "This was entered after its permission was ended or lowered. It's judged by the time that the sitter says it was bought."
           </p>
         }
+        if line.split.unapproved > 0 { <Offer stay={stay} line={line}/> }
         <div class="row">
           if stay.may.has(:record) {
             <button on.click={@is_correcting = true}>"Correct"</button>
             <button
               class="ghost"
               on.click={
-                if await dialog.confirm("Remove this purchase?", accept: "Remove it", is_destructive: true) {
+                if await dialog.confirm(
+                  "Remove this purchase?",
+                  accept: "Remove it",
+                  is_destructive: true,
+                ) {
                   await Server.purchases.remove(stay.id, @decision.seen)
                 }
               }
@@ -56,4 +62,26 @@ pub view PurchaseDialog(stay: Heading, line: Line, on.close) {
       </div>
     }
   </dialog.Dialog>
+}
+
+view Offer(stay: Heading, line: Line) {
+  if line.sitter_pays > 0 {
+    <p class="alert">
+      "{stay.sitter else "The sitter"} has offered to pay {wording.money(stay, line.sitter_pays)} of this."
+    </p>
+  }
+  if stay.may.has(:record) {
+    <form
+      class="inline"
+      on.submit={await Server.review.offer_to_pay(stay.id, line.purchase.id, form)}
+    >
+      <AmountField
+        label="I'll pay this much myself"
+        currency={stay.currency}
+        name="amount"
+        value="{line.sitter_pays}"
+      />
+      <button>"Offer"</button>
+    </form>
+  }
 }

@@ -7,7 +7,12 @@ import ./wording
 
 pub view Reasons(stay: Heading, line: Line) {
   <ul class="reasons">
-    <Reason stay={stay} basis={:within_limit} amount={line.split.within_limit} why={about_limit(stay, line)}/>
+    <Reason
+      stay={stay}
+      basis={:within_limit}
+      amount={line.split.within_limit}
+      why={about_limit(stay, line)}
+    />
     for use in line.requests {
       <Reason
         stay={stay}
@@ -17,7 +22,12 @@ pub view Reasons(stay: Heading, line: Line) {
       />
     }
     if line.split.unapproved > 0 {
-      <Reason stay={stay} basis={:unapproved} amount={line.split.unapproved} why="No permission covered this part."/>
+      <Reason
+        stay={stay}
+        basis={:unapproved}
+        amount={line.split.unapproved}
+        why="No permission covered this part."
+      />
     }
   </ul>
 }
@@ -34,7 +44,10 @@ view Reason(stay: Heading, basis: Basis, amount: Money, why: Str) {
 
 fn about_limit(stay: Heading, line: Line) -> Text {
   cost = line.purchase.cost
-  if line.limit == 0 { return "“{cost.category.label}” had no allowance at the time." }
+  if line.limit == 0 {
+    return "“{cost.category.label}” had no allowance at the time."
+  }
+
   limit = "The limit for “{cost.category.label}” was {wording.money(stay, line.limit)} at the time"
   if line.split.within_limit == cost.amount { return "{limit}." }
   if line.split.within_limit == 0 { return "{limit}, and it had all been used." }
@@ -46,7 +59,8 @@ fn about_request(stay: Heading, use: RequestUse) -> Text {
   name = "“{request.ask.purpose}”"
   wait_ends = wording.deadline(use.wait_ends)
   match use.standing {
-    :not_asked => "{name} wasn't asked until {wording.moment(request.asked_at)}, after this purchase."
+    :not_asked =>
+      "{name} wasn't asked until {wording.moment(request.asked_at)}, after this purchase."
     :waiting => "{name} had no answer yet, and its wait ran until {wait_ends}."
     :silent => "{name} asked for {wording.money(stay, request.ask.amount)}, and had no answer when its wait ended on {wait_ends}."
     :approved(amount) => "{name} had been approved up to {wording.money(stay, amount)}."

@@ -5,6 +5,7 @@ import ../../src/sheet
 import ../../src/stays
 import ./purchase_dialog { PurchaseDialog }
 import ./purchase_forms { RecordDialog }
+import ./review_card { ReviewCard }
 import ./sheet_table { SheetTable }
 import ./split_views { Totals }
 import ./stay_layout { StayLayout }
@@ -15,7 +16,10 @@ view SheetScreen(id: Text, purchase: Int? = none) at "/stays/{id}/sheet" in Stay
   live current = await Server.sheet.get(id)
   var is_recording = false
 
-  <Totals stay={@stay} totals={@current.totals}/>
+  <div class="summary">
+    <Totals stay={@stay} totals={@current.totals}/>
+    <ReviewCard stay={@stay} sheet={@current}/>
+  </div>
   <div class="row">
     <h2>"Purchases"</h2>
     if @stay.may.has(:record) {
@@ -26,7 +30,12 @@ view SheetScreen(id: Text, purchase: Int? = none) at "/stays/{id}/sheet" in Stay
   </div>
   <SheetTable stay={@stay} sheet={@current}/>
   if @current.lines.first_where(it => it.purchase.id == purchase) is some(line) {
-    <PurchaseDialog key={line.purchase.id} stay={@stay} line={line} on.close={router.return_to("/stays/{id}/sheet")}/>
+    <PurchaseDialog
+      key={line.purchase.id}
+      stay={@stay}
+      line={line}
+      on.close={router.return_to("/stays/{id}/sheet")}
+    />
   }
   if @is_recording {
     <RecordDialog stay={@stay} on.close={@is_recording = false}/>

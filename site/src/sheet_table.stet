@@ -8,7 +8,16 @@ import ../../src/stays { Heading }
 import ./split_views { SplitTags }
 import ./wording
 
-data Row { id: Int, purpose: Text, bought_at: Moment, category: Text, amount: Money, split: Split }
+data Row {
+  id: Int,
+  purpose: Text,
+  bought_at: Moment,
+  category: Text,
+  amount: Money,
+  split: Split,
+  sitter_pays: Money,
+  is_returned: Bool,
+}
 
 Row is fields.Fields
 
@@ -22,6 +31,8 @@ pub view SheetTable(stay: Heading, sheet: Sheet) {
     category: line.purchase.cost.category.label,
     amount: line.purchase.cost.amount,
     split: line.split,
+    sitter_pays: line.sitter_pays,
+    is_returned: sheet.stage is :returned(ids, _) and ids.has(line.purchase.id),
   })
 
   live columns = [
@@ -47,7 +58,15 @@ pub view SheetTable(stay: Heading, sheet: Sheet) {
           <a class="row-link" href="/stays/{stay.id}/sheet?purchase={row.id}">{row.purpose}</a>
         }
         "bought_at" => "{wording.moment(row.bought_at)}"
-        "verdict" => <SplitTags stay={stay} split={row.split}/>
+        "verdict" => {
+          <span class="tags">
+            <SplitTags stay={stay} split={row.split}/>
+            if row.is_returned { <span class="badge returned">"Returned"</span> }
+            if row.sitter_pays > 0 {
+              <span class="badge">"Sitter pays {wording.money(stay, row.sitter_pays)}"</span>
+            }
+          </span>
+        }
         "amount" => "{wording.money(stay, row.amount)}"
         else => "{@table.cell_text(row, field)}"
       }

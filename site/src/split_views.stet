@@ -19,17 +19,15 @@ pub view SplitBar(split: Split) {
 
 // Only the groups that have something in them.
 pub view SplitTags(stay: Heading, split: Split) {
-  <span class="tags">
-    for basis in Basis.all if split.part(basis) > 0 {
-      <span class="tag {basis.name}">
-        if split.part(basis) == split.total() {
-          {basis.label}
-        } else {
-          "{wording.money(stay, split.part(basis))} {basis.label.lower_ascii()}"
-        }
-      </span>
-    }
-  </span>
+  for basis in Basis.all if split.part(basis) > 0 {
+    <span class="tag {basis.name}">
+      if split.part(basis) == split.total() {
+        {basis.label}
+      } else {
+        "{wording.money(stay, split.part(basis))} {basis.label.lower_ascii()}"
+      }
+    </span>
+  }
 }
 
 pub view Totals(stay: Heading, totals: Split) {

@@ -2,6 +2,7 @@
 import locale
 import time
 import ../../share/money { Money }
+import ../../share/stage { Stage }
 import ../../src/stays { Heading }
 
 pub fn dates(first_day: time.Date, last_day: time.Date) -> Text {
@@ -29,3 +30,10 @@ pub fn moment(at: Moment) -> Text {
 pub fn deadline(at: Moment) -> Text { moment(at + 1m - 1ms) }
 
 pub fn minutes(count: Int) -> Text { locale.duration(1m * count) }
+
+pub table stage(current: Stage) -> Str {
+  :open           => "Not handed in yet"
+  :handed_in(_)   => "Handed in"
+  :returned(_, _) => "Returned for discussion"
+  :accepted(_)    => "Accepted"
+}

@@ -19,12 +19,15 @@ pub data RequestUse {
 pub data Line {
   purchase: Purchase,
   split: Split,
-  limit: Money,  // The one that was in force.
+  sitter_pays: Money,  // Their offer, as far as there's anything unapproved for it to pay.
+  limit: Money,        // The one that was in force.
   requests: List<RequestUse>,
   // It relies on a permission that had been cut by the time that it was entered. It keeps that,
   // but only on the sitter's word for when it was bought.
   is_entered_late: Bool,
-}
+} where 0 <= sitter_pays <= split.unapproved
+
+pub fn Line.is_open_to_dispute(self) -> Bool { @sitter_pays < @split.unapproved }
 
 // The earliest purchase comes first.
 pub fn of(stay: Stay) -> List<Line> {
@@ -37,6 +40,7 @@ fn line_for(stay: Stay, purchase: Purchase, verdict: Verdict) -> Line {
   Line {
     purchase,
     split: verdict.split(),
+    sitter_pays: min(purchase.offer, verdict.unapproved),
     limit: judging.limit_at(stay.terms_history, cost.category, cost.bought_at),
     requests: cost.request_ids.map(id => RequestUse {
       id,

@@ -1,5 +1,5 @@
 // What the sitter actually spent.
-import /share/money { Price }
+import /share/money { Limit, Price }
 import /share/terms { Category }
 import /share/texts { Purpose }
 
@@ -15,5 +15,9 @@ pub data Cost {
   request_ids: RequestIds = [],
 }
 
-// `recorded_at` is when the cost was entered, or last corrected.
-pub data Purchase { id: Int, cost: Cost, recorded_at: Moment }
+pub data Purchase {
+  id: Int,
+  cost: Cost,
+  recorded_at: Moment,  // When the cost was entered, or last corrected.
+  offer: Limit = 0,     // How much of its unapproved part the sitter is willing to pay.
+}

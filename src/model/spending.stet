@@ -42,12 +42,10 @@ pub fn correct(edit stay: Stay, id: Int, cost: Cost, now: Moment) {
   position = stay.position_of(id)
   recorded_at = stay.tick(now)
   check_cost(stay, cost)
-  stay.purchases[position] = Purchase { id, cost, recorded_at }
+  stay.purchases[position] = Purchase { ..stay.purchases[position], cost, recorded_at }
 }
 
-pub fn remove(edit stay: Stay, id: Int) {
-  stay.purchases.retain(purchase => purchase.id != id)
-}
+pub fn remove(edit stay: Stay, id: Int) { stay.purchases.retain(purchase => purchase.id != id) }
 
 fn check_cost(stay: Stay, cost: Cost) {
   if cost.bought_at > stay.changed_at {

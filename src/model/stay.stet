@@ -3,6 +3,7 @@ import calls
 import /share/details { Details }
 import /share/money { Currency }
 import /share/parties { Side }
+import /share/stage { Stage }
 import /share/terms { Terms }
 import ./purchase { Purchase }
 import ./request { Request }
@@ -21,6 +22,7 @@ pub data Stay {
   requests: List<Request> = [],
   purchases: List<Purchase> = [],
   next_purchase_id: Int = 1,
+  stage: Stage = :open,
   changed_at: Moment,
 } where not terms_history.is_empty() and purchases.all(it => it.cost.bought_at <= changed_at)
 

@@ -1,0 +1,54 @@
+// What the owner owes, and the steps by which the two agree on it.
+import calls
+import /share/money { Limit, Money }
+import /share/texts { Note }
+import ./lines { Line }
+import ./stay { Stay }
+
+// `owed` is what the owner pays if they accept the sheet as it is, and `open_to_dispute` is the
+// part of that which they may return.
+pub data Settlement { permitted: Money, open_to_dispute: Money, sitter_pays: Money, owed: Money }
+
+pub fn settlement(judged: [Line]) -> Settlement {
+  spec spent = judged.sum(line => line.purchase.cost.amount)
+
+  // Each cent is paid by one of the two, and the sitter never pays for what had permission.
+  claim result.owed + result.sitter_pays == spent
+  claim result.permitted == spent - judged.sum(line => line.split.unapproved)
+  claim result.permitted <= result.owed <= spent
+
+  permitted = judged.sum(line => line.purchase.cost.amount - line.split.unapproved)
+  open_to_dispute = judged.sum(line => line.split.unapproved - line.sitter_pays)
+  sitter_pays = judged.sum(line => line.sitter_pays)
+  Settlement { permitted, open_to_dispute, sitter_pays, owed: permitted + open_to_dispute }
+}
+
+pub fn offer_to_pay(edit stay: Stay, id: Int, amount: Limit) {
+  position = stay.position_of(id)
+  if not lines.of(stay).any(line => line.purchase.id == id and amount <= line.split.unapproved) {
+    fail calls.invalid("That's more than the unapproved part.", field: "amount")
+  }
+
+  stay.purchases[position].offer = amount
+}
+
+pub fn hand_in(edit stay: Stay, now: Moment) {
+  at = stay.tick(now)
+  stay.stage = :handed_in(at)
+}
+
+pub fn accept(edit stay: Stay, now: Moment) {
+  at = stay.tick(now)
+  stay.stage = :accepted(at)
+}
+
+pub fn return_parts(edit stay: Stay, purchase_ids: [Int], note: Note) {
+  if purchase_ids.is_empty() { fail calls.invalid("Choose at least one part to return.") }
+  disputable =
+    lines.of(stay).filter(line => line.is_open_to_dispute()).map(line => line.purchase.id)
+  if not purchase_ids.all(id => disputable.has(id)) {
+    fail calls.invalid("Only an unapproved part that you're asked to pay can be returned.")
+  }
+
+  stay.stage = :returned(disputable.filter(id => purchase_ids.has(id)), note)
+}

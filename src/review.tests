@@ -1,0 +1,134 @@
+import tasks
+import test_tabs { css }
+import server/scenarios { TestClient, becomes_true, wait }
+import ./invitations { olive_and_sam }
+import ./main { play }
+import ./model/samples { vet_ask }
+import ./purchases { bought_now, spend_in_every_group }
+import ./requests
+import ./sheet
+
+with scenarios
+
+pub fn seen_stage(person: TestClient, id: Str) -> Seen<Stage> {
+  Seen.of(person.send(Server.sheet.get(id)).stage)
+}
+
+fn handed_in() -> (TestClient, TestClient, Text) {
+  (olive, sam, id) = olive_and_sam()
+  spend_in_every_group(olive, sam, id)
+  sam.send(Server.review.hand_in(id))
+  (olive, sam, id)
+}
+
+test "an owner returns one part, the sitter offers to pay some of it, and the owner accepts"
+    with test_tabs {
+  play(() => {
+    (olive, sam, id) = handed_in()
+    (owner, sitter) = (olive.open_tab("/stays/{id}/sheet"), sam.open_tab("/stays/{id}/sheet"))
+    expect owner.texts(css(".sums dd")) == ["$422.50", "$37.25", "$459.75"]
+    expect not sitter.is_visible("Record a purchase") and not sitter.is_visible("Accept the sheet")
+    owner.click("Return unapproved parts")
+    expect owner.texts(css("dialog fieldset label")) == ["Vet bill ($25.00)", "New lock ($12.25)"]
+    owner.click("Vet bill ($25.00)")
+    owner.type("What would you like to know?", "I said 30")
+    owner.click("Return them")
+
+    expect becomes_true(5s, () => sitter.is_visible("Olive: I said 30"))
+    expect sitter.texts(css("tr:has(.returned) a")) == ["New lock"]
+    wait(1s)
+    sitter.click("New lock")
+    sitter.type("I'll pay this much myself", "12.26")
+    sitter.click("Offer")
+    expect sitter.is_visible("That's more than the unapproved part.")
+    sitter.type("I'll pay this much myself", "10")
+    sitter.click("Offer")
+    sitter.click("Close")
+    sitter.click("Hand in the sheet")
+
+    expect becomes_true(5s, () => owner.is_visible("Accept the sheet"))
+    wait(1s)
+    owner.click("Accept the sheet")
+    expect owner.has_text(css("dialog"), "You agree that you owe $449.75.")
+    owner.click("Accept")
+    expect becomes_true(5s, () => sitter.is_visible("Olive owes"))
+    expect sitter.texts(css(".sums dd")) == ["$422.50", "$37.25", "−$10.00", "$449.75"]
+  })
+}
+
+test "an owner can't return what had permission, or what the sitter is paying" {
+  play(() => {
+    (olive, sam, id) = olive_and_sam()
+    spend_in_every_group(olive, sam, id)
+    sam.send(Server.review.offer_to_pay(id, 3, 12.25))
+    sam.send(Server.review.hand_in(id))
+    choices: List<List<Int>> = [[], [1], [2, 1], [3], [99]]
+    for ids in choices {
+      expect olive.send(Server.review.return_parts(id, seen_stage(olive, id), ids, "")) fails e
+        and e.kind is :invalid
+    }
+  })
+}
+
+test "an offer shrinks with the unapproved part that it was for" {
+  play(() => {
+    (olive, sam, id) = olive_and_sam()
+    _ = sam.send(Server.purchases.record(id, bought_now("Kibble", :pet_food, 40)))
+    _ = sam.send(Server.purchases.record(id, bought_now("More kibble", :pet_food, 45)))
+    sam.send(Server.review.offer_to_pay(id, 2, 25))
+    first = copy sam.send(Server.sheet.get(id)).lines[0].purchase
+    sam.send(Server.purchases.remove(id, Seen.of(first)))
+    expect olive.send(Server.sheet.get(id)).settlement.owed == 45
+  })
+}
+
+test "an owner can't decide on a sheet that was changed and handed in again behind their screen" {
+  play(() => {
+    (olive, sam, id) = handed_in()
+    seen = seen_stage(olive, id)
+    sam.send(Server.review.take_back(id))
+    expect olive.send(Server.review.accept(id, seen)) fails e and e.kind is :forbidden
+    _ = sam.send(Server.purchases.record(id, bought_now("Caviar", :pet_food, 900)))
+    sam.send(Server.review.hand_in(id))
+    expect olive.send(Server.review.accept(id, seen)) fails e and e.message == changed_since
+    expect olive.send(Server.review.return_parts(id, seen, [2], "")) fails e
+      and e.message == changed_since
+  })
+}
+
+test "a sheet that's handed in is locked, only its owner can accept it, and that's final" {
+  play(() => {
+    (olive, sam, id) = handed_in()
+    more = Server.purchases.record(id, bought_now("Treats", :pet_food, 5))
+    expect sam.send(more) fails e and e.message.contains("Take it back")
+    expect sam.send(Server.review.offer_to_pay(id, 2, 1)) fails e and e.kind is :forbidden
+    expect sam.send(Server.review.accept(id, seen_stage(sam, id))) fails e and e.kind is :forbidden
+    expect olive.send(Server.review.take_back(id)) fails e and e.kind is :forbidden
+
+    olive.send(Server.review.accept(id, seen_stage(olive, id)))
+    for call in [
+      sam.new_call(more),
+      sam.new_call(Server.review.take_back(id)),
+      sam.new_call(Server.requests.post(id, vet_ask(5))),
+      olive.new_call(Server.requests.refuse(id, 0, "")),
+      olive.new_call(Server.review.return_parts(id, seen_stage(olive, id), [2], "")),
+    ] {
+      expect call.send().contains("The sheet has been accepted")
+    }
+  })
+}
+
+test "of an acceptance and a taking back that cross, just one counts" {
+  play(() => {
+    (olive, sam, id) = handed_in()
+    simulate(only: [], () => {
+      crossing = [
+        olive.new_call(Server.review.accept(id, seen_stage(olive, id))),
+        sam.new_call(Server.review.take_back(id)),
+      ]
+      saved = tasks.map_index(2, i => crossing[i].send().status() == 200)
+      expect saved[0] != saved[1]
+      expect (seen_stage(sam, id).value is :accepted(_)) == saved[0]
+    })
+  })
+}
