@@ -81,6 +81,7 @@ pub fn invited_stay(db: State, members: Members, user: User, id: Str) -> Stay {
       and stay.invited is some(address)
       and address_of(members, user.id) == address
       and stay.sitter_id is none
+      and stay.stage is :open
       and stay.owner_id != user.id {
     return stay
   }

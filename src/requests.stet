@@ -5,6 +5,7 @@ import /share/permission { Standing }
 import /share/texts { Note }
 import ./access
 import ./model/decisions
+import ./model/fair_changes
 import ./model/judging
 import ./model/ledger
 import ./model/request { Ask, Request }
@@ -80,7 +81,9 @@ export mutation approve(
   note: Note,
 ) {
   var stay = access.stay_to(db, user, stay_id, :decide)
+  spec was = stay
   decisions.approve(edit stay, id, amount, note, now)
+  prove fair_changes.keeps_verdicts(was, stay)
   db.save(stay_id, stay)
 }
 

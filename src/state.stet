@@ -1,9 +1,10 @@
 // What the server saves, and the rules that it follows. Rows are held in memory, and each change is
 // synced to a log on disk before the reply is sent.
 import server/members
-import server/private_rows { Private }
+import server/private_rows { Private, Reader }
 import server/saved_state
 import server/store
+import ./model/fair_changes
 import ./model/stay { Stay }
 import ./roles { Role }
 
@@ -61,11 +62,94 @@ pub State is saved_state.Stored {
       only_own_name or tx.role >= Role.staff.rank(),
     )
 
-    starts_own = stays.all_changes(before.stays, (id, old_row, new_row) => {
-      old_row is not none or new_row?.read(private_rows.read_as(id))?.owner_id == tx.user_id
+    starts_and_ends = stays.all_changes(before.stays, (id, old_row, new_row) => {
+      if old_row is not none and new_row is not none { return true }
+      stay = (old_row else new_row)?.read(private_rows.read_as(id)) else return false
+      stay.owner_id == tx.user_id and stay.sitter_id is none
     })
 
-    kept_starts_own = tx.keeps_rule("nobody starts a stay in someone else's name", starts_own)
-    proved require kept_starts_own
+    kept_starts = tx.keeps_rule(
+      "only its owner adds or deletes a stay, while it has no sitter",
+      starts_and_ends,
+    )
+    proved require kept_starts
+
+    people = every_edit(before, after, private_rows.read_as, (was, will_be) => {
+      fair_changes.keeps_its_people(was, will_be, tx.user_id)
+    })
+
+    kept_people = tx.keeps_rule("nobody is put into a stay, or out of it, by someone else", people)
+    proved require kept_people
+
+    permits = every_edit(before, after, private_rows.read_as, (was, will_be) => {
+      fair_changes.only_owner_permits(was, will_be, tx.user_id)
+    })
+
+    kept_permits = tx.keeps_rule("only the owner sets limits and answers requests", permits)
+    proved require kept_permits
+
+    spends = every_edit(before, after, private_rows.read_as, (was, will_be) => {
+      fair_changes.only_sitter_spends(was, will_be, tx.user_id)
+    })
+
+    kept_spends = tx.keeps_rule("only the sitter asks and records", spends)
+    proved require kept_spends
+
+    terms = every_edit(before, after, private_rows.read_as, (was, will_be) => {
+      fair_changes.keeps_past_terms(was, will_be, tx.now)
+    })
+
+    kept_terms = tx.keeps_rule("no limit is rewritten or backdated", terms)
+    proved require kept_terms
+
+    requests = every_edit(before, after, private_rows.read_as, (was, will_be) => {
+      fair_changes.keeps_past_requests(was, will_be, tx.now)
+    })
+
+    kept_requests = tx.keeps_rule("no request or answer is rewritten or backdated", requests)
+    proved require kept_requests
+
+    turns = every_edit(before, after, private_rows.read_as, (was, will_be) => {
+      fair_changes.sheet_moves_in_turn(was, will_be, tx.user_id)
+    })
+
+    kept_turns = tx.keeps_rule("the sheet moves in turn, and is locked while it's handed in", turns)
+    proved require kept_turns
+
+    final = every_edit(before, after, private_rows.read_as, (was, will_be) => {
+      was.stage is not :accepted(_) or will_be == was
+    })
+
+    kept_final = tx.keeps_rule("an accepted stay never changes", final)
+    proved require kept_final
+
+    verdicts = every_edit(before, after, private_rows.read_as, (was, will_be) => {
+      was.sitter_id == tx.user_id or fair_changes.keeps_verdicts(was, will_be)
+    })
+
+    kept_verdicts = tx.keeps_rule("nothing that the owner does changes a verdict", verdicts)
+    proved require kept_verdicts
+
+    returns = every_edit(before, after, private_rows.read_as, (was, will_be) => {
+      fair_changes.returns_only_unapproved(was, will_be)
+    })
+
+    tx.guard_rule("only unapproved parts are returned", returns)
   }
+}
+
+// Tests each stay that has been edited. Only `rules` may make a Reader, so it passes the means.
+fn every_edit(
+  before: State,
+  after: State,
+  reader_for: fn(Str) -> Reader,
+  is_fair: fn(Stay, Stay) -> Bool,
+) -> Bool {
+  after.stays.all_changes(before.stays, (id, old_row, new_row) => {
+    (some(old_stay), some(new_stay)) = (old_row, new_row) else return true
+    reader = reader_for(id)
+    old_stay.read(reader) is some(was)
+      and new_stay.read(reader) is some(will_be)
+      and is_fair(was, will_be)
+  })
 }

@@ -1,23 +1,122 @@
 // These tests break each rule in `State.rules` on purpose. The mutations never do, so nothing else
 // would notice if a rule were weakened or removed.
-import ./model/samples { sample_stay }
+import /share/stage { Stage }
+import ./model/decisions
+import ./model/request { Approval, Refusal }
+import ./model/samples { after, sample_stay, staffed_stay, vet_ask, vet_cost, vet_limit }
+import ./model/spending
 
-// Returns whether the rules let `user_id` make this edit, starting from an empty State.
-fn is_allowed(user_id: Str, role: Int = 0, make_edit: fn(edit State)) -> Bool {
-  before = State {}
-  var after = copy before, tx = saved_state.fake_tx(user_id, Moment.epoch(), role)
-  make_edit(edit after)
-  saved_state.run_rules(before, after, edit tx)
-  tx.broken_rule is none  // It's an Error, whose text() is the rule's message, or else its name.
+// Returns the name of the first rule that this change breaks, ten hours in, or "" if it's allowed.
+fn broken_rule(before: State, user_id: Str, role: Int = 0, make_edit: fn(edit State)) -> Text {
+  var changed = copy before, tx = saved_state.fake_tx(user_id, after(10h), role)
+  make_edit(edit changed)
+  saved_state.run_rules(before, changed, edit tx)
+  tx.broken_rule.map(rule => "{rule.text()}") else ""
+}
+
+// Sam has asked for 150 more. Purchase 1 was within the limit, and 2 was partly unapproved.
+fn busy_stay(stage: Stage) -> Stay {
+  var stay = staffed_stay()
+  spending.post_request(edit stay, vet_ask(150), after(1h))
+  _ = spending.record(edit stay, vet_cost(100, 2h), after(2h))
+  _ = spending.record(edit stay, vet_cost(300, 6h, [0]), after(6h))
+  Stay { ..stay, stage }
+}
+
+fn with_stay(stay: Stay) -> State {
+  var state = State {}
+  state.save("1", stay)
+  state
+}
+
+fn refuses(user_id: Str, rule: Str, stage: Stage = :open, make_edit: fn(edit Stay)) -> Bool {
+  var stay = busy_stay(stage)
+  before = with_stay(stay)
+  make_edit(edit stay)
+  broken_rule(before, user_id, current => current.save("1", stay)).contains(rule)
 }
 
 test "only staff can set someone else's name" {
-  expect is_allowed("ann", current => current.names.put("ann", "Ann"))
-  expect not is_allowed("bo", current => current.names.put("ann", "Ann"))
-  expect is_allowed("bo", Role.staff.rank(), current => current.names.put("ann", "Ann"))
+  expect broken_rule(State {}, "ann", current => current.names.put("ann", "Ann")) == ""
+  expect broken_rule(State {}, "bo", current => current.names.put("ann", "Ann")) != ""
+  staff = Role.staff.rank()
+  expect broken_rule(State {}, "bo", staff, current => current.names.put("ann", "Ann")) == ""
 }
 
-test "nobody starts a stay in someone else's name" {
-  expect is_allowed("olive", current => current.stays.put("1", Private("1", sample_stay())))
-  expect not is_allowed("sam", current => current.stays.put("1", Private("1", sample_stay())))
+test "only its owner adds or deletes a stay, while it has no sitter" {
+  expect broken_rule(State {}, "olive", current => current.save("1", sample_stay())) == ""
+  expect broken_rule(State {}, "sam", current => current.save("1", sample_stay())) != ""
+  expect broken_rule(State {}, "olive", current => current.save("1", staffed_stay())) != ""
+  expect broken_rule(with_stay(staffed_stay()), "olive", current => current.stays.remove("1")) != ""
+}
+
+test "nobody is put into a stay, or out of it, by someone else" {
+  expect refuses("olive", "put into", stay => { stay.sitter_id = none })
+  expect refuses("mal", "put into", stay => { stay.sitter_id = "mal" })
+  expect refuses("sam", "put into", stay => { stay.owner_id = "sam" })
+}
+
+test "a sitter can't give themselves permission" {
+  expect refuses(
+    "sam",
+    "only the owner",
+    stay => decisions.approve(edit stay, 0, 5, "", after(10h)),
+  )
+  expect refuses("sam", "only the owner", stay => {
+    decisions.change_terms(edit stay, vet_limit(900), after(10h))
+  })
+}
+
+test "an owner can't touch the purchases, or ask" {
+  expect refuses("olive", "only the sitter", stay => spending.remove(edit stay, 2))
+  expect refuses("olive", "only the sitter", stay => {
+    spending.post_request(edit stay, vet_ask(5), after(10h))
+  })
+}
+
+test "nothing is rewritten or backdated" {
+  expect refuses("olive", "no limit", stay => { stay.terms_history[0].terms = vet_limit(0) })
+  expect refuses(
+    "olive",
+    "no limit",
+    stay => decisions.change_terms(edit stay, vet_limit(0), after(9h)),
+  )
+  expect refuses("olive", "no request", stay => {
+    stay.requests[0].refusal = Refusal { at: after(2h) }
+  })
+
+  expect refuses("olive", "no request", stay => {
+    stay.requests[0].approval = Approval { at: after(2h), amount: 1 }
+  })
+
+  expect refuses("olive", "no request", stay => { stay.requests[0].wait = :week })
+  expect refuses("sam", "no request", stay => { stay.requests[0].ask.amount = 900 })
+  expect refuses(
+    "sam",
+    "no request",
+    stay => spending.post_request(edit stay, vet_ask(5), after(7h)),
+  )
+}
+
+test "an answer that's dated before a recorded purchase is refused, though the clock allows it" {
+  var stay = busy_stay(:open)
+  spending.remove(edit stay, 2)
+  _ = spending.record(edit stay, vet_cost(150, 11h, [0]), after(11h))
+  before = with_stay(stay)
+  stay.requests[0].refusal = Refusal { at: after(10h) }
+  expect broken_rule(before, "olive", current => current.save("1", stay)).contains("a verdict")
+}
+
+test "the sheet moves in turn, and an accepted one is final" {
+  (handed_in, accepted) = (Stage.handed_in(after(7h)), Stage.accepted(after(8h)))
+  expect refuses("sam", "in turn", handed_in, stay => { stay.stage = accepted })
+  expect refuses("sam", "in turn", handed_in, stay => spending.remove(edit stay, 1))
+  expect refuses("olive", "in turn", stay => { stay.stage = each(handed_in, accepted) })
+  expect refuses("sam", "never changes", accepted, stay => { stay.stage = :open })
+}
+
+test "only unapproved parts are returned" {
+  handed_in = Stage.handed_in(after(7h))
+  expect refuses("olive", "unapproved", handed_in, stay => { stay.stage = :returned([1], "") })
+  expect not refuses("olive", "unapproved", handed_in, stay => { stay.stage = :returned([2], "") })
 }

@@ -68,19 +68,18 @@ view Offer(stay: Heading, line: Line) {
   if line.sitter_pays > 0 {
     <p class="alert">
       "{stay.sitter else "The sitter"} has offered to pay {wording.money(stay, line.sitter_pays)} of this."
+      if stay.may.has(:record) { " To take that back, offer 0." }
     </p>
   }
   if stay.may.has(:record) {
     <form
       class="inline"
-      on.submit={await Server.review.offer_to_pay(stay.id, line.purchase.id, form)}
+      on.submit={
+        await Server.review.offer_to_pay(stay.id, line.purchase.id, form)
+        form.reset()
+      }
     >
-      <AmountField
-        label="I'll pay this much myself"
-        currency={stay.currency}
-        name="amount"
-        value="{line.sitter_pays}"
-      />
+      <AmountField label="I'll pay this much myself" currency={stay.currency} name="amount"/>
       <button>"Offer"</button>
     </form>
   }

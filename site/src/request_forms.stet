@@ -48,6 +48,7 @@ pub view ApproveDialog(stay: Heading, listed: ListedRequest, on.close) {
   live ask = listed.request.ask
 
   <dialog.Dialog aria-label="Approve a request" on.close={on.close()}>
+    // allow(unchecked-edit): it only suggests the amount that was asked, which never changes.
     <form
       on.submit={
         await Server.requests.approve(stay.id, listed.id, form)

@@ -4,6 +4,7 @@ import calls
 import /share/money { Price }
 import /share/terms { Terms }
 import /share/texts { Note }
+import ./fair_changes
 import ./judging
 import ./request { Approval, Refusal, Request }
 import ./stay { DatedTerms, Stay }
@@ -12,7 +13,7 @@ const max_changes_of_terms = 500
 
 pub fn change_terms(edit stay: Stay, terms: Terms, now: Moment) {
   claim if succeeds { stay.latest_terms() == terms }
-  claim judging.verdicts(stay) == judging.verdicts(old stay)
+  claim fair_changes.keeps_verdicts(old stay, stay)
 
   if stay.terms_history.size >= max_changes_of_terms {
     fail calls.invalid("These limits have been changed too often. Plan a new stay instead.")
@@ -24,9 +25,23 @@ pub fn change_terms(edit stay: Stay, terms: Terms, now: Moment) {
 }
 
 pub fn approve(edit stay: Stay, id: Size, amount: Price, note: Note, now: Moment) {
-  claim judging.verdicts(stay) == judging.verdicts(old stay)
+  claim if succeeds {
+    stay.requests.get(id)?.approval == Approval { at: stay.changed_at, amount, note }
+  }
+
+  claim fair_changes.keeps_verdicts(old stay, stay)
+  claim fair_changes.keeps_past_requests(old stay, stay, now)
 
   request = open_request(stay, id)
+  check_approval(request, amount)
+  at = stay.tick(now)
+  stay.requests[id] = Request { ..request, approval: Approval { at, amount, note } }
+  proof judging.later_decisions_change_nothing(old stay, stay)
+}
+
+fn check_approval(request: Request, amount: Price) {
+  claim succeeds == (request.approval is none and amount <= request.ask.amount)
+
   if request.approval is not none { fail calls.invalid("You've already approved this request.") }
   if amount > request.ask.amount {
     fail calls.invalid(
@@ -34,14 +49,15 @@ pub fn approve(edit stay: Stay, id: Size, amount: Price, note: Note, now: Moment
       field: "amount",
     )
   }
-
-  at = stay.tick(now)
-  stay.requests[id] = Request { ..request, approval: Approval { at, amount, note } }
-  proof judging.later_decisions_change_nothing(old stay, stay)
 }
 
 pub fn refuse(edit stay: Stay, id: Size, note: Note, now: Moment) {
-  claim judging.verdicts(stay) == judging.verdicts(old stay)
+  claim if succeeds {
+    stay.requests.get(id)?.refusal == Refusal { at: stay.changed_at, note }
+  }
+
+  claim fair_changes.keeps_verdicts(old stay, stay)
+  claim fair_changes.keeps_past_requests(old stay, stay, now)
 
   request = open_request(stay, id)
   at = stay.tick(now)

@@ -23,6 +23,13 @@ pub fn limit_at(history: [DatedTerms], category: Category, at: Moment) -> Limit 
 
 // What one request allows a purchase that names it.
 fn request_allowance(requests: [Request], id: Size, cost: Cost) -> Allowance? {
+  claim every allowance: Allowance {
+    (result == allowance)
+      == (allowance.source == :request(id)
+        and id < requests.size
+        and is_granted(requests[id], cost, allowance))
+  }
+
   request = try requests.get(id)
   if request.ask.category != cost.category { return none }
   match request.standing_at(cost.bought_at) {
@@ -56,6 +63,8 @@ fn answers(requests: [Request], cost: Cost) -> List<Allowance?> {
 }
 
 fn approved_first(answers: [Allowance?]) -> List<Allowance> {
+  claim every allowance: Allowance { result.has(allowance) == answers.has(some(allowance)) }
+
   granted = answers.filter_map(answer => answer)
   granted.filter(it => it.basis is :approved) + granted.filter(it => it.basis is not :approved)
 }

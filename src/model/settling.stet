@@ -24,6 +24,8 @@ pub fn settlement(judged: [Line]) -> Settlement {
 }
 
 pub fn offer_to_pay(edit stay: Stay, id: Int, amount: Limit) {
+  claim identical(stay, Stay { ..old stay, purchases: stay.purchases })
+
   position = stay.position_of(id)
   if not lines.of(stay).any(line => line.purchase.id == id and amount <= line.split.unapproved) {
     fail calls.invalid("That's more than the unapproved part.", field: "amount")

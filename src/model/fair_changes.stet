@@ -1,0 +1,75 @@
+// What any change to a stay has to respect. `State.rules` applies these to every mutation, with the
+// stay as it `was`, as it `will_be`, and the id of the user who is changing it.
+import ./judging
+import ./lines
+import ./request { Request }
+import ./stay { Stay }
+
+pub fn keeps_its_people(was: Stay, will_be: Stay, user_id: Str) -> Bool {
+  is_accepting = was.sitter_id is none and will_be.sitter_id == user_id and user_id != was.owner_id
+  will_be.owner_id == was.owner_id and (will_be.sitter_id == was.sitter_id or is_accepting)
+}
+
+pub fn only_owner_permits(was: Stay, will_be: Stay, user_id: Str) -> Bool {
+  user_id == was.owner_id
+    or (will_be.terms_history == was.terms_history and every id, request in will_be.requests {
+      request.approval == was.requests.get(id)?.approval
+        and request.refusal == was.requests.get(id)?.refusal
+    })
+}
+
+pub fn only_sitter_spends(was: Stay, will_be: Stay, user_id: Str) -> Bool {
+  was.sitter_id == user_id
+    or (will_be.purchases == was.purchases and will_be.requests.size == was.requests.size)
+}
+
+pub fn keeps_past_terms(was: Stay, will_be: Stay, now: Moment) -> Bool {
+  will_be.currency == was.currency
+    and will_be.terms_history.size >= was.terms_history.size
+    and every i, dated in will_be.terms_history {
+      if was.terms_history.get(i) is some(earlier) { dated == earlier } else { dated.since >= now }
+    }
+}
+
+pub fn keeps_past_requests(was: Stay, will_be: Stay, now: Moment) -> Bool {
+  will_be.requests.size >= was.requests.size and every id, request in will_be.requests {
+    if was.requests.get(id) is some(earlier) {
+      only_adds_answers(earlier, request, now)
+    } else {
+      request.asked_at >= now and request.wait == was.latest_terms().wait
+    }
+  }
+}
+
+fn only_adds_answers(was: Request, will_be: Request, now: Moment) -> Bool {
+  (will_be.ask == was.ask and will_be.asked_at == was.asked_at and will_be.wait == was.wait)
+    and (will_be.approval == was.approval or is_new(was.approval?.at, will_be.approval?.at, now))
+    and (will_be.refusal == was.refusal or is_new(was.refusal?.at, will_be.refusal?.at, now))
+    and (will_be.withdrawn_at == was.withdrawn_at
+      or is_new(was.withdrawn_at, will_be.withdrawn_at, now))
+}
+
+fn is_new(was: Moment?, will_be: Moment?, now: Moment) -> Bool {
+  was is none and will_be is some(at) and at >= now
+}
+
+pub fn keeps_verdicts(was: Stay, will_be: Stay) -> Bool {
+  judging.verdicts(will_be) == judging.verdicts(was)
+}
+
+pub fn sheet_moves_in_turn(was: Stay, will_be: Stay, user_id: Str) -> Bool {
+  is_handed_in = was.stage is :handed_in(_)
+  if is_handed_in and will_be.purchases != was.purchases { return false }
+  if will_be.stage == was.stage { return true }
+  match will_be.stage {
+    :open | :handed_in(_) => was.sitter_id == user_id
+    :returned(_, _) | :accepted(_) => is_handed_in and user_id == was.owner_id
+  }
+}
+
+pub fn returns_only_unapproved(was: Stay, will_be: Stay) -> Bool {
+  if will_be.stage == was.stage { return true }
+  :returned(ids, _) = will_be.stage else return true
+  judged = lines.of(will_be)
+  ids.all(id => judged.any(line => line.purchase.id == id and line.split.unapproved > 0))
+}
