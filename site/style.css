@@ -112,3 +112,16 @@ fieldset[name=code] { display: contents }
 
 tr:has(.returned) { --row-background: light-dark(#fdf1ed, #35211d) }
 form.inline { display: grid; grid-template-columns: 1fr auto; gap: 0.5rem; align-items: end }
+
+/* The discussion */
+.reading { max-width: 44rem }
+.history { display: grid; gap: 1rem; margin: 0; padding: 0; list-style: none }
+.history li { display: grid; grid-template-columns: auto minmax(0, 1fr); gap: 0.75rem; align-items: start }
+.history p { margin: 0; overflow-wrap: anywhere }
+.history .message {
+  width: fit-content;
+  margin-top: 0.35rem;
+  padding: 0.5rem 0.8rem;
+  border-radius: 0.2rem 0.9rem 0.9rem;
+  background: color-mix(in srgb, var(--primary) 11%, transparent);
+}

@@ -3,14 +3,19 @@
 import calls
 import server/backend { User }
 import server/members { Members }
-import server/private_rows
+import server/private_rows { Private, Reader }
 import /share/parties { Action, Side }
 import /share/stage { Stage }
 import ./model/stay { Stay }
 import ./state { State }
 
 // A stay that has been opened by its owner or its sitter. Only this module can make one.
-pub check Opened { pub readonly id: Text, pub readonly side: Side, pub readonly stay: Stay }
+pub check Opened {
+  pub readonly id: Text,
+  pub readonly side: Side,
+  pub readonly stay: Stay,
+  reader: Reader,
+}
 
 // Anyone else is told just what they would be if there were no such stay.
 pub fn open(db: State, user: User, id: Str) -> Opened {
@@ -19,9 +24,17 @@ pub fn open(db: State, user: User, id: Str) -> Opened {
   }
 
   stored = db.stays.get(id) else fail no_such_stay()
-  stay = stored.read(private_rows.read_as(id)) else fail no_such_stay()
+  reader = private_rows.read_as(id)
+  stay = stored.read(reader) else fail no_such_stay()
   side = stay.side_of(user.id) else fail no_such_stay()
-  Opened { id, side, stay }
+  Opened { id, side, stay, reader }
+}
+
+// Returns none if the row is another stay's.
+pub fn Opened.read<T>(self, row: Private<T>) -> read T? {
+  from row
+
+  row.read(@reader)
 }
 
 fn no_such_stay() -> calls.CallError {

@@ -4,11 +4,13 @@ import calls
 import email { Email }
 import time
 import server/backend { Tx, User }
+import /share/events { Deed }
 import /share/details { HomeName }
 import /share/money { Currency }
 import /share/terms { Terms }
 import ./access
 import ./account
+import ./history
 import ./state { database, State }
 
 // The owner's notes are left out, since they may say where the key is.
@@ -62,7 +64,7 @@ export mutation accept(user: User, edit db: State, edit tx: Tx, stay_id: Text) {
   var stay = access.invited_stay(db, tx.members, user, stay_id)
   stay.invited = none
   stay.sitter_id = user.id
-  db.save(stay_id, stay)
+  history.commit(edit db, edit tx, stay_id, stay, Deed { event: :joined })
 }
 
 export mutation decline(user: User, edit db: State, edit tx: Tx, stay_id: Text) {

@@ -1,9 +1,11 @@
 // A stay's terms, and how much of each limit is left.
 import calls { Edit }
-import server/backend { Now, User }
+import server/backend { Now, Tx, User }
+import /share/events { Deed }
 import /share/money { Money }
 import /share/terms { Category, Terms }
 import ./access
+import ./history
 import ./model/decisions
 import ./model/judging
 import ./model/ledger
@@ -28,15 +30,16 @@ export query current(user: User, db: State, stay_id: Text) -> CurrentTerms {
 export mutation change(
   user: User,
   edit db: State,
-  now: Now,
+  edit tx: Tx,
   stay_id: Text,
   typed: Edit<Terms>,
 ) -> Terms {
   var stay = access.stay_to(db, user, stay_id, :decide)
-  terms = typed.over(stay.latest_terms())
-  if terms != stay.latest_terms() {
-    decisions.change_terms(edit stay, terms, now)
-    db.save(stay_id, stay)
+  saved = stay.latest_terms()
+  terms = typed.over(saved)
+  if terms != saved {
+    decisions.change_terms(edit stay, terms, tx.now)
+    history.commit(edit db, edit tx, stay_id, stay, Deed { event: :changed_terms(saved, terms) })
   }
 
   terms

@@ -1,10 +1,12 @@
 // Recording what was spent, and correcting it.
 import calls { Edit, Seen }
-import server/backend { Now, User }
+import server/backend { Now, Tx, User }
+import /share/events { Bought, Deed }
 import /share/money { Money, Price }
 import /share/terms { Category }
 import /share/texts { Purpose }
 import ./access
+import ./history
 import ./model/lines { Line }
 import ./model/purchase { Cost, Purchase, RequestIds }
 import ./model/spending
@@ -42,38 +44,58 @@ fn Entry.cost(self, stay: Stay, now: Moment) -> Cost {
   }
 }
 
+fn bought(cost: Cost) -> Bought {
+  Bought { purpose: cost.purpose, category: cost.category, amount: cost.amount, at: cost.bought_at }
+}
+
 // Returns the new purchase's id.
-export mutation record(user: User, edit db: State, now: Now, stay_id: Text, entry: Entry) -> Int {
+export mutation record(
+  user: User,
+  edit db: State,
+  edit tx: Tx,
+  stay_id: Text,
+  entry: Entry,
+) -> Int {
   var stay = access.stay_to(db, user, stay_id, :record)
-  id = spending.record(edit stay, entry.cost(stay, now), now)
-  db.save(stay_id, stay)
+  cost = entry.cost(stay, tx.now)
+  id = spending.record(edit stay, cost, tx.now)
+  deed = Deed { event: :recorded(bought(cost)), purchase_id: id }
+  history.commit(edit db, edit tx, stay_id, stay, deed)
   id
 }
 
 export mutation correct(
   user: User,
   edit db: State,
-  now: Now,
+  edit tx: Tx,
   stay_id: Text,
   id: Int,
   typed: Edit<Entry>,
 ) -> Entry {
   var stay = access.stay_to(db, user, stay_id, :record)
   saved = copy stay.purchase(id).cost
-  cost = typed.over(Entry.of(saved)).cost(stay, now)
+  cost = typed.over(Entry.of(saved)).cost(stay, tx.now)
   if cost != saved {
-    spending.correct(edit stay, id, cost, now)
-    db.save(stay_id, stay)
+    spending.correct(edit stay, id, cost, tx.now)
+    deed = Deed { event: :corrected(bought(saved), bought(cost)), purchase_id: id }
+    history.commit(edit db, edit tx, stay_id, stay, deed)
   }
 
   Entry.of(cost)
 }
 
-export mutation remove(user: User, edit db: State, stay_id: Text, seen: Seen<Purchase>) {
+export mutation remove(
+  user: User,
+  edit db: State,
+  edit tx: Tx,
+  stay_id: Text,
+  seen: Seen<Purchase>,
+) {
   var stay = access.stay_to(db, user, stay_id, :record)
   seen.check_unchanged(stay.purchase(seen.value.id))
   spending.remove(edit stay, seen.value.id)
-  db.save(stay_id, stay)
+  deed = Deed { event: :removed(bought(seen.value.cost)), purchase_id: seen.value.id }
+  history.commit(edit db, edit tx, stay_id, stay, deed)
 }
 
 // `displaced` is how much more of the other purchases would be unapproved, since one that's dated

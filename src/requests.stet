@@ -1,11 +1,12 @@
 // Asking to spend more, and answering. What's asked never changes, so an id is enough to answer by.
-import server/backend { Now, User }
+import server/backend { Now, Tx, User }
+import /share/events { Deed }
 import /share/money { Money, Price }
 import /share/permission { Standing }
 import /share/texts { Note }
 import ./access
+import ./history
 import ./model/decisions
-import ./model/fair_changes
 import ./model/judging
 import ./model/ledger
 import ./model/request { Ask, Request }
@@ -59,36 +60,45 @@ fn describe(id: Size, request: Request, now: Moment, used: Money) -> ListedReque
   }
 }
 
-export mutation post(user: User, edit db: State, now: Now, stay_id: Text, ask: Ask) {
+export mutation post(user: User, edit db: State, edit tx: Tx, stay_id: Text, ask: Ask) {
   var stay = access.stay_to(db, user, stay_id, :ask)
-  spending.post_request(edit stay, ask, now)
-  db.save(stay_id, stay)
+  spending.post_request(edit stay, ask, tx.now)
+  deed = Deed { event: :asked(ask.purpose, ask.amount, stay.latest_terms().wait), note: ask.note }
+  history.commit(edit db, edit tx, stay_id, stay, deed)
 }
 
-export mutation withdraw(user: User, edit db: State, now: Now, stay_id: Text, id: Size) {
+export mutation withdraw(user: User, edit db: State, edit tx: Tx, stay_id: Text, id: Size) {
   var stay = access.stay_to(db, user, stay_id, :ask)
-  spending.withdraw_request(edit stay, id, now)
-  db.save(stay_id, stay)
+  spending.withdraw_request(edit stay, id, tx.now)
+  deed = Deed { event: :withdrew(stay.requests[id].ask.purpose) }
+  history.commit(edit db, edit tx, stay_id, stay, deed)
 }
 
 export mutation approve(
   user: User,
   edit db: State,
-  now: Now,
+  edit tx: Tx,
   stay_id: Text,
   id: Size,
   amount: Price,
   note: Note,
 ) {
   var stay = access.stay_to(db, user, stay_id, :decide)
-  spec was = stay
-  decisions.approve(edit stay, id, amount, note, now)
-  prove fair_changes.keeps_verdicts(was, stay)
-  db.save(stay_id, stay)
+  decisions.approve(edit stay, id, amount, note, tx.now)
+  deed = Deed { event: :approved(stay.requests[id].ask.purpose, amount), note }
+  history.commit(edit db, edit tx, stay_id, stay, deed)
 }
 
-export mutation refuse(user: User, edit db: State, now: Now, stay_id: Text, id: Size, note: Note) {
+export mutation refuse(
+  user: User,
+  edit db: State,
+  edit tx: Tx,
+  stay_id: Text,
+  id: Size,
+  note: Note,
+) {
   var stay = access.stay_to(db, user, stay_id, :decide)
-  decisions.refuse(edit stay, id, note, now)
-  db.save(stay_id, stay)
+  decisions.refuse(edit stay, id, note, tx.now)
+  deed = Deed { event: :refused(stay.requests[id].ask.purpose), note }
+  history.commit(edit db, edit tx, stay_id, stay, deed)
 }

@@ -1,44 +1,55 @@
 // Handing in the sheet, and the owner's answer to it.
 import calls { Seen }
-import server/backend { Now, User }
+import server/backend { Now, Tx, User }
+import /share/events { Deed }
 import /share/money { Limit }
 import /share/stage { Stage }
 import /share/texts { Note }
 import ./access
+import ./history
 import ./model/settling
 import ./state { State }
 
-export mutation hand_in(user: User, edit db: State, now: Now, stay_id: Text) {
+export mutation hand_in(user: User, edit db: State, edit tx: Tx, stay_id: Text) {
   var stay = access.stay_to(db, user, stay_id, :record)
-  settling.hand_in(edit stay, now)
-  db.save(stay_id, stay)
+  settling.hand_in(edit stay, tx.now)
+  history.commit(edit db, edit tx, stay_id, stay, Deed { event: :handed_in(settling.owed(stay)) })
 }
 
-export mutation take_back(user: User, edit db: State, stay_id: Text) {
+export mutation take_back(user: User, edit db: State, edit tx: Tx, stay_id: Text) {
   var stay = access.stay_to(db, user, stay_id, :take_back)
   stay.stage = :open
-  db.save(stay_id, stay)
+  history.commit(edit db, edit tx, stay_id, stay, Deed { event: :took_back })
 }
 
 // An amount of 0 takes the offer back.
-export mutation offer_to_pay(user: User, edit db: State, stay_id: Text, id: Int, amount: Limit) {
+export mutation offer_to_pay(
+  user: User,
+  edit db: State,
+  edit tx: Tx,
+  stay_id: Text,
+  id: Int,
+  amount: Limit,
+) {
   var stay = access.stay_to(db, user, stay_id, :record)
   settling.offer_to_pay(edit stay, id, amount)
-  db.save(stay_id, stay)
+  deed = Deed { event: :offered(stay.purchase(id).cost.purpose, amount), purchase_id: id }
+  history.commit(edit db, edit tx, stay_id, stay, deed)
 }
 
 const changed_since = "The sheet has been handed in again since you saw it. Look it over first."
 
-export mutation accept(user: User, edit db: State, now: Now, stay_id: Text, seen: Seen<Stage>) {
+export mutation accept(user: User, edit db: State, edit tx: Tx, stay_id: Text, seen: Seen<Stage>) {
   var stay = access.stay_to(db, user, stay_id, :review)
   seen.check_unchanged(stay.stage, message: changed_since)
-  settling.accept(edit stay, now)
-  db.save(stay_id, stay)
+  settling.accept(edit stay, tx.now)
+  history.commit(edit db, edit tx, stay_id, stay, Deed { event: :accepted(settling.owed(stay)) })
 }
 
 export mutation return_parts(
   user: User,
   edit db: State,
+  edit tx: Tx,
   stay_id: Text,
   seen: Seen<Stage>,
   purchase_ids: List<Int>,
@@ -47,5 +58,6 @@ export mutation return_parts(
   var stay = access.stay_to(db, user, stay_id, :review)
   seen.check_unchanged(stay.stage, message: changed_since)
   settling.return_parts(edit stay, purchase_ids, note)
-  db.save(stay_id, stay)
+  purposes = stay.purchases.filter(it => purchase_ids.has(it.id)).map(it => Text(it.cost.purpose))
+  history.commit(edit db, edit tx, stay_id, stay, Deed { event: :returned(purposes), note })
 }

@@ -4,6 +4,7 @@ import server/members
 import server/private_rows { Private, Reader }
 import server/saved_state
 import server/store
+import /share/events { Deed }
 import ./model/fair_changes
 import ./model/stay { Stay }
 import ./roles { Role }
@@ -23,11 +24,15 @@ pub StayIndexes is store.Indexes<Text, Private<Stay>> {
   }
 }
 
+pub data HistoryEntry { by: Text, at: Moment, deed: Deed }
+
 // A private row belongs to its stay's id, and only access.stet can look inside one.
 pub type State {
   // By user id. Show these to others, and not email addresses.
   pub names: store.Table<Text, UserName> = store.Table(),
   pub stays: store.Table<Text, Private<Stay>, store.InMemory, StayIndexes> = store.Table(),
+  // By the stay's id and then the entry's, which sorts after earlier ones.
+  pub history: store.Table<(Text, Text), Private<HistoryEntry>> = store.Table(),
 }
 
 pub State is store.Tables
@@ -54,7 +59,7 @@ pub State is saved_state.Stored {
   // This runs after every change, whichever mutation, job or sign-up made it. If a rule is broken,
   // nothing is saved. state.tests breaks each one on purpose.
   fn rules(before: State, after: State, edit tx: saved_state.Tx) {
-    State { names, stays } = after
+    State { names, stays, history } = after
 
     only_own_name = names.all_changes(before.names, (member_id, _, _) => member_id == tx.user_id)
     tx.guard_rule(
@@ -135,6 +140,13 @@ pub State is saved_state.Stored {
     })
 
     tx.guard_rule("only unapproved parts are returned", returns)
+
+    is_fixed = history.all_changes(before.history, (key, old_row, new_row) => {
+      if old_row is not none { return new_row is none and not stays.has(key.0) }
+      new_row?.read(private_rows.read_as(key.0))?.by == tx.user_id
+    })
+
+    tx.guard_rule("the history is only added to, in one's own name", is_fixed)
   }
 }
 

@@ -120,3 +120,12 @@ test "only unapproved parts are returned" {
   expect refuses("olive", "unapproved", handed_in, stay => { stay.stage = :returned([1], "") })
   expect not refuses("olive", "unapproved", handed_in, stay => { stay.stage = :returned([2], "") })
 }
+
+test "the history is only added to, in one's own name" {
+  entry = Private("1", HistoryEntry { by: "sam", at: after(1h), deed: Deed { event: :joined } })
+  var before = with_stay(staffed_stay())
+  before.history.put(("1", "a"), entry)
+  expect broken_rule(before, "sam", current => current.history.put(("1", "b"), entry)) == ""
+  expect broken_rule(before, "olive", current => current.history.put(("1", "b"), entry)) != ""
+  expect broken_rule(before, "sam", current => current.history.remove(("1", "a"))) != ""
+}

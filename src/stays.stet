@@ -2,12 +2,14 @@
 import calls { Edit }
 import server/backend { Tx, User }
 import server/private_rows { Private }
+import /share/events { Deed }
 import /share/details { Details }
 import /share/money { Currency }
 import /share/parties { Action, Side }
 import /share/terms { Terms }
 import ./access
 import ./account
+import ./history
 import ./model/stay { DatedTerms, Stay }
 import ./state { State }
 
@@ -24,6 +26,7 @@ export mutation create(user: User, edit db: State, edit tx: Tx, plan: Plan) -> T
   }
 
   db.stays.insert(id, Private(id, stay))
+  history.add(edit db, edit tx, id, Deed { event: :planned(plan.terms) })
   id
 }
 
@@ -41,6 +44,7 @@ export mutation delete(user: User, edit db: State, id: Text) {
   }
 
   db.stays.remove(id)
+  for key in db.history.all().under(id).keys() { db.history.remove(key) }
 }
 
 // What heads each of a stay's screens. `side` and `may` are the reader's.

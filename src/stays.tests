@@ -34,6 +34,17 @@ test "an owner sets up a stay, and is told if its dates are backward" with test_
   })
 }
 
+test "an owner deletes a stay that has no sitter, and nothing of it is left" with test_tabs {
+  play(() => {
+    olive = joined("Olive")
+    tab = olive.open_tab("/stays/{olive.send(Server.stays.create(sample_plan()))}")
+    tab.click("Delete this stay")
+    tab.click("Delete")
+    expect tab.is_visible("No stays yet")
+    expect scenarios.stored_rows("history").is_empty()
+  })
+}
+
 test "a stay is listed only for the people in it" {
   play(() => {
     olive = joined("Olive")

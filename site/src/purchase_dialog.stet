@@ -5,6 +5,7 @@ import ../../src/purchases
 import ../../src/review
 import ../../src/sheet { Line }
 import ../../src/stays { Heading }
+import ./discussion { PurchaseDiscussion }
 import ./parts { AmountField, CategoryIcon }
 import ./purchase_forms { CorrectionForm }
 import ./reasons { Reasons }
@@ -59,6 +60,8 @@ pub view PurchaseDialog(stay: Heading, line: Line, on.close) {
           }
           <button class="end" autofocus on.click={on.close()}>"Close"</button>
         </div>
+        <hr/>
+        <PurchaseDiscussion stay={stay} purchase_id={line.purchase.id}/>
       </div>
     }
   </dialog.Dialog>

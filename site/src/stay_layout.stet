@@ -5,9 +5,10 @@ import ../../src/stays
 import ./layout { Shell }
 import ./wording
 
-table Tab  | label: Str {
-  overview | "Permissions"
-  sheet    | "Expense sheet"
+table Tab    | label: Str {
+  overview   | "Permissions"
+  sheet      | "Expense sheet"
+  discussion | "Discussion"
 }
 
 pub view StayLayout(id: Text, children: view()) at "/stays/{id}" in Shell {

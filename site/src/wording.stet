@@ -1,6 +1,7 @@
 // How amounts and times are put into words.
 import locale
 import time
+import ../../share/events { Event }
 import ../../share/money { Money }
 import ../../share/stage { Stage }
 import ../../src/stays { Heading }
@@ -36,4 +37,8 @@ pub table stage(current: Stage) -> Str {
   :handed_in(_)   => "Handed in"
   :returned(_, _) => "Returned for discussion"
   :accepted(_)    => "Accepted"
+}
+
+pub fn event(stay: Heading, happened: Event) -> Text {
+  happened.words(amount => money(stay, amount), moment)
 }

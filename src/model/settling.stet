@@ -23,6 +23,8 @@ pub fn settlement(judged: [Line]) -> Settlement {
   Settlement { permitted, open_to_dispute, sitter_pays, owed: permitted + open_to_dispute }
 }
 
+pub fn owed(stay: Stay) -> Money { settlement(lines.of(stay)).owed }
+
 pub fn offer_to_pay(edit stay: Stay, id: Int, amount: Limit) {
   claim identical(stay, Stay { ..old stay, purchases: stay.purchases })
 

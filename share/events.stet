@@ -1,0 +1,79 @@
+// The things that happen in a stay, and the words for them in its history.
+import ./money { Money }
+import ./terms { Category, Terms, Wait }
+import ./texts { Note, Purpose }
+
+pub data Bought { purpose: Purpose, category: Category, amount: Money, at: Moment }
+
+pub type Event =
+  | planned(terms: Terms)
+  | joined
+  | changed_terms(from: Terms, to: Terms)
+  | asked(purpose: Purpose, amount: Money, wait: Wait)
+  | approved(purpose: Purpose, amount: Money)
+  | refused(purpose: Purpose)
+  | withdrew(purpose: Purpose)
+  | recorded(bought: Bought)
+  | corrected(from: Bought, to: Bought)
+  | removed(bought: Bought)
+  | offered(purpose: Purpose, amount: Money)
+  | handed_in(owed: Money)
+  | took_back
+  | returned(purposes: List<Text>)
+  | accepted(owed: Money)
+  | wrote(about: Purpose?)
+
+// `note` is what the person said as they did it, and `purchase_id` is what it concerns.
+pub data Deed { event: Event, note: Note = "", purchase_id: Int? = none }
+
+// Completes a sentence that begins with the person's name.
+pub fn Event.words(self, money: fn(Money) -> Text, moment: fn(Moment) -> Text) -> Text {
+  match self {
+    :planned(terms) => "planned the stay: {new_terms(terms, money)}"
+    :joined => "agreed to look after the home"
+    :changed_terms(from, to) => "changed {differences(from, to, money)}"
+    :asked(purpose, amount, _) => "asked for {money(amount)} more, for “{purpose}”"
+    :approved(purpose, amount) => "approved {money(amount)} for “{purpose}”"
+    :refused(purpose) => "refused “{purpose}”"
+    :withdrew(purpose) => "withdrew the request for “{purpose}”"
+    :recorded(bought) => "recorded {bought.words(money, moment)}"
+    :corrected(from, to) if from == to => "changed which requests “{to.purpose}” was for"
+    :corrected(from, to) => "corrected {from.words(money, moment)} to {to.words(money, moment)}"
+    :removed(bought) => "removed {bought.words(money, moment)}"
+    :offered(purpose, amount) if amount == 0 => "took back the offer to pay for “{purpose}”"
+    :offered(purpose, amount) => "offered to pay {money(amount)} of “{purpose}”"
+    :handed_in(owed) => "handed in the sheet, for {money(owed)}"
+    :took_back => "took the sheet back"
+    :returned(purposes) => "returned {purposes.map(it => "“{it}”").join(", ")} for discussion"
+    :accepted(owed) => "accepted the sheet, and owes {money(owed)}"
+    :wrote(some(purpose)) => "wrote about “{purpose}”"
+    :wrote(none) => "wrote"
+  }
+}
+
+fn Bought.words(self, money: fn(Money) -> Text, moment: fn(Moment) -> Text) -> Text {
+  "“{@purpose}” ({money(@amount)}, {@category.label}, bought {moment(@at)})"
+}
+
+fn new_terms(terms: Terms, money: fn(Money) -> Text) -> Text {
+  limits = Category.all
+    .filter(category => terms.limits.on(category) > 0)
+    .map(category => "{category.label} {money(terms.limits.on(category))}")
+  (limits + ["a wait of {terms.wait.label}"]).join(", ")
+}
+
+fn differences(from: Terms, to: Terms, money: fn(Money) -> Text) -> Text {
+  var changes = List<Text>()
+  for category in Category.all {
+    (was, is_now) = (from.limits.on(category), to.limits.on(category))
+    if was != is_now {
+      changes.push("{category.label} from {money(was)} to {money(is_now)}")
+    }
+  }
+
+  if from.wait != to.wait {
+    changes.push("the wait from {from.wait.label} to {to.wait.label}")
+  }
+
+  changes.join(", ")
+}

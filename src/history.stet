@@ -1,0 +1,66 @@
+// The record of what each person did and wrote, which both can read and neither can change.
+import calls
+import server/backend { Tx, User }
+import server/private_rows { Private }
+import /share/events { Deed }
+import /share/texts { Note }
+import ./access
+import ./account
+import ./model/stay { Stay }
+import ./state { HistoryEntry, State }
+
+// Saves a stay that the user has changed, along with what they did.
+pub fn commit(edit db: State, edit tx: Tx, stay_id: Str, stay: Stay, deed: Deed) {
+  db.save(stay_id, stay)
+  add(edit db, edit tx, stay_id, deed)
+}
+
+pub fn add(edit db: State, edit tx: Tx, stay_id: Str, deed: Deed) {
+  entry = HistoryEntry { by: tx.user_id, at: tx.now, deed }
+  db.history.insert((stay_id, tx.new_id()), Private(stay_id, entry))
+}
+
+// People can still write once the sheet is accepted, as to say that they've paid.
+export mutation write(
+  user: User,
+  edit db: State,
+  edit tx: Tx,
+  stay_id: Text,
+  purchase_id: Int?,
+  note: Note,
+) {
+  stay = access.open(db, user, stay_id).stay
+  if note.is_blank() { fail calls.invalid("Write something first.", field: "note") }
+  about = purchase_id.map(id => copy stay.purchase(id).cost.purpose)
+  add(edit db, edit tx, stay_id, Deed { event: :wrote(about), note, purchase_id })
+}
+
+pub data ListedEntry { key id: Text, name: Text, at: Moment, deed: Deed }
+
+// `next` is what to pass as `before` for the older entries, if there are any.
+pub data HistoryPage { entries: List<ListedEntry>, next: Text? }
+
+const page_size = 50
+
+// The newest comes first. With a `purchase_id`, it has only what concerns that purchase.
+export query list(
+  user: User,
+  db: State,
+  stay_id: Text,
+  purchase_id: Int?,
+  before: Text?,
+) -> HistoryPage {
+  opened = access.open(db, user, stay_id)
+  page = db.history.all().under(stay_id).reversed().page(before else "", page_size, (key, row) => {
+    entry = opened.read(row) else return none
+    if purchase_id is not none and entry.deed.purchase_id != purchase_id { return none }
+    some(ListedEntry {
+      id: key.1,
+      name: account.name_of(db, entry.by),
+      at: entry.at,
+      deed: entry.deed,
+    })
+  })
+
+  HistoryPage { entries: page.items, next: page.next }
+}
