@@ -45,3 +45,5 @@ The brief leaves these open. Each says what the app does today.
 - A stay has one sitter. Until they accept, the owner can invite someone else or delete the stay, and afterward neither.
 - A sitter can take back a sheet until the owner has answered it, and can hand in an empty one.
 - Returning some parts doesn't accept the others. Only a whole sheet is accepted, and that closes the stay.
+- Each person is mailed when the other asks, answers, changes the terms, writes, or hands in or answers the sheet. A wait runs from when the request is posted, even if its mail is late or lost.
+- A stay holds up to 500 purchases, 200 requests and 500 sets of limits. A purchase names up to 10 requests, and a person sends up to 20 invitations a day.

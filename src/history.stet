@@ -7,17 +7,19 @@ import /share/texts { Note }
 import ./access
 import ./account
 import ./model/stay { Stay }
+import ./notices
 import ./state { HistoryEntry, State }
 
 // Saves a stay that the user has changed, along with what they did.
 pub fn commit(edit db: State, edit tx: Tx, stay_id: Str, stay: Stay, deed: Deed) {
   db.save(stay_id, stay)
-  add(edit db, edit tx, stay_id, deed)
+  add(edit db, edit tx, stay_id, stay, deed)
 }
 
-pub fn add(edit db: State, edit tx: Tx, stay_id: Str, deed: Deed) {
+pub fn add(edit db: State, edit tx: Tx, stay_id: Str, stay: Stay, deed: Deed) {
   entry = HistoryEntry { by: tx.user_id, at: tx.now, deed }
   db.history.insert((stay_id, tx.new_id()), Private(stay_id, entry))
+  notices.tell_other_side(db, edit tx, stay_id, stay, deed)
 }
 
 // People can still write once the sheet is accepted, as to say that they've paid.
@@ -32,7 +34,7 @@ export mutation write(
   stay = access.open(db, user, stay_id).stay
   if note.is_blank() { fail calls.invalid("Write something first.", field: "note") }
   about = purchase_id.map(id => copy stay.purchase(id).cost.purpose)
-  add(edit db, edit tx, stay_id, Deed { event: :wrote(about), note, purchase_id })
+  add(edit db, edit tx, stay_id, stay, Deed { event: :wrote(about), note, purchase_id })
 }
 
 pub data ListedEntry { key id: Text, name: Text, at: Moment, deed: Deed }

@@ -11,7 +11,8 @@ import /share/terms { Terms }
 import ./access
 import ./account
 import ./history
-import ./state { database, State }
+import ./notices
+import ./state { DailyCount, database, State }
 
 // The owner's notes are left out, since they may say where the key is.
 pub data Invitation {
@@ -49,8 +50,27 @@ export mutation send(user: User, edit db: State, edit tx: Tx, stay_id: Text, ema
     fail calls.invalid("That's your own address. Enter your sitter's.", field: "email")
   }
 
+  count_invitation(edit db, user.id, time.date(tx.now))
   stay.invited = address
   db.save(stay_id, stay)
+  notices.invite(db, edit tx, stay_id, address)
+}
+
+// Anyone can join, and an invitation mails any address, so without this the site could send spam.
+const max_invitations_a_day = 20
+
+fn count_invitation(edit db: State, user_id: Str, day: time.Date) {
+  count = if db.invitations_sent.get(user_id) is some(sent) and sent.day == day {
+    sent.count
+  } else {
+    0
+  }
+
+  if count >= max_invitations_a_day {
+    fail calls.invalid("You've sent {max_invitations_a_day} invitations today. Try again tomorrow.")
+  }
+
+  db.invitations_sent.put(user_id, DailyCount { day, count: count + 1 })
 }
 
 export mutation withdraw(user: User, edit db: State, stay_id: Text) {

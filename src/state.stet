@@ -1,5 +1,6 @@
 // What the server saves, and the rules that it follows. Rows are held in memory, and each change is
 // synced to a log on disk before the reply is sent.
+import time
 import server/members
 import server/private_rows { Private, Reader }
 import server/saved_state
@@ -26,6 +27,8 @@ pub StayIndexes is store.Indexes<Text, Private<Stay>> {
 
 pub data HistoryEntry { by: Text, at: Moment, deed: Deed }
 
+pub data DailyCount { day: time.Date, count: Int }
+
 // A private row belongs to its stay's id, and only access.stet can look inside one.
 pub type State {
   // By user id. Show these to others, and not email addresses.
@@ -33,6 +36,7 @@ pub type State {
   pub stays: store.Table<Text, Private<Stay>, store.InMemory, StayIndexes> = store.Table(),
   // By the stay's id and then the entry's, which sorts after earlier ones.
   pub history: store.Table<(Text, Text), Private<HistoryEntry>> = store.Table(),
+  pub invitations_sent: store.Table<Text, DailyCount> = store.Table(),  // by the sender's id
 }
 
 pub State is store.Tables
@@ -59,7 +63,7 @@ pub State is saved_state.Stored {
   // This runs after every change, whichever mutation, job or sign-up made it. If a rule is broken,
   // nothing is saved. state.tests breaks each one on purpose.
   fn rules(before: State, after: State, edit tx: saved_state.Tx) {
-    State { names, stays, history } = after
+    State { names, stays, history, invitations_sent: _ } = after
 
     only_own_name = names.all_changes(before.names, (member_id, _, _) => member_id == tx.user_id)
     tx.guard_rule(

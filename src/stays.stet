@@ -26,7 +26,7 @@ export mutation create(user: User, edit db: State, edit tx: Tx, plan: Plan) -> T
   }
 
   db.stays.insert(id, Private(id, stay))
-  history.add(edit db, edit tx, id, Deed { event: :planned(plan.terms) })
+  history.add(edit db, edit tx, id, stay, Deed { event: :planned(plan.terms) })
   id
 }
 

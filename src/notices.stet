@@ -1,0 +1,96 @@
+// Mail that tells someone what the other person has done. Silence is only fair to an owner who has
+// been told that they were asked. A notice is queued in the change that causes it, so a crash can't
+// lose it.
+import error
+import json { Json }
+import smtp
+import server/backend { Tx }
+import server/jobs
+import server/mail
+import /share/events { Deed, Event }
+import ./access
+import ./account
+import ./account_mail
+import ./mail_settings { Mailer }
+import ./model/stay { Stay }
+import ./state { database, State }
+
+// With no `stay_id`, its link leads to the first screen.
+data Notice { to: Text, subject: Text, text: Text, stay_id: Text? }
+
+Notice is Json { is_saved = true }
+
+data Notices {}
+
+Notices is jobs.Queue {
+  name = "notices"
+  Value = Notice
+}
+
+// Purchases aren't mailed one by one, since the owner gets the whole sheet.
+table subject_for(event: Event) -> Str? {
+  :joined              => "Your sitter has accepted"
+  :changed_terms(_, _) => "The limits or the wait have changed"
+  :asked(_, _, _)      => "Your sitter is asking to spend more"
+  :approved(_, _)      => "Your request was approved"
+  :refused(_)          => "Your request was refused"
+  :withdrew(_)         => "A request was withdrawn"
+  :handed_in(_)        => "The expense sheet is ready for you"
+  :returned(_)         => "The expense sheet was returned"
+  :accepted(_)         => "The expense sheet was accepted"
+  :wrote(_)            => "You have a new message"
+  else                 => none
+}
+
+pub fn tell_other_side(db: State, edit tx: Tx, stay_id: Str, stay: Stay, deed: Deed) {
+  subject = subject_for(deed.event) else return
+  sitter_id = stay.sitter_id else return
+  other_id = if tx.user_id == sitter_id { stay.owner_id } else { sitter_id }
+  to = access.address_of(tx.members, other_id) else return
+  text = describe(account.name_of(db, tx.user_id), stay, deed)
+  Notices {}.add(edit tx, stay_id, Notice { to, subject, text, stay_id })
+}
+
+fn describe(name: Str, stay: Stay, deed: Deed) -> Text {
+  words = deed.event.words(amount => "{amount} {stay.currency.code}", at => "{at}")
+  var text = "{stay.details.home}: {name} {words}."
+  if not deed.note.is_blank() { text.add("\n\n“{deed.note}”") }
+  if deed.event is :asked(_, _, wait) {
+    text.add("\n\nUnless you answer within {wait.label} of their asking, they may go ahead.")
+  }
+
+  text
+}
+
+pub fn invite(db: State, edit tx: Tx, stay_id: Str, to: Str) {
+  name = account.name_of(db, tx.user_id)
+  text =
+    "{name} has asked you to look after their home. To answer, sign in or join with this address."
+  Notices {}.add(edit tx, stay_id, Notice {
+    to,
+    subject: "Will you house-sit?",
+    text,
+    stay_id: none,
+  })
+}
+
+// Runs until the server stops. `account_mail.send_links` logs what's wrong with the settings.
+pub fn send_all() {
+  (mailer, site_url) = account_mail.read_settings() catch _ { return }
+  Notices {}.run_calls(database, :one_peer, job => send(mailer, site_url, job))
+}
+
+fn send(mailer: Mailer, site_url: Href, job: jobs.Job<Notice>) {
+  notice = job.value
+  address = smtp.Address.parse_international(notice.to)
+    else fail jobs.give_up(error.other("a notice's address can't be mailed"))
+  link: Href = if notice.stay_id is some(id) { "{site_url}/stays/{id}" } else { "{site_url}/" }
+  message = smtp.Mail {
+    sender: smtp.Mailbox { name: "Asked Before Spending", address: mailer.sender },
+    to: [smtp.Mailbox { name: "", address }],
+    subject: notice.subject,
+    text: "{notice.text}\n\n{link}\n",
+  }
+
+  jobs.require_sent(mail.try_send_smtp(mailer.relay, job.idempotency_key, message))
+}

@@ -1,0 +1,75 @@
+import server/scenarios { Checkpoint, becomes_true, checkpoint, kill, set_peer, start, wait }
+import ./account { joined }
+import ./invitations { address, olive_and_sam }
+import ./main { play }
+import ./model/request { Ask }
+import ./model/samples { vet_ask }
+import ./purchases { bought_now }
+import ./requests
+import ./stays { sample_plan }
+
+with scenarios
+
+fn mail_to(name: Str, since: Checkpoint) -> List<Text> {
+  wait(5s)
+  since.outgoing_calls("MAIL {name}@example.com").map(call => copy call.body)
+}
+
+// Starts after the mail about the invitation has gone.
+fn quiet_start() -> Checkpoint {
+  wait(5s)
+  checkpoint()
+}
+
+test "an owner is told of a request and its wait, and the sitter of the answer" {
+  play(() => {
+    (olive, sam, id) = olive_and_sam()
+    since = quiet_start()
+    _ = sam.send(Server.purchases.record(id, bought_now("Kibble", :pet_food, 5)))
+    sam.send(Server.requests.post(id, vet_ask(150)))
+    olive.send(Server.requests.refuse(id, 0, "Not yet"))
+    [to_olive] = mail_to("olive", since) else panic("she gets one mail")
+    expect to_olive.contains("Sam asked for 150.00 USD more")
+      and to_olive.contains("within 4 hours")
+    expect to_olive.contains("https://app.example/stays/{id}")
+    [to_sam] = mail_to("sam", since) else panic("he gets one mail")
+    expect to_sam.contains("Olive refused “X-ray”") and to_sam.contains("Not yet")
+  })
+}
+
+test "a sitter can't word a request so that its mail isn't sent" {
+  play(() => {
+    (_, sam, id) = olive_and_sam()
+    since = quiet_start()
+    odd = Ask { ..vet_ask(9), purpose: "a\r\n.\r\nBcc: b\u{0}\u{1b}\r", note: "x".repeat(1_000) }
+    sam.send(Server.requests.post(id, odd))
+    expect mail_to("olive", since).size == 1
+  })
+}
+
+test "an owner is told even if the server dies as the request is saved" {
+  play(() => {
+    (_, sam, id) = olive_and_sam()
+    since = quiet_start()
+    sam.send(Server.requests.post(id, vet_ask(150)))
+    kill()
+    start([])
+    expect becomes_true(15m, () => not mail_to("olive", since).is_empty())
+  })
+}
+
+test "invitations are mailed, up to a daily limit" {
+  play(() => {
+    olive = joined("Olive")
+    (id, since) = (olive.send(Server.stays.create(sample_plan())), checkpoint())
+    for number in 1..=20 {
+      olive.send(Server.invitations.send(id, address("sam{number}")))
+    }
+
+    expect mail_to("sam1", since)[0].contains("Olive has asked you to look after their home")
+    one_more = Server.invitations.send(id, address("tess"))
+    expect olive.send(one_more) fails e and e.message.contains("tomorrow")
+    wait(24h)
+    olive.send(one_more)
+  })
+}
