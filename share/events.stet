@@ -16,6 +16,7 @@ pub type Event =
   | recorded(bought: Bought)
   | corrected(from: Bought, to: Bought)
   | removed(bought: Bought)
+  | attached(purpose: Purpose)
   | offered(purpose: Purpose, amount: Money)
   | handed_in(owed: Money)
   | took_back
@@ -40,6 +41,7 @@ pub fn Event.words(self, money: fn(Money) -> Text, moment: fn(Moment) -> Text) -
     :corrected(from, to) if from == to => "changed which requests “{to.purpose}” was for"
     :corrected(from, to) => "corrected {from.words(money, moment)} to {to.words(money, moment)}"
     :removed(bought) => "removed {bought.words(money, moment)}"
+    :attached(purpose) => "attached a receipt for “{purpose}”"
     :offered(purpose, amount) if amount == 0 => "took back the offer to pay for “{purpose}”"
     :offered(purpose, amount) => "offered to pay {money(amount)} of “{purpose}”"
     :handed_in(owed) => "handed in the sheet, for {money(owed)}"

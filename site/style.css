@@ -110,6 +110,7 @@ fieldset[name=code] { display: contents }
 .sums .owed { padding-top: 0.4rem; border-top: 1px solid var(--border); font-size: 1.1em }
 .sums .owed > * { color: var(--foreground); font-weight: 600 }
 
+.clip { margin-inline-start: 0.4rem; color: var(--muted-foreground) }
 tr:has(.returned) { --row-background: light-dark(#fdf1ed, #35211d) }
 form.inline { display: grid; grid-template-columns: 1fr auto; gap: 0.5rem; align-items: end }
 

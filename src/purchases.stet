@@ -94,6 +94,7 @@ export mutation remove(
   var stay = access.stay_to(db, user, stay_id, :record)
   seen.check_unchanged(stay.purchase(seen.value.id))
   spending.remove(edit stay, seen.value.id)
+  db.receipts.remove((stay_id, seen.value.id))
   deed = Deed { event: :removed(bought(seen.value.cost)), purchase_id: seen.value.id }
   history.commit(edit db, edit tx, stay_id, stay, deed)
 }

@@ -1,6 +1,7 @@
 // The server's routes.
 import server/backend
 import server/http
+import server/verbs { Verbs }
 import ./account
 import ./account_mail
 import ./history
@@ -9,6 +10,7 @@ import ./limits
 import ./notices
 import ./people
 import ./purchases
+import ./receipts
 import ./requests
 import ./reset
 import ./review
@@ -31,11 +33,13 @@ pub fn add(edit router: backend.Router) {
   limits.add_routes(edit router)
   people.add_routes(edit router)
   purchases.add_routes(edit router)
+  receipts.add_routes(edit router)
   requests.add_routes(edit router)
   reset.add_routes(edit router)
   review.add_routes(edit router)
   sheet.add_routes(edit router)
   stays.add_routes(edit router)
+  router.stream("GET /receipts/:id/:purchase", receipts.send)
   backend.add_sign_out(edit router, database)
   router.background(() => account_mail.send_codes(database))
   router.background(() => account_mail.send_links(database))

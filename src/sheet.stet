@@ -10,7 +10,13 @@ import ./state { State }
 pub type Line = lines.Line
 pub type RequestUse = lines.RequestUse
 
-pub data Sheet { lines: List<Line>, totals: Split, settlement: Settlement, stage: Stage }
+pub data Sheet {
+  lines: List<Line>,
+  totals: Split,
+  settlement: Settlement,
+  stage: Stage,
+  with_receipts: List<Int>,
+}
 
 export query get(user: User, db: State, stay_id: Text) -> Sheet {
   stay = access.open(db, user, stay_id).stay
@@ -20,5 +26,6 @@ export query get(user: User, db: State, stay_id: Text) -> Sheet {
     totals: lines.totals(judged),
     settlement: settling.settlement(judged),
     stage: stay.stage,
+    with_receipts: db.receipts.all().under(stay_id).keys().map(key => key.1),
   }
 }

@@ -1,6 +1,8 @@
 // What the server saves, and the rules that it follows. Rows are held in memory, and each change is
 // synced to a log on disk before the reply is sent.
 import time
+import server/attachments
+import server/backend_uploads { SavedFile }
 import server/members
 import server/private_rows { Private, Reader }
 import server/saved_state
@@ -36,6 +38,8 @@ pub type State {
   pub stays: store.Table<Text, Private<Stay>, store.InMemory, StayIndexes> = store.Table(),
   // By the stay's id and then the entry's, which sorts after earlier ones.
   pub history: store.Table<(Text, Text), Private<HistoryEntry>> = store.Table(),
+  // By the stay's id and the purchase's.
+  pub receipts: store.Table<(Text, Int), Private<SavedFile>> = store.Table(),
   pub invitations_sent: store.Table<Text, DailyCount> = store.Table(),  // by the sender's id
 }
 
@@ -53,17 +57,19 @@ pub const store_options: saved_state.Options = saved_state.Options {
     // So that an admin who leaves can be removed by another.
     top_role: Role.admin.rank(),
   },
+  files: attachments.Options { max_bytes_per_owner: 1_000_000_000, max_files_per_owner: 5_000 },
 }
 
 pub State is saved_state.Stored {
   keeps_members = true
   keeps_jobs = true
+  keeps_files = true
   staff_role = Role.staff.rank()  // The lowest rank for an export that takes `Staff`.
 
   // This runs after every change, whichever mutation, job or sign-up made it. If a rule is broken,
   // nothing is saved. state.tests breaks each one on purpose.
   fn rules(before: State, after: State, edit tx: saved_state.Tx) {
-    State { names, stays, history, invitations_sent: _ } = after
+    State { names, stays, history, receipts, invitations_sent: _ } = after
 
     only_own_name = names.all_changes(before.names, (member_id, _, _) => member_id == tx.user_id)
     tx.guard_rule(
@@ -151,6 +157,14 @@ pub State is saved_state.Stored {
     })
 
     tx.guard_rule("the history is only added to, in one's own name", is_fixed)
+
+    own_receipts = receipts.all_changes(before.receipts, (key, _, _) => {
+      stored = stays.get(key.0) else return false
+      stay = stored.read(private_rows.read_as(key.0)) else return false
+      stay.sitter_id == tx.user_id and stay.stage is :open | :returned(_, _)
+    })
+
+    tx.guard_rule("only the sitter changes a receipt, while they have the sheet", own_receipts)
   }
 }
 

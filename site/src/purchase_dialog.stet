@@ -9,10 +9,11 @@ import ./discussion { PurchaseDiscussion }
 import ./parts { AmountField, CategoryIcon }
 import ./purchase_forms { CorrectionForm }
 import ./reasons { Reasons }
+import ./receipt { Receipt }
 import ./split_views { SplitBar }
 import ./wording
 
-pub view PurchaseDialog(stay: Heading, line: Line, on.close) {
+pub view PurchaseDialog(stay: Heading, line: Line, has_receipt: Bool, on.close) {
   var is_correcting = false
   live cost = line.purchase.cost
   live decision = calls.deciding_on(line.purchase)
@@ -39,6 +40,7 @@ pub view PurchaseDialog(stay: Heading, line: Line, on.close) {
             "This was entered after its permission was ended or lowered. It's judged by the time that the sitter says it was bought."
           </p>
         }
+        <Receipt stay={stay} purchase_id={line.purchase.id} is_attached={has_receipt}/>
         if line.split.unapproved > 0 { <Offer stay={stay} line={line}/> }
         <div class="row">
           if stay.may.has(:record) {

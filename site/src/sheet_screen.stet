@@ -34,6 +34,7 @@ view SheetScreen(id: Text, purchase: Int? = none) at "/stays/{id}/sheet" in Stay
       key={line.purchase.id}
       stay={@stay}
       line={line}
+      has_receipt={@current.with_receipts.has(line.purchase.id)}
       on.close={router.return_to("/stays/{id}/sheet")}
     />
   }

@@ -1,5 +1,6 @@
 // The table of purchases.
 import fields
+import icons { Icon }
 import extra/data_table
 import ../../share/money { Money }
 import ../../share/permission { Split }
@@ -56,6 +57,11 @@ pub view SheetTable(stay: Heading, sheet: Sheet) {
       match field {
         "purpose" => {
           <a class="row-link" href="/stays/{stay.id}/sheet?purchase={row.id}">{row.purpose}</a>
+          if sheet.with_receipts.has(row.id) {
+            <span class="clip" role="img" aria-label="Has a receipt">
+              <Icon name={icons.paperclip}/>
+            </span>
+          }
         }
         "bought_at" => "{wording.moment(row.bought_at)}"
         "verdict" => {

@@ -1,0 +1,54 @@
+import calls { ExportCall, Seen }
+import test_tabs { css }
+import server/scenarios { anonymous, stored_rows }
+import ./account { joined }
+import ./invitations { olive_and_sam }
+import ./main { play }
+import ./purchases { bought_now }
+import ./review
+import ./sheet
+
+with scenarios
+
+pub fn attach_pdf(stay_id: Str, purchase_id: Int, words: Str) -> ExportCall<()> {
+  file: Upload<10_000_000> = Upload {
+    client_file_name: "receipt.pdf",
+    client_content_type: "application/pdf",
+    bytes: concat(["%PDF-1.4 {words}"]),
+  }
+
+  Server.receipts.attach(stay_id, purchase_id, file)
+}
+
+test "a sitter attaches a receipt, which only the two of them can fetch" with test_tabs {
+  play(() => {
+    (olive, sam, id) = olive_and_sam()
+    _ = sam.send(Server.purchases.record(id, bought_now("Kibble", :pet_food, 5)))
+    tab = sam.open_tab("/stays/{id}/sheet?purchase=1")
+    tab.add_file("page.pdf", "application/pdf", "<script></script>")
+    tab.type(css("input[type=file]"), "page.pdf")
+    expect tab.has_text(css("dialog"), "A receipt has to be")
+    tab.add_file("kibble.pdf", "application/pdf", "%PDF-1.4 one bag")
+    tab.type(css("input[type=file]"), "kibble.pdf")
+
+    link = tab.attribute("See the receipt", "href") else ""
+    expect olive.get(link).contains("one bag")
+    expect joined("Mal").get(link).status() == 404 and anonymous().get(link).status() == 401
+  })
+}
+
+test "a receipt is locked with its sheet, and goes with its purchase" {
+  play(() => {
+    (olive, sam, id) = olive_and_sam()
+    _ = sam.send(Server.purchases.record(id, bought_now("Kibble", :pet_food, 5)))
+    sam.send(attach_pdf(id, 1, "first"))
+    expect olive.send(attach_pdf(id, 1, "forged")) fails e and e.kind is :forbidden
+    expect sam.send(attach_pdf(id, 2, "stray")) fails e and e.kind is :not_found
+    sam.send(Server.review.hand_in(id))
+    expect sam.send(attach_pdf(id, 1, "swapped")) fails e and e.kind is :forbidden
+
+    sam.send(Server.review.take_back(id))
+    sam.send(Server.purchases.remove(id, Seen.of(sam.send(Server.sheet.get(id)).lines[0].purchase)))
+    expect stored_rows("receipts").is_empty()
+  })
+}
