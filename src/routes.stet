@@ -4,6 +4,7 @@ import server/http
 import server/verbs { Verbs }
 import ./account
 import ./account_mail
+import ./download
 import ./history
 import ./invitations
 import ./limits
@@ -39,6 +40,7 @@ pub fn add(edit router: backend.Router) {
   review.add_routes(edit router)
   sheet.add_routes(edit router)
   stays.add_routes(edit router)
+  router.read("GET /downloads/:id", download.send)
   router.stream("GET /receipts/:id/:purchase", receipts.send)
   backend.add_sign_out(edit router, database)
   router.background(() => account_mail.send_codes(database))

@@ -1,5 +1,6 @@
 // The expense sheet.
 import icons { Icon }
+import locale
 import router
 import ../../src/sheet
 import ../../src/stays
@@ -22,8 +23,15 @@ view SheetScreen(id: Text, purchase: Int? = none) at "/stays/{id}/sheet" in Stay
   </div>
   <div class="row">
     <h2>"Purchases"</h2>
+    <a
+      class="button ghost end"
+      href="/downloads/{id}?zone_name={locale.zone_name() else "UTC"}"
+      download=""
+    >
+      <Icon name={icons.download}/>"Download"
+    </a>
     if @stay.may.has(:record) {
-      <button class="primary end" on.click={@is_recording = true}>
+      <button class="primary" on.click={@is_recording = true}>
         <Icon name={icons.plus}/>"Record a purchase"
       </button>
     }
