@@ -26,6 +26,8 @@ fieldset[name=code] { display: contents }
 
 .chips { margin: 0; padding: 0; list-style: none; --gap: 0.5rem }
 .attention { border-color: var(--primary); box-shadow: 0 0 0 1px var(--primary) }
+.back { display: inline-flex; gap: 0.35rem; align-items: center; color: var(--muted-foreground); text-decoration: none }
+.back + header { margin-top: 0.5rem }
 .typed { white-space: pre-line; overflow-wrap: anywhere }
 
 .category-icon {
@@ -126,3 +128,18 @@ form.inline { display: grid; grid-template-columns: 1fr auto; gap: 0.5rem; align
   border-radius: 0.2rem 0.9rem 0.9rem;
   background: color-mix(in srgb, var(--primary) 11%, transparent);
 }
+
+/* The list of stays */
+.stay-card { position: relative }
+.stay-card:hover { border-color: var(--primary) }
+.stay-card h3 { font: 600 1.3rem var(--font-heading) }
+.stay-card h3 a { color: inherit; text-decoration: none }
+.stay-card h3 a::after { content: ""; position: absolute; inset: 0 }
+
+/* A visitor's screen */
+.welcome { display: grid; gap: 3rem; align-items: center; max-width: 62rem; min-height: 100dvh; margin-inline: auto; padding: 2rem 1.25rem }
+@media (min-width: 50rem) { .welcome { grid-template-columns: 1fr 23rem; gap: 5rem } }
+.welcome h1 { font-size: clamp(1.8rem, 4vw, 2.6rem); line-height: 1.15 }
+.welcome .name { display: flex; gap: 0.5rem; align-items: center; color: var(--primary-text); font-weight: 600 }
+.welcome .bar { height: 0.9rem }
+.welcome .sign-in { max-width: none }

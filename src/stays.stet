@@ -1,15 +1,18 @@
 // Setting up a stay, describing it, and listing one's own.
 import calls { Edit }
-import server/backend { Tx, User }
+import server/backend { Now, Tx, User }
 import server/private_rows { Private }
 import /share/events { Deed }
 import /share/details { Details }
 import /share/money { Currency }
 import /share/parties { Action, Side }
+import /share/permission { Split }
+import /share/stage { Stage }
 import /share/terms { Terms }
 import ./access
 import ./account
 import ./history
+import ./model/lines
 import ./model/stay { DatedTerms, Stay }
 import ./state { State }
 
@@ -57,6 +60,7 @@ pub data Heading {
   owner: Text,
   sitter: Text?,
   invited: Text?,
+  stage: Stage,
 }
 
 fn heading_of(db: State, opened: access.Opened) -> Heading {
@@ -70,6 +74,7 @@ fn heading_of(db: State, opened: access.Opened) -> Heading {
     owner: account.name_of(db, stay.owner_id),
     sitter: stay.sitter_id.map(sitter_id => account.name_of(db, sitter_id)),
     invited: stay.invited,
+    stage: stay.stage,
   }
 }
 
@@ -77,8 +82,22 @@ export query heading(user: User, db: State, id: Text) -> Heading {
   heading_of(db, access.open(db, user, id))
 }
 
-// The stay that starts last comes first.
-export query mine(user: User, db: State) -> List<Heading> {
-  headings = access.stay_ids(db, user).map(id => heading_of(db, access.open(db, user, id)))
-  headings.sorted_by(it => it.details.first_day).reversed()
+// `waiting` is the number of requests whose wait is still running.
+pub data Summary { heading: Heading, totals: Split, waiting: Int }
+
+// Those that aren't settled come first, and then the ones that start latest.
+export query mine(user: User, db: State, now: Now) -> List<Summary> {
+  summaries = access.stay_ids(db, user).map(id => summary_of(db, access.open(db, user, id), now))
+  summaries.sorted_by(
+    it => (it.heading.stage is :accepted(_), -it.heading.details.first_day.day_number())
+  )
+}
+
+fn summary_of(db: State, opened: access.Opened, now: Moment) -> Summary {
+  stay = opened.stay
+  Summary {
+    heading: heading_of(db, opened),
+    totals: lines.totals(lines.of(stay)),
+    waiting: stay.requests.count(request => request.standing_at(stay.present(now)) is :waiting),
+  }
 }

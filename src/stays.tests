@@ -1,8 +1,12 @@
 import test_tabs { css }
 import server/scenarios { anonymous }
 import ./account { joined }
+import ./invitations { olive_and_sam, start_stay }
 import ./main { play }
-import ./model/samples { sample_details, sample_terms }
+import ./model/samples { sample_details, sample_terms, vet_ask }
+import ./purchases { spend_in_every_group }
+import ./requests
+import ./review { seen_stage }
 
 with scenarios
 
@@ -52,5 +56,22 @@ test "a stay is listed only for the people in it" {
     expect olive.send(Server.stays.mine()).size == 1
     expect joined("Mal").send(Server.stays.mine()).is_empty()
     expect anonymous().send(Server.stays.mine()) fails e and e.kind is :signed_out
+  })
+}
+
+test "the list says what's spent and what's waiting, with a settled stay last" with test_tabs {
+  play(() => {
+    (olive, sam, id) = olive_and_sam()
+    spend_in_every_group(olive, sam, id)
+    sam.send(Server.requests.post(id, vet_ask(20)))
+    swapped = start_stay(sam, olive, "Olive")
+    olive.send(Server.review.hand_in(swapped))
+    sam.send(Server.review.accept(swapped, seen_stage(sam, swapped)))
+
+    tab = olive.open_tab("/")
+    expect tab.texts(css(".stay-card p + p"))
+      == ["Sam is sitting for you", "You're sitting for Sam"]
+    expect tab.texts(css(".stay-card .total")) == ["$459.75 spent", "$0.00 spent"]
+    expect tab.texts(css(".stay-card .badge")) == ["1 request waiting", "Sheet accepted"]
   })
 }

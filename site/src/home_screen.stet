@@ -1,9 +1,11 @@
 // The first screen lists the stays that someone owns or sits.
 import icons { Icon }
 import ../../src/invitations
-import ../../src/stays { Heading }
+import ../../src/stays { Summary }
 import ./invitation_cards { InvitationCard }
 import ./layout { Shell }
+import ./parts { StageBadge }
+import ./split_views { SplitBar }
 import ./wording
 
 view Home() at "/" in Shell {
@@ -26,14 +28,32 @@ view Home() at "/" in Shell {
       </div>
     }
     <ul class="cards">
-      for heading in @mine { <StayCard heading={heading}/> }
+      for summary in @mine key summary.heading.id { <StayCard summary={summary}/> }
     </ul>
   </main>
 }
 
-view StayCard(heading: Heading) {
-  <li class="card stay-card">
-    <h3><a href="/stays/{heading.id}">{heading.details.home}</a></h3>
-    <p class="muted">{wording.dates(heading.details.first_day, heading.details.last_day)}</p>
+view StayCard(summary: Summary) {
+  live stay = summary.heading
+  live spent = summary.totals.total()
+
+  <li class="card stack stay-card">
+    <hgroup>
+      <h3><a href="/stays/{@stay.id}">{@stay.details.home}</a></h3>
+      <p>{wording.dates(@stay.details.first_day, @stay.details.last_day)}</p>
+      <p>{wording.company(@stay)}</p>
+    </hgroup>
+    <SplitBar split={summary.totals}/>
+    <div class="row">
+      <span class="total"><strong>{wording.money(@stay, @spent)}</strong> " spent"</span>
+      <span class="tags end">
+        if summary.waiting > 0 and @stay.stage is not :accepted(_) {
+          <span class="badge warning">
+            "{summary.waiting.with_noun("request", "requests")} waiting"
+          </span>
+        }
+        <StageBadge stage={@stay.stage}/>
+      </span>
+    </div>
   </li>
 }

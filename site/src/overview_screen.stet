@@ -13,6 +13,21 @@ view Overview(id: Text) at "/stays/{id}" in StayLayout {
   live current = await Server.limits.current(id)
   live asked = await Server.requests.list(id)
 
+  if @stay.may.has(:review) {
+    <p class="alert primary">
+      <span>
+        "The expense sheet has been handed in. " <a href="/stays/{id}/sheet">"Review it"</a>
+      </span>
+    </p>
+  }
+  if @stay.stage is :returned(_, _) and @stay.side is :sitter {
+    <p class="alert warning">
+      <span>
+        "{@stay.owner} has returned parts of the sheet. "
+        <a href="/stays/{id}/sheet">"See which"</a>
+      </span>
+    </p>
+  }
   <div class="overview">
     <div class="stack">
       if @stay.sitter is none {

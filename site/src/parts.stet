@@ -1,6 +1,7 @@
 // Small views that several screens use.
 import icons { Icon }
 import ../../share/money { Currency }
+import ../../share/stage { Stage }
 import ../../share/terms { Category }
 
 pub view CategoryIcon(category: Category) {
@@ -14,6 +15,15 @@ pub view CategoryIcon(category: Category) {
       :other => <Icon name={icons.shapes}/>
     }
   </span>
+}
+
+pub view StageBadge(stage: Stage) {
+  match stage {
+    :open => {}
+    :handed_in(_) => <span class="badge primary">"Sheet handed in"</span>
+    :returned(_, _) => <span class="badge danger">"Sheet returned"</span>
+    :accepted(_) => <span class="badge success">"Sheet accepted"</span>
+  }
 }
 
 pub view AmountField(label: Str, currency: Currency, ...input) {

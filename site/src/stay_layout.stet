@@ -1,8 +1,10 @@
 // What heads each of a stay's screens.
+import icons { Icon }
 import router
 import widgets/tabs
 import ../../src/stays
 import ./layout { Shell }
+import ./parts { StageBadge }
 import ./wording
 
 table Tab    | label: Str {
@@ -26,11 +28,13 @@ pub view StayLayout(id: Text, children: view()) at "/stays/{id}" in Shell {
 
   <title>"{@details.home}: {@selected.label}"</title>
   <main class="flow">
+    <a class="back" href="/"><Icon name={icons.arrow_left}/>"Your stays"</a>
     <header>
       <hgroup>
         <h1>{@details.home}</h1>
         <p>"{wording.dates(@details.first_day, @details.last_day)} · {wording.company(@stay)}"</p>
       </hgroup>
+      <StageBadge stage={@stay.stage}/>
     </header>
     <tabs.Tabs
       id="stay"
