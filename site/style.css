@@ -7,6 +7,11 @@
 
 .account { display: flex; align-items: center; gap: 0.5rem; color: inherit; text-decoration: none }
 .fields { display: grid; gap: 1rem; grid-template-columns: repeat(auto-fit, minmax(9rem, 1fr)) }
+@media (min-width: 40rem) { .fields.thirds { grid-template-columns: repeat(3, 1fr) } }
+.choices { --gap: 1.5rem }
+.grow { flex: 1 }
+@media (max-width: 30rem) { .grow { flex-basis: 100% } }
+blockquote { margin: 0; padding-inline-start: 0.8rem; border-inline-start: 3px solid var(--border); color: inherit }
 
 .cards {
   display: grid;
@@ -63,7 +68,8 @@ fieldset[name=code] { display: contents }
 .wait { display: flex; gap: 0.75rem; align-items: center; padding-top: 1rem; border-top: 1px solid var(--border) }
 
 .titled { display: grid; grid-template-columns: auto minmax(0, 1fr) auto; gap: 0.75rem; align-items: center }
-.titled :is(h2, h3) { overflow-wrap: anywhere }
+.titled :is(h2, h3) { margin: 0; overflow-wrap: anywhere }
+.request > * { margin: 0 }
 .amount { font-size: 1.15rem; font-variant-numeric: tabular-nums }
 
 .standing { display: grid; gap: 0.35rem; padding: 0.75rem 1rem; border-radius: var(--radius); background: var(--muted) }
@@ -84,11 +90,11 @@ fieldset[name=code] { display: contents }
 .spent { color: var(--muted-foreground) }
 .spent strong { color: var(--foreground); font: 600 2rem var(--font-heading) }
 .totals .bar { height: 0.9rem }
-.totals dl { display: grid; grid-template-columns: repeat(auto-fit, minmax(9.5rem, 1fr)); gap: 1rem; margin: 0 }
+.totals dl { display: grid; grid-template-columns: 1fr 1fr; gap: 1rem; margin: 0 }
 .totals dt { color: var(--muted-foreground); font-size: 0.9em }
 .totals dd { margin: 0 1.1rem; font-size: 1.2rem; font-weight: 600; font-variant-numeric: tabular-nums }
 
-.tags { display: inline-flex; flex-wrap: wrap; gap: 0.3rem }
+.tags { display: inline-flex; align-items: center; flex-wrap: wrap; gap: 0.3rem }
 .tag {
   padding: 0.1rem 0.55rem;
   border-radius: 1rem;
@@ -107,7 +113,7 @@ fieldset[name=code] { display: contents }
 @media (min-width: 56rem) { .summary { grid-template-columns: minmax(0, 1fr) minmax(0, 1fr) } }
 
 .sums { display: grid; gap: 0.3rem; margin: 0; font-variant-numeric: tabular-nums }
-.sums div { display: flex; justify-content: space-between; gap: 1rem }
+.sums div { display: flex; align-items: baseline; justify-content: space-between; gap: 1rem }
 .sums dd { margin: 0 }
 .sums .owed { padding-top: 0.4rem; border-top: 1px solid var(--border); font-size: 1.1em }
 .sums .owed > * { color: var(--foreground); font-weight: 600 }
@@ -115,6 +121,23 @@ fieldset[name=code] { display: contents }
 .clip { margin-inline-start: 0.4rem; color: var(--muted-foreground) }
 tr:has(.returned) { --row-background: light-dark(#fdf1ed, #35211d) }
 form.inline { display: grid; grid-template-columns: 1fr auto; gap: 0.5rem; align-items: end }
+form.inline > button { align-self: end }
+form.inline textarea { min-height: 0 }
+
+.reasons .unused span::before {
+  content: "";
+  display: inline-block;
+  width: 0.6rem;
+  height: 0.6rem;
+  margin-inline: -1.1rem 0.5rem;
+  border: 1px solid;
+  border-radius: 50%;
+}
+
+dialog.purchase { width: 54rem; max-width: calc(100vw - 1.5rem) }
+.halves { display: grid; gap: 1.5rem 2.5rem; align-items: start; margin-top: 1.25rem }
+@media (min-width: 50rem) { .halves { grid-template-columns: minmax(0, 1fr) minmax(0, 1fr) } }
+.uploads:empty { display: none }
 
 /* The discussion */
 .reading { max-width: 44rem }

@@ -50,7 +50,7 @@ test "a purchase has its own thread, which shows that its time was changed" with
     (olive, sam, id) = olive_and_sam()
     spend_in_every_group(olive, sam, id)
     sitter = sam.open_tab("/stays/{id}/sheet?purchase=2")
-    sitter.click("Correct")
+    sitter.click("Edit")
     sitter.type("Date and time", "2027-03-01T13:30")
     sitter.click("Save")
 

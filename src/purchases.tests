@@ -108,7 +108,7 @@ test "a purchase explains its verdict" with test_tabs {
       == ["$200.00 within the limit", "$150.00 allowed after silence", "$25.00 unapproved"]
     expect tab.has_text(css(".reasons"), "was $200.00 at the time, and this took all that was left")
     expect tab.has_text(css(".reasons"), "had no answer when its wait ended on Mar 1, 1:01")
-    expect not tab.is_visible("Correct") and tab.count(css("dialog .warning")) == 0
+    expect not tab.is_visible("Edit") and tab.count(css("dialog .warning")) == 0
   })
 }
 
@@ -130,6 +130,7 @@ test "a later refusal and a lower limit spare what's bought, and a late entry is
       == [false, true, false]
     tab = olive.open_tab("/stays/{id}/sheet")
     expect tab.texts(css(".totals dd")) == ["$200.00", "$0.00", "$80.00", "$7.00"]
+    expect tab.texts(css("tr:has(.badge.warning) a")) == ["Pills"]
     tab.click("Pills")
     expect tab.has_text(css("dialog"), "entered after its permission was ended")
     tab.click("Close")
@@ -161,7 +162,7 @@ test "a sitter corrects one purchase and removes another" with test_tabs {
     spend_in_every_group(olive, sam, id)
     bought_at = sam.send(Server.sheet.get(id)).lines[1].purchase.cost.bought_at
     tab = sam.open_tab("/stays/{id}/sheet?purchase=2")
-    tab.click("Correct")
+    tab.click("Edit")
     tab.type("What did it cost?", "275")
     tab.click("Save")
     expect sam.send(Server.sheet.get(id)).lines[1].purchase.cost.bought_at == bought_at

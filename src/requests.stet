@@ -25,16 +25,17 @@ pub data ListedRequest {
   left: Money,
 }
 
-// The newest comes first.
+// Those that are waiting come first, and then the newest. Time stops when the stay is closed.
 export query list(user: User, db: State, now: Now, stay_id: Text) -> List<ListedRequest> {
   stay = access.open(db, user, stay_id).stay
-  (present, verdicts) = (stay.present(now), judging.verdicts(stay))
+  present = if stay.stage is :accepted(at) { at } else { stay.present(now) }
+  verdicts = judging.verdicts(stay)
   var listed = List<ListedRequest>()
   for id, request in reverse stay.requests {
     listed.push(describe(id, request, present, used: ledger.used(verdicts, :request(id))))
   }
 
-  listed
+  listed.sorted_by(it => it.standing is not :waiting)
 }
 
 fn describe(id: Size, request: Request, now: Moment, used: Money) -> ListedRequest {

@@ -118,6 +118,16 @@ test "a sheet that's handed in is locked, only its owner can accept it, and that
   })
 }
 
+test "a request that's waiting when the sheet is accepted never becomes allowed" with test_tabs {
+  play(() => {
+    (olive, sam, id) = handed_in()
+    sam.send(Server.requests.post(id, vet_ask(5)))
+    olive.send(Server.review.accept(id, seen_stage(olive, id)))
+    wait(5h)
+    expect sam.open_tab("/stays/{id}").is_visible("Unanswered when the stay closed")
+  })
+}
+
 test "of an acceptance and a taking back that cross, just one counts" {
   play(() => {
     (olive, sam, id) = handed_in()

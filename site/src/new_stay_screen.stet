@@ -22,23 +22,25 @@ view NewStay() at "/new" in Settings {
       router.push("/stays/{id}")
     }
   >
-    <section class="card stack">
+    <div class="card stack">
       <h2>"The home"</h2>
       <DetailsFields details={edit @draft.details}/>
-    </section>
-    <section class="card stack">
+    </div>
+    <div class="card stack">
       <hgroup>
         <h2>"What may your sitter spend without asking?"</h2>
         <p>"Each limit is for the whole stay. Leave one at 0 to be asked every time."</p>
       </hgroup>
-      <label>
-        "Currency"
-        <select value={edit @draft.currency}>
-          for currency in Currency.all { <option value={currency.name}>{currency.label}</option> }
-        </select>
-      </label>
+      <div>
+        <label>
+          "Currency"
+          <select value={edit @draft.currency}>
+            for currency in Currency.all { <option value={currency.name}>{currency.label}</option> }
+          </select>
+        </label>
+      </div>
       <TermsFields terms={edit @draft.terms} currency={@draft.currency.value() else :usd}/>
-    </section>
+    </div>
     <footer>
       <button type="button" on.click={router.push("/")}>"Cancel"</button>
       <button class="primary">"Create the stay"</button>

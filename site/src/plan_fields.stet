@@ -25,7 +25,7 @@ pub view DetailsFields(edit details: Draft<Details>) {
 }
 
 pub view TermsFields(edit terms: Draft<Terms>, currency: Currency) {
-  <div class="fields">
+  <div class="fields thirds">
     <LimitField category={:pet_food} currency={currency} limit={edit @terms.limits.pet_food}/>
     <LimitField category={:vet} currency={currency} limit={edit @terms.limits.vet}/>
     <LimitField category={:repairs} currency={currency} limit={edit @terms.limits.repairs}/>

@@ -1,7 +1,9 @@
 // The forms for recording a purchase and for correcting one.
 import calls
 import editing { Draft }
+import icons { Icon }
 import widgets/dialog
+import widgets/toasts
 import ../../share/terms { Category }
 import ../../src/purchases { Entry }
 import ../../src/requests
@@ -12,7 +14,14 @@ import ./parts { AmountField, FormButtons }
 import ./reasons { Reasons }
 import ./wording
 
-pub view RecordDialog(stay: Heading, on.close) {
+pub view RecordButton(stay: Heading, ...button) {
+  var is_open = false
+
+  <button on.click={@is_open = true} ...><Icon name={icons.plus}/>"Record a purchase"</button>
+  if @is_open { <RecordDialog stay={stay} on.close={@is_open = false}/> }
+}
+
+view RecordDialog(stay: Heading, on.close) {
   var draft = Draft<Entry>.blank()
 
   <dialog.Dialog aria-label="A new purchase" on.close={on.close()}>
@@ -21,6 +30,7 @@ pub view RecordDialog(stay: Heading, on.close) {
       key={stay.id}
       on.submit={
         _ = await Server.purchases.record(stay.id, form)
+        toasts.show("It's on the sheet.", kind: :success)
         on.close()
       }
     >
@@ -93,7 +103,7 @@ view EntryFields(stay: Heading, edit entry: Draft<Entry>) {
   // Neither is chosen at first, since the time decides which permission applies.
   <fieldset>
     <legend>"When did you pay?"</legend>
-    <div class="row">
+    <div class="row choices">
       <label><input type="radio" value="just_now" checked={edit @entry.when}/>"Just now"</label>
       <label><input type="radio" value="earlier" checked={edit @entry.when}/>"Earlier"</label>
     </div>

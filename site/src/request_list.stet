@@ -6,6 +6,7 @@ import ../../src/limits { CurrentTerms }
 import ../../src/requests { ListedRequest }
 import ../../src/stays { Heading }
 import ./parts { CategoryIcon }
+import ./purchase_forms { RecordButton }
 import ./request_forms { ApproveDialog, AskDialog, RefuseDialog }
 import ./wording
 
@@ -13,9 +14,10 @@ pub view RequestList(stay: Heading, current: CurrentTerms, all: List<ListedReque
   var is_asking = false
 
   <div class="row">
-    <h2>"Requests"</h2>
+    <h2 class="grow">"Requests"</h2>
+    if stay.may.has(:record) { <RecordButton stay={stay}/> }
     if stay.may.has(:ask) {
-      <button class="primary end" on.click={@is_asking = true}>
+      <button class="primary" on.click={@is_asking = true}>
         <Icon name={icons.hand}/>"Ask to spend more"
       </button>
     }
@@ -35,7 +37,10 @@ pub view RequestList(stay: Heading, current: CurrentTerms, all: List<ListedReque
 view RequestCard(stay: Heading, listed: ListedRequest) {
   live request = listed.request
 
-  <article class="card stack request" class.attention={listed.standing is :waiting}>
+  <article
+    class="card stack request"
+    class.attention={listed.standing is :waiting and stay.stage is not :accepted(_)}
+  >
     <div class="titled">
       <CategoryIcon category={@request.ask.category}/>
       <div>
@@ -52,7 +57,7 @@ view RequestCard(stay: Heading, listed: ListedRequest) {
     if (@request.refusal?.note else @request.approval?.note) is some(note) and not note.is_blank() {
       <blockquote class="typed">"{stay.owner}: {note}"</blockquote>
     }
-    if listed.standing is not :refused | :withdrawn {
+    if listed.standing is not :refused | :withdrawn and stay.stage is not :accepted(_) {
       <RequestButtons stay={stay} listed={listed}/>
     }
   </article>
@@ -65,8 +70,9 @@ view Status(stay: Heading, listed: ListedRequest) {
 
   <div class="standing">
     match listed.standing {
+      :waiting if stay.stage is :accepted(_) => <strong>"Unanswered when the stay closed"</strong>
       :not_asked | :waiting => {
-        <strong class="waiting">"Waiting: {wording.minutes(listed.minutes_left)} to go"</strong>
+        <strong>"Waiting: {wording.minutes(listed.minutes_left)} to go"</strong>
         wait_minutes = listed.request.wait.length.ms() / 60_000
         <progress
           aria-label="How much of the wait has passed"

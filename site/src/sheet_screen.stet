@@ -5,7 +5,7 @@ import router
 import ../../src/sheet
 import ../../src/stays
 import ./purchase_dialog { PurchaseDialog }
-import ./purchase_forms { RecordDialog }
+import ./purchase_forms { RecordButton }
 import ./review_card { ReviewCard }
 import ./sheet_table { SheetTable }
 import ./split_views { Totals }
@@ -15,28 +15,21 @@ import ./stay_layout { StayLayout }
 view SheetScreen(id: Text, purchase: Int? = none) at "/stays/{id}/sheet" in StayLayout {
   live stay = await Server.stays.heading(id)
   live current = await Server.sheet.get(id)
-  var is_recording = false
+  live zone_name = locale.zone_name() else "UTC"
 
   <div class="summary">
     <Totals stay={@stay} totals={@current.totals}/>
     <ReviewCard stay={@stay} sheet={@current}/>
   </div>
   <div class="row">
-    <h2>"Purchases"</h2>
-    <a
-      class="button ghost end"
-      href="/downloads/{id}?zone_name={locale.zone_name() else "UTC"}"
-      download=""
-    >
+    <h2 class="grow">"Purchases"</h2>
+    <a class="button ghost" href="/downloads/{id}?zone_name={@zone_name}" download="">
       <Icon name={icons.download}/>"Download"
     </a>
-    if @stay.may.has(:record) {
-      <button class="primary" on.click={@is_recording = true}>
-        <Icon name={icons.plus}/>"Record a purchase"
-      </button>
-    }
+    if @stay.may.has(:record) { <RecordButton stay={@stay} class="primary"/> }
   </div>
   <SheetTable stay={@stay} sheet={@current}/>
+  <small class="muted">"Times are in your time zone, {@zone_name}."</small>
   if @current.lines.first_where(it => it.purchase.id == purchase) is some(line) {
     <PurchaseDialog
       key={line.purchase.id}
@@ -45,8 +38,5 @@ view SheetScreen(id: Text, purchase: Int? = none) at "/stays/{id}/sheet" in Stay
       has_receipt={@current.with_receipts.has(line.purchase.id)}
       on.close={router.return_to("/stays/{id}/sheet")}
     />
-  }
-  if @is_recording {
-    <RecordDialog stay={@stay} on.close={@is_recording = false}/>
   }
 }

@@ -18,6 +18,7 @@ data Row {
   split: Split,
   sitter_pays: Money,
   is_returned: Bool,
+  is_entered_late: Bool,
 }
 
 Row is fields.Fields
@@ -33,13 +34,14 @@ pub view SheetTable(stay: Heading, sheet: Sheet) {
     amount: line.purchase.cost.amount,
     split: line.split,
     sitter_pays: line.sitter_pays,
+    is_entered_late: line.is_entered_late,
     is_returned: sheet.stage is :returned(ids, _) and ids.has(line.purchase.id),
   })
 
   live columns = [
     data_table.column("purpose", "Purchase", cell_class: "wrap"),
     data_table.column("bought_at", "Bought"),
-    data_table.column("category", "Category"),
+    data_table.column("category", "Category", cell_class: "wide-only"),
     data_table.column("verdict", "Permission", cell_class: "wrap", has_data: false),
     data_table.column("amount", "Cost", cell_class: "card-top"),
   ]
@@ -67,6 +69,7 @@ pub view SheetTable(stay: Heading, sheet: Sheet) {
         "verdict" => {
           <span class="tags">
             <SplitTags stay={stay} split={row.split}/>
+            if row.is_entered_late { <span class="badge warning">"Entered late"</span> }
             if row.is_returned { <span class="badge returned">"Returned"</span> }
             if row.sitter_pays > 0 {
               <span class="badge">"Sitter pays {wording.money(stay, row.sitter_pays)}"</span>

@@ -3,6 +3,7 @@ import /share/money { Money }
 import /share/permission { Basis }
 import /share/terms { Terms }
 import ./decisions
+import ./lines
 import ./samples { after, sample_terms, staffed_stay, vet_ask, vet_cost, vet_limit }
 import ./spending
 
@@ -82,4 +83,14 @@ test "a cost can't be in the future, or for another category's request" {
   expect spending.record(edit stay, vet_cost(10, 2h, [1]), after(3h)) fails _
   repair = Cost { ..vet_cost(10, 2h, [0]), category: :repairs }
   expect spending.record(edit stay, repair, after(3h)) fails _
+}
+
+test "a purchase that's corrected after a refusal keeps its permission" {
+  var stay = stay_with_request()
+  id = spending.record(edit stay, vet_cost(300, 6h, [0]), after(6h))
+  decisions.refuse(edit stay, 0, "", after(7h))
+  spending.correct(edit stay, id, Cost { ..vet_cost(300, 6h, [0]), purpose: "Scan" }, after(8h))
+  expect not lines.of(stay)[0].is_entered_late
+  spending.correct(edit stay, id, vet_cost(310, 6h, [0]), after(9h))
+  expect groups(stay) == [[200, 0, 110, 0]] and lines.of(stay)[0].is_entered_late
 }

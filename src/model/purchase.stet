@@ -18,6 +18,6 @@ pub data Cost {
 pub data Purchase {
   id: Int,
   cost: Cost,
-  recorded_at: Moment,  // When the cost was entered, or last corrected.
+  recorded_at: Moment,  // When the cost was entered, or more than its name was corrected.
   offer: Limit = 0,     // How much of its unapproved part the sitter is willing to pay.
 }

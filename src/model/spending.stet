@@ -40,9 +40,14 @@ pub fn record(edit stay: Stay, cost: Cost, now: Moment) -> Int {
 
 pub fn correct(edit stay: Stay, id: Int, cost: Cost, now: Moment) {
   position = stay.position_of(id)
-  recorded_at = stay.tick(now)
+  saved = copy stay.purchases[position]
+  at = stay.tick(now)
   check_cost(stay, cost)
-  stay.purchases[position] = Purchase { ..stay.purchases[position], cost, recorded_at }
+
+  // Mending a typo mustn't make the purchase look as if it was entered late.
+  is_only_renamed = cost == Cost { ..saved.cost, purpose: cost.purpose }
+  recorded_at = if is_only_renamed { saved.recorded_at } else { at }
+  stay.purchases[position] = Purchase { ..saved, cost, recorded_at }
 }
 
 pub fn remove(edit stay: Stay, id: Int) { stay.purchases.retain(purchase => purchase.id != id) }
