@@ -1,9 +1,24 @@
+import calls { Edit, Seen }
 import server/access_test { Customer }
-import server/scenarios { anonymous }
+import server/request_search
+import server/scenarios { TestClient, anonymous }
 import server/two_worlds
+import /share/details { HomeName }
+import /share/texts { Note, Purpose }
 import ./account { joined, signed_in }
+import ./history
+import ./invitations { address, olive_and_sam }
+import ./limits
 import ./main { play }
+import ./model/request { Ask }
+import ./model/samples { after, sample_terms, vet_limit }
 import ./people { invited }
+import ./purchases { bought_now }
+import ./receipts { attach_pdf }
+import ./requests
+import ./review { seen_stage }
+import ./sheet
+import ./stays { sample_plan }
 
 // This fails if a user can see or change what's another's, or use what's only for staff. It finds
 // each export by itself. What the app is meant to share is listed here.
@@ -15,9 +30,31 @@ test "each route keeps users apart" with scenarios {
   ])
 }
 
-// The test above lets a `:shared` route send anything. This one plays a scene twice, changing only
-// a secret, and fails if any route then sends an outsider something different. Copy it for each
-// thing that your app hides, such as a private title or a bid.
+// This sends generated requests as each person, moves the clock and restarts the server. It fails
+// if one of them breaks a rule in `State.rules`, or panics. A search takes half a minute, so this
+// names eight seeds and doesn't try all 128.
+test "no request breaks a rule" with scenarios {
+  set_time_limit(10m)
+  request_search.run(play, each(0, 1, 2, 3, 4, 5, 6, 7), name => Customer {
+    people: owner_and_sitter(name),
+  })
+}
+
+// Each of these plays a scene twice, changing only a secret, and fails if any route then sends an
+// outsider something different.
+test "neither a stranger nor an admin can tell what a sitter has bought" with scenarios {
+  set_time_limit(5m)
+  two_worlds.run(play, worlds => {
+    (_, sam, id) = olive_and_sam()
+    _ = worlds.secretly_either(
+      owner: sam,
+      outsiders: [joined("Mal"), signed_in("admin"), anonymous()],
+      () => sam.post_call(Server.purchases.record(id, bought_now("Kibble", :pet_food, 5))),
+      () => sam.post_call(Server.purchases.record(id, bought_now("Brandy", :other, 80))),
+    )
+  })
+}
+
 test "only staff can tell what a member's email address is" with scenarios {
   set_time_limit(5m)
   two_worlds.run(play, worlds => {
@@ -40,15 +77,71 @@ const only_for_admins = """
 // This is called for each of two users, on one server. If the test can't make an export work, it
 // prints a line to add here, and a release waits for that.
 fn set_up_users(name: Str) -> Customer {
-  (user, signed_out, admin) = (joined(name), joined("old-{name}"), signed_in("admin"))
+  (signed_out, admin) = (joined("old-{name}"), signed_in("admin"))
   expect signed_out.post("/_calls/sign_out", "").status() == 204
   ((clerk, _), (leaver, leaver_id)) =
     (invited("clerk-{name}", :staff), invited("left-{name}", :staff))
+  _ = leaver.send(Server.stays.create(plan_for(name)))
   Customer {
-    people: [user],
-    staff: [copy admin, copy clerk],  // They may see every user's data.
+    people: owner_and_sitter(name),
+    staff: [copy admin, copy clerk],  // They may see everyone's account.
     staff_only: ["/_calls/people/*"],
     refused: [(signed_out, "/_calls/account/my_name"), (clerk, only_for_admins)],
     leavers: [(leaver, admin.new_call(Server.people.set_disabled(leaver_id, true)))],
   }
+}
+
+fn plan_for(name: Str) -> stays.Plan {
+  var plan = sample_plan()
+  plan.details.home = HomeName.of("{name} house") else panic("it's short")
+  plan
+}
+
+// Leaves the two of them with a stay at each stage.
+fn owner_and_sitter(name: Str) -> List<TestClient> {
+  (owner, sitter) = (joined(name), joined("sitter-{name}"))
+  ids = List.filled_by(5, _ => owner.send(Server.stays.create(plan_for(name))))
+  for id in ids {
+    owner.send(Server.invitations.send(id, address("sitter-{name}")))
+  }
+
+  for id in ids[..4] { spend(owner, sitter, id, name) }
+  sitter.send(Server.invitations.decline(ids[4]))
+  swapped = sitter.send(Server.stays.create(plan_for(name)))
+  sitter.send(Server.invitations.send(swapped, address(name)))
+
+  _ = owner.send(Server.limits.change(ids[0], Edit.of(sample_terms(), vet_limit(50))))
+  mend_a_mistake(sitter, ids[0])
+  for id in ids[..4] { sitter.send(Server.review.hand_in(id)) }
+  sitter.send(Server.review.take_back(ids[0]))
+  owner.send(Server.review.return_parts(ids[1], seen_stage(owner, ids[1]), [1], ""))
+  owner.send(Server.review.accept(ids[2], seen_stage(owner, ids[2])))
+  [owner, sitter]
+}
+
+fn spend(owner: TestClient, sitter: TestClient, id: Str, name: Str) {
+  purpose = Purpose.of("{name} treats") else panic("it's short")
+  sitter.send(Server.invitations.accept(id))
+  for _ in 0..3 {
+    sitter.send(Server.requests.post(id, Ask { category: :vet, amount: 20, purpose }))
+  }
+
+  owner.send(Server.requests.approve(id, 0, 10, ""))
+  owner.send(Server.requests.refuse(id, 1, ""))
+  sitter.send(Server.requests.withdraw(id, 2))
+  entry = bought_now(purpose, :vet, 300, [0])
+  _ = sitter.send(Server.purchases.record(id, entry))
+  _ = sitter.send(Server.purchases.preview(id, none, entry))
+  sitter.send(attach_pdf(id, 1, name))
+  sitter.send(Server.review.offer_to_pay(id, 1, 5))
+  owner.send(Server.history.write(id, 1, Note.of("{name} asks why") else panic("it's short")))
+}
+
+fn mend_a_mistake(sitter: TestClient, id: Str) {
+  mistake = purchases.Entry { ..bought_now("Milk", :other, 200), when: :earlier(after(1h)) }
+  purchase_id = sitter.send(Server.purchases.record(id, mistake))
+  mended = Edit.of(mistake, purchases.Entry { ..mistake, amount: 2 })
+  _ = sitter.send(Server.purchases.correct(id, purchase_id, mended))
+  earliest = copy sitter.send(Server.sheet.get(id)).lines[0].purchase
+  sitter.send(Server.purchases.remove(id, Seen.of(earliest)))
 }

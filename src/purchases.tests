@@ -1,3 +1,4 @@
+import tasks
 import test_tabs { BrowserTab, css, open_blank_tab }
 import server/scenarios { TestClient, wait }
 import ./account { sign_in_by_form }
@@ -95,6 +96,35 @@ test "a sitter has to say when they paid, in their own time zone, and not in the
     tab.click("Add to the sheet")
     expect tab.texts(css(".totals dd")) == ["$200.00", "$0.00", "$60.00", "$0.00"]
     expect sam.send(Server.sheet.get(id)).lines[0].purchase.cost.bought_at == after(13h + 1m)
+  })
+}
+
+test "a purchase is saved once, even if the server crashes or its disk fails" {
+  play(() => {
+    (_, sam, id) = olive_and_sam()
+    same_call = sam.with_header("idempotency-key", "kibble")
+    kibble = Server.purchases.record(id, bought_now("Kibble", :pet_food, 42))
+    _ = simulate(() => same_call.post_call(kibble))
+    _ = same_call.send(kibble)
+    expect sam.send(Server.sheet.get(id)).totals.total() == 42
+  })
+}
+
+test "a purchase that crosses with a refusal is judged by whichever came first" {
+  play(() => {
+    (olive, sam, id) = olive_and_sam()
+    sam.send(Server.requests.post(id, vet_ask(150)))
+    wait(5h)
+    simulate(only: [], () => {
+      crossing = [
+        olive.new_call(Server.requests.refuse(id, 0, "")),
+        sam.new_call(Server.purchases.record(id, bought_now("Vet bill", :vet, 260, [0]))),
+      ]
+      expect tasks.map_index(2, i => crossing[i].send().status()) == [200, 200]
+      was_refused_last = sam.send(Server.history.list(id, none, none)).entries[0].name == "Olive"
+      totals = sam.send(Server.sheet.get(id)).totals
+      expect (if was_refused_last { totals.after_silence } else { totals.unapproved }) == 60
+    })
   })
 }
 

@@ -1,0 +1,129 @@
+// Compares the sheet with a slow model that knows nothing about histories. It lives through the
+// stay, and judges each purchase on the spot, a dollar at a time. The real sheet is only told of
+// the purchases at the end, and backward.
+import /share/money { Price }
+import /share/permission { Basis }
+import /share/terms { Category, Limits, Terms, Wait }
+import ./decisions
+import ./purchase { RequestIds }
+import ./request { Ask }
+import ./samples { after, staffed_stay }
+import ./spending
+
+type Dollars = Int where 1 <= it <= 40
+type Pick = Int where 0 <= it <= 2
+
+// `is_vet` picks one of two categories, so that steps often meet.
+type Step =
+  | pass_hours(Pick)
+  | set_terms(vet: Dollars, repairs: Dollars, is_quick: Bool)
+  | ask(is_vet: Bool, amount: Dollars)
+  | approve(id: Pick, amount: Dollars)
+  | refuse(id: Pick)
+  | withdraw(id: Pick)
+  | buy(is_vet: Bool, amount: Dollars)
+
+data Pot { is_vet: Bool, size: Int, used: Int = 0 }
+data Asked { pot: Pot, allowed_from: Moment, is_approved: Bool = false, is_ended: Bool = false }
+
+data Model {
+  now: Moment = after(0s),
+  wait: Duration = 4h,
+  limits: List<Pot> = [Pot { is_vet: true, size: 200 }, Pot { is_vet: false, size: 100 }],
+  asked: List<Asked> = [],
+}
+
+// Returns the position of the dollar's group, as `Basis` lists them.
+fn Model.spend_a_dollar(edit self, is_vet: Bool) -> Int {
+  for edit limit in @limits {
+    if limit.take_a_dollar(is_vet) { return 0 }
+  }
+
+  for edit asked in @asked {
+    if not asked.is_ended and asked.is_approved and asked.pot.take_a_dollar(is_vet) { return 1 }
+  }
+
+  now = @now
+  for edit asked in @asked {
+    is_silent = not asked.is_ended and not asked.is_approved and now >= asked.allowed_from
+    if is_silent and asked.pot.take_a_dollar(is_vet) { return 2 }
+  }
+
+  3
+}
+
+fn Pot.take_a_dollar(edit self, is_vet: Bool) -> Bool {
+  if @is_vet != is_vet or @used >= @size { return false }
+  @used += 1
+  true
+}
+
+fn dollars(count: Dollars) -> Price { Price.of(Money.units(count * 100)) else panic("it fits") }
+
+fn category(is_vet: Bool) -> Category {
+  if is_vet { :vet } else { :repairs }
+}
+
+// Takes any step but a purchase, in both the stay and the model.
+fn take_step(edit stay: Stay, edit model: Model, step: Step) {
+  match step {
+    :pass_hours(hours) => model.now += 1h * hours
+    :set_terms(vet, repairs, is_quick) => {
+      limits = Limits { vet: dollars(vet), repairs: dollars(repairs) }
+      wait: Wait = if is_quick { :hour } else { :four_hours }
+      decisions.change_terms(edit stay, Terms { limits, wait }, model.now)
+      model.limits[0].size = vet
+      model.limits[1].size = repairs
+      model.wait = if is_quick { 1h } else { 4h }
+    }
+    :ask(is_vet, amount) if model.asked.size < 10 => {
+      ask = Ask { category: category(is_vet), amount: dollars(amount), purpose: "More" }
+      spending.post_request(edit stay, ask, model.now)
+      model.asked.push(Asked {
+        pot: Pot { is_vet, size: amount },
+        allowed_from: model.now + model.wait,
+      })
+    }
+    :approve(id, amount) => {
+      decisions.approve(edit stay, id, dollars(amount), "", model.now) catch _ { return }
+      model.asked[id].is_approved = true
+      model.asked[id].pot.size = amount
+    }
+    :refuse(id) => {
+      decisions.refuse(edit stay, id, "", model.now) catch _ { return }
+      model.asked[id].is_ended = true
+    }
+    :withdraw(id) => {
+      spending.withdraw_request(edit stay, id, model.now) catch _ { return }
+      model.asked[id].is_ended = true
+    }
+    else => {}
+  }
+}
+
+test "a sheet that's entered afterward matches a judge who was there" (steps: List<Step>) {
+  var stay = staffed_stay(), model = Model {}
+  var costs = List<Cost>(), expected = List<List<Money>>()
+  opening: List<Step> = [:set_terms(10, 10, true), :ask(true, 30), :ask(false, 30), :ask(true, 20)]
+  for step in opening + steps[..min(steps.size, 100)] {
+    model.now += 1m
+    take_step(edit stay, edit model, step)
+    :buy(is_vet, amount) = step else continue
+    var groups = List.filled(4, Money.units(0))
+    for _ in 0..amount { groups[model.spend_a_dollar(is_vet)] += 1 }
+    expected.push(groups)
+    ids = List
+      .filled_by(model.asked.size, id => Size(id))
+      .filter(id => model.asked[id].pot.is_vet == is_vet)
+    costs.push(Cost {
+      purpose: "Something",
+      category: category(is_vet),
+      amount: dollars(amount),
+      bought_at: model.now,
+      request_ids: RequestIds.of(ids) else panic("there are up to ten"),
+    })
+  }
+
+  for cost in reverse costs { _ = spending.record(edit stay, cost, model.now + 24h) }
+  expect of(stay).map(line => Basis.all.map(basis => line.split.part(basis))) == expected
+}
