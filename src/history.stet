@@ -17,6 +17,8 @@ pub fn commit(edit db: State, edit tx: Tx, stay_id: Str, stay: Stay, deed: Deed)
 }
 
 pub fn add(edit db: State, edit tx: Tx, stay_id: Str, stay: Stay, deed: Deed) {
+  claim identical(db.stays, old db.stays) and notices.keeps_author(old tx, tx)
+
   entry = HistoryEntry { by: tx.user_id, at: tx.now, deed }
   db.history.insert((stay_id, tx.new_id()), Private(stay_id, entry))
   notices.tell_other_side(db, edit tx, stay_id, stay, deed)

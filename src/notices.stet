@@ -42,7 +42,14 @@ table subject_for(event: Event) -> Str? {
   else                 => none
 }
 
+// This is all that the proofs of `State.rules` need to know about queuing a notice.
+pub spec fn keeps_author(before: Tx, after: Tx) -> Bool {
+  after.user_id == before.user_id and after.now == before.now
+}
+
 pub fn tell_other_side(db: State, edit tx: Tx, stay_id: Str, stay: Stay, deed: Deed) {
+  claim keeps_author(old tx, tx)
+
   subject = subject_for(deed.event) else return
   sitter_id = stay.sitter_id else return
   other_id = if tx.user_id == sitter_id { stay.owner_id } else { sitter_id }
@@ -63,6 +70,8 @@ fn describe(name: Str, stay: Stay, deed: Deed) -> Text {
 }
 
 pub fn invite(db: State, edit tx: Tx, stay_id: Str, to: Str) {
+  claim keeps_author(old tx, tx)
+
   name = account.name_of(db, tx.user_id)
   text =
     "{name} has asked you to look after their home. To answer, sign in or join with this address."

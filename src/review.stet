@@ -8,6 +8,7 @@ import /share/texts { Note }
 import ./access
 import ./history
 import ./model/settling
+import ./model/stay { Stay }
 import ./state { State }
 
 export mutation hand_in(user: User, edit db: State, edit tx: Tx, stay_id: Text) {
@@ -32,8 +33,8 @@ export mutation offer_to_pay(
   amount: Limit,
 ) {
   var stay = access.stay_to(db, user, stay_id, :record)
-  settling.offer_to_pay(edit stay, id, amount)
   deed = Deed { event: :offered(stay.purchase(id).cost.purpose, amount), purchase_id: id }
+  settling.offer_to_pay(edit stay, id, amount)
   history.commit(edit db, edit tx, stay_id, stay, deed)
 }
 
@@ -58,6 +59,10 @@ export mutation return_parts(
   var stay = access.stay_to(db, user, stay_id, :review)
   seen.check_unchanged(stay.stage, message: changed_since)
   settling.return_parts(edit stay, purchase_ids, note)
-  purposes = stay.purchases.filter(it => purchase_ids.has(it.id)).map(it => Text(it.cost.purpose))
+  purposes = purposes_of(stay, purchase_ids)
   history.commit(edit db, edit tx, stay_id, stay, Deed { event: :returned(purposes), note })
+}
+
+fn purposes_of(stay: Stay, purchase_ids: [Int]) -> List<Text> {
+  stay.purchases.filter(it => purchase_ids.has(it.id)).map(it => Text(it.cost.purpose))
 }

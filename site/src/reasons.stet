@@ -55,14 +55,12 @@ fn about_limit(stay: Heading, line: Line) -> Text {
 }
 
 fn about_request(stay: Heading, use: RequestUse) -> Text {
-  request = use.request
-  name = "“{request.ask.purpose}”"
+  name = "“{use.purpose}”"
   wait_ends = wording.deadline(use.wait_ends)
   match use.standing {
-    :not_asked =>
-      "{name} wasn't asked until {wording.moment(request.asked_at)}, after this purchase."
+    :not_asked => "{name} wasn't asked until {wording.moment(use.asked_at)}, after this purchase."
     :waiting => "{name} had no answer yet, and its wait ran until {wait_ends}."
-    :silent => "{name} asked for {wording.money(stay, request.ask.amount)}, and had no answer when its wait ended on {wait_ends}."
+    :silent => "{name} asked for {wording.money(stay, use.amount)}, and had no answer when its wait ended on {wait_ends}."
     :approved(amount) => "{name} had been approved up to {wording.money(stay, amount)}."
     :refused => "{name} had already been refused."
     :withdrawn => "{name} had already been withdrawn."

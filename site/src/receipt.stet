@@ -19,7 +19,12 @@ pub view Receipt(stay: Heading, purchase_id: Int, is_attached: Bool) {
 
   <div class="row">
     if is_attached {
-      <a class="button small" href="/receipts/{stay.id}/{purchase_id}" target="_blank">
+      <a
+        class="button small"
+        href="/receipts/{stay.id}/{purchase_id}"
+        target="_blank"
+        rel="external"
+      >
         <Icon name={icons.paperclip}/>"See the receipt"
       </a>
     } else {

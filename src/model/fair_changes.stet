@@ -1,5 +1,6 @@
 // What any change to a stay has to respect. `State.rules` applies these to every mutation, with the
-// stay as it `was`, as it `will_be`, and the id of the user who is changing it.
+// stay as it `was`, as it `will_be`, and the id of the user who is changing it. The claims
+// here give the proofs a shortcut for a mutation that leaves that part alone.
 import ./judging
 import ./lines
 import ./request { Request }
@@ -11,6 +12,11 @@ pub fn keeps_its_people(was: Stay, will_be: Stay, user_id: Str) -> Bool {
 }
 
 pub fn only_owner_permits(was: Stay, will_be: Stay, user_id: Str) -> Bool {
+  claim if identical(will_be.terms_history, was.terms_history)
+      and identical(will_be.requests, was.requests) {
+    result
+  }
+
   user_id == was.owner_id
     or (will_be.terms_history == was.terms_history and every id, request in will_be.requests {
       request.approval == was.requests.get(id)?.approval
@@ -24,6 +30,11 @@ pub fn only_sitter_spends(was: Stay, will_be: Stay, user_id: Str) -> Bool {
 }
 
 pub fn keeps_past_terms(was: Stay, will_be: Stay, now: Moment) -> Bool {
+  claim if identical(will_be.terms_history, was.terms_history)
+      and will_be.currency == was.currency {
+    result
+  }
+
   will_be.currency == was.currency
     and will_be.terms_history.size >= was.terms_history.size
     and every i, dated in will_be.terms_history {
@@ -32,6 +43,8 @@ pub fn keeps_past_terms(was: Stay, will_be: Stay, now: Moment) -> Bool {
 }
 
 pub fn keeps_past_requests(was: Stay, will_be: Stay, now: Moment) -> Bool {
+  claim if identical(will_be.requests, was.requests) { result }
+
   will_be.requests.size >= was.requests.size and every id, request in will_be.requests {
     if was.requests.get(id) is some(earlier) {
       only_adds_answers(earlier, request, now)

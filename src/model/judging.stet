@@ -71,6 +71,9 @@ fn approved_first(answers: [Allowance?]) -> List<Allowance> {
 
 // Purchases at the same instant stay in the order that they were entered.
 pub fn in_order(purchases: [Purchase]) -> List<Purchase> {
+  claim is_permutation(result, purchases)
+  claim every i in 1..result.size { result[i - 1].cost.bought_at <= result[i].cost.bought_at }
+
   purchases.sorted_by(purchase => purchase.cost.bought_at)
 }
 

@@ -18,6 +18,12 @@ pub data Verdict { shares: List<Share>, unapproved: Money }
 pub spec fn Verdict.permitted(self) -> Money { @shares.sum(share => share.amount) }
 
 pub fn Verdict.split(self) -> Split {
+  claim if every share in @shares { share.allowance.basis is not :unapproved } {
+    result.within_limit + result.approved + result.after_silence == @permitted()
+  }
+
+  claim result.unapproved == @unapproved
+
   Split {
     within_limit: @covered_by(:within_limit),
     approved: @covered_by(:approved),

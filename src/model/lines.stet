@@ -10,7 +10,9 @@ import ./stay { Stay }
 // A request that a purchase named, as it stood when that was bought.
 pub data RequestUse {
   key id: Size,
-  request: Request,
+  purpose: Text,
+  amount: Money,
+  asked_at: Moment,
   wait_ends: Moment,
   standing: Standing,
   covered: Money,
@@ -42,14 +44,20 @@ fn line_for(stay: Stay, purchase: Purchase, verdict: Verdict) -> Line {
     split: verdict.split(),
     sitter_pays: min(purchase.offer, verdict.unapproved),
     limit: judging.limit_at(stay.terms_history, cost.category, cost.bought_at),
-    requests: cost.request_ids.map(id => RequestUse {
-      id,
-      request: stay.requests[id],
-      wait_ends: stay.requests[id].wait_ends(),
-      standing: stay.requests[id].standing_at(cost.bought_at),
-      covered: verdict.used(:request(id)),
-    }),
+    requests: cost.request_ids.map(id => use_of(stay.requests[id], id, cost, verdict)),
     is_entered_late: was_cut_before_entry(stay, purchase, verdict),
+  }
+}
+
+fn use_of(request: Request, id: Size, cost: Cost, verdict: Verdict) -> RequestUse {
+  RequestUse {
+    id,
+    purpose: request.ask.purpose,
+    amount: request.ask.amount,
+    asked_at: request.asked_at,
+    wait_ends: request.wait_ends(),
+    standing: request.standing_at(cost.bought_at),
+    covered: verdict.used(:request(id)),
   }
 }
 

@@ -27,13 +27,19 @@ pub fn owed(stay: Stay) -> Money { settlement(lines.of(stay)).owed }
 
 pub fn offer_to_pay(edit stay: Stay, id: Int, amount: Limit) {
   claim identical(stay, Stay { ..old stay, purchases: stay.purchases })
+  claim if succeeds {
+    any purchase in stay.purchases { purchase.id == id and purchase.offer == amount }
+  }
 
   position = stay.position_of(id)
+  check_offer(stay, id, amount)
+  stay.purchases[position].offer = amount
+}
+
+fn check_offer(stay: Stay, id: Int, amount: Limit) {
   if not lines.of(stay).any(line => line.purchase.id == id and amount <= line.split.unapproved) {
     fail calls.invalid("That's more than the unapproved part.", field: "amount")
   }
-
-  stay.purchases[position].offer = amount
 }
 
 pub fn hand_in(edit stay: Stay, now: Moment) {
@@ -47,12 +53,20 @@ pub fn accept(edit stay: Stay, now: Moment) {
 }
 
 pub fn return_parts(edit stay: Stay, purchase_ids: [Int], note: Note) {
+  claim identical(stay, Stay { ..old stay, stage: stay.stage })
+  claim if succeeds { stay.stage is :returned(_, _) }
+
+  ids = checked_returns(stay, purchase_ids)
+  stay.stage = :returned(ids, note)
+}
+
+// Returns each of the ids once.
+fn checked_returns(stay: Stay, purchase_ids: [Int]) -> List<Int> {
   if purchase_ids.is_empty() { fail calls.invalid("Choose at least one part to return.") }
-  disputable =
-    lines.of(stay).filter(line => line.is_open_to_dispute()).map(line => line.purchase.id)
+  disputable = lines.of(stay).filter(it => it.is_open_to_dispute()).map(it => it.purchase.id)
   if not purchase_ids.all(id => disputable.has(id)) {
     fail calls.invalid("Only an unapproved part that you're asked to pay can be returned.")
   }
 
-  stay.stage = :returned(disputable.filter(id => purchase_ids.has(id)), note)
+  disputable.filter(id => purchase_ids.has(id))
 }

@@ -1,6 +1,7 @@
 // What a sitter can do while a stay goes on: ask for more, and record what they've spent.
 import calls
 import ./decisions
+import ./fair_changes
 import ./purchase { Cost, Purchase }
 import ./request { Ask, Request }
 import ./stay { Stay }
@@ -19,6 +20,10 @@ pub fn post_request(edit stay: Stay, ask: Ask, now: Moment) {
 }
 
 pub fn withdraw_request(edit stay: Stay, id: Size, now: Moment) {
+  claim if succeeds { stay.requests.get(id)?.withdrawn_at == stay.changed_at }
+  claim fair_changes.keeps_past_requests(old stay, stay, now)
+  claim every user_id: Text { fair_changes.only_owner_permits(old stay, stay, user_id) }
+
   request = decisions.open_request(stay, id)
   withdrawn_at = stay.tick(now)
   stay.requests[id] = Request { ..request, withdrawn_at }
@@ -26,6 +31,8 @@ pub fn withdraw_request(edit stay: Stay, id: Size, now: Moment) {
 
 // Returns the new purchase's id.
 pub fn record(edit stay: Stay, cost: Cost, now: Moment) -> Int {
+  claim if succeeds { cost.bought_at <= (old stay).present(now) }
+
   if stay.purchases.size >= max_purchases {
     fail calls.invalid("A stay can have up to {max_purchases} purchases.")
   }

@@ -37,6 +37,10 @@ pub fn Stay.side_of(self, user_id: Str) -> Side? {
 pub fn Stay.latest_terms(self) -> Terms { @terms_history[@terms_history.size - 1].terms }
 
 pub fn Stay.position_of(self, purchase_id: Int) -> Size {
+  claim if succeeds {
+    result < @purchases.size and @purchases[result].id == purchase_id
+  }
+
   @purchases.find_where(purchase => purchase.id == purchase_id)
     else fail calls.not_found("That purchase has been removed.")
 }
