@@ -128,6 +128,16 @@ test "a purchase that crosses with a refusal is judged by whichever came first" 
   })
 }
 
+test "a purchase in the wrong year had no permission, and shows that year" with test_tabs {
+  play(() => {
+    (olive, sam, id) = olive_and_sam()
+    last_year = Entry { ..bought_now("Kibble", :pet_food, 5), when: :earlier(after(24h * -365)) }
+    _ = sam.send(Server.purchases.record(id, last_year))
+    tab = olive.open_tab("/stays/{id}/sheet?purchase=1")
+    expect tab.has_text(css("dialog .titled"), "Mar 1, 2026") and tab.is_visible("$5.00 unapproved")
+  })
+}
+
 test "a purchase explains its verdict" with test_tabs {
   play(() => {
     (olive, sam, id) = olive_and_sam()
