@@ -60,6 +60,7 @@ test "both people see each total, each verdict and what's left" with test_tabs {
       expect tab.texts(css(".totals dd")) == ["$242.50", "$30.00", "$150.00", "$37.25"]
       expect tab.attribute(css(".bar .after_silence"), "x") == "59.2"
       expect tab.attribute(css(".bar .after_silence"), "width") == "32.6"
+      expect tab.texts(css("tbody td:last-child")) == ["$42.50", "$375.00", "$42.25"]
       expect tab.texts(css("td .tag")) == [
         "Within the limit",
         "$200.00 within the limit",
@@ -175,6 +176,8 @@ test "a later refusal and a lower limit spare what's bought, and a late entry is
     expect tab.has_text(css("dialog"), "entered after its permission was ended")
     tab.click("Close")
     tab.click("Permissions")
+    expect tab.texts(css(".limits .left"))[1] == "$0.00 left"
+    expect tab.is_visible("$200.00 used of $0.00")
     expect tab.is_visible("The $80.00 that was spent before then stays allowed.")
   })
 }

@@ -48,6 +48,9 @@ test "an owner returns one part, the sitter offers to pay some of it, and the ow
 
     expect becomes_true(5s, () => owner.is_visible("Accept the sheet"))
     wait(1s)
+    owner.click("Return unapproved parts")
+    expect owner.texts(css("dialog fieldset label")) == ["Vet bill ($25.00)", "New lock ($2.25)"]
+    owner.click("Cancel")
     owner.click("Accept the sheet")
     expect owner.has_text(css("dialog"), "You agree that you owe $449.75.")
     owner.click("Accept")

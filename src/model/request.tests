@@ -41,3 +41,16 @@ test "an approval lasts until the owner refuses or the sitter withdraws" {
   expect refused.standing_at(after(6h)) == :refused
   expect Request { ..approved, withdrawn_at: after(3h) }.standing_at(after(6h)) == :withdrawn
 }
+
+test "each wait is as long as its label says" {
+  for wait in Wait.all {
+    (count, unit) = wait.label.cut(' ')
+    unit_length = match unit else "" {
+      "minutes" => 1m
+      "hour" | "hours" => 1h
+      else => 24h
+    }
+
+    expect wait.length == unit_length * (count.to_int() else 0)
+  }
+}
