@@ -5,7 +5,7 @@ The brief leaves these open. Each says what the app does today.
 
 1. **Is a limit for one purchase or for the whole stay?** For the whole stay, in each category.
 2. **Does a request ask for a total, or for more?** For more, on top of the limit. A purchase uses up the limit first, and then the requests that the sitter says it was for.
-3. **Whose word is the time of a purchase?** The sitter's, since costs are handed in later. So a purchase that's entered after a refusal, but dated before it, keeps its permission. The sheet points that out to the owner, but they can't return it.
+3. **Whose word is the time of a purchase?** The sitter's, since costs are handed in later, and every edit of it is kept in the history. So a purchase that's entered after a refusal, but dated before it, keeps its permission. The sheet points that out to the owner, but they can't return it.
 4. **Does an approval reach back to a purchase that came before it?** No. The purchase stays unapproved, and the owner can pay for it by accepting the sheet.
 5. **May a sitter ask again after a refusal?** Yes. The new request has a full wait of its own, so the owner has to refuse that one too.
 6. **What if the two never agree?** The sheet stays open. The app shows what isn't in dispute, and moves no money.
@@ -48,3 +48,4 @@ The brief leaves these open. Each says what the app does today.
 - Each person is mailed when the other asks, answers, changes the terms, writes, or hands in or answers the sheet. A wait runs from when the request is posted, even if its mail is late or lost.
 - A stay holds up to 500 purchases, 200 requests and 500 sets of limits. A purchase names up to 10 requests, and a person sends up to 20 invitations a day.
 - A purchase can have one receipt, a picture or a PDF of up to 10 MB, and a person can keep 1 GB or 5,000 of them. A photo is kept as it came, with any location that it holds.
+- A stay's own clock never runs backward. If the server's is set back, waits in that stay stand still until it has caught up.
