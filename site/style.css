@@ -8,6 +8,7 @@
 .account { display: flex; align-items: center; gap: 0.5rem; color: inherit; text-decoration: none }
 .fields { display: grid; gap: 1rem; grid-template-columns: repeat(auto-fit, minmax(9rem, 1fr)) }
 @media (min-width: 40rem) { .fields.thirds { grid-template-columns: repeat(3, 1fr) } }
+.plan, .plan > * { max-width: none }
 .choices { --gap: 1.5rem }
 .grow { flex: 1 }
 @media (max-width: 30rem) { .grow { flex-basis: 100% } }

@@ -15,6 +15,7 @@ view NewStay() at "/new" in Settings {
   <title>"Plan a stay"</title>
   <h1>"Plan a stay"</h1>
   <form
+    class="plan"
     edits={edit @draft}
     key={1}
     on.submit={
