@@ -114,15 +114,22 @@ pub State is saved_state.Stored {
       fair_changes.keeps_past_terms(was, will_be, tx.now)
     })
 
-    kept_terms = tx.keeps_rule("no limit is rewritten or backdated", terms)
+    kept_terms = tx.keeps_rule("no limit is rewritten or misdated", terms)
     proved require kept_terms
 
     requests = every_edit(before, after, private_rows.read_as, (was, will_be) => {
       fair_changes.keeps_past_requests(was, will_be, tx.now)
     })
 
-    kept_requests = tx.keeps_rule("no request or answer is rewritten or backdated", requests)
+    kept_requests = tx.keeps_rule("no request or answer is rewritten or misdated", requests)
     proved require kept_requests
+
+    clock = every_edit(before, after, private_rows.read_as, (was, will_be) => {
+      fair_changes.keeps_time(was, will_be, tx.now)
+    })
+
+    kept_clock = tx.keeps_rule("a stay's clock only moves to the present", clock)
+    proved require kept_clock
 
     turns = every_edit(before, after, private_rows.read_as, (was, will_be) => {
       fair_changes.sheet_moves_in_turn(was, will_be, tx.user_id)

@@ -29,11 +29,19 @@ fn with_stay(stay: Stay) -> State {
   state
 }
 
-fn refuses(user_id: Str, rule: Str, stage: Stage = :open, make_edit: fn(edit Stay)) -> Bool {
-  var stay = busy_stay(stage)
-  before = with_stay(stay)
+// The same, for an edit of a stay that's saved as `was`.
+fn broken_by_edit(was: Stay, user_id: Str, make_edit: fn(edit Stay)) -> Text {
+  var stay = copy was
   make_edit(edit stay)
-  broken_rule(before, user_id, current => current.save("1", stay)).contains(rule)
+  broken_rule(with_stay(was), user_id, current => current.save("1", stay))
+}
+
+fn refuses(user_id: Str, rule: Str, stage: Stage = :open, make_edit: fn(edit Stay)) -> Bool {
+  broken_by_edit(busy_stay(stage), user_id, make_edit).contains(rule)
+}
+
+fn allows(user_id: Str, stage: Stage = :open, make_edit: fn(edit Stay)) -> Bool {
+  broken_by_edit(busy_stay(stage), user_id, make_edit) == ""
 }
 
 test "only staff can set someone else's name" {
@@ -98,13 +106,65 @@ test "nothing is rewritten or backdated" {
   )
 }
 
-test "an answer that's dated before a recorded purchase is refused, though the clock allows it" {
-  var stay = busy_stay(:open)
-  spending.remove(edit stay, 2)
-  _ = spending.record(edit stay, vet_cost(150, 11h, [0]), after(11h))
-  before = with_stay(stay)
-  stay.requests[0].refusal = Refusal { at: after(10h) }
-  expect broken_rule(before, "olive", current => current.save("1", stay)).contains("a verdict")
+test "what's dated in the present is allowed" {
+  now = after(10h)
+  expect allows("olive", stay => decisions.change_terms(edit stay, vet_limit(0), now))
+  expect allows("olive", stay => decisions.approve(edit stay, 0, 5, "", now))
+  expect allows("olive", stay => decisions.refuse(edit stay, 0, "", now))
+  expect allows("sam", stay => spending.post_request(edit stay, vet_ask(5), now))
+  expect allows("sam", stay => spending.withdraw_request(edit stay, 0, now))
+  expect allows("sam", stay => { _ = spending.record(edit stay, vet_cost(5, 10h), now) })
+}
+
+test "nothing is dated in the future, even by a millisecond" {
+  ahead = each(10h + 1ms, 100h)
+  later = after(ahead)
+  expect refuses("olive", "no limit", stay => {
+    decisions.change_terms(edit stay, vet_limit(0), later)
+  })
+
+  expect refuses("olive", "no request", stay => decisions.approve(edit stay, 0, 5, "", later))
+  expect refuses("olive", "no request", stay => decisions.refuse(edit stay, 0, "", later))
+  expect refuses("sam", "no request", stay => spending.post_request(edit stay, vet_ask(5), later))
+  expect refuses("sam", "no request", stay => spending.withdraw_request(edit stay, 0, later))
+  expect refuses("sam", "clock", stay => {
+    _ = spending.record(edit stay, vet_cost(5, ahead), later)
+  })
+}
+
+test "a stay's clock can't be moved ahead or back, or be left behind by an answer" {
+  expect refuses("olive", "clock", stay => { stay.changed_at = after(100h) })
+  was = Stay { ..busy_stay(:open), changed_at: after(12h) }
+  expect broken_by_edit(was, "olive", stay => { stay.changed_at = after(10h) }).contains("clock")
+  expect refuses("olive", "no request", stay => {
+    stay.requests[0].refusal = Refusal { at: after(10h) }
+  })
+}
+
+test "a request can't be posted with an earlier withdrawal, or with a wait of its own" {
+  expect refuses("sam", "no request", stay => {
+    spending.post_request(edit stay, vet_ask(5), after(10h))
+    stay.requests[1].withdrawn_at = after(2h)
+  })
+
+  expect refuses("sam", "no request", stay => {
+    spending.post_request(edit stay, vet_ask(5), after(10h))
+    stay.requests[1].wait = :quarter_hour
+  })
+}
+
+test "after the server's clock is set back, an answer is dated just after the last purchase" {
+  var was = busy_stay(:open)
+  spending.remove(edit was, 2)
+  _ = spending.record(edit was, vet_cost(150, 11h, [0]), after(11h))
+  expect broken_by_edit(was, "olive", stay => decisions.refuse(edit stay, 0, "", after(10h))) == ""
+  expect broken_by_edit(was, "olive", stay => decisions.refuse(edit stay, 0, "", after(12h)))
+    .contains("no request")
+
+  var early = copy was
+  early.requests[0].refusal = Refusal { at: after(10h) }
+  expect broken_by_edit(was, "olive", stay => { stay = copy early }).contains("no request")
+  expect not fair_changes.keeps_verdicts(was, early)
 }
 
 test "the sheet moves in turn, and an accepted one is final" {

@@ -29,6 +29,17 @@ pub fn only_sitter_spends(was: Stay, will_be: Stay, user_id: Str) -> Bool {
     or (will_be.purchases == was.purchases and will_be.requests.size == was.requests.size)
 }
 
+// Whether `at` is the time of this change. That's the server's `now`, unless the stay's own clock
+// is already there or past it. This doesn't call `Stay.present`, so it can't share its mistakes.
+fn is_present(at: Moment, was: Stay, will_be: Stay, now: Moment) -> Bool {
+  at == will_be.changed_at and at > was.changed_at and at == max(now, was.changed_at + 1ms)
+}
+
+// A Stay can't hold a purchase that's later than its clock, so this keeps those out of the future.
+pub fn keeps_time(was: Stay, will_be: Stay, now: Moment) -> Bool {
+  will_be.changed_at == was.changed_at or is_present(will_be.changed_at, was, will_be, now)
+}
+
 pub fn keeps_past_terms(was: Stay, will_be: Stay, now: Moment) -> Bool {
   claim if identical(will_be.terms_history, was.terms_history)
       and will_be.currency == was.currency {
@@ -38,32 +49,35 @@ pub fn keeps_past_terms(was: Stay, will_be: Stay, now: Moment) -> Bool {
   will_be.currency == was.currency
     and will_be.terms_history.size >= was.terms_history.size
     and every i, dated in will_be.terms_history {
-      if was.terms_history.get(i) is some(earlier) { dated == earlier } else { dated.since >= now }
+      if was.terms_history.get(i) is some(earlier) {
+        dated == earlier
+      } else {
+        is_present(dated.since, was, will_be, now)
+      }
     }
 }
 
 pub fn keeps_past_requests(was: Stay, will_be: Stay, now: Moment) -> Bool {
   claim if identical(will_be.requests, was.requests) { result }
 
+  at = will_be.changed_at
+  is_dated = is_present(at, was, will_be, now)
   will_be.requests.size >= was.requests.size and every id, request in will_be.requests {
     if was.requests.get(id) is some(earlier) {
-      only_adds_answers(earlier, request, now)
+      request == earlier or (is_dated and only_adds_answers(earlier, request, at))
     } else {
-      request.asked_at >= now and request.wait == was.latest_terms().wait
+      is_dated
+        and request == Request { ask: request.ask, asked_at: at, wait: was.latest_terms().wait }
     }
   }
 }
 
-fn only_adds_answers(was: Request, will_be: Request, now: Moment) -> Bool {
+fn only_adds_answers(was: Request, will_be: Request, at: Moment) -> Bool {
   (will_be.ask == was.ask and will_be.asked_at == was.asked_at and will_be.wait == was.wait)
-    and (will_be.approval == was.approval or is_new(was.approval?.at, will_be.approval?.at, now))
-    and (will_be.refusal == was.refusal or is_new(was.refusal?.at, will_be.refusal?.at, now))
+    and (will_be.approval == was.approval or (was.approval is none and will_be.approval?.at == at))
+    and (will_be.refusal == was.refusal or (was.refusal is none and will_be.refusal?.at == at))
     and (will_be.withdrawn_at == was.withdrawn_at
-      or is_new(was.withdrawn_at, will_be.withdrawn_at, now))
-}
-
-fn is_new(was: Moment?, will_be: Moment?, now: Moment) -> Bool {
-  was is none and will_be is some(at) and at >= now
+      or (was.withdrawn_at is none and will_be.withdrawn_at == at))
 }
 
 pub fn keeps_verdicts(was: Stay, will_be: Stay) -> Bool {

@@ -11,6 +11,8 @@ const max_requests = 200
 const max_purchases = 500
 
 pub fn post_request(edit stay: Stay, ask: Ask, now: Moment) {
+  claim fair_changes.keeps_past_requests(old stay, stay, now)
+
   if stay.requests.size >= max_requests {
     fail calls.invalid("A stay can have up to {max_requests} requests.")
   }
