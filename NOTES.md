@@ -25,7 +25,7 @@ The brief leaves these open. Each says what the app does today.
 - Silence is permission only if the full wait passed before the purchase, and the owner hadn't refused by then.
 - A request never covers more than was asked for, however many purchases name it.
 - Nothing that the owner does later, such as refusing or lowering a limit, changes how a recorded purchase is judged.
-- A request, an answer or a limit is dated when it's saved, and neither earlier nor later. No purchase is dated in the future.
+- A request, an answer or a limit is dated when it's saved, and neither earlier nor later. No purchase is dated in the future, and a stay begins with nothing but its first terms.
 
 ### The sheet
 - The owner can return only unapproved parts. Whatever had permission is always owed.

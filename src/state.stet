@@ -89,6 +89,14 @@ pub State is saved_state.Stored {
     )
     proved require kept_starts
 
+    blank = stays.all_changes(before.stays, (id, old_row, new_row) => {
+      (none, some(added)) = (old_row, new_row) else return true
+      added.read(private_rows.read_as(id)) is some(stay) and fair_changes.starts_blank(stay, tx.now)
+    })
+
+    kept_blank = tx.keeps_rule("a stay begins now, with nothing but its terms", blank)
+    proved require kept_blank
+
     people = every_edit(before, after, private_rows.read_as, (was, will_be) => {
       fair_changes.keeps_its_people(was, will_be, tx.user_id)
     })

@@ -3,8 +3,11 @@
 import /share/stage { Stage }
 import ./model/decisions
 import ./model/request { Approval, Refusal }
-import ./model/samples { after, sample_stay, staffed_stay, vet_ask, vet_cost, vet_limit }
+import ./model/samples {
+  after, sample_stay, sample_terms, staffed_stay, vet_ask, vet_cost, vet_limit,
+}
 import ./model/spending
+import ./model/stay { DatedTerms }
 
 // Returns the name of the first rule that this change breaks, ten hours in, or "" if it's allowed.
 fn broken_rule(before: State, user_id: Str, role: Int = 0, make_edit: fn(edit State)) -> Text {
@@ -51,11 +54,40 @@ test "only staff can set someone else's name" {
   expect broken_rule(State {}, "bo", staff, current => current.names.put("ann", "Ann")) == ""
 }
 
+// Olive plans this one ten hours in.
+fn new_stay() -> Stay {
+  first = DatedTerms { since: after(10h), terms: sample_terms() }
+  Stay { ..sample_stay(), terms_history: [first], changed_at: after(10h) }
+}
+
+fn broken_by_adding(user_id: Str, stay: Stay) -> Text {
+  broken_rule(State {}, user_id, current => current.save("1", stay))
+}
+
 test "only its owner adds or deletes a stay, while it has no sitter" {
-  expect broken_rule(State {}, "olive", current => current.save("1", sample_stay())) == ""
-  expect broken_rule(State {}, "sam", current => current.save("1", sample_stay())) != ""
-  expect broken_rule(State {}, "olive", current => current.save("1", staffed_stay())) != ""
+  expect broken_by_adding("olive", new_stay()) == ""
+  expect broken_by_adding("sam", new_stay()).contains("only its owner")
+  expect broken_by_adding("olive", Stay { ..new_stay(), sitter_id: "sam" }).contains("no sitter")
+  expect broken_rule(with_stay(sample_stay()), "olive", current => current.stays.remove("1")) == ""
+  expect broken_rule(with_stay(sample_stay()), "mal", current => current.stays.remove("1")) != ""
   expect broken_rule(with_stay(staffed_stay()), "olive", current => current.stays.remove("1")) != ""
+}
+
+test "a stay can't be added with a past or a future" {
+  (blank, busy) = (new_stay(), busy_stay(:open))
+  later = DatedTerms { since: after(100h), terms: vet_limit(0) }
+  stay = each(
+    Stay { ..blank, terms_history: busy.terms_history },
+    Stay { ..blank, terms_history: [later] },
+    Stay { ..blank, terms_history: blank.terms_history + [later] },
+    Stay { ..blank, changed_at: after(9h) },
+    Stay { ..blank, changed_at: after(100h) },
+    Stay { ..blank, requests: busy.requests },
+    Stay { ..blank, purchases: busy.purchases },
+    Stay { ..blank, stage: :handed_in(after(10h)) },
+  )
+
+  expect broken_by_adding("olive", stay).contains("begins now")
 }
 
 test "nobody is put into a stay, or out of it, by someone else" {

@@ -6,6 +6,16 @@ import ./lines
 import ./request { Request }
 import ./stay { Stay }
 
+// The other rules compare a stay with its earlier self, so it has to begin with no past.
+pub fn starts_blank(stay: Stay, now: Moment) -> Bool {
+  stay.terms_history.size == 1
+    and stay.terms_history[0].since == now
+    and stay.changed_at == now
+    and stay.requests.is_empty()
+    and stay.purchases.is_empty()
+    and stay.stage is :open
+}
+
 pub fn keeps_its_people(was: Stay, will_be: Stay, user_id: Str) -> Bool {
   is_accepting = was.sitter_id is none and will_be.sitter_id == user_id and user_id != was.owner_id
   will_be.owner_id == was.owner_id and (will_be.sitter_id == was.sitter_id or is_accepting)
