@@ -115,7 +115,7 @@ pub State is saved_state.Stored {
       fair_changes.only_sitter_spends(was, will_be, tx.user_id)
     })
 
-    kept_spends = tx.keeps_rule("only the sitter asks and records", spends)
+    kept_spends = tx.keeps_rule("only the sitter asks, withdraws and records", spends)
     proved require kept_spends
 
     terms = every_edit(before, after, private_rows.read_as, (was, will_be) => {

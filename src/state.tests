@@ -107,7 +107,11 @@ test "a sitter can't give themselves permission" {
   })
 }
 
-test "an owner can't touch the purchases, or ask" {
+test "an owner can't touch the purchases, ask, or withdraw a request" {
+  expect refuses("olive", "only the sitter", stay => {
+    spending.withdraw_request(edit stay, 0, after(10h))
+  })
+
   expect refuses("olive", "only the sitter", stay => spending.remove(edit stay, 2))
   expect refuses("olive", "only the sitter", stay => {
     spending.post_request(edit stay, vet_ask(5), after(10h))

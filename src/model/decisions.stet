@@ -31,6 +31,7 @@ pub fn approve(edit stay: Stay, id: Size, amount: Price, note: Note, now: Moment
 
   claim fair_changes.keeps_verdicts(old stay, stay)
   claim fair_changes.keeps_past_requests(old stay, stay, now)
+  claim every user_id: Text { fair_changes.only_sitter_spends(old stay, stay, user_id) }
 
   request = open_request(stay, id)
   check_approval(request, amount)
@@ -58,6 +59,7 @@ pub fn refuse(edit stay: Stay, id: Size, note: Note, now: Moment) {
 
   claim fair_changes.keeps_verdicts(old stay, stay)
   claim fair_changes.keeps_past_requests(old stay, stay, now)
+  claim every user_id: Text { fair_changes.only_sitter_spends(old stay, stay, user_id) }
 
   request = open_request(stay, id)
   at = stay.tick(now)

@@ -35,8 +35,17 @@ pub fn only_owner_permits(was: Stay, will_be: Stay, user_id: Str) -> Bool {
 }
 
 pub fn only_sitter_spends(was: Stay, will_be: Stay, user_id: Str) -> Bool {
+  claim if identical(will_be.purchases, was.purchases)
+      and identical(will_be.requests, was.requests) {
+    result
+  }
+
   was.sitter_id == user_id
-    or (will_be.purchases == was.purchases and will_be.requests.size == was.requests.size)
+    or (will_be.purchases == was.purchases
+      and will_be.requests.size == was.requests.size
+      and every id, request in will_be.requests {
+        request.withdrawn_at == was.requests.get(id)?.withdrawn_at
+      })
 }
 
 // Whether `at` is the time of this change. That's the server's `now`, unless the stay's own clock
