@@ -74,6 +74,13 @@ pub fn stay_to(db: State, user: User, id: Str, action: Action) -> Stay {
 
 // An account's email address, if its holder has shown that it's theirs.
 pub fn address_of(members: Members, user_id: Str) -> Text? {
+  // The rules call this too, so only this claim would notice a mistake in it.
+  claim if members.get(user_id) is some(member) and not member.unconfirmed {
+    result == member.name.lower_ascii()
+  } else {
+    result is none
+  }
+
   member = try members.get(user_id)
   if member.unconfirmed { none } else { member.name.lower_ascii() }
 }

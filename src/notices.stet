@@ -44,7 +44,9 @@ table subject_for(event: Event) -> Str? {
 
 // This is all that the proofs of `State.rules` need to know about queuing a notice.
 pub spec fn keeps_author(before: Tx, after: Tx) -> Bool {
-  after.user_id == before.user_id and after.now == before.now
+  after.user_id == before.user_id
+    and after.now == before.now
+    and identical(after.members, before.members)
 }
 
 pub fn tell_other_side(db: State, edit tx: Tx, stay_id: Str, stay: Stay, deed: Deed) {

@@ -8,6 +8,7 @@ import server/private_rows { Private, Reader }
 import server/saved_state
 import server/store
 import /share/events { Deed }
+import ./access
 import ./model/fair_changes
 import ./model/stay { Stay }
 import ./roles { Role }
@@ -97,12 +98,27 @@ pub State is saved_state.Stored {
     kept_blank = tx.keeps_rule("a stay begins now, with nothing but its terms", blank)
     proved require kept_blank
 
+    address = access.address_of(tx.members, tx.user_id)
     people = every_edit(before, after, private_rows.read_as, (was, will_be) => {
-      fair_changes.keeps_its_people(was, will_be, tx.user_id)
+      fair_changes.keeps_its_people(was, will_be, tx.user_id, address)
     })
 
-    kept_people = tx.keeps_rule("nobody is put into a stay, or out of it, by someone else", people)
+    kept_people = tx.keeps_rule("nobody is put into a stay uninvited, or out of it", people)
     proved require kept_people
+
+    manages = every_edit(before, after, private_rows.read_as, (was, will_be) => {
+      fair_changes.only_owner_manages(was, will_be, tx.user_id, address)
+    })
+
+    kept_manages = tx.keeps_rule("only the owner edits the details and invites", manages)
+    proved require kept_manages
+
+    outsiders = every_edit(before, after, private_rows.read_as, (was, will_be) => {
+      fair_changes.outsider_only_answers(was, will_be, tx.user_id)
+    })
+
+    kept_outsiders = tx.keeps_rule("an outsider can only answer an invitation", outsiders)
+    proved require kept_outsiders
 
     permits = every_edit(before, after, private_rows.read_as, (was, will_be) => {
       fair_changes.only_owner_permits(was, will_be, tx.user_id)

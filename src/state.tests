@@ -90,10 +90,61 @@ test "a stay can't be added with a past or a future" {
   expect broken_by_adding("olive", stay).contains("begins now")
 }
 
-test "nobody is put into a stay, or out of it, by someone else" {
+test "neither the owner nor the sitter can be replaced" {
   expect refuses("olive", "put into", stay => { stay.sitter_id = none })
   expect refuses("mal", "put into", stay => { stay.sitter_id = "mal" })
   expect refuses("sam", "put into", stay => { stay.owner_id = "sam" })
+}
+
+// Olive has invited sam@example.com. The change is made by a new member who has this address.
+fn broken_by_member(address: Str, make_edit: fn(edit Stay, Str)) -> Text {
+  var joining = saved_state.fake_tx("", after(10h))
+  id = members.add_account(edit joining, address, members.no_password(), database).id
+  var tx = saved_state.fake_tx(id, after(10h))
+  tx.members = joining.members
+  var stay = Stay { ..sample_stay(), invited: "sam@example.com" }
+  before = with_stay(stay)
+  make_edit(edit stay, id)
+  saved_state.run_rules(before, with_stay(stay), edit tx)
+  tx.broken_rule.map(rule => "{rule.text()}") else ""
+}
+
+fn accept(edit stay: Stay, user_id: Str) {
+  stay.sitter_id = user_id
+  stay.invited = none
+}
+
+test "only the holder of the invited address can accept or decline" {
+  expect broken_by_member("Sam@example.com", accept) == ""
+  expect broken_by_member("sam@example.com", (stay, _) => { stay.invited = none }) == ""
+  expect broken_by_member("mal@example.com", accept).contains("uninvited")
+  expect broken_by_member("mal@example.com", (stay, _) => { stay.invited = none })
+    .contains("invites")
+}
+
+test "someone with no confirmed address can't become the sitter, even if nobody is invited" {
+  was = each(sample_stay(), Stay { ..sample_stay(), invited: "sam@example.com" })
+  expect broken_by_edit(was, "mal", stay => accept(edit stay, "mal")).contains("uninvited")
+}
+
+test "only the owner edits the details and invites" {
+  expect allows("olive", stay => { stay.details.instructions = "Feed the cat." })
+  expect broken_by_edit(sample_stay(), "olive", stay => { stay.invited = "sam@example.com" }) == ""
+  user_id = each("sam", "mal", "")
+  expect refuses(user_id, "details", stay => { stay.details.instructions = "Help yourself." })
+  expect broken_by_edit(sample_stay(), user_id, stay => { stay.invited = "mal@example.com" })
+    .contains("invites")
+}
+
+test "someone who is invited can't pass that on, or change anything as they accept" {
+  sam = "sam@example.com"
+  expect broken_by_member(sam, (stay, _) => { stay.invited = "mal@example.com" })
+    .contains("invites")
+  expect broken_by_member(sam, (stay, _) => accept(edit stay, "mal")).contains("uninvited")
+  expect broken_by_member(sam, (stay, id) => {
+    accept(edit stay, id)
+    stay.next_purchase_id = 7
+  }).contains("an outsider")
 }
 
 test "a sitter can't give themselves permission" {

@@ -16,9 +16,31 @@ pub fn starts_blank(stay: Stay, now: Moment) -> Bool {
     and stay.stage is :open
 }
 
-pub fn keeps_its_people(was: Stay, will_be: Stay, user_id: Str) -> Bool {
-  is_accepting = was.sitter_id is none and will_be.sitter_id == user_id and user_id != was.owner_id
+// `address` is the user's email address, if they've shown that it's theirs.
+fn is_invited(stay: Stay, user_id: Str, address: Text?) -> Bool {
+  stay.invited is some(invited)
+    and address == invited
+    and stay.sitter_id is none
+    and user_id != stay.owner_id
+}
+
+pub fn keeps_its_people(was: Stay, will_be: Stay, user_id: Str, address: Text?) -> Bool {
+  is_accepting =
+    is_invited(was, user_id, address) and will_be.sitter_id == user_id and will_be.invited is none
   will_be.owner_id == was.owner_id and (will_be.sitter_id == was.sitter_id or is_accepting)
+}
+
+pub fn only_owner_manages(was: Stay, will_be: Stay, user_id: Str, address: Text?) -> Bool {
+  is_answering = is_invited(was, user_id, address) and will_be.invited is none
+  user_id == was.owner_id
+    or (will_be.details == was.details and (will_be.invited == was.invited or is_answering))
+}
+
+// This covers any field that's added later, too. The two rules above limit the answer itself.
+pub fn outsider_only_answers(was: Stay, will_be: Stay, user_id: Str) -> Bool {
+  user_id == was.owner_id
+    or was.sitter_id == user_id
+    or will_be == Stay { ..was, sitter_id: will_be.sitter_id, invited: will_be.invited }
 }
 
 pub fn only_owner_permits(was: Stay, will_be: Stay, user_id: Str) -> Bool {
