@@ -6,6 +6,7 @@ import server/members { Members }
 import server/private_rows { Private, Reader }
 import /share/parties { Action, Side }
 import /share/stage { Stage }
+import ./model/fair_changes
 import ./model/stay { Stay }
 import ./state { State }
 
@@ -19,9 +20,9 @@ pub check Opened {
 
 // Anyone else is told just what they would be if there were no such stay.
 pub fn open(db: State, user: User, id: Str) -> Opened {
-  claim if succeeds {
-    user.id == result.stay.owner_id or result.stay.sitter_id == user.id
-  }
+  claim succeeds
+    == (db.stay(id) is some(saved) and (user.id == saved.owner_id or saved.sitter_id == user.id))
+  claim if succeeds { identical(db.stay(id), some(result.stay)) }
 
   stored = db.stays.get(id) else fail no_such_stay()
   reader = private_rows.read_as(id)
@@ -64,6 +65,9 @@ pub fn Opened.allowed(self) -> List<Action> {
 
 // Returns the stay if the user may do `action` to it. Otherwise the page shows why they may not.
 pub fn stay_to(db: State, user: User, id: Str, action: Action) -> Stay {
+  claim succeeds == (db.stay(id) is some(saved) and fair_changes.may(saved, user.id, action))
+  claim if succeeds { identical(db.stay(id), some(result)) }
+
   opened = open(db, user, id)
   if refusal(action, opened.side, opened.stay.stage) is some(reason) {
     fail calls.forbidden(reason)

@@ -19,7 +19,7 @@ export mutation hand_in(user: User, edit db: State, edit tx: Tx, stay_id: Text) 
 
 export mutation take_back(user: User, edit db: State, edit tx: Tx, stay_id: Text) {
   var stay = access.stay_to(db, user, stay_id, :take_back)
-  stay.stage = :open
+  settling.take_back(edit stay)
   history.commit(edit db, edit tx, stay_id, stay, Deed { event: :took_back })
 }
 

@@ -9,7 +9,7 @@ import server/saved_state
 import server/store
 import /share/events { Deed }
 import ./access
-import ./model/fair_changes
+import ./model/fair_changes { Author, Rule }
 import ./model/stay { Stay }
 import ./roles { Role }
 
@@ -46,7 +46,17 @@ pub type State {
 
 pub State is store.Tables
 
-pub fn State.save(edit self, id: Str, take stay: Stay) { @stays.put(id, Private(id, stay)) }
+pub fn State.save(edit self, id: Str, take stay: Stay) {
+  claim @stays.differs_only_at(old @stays, id) and identical(@stay(id), some(stay))
+
+  @stays.put(id, Private(id, stay))
+}
+
+// What's saved under this id. Only a claim can use this.
+pub spec fn State.stay(self, id: Str) -> Stay? {
+  stored = try @stays.row(id)
+  stored.read(private_rows.read_as(id))
+}
 
 pub const database = saved_state.Database<State>.new()
 
@@ -98,84 +108,6 @@ pub State is saved_state.Stored {
     kept_blank = tx.keeps_rule("a stay begins now, with nothing but its terms", blank)
     proved require kept_blank
 
-    address = access.address_of(tx.members, tx.user_id)
-    people = every_edit(before, after, private_rows.read_as, (was, will_be) => {
-      fair_changes.keeps_its_people(was, will_be, tx.user_id, address)
-    })
-
-    kept_people = tx.keeps_rule("nobody is put into a stay uninvited, or out of it", people)
-    proved require kept_people
-
-    manages = every_edit(before, after, private_rows.read_as, (was, will_be) => {
-      fair_changes.only_owner_manages(was, will_be, tx.user_id, address)
-    })
-
-    kept_manages = tx.keeps_rule("only the owner edits the details and invites", manages)
-    proved require kept_manages
-
-    outsiders = every_edit(before, after, private_rows.read_as, (was, will_be) => {
-      fair_changes.outsider_only_answers(was, will_be, tx.user_id)
-    })
-
-    kept_outsiders = tx.keeps_rule("an outsider can only answer an invitation", outsiders)
-    proved require kept_outsiders
-
-    permits = every_edit(before, after, private_rows.read_as, (was, will_be) => {
-      fair_changes.only_owner_permits(was, will_be, tx.user_id)
-    })
-
-    kept_permits = tx.keeps_rule("only the owner sets limits and answers requests", permits)
-    proved require kept_permits
-
-    spends = every_edit(before, after, private_rows.read_as, (was, will_be) => {
-      fair_changes.only_sitter_spends(was, will_be, tx.user_id)
-    })
-
-    kept_spends = tx.keeps_rule("only the sitter asks, withdraws and records", spends)
-    proved require kept_spends
-
-    terms = every_edit(before, after, private_rows.read_as, (was, will_be) => {
-      fair_changes.keeps_past_terms(was, will_be, tx.now)
-    })
-
-    kept_terms = tx.keeps_rule("no limit is rewritten or misdated", terms)
-    proved require kept_terms
-
-    requests = every_edit(before, after, private_rows.read_as, (was, will_be) => {
-      fair_changes.keeps_past_requests(was, will_be, tx.now)
-    })
-
-    kept_requests = tx.keeps_rule("no request or answer is rewritten or misdated", requests)
-    proved require kept_requests
-
-    clock = every_edit(before, after, private_rows.read_as, (was, will_be) => {
-      fair_changes.keeps_time(was, will_be, tx.now)
-    })
-
-    kept_clock = tx.keeps_rule("a stay's clock only moves to the present", clock)
-    proved require kept_clock
-
-    turns = every_edit(before, after, private_rows.read_as, (was, will_be) => {
-      fair_changes.sheet_moves_in_turn(was, will_be, tx.user_id)
-    })
-
-    kept_turns = tx.keeps_rule("the sheet moves in turn, and is locked while it's handed in", turns)
-    proved require kept_turns
-
-    final = every_edit(before, after, private_rows.read_as, (was, will_be) => {
-      was.stage is not :accepted(_) or will_be == was
-    })
-
-    kept_final = tx.keeps_rule("an accepted stay never changes", final)
-    proved require kept_final
-
-    verdicts = every_edit(before, after, private_rows.read_as, (was, will_be) => {
-      was.sitter_id == tx.user_id or fair_changes.keeps_verdicts(was, will_be)
-    })
-
-    kept_verdicts = tx.keeps_rule("nothing that the owner does changes a verdict", verdicts)
-    proved require kept_verdicts
-
     returns = every_edit(before, after, private_rows.read_as, (was, will_be) => {
       fair_changes.returns_only_unapproved(was, will_be)
     })
@@ -196,6 +128,25 @@ pub State is saved_state.Stored {
     })
 
     tx.guard_rule("only the sitter changes a receipt, while they have the sheet", own_receipts)
+
+    by = Author { id: tx.user_id, address: access.address_of(tx.members, tx.user_id), now: tx.now }
+    fair = every_edit(before, after, private_rows.read_as, (was, will_be) => {
+      fair_changes.broken_rule(was, will_be, by) is none
+    })
+
+    // This only names the broken rule for the log.
+    if not fair {
+      for rule in Rule.all {
+        holds = every_edit(before, after, private_rows.read_as, (was, will_be) => {
+          fair_changes.broken_rule(was, will_be, by) != rule
+        })
+
+        tx.guard_rule(rule.words, holds)
+      }
+    }
+
+    kept_fair = tx.keeps_rule("each edit of a stay keeps every rule in fair_changes.stet", fair)
+    proved require kept_fair
   }
 }
 

@@ -4,7 +4,7 @@ import calls
 import /share/money { Price }
 import /share/terms { Terms }
 import /share/texts { Note }
-import ./fair_changes
+import ./fair_changes { is_fair_to }
 import ./judging
 import ./request { Approval, Refusal, Request }
 import ./stay { DatedTerms, Stay }
@@ -14,6 +14,7 @@ const max_changes_of_terms = 500
 pub fn change_terms(edit stay: Stay, terms: Terms, now: Moment) {
   claim if succeeds { stay.latest_terms() == terms }
   claim fair_changes.keeps_verdicts(old stay, stay)
+  claim if succeeds { is_fair_to(:decide, old stay, stay, now) }
 
   if stay.terms_history.size >= max_changes_of_terms {
     fail calls.invalid("These limits have been changed too often. Plan a new stay instead.")
@@ -30,8 +31,7 @@ pub fn approve(edit stay: Stay, id: Size, amount: Price, note: Note, now: Moment
   }
 
   claim fair_changes.keeps_verdicts(old stay, stay)
-  claim fair_changes.keeps_past_requests(old stay, stay, now)
-  claim every user_id: Text { fair_changes.only_sitter_spends(old stay, stay, user_id) }
+  claim if succeeds { is_fair_to(:decide, old stay, stay, now) }
 
   request = open_request(stay, id)
   check_approval(request, amount)
@@ -58,8 +58,7 @@ pub fn refuse(edit stay: Stay, id: Size, note: Note, now: Moment) {
   }
 
   claim fair_changes.keeps_verdicts(old stay, stay)
-  claim fair_changes.keeps_past_requests(old stay, stay, now)
-  claim every user_id: Text { fair_changes.only_sitter_spends(old stay, stay, user_id) }
+  claim if succeeds { is_fair_to(:decide, old stay, stay, now) }
 
   request = open_request(stay, id)
   at = stay.tick(now)

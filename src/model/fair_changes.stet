@@ -1,10 +1,70 @@
 // What any change to a stay has to respect. `State.rules` applies these to every mutation, with the
-// stay as it `was`, as it `will_be`, and the id of the user who is changing it. The claims
-// here give the proofs a shortcut for a mutation that leaves that part alone.
+// stay as it `was`, as it `will_be`, and who is changing it.
+import /share/parties { Action }
 import ./judging
 import ./lines
 import ./request { Request }
 import ./stay { Stay }
+
+// Who makes a change, and when. They only have an `address` if they've shown that it's theirs.
+pub data Author { id: Text, address: Text?, now: Moment }
+
+pub table Rule | words: Literal {
+  people       | "nobody is put into a stay uninvited, or out of it"
+  details      | "only the owner edits the details and invites"
+  outsiders    | "an outsider can only answer an invitation"
+  permits      | "only the owner sets limits and answers requests"
+  spending     | "only the sitter asks, withdraws and records"
+  terms        | "no limit is rewritten or misdated"
+  requests     | "no request or answer is rewritten or misdated"
+  clock        | "a stay's clock only moves to the present"
+  turns        | "the sheet moves in turn, and is locked while it's handed in"
+  final        | "an accepted stay never changes"
+  verdicts     | "nothing that the owner does changes a verdict"
+}
+
+// Returns the first rule that this change breaks.
+pub fn broken_rule(was: Stay, will_be: Stay, by: Author) -> Rule? {
+  if not keeps_its_people(was, will_be, by) { return :people }
+  if not only_owner_manages(was, will_be, by) { return :details }
+  if not outsider_only_answers(was, will_be, by.id) { return :outsiders }
+  if not only_owner_permits(was, will_be, by.id) { return :permits }
+  if not only_sitter_spends(was, will_be, by.id) { return :spending }
+  if not keeps_past_terms(was, will_be, by.now) { return :terms }
+  if not keeps_past_requests(was, will_be, by.now) { return :requests }
+  if not keeps_time(was, will_be, by.now) { return :clock }
+  if not sheet_moves_in_turn(was, will_be, by.id) { return :turns }
+  if was.stage is :accepted(_) and will_be != was { return :final }
+  if was.sitter_id != by.id and not keeps_verdicts(was, will_be) { return :verdicts }
+  none
+}
+
+// Judging isn't proved to return, since a sum could overflow. If it panics, nothing is saved.
+pub spec fn is_fair(was: Stay, will_be: Stay, by: Author) -> Bool {
+  if broken_rule(was, will_be, by) returns broken { broken is none }
+}
+
+// Each function that edits a stay claims this, so the proof for a mutation only has to put that
+// together with the claim on `access.stay_to`.
+pub spec fn is_fair_to(action: Action, was: Stay, will_be: Stay, now: Moment) -> Bool {
+  every by: Author {
+    if by.now == now and may(was, by.id, action) { is_fair(was, will_be, by) }
+  }
+}
+
+// Who may do what, and at which stage.
+pub spec fn may(stay: Stay, user_id: Str, action: Action) -> Bool {
+  is_owner = user_id == stay.owner_id
+  is_sitter = stay.sitter_id == user_id and not is_owner
+  is_handed_in = stay.stage is :handed_in(_)
+  stay.stage is not :accepted(_) and match action {
+    :manage | :decide => is_owner
+    :review => is_owner and is_handed_in
+    :ask => is_sitter
+    :record => is_sitter and not is_handed_in
+    :take_back => is_sitter and is_handed_in
+  }
+}
 
 // The other rules compare a stay with its earlier self, so it has to begin with no past.
 pub fn starts_blank(stay: Stay, now: Moment) -> Bool {
@@ -16,39 +76,32 @@ pub fn starts_blank(stay: Stay, now: Moment) -> Bool {
     and stay.stage is :open
 }
 
-// `address` is the user's email address, if they've shown that it's theirs.
-fn is_invited(stay: Stay, user_id: Str, address: Text?) -> Bool {
-  stay.invited is some(invited)
-    and address == invited
+fn is_invited(stay: Stay, by: Author) -> Bool {
+  stay.invited is some(address)
+    and by.address == address
     and stay.sitter_id is none
-    and user_id != stay.owner_id
+    and by.id != stay.owner_id
 }
 
-pub fn keeps_its_people(was: Stay, will_be: Stay, user_id: Str, address: Text?) -> Bool {
-  is_accepting =
-    is_invited(was, user_id, address) and will_be.sitter_id == user_id and will_be.invited is none
+fn keeps_its_people(was: Stay, will_be: Stay, by: Author) -> Bool {
+  is_accepting = is_invited(was, by) and will_be.sitter_id == by.id and will_be.invited is none
   will_be.owner_id == was.owner_id and (will_be.sitter_id == was.sitter_id or is_accepting)
 }
 
-pub fn only_owner_manages(was: Stay, will_be: Stay, user_id: Str, address: Text?) -> Bool {
-  is_answering = is_invited(was, user_id, address) and will_be.invited is none
-  user_id == was.owner_id
+fn only_owner_manages(was: Stay, will_be: Stay, by: Author) -> Bool {
+  is_answering = is_invited(was, by) and will_be.invited is none
+  by.id == was.owner_id
     or (will_be.details == was.details and (will_be.invited == was.invited or is_answering))
 }
 
 // This covers any field that's added later, too. The two rules above limit the answer itself.
-pub fn outsider_only_answers(was: Stay, will_be: Stay, user_id: Str) -> Bool {
+fn outsider_only_answers(was: Stay, will_be: Stay, user_id: Str) -> Bool {
   user_id == was.owner_id
     or was.sitter_id == user_id
     or will_be == Stay { ..was, sitter_id: will_be.sitter_id, invited: will_be.invited }
 }
 
-pub fn only_owner_permits(was: Stay, will_be: Stay, user_id: Str) -> Bool {
-  claim if identical(will_be.terms_history, was.terms_history)
-      and identical(will_be.requests, was.requests) {
-    result
-  }
-
+fn only_owner_permits(was: Stay, will_be: Stay, user_id: Str) -> Bool {
   user_id == was.owner_id
     or (will_be.terms_history == was.terms_history and every id, request in will_be.requests {
       request.approval == was.requests.get(id)?.approval
@@ -56,12 +109,7 @@ pub fn only_owner_permits(was: Stay, will_be: Stay, user_id: Str) -> Bool {
     })
 }
 
-pub fn only_sitter_spends(was: Stay, will_be: Stay, user_id: Str) -> Bool {
-  claim if identical(will_be.purchases, was.purchases)
-      and identical(will_be.requests, was.requests) {
-    result
-  }
-
+fn only_sitter_spends(was: Stay, will_be: Stay, user_id: Str) -> Bool {
   was.sitter_id == user_id
     or (will_be.purchases == was.purchases
       and will_be.requests.size == was.requests.size
@@ -77,16 +125,11 @@ fn is_present(at: Moment, was: Stay, will_be: Stay, now: Moment) -> Bool {
 }
 
 // A Stay can't hold a purchase that's later than its clock, so this keeps those out of the future.
-pub fn keeps_time(was: Stay, will_be: Stay, now: Moment) -> Bool {
+fn keeps_time(was: Stay, will_be: Stay, now: Moment) -> Bool {
   will_be.changed_at == was.changed_at or is_present(will_be.changed_at, was, will_be, now)
 }
 
-pub fn keeps_past_terms(was: Stay, will_be: Stay, now: Moment) -> Bool {
-  claim if identical(will_be.terms_history, was.terms_history)
-      and will_be.currency == was.currency {
-    result
-  }
-
+fn keeps_past_terms(was: Stay, will_be: Stay, now: Moment) -> Bool {
   will_be.currency == was.currency
     and will_be.terms_history.size >= was.terms_history.size
     and every i, dated in will_be.terms_history {
@@ -98,9 +141,7 @@ pub fn keeps_past_terms(was: Stay, will_be: Stay, now: Moment) -> Bool {
     }
 }
 
-pub fn keeps_past_requests(was: Stay, will_be: Stay, now: Moment) -> Bool {
-  claim if identical(will_be.requests, was.requests) { result }
-
+fn keeps_past_requests(was: Stay, will_be: Stay, now: Moment) -> Bool {
   at = will_be.changed_at
   is_dated = is_present(at, was, will_be, now)
   will_be.requests.size >= was.requests.size and every id, request in will_be.requests {
@@ -125,7 +166,7 @@ pub fn keeps_verdicts(was: Stay, will_be: Stay) -> Bool {
   judging.verdicts(will_be) == judging.verdicts(was)
 }
 
-pub fn sheet_moves_in_turn(was: Stay, will_be: Stay, user_id: Str) -> Bool {
+fn sheet_moves_in_turn(was: Stay, will_be: Stay, user_id: Str) -> Bool {
   is_handed_in = was.stage is :handed_in(_)
   if is_handed_in and will_be.purchases != was.purchases { return false }
   if will_be.stage == was.stage { return true }

@@ -2,6 +2,7 @@
 import calls
 import /share/money { Limit, Money }
 import /share/texts { Note }
+import ./fair_changes { is_fair_to }
 import ./lines { Line }
 import ./stay { Stay }
 
@@ -28,6 +29,10 @@ pub fn owed(stay: Stay) -> Money { settlement(lines.of(stay)).owed }
 pub fn offer_to_pay(edit stay: Stay, id: Int, amount: Limit) {
   claim identical(stay, Stay { ..old stay, purchases: stay.purchases })
   claim if succeeds {
+    every now: Moment { is_fair_to(:record, old stay, stay, now) }
+  }
+
+  claim if succeeds {
     any purchase in stay.purchases { purchase.id == id and purchase.offer == amount }
   }
 
@@ -43,11 +48,21 @@ fn check_offer(stay: Stay, id: Int, amount: Limit) {
 }
 
 pub fn hand_in(edit stay: Stay, now: Moment) {
+  claim is_fair_to(:record, old stay, stay, now)
+
   at = stay.tick(now)
   stay.stage = :handed_in(at)
 }
 
+pub fn take_back(edit stay: Stay) {
+  claim every now: Moment { is_fair_to(:take_back, old stay, stay, now) }
+
+  stay.stage = :open
+}
+
 pub fn accept(edit stay: Stay, now: Moment) {
+  claim is_fair_to(:review, old stay, stay, now)
+
   at = stay.tick(now)
   stay.stage = :accepted(at)
 }
@@ -55,6 +70,9 @@ pub fn accept(edit stay: Stay, now: Moment) {
 pub fn return_parts(edit stay: Stay, purchase_ids: [Int], note: Note) {
   claim identical(stay, Stay { ..old stay, stage: stay.stage })
   claim if succeeds { stay.stage is :returned(_, _) }
+  claim if succeeds {
+    every now: Moment { is_fair_to(:review, old stay, stay, now) }
+  }
 
   ids = checked_returns(stay, purchase_ids)
   stay.stage = :returned(ids, note)

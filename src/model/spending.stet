@@ -1,7 +1,7 @@
 // What a sitter can do while a stay goes on: ask for more, and record what they've spent.
 import calls
 import ./decisions
-import ./fair_changes
+import ./fair_changes { is_fair_to }
 import ./purchase { Cost, Purchase }
 import ./request { Ask, Request }
 import ./stay { Stay }
@@ -11,7 +11,7 @@ const max_requests = 200
 const max_purchases = 500
 
 pub fn post_request(edit stay: Stay, ask: Ask, now: Moment) {
-  claim fair_changes.keeps_past_requests(old stay, stay, now)
+  claim if succeeds { is_fair_to(:ask, old stay, stay, now) }
 
   if stay.requests.size >= max_requests {
     fail calls.invalid("A stay can have up to {max_requests} requests.")
@@ -23,8 +23,7 @@ pub fn post_request(edit stay: Stay, ask: Ask, now: Moment) {
 
 pub fn withdraw_request(edit stay: Stay, id: Size, now: Moment) {
   claim if succeeds { stay.requests.get(id)?.withdrawn_at == stay.changed_at }
-  claim fair_changes.keeps_past_requests(old stay, stay, now)
-  claim every user_id: Text { fair_changes.only_owner_permits(old stay, stay, user_id) }
+  claim if succeeds { is_fair_to(:ask, old stay, stay, now) }
 
   request = decisions.open_request(stay, id)
   withdrawn_at = stay.tick(now)
@@ -34,6 +33,7 @@ pub fn withdraw_request(edit stay: Stay, id: Size, now: Moment) {
 // Returns the new purchase's id.
 pub fn record(edit stay: Stay, cost: Cost, now: Moment) -> Int {
   claim if succeeds { cost.bought_at <= (old stay).present(now) }
+  claim if succeeds { is_fair_to(:record, old stay, stay, now) }
 
   if stay.purchases.size >= max_purchases {
     fail calls.invalid("A stay can have up to {max_purchases} purchases.")
@@ -48,6 +48,8 @@ pub fn record(edit stay: Stay, cost: Cost, now: Moment) -> Int {
 }
 
 pub fn correct(edit stay: Stay, id: Int, cost: Cost, now: Moment) {
+  claim if succeeds { is_fair_to(:record, old stay, stay, now) }
+
   position = stay.position_of(id)
   saved = copy stay.purchases[position]
   at = stay.tick(now)
@@ -59,7 +61,11 @@ pub fn correct(edit stay: Stay, id: Int, cost: Cost, now: Moment) {
   stay.purchases[position] = Purchase { ..saved, cost, recorded_at }
 }
 
-pub fn remove(edit stay: Stay, id: Int) { stay.purchases.retain(purchase => purchase.id != id) }
+pub fn remove(edit stay: Stay, id: Int) {
+  claim every now: Moment { is_fair_to(:record, old stay, stay, now) }
+
+  stay.purchases.retain(purchase => purchase.id != id)
+}
 
 fn check_cost(stay: Stay, cost: Cost) {
   if cost.bought_at > stay.changed_at {
