@@ -25,7 +25,7 @@ The brief leaves these open. Each says what the app does today.
 - A purchase is judged by the permission that was in force when it was made, in whatever order the costs are entered.
 - Silence is permission only if the full wait passed before the purchase, and the owner hadn't refused by then.
 - A request never covers more than was asked for, however many purchases name it.
-- Nothing that the owner does later, such as refusing or lowering a limit, changes how a recorded purchase is judged.
+- Nothing that the owner does later, such as refusing or lowering a limit, changes how a recorded purchase is judged. Nor does anything that the sitter does, apart from adding, correcting or removing a cost.
 - A request, an answer or a limit is dated when it's saved, and neither earlier nor later. No purchase is dated in the future, and a stay begins with nothing but its first terms.
 
 ### The sheet

@@ -6,6 +6,7 @@ import ./model/request { Approval, Refusal }
 import ./model/samples {
   after, sample_stay, sample_terms, staffed_stay, vet_ask, vet_cost, vet_limit,
 }
+import ./model/settling
 import ./model/spending
 import ./model/stay { DatedTerms }
 
@@ -252,6 +253,25 @@ test "after the server's clock is set back, an answer is dated just after the la
   early.requests[0].refusal = Refusal { at: after(10h) }
   expect broken_by_edit(was, "olive", stay => { stay = copy early }).contains("no request")
   expect not fair_changes.keeps_verdicts(was, early)
+}
+
+test "a sitter's asking, withdrawing, offering or handing in can't change a verdict" {
+  now = after(10h)
+  expect allows("sam", stay => spending.correct(edit stay, 1, vet_cost(90, 2h), now))
+  expect allows("sam", stay => spending.remove(edit stay, 1))
+  expect allows("sam", stay => settling.offer_to_pay(edit stay, 2, 5))
+  expect allows("sam", stay => settling.hand_in(edit stay, now))
+  expect allows("sam", :handed_in(after(6h)), stay => settling.take_back(edit stay))
+  step = each(1, 2, 3, 4)
+  expect refuses("sam", "a verdict", stay => {
+    stay.purchases[0].cost.amount = 90
+    match step {
+      1 => spending.post_request(edit stay, vet_ask(5), now)
+      2 => spending.withdraw_request(edit stay, 0, now)
+      3 => settling.offer_to_pay(edit stay, 2, 5)
+      else => settling.hand_in(edit stay, now)
+    }
+  })
 }
 
 test "the sheet moves in turn, and an accepted one is final" {

@@ -20,7 +20,7 @@ pub table Rule | words: Literal {
   clock        | "a stay's clock only moves to the present"
   turns        | "the sheet moves in turn, and is locked while it's handed in"
   final        | "an accepted stay never changes"
-  verdicts     | "nothing that the owner does changes a verdict"
+  verdicts     | "only recording a cost changes a verdict"
 }
 
 // Returns the first rule that this change breaks.
@@ -35,7 +35,7 @@ pub fn broken_rule(was: Stay, will_be: Stay, by: Author) -> Rule? {
   if not keeps_time(was, will_be, by.now) { return :clock }
   if not sheet_moves_in_turn(was, will_be, by.id) { return :turns }
   if was.stage is :accepted(_) and will_be != was { return :final }
-  if was.sitter_id != by.id and not keeps_verdicts(was, will_be) { return :verdicts }
+  if not only_records(was, will_be, by.id) and not keeps_verdicts(was, will_be) { return :verdicts }
   none
 }
 
@@ -160,6 +160,25 @@ fn only_adds_answers(was: Request, will_be: Request, at: Moment) -> Bool {
     and (will_be.refusal == was.refusal or (was.refusal is none and will_be.refusal?.at == at))
     and (will_be.withdrawn_at == was.withdrawn_at
       or (was.withdrawn_at is none and will_be.withdrawn_at == at))
+}
+
+// Whether the sitter is adding, correcting or removing costs, and doing nothing else that matters.
+fn only_records(was: Stay, will_be: Stay, user_id: Str) -> Bool {
+  was.sitter_id == user_id
+    and not has_same_costs(was, will_be)
+    and will_be.requests == was.requests
+    and will_be.stage == was.stage
+    and will_be.purchases.all(purchase => {
+      (purchase.id == was.next_purchase_id and purchase.offer == 0)
+        or was.purchases.any(
+          earlier => earlier.id == purchase.id and earlier.offer == purchase.offer
+        )
+    })
+}
+
+fn has_same_costs(was: Stay, will_be: Stay) -> Bool {
+  will_be.purchases.size == was.purchases.size
+    and every i, purchase in was.purchases { will_be.purchases[i].cost == purchase.cost }
 }
 
 pub fn keeps_verdicts(was: Stay, will_be: Stay) -> Bool {

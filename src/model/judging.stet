@@ -74,8 +74,21 @@ pub fn in_order(purchases: [Purchase]) -> List<Purchase> {
   claim is_permutation(result, purchases)
   claim every i in 1..result.size { result[i - 1].cost.bought_at <= result[i].cost.bought_at }
 
-  purchases.sorted_by(purchase => purchase.cost.bought_at)
+  order = earliest_first(purchases.map(purchase => purchase.cost.bought_at))
+  proof permutation_map(order, positions(purchases.size), i => purchases[i])
+  prove identical(positions(purchases.size).map(i => purchases[i]), purchases)
+  order.map(i => purchases[i])
 }
+
+// This is given only the times, so that nothing else about a purchase can affect its place.
+fn earliest_first(times: [Moment]) -> List<Int> {
+  claim is_permutation(result, positions(times.size))
+  claim every i in 1..result.size { times[result[i - 1]] <= times[result[i]] }
+
+  positions(times.size).sorted_by(i => times[i])
+}
+
+fn positions(count: Size) -> List<Int> { List.filled_by(count, i => i) }
 
 fn charges(stay: Stay) -> List<Charge> {
   in_order(stay.purchases).map(purchase => charge_for(stay, purchase.cost))

@@ -68,6 +68,15 @@ test "each cost meets the limit of its own time, in whatever order they're enter
   expect groups(stay) == [[0, 0, 0, 5], [200, 0, 0, 20], [100, 0, 0, 20]]
 }
 
+test "purchases at the same instant use the limit in the order that they were entered" {
+  var stay = staffed_stay()
+  for cost in [vet_cost(150, 2h), vet_cost(70, 2h), vet_cost(10, 1h), vet_cost(5, 2h)] {
+    enter(edit stay, cost)
+  }
+
+  expect groups(stay) == [[10, 0, 0, 0], [150, 0, 0, 0], [40, 0, 0, 30], [0, 0, 0, 5]]
+}
+
 test "a refusal or a lower limit comes after a recorded purchase, whatever the clock says" {
   var stay = stay_with_request()
   _ = spending.record(edit stay, vet_cost(300, 6h, [0]), after(6h))

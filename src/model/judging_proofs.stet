@@ -26,10 +26,11 @@ spec fn is_granted(request: Request, cost: Cost, allowance: Allowance) -> Bool {
     and allowance.ceiling == request.ask.amount
 }
 
-// Whether two stays have the same purchases, and allowed the same up to the first's last change.
+// Whether two stays have the same costs, and allowed the same up to the first's last change.
 pub spec fn share_a_past(before: Stay, after: Stay) -> Bool {
-  identical(after.purchases, before.purchases)
-    and after.requests.size == before.requests.size
+  after.purchases.size == before.purchases.size
+    and (every i, purchase in before.purchases { after.purchases[i].cost == purchase.cost })
+    and after.requests.size >= before.requests.size
     and (every id, request in before.requests { after.requests[id].ask == request.ask })
     and every at: Moment { at > before.changed_at or allow_the_same(before, after, at) }
 }
@@ -38,14 +39,26 @@ spec fn allow_the_same(before: Stay, after: Stay, at: Moment) -> Bool {
   (every category: Category {
     limit_at(after.terms_history, category, at) == limit_at(before.terms_history, category, at)
   })
-    and every id, request in before.requests {
+    and (every id, request in before.requests {
       id < after.requests.size and after.requests[id].standing_at(at) == request.standing_at(at)
+    })
+    and every id in before.requests.size..after.requests.size {
+      after.requests[id].standing_at(at) is :not_asked
     }
 }
 
 pub proof fn later_decisions_change_nothing(before: Stay, after: Stay) {
   require share_a_past(before, after)
   claim identical(charges(after), charges(before))
+
+  prove identical(
+    after.purchases.map(purchase => purchase.cost.bought_at),
+    before.purchases.map(purchase => purchase.cost.bought_at),
+  )
+
+  prove every i in 0..before.purchases.size {
+    identical(in_order(after.purchases)[i].cost, in_order(before.purchases)[i].cost)
+  }
 
   prove every purchase in in_order(before.purchases) {
     identical(charge_for(after, purchase.cost), charge_for(before, purchase.cost))

@@ -3,6 +3,7 @@ import calls
 import /share/money { Limit, Money }
 import /share/texts { Note }
 import ./fair_changes { is_fair_to }
+import ./judging
 import ./lines { Line }
 import ./stay { Stay }
 
@@ -28,6 +29,7 @@ pub fn owed(stay: Stay) -> Money { settlement(lines.of(stay)).owed }
 
 pub fn offer_to_pay(edit stay: Stay, id: Int, amount: Limit) {
   claim identical(stay, Stay { ..old stay, purchases: stay.purchases })
+  claim fair_changes.keeps_verdicts(old stay, stay)
   claim if succeeds {
     every now: Moment { is_fair_to(:record, old stay, stay, now) }
   }
@@ -39,6 +41,7 @@ pub fn offer_to_pay(edit stay: Stay, id: Int, amount: Limit) {
   position = stay.position_of(id)
   check_offer(stay, id, amount)
   stay.purchases[position].offer = amount
+  proof judging.later_decisions_change_nothing(old stay, stay)
 }
 
 fn check_offer(stay: Stay, id: Int, amount: Limit) {
@@ -48,6 +51,7 @@ fn check_offer(stay: Stay, id: Int, amount: Limit) {
 }
 
 pub fn hand_in(edit stay: Stay, now: Moment) {
+  claim fair_changes.keeps_verdicts(old stay, stay)
   claim is_fair_to(:record, old stay, stay, now)
 
   at = stay.tick(now)
@@ -55,6 +59,7 @@ pub fn hand_in(edit stay: Stay, now: Moment) {
 }
 
 pub fn take_back(edit stay: Stay) {
+  claim fair_changes.keeps_verdicts(old stay, stay)
   claim every now: Moment { is_fair_to(:take_back, old stay, stay, now) }
 
   stay.stage = :open

@@ -2,6 +2,7 @@
 import calls
 import ./decisions
 import ./fair_changes { is_fair_to }
+import ./judging
 import ./purchase { Cost, Purchase }
 import ./request { Ask, Request }
 import ./stay { Stay }
@@ -11,6 +12,7 @@ const max_requests = 200
 const max_purchases = 500
 
 pub fn post_request(edit stay: Stay, ask: Ask, now: Moment) {
+  claim fair_changes.keeps_verdicts(old stay, stay)
   claim if succeeds { is_fair_to(:ask, old stay, stay, now) }
 
   if stay.requests.size >= max_requests {
@@ -19,15 +21,18 @@ pub fn post_request(edit stay: Stay, ask: Ask, now: Moment) {
 
   asked_at = stay.tick(now)
   stay.requests.push(Request { ask, asked_at, wait: stay.latest_terms().wait })
+  proof judging.later_decisions_change_nothing(old stay, stay)
 }
 
 pub fn withdraw_request(edit stay: Stay, id: Size, now: Moment) {
   claim if succeeds { stay.requests.get(id)?.withdrawn_at == stay.changed_at }
+  claim fair_changes.keeps_verdicts(old stay, stay)
   claim if succeeds { is_fair_to(:ask, old stay, stay, now) }
 
   request = decisions.open_request(stay, id)
   withdrawn_at = stay.tick(now)
   stay.requests[id] = Request { ..request, withdrawn_at }
+  proof judging.later_decisions_change_nothing(old stay, stay)
 }
 
 // Returns the new purchase's id.
@@ -59,12 +64,18 @@ pub fn correct(edit stay: Stay, id: Int, cost: Cost, now: Moment) {
   is_only_renamed = cost == Cost { ..saved.cost, purpose: cost.purpose }
   recorded_at = if is_only_renamed { saved.recorded_at } else { at }
   stay.purchases[position] = Purchase { ..saved, cost, recorded_at }
+  proof if cost == (old stay).purchases[position].cost {
+    judging.later_decisions_change_nothing(old stay, stay)
+  }
 }
 
 pub fn remove(edit stay: Stay, id: Int) {
   claim every now: Moment { is_fair_to(:record, old stay, stay, now) }
 
   stay.purchases.retain(purchase => purchase.id != id)
+  proof if stay.purchases.size == (old stay).purchases.size {
+    judging.later_decisions_change_nothing(old stay, stay)
+  }
 }
 
 fn check_cost(stay: Stay, cost: Cost) {
