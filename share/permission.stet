@@ -24,6 +24,16 @@ pub fn Split.part(self, basis: Basis) -> Money {
   }
 }
 
+// The page, the download and the claims on totals all get a group's amount from `part`.
+pub proof fn each_part_is_its_own(split: Split) {
+  claim split == Split {
+    within_limit: split.part(:within_limit),
+    approved: split.part(:approved),
+    after_silence: split.part(:after_silence),
+    unapproved: split.part(:unapproved),
+  }
+}
+
 pub fn Split.total(self) -> Money { @within_limit + @approved + @after_silence + @unapproved }
 
 // Where a request stands at some moment. `silent` means that its wait is over, with no answer.

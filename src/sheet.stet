@@ -19,6 +19,24 @@ pub data Sheet {
 }
 
 export query get(user: User, db: State, stay_id: Text) -> Sheet {
+  // Both people are sent the saved stay's own lines and stage, and the sums of those lines.
+  claim if succeeds {
+    db.stay(stay_id) is some(saved)
+      and identical(result.lines, lines.of(saved))
+      and result.stage == saved.stage
+      and result.totals == lines.totals(result.lines)
+      and result.settlement == settling.settlement(result.lines)
+  }
+
+  // The owner owes all that had permission, and never more than was spent.
+  claim if succeeds {
+    Split { within_limit, approved, after_silence, unapproved } = result.totals
+    result.settlement.permitted == within_limit + approved + after_silence
+      and result.settlement.permitted
+        <= result.settlement.owed
+        <= result.settlement.permitted + unapproved
+  }
+
   stay = access.open(db, user, stay_id).stay
   judged = lines.of(stay)
   Sheet {

@@ -13,6 +13,15 @@ pub spec fn was_in_force(stay: Stay, cost: Cost, allowance: Allowance) -> Bool {
   }
 }
 
+// Whether a verdict accounts for a whole cost, with only what was in force for it.
+pub spec fn is_grounded(stay: Stay, cost: Cost, verdict: Verdict) -> Bool {
+  verdict.unapproved >= 0
+    and verdict.permitted() + verdict.unapproved == cost.amount
+    and every share in verdict.shares {
+      share.amount > 0 and was_in_force(stay, cost, share.allowance)
+    }
+}
+
 spec fn is_granted(request: Request, cost: Cost, allowance: Allowance) -> Bool {
   was_refused = request.refusal is some(refusal) and refusal.at <= cost.bought_at
   was_withdrawn = request.withdrawn_at is some(at) and at <= cost.bought_at

@@ -17,7 +17,22 @@ pub data Verdict { shares: List<Share>, unapproved: Money }
 
 pub spec fn Verdict.permitted(self) -> Money { @shares.sum(share => share.amount) }
 
+// Whether each of a split's four amounts is what this verdict has on that basis.
+pub spec fn Verdict.is_split_as(self, split: Split) -> Bool {
+  split.within_limit == total_on(@shares, :within_limit)
+    and split.approved == total_on(@shares, :approved)
+    and split.after_silence == total_on(@shares, :after_silence)
+    and split.unapproved == @unapproved
+}
+
+spec fn total_on(shares: [Share], basis: Basis) -> Money {
+  claim result == 0 or any share in shares { share.allowance.basis == basis }
+
+  shares.sum(share => if share.allowance.basis == basis { share.amount } else { 0 })
+}
+
 pub fn Verdict.split(self) -> Split {
+  claim @is_split_as(result)
   claim if every share in @shares { share.allowance.basis is not :unapproved } {
     result.within_limit + result.approved + result.after_silence == @permitted()
   }

@@ -1,6 +1,6 @@
 // The lines of an expense sheet: each purchase with its verdict, and the facts behind that.
 import /share/money { Money }
-import /share/permission { Split, Standing }
+import /share/permission { Basis, Split, Standing }
 import ./judging
 import ./ledger { Verdict }
 import ./purchase { Cost, Purchase }
@@ -33,12 +33,57 @@ pub fn Line.is_open_to_dispute(self) -> Bool { @sitter_pays < @split.unapproved 
 
 // The earliest purchase comes first.
 pub fn of(stay: Stay) -> List<Line> {
+  // Each purchase has one line, whose four amounts are those of its own verdict.
+  claim result.size == stay.purchases.size
+  claim every i, line in result {
+    identical(line.purchase, judging.in_order(stay.purchases)[i])
+      and judging.verdicts(stay)[i].is_split_as(line.split)
+  }
+
+  claim every line in result { line.adds_up() and line.has_grounds_in(stay) }
+
   (purchases, verdicts) = (judging.in_order(stay.purchases), judging.verdicts(stay))
   List.filled_by(purchases.size, i => line_for(stay, purchases[i], verdicts[i]))
 }
 
+// The four amounts make up the cost, and the sitter pays just what they offered of the last.
+pub spec fn Line.adds_up(self) -> Bool {
+  Split { within_limit, approved, after_silence, unapproved } = @split
+  min(min(within_limit, approved), min(after_silence, unapproved)) >= 0
+    and within_limit + approved + after_silence + unapproved == @purchase.cost.amount
+    and @sitter_pays == min(@purchase.offer, unapproved)
+}
+
+// A line never tells an owner that they approved, or kept silent, unless they did.
+spec fn Line.has_grounds_in(self, stay: Stay) -> Bool {
+  cost = @purchase.cost
+  (@split.approved == 0 or any id in cost.request_ids {
+    stay.requests.get(id)?.standing_at(cost.bought_at) is some(:approved(_))
+  })
+    and (@split.after_silence == 0 or any id in cost.request_ids {
+      stay.requests.get(id)?.standing_at(cost.bought_at) is some(:silent)
+    })
+}
+
 fn line_for(stay: Stay, purchase: Purchase, verdict: Verdict) -> Line {
+  proved require judging.is_grounded(stay, purchase.cost, verdict)
+  claim identical(result.purchase, purchase) and verdict.is_split_as(result.split)
+  claim result.adds_up()
+  claim result.has_grounds_in(stay)
+
   cost = purchase.cost
+  prove every share in verdict.shares {
+    share.allowance.basis is not :approved or any id in cost.request_ids {
+      stay.requests.get(id)?.standing_at(cost.bought_at) is some(:approved(_))
+    }
+  }
+
+  prove every share in verdict.shares {
+    share.allowance.basis is not :after_silence or any id in cost.request_ids {
+      stay.requests.get(id)?.standing_at(cost.bought_at) is some(:silent)
+    }
+  }
+
   Line {
     purchase,
     split: verdict.split(),
@@ -71,6 +116,15 @@ fn was_cut_before_entry(stay: Stay, purchase: Purchase, verdict: Verdict) -> Boo
 }
 
 pub fn totals(lines: [Line]) -> Split {
+  claim every basis: Basis {
+    result.part(basis) == lines.sum(line => line.split.part(basis))
+  }
+
+  claim if every line in lines { line.adds_up() } {
+    result.within_limit + result.approved + result.after_silence + result.unapproved
+      == lines.sum(line => line.purchase.cost.amount)
+  }
+
   Split {
     within_limit: lines.sum(line => line.split.within_limit),
     approved: lines.sum(line => line.split.approved),

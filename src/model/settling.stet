@@ -18,6 +18,8 @@ pub fn settlement(judged: [Line]) -> Settlement {
   claim result.owed + result.sitter_pays == spent
   claim result.permitted == spent - judged.sum(line => line.split.unapproved)
   claim result.permitted <= result.owed <= spent
+  claim result.sitter_pays == judged.sum(line => line.sitter_pays)
+  claim result.open_to_dispute == result.owed - result.permitted
 
   permitted = judged.sum(line => line.purchase.cost.amount - line.split.unapproved)
   open_to_dispute = judged.sum(line => line.split.unapproved - line.sitter_pays)
