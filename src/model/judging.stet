@@ -49,6 +49,8 @@ pub fn charge_for(stay: Stay, cost: Cost) -> Charge {
     result.allowances.has(allowance) == was_in_force(stay, cost, allowance)
   }
 
+  claim result.is_in_order()
+
   limit = Allowance {
     source: :limit(cost.category),
     basis: :within_limit,
@@ -120,10 +122,23 @@ pub fn verdicts(stay: Stay) -> List<Verdict> {
     }
   }
 
+  // Each permission is used in its turn, and only up to what it was at the time.
+  claim every i, verdict in result {
+    uses_in_turn(stay, purchases[i].cost, verdict, result[..i + 1])
+  }
+
   // The owner is never charged more for a request than it asked for.
   claim every id, request in stay.requests {
     ledger.total_taken(result, :request(id)) <= request.ask.amount
   }
 
-  ledger.judge(charges(stay))
+  charged = charges(stay)
+  judged = ledger.judge(charged)
+  prove every i, verdict in judged {
+    uses_in_turn(stay, purchases[i].cost, verdict, judged[..i + 1])
+  } by {
+    charge_is_used_in_turn(stay, purchases[i].cost, charged[i], verdict, judged[..i + 1])
+  }
+
+  judged
 }

@@ -35,6 +35,40 @@ spec fn is_granted(request: Request, cost: Cost, allowance: Allowance) -> Bool {
     and allowance.ceiling == request.ask.amount
 }
 
+// A purchase never takes a limit or an approval past what that was when it was bought. It only uses
+// a request once the limit is gone, and silence once its approvals are too. `so_far` is the
+// verdicts up to and including this one.
+pub spec fn uses_in_turn(stay: Stay, cost: Cost, verdict: Verdict, so_far: [Verdict]) -> Bool {
+  opaque
+
+  every share in verdict.shares {
+    ledger.total_taken(so_far, share.allowance.source) <= share.allowance.ceiling
+      and every other: Allowance {
+        if was_in_force(stay, cost, other) and Int(other.basis) < Int(share.allowance.basis) {
+          ledger.total_taken(so_far, other.source) >= other.ceiling
+        }
+      }
+  }
+}
+
+proof fn charge_is_used_in_turn(
+  stay: Stay,
+  cost: Cost,
+  charge: Charge,
+  verdict: Verdict,
+  so_far: [Verdict],
+) {
+  require every allowance: Allowance {
+    charge.allowances.has(allowance) == was_in_force(stay, cost, allowance)
+  }
+
+  require charge.is_in_order() and verdict.fits(charge) and verdict.takes_in_turn(charge, so_far)
+  claim uses_in_turn(stay, cost, verdict, so_far)
+
+  unfold uses_in_turn(stay, cost, verdict, so_far)
+  unfold verdict.takes_in_turn(charge, so_far)
+}
+
 // Whether two stays have the same costs, and allowed the same up to the first's last change.
 pub spec fn share_a_past(before: Stay, after: Stay) -> Bool {
   after.purchases.size == before.purchases.size

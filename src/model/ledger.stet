@@ -82,6 +82,29 @@ spec fn Charge.reaches(self, source: Source, total: Money) -> Bool {
   any allowance in @allowances { allowance.source == source and total <= allowance.ceiling }
 }
 
+// Whether the allowances come as `Basis` lists them: the limit, then approvals, then silence.
+pub spec fn Charge.is_in_order(self) -> Bool {
+  every later in 0..@allowances.size {
+    every earlier in 0..later {
+      Int(@allowances[earlier].basis) <= Int(@allowances[later].basis)
+    }
+  }
+}
+
+// Whether a verdict stays under its charge's ceilings, and only uses an allowance once those of an
+// earlier kind are gone. `so_far` is the verdicts up to and including this one.
+pub spec fn Verdict.takes_in_turn(self, charge: Charge, so_far: [Verdict]) -> Bool {
+  opaque
+
+  every share in @shares {
+    charge.reaches(share.allowance.source, total_taken(so_far, share.allowance.source))
+      and (not charge.is_in_order() or every allowance in charge.allowances {
+        Int(allowance.basis) >= Int(share.allowance.basis)
+          or total_taken(so_far, allowance.source) >= allowance.ceiling
+      })
+  }
+}
+
 type Ledger { totals: Map<Source, Money> = Map() }
 
 fn Ledger.used(self, source: Source) -> Money { @totals.get(source) else 0 }
@@ -95,6 +118,18 @@ fn Ledger.enter(edit self, charge: Charge) -> Verdict {
 
   claim result.unapproved == 0
     or every allowance in charge.allowances { @used(allowance.source) >= allowance.ceiling }
+  claim every share in result.shares {
+    charge.reaches(share.allowance.source, @used(share.allowance.source))
+  }
+
+  claim if charge.is_in_order() {
+    every share in result.shares {
+      every allowance in charge.allowances {
+        Int(allowance.basis) >= Int(share.allowance.basis)
+          or @used(allowance.source) >= allowance.ceiling
+      }
+    }
+  }
 
   var shares = List<Share>(), rest: Money = charge.amount
   for allowance in charge.allowances {
@@ -125,6 +160,8 @@ pub fn judge(charges: [Charge]) -> List<Verdict> {
       or any charge in charges { charge.reaches(source, total_taken(result, source)) }
   }
 
+  claim every i in 0..charges.size { result[i].takes_in_turn(charges[i], result[..i + 1]) }
+
   // Nothing is called unapproved while there's permission left for it.
   claim every i in 0..charges.size {
     result[i].unapproved == 0 or every allowance in charges[i].allowances {
@@ -133,10 +170,16 @@ pub fn judge(charges: [Charge]) -> List<Verdict> {
   }
 
   var ledger = Ledger {}, verdicts = List<Verdict>()
-  for charge in charges {
+  for done, charge in charges {
     invariant every source: Source { ledger.used(source) == total_taken(verdicts, source) }
+    invariant verdicts.size == done
+    invariant every i in 0..done { verdicts[i].takes_in_turn(charges[i], verdicts[..i + 1]) }
 
     verdicts.push(ledger.enter(charge))
+    prove every source: Source { ledger.used(source) == total_taken(verdicts, source) }
+    prove verdicts[done].takes_in_turn(charge, verdicts) by {
+      unfold verdicts[done].takes_in_turn(charge, verdicts)
+    }
   }
 
   verdicts
