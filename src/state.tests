@@ -255,6 +255,25 @@ test "after the server's clock is set back, an answer is dated just after the la
   expect not fair_changes.keeps_verdicts(was, early)
 }
 
+test "a sitter can't hide when a cost was entered or changed" {
+  expect refuses("sam", "was entered", stay => { stay.purchases[0].cost.bought_at = after(1h) })
+  expect refuses("sam", "was entered", stay => { stay.purchases[1].recorded_at = after(5h) })
+  expect refuses("sam", "was entered", stay => {
+    _ = spending.record(edit stay, vet_cost(5, 3h), after(10h))
+    stay.purchases[2].recorded_at = after(3h)
+  })
+
+  expect allows("sam", stay => { stay.purchases[0].cost.purpose = "Checkup" })
+}
+
+test "no two purchases share an id" {
+  expect refuses("sam", "share an id", stay => { stay.next_purchase_id = 2 })
+  expect refuses("sam", "share an id", stay => {
+    _ = spending.record(edit stay, vet_cost(5, 3h), after(10h))
+    stay.purchases[2].id = 2
+  })
+}
+
 test "a sitter's asking, withdrawing, offering or handing in can't change a verdict" {
   now = after(10h)
   expect allows("sam", stay => spending.correct(edit stay, 1, vet_cost(90, 2h), now))
@@ -264,13 +283,14 @@ test "a sitter's asking, withdrawing, offering or handing in can't change a verd
   expect allows("sam", :handed_in(after(6h)), stay => settling.take_back(edit stay))
   step = each(1, 2, 3, 4)
   expect refuses("sam", "a verdict", stay => {
-    stay.purchases[0].cost.amount = 90
     match step {
       1 => spending.post_request(edit stay, vet_ask(5), now)
       2 => spending.withdraw_request(edit stay, 0, now)
       3 => settling.offer_to_pay(edit stay, 2, 5)
       else => settling.hand_in(edit stay, now)
     }
+
+    spending.remove(edit stay, 1)
   })
 }
 

@@ -3,6 +3,7 @@
 import /share/parties { Action }
 import ./judging
 import ./lines
+import ./purchase { Cost, Purchase }
 import ./request { Request }
 import ./stay { Stay }
 
@@ -18,6 +19,8 @@ pub table Rule | words: Literal {
   terms        | "no limit is rewritten or misdated"
   requests     | "no request or answer is rewritten or misdated"
   clock        | "a stay's clock only moves to the present"
+  entries      | "a cost that's new or changed says when it was entered"
+  ids          | "no two purchases share an id"
   turns        | "the sheet moves in turn, and is locked while it's handed in"
   final        | "an accepted stay never changes"
   verdicts     | "only recording a cost changes a verdict"
@@ -33,6 +36,8 @@ pub fn broken_rule(was: Stay, will_be: Stay, by: Author) -> Rule? {
   if not keeps_past_terms(was, will_be, by.now) { return :terms }
   if not keeps_past_requests(was, will_be, by.now) { return :requests }
   if not keeps_time(was, will_be, by.now) { return :clock }
+  if not dates_its_entries(was, will_be, by.now) { return :entries }
+  if has_distinct_ids(was) and not has_distinct_ids(will_be) { return :ids }
   if not sheet_moves_in_turn(was, will_be, by.id) { return :turns }
   if was.stage is :accepted(_) and will_be != was { return :final }
   if not only_records(was, will_be, by.id) and not keeps_verdicts(was, will_be) { return :verdicts }
@@ -160,6 +165,26 @@ fn only_adds_answers(was: Request, will_be: Request, at: Moment) -> Bool {
     and (will_be.refusal == was.refusal or (was.refusal is none and will_be.refusal?.at == at))
     and (will_be.withdrawn_at == was.withdrawn_at
       or (was.withdrawn_at is none and will_be.withdrawn_at == at))
+}
+
+// A purchase's time is the sitter's word, so the owner relies on being told of a late entry.
+fn dates_its_entries(was: Stay, will_be: Stay, now: Moment) -> Bool {
+  will_be.purchases == was.purchases or will_be.purchases.all(purchase => {
+    is_present(purchase.recorded_at, was, will_be, now)
+      or was.purchases.any(earlier => is_same_entry(earlier, purchase))
+  })
+}
+
+fn is_same_entry(was: Purchase, will_be: Purchase) -> Bool {
+  will_be.id == was.id
+    and will_be.recorded_at == was.recorded_at
+    and will_be.cost == Cost { ..was.cost, purpose: will_be.cost.purpose }
+}
+
+// Returns, offers and receipts all go by id. A new stay has no purchases, so this is always true.
+fn has_distinct_ids(stay: Stay) -> Bool {
+  (every i in 1..stay.purchases.size { stay.purchases[i - 1].id < stay.purchases[i].id })
+    and stay.purchases.all(purchase => purchase.id < stay.next_purchase_id)
 }
 
 // Whether the sitter is adding, correcting or removing costs, and doing nothing else that matters.
