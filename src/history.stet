@@ -13,7 +13,7 @@ import ./state { HistoryEntry, State }
 // Saves a stay that the user has changed, along with what they did.
 pub fn commit(edit db: State, edit tx: Tx, stay_id: Str, stay: Stay, deed: Deed) {
   claim db.stays.differs_only_at(old db.stays, stay_id) and identical(db.stay(stay_id), some(stay))
-  claim notices.keeps_author(old tx, tx)
+  claim identical(db.receipts, old db.receipts) and notices.keeps_author(old tx, tx)
 
   db.save(stay_id, stay)
   add(edit db, edit tx, stay_id, stay, deed)

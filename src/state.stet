@@ -108,12 +108,6 @@ pub State is saved_state.Stored {
     kept_blank = tx.keeps_rule("a stay begins now, with nothing but its terms", blank)
     proved require kept_blank
 
-    returns = every_edit(before, after, private_rows.read_as, (was, will_be) => {
-      fair_changes.returns_only_unapproved(was, will_be)
-    })
-
-    tx.guard_rule("only unapproved parts are returned", returns)
-
     is_fixed = history.all_changes(before.history, (key, old_row, new_row) => {
       if old_row is not none { return new_row is none and not stays.has(key.0) }
       new_row?.read(private_rows.read_as(key.0))?.by == tx.user_id

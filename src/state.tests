@@ -305,7 +305,9 @@ test "the sheet moves in turn, and an accepted one is final" {
 test "only unapproved parts are returned" {
   handed_in = Stage.handed_in(after(7h))
   expect refuses("olive", "unapproved", handed_in, stay => { stay.stage = :returned([1], "") })
-  expect not refuses("olive", "unapproved", handed_in, stay => { stay.stage = :returned([2], "") })
+  expect refuses("olive", "unapproved", handed_in, stay => { stay.stage = :returned([2, 1], "") })
+  expect refuses("olive", "unapproved", handed_in, stay => { stay.stage = :returned([9], "") })
+  expect allows("olive", handed_in, stay => { stay.stage = :returned([2], "") })
 }
 
 test "the history is only added to, in one's own name" {

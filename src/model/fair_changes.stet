@@ -22,6 +22,7 @@ pub table Rule | words: Literal {
   entries      | "a cost that's new or changed says when it was entered"
   ids          | "no two purchases share an id"
   turns        | "the sheet moves in turn, and is locked while it's handed in"
+  returns      | "only unapproved parts are returned"
   final        | "an accepted stay never changes"
   verdicts     | "only recording a cost changes a verdict"
 }
@@ -39,6 +40,7 @@ pub fn broken_rule(was: Stay, will_be: Stay, by: Author) -> Rule? {
   if not dates_its_entries(was, will_be, by.now) { return :entries }
   if has_distinct_ids(was) and not has_distinct_ids(will_be) { return :ids }
   if not sheet_moves_in_turn(was, will_be, by.id) { return :turns }
+  if not returns_only_unapproved(was, will_be) { return :returns }
   if was.stage is :accepted(_) and will_be != was { return :final }
   if not only_records(was, will_be, by.id) and not keeps_verdicts(was, will_be) { return :verdicts }
   none
@@ -50,10 +52,10 @@ pub spec fn is_fair(was: Stay, will_be: Stay, by: Author) -> Bool {
 }
 
 // Each function that edits a stay claims this, so the proof for a mutation only has to put that
-// together with the claim on `access.stay_to`.
-pub spec fn is_fair_to(action: Action, was: Stay, will_be: Stay, now: Moment) -> Bool {
+// together with the claim on `access.stay_to`. If `now` is none, the edit is fair at any time.
+pub spec fn is_fair_to(action: Action, was: Stay, will_be: Stay, now: Moment?) -> Bool {
   every by: Author {
-    if by.now == now and may(was, by.id, action) { is_fair(was, will_be, by) }
+    if (now is none or now == by.now) and may(was, by.id, action) { is_fair(was, will_be, by) }
   }
 }
 
@@ -220,9 +222,10 @@ fn sheet_moves_in_turn(was: Stay, will_be: Stay, user_id: Str) -> Bool {
   }
 }
 
-pub fn returns_only_unapproved(was: Stay, will_be: Stay) -> Bool {
+// This goes by the sheet as it was handed in.
+fn returns_only_unapproved(was: Stay, will_be: Stay) -> Bool {
   if will_be.stage == was.stage { return true }
   :returned(ids, _) = will_be.stage else return true
-  judged = lines.of(will_be)
+  judged = lines.of(was)
   ids.all(id => judged.any(line => line.purchase.id == id and line.split.unapproved > 0))
 }

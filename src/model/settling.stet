@@ -32,9 +32,7 @@ pub fn owed(stay: Stay) -> Money { settlement(lines.of(stay)).owed }
 pub fn offer_to_pay(edit stay: Stay, id: Int, amount: Limit) {
   claim identical(stay, Stay { ..old stay, purchases: stay.purchases })
   claim fair_changes.keeps_verdicts(old stay, stay)
-  claim if succeeds {
-    every now: Moment { is_fair_to(:record, old stay, stay, now) }
-  }
+  claim if succeeds { is_fair_to(:record, old stay, stay, none) }
 
   claim if succeeds {
     any purchase in stay.purchases { purchase.id == id and purchase.offer == amount }
@@ -62,7 +60,7 @@ pub fn hand_in(edit stay: Stay, now: Moment) {
 
 pub fn take_back(edit stay: Stay) {
   claim fair_changes.keeps_verdicts(old stay, stay)
-  claim every now: Moment { is_fair_to(:take_back, old stay, stay, now) }
+  claim is_fair_to(:take_back, old stay, stay, none)
 
   stay.stage = :open
 }
@@ -76,10 +74,11 @@ pub fn accept(edit stay: Stay, now: Moment) {
 
 pub fn return_parts(edit stay: Stay, purchase_ids: [Int], note: Note) {
   claim identical(stay, Stay { ..old stay, stage: stay.stage })
-  claim if succeeds { stay.stage is :returned(_, _) }
   claim if succeeds {
-    every now: Moment { is_fair_to(:review, old stay, stay, now) }
+    stay.stage is :returned(ids, _) and every id: Int { ids.has(id) == purchase_ids.has(id) }
   }
+
+  claim if succeeds { is_fair_to(:review, old stay, stay, none) }
 
   ids = checked_returns(stay, purchase_ids)
   stay.stage = :returned(ids, note)
@@ -87,6 +86,19 @@ pub fn return_parts(edit stay: Stay, purchase_ids: [Int], note: Note) {
 
 // Returns each of the ids once.
 fn checked_returns(stay: Stay, purchase_ids: [Int]) -> List<Int> {
+  claim if lines.of(stay) returns judged {
+    succeeds
+      == (purchase_ids.size > 0 and every id in purchase_ids {
+        any line in judged {
+          line.purchase.id == id and line.sitter_pays < line.split.unapproved
+        }
+      })
+  }
+
+  claim if succeeds {
+    every id: Int { result.has(id) == purchase_ids.has(id) }
+  }
+
   if purchase_ids.is_empty() { fail calls.invalid("Choose at least one part to return.") }
   disputable = lines.of(stay).filter(it => it.is_open_to_dispute()).map(it => it.purchase.id)
   if not purchase_ids.all(id => disputable.has(id)) {

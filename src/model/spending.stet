@@ -70,7 +70,7 @@ pub fn correct(edit stay: Stay, id: Int, cost: Cost, now: Moment) {
 }
 
 pub fn remove(edit stay: Stay, id: Int) {
-  claim every now: Moment { is_fair_to(:record, old stay, stay, now) }
+  claim is_fair_to(:record, old stay, stay, none)
 
   stay.purchases.retain(purchase => purchase.id != id)
   proof if stay.purchases.size == (old stay).purchases.size {
