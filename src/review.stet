@@ -40,7 +40,16 @@ export mutation offer_to_pay(
 
 const changed_since = "The sheet has been handed in again since you saw it. Look it over first."
 
+// model/shown_sheet.stet proves that the purchases and their verdicts are then as they were seen
+// too.
+spec fn is_still_handed_in(db: State, stay_id: Str, seen: Seen<Stage>) -> Bool {
+  seen.value is :handed_in(_) and db.stay(stay_id)?.stage == seen.value
+}
+
 export mutation accept(user: User, edit db: State, edit tx: Tx, stay_id: Text, seen: Seen<Stage>) {
+  claim if succeeds { is_still_handed_in(old db, stay_id, seen) }
+  claim if succeeds { db.stay(stay_id)?.stage is some(:accepted(_)) }
+
   var stay = access.stay_to(db, user, stay_id, :review)
   seen.check_unchanged(stay.stage, message: changed_since)
   settling.accept(edit stay, tx.now)
@@ -56,6 +65,12 @@ export mutation return_parts(
   purchase_ids: List<Int>,
   note: Note,
 ) {
+  claim if succeeds { is_still_handed_in(old db, stay_id, seen) }
+  claim if succeeds {
+    db.stay(stay_id)?.stage is some(:returned(ids, _))
+      and every id: Int { ids.has(id) == purchase_ids.has(id) }
+  }
+
   var stay = access.stay_to(db, user, stay_id, :review)
   seen.check_unchanged(stay.stage, message: changed_since)
   settling.return_parts(edit stay, purchase_ids, note)

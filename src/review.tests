@@ -99,6 +99,27 @@ test "an owner can't decide on a sheet that was changed and handed in again behi
   })
 }
 
+test "an owner who is confirming one sum can't be made to accept another" with test_tabs {
+  play(() => {
+    (olive, sam, id) = handed_in()
+    owner = olive.open_tab("/stays/{id}/sheet")
+    owner.click("Accept the sheet")
+    expect owner.has_text(css("dialog"), "You agree that you owe $459.75.")
+
+    // The page misses the taking back, so its buttons stay, and then it catches up.
+    owner.set_network(:offline)
+    sam.send(Server.review.take_back(id))
+    _ = sam.send(Server.purchases.record(id, bought_now("Caviar", :pet_food, 900)))
+    sam.send(Server.review.hand_in(id))
+    owner.set_network(:ok)
+    expect becomes_true(60s, () => owner.screen().contains("$1,359.75"))
+    wait(10s)
+    owner.click("Accept")
+    wait(5s)
+    expect seen_stage(sam, id).value is :handed_in(_)
+  })
+}
+
 test "a sheet that's handed in is locked, only its owner can accept it, and that's final" {
   play(() => {
     (olive, sam, id) = handed_in()

@@ -299,7 +299,17 @@ test "the sheet moves in turn, and an accepted one is final" {
   expect refuses("sam", "in turn", handed_in, stay => { stay.stage = accepted })
   expect refuses("sam", "in turn", handed_in, stay => spending.remove(edit stay, 1))
   expect refuses("olive", "in turn", stay => { stay.stage = each(handed_in, accepted) })
+  expect refuses("sam", "in turn", handed_in, stay => settling.accept(edit stay, after(10h)))
+  expect refuses("olive", "in turn", stay => settling.accept(edit stay, after(10h)))
+  expect refuses("olive", "in turn", stay => settling.hand_in(edit stay, after(10h)))
   expect refuses("sam", "never changes", accepted, stay => { stay.stage = :open })
+}
+
+test "each handing in has a time of its own, so an owner's old screen can't match it" {
+  expect refuses("sam", "in turn", stay => { stay.stage = :handed_in(after(each(6h, 10h, 100h))) })
+  handed_in = Stage.handed_in(after(6h))
+  expect refuses("olive", "in turn", handed_in, stay => { stay.stage = :accepted(after(9h)) })
+  expect allows("olive", handed_in, stay => settling.accept(edit stay, after(10h)))
 }
 
 test "only unapproved parts are returned" {

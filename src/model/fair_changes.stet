@@ -1,5 +1,7 @@
 // What any change to a stay has to respect. `State.rules` applies these to every mutation, with the
 // stay as it `was`, as it `will_be`, and who is changing it.
+part shown_sheet
+
 import /share/parties { Action }
 import ./judging
 import ./lines
@@ -39,7 +41,7 @@ pub fn broken_rule(was: Stay, will_be: Stay, by: Author) -> Rule? {
   if not keeps_time(was, will_be, by.now) { return :clock }
   if not dates_its_entries(was, will_be, by.now) { return :entries }
   if has_distinct_ids(was) and not has_distinct_ids(will_be) { return :ids }
-  if not sheet_moves_in_turn(was, will_be, by.id) { return :turns }
+  if not sheet_moves_in_turn(was, will_be, by) { return :turns }
   if not returns_only_unapproved(was, will_be) { return :returns }
   if was.stage is :accepted(_) and will_be != was { return :final }
   if not only_records(was, will_be, by.id) and not keeps_verdicts(was, will_be) { return :verdicts }
@@ -212,13 +214,16 @@ pub fn keeps_verdicts(was: Stay, will_be: Stay) -> Bool {
   judging.verdicts(will_be) == judging.verdicts(was)
 }
 
-fn sheet_moves_in_turn(was: Stay, will_be: Stay, user_id: Str) -> Bool {
+fn sheet_moves_in_turn(was: Stay, will_be: Stay, by: Author) -> Bool {
   is_handed_in = was.stage is :handed_in(_)
   if is_handed_in and will_be.purchases != was.purchases { return false }
   if will_be.stage == was.stage { return true }
+  is_answering = is_handed_in and by.id == was.owner_id
   match will_be.stage {
-    :open | :handed_in(_) => was.sitter_id == user_id
-    :returned(_, _) | :accepted(_) => is_handed_in and user_id == was.owner_id
+    :open => was.sitter_id == by.id
+    :handed_in(at) => was.sitter_id == by.id and is_present(at, was, will_be, by.now)
+    :returned(_, _) => is_answering
+    :accepted(at) => is_answering and is_present(at, was, will_be, by.now)
   }
 }
 
