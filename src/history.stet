@@ -13,6 +13,7 @@ import ./state { HistoryEntry, State }
 // Saves a stay that the user has changed, along with what they did.
 pub fn commit(edit db: State, edit tx: Tx, stay_id: Str, stay: Stay, deed: Deed) {
   claim db.stays.differs_only_at(old db.stays, stay_id) and identical(db.stay(stay_id), some(stay))
+  claim has_one_more_entry(old db, db, stay_id, tx)
   claim identical(db.receipts, old db.receipts) and notices.keeps_author(old tx, tx)
 
   db.save(stay_id, stay)
@@ -20,11 +21,24 @@ pub fn commit(edit db: State, edit tx: Tx, stay_id: Str, stay: Stay, deed: Deed)
 }
 
 pub fn add(edit db: State, edit tx: Tx, stay_id: Str, stay: Stay, deed: Deed) {
-  claim identical(db.stays, old db.stays) and notices.keeps_author(old tx, tx)
+  claim has_one_more_entry(old db, db, stay_id, tx)
+  claim identical(db.stays, old db.stays) and identical(db.receipts, old db.receipts)
+  claim notices.keeps_author(old tx, tx)
 
   entry = HistoryEntry { by: tx.user_id, at: tx.now, deed }
   db.history.insert((stay_id, tx.new_id()), Private(stay_id, entry))
   notices.tell_other_side(db, edit tx, stay_id, stay, deed)
+}
+
+spec fn has_one_more_entry(before: State, after: State, stay_id: Str, tx: Tx) -> Bool {
+  any key: (Text, Text) {
+    key.0 == stay_id
+      and after.history.differs_only_at(before.history, key)
+      and before.history.row(key) is none
+      and after.history.row(key)?.read(private_rows.read_as(stay_id)) is some(entry)
+      and entry.by == tx.user_id
+      and entry.at == tx.now
+  }
 }
 
 // People can still write once the sheet is accepted, as to say that they've paid.

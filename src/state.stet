@@ -110,18 +110,25 @@ pub State is saved_state.Stored {
 
     is_fixed = history.all_changes(before.history, (key, old_row, new_row) => {
       if old_row is not none { return new_row is none and not stays.has(key.0) }
-      new_row?.read(private_rows.read_as(key.0))?.by == tx.user_id
+      reader = private_rows.read_as(key.0)
+      entry = new_row?.read(reader) else return false
+      stored = stays.get(key.0) else return false
+      stay = stored.read(reader) else return false
+      entry.by == tx.user_id and entry.at == tx.now and stay.side_of(tx.user_id) is not none
     })
 
-    tx.guard_rule("the history is only added to, in one's own name", is_fixed)
+    kept_history = tx.keeps_rule("only a stay's people add to its history, as themselves", is_fixed)
+    proved require kept_history
 
     own_receipts = receipts.all_changes(before.receipts, (key, _, _) => {
       stored = stays.get(key.0) else return false
       stay = stored.read(private_rows.read_as(key.0)) else return false
-      stay.sitter_id == tx.user_id and stay.stage is :open | :returned(_, _)
+      is_with_sitter(stay, tx.user_id)
     })
 
-    tx.guard_rule("only the sitter changes a receipt, while they have the sheet", own_receipts)
+    kept_receipts =
+      tx.keeps_rule("only the sitter changes a receipt, while they have the sheet", own_receipts)
+    proved require kept_receipts
 
     by = Author { id: tx.user_id, address: access.address_of(tx.members, tx.user_id), now: tx.now }
     fair = every_edit(before, after, private_rows.read_as, (was, will_be) => {
@@ -142,6 +149,10 @@ pub State is saved_state.Stored {
     kept_fair = tx.keeps_rule("each edit of a stay keeps every rule in fair_changes.stet", fair)
     proved require kept_fair
   }
+}
+
+fn is_with_sitter(stay: Stay, user_id: Str) -> Bool {
+  stay.sitter_id == user_id and stay.stage is :open | :returned(_, _)
 }
 
 // Tests each stay that has been edited. Only `rules` may make a Reader, so it passes the means.

@@ -320,11 +320,33 @@ test "only unapproved parts are returned" {
   expect allows("olive", handed_in, stay => { stay.stage = :returned([2], "") })
 }
 
+fn entry(by: Str, at: Moment = after(10h)) -> Private<HistoryEntry> {
+  Private("1", HistoryEntry { by, at, deed: Deed { event: :joined } })
+}
+
 test "the history is only added to, in one's own name" {
-  entry = Private("1", HistoryEntry { by: "sam", at: after(1h), deed: Deed { event: :joined } })
   var before = with_stay(staffed_stay())
-  before.history.put(("1", "a"), entry)
-  expect broken_rule(before, "sam", current => current.history.put(("1", "b"), entry)) == ""
-  expect broken_rule(before, "olive", current => current.history.put(("1", "b"), entry)) != ""
+  before.history.put(("1", "a"), entry("sam", at: after(1h)))
+  expect broken_rule(before, "sam", current => current.history.put(("1", "b"), entry("sam"))) == ""
+  expect broken_rule(before, "olive", current => current.history.put(("1", "b"), entry("sam")))
+    != ""
+  expect broken_rule(before, "sam", current => current.history.put(("1", "a"), entry("sam"))) != ""
   expect broken_rule(before, "sam", current => current.history.remove(("1", "a"))) != ""
+}
+
+test "a stranger can't add to the history, and nobody can misdate an entry" {
+  (by, at) = each(("mal", after(10h)), ("sam", after(9h)), ("sam", after(11h)))
+  expect broken_rule(with_stay(staffed_stay()), by, current => {
+    current.history.put(("1", "a"), entry(by, at))
+  }).contains("its history")
+}
+
+// Only an upload can make a receipt's row, so this tries the rule's condition by itself.
+test "only the sitter changes a receipt, while they have the sheet" {
+  expect is_with_sitter(busy_stay(each(Stage.open, :returned([2], ""))), "sam")
+  expect not is_with_sitter(busy_stay(:open), each("olive", "mal"))
+  expect not is_with_sitter(
+    busy_stay(each(Stage.handed_in(after(6h)), :accepted(after(6h)))),
+    "sam",
+  )
 }
