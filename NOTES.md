@@ -19,7 +19,7 @@ The brief leaves these open. Each says what the app does today.
 - Only the owner edits the details, invites a sitter, sets limits and the wait, answers requests, and accepts or returns the sheet.
 - Only the sitter asks to spend more, withdraws a request, records or corrects purchases, and hands in the sheet.
 - Only the sitter changes a receipt, and not while the sheet is handed in or accepted.
-- Both can write in the discussion, and nobody else. Nobody can edit it, or the history of what was done.
+- Both can write in the discussion, and nobody else. Nobody can edit it, or the history of what was done, which gains an entry with each change to the purchases.
 
 ### Permission
 - Every cent of a purchase is in exactly one of four groups: within the limit, approved, allowed after silence, or unapproved.

@@ -120,6 +120,17 @@ pub State is saved_state.Stored {
     kept_history = tx.keeps_rule("only a stay's people add to its history, as themselves", is_fixed)
     proved require kept_history
 
+    // A purchase's time is the sitter's word, so the owner has to be able to see each edit.
+    is_on_record = stays.all_changes(before.stays, (id, old_row, new_row) => {
+      (some(old_stay), some(new_stay)) = (old_row, new_row) else return true
+      reader = private_rows.read_as(id)
+      (some(was), some(will_be)) = (old_stay.read(reader), new_stay.read(reader)) else return false
+      will_be.purchases == was.purchases or history.count_under(id) > before.history.count_under(id)
+    })
+
+    kept_record = tx.keeps_rule("each change to the purchases is in the history", is_on_record)
+    proved require kept_record
+
     own_receipts = receipts.all_changes(before.receipts, (key, _, _) => {
       stored = stays.get(key.0) else return false
       stay = stored.read(private_rows.read_as(key.0)) else return false

@@ -37,7 +37,10 @@ fn with_stay(stay: Stay) -> State {
 fn broken_by_edit(was: Stay, user_id: Str, make_edit: fn(edit Stay)) -> Text {
   var stay = copy was
   make_edit(edit stay)
-  broken_rule(with_stay(was), user_id, current => current.save("1", stay))
+  broken_rule(with_stay(was), user_id, current => {
+    current.save("1", stay)
+    if stay.purchases != was.purchases { current.history.put(("1", "a"), entry(user_id)) }
+  })
 }
 
 fn refuses(user_id: Str, rule: Str, stage: Stage = :open, make_edit: fn(edit Stay)) -> Bool {
@@ -339,6 +342,13 @@ test "a stranger can't add to the history, and nobody can misdate an entry" {
   expect broken_rule(with_stay(staffed_stay()), by, current => {
     current.history.put(("1", "a"), entry(by, at))
   }).contains("its history")
+}
+
+test "a purchase can't be changed with nothing added to the history" {
+  var stay = busy_stay(:open)
+  before = with_stay(stay)
+  spending.correct(edit stay, 1, vet_cost(100, 1h), after(10h))
+  expect broken_rule(before, "sam", current => current.save("1", stay)).contains("in the history")
 }
 
 // Only an upload can make a receipt's row, so this tries the rule's condition by itself.
