@@ -14,7 +14,7 @@ The brief leaves these open. Each says what the app does today.
 
 ### Who may see and do what
 - Anyone may join. The same person can be the owner of one stay and the sitter of another, but never both of the same one.
-- Only a stay's owner and its sitter can see it. Someone who is invited sees the invitation, with its dates and limits, and nothing more. The site's staff manage accounts, and can't see stays.
+- Only a stay's owner and its sitter can see it. Someone who is invited sees the invitation, with its dates and limits, and nothing more. Above all, they can't learn the notes for the sitter until they accept. The site's staff manage accounts, and can't see stays.
 - Nobody else changes a stay, except that whoever has confirmed the invited address can accept or decline.
 - Only the owner edits the details, invites a sitter, sets limits and the wait, answers requests, and accepts or returns the sheet.
 - Only the sitter asks to spend more, withdraws a request, records or corrects purchases, and hands in the sheet.

@@ -1,9 +1,9 @@
-import calls { Edit, Seen }
+import calls { Edit, ExportCall, Seen }
 import server/access_test { Customer }
 import server/request_search
 import server/scenarios { TestClient, anonymous }
 import server/two_worlds
-import /share/details { HomeName }
+import /share/details { Details, HomeName, Instructions }
 import /share/texts { Note, Purpose }
 import ./account { joined, signed_in }
 import ./history
@@ -11,7 +11,7 @@ import ./invitations { address, olive_and_sam }
 import ./limits
 import ./main { play }
 import ./model/request { Ask }
-import ./model/samples { after, sample_terms, vet_limit }
+import ./model/samples { after, sample_details, sample_terms, vet_limit }
 import ./people { invited }
 import ./purchases { bought_now }
 import ./receipts { attach_pdf }
@@ -46,13 +46,47 @@ test "neither a stranger nor an admin can tell what a sitter has bought" with sc
   set_time_limit(5m)
   two_worlds.run(play, worlds => {
     (_, sam, id) = olive_and_sam()
+    outsiders = [joined("Mal"), signed_in("admin"), anonymous()]
     _ = worlds.secretly_either(
       owner: sam,
-      outsiders: [joined("Mal"), signed_in("admin"), anonymous()],
+      outsiders: outsiders,
       () => sam.post_call(Server.purchases.record(id, bought_now("Kibble", :pet_food, 5))),
       () => sam.post_call(Server.purchases.record(id, bought_now("Brandy", :other, 80))),
     )
+
+    for outsider in outsiders {
+      expect outsider.send(attach_pdf(id, 1, "a guess")) fails e
+        and e.kind is :not_found | :signed_out
+    }
   })
+}
+
+// Accepting is left out, since that's how a sitter gets to read them.
+test "someone who is invited can't tell what the notes for the sitter say" with scenarios {
+  set_time_limit(5m)
+  two_worlds.run(
+    play,
+    worlds => {
+      (olive, sam) = (joined("Olive"), joined("Sam"))
+      id = olive.send(Server.stays.create(sample_plan()))
+      _ = worlds.secretly_either(
+        owner: olive,
+        outsiders: [copy sam],
+        () => olive.post_call(write_notes(id, "The key is under the pot.")),
+        () => olive.post_call(write_notes(id, "Ask next door.")),
+      )
+
+      olive.send(Server.invitations.send(id, address("sam")))
+      expect sam.send(Server.invitations.mine()).size == 1
+      expect sam.send(write_notes(id, "A guess")) fails e and e.kind is :not_found
+      expect sam.send(attach_pdf(id, 1, "a guess")) fails e and e.kind is :not_found
+    },
+    except: ["POST /_calls/invitations/accept"],
+  )
+}
+
+fn write_notes(id: Str, instructions: Instructions) -> ExportCall<Details> {
+  Server.stays.describe(id, Edit.of(sample_details(), Details { ..sample_details(), instructions }))
 }
 
 test "only staff can tell what a member's email address is" with scenarios {

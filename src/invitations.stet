@@ -29,18 +29,21 @@ pub data Invitation {
 
 export query mine(user: User) -> List<Invitation> {
   (db, members) = (database.state(), database.members())
-  access.invitation_ids(db, members, user).map(stay_id => {
-    stay = access.invited_stay(db, members, user, stay_id)
-    Invitation {
-      stay_id,
-      owner: account.name_of(db, stay.owner_id),
-      home: stay.details.home,
-      first_day: stay.details.first_day,
-      last_day: stay.details.last_day,
-      currency: stay.currency,
-      terms: stay.latest_terms(),
-    }
-  })
+  access.invitation_ids(db, members, user).map(stay_id => invitation_to(db, members, user, stay_id))
+}
+
+// This is all that someone who is invited is shown. privacy.stet proves that the notes don't leak.
+pub fn invitation_to(db: State, members: Members, user: User, stay_id: Str) -> Invitation {
+  stay = access.invited_stay(db, members, user, stay_id)
+  Invitation {
+    stay_id,
+    owner: account.name_of(db, stay.owner_id),
+    home: stay.details.home,
+    first_day: stay.details.first_day,
+    last_day: stay.details.last_day,
+    currency: stay.currency,
+    terms: stay.latest_terms(),
+  }
 }
 
 // This replaces any earlier invitation. The answer doesn't say whether the address has an account.

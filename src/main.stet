@@ -13,12 +13,22 @@ import server/http
 import server/private_rows
 import server/saved_state
 import ./access
+import ./invitations
 import ./people
+import ./privacy
 import ./routes
 import ./state { database }
 
 // Only these can look inside a saved stay. Each one in access.stet claims whom it does that for.
 claim never uses private_rows.read_as except [access.open, access.invited_stay, state.State.rules]
+claim never uses private_rows.Private.read_for_index except [state.StayIndexes.add_keys]
+
+// `invited_stay` gives the whole stay, with its notes, so nothing else may call it.
+claim never uses access.invited_stay except [
+  invitations.invitation_to,
+  invitations.accept,
+  invitations.decline,
+]
 
 fn main() {
   system.private_file_modes()  // so that this machine's other users can't read what it saves

@@ -7,6 +7,7 @@ import ./model/samples { vet_ask }
 import ./purchases { bought_now }
 import ./requests
 import ./stays { sample_plan }
+import ./history
 
 with scenarios
 
@@ -55,6 +56,19 @@ test "an owner is told even if the server dies as the request is saved" {
     kill()
     start([])
     expect becomes_true(15m, () => not mail_to("olive", since).is_empty())
+  })
+}
+
+test "someone who is invited is mailed nothing but that, and not the notes for the sitter" {
+  play(() => {
+    (olive, _) = (joined("Olive"), joined("Sam"))
+    var plan = sample_plan()
+    plan.details.instructions = "The key is under the flowerpot."
+    (id, since) = (olive.send(Server.stays.create(plan)), quiet_start())
+    olive.send(Server.invitations.send(id, address("sam")))
+    olive.send(Server.history.write(id, none, "I moved it from the flowerpot."))
+    [to_sam] = mail_to("sam", since) else panic("he gets one mail")
+    expect to_sam.contains("look after their home") and not to_sam.contains("flowerpot")
   })
 }
 

@@ -17,12 +17,19 @@ spec fn is_allowed(was: Stay, will_be: Stay, by: Author) -> Bool {
 }
 
 spec fn is_judged_alike(a: Stay, b: Stay) -> Bool {
-  judging.verdicts(a) returns _ and judging.verdicts(b) returns _ and judging.verdicts(a) == judging.verdicts(b)
+  judging.verdicts(a) returns _
+    and judging.verdicts(b) returns _
+    and judging.verdicts(a) == judging.verdicts(b)
 }
 
 // Whatever happens in between, even if the sheet is taken back and handed in again, a stay that has
 // the stage that the owner saw has the purchases and the verdicts that they saw.
-pub proof fn same_stage_has_same_sheet(versions: [Stay], authors: [Author], shown: Size, decided: Size) {
+pub proof fn same_stage_has_same_sheet(
+  versions: [Stay],
+  authors: [Author],
+  shown: Size,
+  decided: Size,
+) {
   require is_a_life(versions, authors)
   require shown <= decided < versions.size and versions[shown].stage is :handed_in(_)
   claim versions[decided].changed_at >= versions[shown].changed_at
