@@ -12,6 +12,7 @@ import ./stay { DatedTerms, Stay }
 const max_changes_of_terms = 500
 
 pub fn change_terms(edit stay: Stay, terms: Terms, now: Moment) {
+  claim succeeds == ((old stay).terms_history.size < 500)
   claim if succeeds { stay.latest_terms() == terms }
   claim fair_changes.keeps_verdicts(old stay, stay)
   claim if succeeds { is_fair_to(:decide, old stay, stay, now) }
@@ -26,6 +27,10 @@ pub fn change_terms(edit stay: Stay, terms: Terms, now: Moment) {
 }
 
 pub fn approve(edit stay: Stay, id: Size, amount: Price, note: Note, now: Moment) {
+  claim succeeds
+    == (is_open(old stay, id)
+      and (old stay).requests[id].approval is none
+      and amount <= (old stay).requests[id].ask.amount)
   claim if succeeds {
     stay.requests.get(id)?.approval == Approval { at: stay.changed_at, amount, note }
   }
@@ -53,6 +58,12 @@ fn check_approval(request: Request, amount: Price) {
 }
 
 pub fn refuse(edit stay: Stay, id: Size, note: Note, now: Moment) {
+  // An owner can always say no, and unless the server's clock is behind, that counts at once.
+  claim succeeds == is_open(old stay, id)
+  claim if succeeds and now >= (old stay).changed_at + 1ms {
+    every at: Moment { at < now or stay.requests[id].standing_at(at) is :refused }
+  }
+
   claim if succeeds {
     stay.requests.get(id)?.refusal == Refusal { at: stay.changed_at, note }
   }
@@ -64,6 +75,12 @@ pub fn refuse(edit stay: Stay, id: Size, note: Note, now: Moment) {
   at = stay.tick(now)
   stay.requests[id] = Request { ..request, refusal: Refusal { at, note } }
   proof judging.later_decisions_change_nothing(old stay, stay)
+}
+
+pub spec fn is_open(stay: Stay, id: Size) -> Bool {
+  stay.requests.get(id) is some(request)
+    and request.refusal is none
+    and request.withdrawn_at is none
 }
 
 // Returns a request that neither side has ended.

@@ -12,6 +12,8 @@ const max_requests = 200
 const max_purchases = 500
 
 pub fn post_request(edit stay: Stay, ask: Ask, now: Moment) {
+  claim succeeds == ((old stay).requests.size < 200)
+  claim if succeeds { stay.requests.get((old stay).requests.size)?.ask == ask }
   claim fair_changes.keeps_verdicts(old stay, stay)
   claim if succeeds { is_fair_to(:ask, old stay, stay, now) }
 
@@ -25,6 +27,7 @@ pub fn post_request(edit stay: Stay, ask: Ask, now: Moment) {
 }
 
 pub fn withdraw_request(edit stay: Stay, id: Size, now: Moment) {
+  claim succeeds == decisions.is_open(old stay, id)
   claim if succeeds { stay.requests.get(id)?.withdrawn_at == stay.changed_at }
   claim fair_changes.keeps_verdicts(old stay, stay)
   claim if succeeds { is_fair_to(:ask, old stay, stay, now) }
@@ -37,7 +40,12 @@ pub fn withdraw_request(edit stay: Stay, id: Size, now: Moment) {
 
 // Returns the new purchase's id.
 pub fn record(edit stay: Stay, cost: Cost, now: Moment) -> Int {
-  claim if succeeds { cost.bought_at <= (old stay).present(now) }
+  claim succeeds == ((old stay).purchases.size < 500 and may_be_entered(old stay, cost, now))
+  claim if succeeds {
+    stay.purchases
+      == (old stay).purchases + [Purchase { id: result, cost, recorded_at: stay.changed_at }]
+  }
+
   claim if succeeds { is_fair_to(:record, old stay, stay, now) }
 
   if stay.purchases.size >= max_purchases {
@@ -53,6 +61,13 @@ pub fn record(edit stay: Stay, cost: Cost, now: Moment) -> Int {
 }
 
 pub fn correct(edit stay: Stay, id: Int, cost: Cost, now: Moment) {
+  claim succeeds
+    == (may_be_entered(old stay, cost, now)
+      and any purchase in (old stay).purchases { purchase.id == id })
+  claim if succeeds {
+    any purchase in stay.purchases { purchase.id == id and purchase.cost == cost }
+  }
+
   claim if succeeds { is_fair_to(:record, old stay, stay, now) }
 
   position = stay.position_of(id)
@@ -76,6 +91,12 @@ pub fn remove(edit stay: Stay, id: Int) {
   proof if stay.purchases.size == (old stay).purchases.size {
     judging.later_decisions_change_nothing(old stay, stay)
   }
+}
+
+// A cost isn't in the future, and names only requests in its own category.
+spec fn may_be_entered(stay: Stay, cost: Cost, now: Moment) -> Bool {
+  cost.bought_at <= max(now, stay.changed_at + 1ms)
+    and every id in cost.request_ids { stay.requests.get(id)?.ask.category == cost.category }
 }
 
 fn check_cost(stay: Stay, cost: Cost) {
