@@ -93,6 +93,14 @@ fn earliest_first(times: [Moment]) -> List<Int> {
 fn positions(count: Size) -> List<Int> { List.filled_by(count, i => i) }
 
 fn charges(stay: Stay) -> List<Charge> {
+  claim every id, request in stay.requests {
+    every charge in result {
+      every allowance in charge.allowances {
+        allowance.source != :request(id) or allowance.ceiling <= request.ask.amount
+      }
+    }
+  }
+
   in_order(stay.purchases).map(purchase => charge_for(stay, purchase.cost))
 }
 
