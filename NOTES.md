@@ -9,6 +9,7 @@ The brief leaves these open. Each says what the app does today.
 4. **Does an approval reach back to a purchase that came before it?** No. The purchase stays unapproved, and the owner can pay for it by accepting the sheet.
 5. **May a sitter ask again after a refusal?** Yes. The new request has a full wait of its own, so the owner has to refuse that one too.
 6. **What if the two never agree?** The sheet stays open. The app shows what isn't in dispute, and moves no money.
+7. **What if the server's clock runs ahead, and is then put right?** A stay that changed meanwhile keeps the later time until the server catches up, so that no decision comes before a recorded purchase. Until then a refusal or a lower limit is dated ahead too. It stops a purchase that's entered as "just now", but not one whose time is typed. Such a purchase is marked "Entered late".
 
 ## Rules that always hold
 

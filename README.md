@@ -14,24 +14,39 @@ It's written in Stet, and needs Node 22.15 or later.
 To see both sides, join twice, once in a private window.
 
 ## What's proved
-Of the judging, for any stay at all (src/model/judging.stet):
+The proofs are about calls that return, and trust Stet's store and sign-in. A call that panics saves nothing.
+
+### The judging, for any stay at all
+These are in src/model/judging.stet, lines.stet and settling.stet, and in src/sheet.stet.
 - Each cost is split with no cent lost or added.
 - A part counts as allowed after silence only if the full wait had passed by the purchase, with no refusal by then. A part counts as approved or within the limit only if that approval or limit was in force then.
-- The purchases that use a request never take more from it, in all, than it asked for.
-- No part is called unapproved while the limit, or a request that the purchase names, still had room for it.
+- No purchase takes a limit or an approval past what it was at the time, and the purchases that use a request never take more from it, in all, than it asked for.
+- A purchase uses the limit first, then approvals, and then silence. No part is called unapproved while the limit, or a request that the purchase names, still had room for it.
+- The sheet that the server sends has one line for each purchase. Each of a line's four amounts is what that purchase's verdict has in that group, and each total is the sum of its group. The owner owes all that was spent, less the unapproved parts that the sitter has offered to pay.
 
-Of every mutation, including any that's added later (`State.rules` in src/state.stet):
-- Nothing that an owner does, such as refusing or lowering a limit, changes the verdict on a recorded purchase.
-- Only the owner sets limits and answers requests, and only the sitter asks and records. Neither can be replaced.
-- No limit, request or answer is rewritten or backdated.
-- Purchases don't change while the sheet is handed in. Only the owner can accept it or return it, and its limits, requests and purchases never change once it's accepted.
+That stops at the server's reply. Which of two approvals or two silences goes first, the order of purchases at the same instant, and a line's reasons and "Entered late" mark are only tested.
 
-It's also proved that `access.open` gives a stay only to its owner and its sitter. The compiler checks that nothing else looks inside a saved stay, apart from the rules and the lookup of an invitation.
+### Every mutation, including any that's added later
+These are `State.rules` in src/state.stet, and src/model/fair_changes.stet. They're checked on every change as well.
+- A stay begins at the present, with its first terms and no sitter, requests or purchases. Only its owner adds or deletes it, while it has no sitter.
+- Only the owner edits the details, invites, sets limits and answers requests. Only the sitter asks, withdraws, and changes purchases or receipts. Neither can be replaced.
+- Anyone else can only accept or decline an invitation, and only if it's to their own confirmed address.
+- No limit, request or answer is rewritten. Each is dated at the present, and so is a cost's entry, a handing in and an acceptance.
+- A verdict only changes when the sitter adds, corrects or removes a cost. Nothing that an owner does changes one, and nor does asking, withdrawing, offering to pay, handing in or taking back.
+- Purchases and receipts don't change while the sheet is handed in. Only the owner can accept it or return it, and can only return a purchase that has an unapproved part. Once it's accepted, only the discussion can change.
+- Only a stay's two people add to its history, in their own names, and an entry is never edited, or removed while the stay lasts. Each change to the purchases adds one. What an entry says is only tested.
+
+"The present" is the server's time, or a millisecond after the stay's last change if that's later. Nothing here can tell that the server's clock is wrong. The rules are about changes, so they don't test what an earlier release saved.
+
+### Today's exports
+- **The owner decides on the sheet that they were shown.** Accepting and returning only succeed for the handing in that the page names (src/review.stet), and one handing in always has the same purchases and verdicts (src/model/shown_sheet.stet). That the page names the one that it showed is only tested. The rules can't see a request, so a new way to decide would need that claim too.
+- **What's valid isn't refused.** `access.stay_to` lets in exactly those who may act at that stage. The functions in src/model/ that set limits, ask, answer, withdraw, record and correct fail just when they should, and so does the check of what's returned. That each export passes on what it was sent, and then succeeds, is only tested.
+- **A stay is private.** `access.open` gives it only to its owner and its sitter. For anyone else, the notes for the sitter make no difference to its refusal, or to the invitation that they're shown (src/privacy.stet). The compiler checks that nothing else looks inside a saved stay, apart from the rules, the indexes, and accepting or declining an invitation. It's only tested that the list of invitations, the replies to writes and the mail give nothing away.
 
 ## What's only checked or tested
-These are checked on every change, and aren't proved: only unapproved parts are returned, the history is only added to, and only the sitter changes a receipt, while they have the sheet.
+Two things are checked at run time, and aren't proved of every mutation: only staff can set someone else's name, and no purchase is dated later than the present. The second is proved of recording and correcting.
 
-The rest is only tested. That includes turning verdicts into the sheet's lines and totals, the order in which permissions are used, matching an invitation to its address, the mail, the download and everything on the page. The sheet is compared with a slow model on generated stays. Scenes cover two people acting at once, stale screens, lost replies, crashes and strangers, and test/largest.sh fills a stay to its limits on the built server.
+The rest is only tested. That includes how much of a limit or a request is shown as left, the list of stays, the preview of a cost, the mail, the download and everything on the page. The sheet is compared with a slow model on generated stays, and src/state.tests breaks each rule on purpose. Scenes cover two people acting at once, stale screens, lost replies, crashes and strangers, and test/largest.sh fills a stay to its limits on the built server.
 
 The time of a purchase is the sitter's word, and nothing here can check that.
 

@@ -86,6 +86,16 @@ test "a refusal or a lower limit comes after a recorded purchase, whatever the c
   expect groups(stay) == [[200, 0, 100, 0]]
 }
 
+test "a refusal while a stay's clock is ahead spares a typed time, which is pointed out" {
+  var stay = stay_with_request()
+  decisions.change_terms(edit stay, sample_terms(), after(100h))
+  decisions.refuse(edit stay, 0, "", after(10h))
+  _ = spending.record(edit stay, vet_cost(250, 11h, [0]), after(11h))
+  just_now = Cost { ..vet_cost(20, 12h, [0]), bought_at: stay.present(after(12h)) }
+  _ = spending.record(edit stay, just_now, after(12h))
+  expect groups(stay) == [[200, 0, 50, 0], [0, 0, 0, 20]] and lines.of(stay)[0].is_entered_late
+}
+
 test "a cost can't be in the future, or for another category's request" {
   var stay = stay_with_request()
   expect spending.record(edit stay, vet_cost(10, 3h), after(2h)) fails _
