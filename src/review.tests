@@ -117,6 +117,11 @@ test "an owner who is confirming one sum can't be made to accept another" with t
     owner.click("Accept")
     wait(5s)
     expect seen_stage(sam, id).value is :handed_in(_)
+
+    owner.click("Accept the sheet")
+    expect owner.has_text(css("dialog"), "You agree that you owe $1,359.75.")
+    owner.click("Accept")
+    expect seen_stage(sam, id).value is :accepted(_)
   })
 }
 

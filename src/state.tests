@@ -197,6 +197,17 @@ test "nothing is rewritten or backdated" {
   )
 }
 
+test "no request or answer is dropped, and the currency stays" {
+  expect refuses("olive", "no limit", stay => { stay.currency = :eur })
+  expect refuses("sam", "no request", stay => stay.requests.clear())
+  var was = busy_stay(:open)
+  decisions.refuse(edit was, 0, "", after(7h))
+  expect broken_by_edit(was, "olive", stay => {
+    _ = stay.tick(after(10h))
+    stay.requests[0].refusal = none
+  }).contains("no request")
+}
+
 test "what's dated in the present is allowed" {
   now = after(10h)
   expect allows("olive", stay => decisions.change_terms(edit stay, vet_limit(0), now))
