@@ -113,3 +113,22 @@ test "a purchase that's corrected after a refusal keeps its permission" {
   spending.correct(edit stay, id, vet_cost(310, 6h, [0]), after(9h))
   expect groups(stay) == [[200, 0, 110, 0]] and lines.of(stay)[0].is_entered_late
 }
+
+// The built server takes about eight changes to a stay in each millisecond.
+test "a flood of edits neither ends a wait early nor puts off a refusal" {
+  var stay = stay_with_request()
+  id = spending.record(edit stay, vet_cost(200, 2h), after(2h))
+  for edits in 0..16_000 {
+    spending.correct(edit stay, id, vet_cost(200, 2h), after(5h - 5s + 1ms * (edits / 8)))
+  }
+
+  now = after(5h - 3s)
+  _ = spending.record(
+    edit stay,
+    Cost { ..vet_cost(10, 0s, [0]), bought_at: stay.present(now) },
+    now,
+  )
+  decisions.refuse(edit stay, 0, "", now)
+  enter(edit stay, vet_cost(20, 5h, [0]))
+  expect groups(stay) == [[200, 0, 0, 0], [0, 0, 0, 10], [0, 0, 0, 20]]
+}
