@@ -129,8 +129,9 @@ fn only_sitter_spends(was: Stay, will_be: Stay, user_id: Str) -> Bool {
 
 // Whether `at` is the time of this change. That's the server's `now`, unless the stay's own clock
 // is already there or past it. This doesn't call `Stay.present`, so it can't share its mistakes.
+// The step has to be far shorter than a change takes, or a flood of changes would hurry the waits.
 fn is_present(at: Moment, was: Stay, will_be: Stay, now: Moment) -> Bool {
-  at == will_be.changed_at and at > was.changed_at and at == max(now, was.changed_at + 1ms)
+  at == will_be.changed_at and at > was.changed_at and at == max(now, was.changed_at + 1us)
 }
 
 // A Stay can't hold a purchase that's later than its clock, so this keeps those out of the future.
