@@ -52,4 +52,4 @@ The brief leaves these open. Each says what the app does today.
 - Each person is mailed when the other asks, answers, changes the terms, writes, or hands in or answers the sheet. A wait runs from when the request is posted, even if its mail is late or lost.
 - A stay holds up to 500 purchases, 200 requests and 500 sets of limits. A purchase names up to 10 requests, and a person sends up to 20 invitations a day.
 - A purchase can have one receipt, a picture or a PDF of up to 10 MB, and a person can keep 1 GB or 5,000 of them. A photo is kept as it came, with any location that it holds.
-- A stay's own clock never runs backward. If the server's is set back, waits in that stay stand still until it has caught up, and each change meanwhile is dated a millisecond after the last.
+- A stay's own clock never runs backward. If the server's is set back, waits in that stay stand still until it has caught up, and each change meanwhile is dated a microsecond after the last.

@@ -36,7 +36,7 @@ These are `State.rules` in src/state.stet, and src/model/fair_changes.stet. They
 - Purchases and receipts don't change while the sheet is handed in. Only the owner can accept it or return it, and can only return a purchase that has an unapproved part. Once it's accepted, only the discussion can change.
 - Only a stay's two people add to its history, in their own names, and an entry is never edited, or removed while the stay lasts. Each change to the purchases adds one. What an entry says is only tested.
 
-"The present" is the server's time, or a millisecond after the stay's last change if that's later. Nothing here can tell that the server's clock is wrong. The rules are about changes, so they don't test what an earlier release saved.
+"The present" is the server's time, or a microsecond after the stay's last change if that's later. Nothing here can tell that the server's clock is wrong. The rules are about changes, so they don't test what an earlier release saved.
 
 ### Today's exports
 - **The owner decides on the sheet that they were shown.** Accepting and returning only succeed for the handing in that the page names (src/review.stet), and one handing in always has the same purchases and verdicts (src/model/shown_sheet.stet). That the page names the one that it showed is only tested. The rules can't see a request, so a new way to decide would need that claim too.

@@ -13,7 +13,7 @@ import ./model/spending
 import ./model/stay { Stay }
 import ./state { State }
 
-// `just_now` goes by the server's clock, to the millisecond.
+// `just_now` is the stay's present, where a time that's typed is only to the minute.
 pub type When = just_now | earlier(at: Moment)
 
 pub data Entry {

@@ -1,11 +1,12 @@
 import tasks
 import test_tabs { BrowserTab, css, open_blank_tab }
-import server/scenarios { TestClient, wait }
+import server/scenarios { TestClient, kill, move_clock, start, wait }
 import ./account { sign_in_by_form }
 import ./invitations { olive_and_sam }
 import ./main { play }
 import ./model/samples { after, sample_terms, vet_ask, vet_limit }
 import ./requests
+import ./review
 import ./sheet
 import ./model/request
 import ./limits
@@ -228,5 +229,31 @@ test "an owner can't record, correct or remove a purchase" with test_tabs {
     expect not olive.open_tab("/stays/{id}/sheet").is_visible("Record a purchase")
     expect olive.send(Server.purchases.record(id, bought_now("Wine", :other, 9))) fails e
       and e.message == "Only the sitter can do that."
+  })
+}
+
+// With the server's clock set back, the changes are only a microsecond apart.
+test "a time keeps its microseconds through a restart, a correction and an acceptance"
+    with test_tabs {
+  play(() => {
+    (olive, sam, id) = olive_and_sam()
+    sam.send(Server.requests.post(id, vet_ask(150)))
+    move_clock(-10m)
+    olive.send(Server.requests.approve(id, 0, 150, ""))
+    _ = sam.send(Server.purchases.record(id, bought_now("Vet bill", :vet, 260, [0])))
+    olive.send(Server.requests.refuse(id, 0, ""))
+    kill()
+    start([])
+
+    sitter = sam.open_tab("/stays/{id}/sheet?purchase=1")
+    sitter.click("Edit")
+    sitter.type("What did it cost?", "270")
+    sitter.click("Save")
+    expect sitter.texts(css(".totals dd")) == ["$200.00", "$70.00", "$0.00", "$0.00"]
+    sam.send(Server.review.hand_in(id))
+    owner = olive.open_tab("/stays/{id}/sheet")
+    owner.click("Accept the sheet")
+    owner.click("Accept")
+    expect owner.is_visible("Olive owes")
   })
 }

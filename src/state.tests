@@ -218,8 +218,8 @@ test "what's dated in the present is allowed" {
   expect allows("sam", stay => { _ = spending.record(edit stay, vet_cost(5, 10h), now) })
 }
 
-test "nothing is dated in the future, even by a millisecond" {
-  ahead = each(10h + 1ms, 100h)
+test "nothing is dated in the future, even by a microsecond" {
+  ahead = each(10h + 1us, 100h)
   later = after(ahead)
   expect refuses("olive", "no limit", stay => {
     decisions.change_terms(edit stay, vet_limit(0), later)

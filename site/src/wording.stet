@@ -28,7 +28,7 @@ pub fn moment(at: Moment) -> Text {
 }
 
 // A time that's typed means the start of its minute, so the end of a wait is rounded up.
-pub fn deadline(at: Moment) -> Text { moment(at + 1m - 1ms) }
+pub fn deadline(at: Moment) -> Text { moment(at.round_up(1m)) }
 
 pub fn minutes(count: Int) -> Text { locale.duration(1m * count) }
 

@@ -95,7 +95,7 @@ pub fn remove(edit stay: Stay, id: Int) {
 
 // A cost isn't in the future, and names only requests in its own category.
 spec fn may_be_entered(stay: Stay, cost: Cost, now: Moment) -> Bool {
-  cost.bought_at <= max(now, stay.changed_at + 1ms)
+  cost.bought_at <= max(now, stay.changed_at + 1us)
     and every id in cost.request_ids { stay.requests.get(id)?.ask.category == cost.category }
 }
 

@@ -53,10 +53,10 @@ pub fn Stay.purchase(self, id: Int) -> Purchase { @purchases[@position_of(id)] }
 pub fn Stay.present(self, now: Moment) -> Moment {
   claim result > @changed_at and result >= now
 
-  // It's the server's time whenever it can be, and otherwise barely moves.
-  claim if now > @changed_at + 1ms { result == now } else { result == @changed_at + 1ms }
+  // It's the server's time whenever it can be, and otherwise moves too little to hurry a wait.
+  claim if now > @changed_at + 1us { result == now } else { result == @changed_at + 1us }
 
-  present = max(now, @changed_at + 1ms)
+  present = max(now, @changed_at + 1us)
   if present <= @changed_at { panic("a Moment has room for thousands of years more") }
   present
 }
