@@ -257,3 +257,21 @@ test "a time keeps its microseconds through a restart, a correction and an accep
     expect owner.is_visible("Olive owes")
   })
 }
+
+test "a purchase that was on the sheet during the wait can't be moved to after it" {
+  play(() => {
+    (olive, sam, id) = olive_and_sam()
+    sam.send(Server.requests.post(id, vet_ask(150)))
+    _ = sam.send(Server.purchases.record(id, bought_now("Vet bill", :vet, 350, [0])))
+    wait(5h)
+
+    // Correcting the amount first mustn't open the way.
+    first = Entry.of(sam.send(Server.sheet.get(id)).lines[0].purchase.cost)
+    saved =
+      sam.send(Server.purchases.correct(id, 1, Edit.of(first, Entry { ..first, amount: 349 })))
+    moved = Entry { ..saved, when: each(When.just_now, :earlier(after(13h + 30m))) }
+    expect sam.send(Server.purchases.correct(id, 1, Edit.of(saved, moved))) fails e
+      and e.kind is :invalid
+    expect olive.send(Server.sheet.get(id)).totals.unapproved == 149
+  })
+}
