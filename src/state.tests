@@ -280,6 +280,16 @@ test "a sitter can't hide when a cost was entered or changed" {
   expect allows("sam", stay => { stay.purchases[0].cost.purpose = "Checkup" })
 }
 
+test "a purchase can't be moved to after it was first entered, in one step or two" {
+  (bought_at, first_recorded_at) =
+    each<(Duration, Duration?)>((2h + 1us, some(2h)), (2h, some(3h)), (2h, none))
+  expect refuses("sam", "first entered", stay => {
+    stay.purchases[0].recorded_at = stay.tick(after(10h))
+    stay.purchases[0].cost.bought_at = after(bought_at)
+    stay.purchases[0].first_recorded_at = first_recorded_at.map(after)
+  })
+}
+
 test "no two purchases share an id" {
   expect refuses("sam", "share an id", stay => { stay.next_purchase_id = 2 })
   expect refuses("sam", "share an id", stay => {

@@ -22,6 +22,7 @@ pub table Rule | words: Literal {
   requests     | "no request or answer is rewritten or misdated"
   clock        | "a stay's clock only moves to the present"
   entries      | "a cost that's new or changed says when it was entered"
+  moves        | "no purchase is moved to after it was first entered"
   ids          | "no two purchases share an id"
   turns        | "the sheet moves in turn, and is locked while it's handed in"
   returns      | "only unapproved parts are returned"
@@ -40,6 +41,7 @@ pub fn broken_rule(was: Stay, will_be: Stay, by: Author) -> Rule? {
   if not keeps_past_requests(was, will_be, by.now) { return :requests }
   if not keeps_time(was, will_be, by.now) { return :clock }
   if not dates_its_entries(was, will_be, by.now) { return :entries }
+  if not keeps_first_entries(was, will_be) { return :moves }
   if has_distinct_ids(was) and not has_distinct_ids(will_be) { return :ids }
   if not sheet_moves_in_turn(was, will_be, by) { return :turns }
   if not returns_only_unapproved(was, will_be) { return :returns }
@@ -184,6 +186,20 @@ fn is_same_entry(was: Purchase, will_be: Purchase) -> Bool {
   will_be.id == was.id
     and will_be.recorded_at == was.recorded_at
     and will_be.cost == Cost { ..was.cost, purpose: will_be.cost.purpose }
+}
+
+// Otherwise a purchase could be moved to after a wait or an approval that it had come before.
+fn keeps_first_entries(was: Stay, will_be: Stay) -> Bool {
+  will_be.purchases == was.purchases or will_be.purchases.all(purchase => {
+    (purchase.id >= was.next_purchase_id and purchase.first_recorded_at is none)
+      or was.purchases.any(earlier => keeps_first_entry(earlier, purchase))
+  })
+}
+
+fn keeps_first_entry(was: Purchase, will_be: Purchase) -> Bool {
+  will_be.id == was.id
+    and will_be.on_sheet_since() == was.on_sheet_since()
+    and will_be.cost.bought_at <= max(was.cost.bought_at, was.on_sheet_since())
 }
 
 // Returns, offers and receipts all go by id. A new stay has no purchases, so this is always true.

@@ -19,5 +19,9 @@ pub data Purchase {
   id: Int,
   cost: Cost,
   recorded_at: Moment,  // When the cost was entered, or more than its name was corrected.
-  offer: Limit = 0,     // How much of its unapproved part the sitter is willing to pay.
+  offer: Limit = 0,  // How much of its unapproved part the sitter is willing to pay.
+  first_recorded_at: Moment? = none,  // Set once it's corrected.
 }
+
+// It had been bought by then, whatever it's corrected to.
+pub fn Purchase.on_sheet_since(self) -> Moment { @first_recorded_at else @recorded_at }
