@@ -29,7 +29,7 @@ The brief leaves these open. Each says what the app does today.
 - A request never covers more than was asked for, however many purchases name it.
 - Nothing that the owner does later, such as refusing or lowering a limit, changes how a recorded purchase is judged. Nor does anything that the sitter does, apart from adding, correcting or removing a cost.
 - A request, an answer or a limit is dated when it's saved, and neither earlier nor later. No purchase is dated in the future, and a stay begins with nothing but its first terms.
-- A purchase says truly when its cost was entered or last changed, and no two in a stay share an id.
+- A purchase says truly when its cost was entered or last changed, and no two in a stay share an id. It can't be moved to a time after it was first entered.
 
 ### The sheet
 - The owner can return only unapproved parts. Whatever had permission is always owed.

@@ -31,7 +31,7 @@ These are `State.rules` in src/state.stet, and src/model/fair_changes.stet. They
 - A stay begins at the present, with its first terms and no sitter, requests or purchases. Only its owner adds or deletes it, while it has no sitter.
 - Only the owner edits the details, invites, sets limits and answers requests. Only the sitter asks, withdraws, and changes purchases or receipts. Neither can be replaced.
 - Anyone else can only accept or decline an invitation, and only if it's to their own confirmed address.
-- No limit, request or answer is rewritten. Each is dated at the present, and so is a cost's entry, a handing in and an acceptance.
+- No limit, request or answer is rewritten. Each is dated at the present, and so is a cost's entry, a handing in and an acceptance. No purchase is moved to a time after it was first entered.
 - A verdict only changes when the sitter adds, corrects or removes a cost. Nothing that an owner does changes one, and nor does asking, withdrawing, offering to pay, handing in or taking back.
 - Purchases and receipts don't change while the sheet is handed in. Only the owner can accept it or return it, and can only return a purchase that has an unapproved part. Once it's accepted, only the discussion can change.
 - Only a stay's two people add to its history, in their own names, and an entry is never edited, or removed while the stay lasts. Each change to the purchases adds one. What an entry says is only tested.

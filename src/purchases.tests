@@ -275,3 +275,22 @@ test "a purchase that was on the sheet during the wait can't be moved to after i
     expect olive.send(Server.sheet.get(id)).totals.unapproved == 149
   })
 }
+
+test "a mistyped time can be moved later, up to when it was first entered" with test_tabs {
+  play(() => {
+    (_, sam, id) = olive_and_sam()
+    wait(2h)
+    mistyped = Entry { ..bought_now("Kibble", :pet_food, 5), when: :earlier(after(-24h)) }
+    _ = sam.send(Server.purchases.record(id, mistyped))
+    wait(2h)
+    tab = sam.open_tab("/stays/{id}/sheet?purchase=1")
+    tab.click("Edit")
+    expect not tab.is_visible("Just now")
+    tab.type("Date and time", "2027-03-01T11:01")
+    tab.click("Save")
+    expect tab.has_text(css("dialog"), "This was on the sheet before that time")
+    tab.type("Date and time", "2027-03-01T11:00")
+    tab.click("Save")
+    expect tab.texts(css(".totals dd")) == ["$5.00", "$0.00", "$0.00", "$0.00"]
+  })
+}

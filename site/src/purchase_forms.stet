@@ -35,7 +35,7 @@ view RecordDialog(stay: Heading, on.close) {
       }
     >
       <h2>"Record a purchase"</h2>
-      <EntryFields stay={stay} entry={edit @draft}/>
+      <EntryFields stay={stay} entry={edit @draft} is_new={true}/>
       if @draft.value() is some(entry) { <Preview stay={stay} entry={entry}/> }
       <FormButtons submit="Add to the sheet" on.cancel={on.close()}/>
     </form>
@@ -62,7 +62,7 @@ pub view CorrectionForm(stay: Heading, line: Line, on.close) {
     }
   >
     <h2>"Correct a purchase"</h2>
-    <EntryFields stay={stay} entry={edit @draft}/>
+    <EntryFields stay={stay} entry={edit @draft} is_new={false}/>
     if @draft.value() is some(entry) { <Preview stay={stay} entry={entry} correcting={@id}/> }
     <FormButtons submit="Save" on.cancel={on.close()}/>
   </form>
@@ -85,7 +85,7 @@ view Preview(stay: Heading, entry: Entry, correcting: Int? = none) {
   }
 }
 
-view EntryFields(stay: Heading, edit entry: Draft<Entry>) {
+view EntryFields(stay: Heading, edit entry: Draft<Entry>, is_new: Bool) {
   <Field label="What did you buy?" value={edit @entry.purpose} required autofocus/>
   <div class="fields">
     <div>
@@ -103,10 +103,12 @@ view EntryFields(stay: Heading, edit entry: Draft<Entry>) {
   // Neither is chosen at first, since the time decides which permission applies.
   <fieldset>
     <legend>"When did you pay?"</legend>
-    <div class="row choices">
-      <label><input type="radio" value="just_now" checked={edit @entry.when}/>"Just now"</label>
-      <label><input type="radio" value="earlier" checked={edit @entry.when}/>"Earlier"</label>
-    </div>
+    if is_new {
+      <div class="row choices">
+        <label><input type="radio" value="just_now" checked={edit @entry.when}/>"Just now"</label>
+        <label><input type="radio" value="earlier" checked={edit @entry.when}/>"Earlier"</label>
+      </div>
+    }
     if @entry.when.earlier.is_on() {
       <Field label="Date and time" type="datetime-local" value={edit @entry.when.earlier} required/>
     }

@@ -22,8 +22,8 @@ pub table Rule | words: Literal {
   requests     | "no request or answer is rewritten or misdated"
   clock        | "a stay's clock only moves to the present"
   entries      | "a cost that's new or changed says when it was entered"
-  moves        | "no purchase is moved to after it was first entered"
   ids          | "no two purchases share an id"
+  moves        | "no purchase is moved to after it was first entered"
   turns        | "the sheet moves in turn, and is locked while it's handed in"
   returns      | "only unapproved parts are returned"
   final        | "an accepted stay never changes"
@@ -41,8 +41,8 @@ pub fn broken_rule(was: Stay, will_be: Stay, by: Author) -> Rule? {
   if not keeps_past_requests(was, will_be, by.now) { return :requests }
   if not keeps_time(was, will_be, by.now) { return :clock }
   if not dates_its_entries(was, will_be, by.now) { return :entries }
-  if not keeps_first_entries(was, will_be) { return :moves }
   if has_distinct_ids(was) and not has_distinct_ids(will_be) { return :ids }
+  if not keeps_first_entries(was, will_be) { return :moves }
   if not sheet_moves_in_turn(was, will_be, by) { return :turns }
   if not returns_only_unapproved(was, will_be) { return :returns }
   if was.stage is :accepted(_) and will_be != was { return :final }

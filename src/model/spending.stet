@@ -63,7 +63,8 @@ pub fn record(edit stay: Stay, cost: Cost, now: Moment) -> Int {
 pub fn correct(edit stay: Stay, id: Int, cost: Cost, now: Moment) {
   claim succeeds
     == (may_be_entered(old stay, cost, now)
-      and any purchase in (old stay).purchases { purchase.id == id })
+      and (old stay).purchases.first_where(it => it.id == id) is some(earlier)
+      and cost.bought_at <= earlier.on_sheet_since())
   claim if succeeds {
     any purchase in stay.purchases { purchase.id == id and purchase.cost == cost }
   }
@@ -74,23 +75,24 @@ pub fn correct(edit stay: Stay, id: Int, cost: Cost, now: Moment) {
   saved = copy stay.purchases[position]
   at = stay.tick(now)
   check_cost(stay, cost)
+  first_recorded_at = saved.on_sheet_since()
+  if cost.bought_at > first_recorded_at {
+    fail calls.invalid("This was on the sheet before that time, so it can't have been bought then.")
+  }
 
   // Mending a typo mustn't make the purchase look as if it was entered late.
   is_only_renamed = cost == Cost { ..saved.cost, purpose: cost.purpose }
   recorded_at = if is_only_renamed { saved.recorded_at } else { at }
-  stay.purchases[position] = Purchase { ..saved, cost, recorded_at }
+  stay.purchases[position] = Purchase { ..saved, cost, recorded_at, first_recorded_at }
   proof if cost == (old stay).purchases[position].cost {
     judging.later_decisions_change_nothing(old stay, stay)
   }
 }
 
 pub fn remove(edit stay: Stay, id: Int) {
-  claim is_fair_to(:record, old stay, stay, none)
+  claim if succeeds { is_fair_to(:record, old stay, stay, none) }
 
-  stay.purchases.retain(purchase => purchase.id != id)
-  proof if stay.purchases.size == (old stay).purchases.size {
-    judging.later_decisions_change_nothing(old stay, stay)
-  }
+  _ = stay.purchases.remove(stay.position_of(id))
 }
 
 // A cost isn't in the future, and names only requests in its own category.
