@@ -132,3 +132,12 @@ test "a flood of edits neither ends a wait early nor puts off a refusal" {
   enter(edit stay, vet_cost(20, 5h, [0]))
   expect groups(stay) == [[200, 0, 0, 0], [0, 0, 0, 10], [0, 0, 0, 20]]
 }
+
+test "a late entry is pointed out if it pushes another purchase onto a refused request" {
+  var stay = stay_with_request()
+  _ = spending.record(edit stay, vet_cost(200, 6h, [0]), after(6h))
+  decisions.refuse(edit stay, 0, "", after(7h))
+  _ = spending.record(edit stay, vet_cost(150, 3h), after(9h))
+  expect groups(stay) == [[150, 0, 0, 0], [50, 0, 150, 0]]
+  expect lines.of(stay).map(line => line.is_entered_late) == [true, false]
+}
