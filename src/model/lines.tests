@@ -5,9 +5,10 @@ import /share/money { Price }
 import /share/permission { Basis }
 import /share/terms { Category, Limits, Terms, Wait }
 import ./decisions
+import ./ledger { Source }
 import ./purchase { RequestIds }
 import ./request { Ask }
-import ./samples { after, staffed_stay }
+import ./samples { after, staffed_stay, vet_cost }
 import ./spending
 
 type Dollars = Int where 1 <= it <= 40
@@ -126,4 +127,47 @@ test "a sheet that's entered afterward matches a judge who was there" (steps: Li
 
   for cost in reverse costs { _ = spending.record(edit stay, cost, model.now + 24h) }
   expect of(stay).map(line => Basis.all.map(basis => line.split.part(basis))) == expected
+}
+
+// A step that's taken in the stay, and then a cost that's entered or put in another's place.
+data Turn { step: Step, amount: Dollars, hours_ago: Pick, named: Pick?, correcting: Pick? }
+
+// Whether the sheet takes more from a permission than it did, and more than the owner now allows.
+fn overdraws(was: Stay, stay: Stay, model: Model) -> Bool {
+  var allowed: List<(Source, Int)> = [(:limit(:vet), model.limits[0].size)]
+  for id, asked in model.asked {
+    allowed.push((:request(id), if asked.is_ended { 0 } else { asked.pot.size }))
+  }
+
+  allowed.any(((source, size)) => {
+    used = ledger.used(judging.verdicts(stay), source)
+    used > ledger.used(judging.verdicts(was), source) and used.units > size * 100
+  })
+}
+
+test "a cost that takes more than the owner now allows is pointed out" (turns: List<Turn>) {
+  var stay = staffed_stay(), model = Model {}, is_anything_cut = false
+  opening: List<Step> = [:set_terms(40, 1, true), :ask(true, 30), :ask(true, 30), :ask(true, 30)]
+  for step in opening + [:pass_hours(2), :pass_hours(2)] { take_step(edit stay, edit model, step) }
+  for turn in turns[..min(turns.size, 30)] {
+    model.now += 1m
+    take_step(edit stay, edit model, turn.step)
+    if turn.step is not :pass_hours(_) | :ask(_, _) | :buy(_, _) { is_anything_cut = true }
+
+    model.now += 1m
+    was = copy stay
+    ids: RequestIds = if turn.named is some(named) { [named] } else { [] }
+    cost = vet_cost(dollars(turn.amount), model.now - after(1h * turn.hours_ago), ids)
+    var id = stay.next_purchase_id
+    if turn.correcting is some(position) and stay.purchases.get(position) is some(purchase) {
+      id = purchase.id
+      spending.correct(edit stay, id, cost, model.now) catch _ { continue }
+    } else {
+      _ = spending.record(edit stay, cost, model.now)
+    }
+
+    is_marked = of(stay).any(line => line.purchase.id == id and line.is_entered_late)
+    expect is_marked or not overdraws(was, stay, model)
+    expect not is_marked or (is_anything_cut and turn.hours_ago > 0)
+  }
 }
