@@ -45,6 +45,7 @@ The brief leaves these open. Each says what the app does today.
 - An unapproved amount doesn't use up a limit that's raised later.
 - Limits apply from when they're saved. The dates of the stay are only a reminder.
 - Entering an earlier purchase uses the limit first, so it can push a later one over.
+- A purchase is marked "Entered late" if, by the time that it was entered or changed, a permission that it uses had been ended or lowered. So is one that comes before a recorded purchase in its category which uses such a permission, since it may have pushed that one onto it. A wholly unapproved one is never marked.
 - The sitter may offer to pay some or all of an unapproved part themselves. The owner then owes that much less.
 - A stay has one sitter. Until they accept, the owner can invite someone else or delete the stay, and afterward neither.
 - A sitter can take back a sheet until the owner has answered it, and can hand in an empty one.

@@ -174,7 +174,7 @@ test "a later refusal and a lower limit spare what's bought, and a late entry is
     expect tab.texts(css(".totals dd")) == ["$200.00", "$0.00", "$80.00", "$7.00"]
     expect tab.texts(css("tr:has(.badge.warning) a")) == ["Pills"]
     tab.click("Pills")
-    expect tab.has_text(css("dialog"), "entered after its permission was ended")
+    expect tab.has_text(css("dialog"), "entered after a permission was ended")
     tab.click("Close")
     tab.click("Permissions")
     expect tab.texts(css(".limits .left"))[1] == "$0.00 left"

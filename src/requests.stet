@@ -40,12 +40,6 @@ export query list(user: User, db: State, now: Now, stay_id: Text) -> List<Listed
 
 fn describe(id: Size, request: Request, now: Moment, used: Money) -> ListedRequest {
   standing = request.standing_at(now)
-  allowed: Money = match standing {
-    :approved(amount) => amount
-    :silent => request.ask.amount
-    else => 0
-  }
-
   ListedRequest {
     id,
     request,
@@ -57,7 +51,7 @@ fn describe(id: Size, request: Request, now: Moment, used: Money) -> ListedReque
       0
     },
     used,
-    left: max(allowed - used, 0),
+    left: max(request.allowed_at(now) - used, 0),
   }
 }
 

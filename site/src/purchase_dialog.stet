@@ -68,7 +68,7 @@ view Verdict(stay: Heading, line: Line) {
   <Reasons stay={stay} line={line}/>
   if line.is_entered_late {
     <p class="alert warning">
-      "This was entered after its permission was ended or lowered. It's judged by the time that the sitter says it was bought."
+      "This was entered after a permission was ended or lowered, which it or a later purchase relies on. It's judged by the time that the sitter says it was bought."
     </p>
   }
   if line.sitter_pays > 0 {

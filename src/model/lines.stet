@@ -24,8 +24,8 @@ pub data Line {
   sitter_pays: Money,  // Their offer, as far as there's anything unapproved for it to pay.
   limit: Money,        // The one that was in force.
   requests: List<RequestUse>,
-  // It relies on a permission that had been cut by the time that it was entered. It keeps that,
-  // but only on the sitter's word for when it was bought.
+  // By the time that it was entered, a permission that it or a later purchase relies on had been
+  // cut. That's kept, but only on the sitter's word for when this was bought.
   is_entered_late: Bool,
 } where 0 <= sitter_pays <= split.unapproved
 
@@ -43,7 +43,10 @@ pub fn of(stay: Stay) -> List<Line> {
   claim every line in result { line.adds_up() and line.has_grounds_in(stay) }
 
   (purchases, verdicts) = (judging.in_order(stay.purchases), judging.verdicts(stay))
-  List.filled_by(purchases.size, i => line_for(stay, purchases[i], verdicts[i]))
+  List.filled_by(purchases.size, i => {
+    is_entered_late = was_cut_before_entry(stay, purchases[i..], verdicts[i..])
+    line_for(stay, purchases[i], verdicts[i], is_entered_late)
+  })
 }
 
 // The four amounts make up the cost, and the sitter pays just what they offered of the last.
@@ -65,7 +68,7 @@ spec fn Line.has_grounds_in(self, stay: Stay) -> Bool {
     })
 }
 
-fn line_for(stay: Stay, purchase: Purchase, verdict: Verdict) -> Line {
+fn line_for(stay: Stay, purchase: Purchase, verdict: Verdict, is_entered_late: Bool) -> Line {
   proved require judging.is_grounded(stay, purchase.cost, verdict)
   claim identical(result.purchase, purchase) and verdict.is_split_as(result.split)
   claim result.adds_up()
@@ -90,7 +93,7 @@ fn line_for(stay: Stay, purchase: Purchase, verdict: Verdict) -> Line {
     sitter_pays: min(purchase.offer, verdict.unapproved),
     limit: judging.limit_at(stay.terms_history, cost.category, cost.bought_at),
     requests: cost.request_ids.map(id => use_of(stay.requests[id], id, cost, verdict)),
-    is_entered_late: was_cut_before_entry(stay, purchase, verdict),
+    is_entered_late,
   }
 }
 
@@ -106,13 +109,25 @@ fn use_of(request: Request, id: Size, cost: Cost, verdict: Verdict) -> RequestUs
   }
 }
 
-fn was_cut_before_entry(stay: Stay, purchase: Purchase, verdict: Verdict) -> Bool {
-  at_entry = judging.charge_for(stay, Cost { ..purchase.cost, bought_at: purchase.recorded_at })
-  verdict.shares.any(share => {
-    not at_entry.allowances.any(later => {
-      later.source == share.allowance.source and later.ceiling >= share.allowance.ceiling
-    })
-  })
+// `purchases` are this one and those that were bought after it. Whatever it takes is gone for them,
+// so it can push one onto a permission that it doesn't use itself.
+fn was_cut_before_entry(stay: Stay, purchases: [Purchase], verdicts: [Verdict]) -> Bool {
+  if verdicts[0].shares.is_empty() { return false }
+  (category, entered_at) = (purchases[0].cost.category, purchases[0].recorded_at)
+  limit = judging.limit_at(stay.terms_history, category, entered_at)
+  for i, purchase in purchases {
+    if purchase.cost.category != category or purchase.recorded_at > entered_at { continue }
+    for share in verdicts[i].shares {
+      ceiling: Money = match share.allowance.source {
+        :limit(_) => limit
+        :request(id) => stay.requests[id].allowed_at(entered_at)
+      }
+
+      if ceiling < share.allowance.ceiling { return true }
+    }
+  }
+
+  false
 }
 
 pub fn totals(lines: [Line]) -> Split {

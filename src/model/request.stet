@@ -1,5 +1,5 @@
 // A sitter's request to spend more than the limit, and where it stands at any moment.
-import /share/money { Price }
+import /share/money { Money, Price }
 import /share/permission { Standing }
 import /share/terms { Category, Wait }
 import /share/texts { Note, Purpose }
@@ -38,4 +38,13 @@ pub fn Request.standing_at(self, at: Moment) -> Standing {
   if @approval is some(approval) and approval.at <= at { return :approved(approval.amount) }
   if @wait_ends() <= at { return :silent }
   if @asked_at <= at { :waiting } else { :not_asked }
+}
+
+// The most that it covers, in all, for what's bought at `at`.
+pub fn Request.allowed_at(self, at: Moment) -> Money {
+  match @standing_at(at) {
+    :approved(amount) => amount
+    :silent => @ask.amount
+    else => 0
+  }
 }
