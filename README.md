@@ -46,7 +46,7 @@ These are `State.rules` in src/state.stet, and src/model/fair_changes.stet. They
 ## What's only checked or tested
 Two things are checked at run time, and aren't proved of every mutation: only staff can set someone else's name, and no purchase is dated later than the present. The second is proved of recording and correcting.
 
-The rest is only tested. That includes how much of a limit or a request is shown as left, the list of stays, the preview of a cost, the mail, the download and everything on the page. The sheet is compared with a slow model on generated stays, and src/state.tests breaks each rule on a stay or its history on purpose. Scenes cover two people acting at once, stale screens, lost replies, crashes and strangers, and test/largest.sh fills a stay to its limits on the built server.
+The rest is only tested. That includes how much of a limit or a request is shown as left, the list of stays, the preview of a cost, the mail, the download and everything on the page. The sheet is compared with a slow model on generated stays, and src/state.tests breaks each rule on a stay or its history on purpose. Scenes cover two people acting at once, stale screens, lost replies, crashes and strangers, and scripts in test/ fill a stay to its limits on the built server, and refuse a request once its memory is full.
 
 The time of a purchase is the sitter's word, and nothing here can check that.
 

@@ -94,6 +94,9 @@ export mutation refuse(
 ) {
   var stay = access.stay_to(db, user, stay_id, :decide)
   decisions.refuse(edit stay, id, note, tx.now)
+
+  // The wait goes on while the server is out of room, so a refusal may use the store's reserve.
+  tx.allow_when_full()
   deed = Deed { event: :refused(stay.requests[id].ask.purpose), note }
   history.commit(edit db, edit tx, stay_id, stay, deed)
 }
