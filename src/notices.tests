@@ -6,6 +6,7 @@ import ./model/request { Ask }
 import ./model/samples { vet_ask }
 import ./purchases { bought_now }
 import ./requests
+import ./review
 import ./stays { sample_plan }
 import ./history
 
@@ -85,5 +86,27 @@ test "invitations are mailed, up to a daily limit" {
     expect olive.send(one_more) fails e and e.message.contains("tomorrow")
     wait(24h)
     olive.send(one_more)
+  })
+}
+
+// The queue works from both ends, so the request is posted in the middle.
+test "a sitter can't hold up a request's mail in a heap of other mail" {
+  play(() => {
+    (_, sam, id) = olive_and_sam()
+    since = quiet_start()
+    set_peer("smtp", :slow(20s))
+    is_writing = each(true, false)
+    for number in 0..200 {
+      if number == 100 { sam.send(Server.requests.post(id, vet_ask(150))) }
+      if is_writing {
+        sam.send(Server.history.write(id, none, "Hello"))
+      } else {
+        sam.send(Server.review.hand_in(id))
+        sam.send(Server.review.take_back(id))
+      }
+    }
+
+    wait(1m)
+    expect mail_to("olive", since).any(mail => mail.contains("Sam asked for"))
   })
 }
