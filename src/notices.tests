@@ -1,12 +1,14 @@
+import calls { Edit }
 import server/scenarios { Checkpoint, becomes_true, checkpoint, kill, set_peer, start, wait }
 import ./account { joined }
 import ./invitations { address, olive_and_sam }
+import ./limits
 import ./main { play }
 import ./model/request { Ask }
-import ./model/samples { vet_ask }
+import ./model/samples { sample_terms, vet_ask, vet_limit }
 import ./purchases { bought_now }
 import ./requests
-import ./review
+import ./review { seen_stage }
 import ./stays { sample_plan }
 import ./history
 
@@ -108,5 +110,35 @@ test "a sitter can't hold up a request's mail in a heap of other mail" {
 
     wait(1m)
     expect mail_to("olive", since).any(mail => mail.contains("Sam asked for"))
+  })
+}
+
+test "each kind of notice goes to the other person, however many messages are waiting" {
+  play(() => {
+    (olive, sam, id) = olive_and_sam()
+    since = quiet_start()
+    set_peer("smtp", :slow(20s))
+    for _ in 0..200 { sam.send(Server.history.write(id, none, "Hello")) }
+    _ = sam.send(Server.purchases.record(id, bought_now("Caviar", :pet_food, 900)))
+    for _ in 0..2 { sam.send(Server.requests.post(id, vet_ask(150))) }
+    sam.send(Server.requests.withdraw(id, 0))
+    olive.send(Server.requests.approve(id, 1, 30, ""))
+    olive.send(Server.requests.refuse(id, 1, ""))
+    _ = olive.send(Server.limits.change(id, Edit.of(sample_terms(), vet_limit(0))))
+    sam.send(Server.review.hand_in(id))
+    olive.send(Server.review.return_parts(id, seen_stage(olive, id), [1], ""))
+    sam.send(Server.review.hand_in(id))
+    olive.send(Server.review.accept(id, seen_stage(olive, id)))
+    for _ in 0..200 { sam.send(Server.history.write(id, none, "Hello")) }
+
+    wait(2m)
+    (to_olive, to_sam) = (mail_to("olive", since), mail_to("sam", since))
+    for words in ["Sam asked", "Sam withdrew", "Sam handed in", "Sam wrote"] {
+      expect to_olive.any(mail => mail.contains(words))
+    }
+
+    for words in ["approved", "refused", "changed", "returned", "accepted"] {
+      expect to_sam.count(mail => mail.contains("Olive {words}")) == 1
+    }
   })
 }
