@@ -57,7 +57,9 @@ pub fn tell_other_side(db: State, edit tx: Tx, stay_id: Str, stay: Stay, deed: D
   other_id = if tx.user_id == sitter_id { stay.owner_id } else { sitter_id }
   to = access.address_of(tx.members, other_id) else return
   text = describe(account.name_of(db, tx.user_id), stay, deed)
-  Notices {}.add(edit tx, stay_id, Notice { to, subject, text, stay_id })
+
+  // The queue's owners take turns, so a heap of one kind of notice can't hold up another.
+  Notices {}.add(edit tx, "{stay_id} {subject}", Notice { to, subject, text, stay_id })
 }
 
 fn describe(name: Str, stay: Stay, deed: Deed) -> Text {
