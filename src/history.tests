@@ -1,13 +1,15 @@
 import calls { Edit }
 import test_tabs { css }
-import server/scenarios { becomes_true }
+import server/scenarios { becomes_true, wait }
 import /share/terms { Terms }
 import ./invitations { olive_and_sam }
 import ./limits
 import ./main { play }
-import ./model/samples { sample_terms }
+import ./model/samples { sample_terms, vet_ask }
 import ./purchases { bought_now, spend_in_every_group }
+import ./requests
 import ./review { seen_stage }
+import ./stays { sample_plan }
 
 with scenarios
 
@@ -74,5 +76,23 @@ test "a long discussion comes in pages, and a blank message is refused" with tes
     expect tab.count(css(".message")) == 50
     tab.click("Older")
     expect tab.texts(css(".message")) == ["2", "1"]
+  })
+}
+
+test "one person adds up to 3,000 entries a day, but can always refuse" {
+  set_time_limit(2m)
+  play(() => {
+    (olive, sam, id) = olive_and_sam()
+    sam.send(Server.requests.post(id, vet_ask(150)))
+    empty = olive.send(Server.stays.create(sample_plan()))
+    for _ in 2..3_000 { olive.send(Server.history.write(empty, none, "Hello")) }
+    expect olive.send(Server.history.write(id, none, "Hello")) fails e
+      and e.message.contains("tomorrow")
+    expect olive.send(Server.stays.create(sample_plan())) fails e and e.kind is :invalid
+
+    olive.send(Server.requests.refuse(id, 0, ""))
+    sam.send(Server.history.write(id, none, "Why not?"))
+    wait(24h)
+    olive.send(Server.history.write(id, none, "Hello"))
   })
 }
