@@ -9,6 +9,7 @@ import server/saved_state
 import server/store
 import /share/events { Deed }
 import ./access
+import ./daily_limits
 import ./model/fair_changes { Author, Rule }
 import ./model/stay { Stay }
 import ./roles { Role }
@@ -42,6 +43,7 @@ pub type State {
   // By the stay's id and the purchase's.
   pub receipts: store.Table<(Text, Int), Private<SavedFile>> = store.Table(),
   pub invitations_sent: store.Table<Text, DailyCount> = store.Table(),  // by the sender's id
+  pub entries_added: store.Table<Text, DailyCount> = store.Table(),     // by their author's id
 }
 
 pub State is store.Tables
@@ -80,7 +82,7 @@ pub State is saved_state.Stored {
   // This runs after every change, whichever mutation, job or sign-up made it. If a rule is broken,
   // nothing is saved. state.tests breaks them on purpose.
   fn rules(before: State, after: State, edit tx: saved_state.Tx) {
-    State { names, stays, history, receipts, invitations_sent: _ } = after
+    State { names, stays, history, receipts, invitations_sent: _, entries_added } = after
 
     only_own_name = names.all_changes(before.names, (member_id, _, _) => member_id == tx.user_id)
     tx.guard_rule(
@@ -119,6 +121,17 @@ pub State is saved_state.Stored {
 
     kept_history = tx.keeps_rule("only a stay's people add to its history, as themselves", is_fixed)
     proved require kept_history
+
+    used_before = daily_limits.used_today(before.entries_added, tx.user_id, tx.now)
+    used = daily_limits.used_today(entries_added, tx.user_id, tx.now)
+    is_counted = history.all_changes(before.history, (key, _, new_row) => {
+      entry = new_row?.read(private_rows.read_as(key.0)) else return true
+      weight = daily_limits.weight(entry.deed.event)
+      weight == 0 or used_before + weight <= used <= daily_limits.max_entries
+    })
+
+    kept_count = tx.keeps_rule("each entry counts toward its author's daily limit", is_counted)
+    proved require kept_count
 
     // A purchase's time is the sitter's word, so the owner has to be able to see each edit.
     is_on_record = stays.all_changes(before.stays, (id, old_row, new_row) => {

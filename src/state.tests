@@ -1,5 +1,6 @@
 // These tests break each rule in `State.rules` on purpose. The mutations never do, so nothing else
 // would notice if a rule were weakened or removed.
+import /share/events { Event }
 import /share/stage { Stage }
 import ./model/decisions
 import ./model/request { Approval, Refusal }
@@ -39,7 +40,7 @@ fn broken_by_edit(was: Stay, user_id: Str, make_edit: fn(edit Stay)) -> Text {
   make_edit(edit stay)
   broken_rule(with_stay(was), user_id, current => {
     current.save("1", stay)
-    if stay.purchases != was.purchases { current.history.put(("1", "a"), entry(user_id)) }
+    if stay.purchases != was.purchases { add_entry(edit current, "a", user_id) }
   })
 }
 
@@ -344,25 +345,49 @@ test "only unapproved parts are returned" {
   expect allows("olive", handed_in, stay => { stay.stage = :returned([2], "") })
 }
 
-fn entry(by: Str, at: Moment = after(10h)) -> Private<HistoryEntry> {
-  Private("1", HistoryEntry { by, at, deed: Deed { event: :joined } })
+fn add_entry(edit state: State, id: Str, by: Str, at: Moment = after(10h), event: Event = :joined) {
+  state.history.put(("1", id), Private("1", HistoryEntry { by, at, deed: Deed { event } }))
+  count_as(edit state, by, daily_limits.used_today(state.entries_added, by, after(10h)) + 1)
+}
+
+fn count_as(edit state: State, by: Str, count: Int) {
+  state.entries_added.put(by, DailyCount { day: time.date(after(10h)), count })
 }
 
 test "the history is only added to, in one's own name" {
   var before = with_stay(staffed_stay())
-  before.history.put(("1", "a"), entry("sam", at: after(1h)))
-  expect broken_rule(before, "sam", current => current.history.put(("1", "b"), entry("sam"))) == ""
-  expect broken_rule(before, "olive", current => current.history.put(("1", "b"), entry("sam")))
-    != ""
-  expect broken_rule(before, "sam", current => current.history.put(("1", "a"), entry("sam"))) != ""
+  add_entry(edit before, "a", "sam", at: after(1h))
+  expect broken_rule(before, "sam", current => add_entry(edit current, "b", "sam")) == ""
+  expect broken_rule(before, "olive", current => add_entry(edit current, "b", "sam")) != ""
+  expect broken_rule(before, "sam", current => add_entry(edit current, "a", "sam")) != ""
   expect broken_rule(before, "sam", current => current.history.remove(("1", "a"))) != ""
 }
 
 test "a stranger can't add to the history, and nobody can misdate an entry" {
   (by, at) = each(("mal", after(10h)), ("sam", after(9h)), ("sam", after(11h)))
   expect broken_rule(with_stay(staffed_stay()), by, current => {
-    current.history.put(("1", "a"), entry(by, at))
+    add_entry(edit current, "a", by, at)
   }).contains("its history")
+}
+
+test "an entry has to be counted, within the daily limit, and a return once for each part" {
+  parts = Event.returned(["Kibble", "Caviar"])
+  (event, used_before, used, is_allowed) = each(
+    (Event.joined, 2_999, 3_000, true),
+    (Event.joined, 3_000, 3_001, false),
+    (Event.joined, 5, 5, false),
+    (copy parts, 5, 6, false),
+    (copy parts, 5, 7, true),
+  )
+
+  var before = with_stay(staffed_stay())
+  count_as(edit before, "olive", used_before)
+  broken = broken_rule(before, "olive", current => {
+    add_entry(edit current, "a", "olive", event: event)
+    count_as(edit current, "olive", used)
+  })
+
+  expect if is_allowed { broken == "" } else { broken.contains("daily limit") }
 }
 
 test "a purchase can't be changed with nothing added to the history" {
