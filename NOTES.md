@@ -26,6 +26,7 @@ The brief leaves these open. Each says what the app does today.
 - Every cent of a purchase is in exactly one of four groups: within the limit, approved, allowed after silence, or unapproved.
 - A purchase is judged by the permission that was in force when it was made, in whatever order the costs are entered.
 - Silence is permission only if the full wait passed before the purchase, and the owner hadn't refused by then.
+- An owner can refuse an open request even if they've reached their daily limit, or the server's memory is too full for other changes.
 - A request never covers more than was asked for, however many purchases name it.
 - Nothing that the owner does later, such as refusing or lowering a limit, changes how a recorded purchase is judged. Nor does anything that the sitter does, apart from adding, correcting or removing a cost.
 - A request, an answer or a limit is dated when it's saved, and neither earlier nor later. No purchase is dated in the future, and a stay begins with nothing but its first terms.
@@ -52,5 +53,6 @@ The brief leaves these open. Each says what the app does today.
 - Returning some parts doesn't accept the others. Only a whole sheet is accepted, and that closes the stay.
 - Each person is mailed when the other asks, answers, changes the terms, writes, or hands in or answers the sheet. A wait runs from when the request is posted, even if its mail is late or lost.
 - A stay holds up to 500 purchases, 200 requests and 500 sets of limits. A purchase names up to 10 requests, and a person sends up to 20 invitations a day.
+- A person adds up to 3,000 entries a day to the histories of all their stays, by planning, asking, recording, writing and so on. A return counts once for each part. Days are in UTC.
 - A purchase can have one receipt, a picture or a PDF of up to 10 MB, and a person can keep 1 GB or 5,000 of them. A photo is kept as it came, with any location that it holds.
 - A stay's own clock never runs backward. If the server's is set back, waits in that stay stand still until it has caught up, and each change meanwhile is dated a microsecond after the last.

@@ -34,7 +34,7 @@ These are `State.rules` in src/state.stet, and src/model/fair_changes.stet. They
 - No limit, request or answer is rewritten. Each is dated at the present, and so is a cost's entry, a handing in and an acceptance. No purchase is moved to a time after it was first entered.
 - A verdict only changes when the sitter adds, corrects or removes a cost. Nothing that an owner does changes one, and nor does asking, withdrawing, offering to pay, handing in or taking back.
 - Purchases and receipts don't change while the sheet is handed in. Only the owner can accept it or return it, and can only return a purchase that has an unapproved part. Once it's accepted, only the discussion can change.
-- Only a stay's two people add to its history, in their own names, and an entry is never edited, or removed while the stay lasts. Each change to the purchases adds one. What an entry says is only tested.
+- Only a stay's two people add to its history, in their own names, and an entry is never edited, or removed while the stay lasts. Each change to the purchases adds one. Each but a refusal counts toward its author's daily limit. What an entry says is only tested.
 
 "The present" is the server's time, or a microsecond after the stay's last change if that's later. Nothing here can tell that the server's clock is wrong. The rules are about changes, so they don't test what an earlier release saved.
 

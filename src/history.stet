@@ -6,6 +6,7 @@ import /share/events { Deed }
 import /share/texts { Note }
 import ./access
 import ./account
+import ./daily_limits
 import ./model/stay { Stay }
 import ./notices
 import ./state { HistoryEntry, State }
@@ -13,7 +14,7 @@ import ./state { HistoryEntry, State }
 // Saves a stay that the user has changed, along with what they did.
 pub fn commit(edit db: State, edit tx: Tx, stay_id: Str, stay: Stay, deed: Deed) {
   claim db.stays.differs_only_at(old db.stays, stay_id) and identical(db.stay(stay_id), some(stay))
-  claim has_one_more_entry(old db, db, stay_id, tx)
+  claim if succeeds { has_one_more_entry(old db, db, stay_id, tx, deed) }
   claim identical(db.receipts, old db.receipts) and notices.keeps_author(old tx, tx)
 
   db.save(stay_id, stay)
@@ -21,23 +22,28 @@ pub fn commit(edit db: State, edit tx: Tx, stay_id: Str, stay: Stay, deed: Deed)
 }
 
 pub fn add(edit db: State, edit tx: Tx, stay_id: Str, stay: Stay, deed: Deed) {
-  claim has_one_more_entry(old db, db, stay_id, tx)
+  claim if succeeds { has_one_more_entry(old db, db, stay_id, tx, deed) }
   claim identical(db.stays, old db.stays) and identical(db.receipts, old db.receipts)
   claim notices.keeps_author(old tx, tx)
 
+  daily_limits.count_entry(edit db.entries_added, tx.user_id, tx.now, deed.event)
   entry = HistoryEntry { by: tx.user_id, at: tx.now, deed }
   db.history.insert((stay_id, tx.new_id()), Private(stay_id, entry))
   notices.tell_other_side(db, edit tx, stay_id, stay, deed)
 }
 
-spec fn has_one_more_entry(before: State, after: State, stay_id: Str, tx: Tx) -> Bool {
-  any key: (Text, Text) {
+spec fn has_one_more_entry(before: State, after: State, stay_id: Str, tx: Tx, deed: Deed) -> Bool {
+  weight = daily_limits.weight(deed.event)
+  used = daily_limits.used_today(after.entries_added, tx.user_id, tx.now)
+  is_counted = used == daily_limits.used_today(before.entries_added, tx.user_id, tx.now) + weight
+  is_counted and (weight == 0 or used <= daily_limits.max_entries) and any key: (Text, Text) {
     key.0 == stay_id
       and after.history.differs_only_at(before.history, key)
       and before.history.row(key) is none
       and after.history.row(key)?.read(private_rows.read_as(stay_id)) is some(entry)
       and entry.by == tx.user_id
       and entry.at == tx.now
+      and identical(entry.deed, deed)
   }
 }
 

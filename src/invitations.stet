@@ -5,16 +5,16 @@ import email { Email }
 import time
 import server/backend { Tx, User }
 import server/members { Members }
-import server/store
 import /share/events { Deed }
 import /share/details { HomeName }
 import /share/money { Currency }
 import /share/terms { Terms }
 import ./access
 import ./account
+import ./daily_limits
 import ./history
 import ./notices
-import ./state { DailyCount, database, State }
+import ./state { database, State }
 
 // The owner's notes are left out, since they may say where the key is.
 pub data Invitation {
@@ -54,7 +54,7 @@ export mutation send(user: User, edit db: State, edit tx: Tx, stay_id: Text, ema
   check_not_own(tx.members, user, address)
   stay.invited = address
   db.save(stay_id, stay)
-  count_invitation(edit db.invitations_sent, user.id, time.date(tx.now))
+  daily_limits.count_invitation(edit db.invitations_sent, user.id, tx.now)
   notices.invite(db, edit tx, stay_id, address)
 }
 
@@ -62,19 +62,6 @@ fn check_not_own(members: Members, user: User, address: Str) {
   if access.address_of(members, user.id) == address {
     fail calls.invalid("That's your own address. Enter your sitter's.", field: "email")
   }
-}
-
-// Anyone can join, and an invitation mails any address, so without this the site could send spam.
-const max_invitations_a_day = 20
-
-fn count_invitation(edit counts: store.Table<Text, DailyCount>, user_id: Str, day: time.Date) {
-  count = if counts.get(user_id) is some(sent) and sent.day == day { sent.count } else { 0 }
-
-  if count >= max_invitations_a_day {
-    fail calls.invalid("You've sent {max_invitations_a_day} invitations today. Try again tomorrow.")
-  }
-
-  counts.put(user_id, DailyCount { day, count: count + 1 })
 }
 
 export mutation withdraw(user: User, edit db: State, stay_id: Text) {

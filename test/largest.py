@@ -23,6 +23,20 @@ def entry(number):
     return {"purpose": "p" * 120, "category": "vet", "amount": 9, "when": "just_now", "request_ids": ids}
 
 
+def settle(owner, sitter, stay):
+    """Goes through the sheet's longest round, all within one day's limit on entries."""
+    for number in range(1, 200):
+        sitter("requests/withdraw", stay_id=stay, id=number)
+    sitter("review/hand_in", stay_id=stay)
+    sheet = owner("sheet/get", stay_id=stay)
+    parts = {line["purchase"]["id"]: line["split"]["unapproved"] for line in sheet["lines"]}
+    ids = [id for id, unapproved in parts.items() if unapproved > 0]
+    owner("review/return_parts", stay_id=stay, seen=sheet["stage"], purchase_ids=ids, note="")
+    for id in ids:
+        sitter("review/offer_to_pay", stay_id=stay, id=id, amount=float(parts[id]))
+    assert owner("sheet/get", stay_id=stay)["settlement"]["owed"] == 2000
+
+
 def check(owner, stay):
     totals = owner("sheet/get", stay_id=stay)["totals"]
     expected = {"within_limit": 1000, "approved": 1000, "after_silence": 0, "unapproved": 2500}
@@ -42,3 +56,4 @@ with tempfile.TemporaryDirectory() as folder:
         check(olive, stay)
     with server(folder):
         check(olive, stay)
+        settle(olive, sam, stay)
