@@ -35,6 +35,7 @@ pub fn approve(edit stay: Stay, id: Size, amount: Price, note: Note, now: Moment
     stay.requests.get(id)?.approval == Approval { at: stay.changed_at, amount, note }
   }
 
+  claim keeps_other_requests(old stay, stay, id)
   claim fair_changes.keeps_verdicts(old stay, stay)
   claim if succeeds { is_fair_to(:decide, old stay, stay, now) }
 
@@ -68,6 +69,7 @@ pub fn refuse(edit stay: Stay, id: Size, note: Note, now: Moment) {
     stay.requests.get(id)?.refusal == Refusal { at: stay.changed_at, note }
   }
 
+  claim keeps_other_requests(old stay, stay, id)
   claim fair_changes.keeps_verdicts(old stay, stay)
   claim if succeeds { is_fair_to(:decide, old stay, stay, now) }
 
@@ -75,6 +77,10 @@ pub fn refuse(edit stay: Stay, id: Size, note: Note, now: Moment) {
   at = stay.tick(now)
   stay.requests[id] = Request { ..request, refusal: Refusal { at, note } }
   proof judging.later_decisions_change_nothing(old stay, stay)
+}
+
+pub spec fn keeps_other_requests(was: Stay, will_be: Stay, id: Size) -> Bool {
+  every other, request in was.requests { other == id or will_be.requests.get(other) == request }
 }
 
 pub spec fn is_open(stay: Stay, id: Size) -> Bool {

@@ -5,6 +5,7 @@ import /share/texts { Note }
 import ./fair_changes { is_fair_to }
 import ./judging
 import ./lines { Line }
+import ./spending
 import ./stay { Stay }
 
 // `owed` is what the owner pays if they accept the sheet as it is, and `open_to_dispute` is the
@@ -31,6 +32,7 @@ pub fn owed(stay: Stay) -> Money { settlement(lines.of(stay)).owed }
 
 pub fn offer_to_pay(edit stay: Stay, id: Int, amount: Limit) {
   claim identical(stay, Stay { ..old stay, purchases: stay.purchases })
+  claim spending.keeps_other_purchases(old stay, stay, id)
   claim fair_changes.keeps_verdicts(old stay, stay)
   claim if succeeds { is_fair_to(:record, old stay, stay, none) }
 
@@ -51,6 +53,7 @@ fn check_offer(stay: Stay, id: Int, amount: Limit) {
 }
 
 pub fn hand_in(edit stay: Stay, now: Moment) {
+  claim stay.stage is :handed_in(_)
   claim fair_changes.keeps_verdicts(old stay, stay)
   claim is_fair_to(:record, old stay, stay, now)
 
@@ -59,6 +62,7 @@ pub fn hand_in(edit stay: Stay, now: Moment) {
 }
 
 pub fn take_back(edit stay: Stay) {
+  claim stay.stage is :open
   claim fair_changes.keeps_verdicts(old stay, stay)
   claim is_fair_to(:take_back, old stay, stay, none)
 
@@ -66,6 +70,7 @@ pub fn take_back(edit stay: Stay) {
 }
 
 pub fn accept(edit stay: Stay, now: Moment) {
+  claim stay.stage is :accepted(_)
   claim is_fair_to(:review, old stay, stay, now)
 
   at = stay.tick(now)

@@ -29,6 +29,7 @@ pub fn post_request(edit stay: Stay, ask: Ask, now: Moment) {
 pub fn withdraw_request(edit stay: Stay, id: Size, now: Moment) {
   claim succeeds == decisions.is_open(old stay, id)
   claim if succeeds { stay.requests.get(id)?.withdrawn_at == stay.changed_at }
+  claim decisions.keeps_other_requests(old stay, stay, id)
   claim fair_changes.keeps_verdicts(old stay, stay)
   claim if succeeds { is_fair_to(:ask, old stay, stay, now) }
 
@@ -69,6 +70,8 @@ pub fn correct(edit stay: Stay, id: Int, cost: Cost, now: Moment) {
     any purchase in stay.purchases { purchase.id == id and purchase.cost == cost }
   }
 
+  claim if succeeds { keeps_other_purchases(old stay, stay, id) }
+
   claim if succeeds { is_fair_to(:record, old stay, stay, now) }
 
   position = stay.position_of(id)
@@ -90,9 +93,15 @@ pub fn correct(edit stay: Stay, id: Int, cost: Cost, now: Moment) {
 }
 
 pub fn remove(edit stay: Stay, id: Int) {
+  claim if succeeds { stay.purchases.size == (old stay).purchases.size - 1 }
+  claim if succeeds { keeps_other_purchases(old stay, stay, id) }
   claim if succeeds { is_fair_to(:record, old stay, stay, none) }
 
   _ = stay.purchases.remove(stay.position_of(id))
+}
+
+pub spec fn keeps_other_purchases(was: Stay, will_be: Stay, id: Int) -> Bool {
+  every purchase in was.purchases { purchase.id == id or will_be.purchases.has(purchase) }
 }
 
 // A cost isn't in the future, and names only requests in its own category.
