@@ -175,6 +175,7 @@ fn mend_a_mistake(sitter: TestClient, id: Str) {
   mistake = purchases.Entry { ..bought_now("Milk", :other, 200), when: :earlier(after(1h)) }
   purchase_id = sitter.send(Server.purchases.record(id, mistake))
   mended = Edit.of(mistake, purchases.Entry { ..mistake, amount: 2 })
+  _ = sitter.send(Server.purchases.preview(id, purchase_id, mistake))
   _ = sitter.send(Server.purchases.correct(id, purchase_id, mended))
   earliest = copy sitter.send(Server.sheet.get(id)).lines[0].purchase
   sitter.send(Server.purchases.remove(id, Seen.of(earliest)))

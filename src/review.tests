@@ -125,6 +125,28 @@ test "an owner who is confirming one sum can't be made to accept another" with t
   })
 }
 
+test "an owner who is returning one sheet can't be made to return another" with test_tabs {
+  play(() => {
+    (olive, sam, id) = handed_in()
+    owner = olive.open_tab("/stays/{id}/sheet")
+    owner.click("Return unapproved parts")
+    owner.type("What would you like to know?", "Why so much?")
+    owner.set_network(:offline)
+    sam.send(Server.review.take_back(id))
+    _ = sam.send(Server.purchases.record(id, bought_now("Caviar", :pet_food, 900)))
+    sam.send(Server.review.hand_in(id))
+    owner.set_network(:ok)
+    wait(1m)
+    owner.click("Return them")
+    expect owner.has_text(css("dialog"), "That wasn't saved")
+    expect seen_stage(sam, id).value is :handed_in(_)
+
+    wait(5s)
+    owner.click("Return them")
+    expect seen_stage(sam, id).value == :returned([2, 3, 4], "Why so much?")
+  })
+}
+
 test "a sheet that's handed in is locked, only its owner can accept it, and that's final" {
   play(() => {
     (olive, sam, id) = handed_in()

@@ -96,6 +96,12 @@ test "a refusal while a stay's clock is ahead spares a typed time, which is poin
   expect groups(stay) == [[200, 0, 50, 0], [0, 0, 0, 20]] and lines.of(stay)[0].is_entered_late
 }
 
+test "a wait that ended while the server's clock was ahead stays ended" {
+  var stay = stay_with_request()
+  decisions.change_terms(edit stay, sample_terms(), after(100h))
+  expect stay.requests[0].standing_at(stay.present(after(2h))) is :silent
+}
+
 test "a cost can't be in the future, or for another category's request" {
   var stay = stay_with_request()
   expect spending.record(edit stay, vet_cost(10, 3h), after(2h)) fails _
