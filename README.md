@@ -24,7 +24,7 @@ These are in src/model/judging.stet, lines.stet and settling.stet, and in src/sh
 - A purchase uses the limit first, then approvals, and then silence. No part is called unapproved while the limit, or a request that the purchase names, still had room for it.
 - The sheet that the server sends has one line for each purchase. Each of a line's four amounts is what that purchase's verdict has in that group, and each total is the sum of its group. The owner owes all that was spent, less the unapproved parts that the sitter has offered to pay.
 
-That stops at the server's reply. Which of two approvals or two silences goes first, the order of purchases at the same instant, and a line's reasons and "Entered late" mark are only tested.
+That stops at the server's reply. Which of two approvals or two silences goes first, the order of purchases at the same instant, and a line's reasons and "Entered late" mark are only tested. So are the length of each wait and which limit belongs to which category, since the claims read those from the same tables as the code.
 
 ### Every mutation, including any that's added later
 These are `State.rules` in src/state.stet, and src/model/fair_changes.stet. They're checked on every change as well.
@@ -34,13 +34,13 @@ These are `State.rules` in src/state.stet, and src/model/fair_changes.stet. They
 - No limit, request or answer is rewritten. Each is dated at the present, and so is a cost's entry, a handing in and an acceptance. No purchase is moved to a time after it was first entered.
 - A verdict only changes when the sitter adds, corrects or removes a cost. Nothing that an owner does changes one, and nor does asking, withdrawing, offering to pay, handing in or taking back.
 - Purchases and receipts don't change while the sheet is handed in. Only the owner can accept it or return it, and can only return a purchase that has an unapproved part. Once it's accepted, only the discussion can change.
-- Only a stay's two people add to its history, in their own names, and an entry is never edited, or removed while the stay lasts. Each change to the purchases adds one. Each but a refusal counts toward its author's daily limit. What an entry says is only tested.
+- Only a stay's two people add to its history, in their own names, and an entry is never edited, or removed while the stay lasts. Each change to the purchases adds one. A change that adds any entry but a refusal counts toward its author's daily limit. What an entry says is only tested.
 
 "The present" is the server's time, or a microsecond after the stay's last change if that's later. Nothing here can tell that the server's clock is wrong. The rules are about changes, so they don't test what an earlier release saved.
 
 ### Today's exports
 - **The owner decides on the sheet that they were shown.** Accepting and returning only succeed for the handing in that the page names (src/review.stet), and one handing in always has the same purchases and verdicts (src/model/shown_sheet.stet). That the page names the one that it showed is only tested. The rules can't see a request, so a new way to decide would need that claim too.
-- **What's valid isn't refused.** `access.stay_to` lets in exactly those who may act at that stage. The functions in src/model/ that set limits, ask, answer, withdraw, record and correct fail just when they should, and so does the check of what's returned. Answering or withdrawing leaves the other requests alone, and correcting, removing or offering to pay leaves the other purchases. That each export passes on what it was sent, and then succeeds, is only tested.
+- **What's valid isn't refused.** `access.stay_to` lets in exactly those who may act at that stage. The functions in src/model/ that set limits, ask, answer, withdraw, record and correct fail just when they should, and so does the check of what's returned. Answering or withdrawing leaves the other requests alone, and correcting, removing or offering to pay leaves the other purchases. That each export passes on what it was sent, and then succeeds unless the day's limit is reached, is only tested.
 - **A stay is private.** `access.open` gives it only to its owner and its sitter. For anyone else, the notes for the sitter make no difference to its refusal, or to the invitation that they're shown (src/privacy.stet). The compiler checks that nothing else looks inside a saved stay, apart from the rules, the indexes, and accepting or declining an invitation. It's only tested that the list of invitations, the replies to writes and the mail give nothing away.
 
 ## What's only checked or tested
@@ -48,7 +48,7 @@ Two things are checked at run time, and aren't proved of every mutation: only st
 
 The rest is only tested. That includes how much of a limit or a request is shown as left, the list of stays, the preview of a cost, the mail, the download and everything on the page. The sheet is compared with a slow model on generated stays, and src/state.tests breaks each rule on a stay or its history on purpose. Scenes cover two people acting at once, stale screens, lost replies, crashes and strangers, and scripts in test/ fill a stay to its limits on the built server, and refuse a request once its memory is full.
 
-The time of a purchase is the sitter's word, and nothing here can check that.
+The time of a purchase is the sitter's word. It's only checked against when the purchase was first entered.
 
 ## Finding your way
 - src/model/ has the rules, as functions on plain values. Start with request.stet, judging.stet and ledger.stet.
