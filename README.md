@@ -2,7 +2,7 @@
 
 A house sitter's expense sheet that judges each purchase by the permission in force at the time, including requests that the owner never answered.
 
-The owner plans a stay, sets a limit for each kind of spending and a time to wait for an answer, and invites a sitter. The sitter asks when they need more, and records what they spent, with receipts. Each cost is sorted into *within the limit*, *approved*, *allowed after silence* and *unapproved*, with the reasons spelled out. The owner accepts the sheet, or returns the unapproved parts for discussion. NOTES.md has the rules, and the questions that the brief left open.
+The owner plans a stay, sets a limit for each kind of spending and a time to wait for an answer, and invites a sitter. The sitter asks when they need more, and records what they spent, with receipts. Each cost is sorted into *within the limit*, *approved*, *allowed after silence* and *unapproved*, with the reasons spelled out. The owner accepts the sheet, or returns the unapproved parts for discussion. NOTES.md has the rules.
 
 ## Running it
 It's written in Stet, and needs Node 22.15 or later.
@@ -48,7 +48,11 @@ Two things are checked at run time, and aren't proved of every mutation: only st
 
 The rest is only tested. That includes how much of a limit or a request is shown as left, the list of stays, the preview of a cost, the mail, the download and everything on the page. The sheet is compared with a slow model on generated stays, and src/state.tests breaks each rule on a stay or its history on purpose. Scenes cover two people acting at once, stale screens, lost replies, crashes and strangers, and scripts in test/ fill a stay to its limits on the built server, and refuse a request once its memory is full.
 
-The time of a purchase is the sitter's word. It's only checked against when the purchase was first entered.
+## What it doesn't protect against
+- **A false time.** The time of a purchase is the sitter's word, and is only checked against when the purchase was first entered. One that's entered after a refusal but dated before it is marked "Entered late". Nothing marks one that was made during a wait and is first entered with a later time, and if it was removed and entered again, only the history shows that. Either way the owner can't return what had permission at the time given.
+- **A server clock that ran ahead.** A stay that changed meanwhile keeps the later time until the server catches up. Until then a refusal or a lower limit is dated ahead too, so it stops a purchase that's entered as "Just now", but not one whose time is typed, which is marked "Entered late". A wait that ended by the wrong clock stays ended, and a newer one stands still.
+- **Lost mail, or an outage.** A wait runs from posting, so it can end though the owner was never told, or couldn't answer.
+- **Many accounts.** Anyone may join, and one account can add some tens of megabytes a day, so many of them could fill the server.
 
 ## Finding your way
 - src/model/ has the rules, as functions on plain values. Start with request.stet, judging.stet and ledger.stet.
