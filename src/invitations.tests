@@ -89,3 +89,20 @@ test "a sitter can't do what's the owner's" {
     expect sam.send(Server.stays.delete(id)) fails e and e.kind is :forbidden
   })
 }
+
+test "zoë can be invited, and zoe can't take her place" with test_tabs {
+  play(() => {
+    (olive, zoe, lookalike) = (joined("Olive"), joined("zoë"), joined("zoe"))
+    id = olive.send(Server.stays.create(sample_plan()))
+    owner = olive.open_tab("/stays/{id}")
+    owner.type("Your sitter's email", "zoë@example.com")
+    owner.click("Invite")
+    expect owner.is_visible("Waiting for zoë@example.com to accept")
+
+    expect lookalike.send(Server.invitations.mine()).is_empty()
+    expect lookalike.send(Server.invitations.accept(id)) fails e and e.kind is :not_found
+    sitter = zoe.open_tab("/")
+    sitter.click("Accept Rose Cottage")
+    expect sitter.has_text(css("hgroup"), "You're sitting for Olive")
+  })
+}
