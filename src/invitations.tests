@@ -1,8 +1,9 @@
 import calls
 import email { Email }
+import json
 import test_tabs { css }
-import server/scenarios { TestClient, becomes_true }
-import ./account { joined }
+import server/scenarios { TestClient, anonymous, becomes_true, checkpoint, wait }
+import ./account { joined, joined_as }
 import ./main { play }
 import ./model/samples { sample_terms, vet_limit }
 import ./stays { sample_plan }
@@ -104,5 +105,104 @@ test "zoë can be invited, and zoe can't take her place" with test_tabs {
     sitter = zoe.open_tab("/")
     sitter.click("Accept Rose Cottage")
     expect sitter.has_text(css("hgroup"), "You're sitting for Olive")
+  })
+}
+
+fn is_invitable(owner: TestClient, id: Str, email: Str) -> Bool {
+  body = json.object().put("stay_id", id).put("email", email).finish()
+  owner.post("/_calls/invitations/send", body).status() == 200
+}
+
+const pieces = [
+  "a",
+  "Z",
+  "ë",
+  "É",
+  "e\u{308}",
+  "ς",
+  "İ",
+  "猫",
+  "😀",
+  ".",
+  "/",
+  "+",
+  "'",
+  "%",
+  ":",
+  " ",
+]
+
+const domains = ["example.com", "Müller.de", "xn--mller-kva.de", "例え.jp", "localhost", "a_b.com"]
+
+type Piece = Int where 0 <= it < pieces.size
+type Domain = Int where 0 <= it < domains.size
+
+test "an invitation takes just the addresses that joining takes, and reaches their holders" (
+  first: Piece,
+  second: Piece,
+  domain: Domain,
+) {
+  play(() => {
+    email: Text = "{pieces[first]}{pieces[second]}@{domains[domain]}"
+    (olive, since) = (joined("Olive"), checkpoint())
+    (joiner, id) = (joined_as(email), olive.send(Server.stays.create(sample_plan())))
+    expect is_invitable(olive, id, email) == (joiner is not none)
+    sitter = joiner else return
+    expect sitter.send(Server.invitations.mine()).size == 1
+    sitter.send(Server.invitations.accept(id))
+    _ = olive.send(Server.limits.change(id, calls.Edit.of(sample_terms(), vet_limit(0))))
+
+    // The invitation and the notice go where the code to join did.
+    wait(5s)
+    mailbox = copy since.outgoing_calls("MAIL")[0].text.words().list()[1]
+    expect since.outgoing_calls("MAIL {mailbox}").size == 3
+  })
+}
+
+// Some of these are one address in two spellings, and some only look alike.
+const spellings = [
+  "zoë",
+  "ZOË",
+  "zoe\u{308}",
+  "zoe",
+  "kim",
+  "\u{212a}im",
+  "säm",
+  "ſäm",
+  "νίκος",
+  "ΝΊΚΟΣ",
+]
+
+test "an invitation is open to just the account that its address signs in to" {
+  play(() => {
+    own = spellings[each(0..spellings.size)]
+    olive = joined("Olive")
+    sitter = joined_as("{own}@example.com") else panic("it can join")
+    for name in spellings {
+      id = olive.send(Server.stays.create(sample_plan()))
+      expect is_invitable(olive, id, "{name}@example.com")
+      signing_in = Server.account.sign_in("{name}@example.com", "a-password")
+      is_theirs = anonymous().post_call(signing_in).status() == 200
+      expect sitter.send(Server.invitations.mine()).size == if is_theirs { 1 } else { 0 }
+      expect (sitter.post_call(Server.invitations.accept(id)).status() == 200) == is_theirs
+
+      own_id = sitter.send(Server.stays.create(sample_plan()))
+      expect is_invitable(sitter, own_id, "{name}@example.com") == not is_theirs
+    }
+  })
+}
+
+// Some browsers send the second form for the first, so the owner's may differ from the sitter's.
+test "an invitation finds its account whichever way the domain is written" {
+  play(() => {
+    forms = ["ann@müller.de", "ann@xn--mller-kva.de"]
+    (olive, ann) = (joined("Olive"), joined_as(forms[each(0, 1)]) else panic("it can join"))
+    other = joined_as("ann@muller.de") else panic("it can join")
+    id = olive.send(Server.stays.create(sample_plan()))
+    expect is_invitable(olive, id, forms[each(0, 1)])
+    expect other.send(Server.invitations.mine()).is_empty()
+    expect other.send(Server.invitations.accept(id)) fails e and e.kind is :not_found
+    expect ann.send(Server.invitations.mine()).size == 1
+    ann.send(Server.invitations.accept(id))
   })
 }
