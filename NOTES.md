@@ -50,6 +50,7 @@ There are none.
 - Purchases use a limit or a request in the order that they were bought, so entering an earlier one can push a later one over.
 - A purchase is marked "Entered late" if, by the time that it was entered or changed, a permission that it uses had been ended or lowered. So is one that comes before a recorded purchase in its category which uses such a permission, since it may have pushed that one onto it. A wholly unapproved one is never marked.
 - The sitter may offer to pay some or all of an unapproved part themselves. The owner then owes that much less. An offer stands until it's changed, even if the unapproved part goes away and comes back.
+- An invitation takes any address that joining takes, in any script. It's open to the account that signs in with that address, so case doesn't matter but an accent does. If there's none, it's open to one whose domain is the same in ASCII, as müller.de is xn--mller-kva.de.
 - A stay has one sitter. Until they accept, the owner can invite someone else or delete the stay, and afterward neither.
 - A sitter can take back a sheet until the owner has answered it, and can hand in an empty one.
 - Returning some parts doesn't accept the others. Only a whole sheet is accepted, and that closes the stay.

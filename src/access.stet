@@ -6,6 +6,7 @@ import server/members { Members }
 import server/private_rows { Private, Reader }
 import /share/parties { Action, Side }
 import /share/stage { Stage }
+import ./addresses
 import ./model/fair_changes
 import ./model/stay { Stay }
 import ./state { State }
@@ -78,7 +79,7 @@ pub fn stay_to(db: State, user: User, id: Str, action: Action) -> Stay {
 
 // An account's email address, if its holder has shown that it's theirs.
 pub fn address_of(members: Members, user_id: Str) -> Text? {
-  // The rules call this too, so only this claim would notice a mistake in it.
+  // The rules rely on this too, so only this claim would notice a mistake in it.
   claim if members.get(user_id) is some(member) and not member.unconfirmed {
     result == member.name.lower_ascii()
   } else {
@@ -89,21 +90,40 @@ pub fn address_of(members: Members, user_id: Str) -> Text? {
   if member.unconfirmed { none } else { member.name.lower_ascii() }
 }
 
-// The stays that the user has been invited to sit.
-pub fn invitation_ids(db: State, members: Members, user: User) -> List<Text> {
+// Whether the user has confirmed this address. Sign-in decides which spellings are one account's.
+pub fn has_address(members: Members, user_id: Str, address: Str) -> Bool {
+  // The rules call this too, so only these claims would notice a mistake in it.
+  spec is_confirmed = members.get(user_id) is some(member) and not member.unconfirmed
+  claim is_confirmed or not result
+  claim if members.by_name(address) is some(holder) {
+    result == (is_confirmed and holder.id == user_id)
+  }
+
+  own = address_of(members, user_id) else return false
+  if members.by_name(address) is some(holder) { return holder.id == user_id }
+
+  // Some browsers send a domain in ASCII and others as it's typed, which sign-in tells apart.
+  addresses.mailbox(own) == addresses.mailbox(address)
+}
+
+pub fn is_addressee(members: Members, user_id: Str, stay: Stay) -> Bool {
+  stay.invited is some(address) and has_address(members, user_id, address)
+}
+
+// The stays with an invitation to an address like the user's. `invited_stay` says if it's theirs.
+pub fn possible_invitations(db: State, members: Members, user: User) -> List<Text> {
   address = address_of(members, user.id) else return []
-  db.stays.all_with_key(it => it.invited, address).keys()
+  db.stays.all_with_key(it => it.invited, addresses.search_key(address)).keys()
 }
 
 pub fn invited_stay(db: State, members: Members, user: User, id: Str) -> Stay {
   claim if succeeds {
-    result.invited is some(address) and address_of(members, user.id) == address
+    result.invited is some(address) and has_address(members, user.id, address)
   }
 
   if db.stays.get(id) is some(stored)
       and stored.read(private_rows.read_as(id)) is some(stay)
-      and stay.invited is some(address)
-      and address_of(members, user.id) == address
+      and is_addressee(members, user.id, stay)
       and stay.sitter_id is none
       and stay.stage is :open
       and stay.owner_id != user.id {

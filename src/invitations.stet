@@ -1,7 +1,6 @@
 // Getting a sitter. An invitation goes to an email address, and only the account that has
 // confirmed that address can see or accept it.
 import calls
-import email { Email }
 import time
 import server/backend { Tx, User }
 import server/members { Members }
@@ -11,6 +10,7 @@ import /share/money { Currency }
 import /share/terms { Terms }
 import ./access
 import ./account
+import ./addresses
 import ./daily_limits
 import ./history
 import ./notices
@@ -29,7 +29,9 @@ pub data Invitation {
 
 export query mine(user: User) -> List<Invitation> {
   (db, members) = (database.state(), database.members())
-  access.invitation_ids(db, members, user).map(stay_id => invitation_to(db, members, user, stay_id))
+  access.possible_invitations(db, members, user).filter_map(stay_id => {
+    some(invitation_to(db, members, user, stay_id) catch _ { return none })
+  })
 }
 
 // This is all that someone who is invited is shown. privacy.stet proves that the notes don't leak.
@@ -47,19 +49,20 @@ pub fn invitation_to(db: State, members: Members, user: User, stay_id: Str) -> I
 }
 
 // This replaces any earlier invitation. The answer doesn't say whether the address has an account.
-export mutation send(user: User, edit db: State, edit tx: Tx, stay_id: Text, email: Email) {
+export mutation send(user: User, edit db: State, edit tx: Tx, stay_id: Text, email: Text) {
   var stay = access.stay_to(db, user, stay_id, :manage)
   if stay.sitter_id is not none { fail calls.invalid("This stay already has a sitter.") }
-  address = "{email}"
-  check_not_own(tx.members, user, address)
+  address = email.lower_ascii()
+  check_invitable(tx.members, user, address)
   stay.invited = address
   db.save(stay_id, stay)
   daily_limits.count_invitation(edit db.invitations_sent, user.id, tx.now)
   notices.invite(db, edit tx, stay_id, address)
 }
 
-fn check_not_own(members: Members, user: User, address: Str) {
-  if access.address_of(members, user.id) == address {
+fn check_invitable(members: Members, user: User, address: Str) {
+  addresses.check_valid(address)
+  if access.has_address(members, user.id, address) {
     fail calls.invalid("That's your own address. Enter your sitter's.", field: "email")
   }
 }

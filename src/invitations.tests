@@ -1,6 +1,4 @@
 import calls
-import email { Email }
-import json
 import test_tabs { css }
 import server/scenarios { TestClient, anonymous, becomes_true, checkpoint, wait }
 import ./account { joined, joined_as }
@@ -11,7 +9,7 @@ import ./limits
 
 with scenarios
 
-pub fn address(name: Str) -> Email { Email.read("{name}@example.com") else panic("it's valid") }
+pub fn address(name: Str) -> Text { "{name}@example.com" }
 
 // Returns the id of a new stay, whose sitter has accepted.
 pub fn start_stay(owner: TestClient, sitter: TestClient, sitter_name: Str) -> Text {
@@ -32,6 +30,9 @@ test "a sitter who joins after being invited sees the terms, and accepts" with t
   play(() => {
     olive = joined("Olive")
     owner = olive.open_tab("/stays/{olive.send(Server.stays.create(sample_plan()))}")
+    owner.type("Your sitter's email", "sam")
+    owner.click("Invite")
+    expect owner.is_visible("This must be an email address, such as ann@example.com.")
     owner.type("Your sitter's email", "olive@example.com")
     owner.click("Invite")
     expect owner.is_visible("That's your own address. Enter your sitter's.")
@@ -109,8 +110,7 @@ test "zoë can be invited, and zoe can't take her place" with test_tabs {
 }
 
 fn is_invitable(owner: TestClient, id: Str, email: Str) -> Bool {
-  body = json.object().put("stay_id", id).put("email", email).finish()
-  owner.post("/_calls/invitations/send", body).status() == 200
+  owner.post_call(Server.invitations.send(id, email)).status() == 200
 }
 
 const pieces = [

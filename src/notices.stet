@@ -11,6 +11,7 @@ import /share/events { Deed, Event }
 import ./access
 import ./account
 import ./account_mail
+import ./addresses
 import ./mail_settings { Mailer }
 import ./model/stay { Stay }
 import ./state { database, State }
@@ -95,7 +96,7 @@ pub fn send_all() {
 
 fn send(mailer: Mailer, site_url: Href, job: jobs.Job<Notice>) {
   notice = job.value
-  address = smtp.Address.parse_international(notice.to)
+  address = smtp.Address.parse_international(addresses.mailbox(notice.to))
     else fail jobs.give_up(error.other("a notice's address can't be mailed"))
   link: Href = if notice.stay_id is some(id) { "{site_url}/stays/{id}" } else { "{site_url}/" }
   message = smtp.Mail {

@@ -9,6 +9,7 @@ import server/saved_state
 import server/store
 import /share/events { Deed }
 import ./access
+import ./addresses
 import ./daily_limits
 import ./model/fair_changes { Author, Rule }
 import ./model/stay { Stay }
@@ -25,7 +26,7 @@ pub StayIndexes is store.Indexes<Text, Private<Stay>> {
     stay = stored.read_for_index(@party)
     @party.add(stay.owner_id)
     if stay.sitter_id is some(sitter_id) { @party.add(sitter_id) }
-    if stay.invited is some(address) { @invited.add(address) }
+    if stay.invited is some(address) { @invited.add(addresses.search_key(address)) }
   }
 }
 
@@ -154,16 +155,15 @@ pub State is saved_state.Stored {
       tx.keeps_rule("only the sitter changes a receipt, while they have the sheet", own_receipts)
     proved require kept_receipts
 
-    by = Author { id: tx.user_id, address: access.address_of(tx.members, tx.user_id), now: tx.now }
     fair = every_edit(before, after, private_rows.read_as, (was, will_be) => {
-      fair_changes.broken_rule(was, will_be, by) is none
+      fair_changes.broken_rule(was, will_be, author(tx, was)) is none
     })
 
     // This only names the broken rule for the log.
     if not fair {
       for rule in Rule.all {
         holds = every_edit(before, after, private_rows.read_as, (was, will_be) => {
-          fair_changes.broken_rule(was, will_be, by) != rule
+          fair_changes.broken_rule(was, will_be, author(tx, was)) != rule
         })
 
         tx.guard_rule(rule.words, holds)
@@ -173,6 +173,11 @@ pub State is saved_state.Stored {
     kept_fair = tx.keeps_rule("each edit of a stay keeps every rule in fair_changes.stet", fair)
     proved require kept_fair
   }
+}
+
+fn author(tx: saved_state.Tx, stay: Stay) -> Author {
+  is_addressee = access.is_addressee(tx.members, tx.user_id, stay)
+  Author { id: tx.user_id, is_addressee, now: tx.now }
 }
 
 fn is_with_sitter(stay: Stay, user_id: Str) -> Bool {

@@ -17,7 +17,7 @@ pub view InviteCard(stay: Heading) {
       </hgroup>
     } else {
       <h2>"Invite your sitter"</h2>
-      <form on.submit={await Server.invitations.send(stay.id, form)}>
+      <form novalidate on.submit={await Server.invitations.send(stay.id, form)}>
         <Field label="Your sitter's email" name="email" type="email" required autocomplete="off"/>
         <footer><button class="primary">"Invite"</button></footer>
       </form>

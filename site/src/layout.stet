@@ -47,5 +47,6 @@ pub view Settings(children: view()) in Shell { <main class="flow narrow">childre
 pub view Narrow(children: view()) in Layout { <main class="flow narrow">children()</main> }
 
 // An input and its label. If what's typed is refused, Stet puts the reason after the label, inside
-// the div.
+// the div. A form with an email field says `novalidate`, and leaves the address to the server,
+// since a browser's own check refuses one such as zoë@example.com.
 pub view Field(label: Str, ...input) {<div><label>{label} <input .../></label></div>}

@@ -17,6 +17,7 @@ view PeopleScreen() at "/people" in Settings {
   <h2>"Invite someone"</h2>
   <form
     class="card"
+    novalidate
     on.submit={
       await Server.people.invite(form)
       form.reset()

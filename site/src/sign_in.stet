@@ -14,7 +14,7 @@ pub view SignInForm() {
     if @is_joining {
       <JoinForm/>
     } else {
-      <form on.submit={await Server.account.sign_in(form)}>
+      <form novalidate on.submit={await Server.account.sign_in(form)}>
         <Field label="Email" name="email" type="email" required autocomplete="username"/>
         <Field
           label="Password"
@@ -54,7 +54,7 @@ view JoinForm() {
     if code is none { @needs_code = true }
   }
 
-  <form on.submit={join(form)}>
+  <form novalidate on.submit={join(form)}>
     <Field
       label="Email"
       name="email"

@@ -9,8 +9,9 @@ import ./purchase { Cost, Purchase }
 import ./request { Request }
 import ./stay { Stay }
 
-// Who makes a change, and when. They only have an `address` if they've shown that it's theirs.
-pub data Author { id: Text, address: Text?, now: Moment }
+// Who makes a change, and when. `is_addressee` is whether the stay had an invitation to an address
+// that they've shown is theirs.
+pub data Author { id: Text, is_addressee: Bool, now: Moment }
 
 pub table Rule | words: Literal {
   people       | "nobody is put into a stay uninvited, or out of it"
@@ -88,10 +89,7 @@ pub fn starts_blank(stay: Stay, now: Moment) -> Bool {
 }
 
 fn is_invited(stay: Stay, by: Author) -> Bool {
-  stay.invited is some(address)
-    and by.address == address
-    and stay.sitter_id is none
-    and by.id != stay.owner_id
+  by.is_addressee and stay.sitter_id is none and by.id != stay.owner_id
 }
 
 fn keeps_its_people(was: Stay, will_be: Stay, by: Author) -> Bool {

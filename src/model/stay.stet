@@ -15,7 +15,7 @@ pub data DatedTerms { since: Moment, terms: Terms }
 pub data Stay {
   owner_id: Text,
   sitter_id: Text? = none,
-  invited: Text? = none,  // An email address in lower case, until its holder answers.
+  invited: Text? = none,  // An email address with A to Z in lower case, until its holder answers.
   details: Details,
   currency: Currency,
   terms_history: List<DatedTerms>,
