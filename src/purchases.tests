@@ -96,7 +96,7 @@ test "a sitter has to say when they paid, in their own time zone, and not in the
     expect tab.has_text(css("dialog"), "That time hasn't come yet.")
     tab.type("Date and time", "2027-03-01T08:01")
     tab.click("Add to the sheet")
-    expect tab.texts(css(".totals dd")) == ["$200.00", "$0.00", "$60.00", "$0.00"]
+    expect tab.texts(css(".totals dd")) == ["$110.00", "$0.00", "$150.00", "$0.00"]
     expect sam.send(Server.sheet.get(id)).lines[0].purchase.cost.bought_at == after(13h + 1m)
   })
 }
@@ -125,7 +125,8 @@ test "a purchase that crosses with a refusal is judged by whichever came first" 
       expect tasks.map_index(2, i => crossing[i].send().status()) == [200, 200]
       was_refused_last = sam.send(Server.history.list(id, none, none)).entries[0].name == "Olive"
       totals = sam.send(Server.sheet.get(id)).totals
-      expect (if was_refused_last { totals.after_silence } else { totals.unapproved }) == 60
+      expect (totals.after_silence, totals.unapproved)
+        == if was_refused_last { (150, 0) } else { (0, 60) }
     })
   })
 }
@@ -147,10 +148,48 @@ test "a purchase explains its verdict" with test_tabs {
     tab = olive.open_tab("/stays/{id}/sheet")
     tab.click("Vet bill")
     expect tab.texts(css(".reasons strong"))
-      == ["$200.00 within the limit", "$150.00 allowed after silence", "$25.00 unapproved"]
+      == ["$150.00 allowed after silence", "$200.00 within the limit", "$25.00 unapproved"]
     expect tab.has_text(css(".reasons"), "was $200.00 at the time, and this took all that was left")
     expect tab.has_text(css(".reasons"), "had no answer when its wait ended on Mar 1, 1:01")
     expect not tab.is_visible("Edit") and tab.count(css("dialog .warning")) == 0
+  })
+}
+
+test "the preview and the reasons go in the order that permissions are used" with test_tabs {
+  play(() => {
+    (olive, sam, id) = olive_and_sam()
+    for ask in [vet_ask(20), vet_ask(50), vet_ask(100)] { sam.send(Server.requests.post(id, ask)) }
+    olive.send(Server.requests.refuse(id, 0, ""))
+    olive.send(Server.requests.approve(id, 2, 60, ""))
+    wait(5h)
+    tab = sam.open_tab("/stays/{id}/sheet")
+    fill_in(tab, "Vet bill", "Vet visits", "55")
+    tab.click("Just now")
+    for amount in [20, 50, 100] { tab.click("X-ray (+${amount}.00)") }
+    expect tab.texts(css(".preview strong")) == ["$55.00 approved"]
+    expect tab.has_text(css(".preview"), "was $200.00 at the time, and this needed none of it.")
+
+    tab.type("What did it cost?", "250")
+    parts: List<Text> = [
+      "$60.00 approved",
+      "$50.00 allowed after silence",
+      "$140.00 within the limit",
+    ]
+    expect tab.texts(css(".preview strong")) == parts
+    tab.click("Add to the sheet")
+    tab.click("Vet bill")
+    expect tab.texts(css(".reasons strong")) == parts
+    expect tab.texts(css(".reasons span"))[2..] == [
+      "“X-ray” had already been refused.",
+      "The limit for “Vet visits” was $200.00 at the time.",
+    ]
+
+    _ = sam.send(Server.purchases.record(id, bought_now("Checkup", :vet, 100)))
+    _ = sam.send(Server.purchases.record(id, bought_now("Drops", :vet, 5)))
+    tab.visit("/stays/{id}/sheet?purchase=2")
+    expect tab.texts(css(".reasons strong")) == ["$60.00 within the limit", "$40.00 unapproved"]
+    tab.visit("/stays/{id}/sheet?purchase=3")
+    expect tab.has_text(css(".reasons"), "was $200.00 at the time, and it had all been used.")
   })
 }
 
@@ -160,7 +199,8 @@ test "a later refusal and a lower limit spare what's bought, and a late entry is
     (olive, sam, id) = olive_and_sam()
     sam.send(Server.requests.post(id, vet_ask(150)))
     wait(5h)
-    _ = sam.send(Server.purchases.record(id, bought_now("Vet bill", :vet, 260, [0])))
+    _ = sam.send(Server.purchases.record(id, bought_now("Checkup", :vet, 200)))
+    _ = sam.send(Server.purchases.record(id, bought_now("Vet bill", :vet, 60, [0])))
     wait(2h)
     olive.send(Server.requests.refuse(id, 0, ""))
     _ = olive.send(Server.limits.change(id, Edit.of(sample_terms(), vet_limit(0))))
@@ -169,7 +209,7 @@ test "a later refusal and a lower limit spare what's bought, and a late entry is
     _ = sam.send(Server.purchases.record(id, pills))
 
     expect olive.send(Server.sheet.get(id)).lines.map(it => it.is_entered_late)
-      == [false, true, false]
+      == [false, false, true, false]
     tab = olive.open_tab("/stays/{id}/sheet")
     expect tab.texts(css(".totals dd")) == ["$200.00", "$0.00", "$80.00", "$7.00"]
     expect tab.texts(css("tr:has(.badge.warning) a")) == ["Pills"]
@@ -214,7 +254,7 @@ test "a sitter corrects one purchase and removes another" with test_tabs {
     tab.click("Kibble")
     tab.click("Remove")
     tab.click("Remove it")
-    expect tab.texts(css(".totals dd")) == ["$200.00", "$30.00", "$75.00", "$12.25"]
+    expect tab.texts(css(".totals dd")) == ["$125.00", "$30.00", "$150.00", "$12.25"]
   })
 }
 
@@ -249,7 +289,7 @@ test "a time keeps its microseconds through a restart, a correction and an accep
     sitter.click("Edit")
     sitter.type("What did it cost?", "270")
     sitter.click("Save")
-    expect sitter.texts(css(".totals dd")) == ["$200.00", "$70.00", "$0.00", "$0.00"]
+    expect sitter.texts(css(".totals dd")) == ["$120.00", "$150.00", "$0.00", "$0.00"]
     sam.send(Server.review.hand_in(id))
     owner = olive.open_tab("/stays/{id}/sheet")
     owner.click("Accept the sheet")

@@ -1,19 +1,13 @@
 // Why a purchase was judged as it was, a permission at a time.
 import ../../share/money { Money }
-import ../../share/permission { Basis }
+import ../../share/permission { Basis, Standing }
 import ../../src/sheet { Line, RequestUse }
 import ../../src/stays { Heading }
 import ./wording
 
 pub view Reasons(stay: Heading, line: Line) {
   <ul class="reasons">
-    <Reason
-      stay={stay}
-      basis={:within_limit}
-      amount={line.split.within_limit}
-      why={about_limit(stay, line)}
-    />
-    for use in line.requests {
+    for use in line.requests.sorted_by(it => turn(it.standing)) {
       <Reason
         stay={stay}
         basis={if use.standing is :silent { :after_silence } else { :approved }}
@@ -21,6 +15,12 @@ pub view Reasons(stay: Heading, line: Line) {
         why={about_request(stay, use)}
       />
     }
+    <Reason
+      stay={stay}
+      basis={:within_limit}
+      amount={line.split.within_limit}
+      why={about_limit(stay, line)}
+    />
     if line.split.unapproved > 0 {
       <Reason
         stay={stay}
@@ -30,6 +30,13 @@ pub view Reasons(stay: Heading, line: Line) {
       />
     }
   </ul>
+}
+
+// Requests are listed as they're used, and then come those that were passed over.
+table turn(standing: Standing) -> Int {
+  :approved(_) => 1
+  :silent      => 2
+  else         => 3
 }
 
 // A permission that covered nothing is still listed, since that's what needs explaining.
@@ -49,9 +56,12 @@ fn about_limit(stay: Heading, line: Line) -> Text {
   }
 
   limit = "The limit for “{cost.category.label}” was {wording.money(stay, line.limit)} at the time"
-  if line.split.within_limit == cost.amount { return "{limit}." }
-  if line.split.within_limit == 0 { return "{limit}, and it had all been used." }
-  "{limit}, and this took all that was left of it."
+  match (line.split.within_limit > 0, line.split.unapproved > 0) {
+    (true, false) => "{limit}."
+    (true, true) => "{limit}, and this took all that was left of it."
+    (false, false) => "{limit}, and this needed none of it."
+    (false, true) => "{limit}, and it had all been used."
+  }
 }
 
 fn about_request(stay: Heading, use: RequestUse) -> Text {

@@ -43,7 +43,8 @@ fn request_allowance(requests: [Request], id: Size, cost: Cost) -> Allowance? {
   }
 }
 
-// A cost uses the limit first, then what the owner approved, and silence only as a last resort.
+// A cost uses what the owner approved, then silence, and only then the limit, which is all that
+// the other purchases may have.
 pub fn charge_for(stay: Stay, cost: Cost) -> Charge {
   claim every allowance: Allowance {
     result.allowances.has(allowance) == was_in_force(stay, cost, allowance)
@@ -57,7 +58,7 @@ pub fn charge_for(stay: Stay, cost: Cost) -> Charge {
     ceiling: limit_at(stay.terms_history, cost.category, cost.bought_at),
   }
 
-  Charge { amount: cost.amount, allowances: [limit] + approved_first(answers(stay.requests, cost)) }
+  Charge { amount: cost.amount, allowances: approved_first(answers(stay.requests, cost)) + [limit] }
 }
 
 fn answers(requests: [Request], cost: Cost) -> List<Allowance?> {
@@ -133,6 +134,19 @@ pub fn verdicts(stay: Stay) -> List<Verdict> {
   // Each permission is used in its turn, and only up to what it was at the time.
   claim every i, verdict in result {
     uses_in_turn(stay, purchases[i].cost, verdict, result[..i + 1])
+  }
+
+  // A purchase takes nothing from the limit while a request that it names still has room.
+  claim every i, verdict in result {
+    every share in verdict.shares {
+      every allowance: Allowance {
+        if share.allowance.source is :limit(_)
+            and allowance.source is :request(_)
+            and was_in_force(stay, purchases[i].cost, allowance) {
+          ledger.total_taken(result[..i + 1], allowance.source) >= allowance.ceiling
+        }
+      }
+    }
   }
 
   // The owner is never charged more for a request than it asked for.

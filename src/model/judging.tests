@@ -40,16 +40,63 @@ test "one bill can use two requests, and an approval goes before silence" {
   var stay = stay_with_request()
   spending.post_request(edit stay, vet_ask(40), after(2h))
   decisions.approve(edit stay, 1, 25, "", after(3h))
-  enter(edit stay, vet_cost(300, 6h, [0, 1]))
-  expect groups(stay) == [[200, 25, 75, 0]]
+  enter(edit stay, vet_cost(100, 6h, [0, 1]))
+  expect groups(stay) == [[0, 25, 75, 0]]
+}
+
+test "an approved X-ray leaves the limit for a checkup, in either order" {
+  var stay = stay_with_request()
+  decisions.approve(edit stay, 0, 150, "", after(2h))
+  is_x_ray_first = each(true, false)
+  enter(edit stay, vet_cost(150, if is_x_ray_first { 3h } else { 5h }, [0]))
+  enter(edit stay, vet_cost(200, 4h))
+  expect (if is_x_ray_first { groups(stay) } else { groups(stay).reversed() })
+    == [[0, 150, 0, 0], [200, 0, 0, 0]]
+}
+
+test "so does one that's bought just as the wait ends, and a refusal changes neither" {
+  var stay = stay_with_request()
+  _ = spending.record(edit stay, vet_cost(150, 5h, [0]), after(5h))
+  _ = spending.record(edit stay, vet_cost(200, 6h), after(6h))
+  expect groups(stay) == [[0, 0, 150, 0], [200, 0, 0, 0]]
+  decisions.refuse(edit stay, 0, "", after(7h))
+  expect groups(stay) == [[0, 0, 150, 0], [200, 0, 0, 0]]
+}
+
+test "a bill uses an approval, then silence, and then the limit" {
+  var stay = staffed_stay()
+  spending.post_request(edit stay, vet_ask(50), after(1h))
+  spending.post_request(edit stay, vet_ask(100), after(1h))
+  decisions.approve(edit stay, 1, 60, "", after(1h))
+  enter(edit stay, vet_cost(250, 6h, [0, 1]))
+  enter(edit stay, vet_cost(100, 7h))
+  expect groups(stay) == [[140, 60, 50, 0], [60, 0, 0, 40]]
+}
+
+test "two requests of one kind are used in the order that they're named" {
+  var stay = stay_with_request()
+  spending.post_request(edit stay, vet_ask(40), after(1h))
+  if each(true, false) {
+    decisions.approve(edit stay, 0, 150, "", after(2h))
+    decisions.approve(edit stay, 1, 40, "", after(2h))
+  }
+
+  enter(edit stay, vet_cost(100, 6h, [1, 0]))
+  expect [0, 1].map(id => ledger.used(verdicts(stay), :request(Size(id)))) == [60, 40]
+}
+
+test "a request that's still waiting is passed over, and stays unused" {
+  var stay = stay_with_request()
+  enter(edit stay, vet_cost(150, 2h, [0]))
+  expect groups(stay) == [[150, 0, 0, 0]] and ledger.used(verdicts(stay), :request(0)) == 0
 }
 
 test "a late refusal spares what was bought before it, even if that's entered afterward" {
   var stay = stay_with_request()
   decisions.refuse(edit stay, 0, "", after(7h))
-  enter(edit stay, vet_cost(250, 6h, [0]))
-  enter(edit stay, vet_cost(20, 8h, [0]))
-  expect groups(stay) == [[200, 0, 50, 0], [0, 0, 0, 20]]
+  enter(edit stay, vet_cost(50, 6h, [0]))
+  enter(edit stay, vet_cost(220, 8h, [0]))
+  expect groups(stay) == [[0, 0, 50, 0], [200, 0, 0, 20]]
 }
 
 test "a request keeps its wait when the owner changes that" {
@@ -83,17 +130,17 @@ test "a refusal or a lower limit comes after a recorded purchase, whatever the c
   now = after(each(6h, 2h))
   decisions.refuse(edit stay, 0, "", now)
   decisions.change_terms(edit stay, vet_limit(0), now)
-  expect groups(stay) == [[200, 0, 100, 0]]
+  expect groups(stay) == [[150, 0, 150, 0]]
 }
 
 test "a refusal while a stay's clock is ahead spares a typed time, which is pointed out" {
   var stay = stay_with_request()
   decisions.change_terms(edit stay, sample_terms(), after(100h))
   decisions.refuse(edit stay, 0, "", after(10h))
-  _ = spending.record(edit stay, vet_cost(250, 11h, [0]), after(11h))
-  just_now = Cost { ..vet_cost(20, 12h, [0]), bought_at: stay.present(after(12h)) }
+  _ = spending.record(edit stay, vet_cost(50, 11h, [0]), after(11h))
+  just_now = Cost { ..vet_cost(220, 12h, [0]), bought_at: stay.present(after(12h)) }
   _ = spending.record(edit stay, just_now, after(12h))
-  expect groups(stay) == [[200, 0, 50, 0], [0, 0, 0, 20]] and lines.of(stay)[0].is_entered_late
+  expect groups(stay) == [[0, 0, 50, 0], [200, 0, 0, 20]] and lines.of(stay)[0].is_entered_late
 }
 
 test "a wait that ended while the server's clock was ahead stays ended" {
@@ -117,7 +164,7 @@ test "a purchase that's corrected after a refusal keeps its permission" {
   spending.correct(edit stay, id, Cost { ..vet_cost(300, 6h, [0]), purpose: "Scan" }, after(8h))
   expect not lines.of(stay)[0].is_entered_late
   spending.correct(edit stay, id, vet_cost(310, 6h, [0]), after(9h))
-  expect groups(stay) == [[200, 0, 110, 0]] and lines.of(stay)[0].is_entered_late
+  expect groups(stay) == [[160, 0, 150, 0]] and lines.of(stay)[0].is_entered_late
 }
 
 // The built server takes about eight changes to a stay in each millisecond.
@@ -141,9 +188,19 @@ test "a flood of edits neither ends a wait early nor puts off a refusal" {
 
 test "a late entry is pointed out if it pushes another purchase onto a refused request" {
   var stay = stay_with_request()
-  _ = spending.record(edit stay, vet_cost(200, 6h, [0]), after(6h))
-  decisions.refuse(edit stay, 0, "", after(7h))
-  _ = spending.record(edit stay, vet_cost(150, 3h), after(9h))
-  expect groups(stay) == [[150, 0, 0, 0], [50, 0, 150, 0]]
+  spending.post_request(edit stay, vet_ask(100), after(1h))
+  _ = spending.record(edit stay, vet_cost(150, 7h, [0, 1]), after(7h))
+  decisions.refuse(edit stay, 1, "", after(8h))
+  _ = spending.record(edit stay, vet_cost(80, 6h, [0]), after(9h))
+  expect ledger.used(verdicts(stay), :request(1)) == 80
+  expect lines.of(stay).map(line => line.is_entered_late) == [true, false]
+}
+
+test "a late entry is pointed out if it pushes another purchase onto a lowered limit" {
+  var stay = stay_with_request()
+  _ = spending.record(edit stay, vet_cost(150, 7h, [0]), after(7h))
+  decisions.change_terms(edit stay, vet_limit(0), after(8h))
+  _ = spending.record(edit stay, vet_cost(80, 6h, [0]), after(9h))
+  expect groups(stay) == [[0, 0, 80, 0], [80, 0, 70, 0]]
   expect lines.of(stay).map(line => line.is_entered_late) == [true, false]
 }

@@ -36,7 +36,7 @@ spec fn is_granted(request: Request, cost: Cost, allowance: Allowance) -> Bool {
 }
 
 // A purchase never takes a limit or an approval past what that was when it was bought. It only uses
-// a request once the limit is gone, and silence once its approvals are too. `so_far` is the
+// silence once its approvals are gone, and the limit once its silences are too. `so_far` is the
 // verdicts up to and including this one.
 pub spec fn uses_in_turn(stay: Stay, cost: Cost, verdict: Verdict, so_far: [Verdict]) -> Bool {
   opaque
@@ -44,7 +44,8 @@ pub spec fn uses_in_turn(stay: Stay, cost: Cost, verdict: Verdict, so_far: [Verd
   every share in verdict.shares {
     ledger.total_taken(so_far, share.allowance.source) <= share.allowance.ceiling
       and every other: Allowance {
-        if was_in_force(stay, cost, other) and Int(other.basis) < Int(share.allowance.basis) {
+        if was_in_force(stay, cost, other)
+            and ledger.turn(other.basis) < ledger.turn(share.allowance.basis) {
           ledger.total_taken(so_far, other.source) >= other.ceiling
         }
       }

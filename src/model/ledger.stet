@@ -82,11 +82,20 @@ spec fn Charge.reaches(self, source: Source, total: Money) -> Bool {
   any allowance in @allowances { allowance.source == source and total <= allowance.ceiling }
 }
 
-// Whether the allowances come as `Basis` lists them: the limit, then approvals, then silence.
+// The order in which a cost uses each kind of permission.
+pub spec fn turn(basis: Basis) -> Int {
+  match basis {
+    :approved => 1
+    :after_silence => 2
+    :within_limit => 3
+    :unapproved => 4
+  }
+}
+
 pub spec fn Charge.is_in_order(self) -> Bool {
   every later in 0..@allowances.size {
     every earlier in 0..later {
-      Int(@allowances[earlier].basis) <= Int(@allowances[later].basis)
+      turn(@allowances[earlier].basis) <= turn(@allowances[later].basis)
     }
   }
 }
@@ -99,7 +108,7 @@ pub spec fn Verdict.takes_in_turn(self, charge: Charge, so_far: [Verdict]) -> Bo
   every share in @shares {
     charge.reaches(share.allowance.source, total_taken(so_far, share.allowance.source))
       and (not charge.is_in_order() or every allowance in charge.allowances {
-        Int(allowance.basis) >= Int(share.allowance.basis)
+        turn(allowance.basis) >= turn(share.allowance.basis)
           or total_taken(so_far, allowance.source) >= allowance.ceiling
       })
   }
@@ -125,7 +134,7 @@ fn Ledger.enter(edit self, charge: Charge) -> Verdict {
   claim if charge.is_in_order() {
     every share in result.shares {
       every allowance in charge.allowances {
-        Int(allowance.basis) >= Int(share.allowance.basis)
+        turn(allowance.basis) >= turn(share.allowance.basis)
           or @used(allowance.source) >= allowance.ceiling
       }
     }

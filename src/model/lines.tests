@@ -36,10 +36,6 @@ data Model {
 
 // Returns the position of the dollar's group, as `Basis` lists them.
 fn Model.spend_a_dollar(edit self, is_vet: Bool) -> Int {
-  for edit limit in @limits {
-    if limit.take_a_dollar(is_vet) { return 0 }
-  }
-
   for edit asked in @asked {
     if not asked.is_ended and asked.is_approved and asked.pot.take_a_dollar(is_vet) { return 1 }
   }
@@ -48,6 +44,10 @@ fn Model.spend_a_dollar(edit self, is_vet: Bool) -> Int {
   for edit asked in @asked {
     is_silent = not asked.is_ended and not asked.is_approved and now >= asked.allowed_from
     if is_silent and asked.pot.take_a_dollar(is_vet) { return 2 }
+  }
+
+  for edit limit in @limits {
+    if limit.take_a_dollar(is_vet) { return 0 }
   }
 
   3
