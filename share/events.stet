@@ -33,6 +33,8 @@ pub fn Event.words(self, money: fn(Money) -> Text, moment: fn(Moment) -> Text) -
     :planned(terms) => "planned the stay: {new_terms(terms, money)}"
     :joined => "agreed to look after the home"
     :changed_terms(from, to) => "changed {differences(from, to, money)}"
+    :asked(purpose, amount, :until_answered) =>
+      "asked for {money(amount)} more, for “{purpose}”, which needs the owner's answer"
     :asked(purpose, amount, _) => "asked for {money(amount)} more, for “{purpose}”"
     :approved(purpose, amount) => "approved {money(amount)} for “{purpose}”"
     :refused(purpose) => "refused “{purpose}”"
@@ -61,7 +63,7 @@ fn new_terms(terms: Terms, money: fn(Money) -> Text) -> Text {
   limits = Category.all
     .filter(category => terms.limits.on(category) > 0)
     .map(category => "{category.label} {money(terms.limits.on(category))}")
-  (limits + ["a wait of {terms.wait.label}"]).join(", ")
+  (limits + ["a wait of {wait_words(terms.wait)}"]).join(", ")
 }
 
 fn differences(from: Terms, to: Terms, money: fn(Money) -> Text) -> Text {
@@ -74,8 +76,13 @@ fn differences(from: Terms, to: Terms, money: fn(Money) -> Text) -> Text {
   }
 
   if from.wait != to.wait {
-    changes.push("the wait from {from.wait.label} to {to.wait.label}")
+    changes.push("the wait from {wait_words(from.wait)} to {wait_words(to.wait)}")
   }
 
   changes.join(", ")
+}
+
+fn wait_words(wait: Wait) -> Text {
+  if wait is not :until_answered { return Text(wait.label) }
+  "“{wait.label}” (a request needs the owner's answer)"
 }

@@ -67,8 +67,12 @@ fn describe(name: Str, stay: Stay, deed: Deed) -> Text {
   words = deed.event.words(amount => "{amount} {stay.currency.code}", at => "{at}")
   var text = "{stay.details.home}: {name} {words}."
   if not deed.note.is_blank() { text.add("\n\n“{deed.note}”") }
-  if deed.event is :asked(_, _, wait) {
-    text.add("\n\nUnless you answer within {wait.label} of their asking, they may go ahead.")
+  match deed.event {
+    :asked(_, _, :until_answered) =>
+      text.add("\n\nThis needs your answer. It isn't allowed unless you approve it.")
+    :asked(_, _, wait) =>
+      text.add("\n\nUnless you answer within {wait.label} of their asking, they may go ahead.")
+    else => {}
   }
 
   text

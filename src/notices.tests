@@ -41,6 +41,20 @@ test "an owner is told of a request and its wait, and the sitter of the answer" 
   })
 }
 
+test "with silence switched off, the mail says that a request needs the owner's answer" {
+  play(() => {
+    (olive, sam, id) = olive_and_sam()
+    (since, unending) = (quiet_start(), sample_terms(wait: :until_answered))
+    _ = olive.send(Server.limits.change(id, Edit.of(sample_terms(), unending)))
+    sam.send(Server.requests.post(id, vet_ask(1_000_000)))
+    [to_sam] = mail_to("sam", since) else panic("he gets one mail")
+    expect to_sam.contains("a request needs the owner's answer")
+    [to_olive] = mail_to("olive", since) else panic("she gets one mail")
+    expect to_olive.contains("This needs your answer.")
+    expect not to_olive.contains("within") and not to_olive.contains("go ahead")
+  })
+}
+
 test "a sitter can't word a request so that its mail isn't sent" {
   play(() => {
     (_, sam, id) = olive_and_sam()

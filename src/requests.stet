@@ -18,9 +18,9 @@ import ./state { State }
 pub data ListedRequest {
   key id: Size,
   request: Request,
-  wait_ends: Moment,
+  wait_ends: Moment?,
   standing: Standing,
-  minutes_left: Int,
+  minutes_left: Int?,  // Only while a wait with an end is running.
   used: Money,
   left: Money,
 }
@@ -45,10 +45,10 @@ fn describe(id: Size, request: Request, now: Moment, used: Money) -> ListedReque
     request,
     wait_ends: request.wait_ends(),
     standing,
-    minutes_left: if standing is :waiting {
-      (request.wait_ends() - now).ms().ceil_div(60_000)
+    minutes_left: if standing is :waiting and request.wait_ends() is some(wait_ends) {
+      (wait_ends - now).ms().ceil_div(60_000)
     } else {
-      0
+      none
     },
     used,
     left: max(request.allowed_at(now) - used, 0),

@@ -1,9 +1,13 @@
+import calls { Edit }
 import tasks
 import test_tabs { css }
 import server/scenarios { TestClient, becomes_true, kill, start, wait }
+import ./account { signed_in }
 import ./invitations { olive_and_sam }
+import ./limits
 import ./main { play }
-import ./model/samples { vet_ask }
+import ./model/samples { sample_terms, vet_ask }
+import ./purchases { bought_now }
 
 with scenarios
 
@@ -36,6 +40,64 @@ test "a sitter asks, watches the wait run out, and is then told that it's allowe
     expect tab.attribute(css("progress"), "value") == "239"
     expect becomes_true(65s, () => tab.is_visible("Allowed after silence"))
     expect tab.has_text(css(".standing"), "$0.00 used, $150.00 left.")
+  })
+}
+
+test "with silence switched off, a request is still waiting after 400 days" with test_tabs {
+  play(() => {
+    (earlier_olive, earlier_sam, id) = olive_and_sam()
+    owner = earlier_olive.open_tab("/stays/{id}")
+    owner.click("Change limits")
+    owner.type("Wait for my answer", "Until I answer")
+    owner.click("Save")
+    asking = earlier_sam.open_tab("/stays/{id}")
+    expect asking.has_text(css(".wait"), "A new request needs the owner's answer")
+    asking.click("Ask to spend more")
+    expect asking.texts(css("dialog hgroup p"))
+      == ["This needs the owner's answer. It isn't allowed unless Olive approves it."]
+    earlier_sam.send(Server.requests.post(id, vet_ask(1_000_000)))
+    owner.close()
+    asking.close()
+
+    kill()
+    wait(24h * 400)
+    start([])
+    (olive, sam) = (signed_in("Olive"), signed_in("Sam"))
+    tab = sam.open_tab("/stays/{id}")
+    expect tab.texts(css(".standing > *")) == [
+      "Waiting for an answer",
+      "This needs the owner's answer, and isn't allowed unless they approve it.",
+    ]
+
+    _ = sam.send(Server.purchases.record(id, bought_now("Surgery", :vet, 500, [0])))
+    olive.send(Server.requests.approve(id, 0, 400, ""))
+    _ = sam.send(Server.purchases.record(id, bought_now("Aftercare", :vet, 450, [0])))
+    tab.visit("/stays/{id}/sheet")
+    expect tab.texts(css("td .tag"))
+      == ["$200.00 within the limit", "$300.00 unapproved", "$400.00 approved", "$50.00 unapproved"]
+    tab.click("Surgery")
+    expect tab.is_visible("“X-ray” needed the owner's answer, and had none yet.")
+  })
+}
+
+test "each request is described by its own wait, however the owner changes that" with test_tabs {
+  play(() => {
+    (olive, sam, id) = olive_and_sam()
+    (unending, quick) = (sample_terms(wait: :until_answered), sample_terms(wait: :quarter_hour))
+    sam.send(Server.requests.post(id, vet_ask(50)))
+    _ = olive.send(Server.limits.change(id, Edit.of(sample_terms(), unending)))
+    sam.send(Server.requests.post(id, vet_ask(70)))
+    _ = olive.send(Server.limits.change(id, Edit.of(unending, quick)))
+
+    tab = sam.open_tab("/stays/{id}")
+    expect tab.texts(css(".standing strong")) == ["Waiting for an answer", "Waiting: 4h to go"]
+    tab.click("Discussion")
+    expect tab.texts(css(".deed"))[..4] == [
+      "Olive changed the wait from “Until I answer” (a request needs the owner's answer) to 15 minutes",
+      "Sam asked for $70.00 more, for “X-ray”, which needs the owner's answer",
+      "Olive changed the wait from 4 hours to “Until I answer” (a request needs the owner's answer)",
+      "Sam asked for $50.00 more, for “X-ray”",
+    ]
   })
 }
 

@@ -1,7 +1,7 @@
 import test_tabs { css }
 import server/scenarios { anonymous }
 import ./account { joined }
-import ./invitations { olive_and_sam, start_stay }
+import ./invitations { address, olive_and_sam, start_stay }
 import ./main { play }
 import ./model/samples { sample_details, sample_terms, vet_ask }
 import ./purchases { spend_in_every_group }
@@ -35,6 +35,28 @@ test "an owner sets up a stay, and is told if its dates are backward" with test_
     expect tab.is_visible("The key is under the pot.")
     tab.visit("/")
     expect tab.texts(css(".stay-card h3")) == ["Ivy House"]
+  })
+}
+
+test "an owner plans a stay with silence switched off, and the invitation says so" with test_tabs {
+  play(() => {
+    (tab, sam) = (joined("Olive").open_tab("/new"), joined("Sam"))
+    expect tab.has_text(css("form"), "even if the mail is lost or the server is down.")
+    expect tab.has_text(css("form"), "your sitter may spend what they asked for")
+    tab.type("Name of the home", "Rose Cottage")
+    tab.type("First day", "2027-03-10")
+    tab.type("Last day", "2027-03-20")
+    tab.type("Wait for my answer", "Until I answer")
+    expect tab.has_text(css("form"), "A request needs your answer")
+    expect not tab.has_text(css("form"), "your sitter may spend what they asked for")
+    tab.click("Create the stay")
+    tab.type("Your sitter's email", address("sam"))
+    tab.click("Invite")
+    tab.click("Discussion")
+    expect tab.texts(css(".deed"))
+      == ["Olive planned the stay: a wait of “Until I answer” (a request needs the owner's answer)"]
+    expect sam.open_tab("/")
+      .is_visible("To spend more, you ask first, and the request needs the owner's answer.")
   })
 }
 

@@ -59,7 +59,10 @@ pub view InvitationCard(invitation: Invitation) {
       }
     </ul>
     <p>
-      "To spend more, you ask first, and wait up to {invitation.terms.wait.label} for an answer."
+      match invitation.terms.wait {
+        :until_answered => "To spend more, you ask first, and the request needs the owner's answer."
+        wait => "To spend more, you ask first, and wait up to {wait.label} for an answer."
+      }
     </p>
     <div class="row">
       <button

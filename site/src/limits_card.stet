@@ -25,7 +25,12 @@ pub view LimitsCard(stay: Heading, current: CurrentTerms) {
     <p class="wait">
       <Icon name={icons.hourglass}/>
       <span>
-        "A request is allowed after " <strong>{current.terms.wait.label}</strong> " with no answer."
+        if current.terms.wait is :until_answered {
+          "A new request " <strong>"needs the owner's answer"</strong> ", however long that takes."
+        } else {
+          "A new request is allowed after " <strong>{current.terms.wait.label}</strong>
+          " with no answer."
+        }
       </span>
     </p>
     if @is_editing {

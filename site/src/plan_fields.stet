@@ -41,7 +41,12 @@ pub view TermsFields(edit terms: Draft<Terms>, currency: Currency) {
       </select>
     </label>
     <small class="muted">
-      "If you haven't refused a request by then, your sitter may spend what they asked for. Allow for flights and sleep."
+      if @terms.wait.value() is some(:until_answered) {
+        "A request needs your answer, and isn't allowed unless you approve it. "
+      } else {
+        "If you haven't refused a request by then, your sitter may spend what they asked for. Allow for flights and sleep. "
+      }
+      "A wait runs from when the request is posted, even if the mail is lost or the server is down."
     </small>
   </div>
 }

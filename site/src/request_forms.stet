@@ -18,7 +18,10 @@ pub view AskDialog(stay: Heading, current: CurrentTerms, on.close) {
       <hgroup>
         <h2>"Ask to spend more"</h2>
         <p>
-          "If {stay.owner} hasn't answered in {current.terms.wait.label}, you may spend up to this much on top of the limit."
+          match current.terms.wait {
+            :until_answered => "This needs the owner's answer. It isn't allowed unless {stay.owner} approves it."
+            wait => "If {stay.owner} hasn't answered in {wait.label}, you may spend up to this much on top of the limit."
+          }
         </p>
       </hgroup>
       <Field label="What's it for?" name="purpose" required autofocus autocomplete="off"/>

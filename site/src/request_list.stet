@@ -64,26 +64,18 @@ view RequestCard(stay: Heading, listed: ListedRequest) {
 }
 
 view Status(stay: Heading, listed: ListedRequest) {
-  live wait_ends = wording.deadline(listed.wait_ends)
   live used = wording.money(stay, listed.used)
   live balance = "{@used} used, {wording.money(stay, listed.left)} left."
 
   <div class="standing">
     match listed.standing {
       :waiting if stay.stage is :accepted(_) => <strong>"Unanswered when the stay closed"</strong>
-      :not_asked | :waiting => {
-        <strong>"Waiting: {wording.minutes(listed.minutes_left)} to go"</strong>
-        wait_minutes = listed.request.wait.length.ms() / 60_000
-        <progress
-          aria-label="How much of the wait has passed"
-          value={max(wait_minutes - listed.minutes_left, 0)}
-          max={wait_minutes}
-        ></progress>
-        <span>"Not allowed yet. With no answer, it will be from {@wait_ends}."</span>
-      }
+      :not_asked | :waiting => <Waiting listed={listed}/>
       :silent => {
         <strong class="after_silence">"Allowed after silence"</strong>
-        <span>"There was no answer by {@wait_ends}. {@balance}"</span>
+        if listed.wait_ends is some(wait_ends) {
+          <span>"There was no answer by {wording.deadline(wait_ends)}. {@balance}"</span>
+        }
       }
       :approved(amount) => {
         <strong class="approved">"Approved up to {wording.money(stay, amount)}"</strong>
@@ -99,6 +91,22 @@ view Status(stay: Heading, listed: ListedRequest) {
       }
     }
   </div>
+}
+
+view Waiting(listed: ListedRequest) {
+  if listed.wait_ends is some(wait_ends) and listed.minutes_left is some(minutes_left) {
+    <strong>"Waiting: {wording.minutes(minutes_left)} to go"</strong>
+    wait_minutes = (wait_ends - listed.request.asked_at).ms() / 60_000
+    <progress
+      aria-label="How much of the wait has passed"
+      value={max(wait_minutes - minutes_left, 0)}
+      max={wait_minutes}
+    ></progress>
+    <span>"Not allowed yet. With no answer, it will be from {wording.deadline(wait_ends)}."</span>
+  } else {
+    <strong>"Waiting for an answer"</strong>
+    <span>"This needs the owner's answer, and isn't allowed unless they approve it."</span>
+  }
 }
 
 type Answering = nothing | approving | refusing

@@ -149,6 +149,15 @@ pub fn verdicts(stay: Stay) -> List<Verdict> {
     }
   }
 
+  // An owner who chose "Until I answer" is never charged for their silence.
+  claim every verdict in result {
+    every share in verdict.shares {
+      if share.allowance.basis is :after_silence {
+        share.allowance.source is :request(id) and stay.requests[id].wait is not :until_answered
+      }
+    }
+  }
+
   // The owner is never charged more for a request than it asked for.
   claim every id, request in stay.requests {
     ledger.total_taken(result, :request(id)) <= request.ask.amount

@@ -107,6 +107,16 @@ test "a request keeps its wait when the owner changes that" {
   expect groups(stay) == [[200, 0, 0, 10], [0, 0, 20, 0]]
 }
 
+test "a request keeps its wait when silence is switched off, and on again" {
+  var stay = staffed_stay()
+  spending.post_request(edit stay, vet_ask(50), after(1h))
+  decisions.change_terms(edit stay, sample_terms(wait: :until_answered), after(1h))
+  spending.post_request(edit stay, vet_ask(70), after(1h))
+  decisions.change_terms(edit stay, sample_terms(wait: :quarter_hour), after(1h))
+  enter(edit stay, vet_cost(400, 6h, [0, 1]))
+  expect groups(stay) == [[200, 0, 50, 150]]
+}
+
 test "each cost meets the limit of its own time, in whatever order they're entered" {
   var stay = staffed_stay()
   decisions.change_terms(edit stay, vet_limit(300), after(2h))

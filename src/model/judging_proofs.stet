@@ -31,7 +31,8 @@ spec fn is_granted(request: Request, cost: Cost, allowance: Allowance) -> Bool {
   }
 
   allowance.basis is :after_silence
-    and request.asked_at + request.wait.length <= cost.bought_at
+    and request.wait.length is some(length)
+    and request.asked_at + length <= cost.bought_at
     and allowance.ceiling == request.ask.amount
 }
 

@@ -13,7 +13,7 @@ pub data RequestUse {
   purpose: Text,
   amount: Money,
   asked_at: Moment,
-  wait_ends: Moment,
+  wait_ends: Moment?,
   standing: Standing,
   covered: Money,
 }

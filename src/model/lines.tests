@@ -17,7 +17,7 @@ type Pick = Int where 0 <= it <= 2
 // `is_vet` picks one of two categories, so that steps often meet.
 type Step =
   | pass_hours(Pick)
-  | set_terms(vet: Dollars, repairs: Dollars, is_quick: Bool)
+  | set_terms(vet: Dollars, repairs: Dollars, patience: Pick)
   | ask(is_vet: Bool, amount: Dollars)
   | approve(id: Pick, amount: Dollars)
   | refuse(id: Pick)
@@ -25,11 +25,11 @@ type Step =
   | buy(is_vet: Bool, amount: Dollars)
 
 data Pot { is_vet: Bool, size: Int, used: Int = 0 }
-data Asked { pot: Pot, allowed_from: Moment, is_approved: Bool = false, is_ended: Bool = false }
+data Asked { pot: Pot, allowed_from: Moment?, is_approved: Bool = false, is_ended: Bool = false }
 
 data Model {
   now: Moment = after(0s),
-  wait: Duration = 4h,
+  wait: Duration? = 4h,
   limits: List<Pot> = [Pot { is_vet: true, size: 200 }, Pot { is_vet: false, size: 100 }],
   asked: List<Asked> = [],
 }
@@ -42,7 +42,8 @@ fn Model.spend_a_dollar(edit self, is_vet: Bool) -> Int {
 
   now = @now
   for edit asked in @asked {
-    is_silent = not asked.is_ended and not asked.is_approved and now >= asked.allowed_from
+    has_waited = asked.allowed_from is some(allowed_from) and now >= allowed_from
+    is_silent = not asked.is_ended and not asked.is_approved and has_waited
     if is_silent and asked.pot.take_a_dollar(is_vet) { return 2 }
   }
 
@@ -69,20 +70,20 @@ fn category(is_vet: Bool) -> Category {
 fn take_step(edit stay: Stay, edit model: Model, step: Step) {
   match step {
     :pass_hours(hours) => model.now += 1h * hours
-    :set_terms(vet, repairs, is_quick) => {
+    :set_terms(vet, repairs, patience) => {
       limits = Limits { vet: dollars(vet), repairs: dollars(repairs) }
-      wait: Wait = if is_quick { :hour } else { :four_hours }
+      wait = [Wait.hour, :four_hours, :until_answered][patience]
       decisions.change_terms(edit stay, Terms { limits, wait }, model.now)
       model.limits[0].size = vet
       model.limits[1].size = repairs
-      model.wait = if is_quick { 1h } else { 4h }
+      model.wait = [some(1h), some(4h), none][patience]
     }
     :ask(is_vet, amount) if model.asked.size < 10 => {
       ask = Ask { category: category(is_vet), amount: dollars(amount), purpose: "More" }
       spending.post_request(edit stay, ask, model.now)
       model.asked.push(Asked {
         pot: Pot { is_vet, size: amount },
-        allowed_from: model.now + model.wait,
+        allowed_from: model.wait.map(wait => model.now + wait),
       })
     }
     :approve(id, amount) => {
@@ -105,7 +106,7 @@ fn take_step(edit stay: Stay, edit model: Model, step: Step) {
 test "a sheet that's entered afterward matches a judge who was there" (steps: List<Step>) {
   var stay = staffed_stay(), model = Model {}
   var costs = List<Cost>(), expected = List<List<Money>>()
-  opening: List<Step> = [:set_terms(10, 10, true), :ask(true, 30), :ask(false, 30), :ask(true, 20)]
+  opening: List<Step> = [:set_terms(10, 10, 0), :ask(true, 30), :ask(false, 30), :ask(true, 20)]
   for step in opening + steps[..min(steps.size, 100)] {
     model.now += 1m
     take_step(edit stay, edit model, step)
@@ -147,7 +148,7 @@ fn overdraws(was: Stay, stay: Stay, model: Model) -> Bool {
 
 test "a cost that takes more than the owner now allows is pointed out" (turns: List<Turn>) {
   var stay = staffed_stay(), model = Model {}, is_anything_cut = false
-  opening: List<Step> = [:set_terms(40, 1, true), :ask(true, 30), :ask(true, 30), :ask(true, 30)]
+  opening: List<Step> = [:set_terms(40, 1, 0), :ask(true, 30), :ask(true, 30), :ask(true, 30)]
   for step in opening + [:pass_hours(2), :pass_hours(2)] { take_step(edit stay, edit model, step) }
   for turn in turns[..min(turns.size, 30)] {
     model.now += 1m

@@ -20,7 +20,8 @@ pub data Request {
   withdrawn_at: Moment? = none,
 } where (approval?.amount else ask.amount) <= ask.amount
 
-pub fn Request.wait_ends(self) -> Moment { @asked_at + @wait.length }
+// This is none if only an answer or a withdrawal ends the wait.
+pub fn Request.wait_ends(self) -> Moment? { @asked_at + (try @wait.length) }
 
 // Whatever happened after `at` makes no difference.
 pub fn Request.standing_at(self, at: Moment) -> Standing {
@@ -28,15 +29,19 @@ pub fn Request.standing_at(self, at: Moment) -> Standing {
   spec was_approved = @approval is some(approval) and approval.at <= at
   spec was_withdrawn = @withdrawn_at is some(withdrawn_at) and withdrawn_at <= at
   spec is_ended = was_refused or was_withdrawn
-  claim (result is :silent)
-    == (@asked_at + @wait.length <= at and not was_approved and not is_ended)
+  spec has_waited = @wait.length is some(length) and @asked_at + length <= at
+  claim (result is :silent) == (has_waited and not was_approved and not is_ended)
+  claim if @wait is :until_answered and @asked_at <= at and not was_approved and not is_ended {
+    result is :waiting
+  }
+
   claim (result is :approved(_)) == (was_approved and not is_ended)
   claim if result is :approved(amount) { amount == @approval?.amount and amount <= @ask.amount }
 
   if @refusal is some(refusal) and refusal.at <= at { return :refused }
   if @withdrawn_at is some(withdrawn_at) and withdrawn_at <= at { return :withdrawn }
   if @approval is some(approval) and approval.at <= at { return :approved(approval.amount) }
-  if @wait_ends() <= at { return :silent }
+  if @wait_ends() is some(wait_ends) and wait_ends <= at { return :silent }
   if @asked_at <= at { :waiting } else { :not_asked }
 }
 

@@ -17,6 +17,15 @@ test "silence takes the full wait, to the millisecond" {
   expect x_ray().standing_at(after(24h * 36_500)) == :silent
 }
 
+test "under \"Until I answer\", a request waits until it's approved, refused or withdrawn" {
+  (waiting, later) = (Request { ..x_ray(), wait: :until_answered }, after(24h * 36_500))
+  expect waiting.standing_at(after(59m)) == :not_asked and waiting.standing_at(later) == :waiting
+  approval = Approval { at: later, amount: 90 }
+  expect Request { ..waiting, approval }.standing_at(later) == :approved(90)
+  expect Request { ..waiting, refusal: Refusal { at: later } }.standing_at(later) == :refused
+  expect Request { ..waiting, withdrawn_at: later }.standing_at(later) == :withdrawn
+}
+
 test "a refusal in time means that silence never begins, even at the last instant" {
   refused = Request { ..x_ray(), refusal: Refusal { at: after(each(2h, 5h)) } }
   expect refused.standing_at(after(each(5h, 100h))) == :refused
@@ -43,7 +52,8 @@ test "an approval lasts until the owner refuses or the sitter withdraws" {
 }
 
 test "each wait is as long as its label says" {
-  for wait in Wait.all {
+  expect Wait.all.last() == :until_answered and Wait.until_answered.length is none
+  for wait in Wait.all.filter(it => it is not :until_answered) {
     (count, unit) = wait.label.cut(' ')
     unit_length = match unit else "" {
       "minutes" => 1m

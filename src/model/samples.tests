@@ -2,7 +2,7 @@
 import time
 import /share/details { Details }
 import /share/money { Limit, Price }
-import /share/terms { Limits, Terms }
+import /share/terms { Limits, Terms, Wait }
 import ./purchase { Cost, RequestIds }
 import ./request { Ask }
 import ./stay { DatedTerms, Stay }
@@ -16,8 +16,8 @@ pub fn sample_details() -> Details {
   Details { home: "Rose Cottage", first_day: march(1), last_day: march(14) }
 }
 
-pub fn sample_terms() -> Terms {
-  Terms { limits: Limits { pet_food: 60, vet: 200, repairs: 100 }, wait: :four_hours }
+pub fn sample_terms(wait: Wait = :four_hours) -> Terms {
+  Terms { limits: Limits { pet_food: 60, vet: 200, repairs: 100 }, wait }
 }
 
 // Olive owns this one, and has no sitter yet.
