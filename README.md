@@ -41,7 +41,7 @@ These are `State.rules` in src/state.stet, and src/model/fair_changes.stet. They
 ### Today's exports
 - **The owner decides on the sheet that they were shown.** Accepting and returning only succeed for the handing in that the page names (src/review.stet), and one handing in always has the same purchases and verdicts (src/model/shown_sheet.stet). That the page names the one that it showed is only tested. The rules can't see a request, so a new way to decide would need that claim too.
 - **What's valid isn't refused.** `access.stay_to` lets in exactly those who may act at that stage. The functions in src/model/ that set limits, ask, answer, withdraw, record and correct fail just when they should, and so does the check of what's returned. Answering or withdrawing leaves the other requests alone, and correcting, removing or offering to pay leaves the other purchases. That each export passes on what it was sent, and then succeeds unless the day's limit is reached, is only tested.
-- **A stay is private.** `access.open` gives it only to its owner and its sitter. For anyone else, the notes for the sitter make no difference to its refusal, or to the invitation that they're shown (src/privacy.stet). The compiler checks that nothing else looks inside a saved stay, apart from the rules, the indexes, and accepting or declining an invitation. It's only tested that the list of invitations, the replies to writes and the mail give nothing away.
+- **A stay is private.** `access.open` gives it only to its owner and its sitter. For anyone else, the notes for the sitter make no difference to its refusal, or to the invitation that they're shown (src/privacy.stet). Once the sheet is accepted, they make none to what it gives the sitter either, and the owner still gets them. The compiler checks that nothing else looks inside a saved stay, apart from the rules, the indexes, and accepting or declining an invitation. It's only tested that the list of invitations, the replies to writes and the mail give nothing away, and that the notes leave a screen that's already open.
 
 ## What's only checked or tested
 Two things are checked at run time, and aren't proved of every mutation: only staff can set someone else's name, and no purchase is dated later than the present. The second is proved of recording and correcting.

@@ -16,6 +16,7 @@ pub check Opened {
   pub readonly id: Text,
   pub readonly side: Side,
   pub readonly stay: Stay,
+  pub readonly hides_notes: Bool,  // If so, `stay` doesn't have the notes for the sitter.
   reader: Reader,
 }
 
@@ -23,13 +24,25 @@ pub check Opened {
 pub fn open(db: State, user: User, id: Str) -> Opened {
   claim succeeds
     == (db.stay(id) is some(saved) and (user.id == saved.owner_id or saved.sitter_id == user.id))
-  claim if succeeds { identical(db.stay(id), some(result.stay)) }
+  claim if succeeds and db.stay(id) is some(saved) {
+    result.hides_notes == (user.id != saved.owner_id and saved.stage is :accepted(_))
+      and identical(result.stay, if result.hides_notes { saved.without_notes() } else { saved })
+  }
 
   stored = db.stays.get(id) else fail no_such_stay()
   reader = private_rows.read_as(id)
   stay = stored.read(reader) else fail no_such_stay()
   side = stay.side_of(user.id) else fail no_such_stay()
-  Opened { id, side, stay, reader }
+
+  // The notes may give an alarm's code, and the owner can't edit them once the stay is closed.
+  hides_notes = side is :sitter and stay.stage is :accepted(_)
+  Opened {
+    id,
+    side,
+    stay: if hides_notes { stay.without_notes() } else { stay },
+    hides_notes,
+    reader,
+  }
 }
 
 // Returns none if the row is another stay's.

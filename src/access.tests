@@ -13,7 +13,7 @@ import ./main { play }
 import ./model/request { Ask }
 import ./model/samples { after, sample_details, sample_terms, vet_limit }
 import ./people { invited }
-import ./purchases { bought_now }
+import ./purchases { bought_now, spend_in_every_group }
 import ./receipts { attach_pdf }
 import ./requests
 import ./review { seen_stage }
@@ -83,6 +83,25 @@ test "someone who is invited can't tell what the notes for the sitter say" with 
     },
     except: ["POST /_calls/invitations/accept"],
   )
+}
+
+test "once the sheet is accepted, its sitter can't tell what the notes say" with scenarios {
+  set_time_limit(5m)
+  two_worlds.run(play, worlds => {
+    (olive, sam, id) = olive_and_sam()
+    spend_in_every_group(olive, sam, id)
+    sam.send(attach_pdf(id, 1, "a receipt"))
+    sam.send(Server.review.hand_in(id))
+    _ = worlds.secretly_either(
+      owner: olive,
+      outsiders: [copy sam],
+      () => olive.post_call(write_notes(id, "Alarm 4821")),
+      () => olive.post_call(write_notes(id, "")),
+    )
+
+    olive.send(Server.review.accept(id, seen_stage(olive, id)))
+    expect sam.send(write_notes(id, "A guess")) fails e and e.kind is :forbidden
+  })
 }
 
 fn write_notes(id: Str, instructions: Instructions) -> ExportCall<Details> {

@@ -1,5 +1,6 @@
 // Proves that the notes for the sitter, which may say where the key is, are kept from everyone
-// else, and above all from someone who is invited and hasn't accepted. Nothing calls this code.
+// else. That includes someone who is invited and hasn't accepted, and the sitter once the sheet is
+// accepted. Nothing calls this code.
 import calls { CallError }
 import server/backend { User }
 import server/members { Members }
@@ -15,7 +16,7 @@ fn outcome<T>(call: fn() -> T fails CallError) -> Outcome<T> {
 }
 
 // A query can only reach a stay in these two ways, as the claims in main.stet say. Neither's answer
-// or refusal changes when an owner rewrites the notes of a stay that the reader isn't part of.
+// or refusal changes if a stay has other notes, unless the reader is its owner or is still sitting.
 pub fn notes_change_no_reply(
   edit db: State,
   members: Members,
@@ -28,7 +29,8 @@ pub fn notes_change_no_reply(
   claim result
 
   var stay = access.open(db, owner, id).stay catch _ { return proof_only(true) }
-  if reader.id == stay.owner_id or stay.sitter_id == reader.id { return proof_only(true) }
+  is_sitting = stay.sitter_id == reader.id and stay.stage is not :accepted(_)
+  if reader.id == stay.owner_id or is_sitting { return proof_only(true) }
 
   invitation = outcome(() => invitations.invitation_to(db, members, reader, asked_id))
   opened = outcome(() => access.open(db, reader, asked_id))

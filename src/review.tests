@@ -1,12 +1,17 @@
+import calls { Edit }
 import tasks
 import test_tabs { css }
-import server/scenarios { TestClient, becomes_true, wait }
+import server/scenarios { TestClient, becomes_true, checkpoint, wait }
+import /share/details { Details }
+import ./history
 import ./invitations { olive_and_sam }
 import ./main { play }
-import ./model/samples { vet_ask }
+import ./model/samples { sample_details, vet_ask }
 import ./purchases { bought_now, spend_in_every_group }
+import ./receipts { attach_pdf }
 import ./requests
 import ./sheet
+import ./stays
 
 with scenarios
 
@@ -176,6 +181,42 @@ test "a request that's waiting when the sheet is accepted never becomes allowed"
     olive.send(Server.review.accept(id, seen_stage(olive, id)))
     wait(5h)
     expect sam.open_tab("/stays/{id}").is_visible("Unanswered when the stay closed")
+  })
+}
+
+test "the notes leave the sitter's screens when the sheet is accepted, and all else stays"
+    with test_tabs {
+  play(() => {
+    (olive, sam, id) = olive_and_sam()
+    with_notes = Details { ..sample_details(), instructions: "Alarm 4821" }
+    _ = olive.send(Server.stays.describe(id, Edit.of(sample_details(), with_notes)))
+    spend_in_every_group(olive, sam, id)
+    sam.send(attach_pdf(id, 1, "the kibble's receipt"))
+    (tab, since) = (sam.open_tab("/stays/{id}"), checkpoint())
+    expect tab.is_visible("Alarm 4821")
+    sam.send(Server.review.hand_in(id))
+    expect becomes_true(5s, () => tab.is_visible("Sheet handed in"))
+      and tab.is_visible("Alarm 4821")
+    olive.send(Server.review.return_parts(id, seen_stage(olive, id), [3], ""))
+    expect becomes_true(5s, () => tab.is_visible("Sheet returned")) and tab.is_visible("Alarm 4821")
+
+    elsewhere = sam.open_tab("/stays/{id}")
+    elsewhere.click("Your stays")
+    sam.send(Server.review.hand_in(id))
+    olive.send(Server.review.accept(id, seen_stage(olive, id)))
+    hidden = "The notes for the sitter are hidden because the stay is closed."
+    expect becomes_true(5s, () => tab.is_visible(hidden)) and not tab.screen().contains("4821")
+    elsewhere.back()
+    expect elsewhere.is_visible(hidden) and not elsewhere.screen().contains("4821")
+    expect sam.send(Server.stays.heading(id)).details == sample_details()
+    expect sam.send(Server.stays.mine())[0].heading.details == sample_details()
+    wait(5s)
+    expect not since.outgoing_calls("MAIL sam@example.com").any(mail => mail.contains("Alarm"))
+
+    expect sam.send(Server.sheet.get(id)) == olive.send(Server.sheet.get(id))
+    expect sam.get("/receipts/{id}/1").contains("the kibble's receipt")
+    sam.send(Server.history.write(id, none, "Thanks!"))
+    expect olive.open_tab("/stays/{id}").is_visible("Alarm 4821")
   })
 }
 

@@ -50,12 +50,13 @@ export mutation delete(user: User, edit db: State, id: Text) {
   for key in db.history.all().under(id).keys() { db.history.remove(key) }
 }
 
-// What heads each of a stay's screens. `side` and `may` are the reader's.
+// What heads each of a stay's screens. `side`, `may` and `hides_notes` are the reader's.
 pub data Heading {
   key id: Text,
   side: Side,
   may: List<Action>,
   details: Details,
+  hides_notes: Bool,
   currency: Currency,
   owner: Text,
   sitter: Text?,
@@ -70,6 +71,7 @@ fn heading_of(db: State, opened: access.Opened) -> Heading {
     side: opened.side,
     may: opened.allowed(),
     details: stay.details,
+    hides_notes: opened.hides_notes,
     currency: stay.currency,
     owner: account.name_of(db, stay.owner_id),
     sitter: stay.sitter_id.map(sitter_id => account.name_of(db, sitter_id)),

@@ -15,7 +15,9 @@ pub view DetailsCard(stay: Heading) {
         <button class="small end" on.click={@is_editing = true}>"Edit details"</button>
       }
     </div>
-    if stay.details.instructions.is_blank() {
+    if stay.hides_notes {
+      <p class="muted">"The notes for the sitter are hidden because the stay is closed."</p>
+    } else if stay.details.instructions.is_blank() {
       <p class="muted">"There are no notes for the sitter."</p>
     } else {
       <p class="typed">{stay.details.instructions}</p>

@@ -43,10 +43,13 @@ pub fn of(stay: Stay) -> List<Line> {
   claim every line in result { line.adds_up() and line.has_grounds_in(stay) }
 
   (purchases, verdicts) = (judging.in_order(stay.purchases), judging.verdicts(stay))
-  List.filled_by(purchases.size, i => {
+  var judged = List<Line>()
+  for i, purchase in purchases {
     is_entered_late = was_cut_before_entry(stay, purchases[i..], verdicts[i..])
-    line_for(stay, purchases[i], verdicts[i], is_entered_late)
-  })
+    judged.push(line_for(stay, purchase, verdicts[i], is_entered_late))
+  }
+
+  judged
 }
 
 // The four amounts make up the cost, and the sitter pays just what they offered of the last.

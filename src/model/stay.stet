@@ -34,6 +34,10 @@ pub fn Stay.side_of(self, user_id: Str) -> Side? {
   if @sitter_id == user_id { some(:sitter) } else { none }
 }
 
+pub fn Stay.without_notes(self) -> Stay {
+  Stay { ..self, details: Details { ..@details, instructions: "" } }
+}
+
 pub fn Stay.latest_terms(self) -> Terms { @terms_history[@terms_history.size - 1].terms }
 
 pub fn Stay.position_of(self, purchase_id: Int) -> Size {
