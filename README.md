@@ -2,7 +2,7 @@
 
 A house sitter's expense sheet that judges each purchase by the permission in force at the time, including requests that the owner never answered.
 
-The owner plans a stay, sets a limit for each kind of spending and a time to wait for an answer, and invites a sitter. The sitter asks when they need more, and records what they spent, with receipts. Each cost is sorted into *within the limit*, *approved*, *allowed after silence* and *unapproved*, with the reasons spelled out. The owner accepts the sheet, or returns the unapproved parts for discussion. NOTES.md has the rules.
+The owner plans a stay, sets a limit for each kind of spending and a time to wait for an answer, and invites a sitter. A wait of "Until I answer" switches silence off. The sitter asks when they need more, and records what they spent, with receipts. Each cost is sorted into *within the limit*, *approved*, *allowed after silence* and *unapproved*, with the reasons spelled out. The owner accepts the sheet, or returns the unapproved parts for discussion. NOTES.md has the rules.
 
 ## Running it
 It's written in Stet, and needs Node 22.15 or later.
@@ -19,7 +19,7 @@ The proofs are about calls that return, and trust Stet's store and sign-in. A ca
 ### The judging, for any stay at all
 These are in src/model/judging.stet, lines.stet and settling.stet, and in src/sheet.stet.
 - Each cost is split with no cent lost or added.
-- A part counts as allowed after silence only if the full wait had passed by the purchase, with no refusal by then. A part counts as approved or within the limit only if that approval or limit was in force then.
+- A part counts as allowed after silence only if the full wait had passed by the purchase, with no refusal by then, and never through a request posted under "Until I answer". A part counts as approved or within the limit only if that approval or limit was in force then.
 - No purchase takes a limit or an approval past what it was at the time, and the purchases that use a request never take more from it, in all, than it asked for.
 - A purchase uses approvals first, then silence, and then the limit. It takes nothing from the limit while a request that it names, and that gave permission at the time, still has room. No part is called unapproved while the limit, or a request that the purchase names, still had room for it.
 - The sheet that the server sends has one line for each purchase. Each of a line's four amounts is what that purchase's verdict has in that group, and each total is the sum of its group. The owner owes all that was spent, less the unapproved parts that the sitter has offered to pay.
@@ -30,7 +30,7 @@ That stops at the server's reply. Which of two approvals or two silences goes fi
 These are `State.rules` in src/state.stet, and src/model/fair_changes.stet. They're checked on every change as well.
 - A stay begins at the present, with its first terms and no sitter, requests or purchases. Only its owner adds or deletes it, while it has no sitter.
 - Only the owner edits the details, invites, sets limits and answers requests. Only the sitter asks, withdraws, and changes purchases or receipts. Neither can be replaced.
-- Anyone else can only accept or decline an invitation, and only if it's to their own confirmed address.
+- Anyone else can only accept or decline an invitation, and only if it's to their own confirmed address. Which spellings are the same address is left to Stet's sign-in and mail libraries, and is only tested.
 - No limit, request or answer is rewritten. Each is dated at the present, and so is a cost's entry, a handing in and an acceptance. No purchase is moved to a time after it was first entered.
 - A verdict only changes when the sitter adds, corrects or removes a cost. Nothing that an owner does changes one, and nor does asking, withdrawing, offering to pay, handing in or taking back.
 - Purchases and receipts don't change while the sheet is handed in. Only the owner can accept it or return it, and can only return a purchase that has an unapproved part. Once it's accepted, only the discussion can change.
@@ -46,7 +46,7 @@ These are `State.rules` in src/state.stet, and src/model/fair_changes.stet. They
 ## What's only checked or tested
 Two things are checked at run time, and aren't proved of every mutation: only staff can set someone else's name, and no purchase is dated later than the present. The second is proved of recording and correcting.
 
-The rest is only tested. That includes how much of a limit or a request is shown as left, the list of stays, the preview of a cost, the mail, the download and everything on the page. The sheet is compared with a slow model on generated stays, and src/state.tests breaks each rule on a stay or its history on purpose. Scenes cover two people acting at once, stale screens, lost replies, crashes and strangers, and scripts in test/ fill a stay to its limits on the built server, and refuse a request once its memory is full.
+The rest is only tested. That includes how much of a limit or a request is shown as left, the list of stays, which addresses can be invited, the preview of a cost, the mail, the download and everything on the page. The sheet is compared with a slow model on generated stays, inviting is compared with joining on generated addresses, and src/state.tests breaks each rule on a stay or its history on purpose. Scenes cover two people acting at once, stale screens, lost replies, crashes and strangers, and scripts in test/ fill a stay to its limits on the built server, and refuse a request once its memory is full.
 
 ## What it doesn't protect against
 - **A false time.** The time of a purchase is the sitter's word, and is only checked against when the purchase was first entered. One that's entered after a refusal but dated before it is marked "Entered late". Nothing marks one that was made during a wait and is first entered with a later time, and if it was removed and entered again, only the history shows that. Either way the owner can't return what had permission at the time given.
@@ -69,6 +69,6 @@ For a hosting service, run `stet release --verify --target x86_64-linux-gnu` and
 - STET_BEHIND_PROXY=https says that a proxy in front of it handles TLS. With no proxy, as on a local network, set it to `none`. Passwords and cookies then travel unencrypted.
 - DATA is the folder that it saves in, which has to be on a disk that lasts. After the first start, set DATA_THERE=1, so that it won't start empty if that disk is missing. Back it up with `out/backup --from FOLDER --to NEW_FOLDER`, and never with cp.
 - ADMIN_EMAIL and ADMIN_PASSWORD add an admin. Use an address that's yours, since its mail can reset the password. If no admin can sign in, a new address adds another.
-- SMTP is the mail relay's HOST:PORT, and SMTP_LOGIN is user:password@HOST if it needs a login. MAIL_FROM is the sender's address, and SITE_URL is where a mail's links lead. Without these nobody can join, and no owner is told of a request. To try the built server on your own machine, set SMTP=log, which prints the mail.
+- SMTP is the mail relay's HOST:PORT, and SMTP_LOGIN is user:password@HOST if it needs a login. MAIL_FROM is the sender's address, and SITE_URL is where a mail's links lead. The relay has to offer SMTPUTF8 to reach an address such as zoë@example.com. Without these settings nobody can join, and no owner is told of a request. To try the built server on your own machine, set SMTP=log, which prints the mail.
 
 Nobody has to be in charge. An admin, if you add one, gives roles and disables accounts at /people, and can demote or disable any other admin. Neither admins nor staff can see a stay.

@@ -110,6 +110,10 @@ pub fn has_address(members: Members, user_id: Str, address: Str) -> Bool {
   claim is_confirmed or not result
   claim if members.by_name(address) is some(holder) {
     result == (is_confirmed and holder.id == user_id)
+  } else {
+    not result
+      or address_of(members, user_id) is some(own)
+        and addresses.mailbox(own) == addresses.mailbox(address)
   }
 
   own = address_of(members, user_id) else return false

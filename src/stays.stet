@@ -84,7 +84,7 @@ export query heading(user: User, db: State, id: Text) -> Heading {
   heading_of(db, access.open(db, user, id))
 }
 
-// `waiting` is the number of requests whose wait is still running.
+// `waiting` is the number of requests that are still waiting for an answer.
 pub data Summary { heading: Heading, totals: Split, waiting: Int }
 
 // Those that aren't settled come first, and then the ones that start latest.

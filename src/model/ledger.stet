@@ -92,6 +92,7 @@ pub spec fn turn(basis: Basis) -> Int {
   }
 }
 
+// Whether each allowance comes in its turn.
 pub spec fn Charge.is_in_order(self) -> Bool {
   every later in 0..@allowances.size {
     every earlier in 0..later {
