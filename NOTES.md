@@ -1,7 +1,7 @@
 # Notes
 
 ## Open questions
-There are none.
+1. **Should an owner be able to return a purchase because it names the wrong payer?** Who paid is the sitter's word, and only unapproved parts can be returned. So for now, an owner who was charged for something that the sitter says they paid for can only write, and hold off accepting until it's corrected. Once the sheet is accepted, only a payment that the sitter records or confirms can make up for it.
 
 ## Rules that always hold
 
@@ -28,13 +28,23 @@ There are none.
 - A purchase says truly when its cost was entered or last changed, and no two in a stay share an id. It can't be moved to a time after it was first entered.
 
 ### The sheet
-- The owner can return only unapproved parts, even if they doubt the time of a purchase. Whatever had permission is always owed.
+- The owner can return only unapproved parts, even if they doubt the time of a purchase. Whatever had permission is always in the owner's share.
 - The owner decides on the sheet that they were shown. Purchases can't change while it's handed in.
 - An accepted sheet never changes.
+- Who paid for a purchase makes no difference to how it's judged. Changing that is a correction, but changes no verdict or "Entered late" mark.
+
+### Payments and the balance
+- Only a stay's two people record payments, in their own names, once it has a sitter. Each is dated when it's saved.
+- A payment counts only on its receiver's word, and stops counting only on its payer's. So nobody's step with a payment moves the balance in their own favor, and silence never confirms one.
+- Only its receiver confirms or denies a payment, while it's waiting. Only its payer cancels one, whether it's waiting or counted. Denying and cancelling are final, and no payment is edited or removed.
+- Each step with a payment enters the history, counts toward the daily limit and mails the other person.
+- No payment changes a verdict, what's left of a limit or request, or an accepted sheet. Payments work at every stage, and never stop the owner from deciding on the sheet that they were shown.
+- Both people see the same balance. It's the owner's share, less purchases charged to the owner, less counted payments to the sitter, plus counted payments to the owner.
+- A stay is "Settled" just while its sheet is accepted, nothing is owed and no payment is waiting.
 
 ## Other rules
 - A limit is for the whole stay, in each category. A request asks for more, on top of it.
-- A purchase uses the approved requests that it names, then those allowed after silence, and then the limit. The rest is unapproved. Two requests of one kind go in the order that it names them, and one that gave no permission at the time is passed over. Its reasons and its preview go in that order too.
+- A purchase uses the approved requests that it names, then those allowed after silence, and then the limit. The rest is unapproved. Two requests of one kind go in the order that it names them, and one that gave no permission at the time is passed over. Its reasons and its preview go in that order too, and say if a request that gave permission had all been used by earlier purchases, even one that this purchase didn't need.
 - A request keeps the wait that was in force when it was posted.
 - A request posted under "Until I answer" waits until it's approved, refused or withdrawn. Wherever it or that wait is described, the app says that it needs the owner's answer, and gives no deadline or countdown.
 - A wait runs from when the request is posted, even if its mail is late or lost, or the server is down. The owner is told so where they choose the wait.
@@ -49,13 +59,19 @@ There are none.
 - Limits apply from when they're saved. The dates of the stay are only a reminder.
 - Purchases use a limit or a request in the order that they were bought, so entering an earlier one can push a later one over.
 - A purchase is marked "Entered late" if, by the time that it was entered or changed, a permission that it uses had been ended or lowered. So is one that comes before a recorded purchase in its category which uses such a permission, since it may have pushed that one onto it. A wholly unapproved one is never marked.
-- The sitter may offer to pay some or all of an unapproved part themselves. The owner then owes that much less. An offer stands until it's changed, even if the unapproved part goes away and comes back.
+- The sitter may offer to pay some or all of an unapproved part themselves. The owner's share is all that was spent, less those offers. An offer stands until it's changed, even if the unapproved part goes away and comes back.
+- A purchase was paid by the sitter, which includes spending cash that they were given, unless they say that it was charged to the owner's card or account. That goes for those saved before the app asked, too. The sheet shows which, and so does the download's last column.
+- A payment is from 0.01 to 1,000,000, and may have a note. One that its receiver records counts at once, and one that its payer records waits. Both people see every payment, newest first, with where it stands.
+- Each person records up to 100 payments in a stay, including those that were denied or cancelled. They can still confirm, deny and cancel after that.
+- The balance says who owes whom, or "Nothing is owed", and never gives a negative amount. Until acceptance it's labelled "if accepted", and if the owner is asked to pay anything unapproved, it's also shown with that left out of their share. Accepting agrees to those parts, so that second figure then goes.
+- The owner is shown the balance as they confirm accepting. They agree only to their share, so a payment can still move the balance, then or later.
+- The list of stays has the balance of each that has a sitter, and says when a payment awaits the reader's answer. Settled stays go last. An accepted one that isn't settled stays among the others, even if it was accepted before payments could be recorded.
 - An invitation takes any address that joining takes, in any script. It's open to the account that signs in with that address, so case doesn't matter but an accent does. If there's none, it's open to one whose domain is the same in ASCII, as müller.de is xn--mller-kva.de.
 - A stay has one sitter. Until they accept, the owner can invite someone else or delete the stay, and afterward neither.
 - A sitter can take back a sheet until the owner has answered it, and can hand in an empty one.
-- Returning some parts doesn't accept the others. Only a whole sheet is accepted, and that closes the stay.
+- Returning some parts doesn't accept the others. Only a whole sheet is accepted, and that closes the stay to everything but messages and payments.
 - If the two never agree, the sheet stays open. The app shows what isn't in dispute, and moves no money.
-- Each person is mailed when the other asks, answers, changes the terms, writes, or hands in or answers the sheet. Mail of one kind never waits behind a heap of another. Nobody is mailed when an invitation is declined.
+- Each person is mailed when the other asks, answers, changes the terms, writes, hands in or answers the sheet, or takes a step with a payment. Mail of one kind never waits behind a heap of another. Nobody is mailed when an invitation is declined.
 - A stay holds up to 500 purchases, 200 requests and 500 sets of limits. A purchase names up to 10 requests, and a person sends up to 20 invitations a day.
 - A person adds up to 3,000 entries a day to the histories of all their stays, by planning, asking, recording, writing and so on. A return counts once for each part. Days are in UTC.
 - A purchase can have one receipt, a picture or a PDF of up to 10 MB, and a person can keep 1 GB or 5,000 of them. A photo is kept as it came, with any location that it holds.
