@@ -193,6 +193,38 @@ test "the preview and the reasons go in the order that permissions are used" wit
   })
 }
 
+test "the reasons say when a request had all been used" with test_tabs {
+  play(() => {
+    (olive, sam, id) = olive_and_sam()
+    sam.send(Server.requests.post(id, vet_ask(50)))
+    olive.send(Server.requests.approve(id, 0, 50, ""))
+    _ = sam.send(Server.purchases.record(id, bought_now("Vet bill", :vet, 250, [0])))
+    _ = sam.send(Server.purchases.record(id, bought_now("Checkup", :vet, 40, [0])))
+    tab = olive.open_tab("/stays/{id}/sheet?purchase=1")
+    expect tab.texts(css(".reasons strong")) == ["$50.00 approved", "$200.00 within the limit"]
+    expect tab.texts(css(".reasons span"))[0] == "“X-ray” had been approved up to $50.00."
+    tab.visit("/stays/{id}/sheet?purchase=2")
+    expect tab.texts(css(".reasons strong")) == ["$40.00 unapproved"]
+    expect tab.texts(css(".reasons span"))[0]
+      == "“X-ray” had been approved up to $50.00, but it had all been used."
+  })
+}
+
+test "so does the preview, but not of a request that just wasn't needed" with test_tabs {
+  play(() => {
+    (_, sam, id) = olive_and_sam()
+    for ask in [vet_ask(20), vet_ask(50), vet_ask(100)] { sam.send(Server.requests.post(id, ask)) }
+    wait(5h)
+    _ = sam.send(Server.purchases.record(id, bought_now("Vet bill", :vet, 20, [0])))
+    tab = sam.open_tab("/stays/{id}/sheet")
+    fill_in(tab, "Checkup", "Vet visits", "50")
+    tab.click("Just now")
+    for amount in [20, 50, 100] { tab.click("X-ray (+${amount}.00)") }
+    expect tab.texts(css(".preview span")).map(it => it.ends_with("but it had all been used."))
+      == [true, false, false, false]
+  })
+}
+
 test "a later refusal and a lower limit spare what's bought, and a late entry is pointed out"
     with test_tabs {
   play(() => {

@@ -16,6 +16,7 @@ pub data RequestUse {
   wait_ends: Moment?,
   standing: Standing,
   covered: Money,
+  was_used_up: Bool,  // It gave permission, but earlier purchases had taken all of that.
 }
 
 pub data Line {
@@ -43,13 +44,19 @@ pub fn of(stay: Stay) -> List<Line> {
   claim every line in result { line.adds_up() and line.has_grounds_in(stay) }
 
   (purchases, verdicts) = (judging.in_order(stay.purchases), judging.verdicts(stay))
-  var judged = List<Line>()
+  var judged = List<Line>(), used = List.filled(stay.requests.size, Money.units(0))
   for i, purchase in purchases {
     is_entered_late = was_cut_before_entry(stay, purchases[i..], verdicts[i..])
-    judged.push(line_for(stay, purchase, verdicts[i], is_entered_late))
+    line = line_for(stay, purchase, verdicts[i], used, is_entered_late)
+    add_uses(edit used, line.requests)
+    judged.push(line)
   }
 
   judged
+}
+
+fn add_uses(edit used: List<Money>, uses: [RequestUse]) {
+  for use in uses { used[use.id] += use.covered }
 }
 
 // The four amounts make up the cost, and the sitter pays just what they offered of the last.
@@ -71,7 +78,14 @@ spec fn Line.has_grounds_in(self, stay: Stay) -> Bool {
     })
 }
 
-fn line_for(stay: Stay, purchase: Purchase, verdict: Verdict, is_entered_late: Bool) -> Line {
+// `used` is how much the earlier purchases took from each request.
+fn line_for(
+  stay: Stay,
+  purchase: Purchase,
+  verdict: Verdict,
+  used: [Money],
+  is_entered_late: Bool,
+) -> Line {
   proved require judging.is_grounded(stay, purchase.cost, verdict)
   claim identical(result.purchase, purchase) and verdict.is_split_as(result.split)
   claim result.adds_up()
@@ -95,12 +109,12 @@ fn line_for(stay: Stay, purchase: Purchase, verdict: Verdict, is_entered_late: B
     split: verdict.split(),
     sitter_pays: min(purchase.offer, verdict.unapproved),
     limit: judging.limit_at(stay.terms_history, cost.category, cost.bought_at),
-    requests: cost.request_ids.map(id => use_of(stay.requests[id], id, cost, verdict)),
+    requests: cost.request_ids.map(id => use_of(stay.requests[id], id, cost, verdict, used[id])),
     is_entered_late,
   }
 }
 
-fn use_of(request: Request, id: Size, cost: Cost, verdict: Verdict) -> RequestUse {
+fn use_of(request: Request, id: Size, cost: Cost, verdict: Verdict, used: Money) -> RequestUse {
   RequestUse {
     id,
     purpose: request.ask.purpose,
@@ -109,6 +123,7 @@ fn use_of(request: Request, id: Size, cost: Cost, verdict: Verdict) -> RequestUs
     wait_ends: request.wait_ends(),
     standing: request.standing_at(cost.bought_at),
     covered: verdict.used(:request(id)),
+    was_used_up: 0 < request.allowed_at(cost.bought_at) <= used,
   }
 }
 

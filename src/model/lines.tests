@@ -54,6 +54,14 @@ fn Model.spend_a_dollar(edit self, is_vet: Bool) -> Int {
   3
 }
 
+// For each request in the category, whether it gives permission but has nothing left.
+fn Model.used_up(self, is_vet: Bool) -> List<Bool> {
+  @asked.filter(asked => asked.pot.is_vet == is_vet).map(asked => {
+    has_waited = asked.allowed_from is some(allowed_from) and @now >= allowed_from
+    not asked.is_ended and (asked.is_approved or has_waited) and asked.pot.used >= asked.pot.size
+  })
+}
+
 fn Pot.take_a_dollar(edit self, is_vet: Bool) -> Bool {
   if @is_vet != is_vet or @used >= @size { return false }
   @used += 1
@@ -105,12 +113,13 @@ fn take_step(edit stay: Stay, edit model: Model, step: Step) {
 
 test "a sheet that's entered afterward matches a judge who was there" (steps: List<Step>) {
   var stay = staffed_stay(), model = Model {}
-  var costs = List<Cost>(), expected = List<List<Money>>()
+  var costs = List<Cost>(), expected = List<List<Money>>(), used_up = List<List<Bool>>()
   opening: List<Step> = [:set_terms(10, 10, 0), :ask(true, 30), :ask(false, 30), :ask(true, 20)]
   for step in opening + steps[..min(steps.size, 100)] {
     model.now += 1m
     take_step(edit stay, edit model, step)
     :buy(is_vet, amount) = step else continue
+    used_up.push(model.used_up(is_vet))
     var groups = List.filled(4, Money.units(0))
     for _ in 0..amount { groups[model.spend_a_dollar(is_vet)] += 1 }
     expected.push(groups)
@@ -128,6 +137,7 @@ test "a sheet that's entered afterward matches a judge who was there" (steps: Li
 
   for cost in reverse costs { _ = spending.record(edit stay, cost, model.now + 24h) }
   expect of(stay).map(line => Basis.all.map(basis => line.split.part(basis))) == expected
+  expect of(stay).map(line => line.requests.map(use => use.was_used_up)) == used_up
 }
 
 // A step that's taken in the stay, and then a cost that's entered or put in another's place.
