@@ -22,7 +22,7 @@ These are in src/model/judging.stet, lines.stet and settling.stet, and in src/sh
 - A part counts as allowed after silence only if the full wait had passed by the purchase, with no refusal by then, and never through a request posted under "Until I answer". A part counts as approved or within the limit only if that approval or limit was in force then.
 - No purchase takes a limit or an approval past what it was at the time, and the purchases that use a request never take more from it, in all, than it asked for.
 - A purchase uses approvals first, then silence, and then the limit. It takes nothing from the limit while a request that it names, and that gave permission at the time, still has room. No part is called unapproved while the limit, or a request that the purchase names, still had room for it.
-- The sheet that the server sends has one line for each purchase. Each of a line's four amounts is what that purchase's verdict has in that group, and each total is the sum of its group. The owner owes all that was spent, less the unapproved parts that the sitter has offered to pay.
+- The sheet that the server sends has one line for each purchase. Each of a line's four amounts is what that purchase's verdict has in that group, and each total is the sum of its group. The owner's share is all that was spent, less the unapproved parts that the sitter has offered to pay.
 
 That stops at the server's reply. Which of two approvals or two silences goes first, the order of purchases at the same instant, and a line's reasons and "Entered late" mark are only tested. So are the length of each wait and which limit belongs to which category, since the claims read those from the same tables as the code.
 

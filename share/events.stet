@@ -18,7 +18,7 @@ pub type Event =
   | removed(bought: Bought)
   | attached(purpose: Purpose)
   | offered(purpose: Purpose, amount: Money)
-  | handed_in(owed: Money)
+  | handed_in(owed: Money)  // `owed` is the owner's share, under the name that it was first saved by.
   | took_back
   | returned(purposes: List<Text>)
   | accepted(owed: Money)
@@ -46,10 +46,10 @@ pub fn Event.words(self, money: fn(Money) -> Text, moment: fn(Moment) -> Text) -
     :attached(purpose) => "attached a receipt for “{purpose}”"
     :offered(purpose, amount) if amount == 0 => "took back the offer to pay for “{purpose}”"
     :offered(purpose, amount) => "offered to pay {money(amount)} of “{purpose}”"
-    :handed_in(owed) => "handed in the sheet, for {money(owed)}"
+    :handed_in(owner_share) => "handed in the sheet, with the owner's share at {money(owner_share)}"
     :took_back => "took the sheet back"
     :returned(purposes) => "returned {purposes.map(it => "“{it}”").join(", ")} for discussion"
-    :accepted(owed) => "accepted the sheet, and owes {money(owed)}"
+    :accepted(owner_share) => "accepted the sheet, with the owner's share at {money(owner_share)}"
     :wrote(some(purpose)) => "wrote about “{purpose}”"
     :wrote(none) => "wrote"
   }

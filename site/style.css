@@ -116,8 +116,8 @@ fieldset[name=code] { display: contents }
 .sums { display: grid; gap: 0.3rem; margin: 0; font-variant-numeric: tabular-nums }
 .sums div { display: flex; align-items: baseline; justify-content: space-between; gap: 1rem }
 .sums dd { margin: 0 }
-.sums .owed { padding-top: 0.4rem; border-top: 1px solid var(--border); font-size: 1.1em }
-.sums .owed > * { color: var(--foreground); font-weight: 600 }
+.sums .sum { padding-top: 0.4rem; border-top: 1px solid var(--border); font-size: 1.1em }
+.sums .sum > * { color: var(--foreground); font-weight: 600 }
 
 .clip { margin-inline-start: 0.4rem; color: var(--muted-foreground) }
 tr:has(.returned) { --row-background: light-dark(#fdf1ed, #35211d) }

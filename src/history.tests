@@ -28,11 +28,11 @@ test "the history says who did what, newest first" with test_tabs {
 
     tab = sam.open_tab("/stays/{id}/discussion")
     expect tab.texts(css(".deed")).map(text => Text(text.cut_text(", bought").0)) == [
-      "Olive accepted the sheet, and owes $449.75",
-      "Sam handed in the sheet, for $449.75",
+      "Olive accepted the sheet, with the owner's share at $449.75",
+      "Sam handed in the sheet, with the owner's share at $449.75",
       "Sam offered to pay $10.00 of “New lock”",
       "Olive returned “New lock” for discussion",
-      "Sam handed in the sheet, for $459.75",
+      "Sam handed in the sheet, with the owner's share at $459.75",
       "Olive changed Vet visits from $200.00 to $50.00, the wait from 4 hours to 1 hour",
       "Sam recorded “New lock” ($42.25, Anything else",
       "Sam recorded “Vet bill” ($375.00, Vet visits",

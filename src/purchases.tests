@@ -326,7 +326,7 @@ test "a time keeps its microseconds through a restart, a correction and an accep
     owner = olive.open_tab("/stays/{id}/sheet")
     owner.click("Accept the sheet")
     owner.click("Accept")
-    expect owner.is_visible("Olive owes")
+    expect owner.is_visible("The owner's share")
   })
 }
 

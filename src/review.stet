@@ -14,7 +14,9 @@ import ./state { State }
 export mutation hand_in(user: User, edit db: State, edit tx: Tx, stay_id: Text) {
   var stay = access.stay_to(db, user, stay_id, :record)
   settling.hand_in(edit stay, tx.now)
-  history.commit(edit db, edit tx, stay_id, stay, Deed { event: :handed_in(settling.owed(stay)) })
+  history.commit(edit db, edit tx, stay_id, stay, Deed {
+    event: :handed_in(settling.owner_share(stay)),
+  })
 }
 
 export mutation take_back(user: User, edit db: State, edit tx: Tx, stay_id: Text) {
@@ -53,7 +55,9 @@ export mutation accept(user: User, edit db: State, edit tx: Tx, stay_id: Text, s
   var stay = access.stay_to(db, user, stay_id, :review)
   seen.check_unchanged(stay.stage, message: changed_since)
   settling.accept(edit stay, tx.now)
-  history.commit(edit db, edit tx, stay_id, stay, Deed { event: :accepted(settling.owed(stay)) })
+  history.commit(edit db, edit tx, stay_id, stay, Deed {
+    event: :accepted(settling.owner_share(stay)),
+  })
 }
 
 export mutation return_parts(

@@ -32,6 +32,7 @@ test "an owner returns one part, the sitter offers to pay some of it, and the ow
     (olive, sam, id) = handed_in()
     (owner, sitter) = (olive.open_tab("/stays/{id}/sheet"), sam.open_tab("/stays/{id}/sheet"))
     expect owner.texts(css(".sums dd")) == ["$422.50", "$37.25", "$459.75"]
+    expect owner.is_visible("The owner's share, if accepted")
     expect not sitter.is_visible("Record a purchase") and not sitter.is_visible("Accept the sheet")
     owner.click("Return unapproved parts")
     expect owner.texts(css("dialog fieldset label")) == ["Vet bill ($25.00)", "New lock ($12.25)"]
@@ -57,9 +58,9 @@ test "an owner returns one part, the sitter offers to pay some of it, and the ow
     expect owner.texts(css("dialog fieldset label")) == ["Vet bill ($25.00)", "New lock ($2.25)"]
     owner.click("Cancel")
     owner.click("Accept the sheet")
-    expect owner.has_text(css("dialog"), "You agree that you owe $449.75.")
+    expect owner.has_text(css("dialog"), "You agree that the owner's share is $449.75.")
     owner.click("Accept")
-    expect becomes_true(5s, () => sitter.is_visible("Olive owes"))
+    expect becomes_true(5s, () => sitter.is_visible("The owner's share"))
     expect sitter.texts(css(".sums dd")) == ["$422.50", "$37.25", "−$10.00", "$449.75"]
   })
 }
@@ -86,7 +87,7 @@ test "an offer shrinks with the unapproved part that it was for" {
     sam.send(Server.review.offer_to_pay(id, 2, 25))
     first = copy sam.send(Server.sheet.get(id)).lines[0].purchase
     sam.send(Server.purchases.remove(id, Seen.of(first)))
-    expect olive.send(Server.sheet.get(id)).settlement.owed == 45
+    expect olive.send(Server.sheet.get(id)).settlement.owner_share == 45
   })
 }
 
@@ -109,7 +110,7 @@ test "an owner who is confirming one sum can't be made to accept another" with t
     (olive, sam, id) = handed_in()
     owner = olive.open_tab("/stays/{id}/sheet")
     owner.click("Accept the sheet")
-    expect owner.has_text(css("dialog"), "You agree that you owe $459.75.")
+    expect owner.has_text(css("dialog"), "You agree that the owner's share is $459.75.")
 
     // The page misses the taking back, so its buttons stay, and then it catches up.
     owner.set_network(:offline)
@@ -124,7 +125,7 @@ test "an owner who is confirming one sum can't be made to accept another" with t
     expect seen_stage(sam, id).value is :handed_in(_)
 
     owner.click("Accept the sheet")
-    expect owner.has_text(css("dialog"), "You agree that you owe $1,359.75.")
+    expect owner.has_text(css("dialog"), "You agree that the owner's share is $1,359.75.")
     owner.click("Accept")
     expect seen_stage(sam, id).value is :accepted(_)
   })

@@ -28,12 +28,12 @@ export query get(user: User, db: State, stay_id: Text) -> Sheet {
       and result.settlement == settling.settlement(result.lines)
   }
 
-  // The owner owes all that had permission, and never more than was spent.
+  // The owner's share has all that had permission, and is never more than was spent.
   claim if succeeds {
     Split { within_limit, approved, after_silence, unapproved } = result.totals
     result.settlement.permitted == within_limit + approved + after_silence
       and result.settlement.permitted
-        <= result.settlement.owed
+        <= result.settlement.owner_share
         <= result.settlement.permitted + unapproved
   }
 

@@ -34,7 +34,7 @@ def settle(owner, sitter, stay):
     owner("review/return_parts", stay_id=stay, seen=sheet["stage"], purchase_ids=ids, note="")
     for id in ids:
         sitter("review/offer_to_pay", stay_id=stay, id=id, amount=float(parts[id]))
-    assert owner("sheet/get", stay_id=stay)["settlement"]["owed"] == 2000
+    assert owner("sheet/get", stay_id=stay)["settlement"]["owner_share"] == 2000
 
 
 def check(owner, stay):

@@ -1,4 +1,4 @@
-// What's owed, and the next step toward agreeing on it.
+// The owner's share, and the next step toward agreeing on it.
 import calls { Seen }
 import widgets/dialog
 import ../../share/stage { Stage }
@@ -37,8 +37,8 @@ view OwnerButtons(stay: Heading, sheet: Sheet) {
   <button
     class="primary"
     on.click={
-      owed = wording.money(stay, sheet.settlement.owed)
-      detail = "You agree that you owe {owed}. The sheet can't be changed afterward."
+      share = wording.money(stay, sheet.settlement.owner_share)
+      detail = "You agree that the owner's share is {share}. The sheet can't be changed afterward."
       if await dialog.confirm("Accept the sheet?", detail: detail, accept: "Accept") {
         await Server.review.accept(stay.id, @decision.seen)
       }
@@ -83,11 +83,11 @@ view Sums(stay: Heading, sheet: Sheet) {
     if @sums.sitter_pays > 0 {
       <div><dt>"The sitter pays"</dt><dd>"−{wording.money(stay, @sums.sitter_pays)}"</dd></div>
     }
-    <div class="owed">
+    <div class="sum">
       <dt>
-        if @is_accepted { "{stay.owner} owes" } else { "Owed if accepted" }
+        if @is_accepted { "The owner's share" } else { "The owner's share, if accepted" }
       </dt>
-      <dd>{wording.money(stay, @sums.owed)}</dd>
+      <dd>{wording.money(stay, @sums.owner_share)}</dd>
     </div>
   </dl>
 }
@@ -103,7 +103,7 @@ view ReturnDialog(stay: Heading, sheet: Sheet, seen: Seen<Stage>, on.close) {
       <hgroup>
         <h2>"Return for discussion"</h2>
         <p>
-          "The {wording.money(stay, sheet.settlement.permitted)} that had permission is owed either way."
+          "The {wording.money(stay, sheet.settlement.permitted)} that had permission is in the owner's share either way."
         </p>
       </hgroup>
       <fieldset name="purchase_ids">

@@ -1,4 +1,4 @@
-// What the owner owes, and the steps by which the two agree on it.
+// The owner's share of what was spent, and the steps by which the two agree on it.
 import calls
 import /share/money { Limit, Money }
 import /share/texts { Note }
@@ -8,27 +8,27 @@ import ./lines { Line }
 import ./spending
 import ./stay { Stay }
 
-// `owed` is what the owner pays if they accept the sheet as it is, and `open_to_dispute` is the
-// part of that which they may return.
-pub data Settlement { permitted: Money, open_to_dispute: Money, sitter_pays: Money, owed: Money }
+// `owner_share` is what falls to the owner if they accept the sheet as it is, and `open_to_dispute`
+// is the part of that which they may return.
+pub data Settlement { permitted: Money, open_to_dispute: Money, sitter_pays: Money, owner_share: Money }
 
 pub fn settlement(judged: [Line]) -> Settlement {
   spec spent = judged.sum(line => line.purchase.cost.amount)
 
   // Each cent is paid by one of the two, and the sitter never pays for what had permission.
-  claim result.owed + result.sitter_pays == spent
+  claim result.owner_share + result.sitter_pays == spent
   claim result.permitted == spent - judged.sum(line => line.split.unapproved)
-  claim result.permitted <= result.owed <= spent
+  claim result.permitted <= result.owner_share <= spent
   claim result.sitter_pays == judged.sum(line => line.sitter_pays)
-  claim result.open_to_dispute == result.owed - result.permitted
+  claim result.open_to_dispute == result.owner_share - result.permitted
 
   permitted = judged.sum(line => line.purchase.cost.amount - line.split.unapproved)
   open_to_dispute = judged.sum(line => line.split.unapproved - line.sitter_pays)
   sitter_pays = judged.sum(line => line.sitter_pays)
-  Settlement { permitted, open_to_dispute, sitter_pays, owed: permitted + open_to_dispute }
+  Settlement { permitted, open_to_dispute, sitter_pays, owner_share: permitted + open_to_dispute }
 }
 
-pub fn owed(stay: Stay) -> Money { settlement(lines.of(stay)).owed }
+pub fn owner_share(stay: Stay) -> Money { settlement(lines.of(stay)).owner_share }
 
 pub fn offer_to_pay(edit stay: Stay, id: Int, amount: Limit) {
   claim identical(stay, Stay { ..old stay, purchases: stay.purchases })
