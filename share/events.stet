@@ -1,9 +1,16 @@
 // The things that happen in a stay, and the words for them in its history.
 import ./money { Money }
+import ./parties { Side }
 import ./terms { Category, Terms, Wait }
 import ./texts { Note, Purpose }
 
-pub data Bought { purpose: Purpose, category: Category, amount: Money, at: Moment }
+pub data Bought {
+  purpose: Purpose,
+  category: Category,
+  amount: Money,
+  at: Moment,
+  paid_by: Side = :sitter,
+}
 
 pub type Event =
   | planned(terms: Terms)
@@ -18,7 +25,8 @@ pub type Event =
   | removed(bought: Bought)
   | attached(purpose: Purpose)
   | offered(purpose: Purpose, amount: Money)
-  | handed_in(owed: Money)  // `owed` is the owner's share, under the name that it was first saved by.
+  // `owed` is the owner's share, under the name that it was first saved by.
+  | handed_in(owed: Money)
   | took_back
   | returned(purposes: List<Text>)
   | accepted(owed: Money)
@@ -41,6 +49,8 @@ pub fn Event.words(self, money: fn(Money) -> Text, moment: fn(Moment) -> Text) -
     :withdrew(purpose) => "withdrew the request for “{purpose}”"
     :recorded(bought) => "recorded {bought.words(money, moment)}"
     :corrected(from, to) if from == to => "changed which requests “{to.purpose}” was for"
+    :corrected(from, to) if to == Bought { ..from, paid_by: to.paid_by } =>
+      "corrected “{to.purpose}” from {who_paid(from.paid_by)} to {who_paid(to.paid_by)}"
     :corrected(from, to) => "corrected {from.words(money, moment)} to {to.words(money, moment)}"
     :removed(bought) => "removed {bought.words(money, moment)}"
     :attached(purpose) => "attached a receipt for “{purpose}”"
@@ -56,7 +66,13 @@ pub fn Event.words(self, money: fn(Money) -> Text, moment: fn(Moment) -> Text) -
 }
 
 fn Bought.words(self, money: fn(Money) -> Text, moment: fn(Moment) -> Text) -> Text {
-  "“{@purpose}” ({money(@amount)}, {@category.label}, bought {moment(@at)})"
+  charged = if @paid_by is :owner { ", {who_paid(@paid_by)}" } else { "" }
+  "“{@purpose}” ({money(@amount)}, {@category.label}, bought {moment(@at)}{charged})"
+}
+
+pub table who_paid(paid_by: Side) -> Str {
+  :sitter => "paid by the sitter"
+  :owner  => "charged to the owner"
 }
 
 fn new_terms(terms: Terms, money: fn(Money) -> Text) -> Text {

@@ -1,5 +1,8 @@
 // The two people in a stay, and what they can do. src/access.stet says who may do which.
-pub type Side = owner | sitter
+pub table Side | label: Str {
+  owner        | "Owner"
+  sitter       | "Sitter"
+}
 
 pub type Action =
   | manage  // Edit the details, invite the sitter or delete the stay.

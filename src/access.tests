@@ -193,7 +193,7 @@ fn spend(owner: TestClient, sitter: TestClient, id: Str, name: Str) {
 fn mend_a_mistake(sitter: TestClient, id: Str) {
   mistake = purchases.Entry { ..bought_now("Milk", :other, 200), when: :earlier(after(1h)) }
   purchase_id = sitter.send(Server.purchases.record(id, mistake))
-  mended = Edit.of(mistake, purchases.Entry { ..mistake, amount: 2 })
+  mended = Edit.of(mistake, purchases.Entry { ..mistake, amount: 2, paid_by: :owner })
   _ = sitter.send(Server.purchases.preview(id, purchase_id, mistake))
   _ = sitter.send(Server.purchases.correct(id, purchase_id, mended))
   earliest = copy sitter.send(Server.sheet.get(id)).lines[0].purchase

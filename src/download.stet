@@ -35,7 +35,7 @@ fn headings(currency: Currency, local: Zone) -> List<Text> {
     "Category",
     "Cost ({currency.code})",
   ]
-  first + Basis.all.map(basis => Text(basis.label)) + ["Sitter pays"]
+  first + Basis.all.map(basis => Text(basis.label)) + ["Sitter pays", "Paid by"]
 }
 
 fn cells(line: Line, local: Zone) -> List<Text> {
@@ -46,5 +46,6 @@ fn cells(line: Line, local: Zone) -> List<Text> {
     cost.category.label,
     "{cost.amount}",
   ]
-  first + Basis.all.map(basis => "{line.split.part(basis)}") + ["{line.sitter_pays}"]
+  last: List<Text> = ["{line.sitter_pays}", line.purchase.paid_by.label]
+  first + Basis.all.map(basis => "{line.split.part(basis)}") + last
 }

@@ -3,6 +3,7 @@ import calls { Edit, Seen }
 import server/backend { Now, Tx, User }
 import /share/events { Bought, Deed }
 import /share/money { Money, Price }
+import /share/parties { Side }
 import /share/terms { Category }
 import /share/texts { Purpose }
 import ./access
@@ -22,15 +23,18 @@ pub data Entry {
   amount: Price,
   when: When,
   request_ids: RequestIds = [],
+  paid_by: Side = :sitter,
 }
 
-fn Entry.of(cost: Cost) -> Entry {
+fn Entry.of(purchase: Purchase) -> Entry {
+  cost = purchase.cost
   Entry {
     purpose: cost.purpose,
     category: cost.category,
     amount: cost.amount,
     when: :earlier(cost.bought_at),
     request_ids: cost.request_ids,
+    paid_by: purchase.paid_by,
   }
 }
 
@@ -44,8 +48,15 @@ fn Entry.cost(self, stay: Stay, now: Moment) -> Cost {
   }
 }
 
-fn bought(cost: Cost) -> Bought {
-  Bought { purpose: cost.purpose, category: cost.category, amount: cost.amount, at: cost.bought_at }
+fn bought(purchase: Purchase) -> Bought {
+  cost = purchase.cost
+  Bought {
+    purpose: cost.purpose,
+    category: cost.category,
+    amount: cost.amount,
+    at: cost.bought_at,
+    paid_by: purchase.paid_by,
+  }
 }
 
 // Returns the new purchase's id.
@@ -58,8 +69,8 @@ export mutation record(
 ) -> Int {
   var stay = access.stay_to(db, user, stay_id, :record)
   cost = entry.cost(stay, tx.now)
-  id = spending.record(edit stay, cost, tx.now)
-  deed = Deed { event: :recorded(bought(cost)), purchase_id: id }
+  id = spending.record(edit stay, cost, tx.now, paid_by: entry.paid_by)
+  deed = Deed { event: :recorded(bought(stay.purchase(id))), purchase_id: id }
   history.commit(edit db, edit tx, stay_id, stay, deed)
   id
 }
@@ -73,15 +84,16 @@ export mutation correct(
   typed: Edit<Entry>,
 ) -> Entry {
   var stay = access.stay_to(db, user, stay_id, :record)
-  saved = copy stay.purchase(id).cost
-  cost = typed.over(Entry.of(saved)).cost(stay, tx.now)
-  if cost != saved {
-    spending.correct(edit stay, id, cost, tx.now)
-    deed = Deed { event: :corrected(bought(saved), bought(cost)), purchase_id: id }
+  saved = copy stay.purchase(id)
+  entry = typed.over(Entry.of(saved))
+  cost = entry.cost(stay, tx.now)
+  if cost != saved.cost or entry.paid_by != saved.paid_by {
+    spending.correct(edit stay, id, cost, entry.paid_by, tx.now)
+    deed = Deed { event: :corrected(bought(saved), bought(stay.purchase(id))), purchase_id: id }
     history.commit(edit db, edit tx, stay_id, stay, deed)
   }
 
-  Entry.of(cost)
+  Entry.of(stay.purchase(id))
 }
 
 export mutation remove(
@@ -95,7 +107,7 @@ export mutation remove(
   seen.check_unchanged(stay.purchase(seen.value.id))
   spending.remove(edit stay, seen.value.id)
   db.receipts.remove((stay_id, seen.value.id))
-  deed = Deed { event: :removed(bought(seen.value.cost)), purchase_id: seen.value.id }
+  deed = Deed { event: :removed(bought(seen.value)), purchase_id: seen.value.id }
   history.commit(edit db, edit tx, stay_id, stay, deed)
 }
 
@@ -116,9 +128,9 @@ export query preview(
   var stay = copy saved
   id = correcting else stay.next_purchase_id
   if correcting is none {
-    _ = spending.record(edit stay, entry.cost(saved, now), now)
+    _ = spending.record(edit stay, entry.cost(saved, now), now, paid_by: entry.paid_by)
   } else {
-    spending.correct(edit stay, id, entry.cost(saved, now), now)
+    spending.correct(edit stay, id, entry.cost(saved, now), entry.paid_by, now)
   }
 
   judged = lines.of(stay)

@@ -22,6 +22,8 @@ pub fn bought_now(
   Entry { purpose, category, amount, when: :just_now, request_ids }
 }
 
+pub fn charged_to_owner(entry: Entry) -> Entry { Entry { ..entry, paid_by: :owner } }
+
 // Gives the stay a different amount in each group: 242.50 within the limit, 30 approved, 150 after
 // silence and 37.25 unapproved. The vet bill is purchase 2, and the lock is 3.
 pub fn spend_in_every_group(owner: TestClient, sitter: TestClient, id: Str) {
@@ -290,12 +292,63 @@ test "a sitter corrects one purchase and removes another" with test_tabs {
   })
 }
 
+test "a purchase that's charged to the owner uses the same limit, and the sheet says who paid"
+    with test_tabs {
+  play(() => {
+    (olive, sam, id) = olive_and_sam()
+    tab = sam.open_tab("/stays/{id}/sheet")
+    fill_in(tab, "Vet bill", "Vet visits", "260")
+    tab.click("Just now")
+    tab.click("It was charged to Olive's card or account")
+    tab.click("Add to the sheet")
+    fill_in(tab, "Medicine", "Vet visits", "30")
+    tab.click("Just now")
+    tab.click("Add to the sheet")
+
+    // Correcting something else leaves who paid.
+    tab.click("Vet bill")
+    tab.click("Edit")
+    tab.type("What did you buy?", "Scan")
+    tab.click("Save")
+
+    owner = olive.open_tab("/stays/{id}/sheet")
+    expect owner.texts(css("tbody td:nth-child(4)")) == ["Owner", "Sitter"]
+    expect owner.texts(css("td .tag"))
+      == ["$200.00 within the limit", "$60.00 unapproved", "Unapproved"]
+    owner.click("Scan")
+    expect owner.has_text(css("dialog .titled"), "charged to the owner")
+    expect owner.texts(css(".deed"))[1].ends_with(", charged to the owner)")
+  })
+}
+
+test "changing who paid is a correction, but changes no verdict or mark" with test_tabs {
+  play(() => {
+    (olive, sam, id) = olive_and_sam()
+    _ = sam.send(Server.purchases.record(id, bought_now("Vet bill", :vet, 150)))
+    _ = olive.send(Server.limits.change(id, Edit.of(sample_terms(), vet_limit(0))))
+    tab = sam.open_tab("/stays/{id}/sheet?purchase=1")
+    tab.click("Edit")
+    tab.click("It was charged to Olive's card or account")
+    tab.click("Save")
+    expect tab.texts(css(".deed"))[0]
+      == "Sam corrected “Vet bill” from paid by the sitter to charged to the owner"
+    [line] = olive.send(Server.sheet.get(id)).lines else panic("there's one purchase")
+    expect line.purchase.paid_by is :owner and line.split.within_limit == 150
+    expect not line.is_entered_late
+
+    sam.send(Server.review.hand_in(id))
+    saved = Entry.of(line.purchase)
+    changing_back = Edit.of(saved, Entry { ..saved, paid_by: :sitter })
+    expect sam.send(Server.purchases.correct(id, 1, changing_back)) fails e and e.kind is :forbidden
+  })
+}
+
 test "an owner can't record, correct or remove a purchase" with test_tabs {
   play(() => {
     (olive, sam, id) = olive_and_sam()
     _ = sam.send(Server.purchases.record(id, bought_now("Kibble", :pet_food, 50)))
     kibble = copy olive.send(Server.sheet.get(id)).lines[0].purchase
-    cheaper = Edit.of(Entry.of(kibble.cost), bought_now("Kibble", :pet_food, 5))
+    cheaper = Edit.of(Entry.of(kibble), bought_now("Kibble", :pet_food, 5))
     expect olive.send(Server.purchases.correct(id, 1, cheaper)) fails e and e.kind is :forbidden
     expect olive.send(Server.purchases.remove(id, Seen.of(kibble))) fails e and e.kind is :forbidden
     expect not olive.open_tab("/stays/{id}/sheet").is_visible("Record a purchase")
@@ -338,7 +391,7 @@ test "a purchase that was on the sheet during the wait can't be moved to after i
     wait(5h)
 
     // Correcting the amount first mustn't open the way.
-    first = Entry.of(sam.send(Server.sheet.get(id)).lines[0].purchase.cost)
+    first = Entry.of(sam.send(Server.sheet.get(id)).lines[0].purchase)
     saved =
       sam.send(Server.purchases.correct(id, 1, Edit.of(first, Entry { ..first, amount: 349 })))
     moved = Entry { ..saved, when: each(When.just_now, :earlier(after(13h + 30m))) }

@@ -281,6 +281,14 @@ test "a sitter can't hide when a cost was entered or changed" {
   expect allows("sam", stay => { stay.purchases[0].cost.purpose = "Checkup" })
 }
 
+test "only the sitter changes who paid, and not while the sheet is handed in" {
+  expect allows("sam", stay => { stay.purchases[0].paid_by = :owner })
+  expect refuses("olive", "only the sitter", stay => { stay.purchases[0].paid_by = :owner })
+  expect refuses("sam", "in turn", :handed_in(after(6h)), stay => {
+    stay.purchases[0].paid_by = :owner
+  })
+}
+
 test "a purchase can't be moved to after it was first entered, in one step or two" {
   (bought_at, first_recorded_at) =
     each<(Duration, Duration?)>((2h + 1us, some(2h)), (2h, some(3h)), (2h, none))
@@ -301,7 +309,7 @@ test "no two purchases share an id" {
 
 test "a sitter's asking, withdrawing, offering or handing in can't change a verdict" {
   now = after(10h)
-  expect allows("sam", stay => spending.correct(edit stay, 1, vet_cost(90, 2h), now))
+  expect allows("sam", stay => spending.correct(edit stay, 1, vet_cost(90, 2h), :sitter, now))
   expect allows("sam", stay => spending.remove(edit stay, 1))
   expect allows("sam", stay => settling.offer_to_pay(edit stay, 2, 5))
   expect allows("sam", stay => settling.hand_in(edit stay, now))
@@ -393,7 +401,7 @@ test "an entry has to be counted, within the daily limit, and a return once for 
 test "a purchase can't be changed with nothing added to the history" {
   var stay = busy_stay(:open)
   before = with_stay(stay)
-  spending.correct(edit stay, 1, vet_cost(100, 1h), after(10h))
+  spending.correct(edit stay, 1, vet_cost(100, 1h), :sitter, after(10h))
   expect broken_rule(before, "sam", current => current.save("1", stay)).contains("in the history")
 }
 

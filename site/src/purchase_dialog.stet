@@ -3,6 +3,7 @@ import calls
 import icons { Icon }
 import locale
 import widgets/dialog
+import ../../share/events
 import ../../src/purchases
 import ../../src/review
 import ../../src/sheet { Line }
@@ -52,6 +53,7 @@ view Title(stay: Heading, line: Line, on.close) {
       <h2>{@cost.purpose}</h2>
       <small class="muted">
         "{@cost.category.label} · bought {locale.date_time(@cost.bought_at)}"
+        " · {events.who_paid(line.purchase.paid_by)}"
       </small>
     </div>
     <div class="row">

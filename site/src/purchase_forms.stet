@@ -51,6 +51,7 @@ pub view CorrectionForm(stay: Heading, line: Line, on.close) {
     amount: @cost.amount,
     when: :earlier(@cost.bought_at),
     request_ids: @cost.request_ids,
+    paid_by: line.purchase.paid_by,
   })
 
   <form
@@ -112,6 +113,17 @@ view EntryFields(stay: Heading, edit entry: Draft<Entry>, is_new: Bool) {
     if @entry.when.earlier.is_on() {
       <Field label="Date and time" type="datetime-local" value={edit @entry.when.earlier} required/>
     }
+  </fieldset>
+  <fieldset>
+    <legend>"Who paid?"</legend>
+    <label>
+      <input type="radio" value="sitter" checked={edit @entry.paid_by}/>
+      "I did, with my own money or cash that I was given"
+    </label>
+    <label>
+      <input type="radio" value="owner" checked={edit @entry.paid_by}/>
+      "It was charged to {stay.owner}'s card or account"
+    </label>
   </fieldset>
   <RequestChoices stay={stay} entry={edit @entry}/>
 }

@@ -73,7 +73,8 @@ fn about_request(stay: Heading, use: RequestUse) -> Text {
     (:waiting | :silent, none) => "{name} needed the owner's answer, and had none yet."
     (:waiting, some(wait_ends)) => "{name} had no answer yet, and its wait ran until {wait_ends}."
     (:silent, some(wait_ends)) => "{name} asked for {wording.money(stay, use.amount)}, and had no answer when its wait ended on {wait_ends}{but_used_up}."
-    (:approved(amount), _) => "{name} had been approved up to {wording.money(stay, amount)}{but_used_up}."
+    (:approved(amount), _) =>
+      "{name} had been approved up to {wording.money(stay, amount)}{but_used_up}."
     (:refused, _) => "{name} had already been refused."
     (:withdrawn, _) => "{name} had already been withdrawn."
   }

@@ -14,6 +14,7 @@ data Row {
   purpose: Text,
   bought_at: Moment,
   category: Text,
+  paid_by: Text,
   amount: Money,
   split: Split,
   sitter_pays: Money,
@@ -31,6 +32,7 @@ pub view SheetTable(stay: Heading, sheet: Sheet) {
     purpose: line.purchase.cost.purpose,
     bought_at: line.purchase.cost.bought_at,
     category: line.purchase.cost.category.label,
+    paid_by: line.purchase.paid_by.label,
     amount: line.purchase.cost.amount,
     split: line.split,
     sitter_pays: line.sitter_pays,
@@ -42,6 +44,7 @@ pub view SheetTable(stay: Heading, sheet: Sheet) {
     data_table.column("purpose", "Purchase", cell_class: "wrap"),
     data_table.column("bought_at", "Bought"),
     data_table.column("category", "Category", cell_class: "wide-only"),
+    data_table.column("paid_by", "Paid by"),
     data_table.column("verdict", "Permission", cell_class: "wrap", has_data: false),
     data_table.column("amount", "Cost", cell_class: "card-top"),
   ]

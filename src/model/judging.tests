@@ -171,9 +171,15 @@ test "a purchase that's corrected after a refusal keeps its permission" {
   var stay = stay_with_request()
   id = spending.record(edit stay, vet_cost(300, 6h, [0]), after(6h))
   decisions.refuse(edit stay, 0, "", after(7h))
-  spending.correct(edit stay, id, Cost { ..vet_cost(300, 6h, [0]), purpose: "Scan" }, after(8h))
+  spending.correct(
+    edit stay,
+    id,
+    Cost { ..vet_cost(300, 6h, [0]), purpose: "Scan" },
+    :sitter,
+    after(8h),
+  )
   expect not lines.of(stay)[0].is_entered_late
-  spending.correct(edit stay, id, vet_cost(310, 6h, [0]), after(9h))
+  spending.correct(edit stay, id, vet_cost(310, 6h, [0]), :sitter, after(9h))
   expect groups(stay) == [[160, 0, 150, 0]] and lines.of(stay)[0].is_entered_late
 }
 
@@ -182,7 +188,7 @@ test "a flood of edits neither ends a wait early nor puts off a refusal" {
   var stay = stay_with_request()
   id = spending.record(edit stay, vet_cost(200, 2h), after(2h))
   for edits in 0..16_000 {
-    spending.correct(edit stay, id, vet_cost(200, 2h), after(5h - 5s + 1ms * (edits / 8)))
+    spending.correct(edit stay, id, vet_cost(200, 2h), :sitter, after(5h - 5s + 1ms * (edits / 8)))
   }
 
   now = after(5h - 3s)

@@ -172,7 +172,7 @@ test "a cost that takes more than the owner now allows is pointed out" (turns: L
     var id = stay.next_purchase_id
     if turn.correcting is some(position) and stay.purchases.get(position) is some(purchase) {
       id = purchase.id
-      spending.correct(edit stay, id, cost, model.now) catch _ { continue }
+      spending.correct(edit stay, id, cost, :sitter, model.now) catch _ { continue }
     } else {
       _ = spending.record(edit stay, cost, model.now)
     }
@@ -180,5 +180,12 @@ test "a cost that takes more than the owner now allows is pointed out" (turns: L
     is_marked = of(stay).any(line => line.purchase.id == id and line.is_entered_late)
     expect is_marked or not overdraws(was, stay, model)
     expect not is_marked or (is_anything_cut and turn.hours_ago > 0)
+  }
+
+  // Changing who paid, later on, neither adds a mark nor takes one off.
+  judged = of(stay).map(line => (line.split, line.is_entered_late))
+  for purchase in copy stay.purchases {
+    spending.correct(edit stay, purchase.id, purchase.cost, :owner, model.now + 1h)
+    expect of(stay).map(line => (line.split, line.is_entered_late)) == judged
   }
 }

@@ -1,5 +1,6 @@
 // What the sitter actually spent.
 import /share/money { Limit, Price }
+import /share/parties { Side }
 import /share/terms { Category }
 import /share/texts { Purpose }
 
@@ -18,9 +19,10 @@ pub data Cost {
 pub data Purchase {
   id: Int,
   cost: Cost,
-  recorded_at: Moment,  // When the cost was entered, or more than its name was corrected.
+  recorded_at: Moment,  // When the cost was entered, or more of it than its name was corrected.
   offer: Limit = 0,  // How much of its unapproved part the sitter is willing to pay.
   first_recorded_at: Moment? = none,  // Set once it's corrected.
+  paid_by: Side = :sitter,  // This is kept out of the cost, which is all that's judged.
 }
 
 // It had been bought by then, whatever it's corrected to.

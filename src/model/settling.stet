@@ -10,7 +10,12 @@ import ./stay { Stay }
 
 // `owner_share` is what falls to the owner if they accept the sheet as it is, and `open_to_dispute`
 // is the part of that which they may return.
-pub data Settlement { permitted: Money, open_to_dispute: Money, sitter_pays: Money, owner_share: Money }
+pub data Settlement {
+  permitted: Money,
+  open_to_dispute: Money,
+  sitter_pays: Money,
+  owner_share: Money,
+}
 
 pub fn settlement(judged: [Line]) -> Settlement {
   spec spent = judged.sum(line => line.purchase.cost.amount)

@@ -1,5 +1,6 @@
 // What a sitter can do while a stay goes on: ask for more, and record what they've spent.
 import calls
+import /share/parties { Side }
 import ./decisions
 import ./fair_changes { is_fair_to }
 import ./judging
@@ -40,11 +41,12 @@ pub fn withdraw_request(edit stay: Stay, id: Size, now: Moment) {
 }
 
 // Returns the new purchase's id.
-pub fn record(edit stay: Stay, cost: Cost, now: Moment) -> Int {
+pub fn record(edit stay: Stay, cost: Cost, now: Moment, paid_by: Side = :sitter) -> Int {
   claim succeeds == ((old stay).purchases.size < 500 and may_be_entered(old stay, cost, now))
   claim if succeeds {
     stay.purchases
-      == (old stay).purchases + [Purchase { id: result, cost, recorded_at: stay.changed_at }]
+      == (old stay).purchases
+        + [Purchase { id: result, cost, recorded_at: stay.changed_at, paid_by }]
   }
 
   claim if succeeds { is_fair_to(:record, old stay, stay, now) }
@@ -56,18 +58,27 @@ pub fn record(edit stay: Stay, cost: Cost, now: Moment) -> Int {
   recorded_at = stay.tick(now)
   check_cost(stay, cost)
   id = stay.next_purchase_id
-  stay.purchases.push(Purchase { id, cost, recorded_at })
+  stay.purchases.push(Purchase { id, cost, recorded_at, paid_by })
   stay.next_purchase_id += 1
   id
 }
 
-pub fn correct(edit stay: Stay, id: Int, cost: Cost, now: Moment) {
+pub fn correct(edit stay: Stay, id: Int, cost: Cost, paid_by: Side, now: Moment) {
   claim succeeds
     == (may_be_entered(old stay, cost, now)
       and (old stay).purchases.first_where(it => it.id == id) is some(earlier)
       and cost.bought_at <= earlier.on_sheet_since())
   claim if succeeds {
-    any purchase in stay.purchases { purchase.id == id and purchase.cost == cost }
+    any purchase in stay.purchases {
+      purchase.id == id and purchase.cost == cost and purchase.paid_by == paid_by
+    }
+  }
+
+  // Changing only who paid leaves every verdict, and the times that "Entered late" goes by.
+  claim if succeeds and (old stay).purchases.first_where(it => it.id == id)?.cost == cost {
+    fair_changes.keeps_verdicts(old stay, stay) and every i, purchase in (old stay).purchases {
+      stay.purchases[i].recorded_at == purchase.recorded_at
+    }
   }
 
   claim if succeeds { keeps_other_purchases(old stay, stay, id) }
@@ -86,7 +97,7 @@ pub fn correct(edit stay: Stay, id: Int, cost: Cost, now: Moment) {
   // Mending a typo mustn't make the purchase look as if it was entered late.
   is_only_renamed = cost == Cost { ..saved.cost, purpose: cost.purpose }
   recorded_at = if is_only_renamed { saved.recorded_at } else { at }
-  stay.purchases[position] = Purchase { ..saved, cost, recorded_at, first_recorded_at }
+  stay.purchases[position] = Purchase { ..saved, cost, recorded_at, first_recorded_at, paid_by }
   proof if cost == (old stay).purchases[position].cost {
     judging.later_decisions_change_nothing(old stay, stay)
   }
