@@ -31,6 +31,11 @@ pub type Event =
   | returned(purposes: List<Text>)
   | accepted(owed: Money)
   | wrote(about: Purpose?)
+  | paid(amount: Money)
+  | received(amount: Money)
+  | confirmed(amount: Money)
+  | denied(amount: Money)
+  | cancelled(amount: Money)
 
 // `note` is what the person said as they did it, and `purchase_id` is what it concerns.
 pub data Deed { event: Event, note: Note = "", purchase_id: Int? = none }
@@ -62,6 +67,11 @@ pub fn Event.words(self, money: fn(Money) -> Text, moment: fn(Moment) -> Text) -
     :accepted(owner_share) => "accepted the sheet, with the owner's share at {money(owner_share)}"
     :wrote(some(purpose)) => "wrote about “{purpose}”"
     :wrote(none) => "wrote"
+    :paid(amount) => "recorded paying {money(amount)}"
+    :received(amount) => "recorded receiving {money(amount)}"
+    :confirmed(amount) => "confirmed receiving {money(amount)}"
+    :denied(amount) => "denied receiving {money(amount)}"
+    :cancelled(amount) => "cancelled their payment of {money(amount)}"
   }
 }
 

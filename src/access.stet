@@ -8,6 +8,7 @@ import /share/parties { Action, Side }
 import /share/stage { Stage }
 import ./addresses
 import ./model/fair_changes
+import ./model/payment { Payment }
 import ./model/stay { Stay }
 import ./state { State }
 
@@ -50,6 +51,11 @@ pub fn Opened.read<T>(self, row: Private<T>) -> read T? {
   from row
 
   row.read(@reader)
+}
+
+pub fn Opened.payments(self, db: State) -> List<Payment> {
+  stored = db.payments.get(@id) else return []
+  @read(stored) else panic("payments are saved under their own stay's id")
 }
 
 fn no_such_stay() -> calls.CallError {

@@ -12,6 +12,8 @@ import ./limits
 import ./main { play }
 import ./model/request { Ask }
 import ./model/samples { after, sample_details, sample_terms, vet_limit }
+import ./model/payment { Transfer }
+import ./payments { paid_by }
 import ./people { invited }
 import ./purchases { bought_now, spend_in_every_group }
 import ./receipts { attach_pdf }
@@ -61,6 +63,25 @@ test "neither a stranger nor an admin can tell what a sitter has bought" with sc
   })
 }
 
+test "nor can they tell what has been paid" with scenarios {
+  set_time_limit(5m)
+  two_worlds.run(play, worlds => {
+    (_, sam, id) = olive_and_sam()
+    outsiders = [joined("Mal"), signed_in("admin"), anonymous()]
+    _ = worlds.secretly_either(
+      owner: sam,
+      outsiders: outsiders,
+      () => sam.post_call(paid_by(:owner, id, 300)),
+      () => sam.post_call(paid_by(:sitter, id, 20)),
+    )
+
+    for outsider in outsiders {
+      expect outsider.send(attach_pdf(id, 1, "a guess")) fails e
+        and e.kind is :not_found | :signed_out
+    }
+  })
+}
+
 // Accepting is left out, since that's how a sitter gets to read them.
 test "someone who is invited can't tell what the notes for the sitter say" with scenarios {
   set_time_limit(5m)
@@ -80,6 +101,7 @@ test "someone who is invited can't tell what the notes for the sitter say" with 
       expect sam.send(Server.invitations.mine()).size == 1
       expect sam.send(write_notes(id, "A guess")) fails e and e.kind is :not_found
       expect sam.send(attach_pdf(id, 1, "a guess")) fails e and e.kind is :not_found
+      expect sam.send(paid_by(:owner, id, 5)) fails e and e.kind is :not_found
     },
     except: ["POST /_calls/invitations/accept"],
   )
@@ -101,6 +123,9 @@ test "once the sheet is accepted, its sitter can't tell what the notes say" with
 
     olive.send(Server.review.accept(id, seen_stage(olive, id)))
     expect sam.send(write_notes(id, "A guess")) fails e and e.kind is :forbidden
+    olive.send(paid_by(:owner, id, 50))
+    sam.send(Server.payments.take_step(id, 0, :confirm))
+    sam.send(paid_by(:sitter, id, 5))
   })
 }
 
@@ -188,6 +213,20 @@ fn spend(owner: TestClient, sitter: TestClient, id: Str, name: Str) {
   sitter.send(attach_pdf(id, 1, name))
   sitter.send(Server.review.offer_to_pay(id, 1, 5))
   owner.send(Server.history.write(id, 1, Note.of("{name} asks why") else panic("it's short")))
+  pay(owner, sitter, id, name)
+}
+
+// Leaves a payment of each status, and one that's waiting for each of the two.
+fn pay(owner: TestClient, sitter: TestClient, id: Str, name: Str) {
+  note = Note.of("{name} cash") else panic("it's short")
+  for _ in 0..4 {
+    owner.send(Server.payments.record(id, Transfer { payer: :owner, amount: 40, note }))
+  }
+
+  sitter.send(paid_by(:sitter, id, 5))
+  sitter.send(Server.payments.take_step(id, 1, :confirm))
+  sitter.send(Server.payments.take_step(id, 2, :deny))
+  owner.send(Server.payments.take_step(id, 3, :cancel))
 }
 
 fn mend_a_mistake(sitter: TestClient, id: Str) {

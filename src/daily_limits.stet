@@ -6,8 +6,8 @@ import server/store
 import /share/events { Event }
 import ./state { DailyCount }
 
-// The largest stay takes its sitter 1,900: 200 requests, each withdrawn, and 500 purchases, each
-// with a receipt and an offer.
+// The largest stay takes its sitter 2,200: 200 requests, each withdrawn, 500 purchases, each with a
+// receipt and an offer, 100 payments, each cancelled, and an answer to each of the owner's 100.
 pub const max_entries = 3_000
 
 const max_invitations = 20

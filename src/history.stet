@@ -15,7 +15,8 @@ import ./state { HistoryEntry, State }
 pub fn commit(edit db: State, edit tx: Tx, stay_id: Str, stay: Stay, deed: Deed) {
   claim db.stays.differs_only_at(old db.stays, stay_id) and identical(db.stay(stay_id), some(stay))
   claim if succeeds { has_one_more_entry(old db, db, stay_id, tx, deed) }
-  claim identical(db.receipts, old db.receipts) and notices.keeps_author(old tx, tx)
+  claim identical(db.receipts, old db.receipts) and identical(db.payments, old db.payments)
+  claim notices.keeps_author(old tx, tx)
 
   db.save(stay_id, stay)
   add(edit db, edit tx, stay_id, stay, deed)
@@ -24,7 +25,7 @@ pub fn commit(edit db: State, edit tx: Tx, stay_id: Str, stay: Stay, deed: Deed)
 pub fn add(edit db: State, edit tx: Tx, stay_id: Str, stay: Stay, deed: Deed) {
   claim if succeeds { has_one_more_entry(old db, db, stay_id, tx, deed) }
   claim identical(db.stays, old db.stays) and identical(db.receipts, old db.receipts)
-  claim notices.keeps_author(old tx, tx)
+  claim identical(db.payments, old db.payments) and notices.keeps_author(old tx, tx)
 
   daily_limits.count_entry(edit db.entries_added, tx.user_id, tx.now, deed.event)
   entry = HistoryEntry { by: tx.user_id, at: tx.now, deed }
@@ -47,7 +48,7 @@ spec fn has_one_more_entry(before: State, after: State, stay_id: Str, tx: Tx, de
   }
 }
 
-// People can still write once the sheet is accepted, as to say that they've paid.
+// People can still write once the sheet is accepted.
 export mutation write(
   user: User,
   edit db: State,

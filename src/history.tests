@@ -6,6 +6,7 @@ import ./invitations { olive_and_sam }
 import ./limits
 import ./main { play }
 import ./model/samples { sample_terms, vet_ask }
+import ./payments { paid_by }
 import ./purchases { bought_now, spend_in_every_group }
 import ./requests
 import ./review { seen_stage }
@@ -84,11 +85,15 @@ test "one person adds up to 3,000 entries a day, but can always refuse" {
   play(() => {
     (olive, sam, id) = olive_and_sam()
     sam.send(Server.requests.post(id, vet_ask(150)))
+    sam.send(paid_by(:sitter, id, 5))
     empty = olive.send(Server.stays.create(sample_plan()))
     for _ in 2..3_000 { olive.send(Server.history.write(empty, none, "Hello")) }
     expect olive.send(Server.history.write(id, none, "Hello")) fails e
       and e.message.contains("tomorrow")
     expect olive.send(Server.stays.create(sample_plan())) fails e and e.kind is :invalid
+    for paying in [paid_by(:owner, id, 5), Server.payments.take_step(id, 0, :confirm)] {
+      expect olive.send(paying) fails e and e.message.contains("tomorrow")
+    }
 
     olive.send(Server.requests.refuse(id, 0, ""))
     sam.send(Server.history.write(id, none, "Why not?"))

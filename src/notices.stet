@@ -40,6 +40,11 @@ table subject_for(event: Event) -> Str? {
   :returned(_)         => "The expense sheet was returned"
   :accepted(_)         => "The expense sheet was accepted"
   :wrote(_)            => "You have a new message"
+  :paid(_)             => "A payment awaits your answer"
+  :received(_)         => "Your payment was received"
+  :confirmed(_)        => "Your payment was confirmed"
+  :denied(_)           => "Your payment was denied"
+  :cancelled(_)        => "A payment to you was cancelled"
   else                 => none
 }
 
@@ -72,6 +77,7 @@ fn describe(name: Str, stay: Stay, deed: Deed) -> Text {
       text.add("\n\nThis needs your answer. It isn't allowed unless you approve it.")
     :asked(_, _, wait) =>
       text.add("\n\nUnless you answer within {wait.label} of their asking, they may go ahead.")
+    :paid(_) => text.add("\n\nIt doesn't count unless you confirm it.")
     else => {}
   }
 

@@ -9,6 +9,7 @@ import ./history
 import ./invitations
 import ./limits
 import ./notices
+import ./payments
 import ./people
 import ./purchases
 import ./receipts
@@ -32,6 +33,7 @@ pub fn add(edit router: backend.Router) {
   history.add_routes(edit router)
   invitations.add_routes(edit router)
   limits.add_routes(edit router)
+  payments.add_routes(edit router)
   people.add_routes(edit router)
   purchases.add_routes(edit router)
   receipts.add_routes(edit router)

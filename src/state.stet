@@ -12,6 +12,8 @@ import ./access
 import ./addresses
 import ./daily_limits
 import ./model/fair_changes { Author, Rule }
+import ./model/fair_payments
+import ./model/payment { Payment }
 import ./model/stay { Stay }
 import ./roles { Role }
 
@@ -43,8 +45,9 @@ pub type State {
   pub history: store.Table<(Text, Text), Private<HistoryEntry>> = store.Table(),
   // By the stay's id and the purchase's.
   pub receipts: store.Table<(Text, Int), Private<SavedFile>> = store.Table(),
-  pub invitations_sent: store.Table<Text, DailyCount> = store.Table(),  // by the sender's id
-  pub entries_added: store.Table<Text, DailyCount> = store.Table(),     // by their author's id
+  pub payments: store.Table<Text, Private<List<Payment>>> = store.Table(),  // by the stay's id
+  pub invitations_sent: store.Table<Text, DailyCount> = store.Table(),      // by the sender's id
+  pub entries_added: store.Table<Text, DailyCount> = store.Table(),         // by their author's id
 }
 
 pub State is store.Tables
@@ -59,6 +62,10 @@ pub fn State.save(edit self, id: Str, take stay: Stay) {
 pub spec fn State.stay(self, id: Str) -> Stay? {
   stored = try @stays.row(id)
   stored.read(private_rows.read_as(id))
+}
+
+pub fn State.save_payments(edit self, id: Str, take payments: List<Payment>) {
+  @payments.put(id, Private(id, payments))
 }
 
 pub const database = saved_state.Database<State>.new()
@@ -83,7 +90,7 @@ pub State is saved_state.Stored {
   // This runs after every change, whichever mutation, job or sign-up made it. If a rule is broken,
   // nothing is saved. state.tests breaks them on purpose.
   fn rules(before: State, after: State, edit tx: saved_state.Tx) {
-    State { names, stays, history, receipts, invitations_sent: _, entries_added } = after
+    State { names, stays, history, receipts, payments, invitations_sent: _, entries_added } = after
 
     only_own_name = names.all_changes(before.names, (member_id, _, _) => member_id == tx.user_id)
     tx.guard_rule(
@@ -154,6 +161,31 @@ pub State is saved_state.Stored {
     kept_receipts =
       tx.keeps_rule("only the sitter changes a receipt, while they have the sheet", own_receipts)
     proved require kept_receipts
+
+    own_word = payments.all_changes(before.payments, (id, old_row, new_row) => {
+      reader = private_rows.read_as(id)
+      stored = stays.get(id) else return false
+      stay = stored.read(reader) else return false
+      side = stay.side_of(tx.user_id) else return false
+      will_be = new_row?.read(reader) else return false
+      was = old_row?.read(reader) else []
+      stay.sitter_id is not none and fair_payments.is_fair(was, will_be, side, tx.now)
+    })
+
+    kept_word = tx.keeps_rule(
+      "only a stay's two people change its payments, as fair_payments.stet allows",
+      own_word,
+    )
+    proved require kept_word
+
+    stands_apart = payments.all_changes(before.payments, (id, _, _) => {
+      stays.all_changes(before.stays, (_, _, _) => false)
+        and history.count_under(id) > before.history.count_under(id)
+    })
+
+    kept_apart =
+      tx.keeps_rule("a step with a payment is in the history, and changes no stay", stands_apart)
+    proved require kept_apart
 
     fair = every_edit(before, after, private_rows.read_as, (was, will_be) => {
       fair_changes.broken_rule(was, will_be, author(tx, was)) is none

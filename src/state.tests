@@ -1,8 +1,10 @@
 // These tests break each rule in `State.rules` on purpose. The mutations never do, so nothing else
 // would notice if a rule were weakened or removed.
 import /share/events { Event }
+import /share/parties { Side }
 import /share/stage { Stage }
 import ./model/decisions
+import ./model/payment { Status, Transfer }
 import ./model/request { Approval, Refusal }
 import ./model/samples {
   after, sample_stay, sample_terms, staffed_stay, vet_ask, vet_cost, vet_limit,
@@ -413,4 +415,89 @@ test "only the sitter changes a receipt, while they have the sheet" {
     busy_stay(each(Stage.handed_in(after(6h)), :accepted(after(6h)))),
     "sam",
   )
+}
+
+// Olive paid Sam 300.
+fn cash(status: Status, recorded_by: Side = :owner, recorded_at: Moment = after(10h)) -> Payment {
+  Payment { transfer: Transfer { payer: :owner, amount: 300 }, recorded_by, recorded_at, status }
+}
+
+fn allows_payments(
+  user_id: Str,
+  was: List<Payment>,
+  will_be: List<Payment>,
+  stay: Stay = staffed_stay(),
+) -> Bool {
+  var before = with_stay(stay)
+  if not was.is_empty() { before.save_payments("1", was) }
+  broken = broken_rule(before, user_id, current => {
+    current.save_payments("1", will_be)
+    if user_id != "mal" { add_entry(edit current, "a", user_id) }
+  })
+
+  expect broken == "" or broken.contains("its payments")
+  broken == ""
+}
+
+test "a payment is recorded now, in one's own name, and counts at once only if it's received" {
+  expect allows_payments("olive", [], [cash(:waiting)])
+  expect allows_payments("sam", [], [cash(:counted, :sitter)])
+  expect not allows_payments("olive", [], [cash(:waiting)], sample_stay())
+  (user_id, payment) = each(
+    ("olive", cash(:counted)),
+    ("olive", cash(:counted, :sitter)),
+    ("olive", cash(:waiting, :sitter)),
+    ("olive", cash(:waiting, :owner, after(9h))),
+    ("olive", cash(:waiting, :owner, after(11h))),
+    ("sam", cash(:waiting, :sitter)),
+    ("mal", cash(:waiting)),
+  )
+
+  expect not allows_payments(user_id, [], [payment])
+}
+
+test "a payment's status only moves on the right person's word, and never back" {
+  moves: List<(Text, Status, Status)> = [
+    ("sam", :waiting, :counted),
+    ("sam", :waiting, :denied),
+    ("olive", :waiting, :cancelled),
+    ("olive", :counted, :cancelled),
+  ]
+  for from in Status.all {
+    for to in Status.all.filter(it => it != from) {
+      for user_id in ["olive", "sam", "mal"] {
+        expect allows_payments(user_id, [cash(from)], [cash(to)]) == moves.has((user_id, from, to))
+      }
+    }
+  }
+}
+
+test "no payment is edited or removed" {
+  (user_id, saved) = (each("olive", "sam"), cash(:counted))
+  for transfer in [
+    Transfer { ..saved.transfer, amount: 30 },
+    Transfer { ..saved.transfer, payer: :sitter },
+    Transfer { ..saved.transfer, note: "A gift" },
+  ] {
+    expect not allows_payments(user_id, [saved], [Payment { ..saved, transfer }])
+  }
+
+  expect not allows_payments(user_id, [saved], [])
+  var before = with_stay(staffed_stay())
+  before.save_payments("1", [saved])
+  expect broken_rule(before, user_id, current => current.payments.remove("1"))
+    .contains("its payments")
+}
+
+test "a step with a payment is in the history, and changes no stay" {
+  before = with_stay(staffed_stay())
+  expect broken_rule(before, "olive", current => current.save_payments("1", [cash(:waiting)]))
+    .contains("in the history")
+  expect broken_rule(before, "olive", current => {
+    var stay = staffed_stay()
+    decisions.change_terms(edit stay, vet_limit(500), after(10h))
+    current.save("1", stay)
+    current.save_payments("1", [cash(:waiting)])
+    add_entry(edit current, "a", "olive")
+  }).contains("changes no stay")
 }
