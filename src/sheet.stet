@@ -3,19 +3,24 @@ import server/backend { User }
 import /share/permission { Split }
 import /share/stage { Stage }
 import ./access
+import ./model/balance
 import ./model/lines
 import ./model/settling { Settlement }
 import ./state { State }
 
+pub type Balance = balance.Balance
+pub type Debt = balance.Debt
 pub type Line = lines.Line
 pub type RequestUse = lines.RequestUse
 
+// The balance isn't part of what the owner accepts. It's sent along so that the two always agree.
 pub data Sheet {
   lines: List<Line>,
   totals: Split,
   settlement: Settlement,
   stage: Stage,
   with_receipts: List<Int>,
+  balance: Balance,
 }
 
 export query get(user: User, db: State, stay_id: Text) -> Sheet {
@@ -26,6 +31,7 @@ export query get(user: User, db: State, stay_id: Text) -> Sheet {
       and result.stage == saved.stage
       and result.totals == lines.totals(result.lines)
       and result.settlement == settling.settlement(result.lines)
+      and result.balance == balance.of(result.lines, db.payments_in(stay_id), saved.stage)
   }
 
   // The owner's share has all that had permission, and is never more than was spent.
@@ -37,7 +43,8 @@ export query get(user: User, db: State, stay_id: Text) -> Sheet {
         <= result.settlement.permitted + unapproved
   }
 
-  stay = access.open(db, user, stay_id).stay
+  opened = access.open(db, user, stay_id)
+  stay = opened.stay
   judged = lines.of(stay)
   Sheet {
     lines: judged,
@@ -45,5 +52,6 @@ export query get(user: User, db: State, stay_id: Text) -> Sheet {
     settlement: settling.settlement(judged),
     stage: stay.stage,
     with_receipts: db.receipts.all().under(stay_id).keys().map(key => key.1),
+    balance: balance.of(judged, opened.payments(db), stay.stage),
   }
 }

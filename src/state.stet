@@ -68,6 +68,11 @@ pub fn State.save_payments(edit self, id: Str, take payments: List<Payment>) {
   @payments.put(id, Private(id, payments))
 }
 
+// A stay's saved payments. Only a claim can use this.
+pub spec fn State.payments_in(self, id: Str) -> List<Payment> {
+  @payments.row(id)?.read(private_rows.read_as(id)) else []
+}
+
 pub const database = saved_state.Database<State>.new()
 
 // Users sign in with an email address that they've shown is theirs. Their session is in a cookie.
