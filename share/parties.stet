@@ -4,6 +4,10 @@ pub table Side | label: Str {
   sitter       | "Sitter"
 }
 
+pub fn Side.other(self) -> Side {
+  if self is :owner { :sitter } else { :owner }
+}
+
 pub type Action =
   | manage  // Edit the details, invite the sitter or delete the stay.
   | decide  // Change the terms, or answer a request.

@@ -140,6 +140,18 @@ dialog.purchase { width: 54rem; max-width: calc(100vw - 1.5rem) }
 @media (min-width: 50rem) { .halves { grid-template-columns: minmax(0, 1fr) minmax(0, 1fr) } }
 .uploads:empty { display: none }
 
+/* The balance and the payments */
+.settling { align-items: start }
+.balance h2, .payment :is(h3, p) { margin: 0 }
+.balance dt, .payment h3, .who-owes { overflow-wrap: anywhere }
+.balance dd { flex: none }
+.who-owes p { margin: 0 }
+.who-owes .muted { font-size: 0.9em }
+.balance .who-owes { padding-top: 0.75rem; border-top: 1px solid var(--border) }
+.balance .who-owes strong { font: 600 1.3rem var(--font-heading) }
+.payment { --gap: 0.5rem }
+.struck { color: var(--muted-foreground); text-decoration: line-through }
+
 /* The discussion */
 .reading { max-width: 44rem }
 .history { display: grid; gap: 1rem; margin: 0; padding: 0; list-style: none }

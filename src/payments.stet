@@ -6,8 +6,10 @@ import /share/events { Deed, Event }
 import /share/parties { Side }
 import ./access
 import ./history
-import ./model/payment { Payment, Status, Step, Transfer }
+import ./model/payment { Payment, Status, Transfer }
 import ./state { State }
+
+pub type Step = payment.Step
 
 // `may` is what the reader can do to it.
 pub data ListedPayment {

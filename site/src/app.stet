@@ -4,6 +4,7 @@ import calls { CallError }
 import site
 import ./layout { Layout }
 import ./account_screen
+import ./balance_screen
 import ./discussion
 import ./home_screen
 import ./new_stay_screen

@@ -10,6 +10,7 @@ import ./wording
 table Tab    | label: Str {
   overview   | "Permissions"
   sheet      | "Expense sheet"
+  balance    | "Balance"
   discussion | "Discussion"
 }
 

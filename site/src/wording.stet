@@ -3,7 +3,9 @@ import locale
 import time
 import ../../share/events { Event }
 import ../../share/money { Money }
+import ../../share/parties { Side }
 import ../../share/stage { Stage }
+import ../../src/sheet { Debt }
 import ../../src/stays { Heading }
 
 pub fn dates(first_day: time.Date, last_day: time.Date) -> Text {
@@ -21,6 +23,23 @@ pub fn percent(part: Money, whole: Money) -> F64 {
 pub fn company(stay: Heading) -> Text {
   if stay.side is :sitter { return "You're sitting for {stay.owner}" }
   if stay.sitter is some(sitter) { "{sitter} is sitting for you" } else { "No sitter yet" }
+}
+
+pub fn name(stay: Heading, side: Side) -> Text {
+  if side is :owner { stay.owner } else { stay.sitter else "the sitter" }
+}
+
+pub fn debt(stay: Heading, owed: Debt) -> Text {
+  (owner, sitter) = (name(stay, :owner), name(stay, :sitter))
+  match owed {
+    :nothing => "Nothing is owed"
+    :owner_owes(amount) => "{owner} owes {sitter} {money(stay, amount)}"
+    :sitter_owes(amount) => "{sitter} owes {owner} {money(stay, amount)}"
+  }
+}
+
+pub fn without_unapproved(stay: Heading, owed: Debt) -> Text {
+  "Without the unapproved parts: {debt(stay, owed)}"
 }
 
 pub fn moment(at: Moment) -> Text {
