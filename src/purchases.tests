@@ -335,6 +335,7 @@ test "changing who paid is a correction, but changes no verdict or mark" with te
     [line] = olive.send(Server.sheet.get(id)).lines else panic("there's one purchase")
     expect line.purchase.paid_by is :owner and line.split.within_limit == 150
     expect not line.is_entered_late
+      and tab.texts(css(".who-owes p")) == ["Nothing is owed if accepted"]
 
     sam.send(Server.review.hand_in(id))
     saved = Entry.of(line.purchase)

@@ -7,6 +7,7 @@ import ./history
 import ./invitations { olive_and_sam }
 import ./main { play }
 import ./model/samples { sample_details, vet_ask }
+import ./payments { paid_by }
 import ./purchases { bought_now, spend_in_every_group }
 import ./receipts { attach_pdf }
 import ./requests
@@ -59,6 +60,7 @@ test "an owner returns one part, the sitter offers to pay some of it, and the ow
     owner.click("Cancel")
     owner.click("Accept the sheet")
     expect owner.has_text(css("dialog"), "You agree that the owner's share is $449.75.")
+    expect owner.has_text(css("dialog"), "Without the unapproved parts: Olive owes Sam $422.50.")
     owner.click("Accept")
     expect becomes_true(5s, () => sitter.is_visible("The owner's share"))
     expect sitter.texts(css(".sums dd")) == ["$422.50", "$37.25", "−$10.00", "$449.75"]
@@ -218,6 +220,63 @@ test "the notes leave the sitter's screens when the sheet is accepted, and all e
     expect sam.get("/receipts/{id}/1").contains("the kibble's receipt")
     sam.send(Server.history.write(id, none, "Thanks!"))
     expect olive.open_tab("/stays/{id}").is_visible("Alarm 4821")
+  })
+}
+
+test "a payment doesn't stop an acceptance, and those after it neither show nor lose the notes"
+    with test_tabs {
+  play(() => {
+    (olive, sam, id) = olive_and_sam()
+    with_notes = Details { ..sample_details(), instructions: "Alarm 4821" }
+    _ = olive.send(Server.stays.describe(id, Edit.of(sample_details(), with_notes)))
+    _ = sam.send(Server.purchases.record(id, bought_now("Vet bill", :vet, 150)))
+    sam.send(Server.review.hand_in(id))
+    owner = olive.open_tab("/stays/{id}/sheet")
+    sam.send(paid_by(:owner, id, 100))
+    expect becomes_true(5s, () => owner.is_visible("Olive owes Sam $50.00 if accepted"))
+    owner.click("Accept the sheet")
+    expect owner.has_text(css("dialog"), "You agree that the owner's share is $150.00.")
+    expect owner.has_text(css("dialog"), "Olive owes Sam $50.00 if accepted")
+    owner.click("Accept")
+    expect owner.texts(css(".who-owes p")) == ["Olive owes Sam $50.00"]
+
+    (accepted, since) = (sam.send(Server.sheet.get(id)), checkpoint())
+    olive.send(paid_by(:owner, id, 50))
+    for reply in [
+      sam.post_call(Server.payments.take_step(id, 1, :confirm)),
+      sam.post_call(paid_by(:sitter, id, 1)),
+      sam.post_call(Server.payments.take_step(id, 2, :cancel)),
+      sam.post_call(Server.payments.list(id)),
+      sam.post_call(Server.sheet.get(id)),
+      sam.post_call(Server.stays.heading(id)),
+      sam.post_call(Server.stays.mine()),
+      sam.post_call(Server.history.list(id, none, none)),
+    ] {
+      expect reply.status() == 200 and not reply.contains("Alarm")
+    }
+
+    settled = sam.send(Server.sheet.get(id))
+    expect settled.balance.is_settled
+    expect sheet.Sheet { ..settled, balance: accepted.balance } == accepted
+    expect olive.open_tab("/stays/{id}").is_visible("Alarm 4821")
+    olive.send(Server.payments.take_step(id, 1, :cancel))
+    expect sam.send(Server.sheet.get(id)) == accepted and not accepted.balance.is_settled
+    wait(5s)
+    expect not since.outgoing_calls("MAIL sam@example.com").any(mail => mail.contains("Alarm"))
+  })
+}
+
+test "nor does one that's recorded while the owner is confirming or returning" with test_tabs {
+  play(() => {
+    (olive, sam, id) = handed_in()
+    (first, second) =
+      each(("Accept the sheet", "Accept"), ("Return unapproved parts", "Return them"))
+    owner = olive.open_tab("/stays/{id}/sheet")
+    owner.click(first)
+    sam.send(paid_by(:owner, id, 100))
+    expect becomes_true(5s, () => owner.screen().contains("Olive owes Sam $359.75"))
+    owner.click(second)
+    expect seen_stage(sam, id).value is :accepted(_) | :returned(_, _)
   })
 }
 

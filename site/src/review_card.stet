@@ -5,6 +5,7 @@ import ../../share/stage { Stage }
 import ../../src/review
 import ../../src/sheet { Sheet }
 import ../../src/stays { Heading }
+import ./balance_views { WhoOwes }
 import ./parts { FormButtons, NoteField }
 import ./wording
 
@@ -18,6 +19,10 @@ pub view ReviewCard(stay: Heading, sheet: Sheet) {
       <blockquote class="typed">"{stay.owner}: {note}"</blockquote>
     }
     <Sums stay={stay} sheet={sheet}/>
+    <div class="standing">
+      <WhoOwes stay={stay} balance={sheet.balance}/>
+      <a href="/stays/{stay.id}/balance">"See the whole sum"</a>
+    </div>
     <div class="row">
       if stay.may.has(:record) {
         <button on.click={await Server.review.hand_in(stay.id)}>"Hand in the sheet"</button>
@@ -37,8 +42,7 @@ view OwnerButtons(stay: Heading, sheet: Sheet) {
   <button
     class="primary"
     on.click={
-      share = wording.money(stay, sheet.settlement.owner_share)
-      detail = "You agree that the owner's share is {share}. The sheet can't be changed afterward."
+      detail = what_accepting_means(stay, sheet)
       if await dialog.confirm("Accept the sheet?", detail: detail, accept: "Accept") {
         await Server.review.accept(stay.id, @decision.seen)
       }
@@ -52,6 +56,17 @@ view OwnerButtons(stay: Heading, sheet: Sheet) {
   if @is_returning {
     <ReturnDialog stay={stay} sheet={sheet} seen={@decision.seen} on.close={@is_returning = false}/>
   }
+}
+
+fn what_accepting_means(stay: Heading, sheet: Sheet) -> Text {
+  share = wording.money(stay, sheet.settlement.owner_share)
+  var text = "You agree that the owner's share is {share}. The sheet can't be changed afterward."
+  text.add(" {wording.debt(stay, sheet.balance.debt)} if accepted, with the payments so far.")
+  if sheet.balance.without_unapproved is some(debt) {
+    text.add(" {wording.without_unapproved(stay, debt)}.")
+  }
+
+  text
 }
 
 fn next_step(stay: Heading, sheet: Sheet) -> Text {
