@@ -12,6 +12,7 @@ import /share/terms { Terms }
 import ./access
 import ./account
 import ./history
+import ./model/balance { Balance }
 import ./model/lines
 import ./model/stay { DatedTerms, Stay }
 import ./state { State }
@@ -50,7 +51,8 @@ export mutation delete(user: User, edit db: State, id: Text) {
   for key in db.history.all().under(id).keys() { db.history.remove(key) }
 }
 
-// What heads each of a stay's screens. `side`, `may` and `hides_notes` are the reader's.
+// What heads each of a stay's screens. `side`, `may`, `hides_notes` and `payments_to_answer` are
+// the reader's.
 pub data Heading {
   key id: Text,
   side: Side,
@@ -62,6 +64,7 @@ pub data Heading {
   sitter: Text?,
   invited: Text?,
   stage: Stage,
+  payments_to_answer: Int,
 }
 
 fn heading_of(db: State, opened: access.Opened) -> Heading {
@@ -77,6 +80,7 @@ fn heading_of(db: State, opened: access.Opened) -> Heading {
     sitter: stay.sitter_id.map(sitter_id => account.name_of(db, sitter_id)),
     invited: stay.invited,
     stage: stay.stage,
+    payments_to_answer: opened.payments(db).count(it => it.steps_for(opened.side).has(:confirm)),
   }
 }
 
@@ -85,21 +89,21 @@ export query heading(user: User, db: State, id: Text) -> Heading {
 }
 
 // `waiting` is the number of requests that are still waiting for an answer.
-pub data Summary { heading: Heading, totals: Split, waiting: Int }
+pub data Summary { heading: Heading, totals: Split, waiting: Int, balance: Balance }
 
 // Those that aren't settled come first, and then the ones that start latest.
 export query mine(user: User, db: State, now: Now) -> List<Summary> {
   summaries = access.stay_ids(db, user).map(id => summary_of(db, access.open(db, user, id), now))
-  summaries.sorted_by(
-    it => (it.heading.stage is :accepted(_), -it.heading.details.first_day.day_number())
-  )
+  summaries.sorted_by(it => (it.balance.is_settled, -it.heading.details.first_day.day_number()))
 }
 
 fn summary_of(db: State, opened: access.Opened, now: Moment) -> Summary {
   stay = opened.stay
+  judged = lines.of(stay)
   Summary {
     heading: heading_of(db, opened),
-    totals: lines.totals(lines.of(stay)),
+    totals: lines.totals(judged),
     waiting: stay.requests.count(request => request.standing_at(stay.present(now)) is :waiting),
+    balance: balance.of(judged, opened.payments(db), stay.stage),
   }
 }

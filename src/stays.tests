@@ -1,10 +1,11 @@
 import test_tabs { css }
-import server/scenarios { anonymous }
+import server/scenarios { anonymous, becomes_true }
 import ./account { joined }
 import ./invitations { address, olive_and_sam, start_stay }
 import ./main { play }
-import ./model/samples { sample_details, sample_terms, vet_ask }
-import ./purchases { spend_in_every_group }
+import ./model/samples { march, sample_details, sample_terms, vet_ask }
+import ./payments { paid_by }
+import ./purchases { bought_now, spend_in_every_group }
 import ./requests
 import ./review { seen_stage }
 
@@ -91,9 +92,53 @@ test "the list says what's spent and what's waiting, with a settled stay last" w
     sam.send(Server.review.accept(swapped, seen_stage(sam, swapped)))
 
     tab = olive.open_tab("/")
-    expect tab.texts(css(".stay-card p + p"))
+    expect tab.texts(css(".stay-card hgroup p + p"))
       == ["Sam is sitting for you", "You're sitting for Sam"]
     expect tab.texts(css(".stay-card .total")) == ["$459.75 spent", "$0.00 spent"]
-    expect tab.texts(css(".stay-card .badge")) == ["1 request waiting", "Sheet accepted"]
+    expect tab.texts(css(".stay-card .badge")) == ["1 request waiting", "Settled"]
+    expect tab.texts(css(".who-owes p")) == [
+      "Olive owes Sam $459.75 if accepted",
+      "Without the unapproved parts: Olive owes Sam $422.50",
+      "Nothing is owed",
+    ]
+  })
+}
+
+test "an accepted stay only goes last once it's settled, and tells whoever has a payment to answer"
+    with test_tabs {
+  play(() => {
+    (olive, sam, id) = olive_and_sam()
+    var earlier = sample_plan()
+    earlier.details = Details {
+      ..earlier.details,
+      home: "Old Barn",
+      first_day: march(1).plus_days(-9) else panic("it exists"),
+    }
+
+    _ = olive.send(Server.stays.create(earlier))
+    _ = sam.send(Server.purchases.record(id, bought_now("Kibble", :pet_food, 42)))
+    sam.send(Server.review.hand_in(id))
+    olive.send(Server.review.accept(id, seen_stage(olive, id)))
+    olive.send(paid_by(:owner, id, 42))
+
+    (owner, sitter) = (olive.open_tab("/"), sam.open_tab("/"))
+    expect owner.texts(css(".stay-card h3")) == ["Rose Cottage", "Old Barn"]
+    for tab in [owner, sitter] {
+      expect tab.texts(css(".who-owes p")) == ["Olive owes Sam $42.00"]
+    }
+
+    expect owner.texts(css(".stay-card .badge")) == ["Sheet accepted"]
+    expect sitter.texts(css(".stay-card .badge"))
+      == ["Sheet accepted", "1 payment awaits your answer"]
+
+    // The mail's link leads to this screen.
+    sitter.click("Rose Cottage")
+    sitter.click("See the payments")
+    sitter.click("Confirm $42.00 from Olive")
+    sitter.click("Confirm it")
+    expect becomes_true(5s, () => owner.texts(css(".stay-card .badge")) == ["Settled"])
+    expect owner.texts(css(".stay-card h3")) == ["Old Barn", "Rose Cottage"]
+    sitter.click("Your stays")
+    expect sitter.texts(css(".stay-card .badge")) == ["Settled"]
   })
 }

@@ -2,6 +2,7 @@
 import icons { Icon }
 import ../../src/invitations
 import ../../src/stays { Summary }
+import ./balance_views { WhoOwes }
 import ./invitation_cards { InvitationCard }
 import ./layout { Shell }
 import ./parts { StageBadge }
@@ -52,8 +53,16 @@ view StayCard(summary: Summary) {
             "{summary.waiting.with_noun("request", "requests")} waiting"
           </span>
         }
-        <StageBadge stage={@stay.stage}/>
+        if summary.balance.is_settled {
+          <span class="badge success">"Settled"</span>
+        } else {
+          <StageBadge stage={@stay.stage}/>
+        }
       </span>
     </div>
+    if @stay.sitter is not none { <WhoOwes stay={@stay} balance={summary.balance}/> }
+    if @stay.payments_to_answer > 0 {
+      <div><span class="badge warning">{wording.payments_to_answer(@stay)}</span></div>
+    }
   </li>
 }

@@ -7,6 +7,7 @@ import ../../src/requests
 import ../../src/stays
 import ./request_list { RequestList }
 import ./stay_layout { StayLayout }
+import ./wording
 
 view Overview(id: Text) at "/stays/{id}" in StayLayout {
   live stay = await Server.stays.heading(id)
@@ -25,6 +26,13 @@ view Overview(id: Text) at "/stays/{id}" in StayLayout {
       <span>
         "{@stay.owner} has returned parts of the sheet. "
         <a href="/stays/{id}/sheet">"See which"</a>
+      </span>
+    </p>
+  }
+  if @stay.payments_to_answer > 0 {
+    <p class="alert warning">
+      <span>
+        "{wording.payments_to_answer(@stay)}. " <a href="/stays/{id}/balance">"See the payments"</a>
       </span>
     </p>
   }

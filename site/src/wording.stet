@@ -42,6 +42,10 @@ pub fn without_unapproved(stay: Heading, owed: Debt) -> Text {
   "Without the unapproved parts: {debt(stay, owed)}"
 }
 
+pub fn payments_to_answer(stay: Heading) -> Text {
+  "{stay.payments_to_answer.with_noun("payment awaits", "payments await")} your answer"
+}
+
 pub fn moment(at: Moment) -> Text {
   "{locale.moment_date(at, :month_and_day)}, {locale.moment_time(at)}"
 }
