@@ -56,6 +56,14 @@ fieldset[name=code] { display: contents }
 .bar { display: block; width: 100%; height: 0.4rem; border-radius: 1rem; overflow: hidden; background: var(--muted) }
 .bar rect { fill: var(--group) }
 
+/* A stay's four tabs have to fit a phone. */
+@media (max-width: 26rem) {
+  [role=tablist] { gap: 0.5rem; justify-content: space-between }
+  [role=tab] { font-size: 0.93em }
+}
+
+dialog.confirm p { white-space: pre-line }
+
 /* A stay's first screen */
 .overview { display: grid; gap: 1.5rem; align-items: start }
 @media (min-width: 56rem) { .overview { grid-template-columns: minmax(0, 1fr) 22rem } }

@@ -316,7 +316,7 @@ test "a purchase that's charged to the owner uses the same limit, and the sheet 
     expect owner.texts(css("td .tag"))
       == ["$200.00 within the limit", "$60.00 unapproved", "Unapproved"]
     owner.click("Scan")
-    expect owner.has_text(css("dialog .titled"), "charged to the owner")
+    expect owner.is_visible("This was charged to the owner.")
     expect owner.texts(css(".deed"))[1].ends_with(", charged to the owner)")
   })
 }

@@ -32,6 +32,7 @@ pub view PurchaseDialog(stay: Heading, line: Line, has_receipt: Bool, on.close) 
       <div class="halves">
         <div class="stack">
           <Verdict stay={stay} line={line}/>
+          <p class="muted">"This was {events.who_paid(line.purchase.paid_by)}."</p>
           <Receipt stay={stay} purchase_id={@id} is_attached={has_receipt}/>
           if stay.may.has(:record) {
             if line.split.unapproved > 0 { <OfferForm stay={stay} purchase_id={@id}/> }
@@ -53,7 +54,6 @@ view Title(stay: Heading, line: Line, on.close) {
       <h2>{@cost.purpose}</h2>
       <small class="muted">
         "{@cost.category.label} · bought {locale.date_time(@cost.bought_at)}"
-        " · {events.who_paid(line.purchase.paid_by)}"
       </small>
     </div>
     <div class="row">

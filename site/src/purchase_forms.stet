@@ -103,7 +103,7 @@ view EntryFields(stay: Heading, edit entry: Draft<Entry>, is_new: Bool) {
 
   // Neither is chosen at first, since the time decides which permission applies.
   <fieldset>
-    <legend>"When did you pay?"</legend>
+    <legend>"When did you buy it?"</legend>
     if is_new {
       <div class="row choices">
         <label><input type="radio" value="just_now" checked={edit @entry.when}/>"Just now"</label>

@@ -61,9 +61,9 @@ view OwnerButtons(stay: Heading, sheet: Sheet) {
 fn what_accepting_means(stay: Heading, sheet: Sheet) -> Text {
   share = wording.money(stay, sheet.settlement.owner_share)
   var text = "You agree that the owner's share is {share}. The sheet can't be changed afterward."
-  text.add(" {wording.debt(stay, sheet.balance.debt)} if accepted, with the payments so far.")
+  text.add("\n\n{wording.debt(stay, sheet.balance.debt)} if accepted, with the payments so far.")
   if sheet.balance.without_unapproved is some(debt) {
-    text.add(" {wording.without_unapproved(stay, debt)}.")
+    text.add("\n\n{wording.without_unapproved(stay, debt)}.")
   }
 
   text
