@@ -96,6 +96,21 @@ pub fn stay_to(db: State, user: User, id: Str, action: Action) -> Stay {
   opened.stay
 }
 
+// Either of the two may deal with payments, at any stage, once there are two.
+pub fn open_to_pay(db: State, user: User, id: Str) -> Opened {
+  claim succeeds
+    == (db.stay(id) is some(saved)
+      and saved.sitter_id is some(sitter_id)
+      and (user.id == saved.owner_id or user.id == sitter_id))
+
+  opened = open(db, user, id)
+  if opened.stay.sitter_id is none {
+    fail calls.invalid("You can record a payment once your sitter has accepted.")
+  }
+
+  opened
+}
+
 // An account's email address, if its holder has shown that it's theirs.
 pub fn address_of(members: Members, user_id: Str) -> Text? {
   // The rules rely on this too, so only this claim would notice a mistake in it.

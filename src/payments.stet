@@ -1,6 +1,5 @@
 // Recording money that changed hands, and answering. Only a payment's status ever changes, so an id
 // is enough to answer by. Payments are saved apart from the stay, and work at every stage.
-import calls
 import server/backend { Tx, User }
 import /share/events { Deed, Event }
 import /share/parties { Side }
@@ -41,11 +40,9 @@ export query list(user: User, db: State, stay_id: Text) -> List<ListedPayment> {
 }
 
 export mutation record(user: User, edit db: State, edit tx: Tx, stay_id: Text, transfer: Transfer) {
-  opened = access.open(db, user, stay_id)
-  if opened.stay.sitter_id is none {
-    fail calls.invalid("You can record a payment once your sitter has accepted.")
-  }
+  claim if succeeds { db.payments_in(stay_id).last()?.transfer == transfer }
 
+  opened = access.open_to_pay(db, user, stay_id)
   var payments = opened.payments(db)
   payment.record(edit payments, transfer, opened.side, tx.now)
   db.save_payments(stay_id, payments)
@@ -62,7 +59,9 @@ export mutation take_step(
   id: Size,
   step: Step,
 ) {
-  opened = access.open(db, user, stay_id)
+  claim if succeeds { db.payments_in(stay_id).get(id)?.status == step.leads_to }
+
+  opened = access.open_to_pay(db, user, stay_id)
   var payments = opened.payments(db)
   payment.take_step(edit payments, id, step, opened.side)
   amount = payments[id].transfer.amount

@@ -87,13 +87,14 @@ export mutation correct(
   saved = copy stay.purchase(id)
   entry = typed.over(Entry.of(saved))
   cost = entry.cost(stay, tx.now)
-  if cost != saved.cost or entry.paid_by != saved.paid_by {
+  corrected = Purchase { ..saved, cost, paid_by: entry.paid_by }
+  if corrected != saved {
     spending.correct(edit stay, id, cost, entry.paid_by, tx.now)
-    deed = Deed { event: :corrected(bought(saved), bought(stay.purchase(id))), purchase_id: id }
+    deed = Deed { event: :corrected(bought(saved), bought(corrected)), purchase_id: id }
     history.commit(edit db, edit tx, stay_id, stay, deed)
   }
 
-  Entry.of(stay.purchase(id))
+  Entry.of(corrected)
 }
 
 export mutation remove(

@@ -32,14 +32,18 @@ view BalanceScreen(id: Text) at "/stays/{id}/balance" in StayLayout {
           if @stay.sitter is none {
             <p>"You can record a payment once your sitter has accepted."</p>
           } else {
-            <p>"No payments yet. Record cash that was left, or any money that one of you gave the other."</p>
+            <p>
+              "No payments yet. Record cash that was left, or any money that one of you gave the other."
+            </p>
           }
         </div>
       }
       for listed in @all { <PaymentCard stay={@stay} listed={listed}/> }
     </div>
   </div>
-  if @is_recording { <PaymentDialog stay={@stay} on.close={@is_recording = false}/> }
+  if @is_recording {
+    <PaymentDialog stay={@stay} on.close={@is_recording = false}/>
+  }
 }
 
 view PaymentDialog(stay: Heading, on.close) {
@@ -60,8 +64,12 @@ view PaymentDialog(stay: Heading, on.close) {
       // Neither is chosen at first, since only the payer could undo a mistake.
       <fieldset name="payer">
         <legend>"Who paid?"</legend>
-        <label><input type="radio" name="payer" value={stay.side.name} required/>"I paid {@other}"</label>
-        <label><input type="radio" name="payer" value={stay.side.other().name}/>"{@other} paid me"</label>
+        <label>
+          <input type="radio" name="payer" value={stay.side.name} required/>"I paid {@other}"
+        </label>
+        <label>
+          <input type="radio" name="payer" value={stay.side.other().name}/>"{@other} paid me"
+        </label>
         <small class="muted">
           "What you paid counts once {@other} confirms it. What you received counts at once, and only {@other} can cancel it."
         </small>
@@ -81,7 +89,9 @@ view PaymentCard(stay: Heading, listed: ListedPayment) {
   <article class="card stack payment" class.attention={listed.may.has(:confirm)}>
     <div class="row">
       <h3>"{@payer} to {@receiver}"</h3>
-      <strong class="amount end" class.struck={listed.status is :denied | :cancelled}>{@amount}</strong>
+      <strong class="amount end" class.struck={listed.status is :denied | :cancelled}>
+        {@amount}
+      </strong>
     </div>
     <small class="muted">
       "Recorded by {wording.name(stay, listed.recorded_by)}, {wording.moment(listed.recorded_at)}"
@@ -89,7 +99,9 @@ view PaymentCard(stay: Heading, listed: ListedPayment) {
     if not listed.transfer.note.is_blank() { <p class="typed">{listed.transfer.note}</p> }
     <div class="row">
       match listed.status {
-        :waiting if listed.may.has(:confirm) => <span class="badge warning">"Awaits your answer"</span>
+        :waiting if listed.may.has(:confirm) => <span class="badge warning">
+          "Awaits your answer"
+        </span>
         :waiting => <span class="badge warning">"Waiting for {@receiver}"</span>
         :counted => <span class="badge success">"Counted"</span>
         :denied => <span class="badge danger">"Denied"</span>
@@ -129,7 +141,8 @@ table verb(step: Step) -> Str {
 
 fn consequence(step: Step, payer: Str) -> Text {
   match step {
-    :confirm => "You're saying that you received it. It then counts, and only {payer} can cancel it."
+    :confirm =>
+      "You're saying that you received it. It then counts, and only {payer} can cancel it."
     :deny => "You're saying that you didn't receive it. This can't be undone."
     :cancel => "It won't count toward the balance. This can't be undone."
   }

@@ -2,6 +2,7 @@
 import /share/money { Money }
 import /share/parties { Side }
 import /share/stage { Stage }
+import ./fair_payments
 import ./lines { Line }
 import ./payment { Payment }
 import ./settling
@@ -87,4 +88,22 @@ spec fn given_by(payer: Side, payments: [Payment]) -> Money {
   } else {
     0
   })
+}
+
+// Whatever someone does with the payments, they can't add to what they count as having given, or
+// take from what they count as having received. So the balance never moves in their favor.
+pub proof fn no_step_favors_its_author(was: [Payment], will_be: [Payment], by: Side, now: Moment) {
+  require fair_payments.is_fair(was, will_be, by, now)
+  claim every payer: Side {
+    if payer == by {
+      given_by(payer, will_be) <= given_by(payer, was)
+    } else {
+      given_by(payer, will_be) >= given_by(payer, was)
+    }
+  }
+
+  if will_be.size > 0 {
+    last = will_be.size - 1
+    no_step_favors_its_author(was[..min(was.size, last)], will_be[..last], by, now)
+  }
 }

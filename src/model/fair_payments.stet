@@ -6,7 +6,8 @@ import ./payment { Payment }
 pub fn is_fair(was: [Payment], will_be: [Payment], by: Side, now: Moment) -> Bool {
   will_be.size >= was.size and every i, payment in will_be {
     if was.get(i) is some(earlier) {
-      payment == Payment { ..earlier, status: payment.status } and moves_in_turn(earlier, payment, by)
+      payment == Payment { ..earlier, status: payment.status }
+        and moves_in_turn(earlier, payment, by)
     } else {
       is_recorded_truly(payment, by, now)
     }
@@ -16,7 +17,11 @@ pub fn is_fair(was: [Payment], will_be: [Payment], by: Side, now: Moment) -> Boo
 fn is_recorded_truly(payment: Payment, by: Side, now: Moment) -> Bool {
   payment.recorded_by == by
     and payment.recorded_at == now
-    and if by == payment.transfer.payer { payment.status is :waiting } else { payment.status is :counted }
+    and if by == payment.transfer.payer {
+      payment.status is :waiting
+    } else {
+      payment.status is :counted
+    }
 }
 
 fn moves_in_turn(was: Payment, will_be: Payment, by: Side) -> Bool {

@@ -74,6 +74,8 @@ pub fn correct(edit stay: Stay, id: Int, cost: Cost, paid_by: Side, now: Moment)
     }
   }
 
+  claim identical(stay, Stay { ..old stay, purchases: stay.purchases, changed_at: stay.changed_at })
+
   // Changing only who paid leaves every verdict, and the times that "Entered late" goes by.
   claim if succeeds and (old stay).purchases.first_where(it => it.id == id)?.cost == cost {
     fair_changes.keeps_verdicts(old stay, stay) and every i, purchase in (old stay).purchases {
@@ -94,7 +96,7 @@ pub fn correct(edit stay: Stay, id: Int, cost: Cost, paid_by: Side, now: Moment)
     fail calls.invalid("This was on the sheet before that time, so it can't have been bought then.")
   }
 
-  // Mending a typo mustn't make the purchase look as if it was entered late.
+  // Mending a typo, or who paid, mustn't make the purchase look as if it was entered late.
   is_only_renamed = cost == Cost { ..saved.cost, purpose: cost.purpose }
   recorded_at = if is_only_renamed { saved.recorded_at } else { at }
   stay.purchases[position] = Purchase { ..saved, cost, recorded_at, first_recorded_at, paid_by }
@@ -122,6 +124,10 @@ spec fn may_be_entered(stay: Stay, cost: Cost, now: Moment) -> Bool {
 }
 
 fn check_cost(stay: Stay, cost: Cost) {
+  claim succeeds
+    == (cost.bought_at <= stay.changed_at
+      and every id in cost.request_ids { stay.requests.get(id)?.ask.category == cost.category })
+
   if cost.bought_at > stay.changed_at {
     fail calls.invalid("That time hasn't come yet. Record a purchase once you've made it.")
   }
