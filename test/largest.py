@@ -1,4 +1,4 @@
-"""Posts 200 requests and 500 purchases, and checks the sheet before and after a restart."""
+"""Posts 200 requests, 500 purchases and 200 payments, and checks the sheet before and after a restart."""
 import sys
 import tempfile
 import urllib.error
@@ -15,12 +15,21 @@ def fill(owner, sitter):
         owner("requests/approve", stay_id=stay, id=number, amount=5, note="n" * 1000)
     for number in range(500):
         sitter("purchases/record", stay_id=stay, entry=entry(number))
+    for number in range(100):
+        owner("payments/record", stay_id=stay, transfer=transfer("owner"))
+        sitter("payments/take_step", stay_id=stay, id=number * 2, step="confirm")
+        sitter("payments/record", stay_id=stay, transfer=transfer("sitter"))
     return stay
+
+
+def transfer(payer):
+    return {"payer": payer, "amount": 1_000_000, "note": "\N{BANKNOTE WITH DOLLAR SIGN}" * 1000}
 
 
 def entry(number):
     ids = [(number * 10 + i) % 200 for i in range(10)]
-    return {"purpose": "p" * 120, "category": "vet", "amount": 9, "when": "just_now", "request_ids": ids}
+    cost = {"purpose": "p" * 120, "category": "vet", "amount": 9, "when": "just_now", "request_ids": ids}
+    return {**cost, "paid_by": "owner" if number < 100 else "sitter"}
 
 
 def settle(owner, sitter, stay):
@@ -35,10 +44,18 @@ def settle(owner, sitter, stay):
     for id in ids:
         sitter("review/offer_to_pay", stay_id=stay, id=id, amount=float(parts[id]))
     assert owner("sheet/get", stay_id=stay)["settlement"]["owner_share"] == 2000
+    sitter("review/hand_in", stay_id=stay)
+    owner("review/accept", stay_id=stay, seen=owner("sheet/get", stay_id=stay)["stage"])
+    for number in range(100):
+        owner("payments/take_step", stay_id=stay, id=number * 2 + 1, step="confirm")
+    assert len(sitter("payments/list", stay_id=stay)) == 200
+    assert sitter("stays/mine")[0]["balance"]["debt"] == {"owner_owes": 2000 - 900}
 
 
 def check(owner, stay):
-    totals = owner("sheet/get", stay_id=stay)["totals"]
+    sheet = owner("sheet/get", stay_id=stay)
+    assert sheet["balance"]["debt"] == {"sitter_owes": 100_000_000 + 900 - 4500}, sheet["balance"]
+    totals = sheet["totals"]
     expected = {"within_limit": 1000, "approved": 1000, "after_silence": 0, "unapproved": 2500}
     assert {group: Decimal(amount) for group, amount in totals.items()} == expected, totals
 
