@@ -1,4 +1,4 @@
-// What describes a stay. None of it affects how a purchase is judged.
+// What describes a stay. Only its last day affects how a purchase is judged.
 import time
 
 pub type HomeName = Text
@@ -12,3 +12,7 @@ pub data Details {
   last_day: time.Date,
   instructions: Instructions = "",
 } where first_day <= last_day, "The last day can't come before the first."
+
+// The home's time zone isn't known, so a stay is over once its last day has ended everywhere.
+// That's at noon UTC on the next day.
+pub fn over_at(last_day: time.Date) -> Moment { last_day.start_of_day() + 36h }

@@ -1,4 +1,5 @@
 // The things that happen in a stay, and the words for them in its history.
+import time
 import ./money { Money }
 import ./parties { Side }
 import ./terms { Category, Terms, Wait }
@@ -36,16 +37,23 @@ pub type Event =
   | confirmed(amount: Money)
   | denied(amount: Money)
   | cancelled(amount: Money)
+  | changed_last_day(from: time.Date, to: time.Date)
 
 // `note` is what the person said as they did it, and `purchase_id` is what it concerns.
 pub data Deed { event: Event, note: Note = "", purchase_id: Int? = none }
 
 // Completes a sentence that begins with the person's name.
-pub fn Event.words(self, money: fn(Money) -> Text, moment: fn(Moment) -> Text) -> Text {
+pub fn Event.words(
+  self,
+  money: fn(Money) -> Text,
+  moment: fn(Moment) -> Text,
+  date: fn(time.Date) -> Text,
+) -> Text {
   match self {
     :planned(terms) => "planned the stay: {new_terms(terms, money)}"
     :joined => "agreed to look after the home"
     :changed_terms(from, to) => "changed {differences(from, to, money)}"
+    :changed_last_day(from, to) => "changed the last day from {date(from)} to {date(to)}"
     :asked(purpose, amount, :until_answered) =>
       "asked for {money(amount)} more, for “{purpose}”, which needs the owner's answer"
     :asked(purpose, amount, _) => "asked for {money(amount)} more, for “{purpose}”"

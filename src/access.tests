@@ -11,7 +11,7 @@ import ./invitations { address, olive_and_sam }
 import ./limits
 import ./main { play }
 import ./model/request { Ask }
-import ./model/samples { after, sample_details, sample_terms, vet_limit }
+import ./model/samples { after, march, sample_details, sample_terms, vet_limit }
 import ./model/payment { Transfer }
 import ./payments { paid_by }
 import ./people { invited }
@@ -189,6 +189,12 @@ fn owner_and_sitter(name: Str) -> List<TestClient> {
   sitter.send(Server.invitations.send(swapped, address(name)))
 
   _ = owner.send(Server.limits.change(ids[0], Edit.of(sample_terms(), vet_limit(50))))
+  details = plan_for(name).details
+  _ = owner.send(Server.stays.describe(ids[0], Edit.of(details, Details {
+    ..details,
+    last_day: march(1),
+  })))
+
   mend_a_mistake(sitter, ids[0])
   for id in ids[..4] { sitter.send(Server.review.hand_in(id)) }
   sitter.send(Server.review.take_back(ids[0]))

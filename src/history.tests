@@ -5,7 +5,7 @@ import /share/terms { Terms }
 import ./invitations { olive_and_sam }
 import ./limits
 import ./main { play }
-import ./model/samples { sample_terms, vet_ask }
+import ./model/samples { ending_on, march, sample_details, sample_terms, vet_ask }
 import ./payments { paid_by }
 import ./purchases { bought_now, spend_in_every_group }
 import ./requests
@@ -91,6 +91,8 @@ test "one person adds up to 3,000 entries a day, but can always refuse" {
     expect olive.send(Server.history.write(id, none, "Hello")) fails e
       and e.message.contains("tomorrow")
     expect olive.send(Server.stays.create(sample_plan())) fails e and e.kind is :invalid
+    moving = Server.stays.describe(id, Edit.of(sample_details(), ending_on(march(20))))
+    expect olive.send(moving) fails e and e.message.contains("tomorrow")
     for paying in [paid_by(:owner, id, 5), Server.payments.take_step(id, 0, :confirm)] {
       expect olive.send(paying) fails e and e.message.contains("tomorrow")
     }

@@ -30,22 +30,23 @@ Notices is jobs.Queue {
 
 // Purchases aren't mailed one by one, since the owner gets the whole sheet.
 table subject_for(event: Event) -> Str? {
-  :joined              => "Your sitter has accepted"
-  :changed_terms(_, _) => "The limits or the wait have changed"
-  :asked(_, _, _)      => "Your sitter is asking to spend more"
-  :approved(_, _)      => "Your request was approved"
-  :refused(_)          => "Your request was refused"
-  :withdrew(_)         => "A request was withdrawn"
-  :handed_in(_)        => "The expense sheet is ready for you"
-  :returned(_)         => "The expense sheet was returned"
-  :accepted(_)         => "The expense sheet was accepted"
-  :wrote(_)            => "You have a new message"
-  :paid(_)             => "A payment awaits your answer"
-  :received(_)         => "Your payment was received"
-  :confirmed(_)        => "Your payment was confirmed"
-  :denied(_)           => "Your payment was denied"
-  :cancelled(_)        => "A payment to you was cancelled"
-  else                 => none
+  :joined                 => "Your sitter has accepted"
+  :changed_terms(_, _)    => "The limits or the wait have changed"
+  :changed_last_day(_, _) => "The last day has changed"
+  :asked(_, _, _)         => "Your sitter is asking to spend more"
+  :approved(_, _)         => "Your request was approved"
+  :refused(_)             => "Your request was refused"
+  :withdrew(_)            => "A request was withdrawn"
+  :handed_in(_)           => "The expense sheet is ready for you"
+  :returned(_)            => "The expense sheet was returned"
+  :accepted(_)            => "The expense sheet was accepted"
+  :wrote(_)               => "You have a new message"
+  :paid(_)                => "A payment awaits your answer"
+  :received(_)            => "Your payment was received"
+  :confirmed(_)           => "Your payment was confirmed"
+  :denied(_)              => "Your payment was denied"
+  :cancelled(_)           => "A payment to you was cancelled"
+  else                    => none
 }
 
 // This is all that the proofs of `State.rules` need to know about queuing a notice.
@@ -69,7 +70,7 @@ pub fn tell_other_side(db: State, edit tx: Tx, stay_id: Str, stay: Stay, deed: D
 }
 
 fn describe(name: Str, stay: Stay, deed: Deed) -> Text {
-  words = deed.event.words(amount => "{amount} {stay.currency.code}", at => "{at}")
+  words = deed.event.words(amount => "{amount} {stay.currency.code}", at => "{at}", day => "{day}")
   var text = "{stay.details.home}: {name} {words}."
   if not deed.note.is_blank() { text.add("\n\n“{deed.note}”") }
   match deed.event {
@@ -77,6 +78,9 @@ fn describe(name: Str, stay: Stay, deed: Deed) -> Text {
       text.add("\n\nThis needs your answer. It isn't allowed unless you approve it.")
     :asked(_, _, wait) =>
       text.add("\n\nUnless you answer within {wait.label} of their asking, they may go ahead.")
+    :changed_last_day(_, _) => text.add(
+      "\n\nSilence allows nothing from noon UTC on the day after the last day. What you've already bought is judged as it was."
+    )
     :paid(_) => text.add("\n\nIt doesn't count unless you confirm it.")
     else => {}
   }

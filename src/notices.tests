@@ -1,11 +1,12 @@
 import calls { Edit }
 import server/scenarios { Checkpoint, becomes_true, checkpoint, kill, set_peer, start, wait }
+import /share/details { Details }
 import ./account { joined }
 import ./invitations { address, olive_and_sam }
 import ./limits
 import ./main { play }
 import ./model/request { Ask }
-import ./model/samples { sample_terms, vet_ask, vet_limit }
+import ./model/samples { march, sample_details, sample_terms, vet_ask, vet_limit }
 import ./purchases { bought_now }
 import ./requests
 import ./review { seen_stage }
@@ -52,6 +53,25 @@ test "with silence switched off, the mail says that a request needs the owner's 
     [to_olive] = mail_to("olive", since) else panic("she gets one mail")
     expect to_olive.contains("This needs your answer.")
     expect not to_olive.contains("within") and not to_olive.contains("go ahead")
+  })
+}
+
+test "a new last day is mailed and enters the history, and the other details do neither" {
+  play(() => {
+    (olive, sam, id) = olive_and_sam()
+    since = quiet_start()
+    edited = Details { ..sample_details(), first_day: march(2), instructions: "Alarm 4821" }
+    _ = olive.send(Server.stays.describe(id, Edit.of(sample_details(), edited)))
+    _ = olive.send(Server.stays.describe(id, Edit.of(edited, Details {
+      ..edited,
+      last_day: march(20),
+    })))
+
+    [to_sam] = mail_to("sam", since) else panic("he gets one mail")
+    expect to_sam.contains("Olive changed the last day from 2027-03-14 to 2027-03-20.")
+    expect to_sam.contains("noon UTC") and not to_sam.contains("Alarm")
+    expect sam.send(Server.history.list(id, none, none)).entries[..2].map(it => it.deed)
+      == [Deed { event: :changed_last_day(march(14), march(20)) }, Deed { event: :joined }]
   })
 }
 

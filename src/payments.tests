@@ -38,8 +38,11 @@ test "each step enters the history, and mails the other person" {
     expect statuses(each(olive, sam), id) == [:denied, :counted, :cancelled]
 
     entries = sam.send(Server.history.list(id, none, none)).entries[..6].reversed()
-    said =
-      entries.map(it => "{it.name} {it.deed.event.words(amount => "{amount} USD", at => "{at}")}")
+    said = entries.map(it => {
+      words = it.deed.event.words(amount => "{amount} USD", at => "{at}", day => "{day}")
+      "{it.name} {words}"
+    })
+
     expect said == [
       "Olive recorded paying 300.00 USD",
       "Sam confirmed receiving 300.00 USD",

@@ -146,15 +146,18 @@ pub State is saved_state.Stored {
     kept_count = tx.keeps_rule("each entry counts toward its author's daily limit", is_counted)
     proved require kept_count
 
-    // A purchase's time is the sitter's word, so the owner has to be able to see each edit.
+    // A purchase's time is the sitter's word, so the owner has to be able to see each edit. The
+    // sitter has to be able to see when the end of silence was moved.
     is_on_record = stays.all_changes(before.stays, (id, old_row, new_row) => {
       (some(old_stay), some(new_stay)) = (old_row, new_row) else return true
       reader = private_rows.read_as(id)
       (some(was), some(will_be)) = (old_stay.read(reader), new_stay.read(reader)) else return false
-      will_be.purchases == was.purchases or history.count_under(id) > before.history.count_under(id)
+      (will_be.purchases == was.purchases and will_be.details.last_day == was.details.last_day)
+        or history.count_under(id) > before.history.count_under(id)
     })
 
-    kept_record = tx.keeps_rule("each change to the purchases is in the history", is_on_record)
+    kept_record =
+      tx.keeps_rule("each change to the purchases or the last day is in the history", is_on_record)
     proved require kept_record
 
     own_receipts = receipts.all_changes(before.receipts, (key, _, _) => {

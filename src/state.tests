@@ -4,10 +4,11 @@ import /share/events { Event }
 import /share/parties { Side }
 import /share/stage { Stage }
 import ./model/decisions
+import ./model/last_day { DatedLastDay }
 import ./model/payment { Status, Transfer }
 import ./model/request { Approval, Refusal }
 import ./model/samples {
-  after, sample_stay, sample_terms, staffed_stay, vet_ask, vet_cost, vet_limit,
+  after, ending_on, march, sample_stay, sample_terms, staffed_stay, vet_ask, vet_cost, vet_limit,
 }
 import ./model/settling
 import ./model/spending
@@ -42,7 +43,9 @@ fn broken_by_edit(was: Stay, user_id: Str, make_edit: fn(edit Stay)) -> Text {
   make_edit(edit stay)
   broken_rule(with_stay(was), user_id, current => {
     current.save("1", stay)
-    if stay.purchases != was.purchases { add_entry(edit current, "a", user_id) }
+    if stay.purchases != was.purchases or stay.details.last_day != was.details.last_day {
+      add_entry(edit current, "a", user_id)
+    }
   })
 }
 
@@ -64,7 +67,8 @@ test "only staff can set someone else's name" {
 // Olive plans this one ten hours in.
 fn new_stay() -> Stay {
   first = DatedTerms { since: after(10h), terms: sample_terms() }
-  Stay { ..sample_stay(), terms_history: [first], changed_at: after(10h) }
+  last_day = DatedLastDay.first(march(14), after(10h))
+  Stay { ..sample_stay(), terms_history: [first], last_days: [last_day], changed_at: after(10h) }
 }
 
 fn broken_by_adding(user_id: Str, stay: Stay) -> Text {
@@ -87,6 +91,9 @@ test "a stay can't be added with a past or a future" {
     Stay { ..blank, terms_history: busy.terms_history },
     Stay { ..blank, terms_history: [later] },
     Stay { ..blank, terms_history: blank.terms_history + [later] },
+    Stay { ..blank, last_days: [DatedLastDay.first(march(14), after(100h))] },
+    Stay { ..blank, last_days: blank.last_days + [DatedLastDay.first(march(20), after(100h))] },
+    Stay { ..blank, details: ending_on(march(5)) },
     Stay { ..blank, changed_at: after(9h) },
     Stay { ..blank, changed_at: after(100h) },
     Stay { ..blank, requests: busy.requests },
@@ -198,6 +205,27 @@ test "nothing is rewritten or backdated" {
     "no request",
     stay => spending.post_request(edit stay, vet_ask(5), after(7h)),
   )
+}
+
+test "only the owner changes the last day, from the present on, and silence goes with it" {
+  (details, rule) = (ending_on(march(each(5, 20))), "with the last day")
+  expect allows("olive", stay => decisions.change_details(edit stay, details, after(10h)))
+  expect refuses("sam", "details", stay => decisions.change_details(edit stay, details, after(10h)))
+  expect refuses("olive", rule, stay => { stay.details = copy details })
+  for misdated in [after(9h), after(11h)] {
+    expect refuses("olive", rule, stay => decisions.change_details(edit stay, details, misdated))
+  }
+
+  expect refuses(each("olive", "sam"), rule, stay => {
+    since = stay.tick(after(10h))
+    stay.last_days.push(DatedLastDay.first(details.last_day, since))
+  })
+
+  position = each(0, 1)
+  expect refuses("olive", rule, stay => {
+    decisions.change_details(edit stay, details, after(10h))
+    stay.last_days[position] = DatedLastDay.first(march(9), stay.last_days[position].since)
+  })
 }
 
 test "no request or answer is dropped, and the currency stays" {
@@ -405,6 +433,13 @@ test "a purchase can't be changed with nothing added to the history" {
   before = with_stay(stay)
   spending.correct(edit stay, 1, vet_cost(100, 1h), :sitter, after(10h))
   expect broken_rule(before, "sam", current => current.save("1", stay)).contains("in the history")
+}
+
+test "nor can the last day" {
+  var stay = busy_stay(:open)
+  before = with_stay(stay)
+  decisions.change_details(edit stay, ending_on(march(20)), after(10h))
+  expect broken_rule(before, "olive", current => current.save("1", stay)).contains("in the history")
 }
 
 // Only an upload can make a receipt's row, so this tries the rule's condition by itself.

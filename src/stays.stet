@@ -13,6 +13,8 @@ import ./access
 import ./account
 import ./history
 import ./model/balance { Balance }
+import ./model/decisions
+import ./model/last_day { DatedLastDay }
 import ./model/lines
 import ./model/stay { DatedTerms, Stay }
 import ./state { State }
@@ -26,6 +28,7 @@ export mutation create(user: User, edit db: State, edit tx: Tx, plan: Plan) -> T
     details: plan.details,
     currency: plan.currency,
     terms_history: [DatedTerms { since: tx.now, terms: plan.terms }],
+    last_days: [DatedLastDay.first(plan.details.last_day, tx.now)],
     changed_at: tx.now,
   }
 
@@ -34,11 +37,23 @@ export mutation create(user: User, edit db: State, edit tx: Tx, plan: Plan) -> T
   id
 }
 
-export mutation describe(user: User, edit db: State, id: Text, typed: Edit<Details>) -> Details {
+export mutation describe(
+  user: User,
+  edit db: State,
+  edit tx: Tx,
+  id: Text,
+  typed: Edit<Details>,
+) -> Details {
   var stay = access.stay_to(db, user, id, :manage)
   details = typed.over(stay.details)
-  stay.details = details
-  db.save(id, stay)
+  (from, to) = (stay.details.last_day, details.last_day)
+  decisions.change_details(edit stay, details, tx.now)
+  if to == from {
+    db.save(id, stay)
+  } else {
+    history.commit(edit db, edit tx, id, stay, Deed { event: :changed_last_day(from, to) })
+  }
+
   details
 }
 

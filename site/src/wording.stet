@@ -63,5 +63,5 @@ pub table stage(current: Stage) -> Str {
 }
 
 pub fn event(stay: Heading, happened: Event) -> Text {
-  happened.words(amount => money(stay, amount), moment)
+  happened.words(amount => money(stay, amount), moment, day => locale.date(day))
 }

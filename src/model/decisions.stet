@@ -1,6 +1,7 @@
 // What an owner can decide while a stay goes on. Each decision applies from that moment, so it
 // leaves every recorded purchase judged as it was.
 import calls
+import /share/details { Details }
 import /share/money { Price }
 import /share/terms { Terms }
 import /share/texts { Note }
@@ -23,6 +24,20 @@ pub fn change_terms(edit stay: Stay, terms: Terms, now: Moment) {
 
   since = stay.tick(now)
   stay.terms_history.push(DatedTerms { since, terms })
+  proof judging.later_decisions_change_nothing(old stay, stay)
+}
+
+pub fn change_details(edit stay: Stay, details: Details, now: Moment) {
+  claim stay.details == details
+  claim fair_changes.keeps_verdicts(old stay, stay)
+  claim is_fair_to(:manage, old stay, stay, now)
+
+  if details.last_day != stay.details.last_day {
+    since = stay.tick(now)
+    stay.last_days.push(stay.latest_last_day().moved_to(details.last_day, since))
+  }
+
+  stay.details = details
   proof judging.later_decisions_change_nothing(old stay, stay)
 }
 

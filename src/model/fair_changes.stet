@@ -20,6 +20,7 @@ pub table Rule | words: Literal {
   permits      | "only the owner sets limits and answers requests"
   spending     | "only the sitter asks, withdraws and records"
   terms        | "no limit is rewritten or misdated"
+  last_days    | "silence ends with the last day, from when that's saved"
   requests     | "no request or answer is rewritten or misdated"
   clock        | "a stay's clock only moves to the present"
   entries      | "a cost that's new or changed says when it was entered"
@@ -39,6 +40,7 @@ pub fn broken_rule(was: Stay, will_be: Stay, by: Author) -> Rule? {
   if not only_owner_permits(was, will_be, by.id) { return :permits }
   if not only_sitter_spends(was, will_be, by.id) { return :spending }
   if not keeps_past_terms(was, will_be, by.now) { return :terms }
+  if not dates_its_last_day(was, will_be, by.now) { return :last_days }
   if not keeps_past_requests(was, will_be, by.now) { return :requests }
   if not keeps_time(was, will_be, by.now) { return :clock }
   if not dates_its_entries(was, will_be, by.now) { return :entries }
@@ -82,6 +84,9 @@ pub spec fn may(stay: Stay, user_id: Str, action: Action) -> Bool {
 pub fn starts_blank(stay: Stay, now: Moment) -> Bool {
   stay.terms_history.size == 1
     and stay.terms_history[0].since == now
+    and stay.last_days.size == 1
+    and stay.last_days[0].since == now
+    and stay.last_days[0].day == stay.details.last_day
     and stay.changed_at == now
     and stay.requests.is_empty()
     and stay.purchases.is_empty()
@@ -149,6 +154,16 @@ fn keeps_past_terms(was: Stay, will_be: Stay, now: Moment) -> Bool {
         is_present(dated.since, was, will_be, now)
       }
     }
+}
+
+// Judging goes by `last_days`, and people are shown `details`, so the two change together.
+fn dates_its_last_day(was: Stay, will_be: Stay, now: Moment) -> Bool {
+  if will_be.details.last_day == was.details.last_day { return will_be.last_days == was.last_days }
+  added = will_be.latest_last_day()
+  will_be.last_days.size == was.last_days.size + 1
+    and (every i, dated in was.last_days { will_be.last_days[i] == dated })
+    and added.day == will_be.details.last_day
+    and is_present(added.since, was, will_be, now)
 }
 
 fn keeps_past_requests(was: Stay, will_be: Stay, now: Moment) -> Bool {

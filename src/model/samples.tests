@@ -3,6 +3,7 @@ import time
 import /share/details { Details }
 import /share/money { Limit, Price }
 import /share/terms { Limits, Terms, Wait }
+import ./last_day { DatedLastDay }
 import ./purchase { Cost, RequestIds }
 import ./request { Ask }
 import ./stay { DatedTerms, Stay }
@@ -12,9 +13,16 @@ pub fn march(day: Int) -> time.Date { time.Date.of(2027, 3, day) else panic("Mar
 // The moment that's `elapsed` after the sample stay was set up.
 pub fn after(elapsed: Duration) -> Moment { march(1).start_of_day() + elapsed }
 
+// A time in UTC.
+pub fn on_march(day: Int, time_of_day: Duration) -> Moment {
+  march(day).start_of_day() + time_of_day
+}
+
 pub fn sample_details() -> Details {
   Details { home: "Rose Cottage", first_day: march(1), last_day: march(14) }
 }
+
+pub fn ending_on(last_day: time.Date) -> Details { Details { ..sample_details(), last_day } }
 
 pub fn sample_terms(wait: Wait = :four_hours) -> Terms {
   Terms { limits: Limits { pet_food: 60, vet: 200, repairs: 100 }, wait }
@@ -27,6 +35,7 @@ pub fn sample_stay() -> Stay {
     details: sample_details(),
     currency: :usd,
     terms_history: [DatedTerms { since: after(0s), terms: sample_terms() }],
+    last_days: [DatedLastDay.first(march(14), after(0s))],
     changed_at: after(0s),
   }
 }

@@ -1,21 +1,66 @@
 // One house sit, with everything that decides how its purchases are judged.
 import calls
-import /share/details { Details }
+import server/store
+import /share/details { Details, over_at }
 import /share/money { Currency }
 import /share/parties { Side }
 import /share/stage { Stage }
 import /share/terms { Terms }
+import ./last_day { DatedLastDay }
 import ./purchase { Purchase }
 import ./request { Request }
 
 // Terms that apply to whatever is bought from `since` on, until the next ones.
 pub data DatedTerms { since: Moment, terms: Terms }
 
-// Terms and requests are only ever added, oldest first.
+// Terms, last days and requests are only ever added, oldest first.
 pub data Stay {
   owner_id: Text,
   sitter_id: Text? = none,
   invited: Text? = none,  // An email address with A to Z in lower case, until its holder answers.
+  details: Details,
+  currency: Currency,
+  terms_history: List<DatedTerms>,
+  last_days: List<DatedLastDay>,  // The latest is the one in `details`.
+  requests: List<Request> = [],
+  purchases: List<Purchase> = [],
+  next_purchase_id: Int = 1,
+  stage: Stage = :open,
+  changed_at: Moment,
+}
+  where not terms_history.is_empty()
+    and not last_days.is_empty()
+    and purchases.all(it => it.cost.bought_at <= changed_at)
+
+pub Stay is store.Row {
+  version = 2
+
+  // Silence used to have no end. So it only gets one after the stay's last change, which leaves
+  // every recorded purchase, and every accepted sheet, judged as it was.
+  fn upgrade(take old: StayV1) -> Stay {
+    (since, day) = (old.changed_at + 1us, old.details.last_day)
+    Stay {
+      owner_id: old.owner_id,
+      sitter_id: old.sitter_id,
+      invited: old.invited,
+      details: old.details,
+      currency: old.currency,
+      terms_history: old.terms_history,
+      last_days: [DatedLastDay { since, day, silence_ends: max(since, over_at(day)) }],
+      requests: old.requests,
+      purchases: old.purchases,
+      next_purchase_id: old.next_purchase_id,
+      stage: old.stage,
+      changed_at: old.changed_at,
+    }
+  }
+}
+
+// A stay as it was saved while its last day was only a reminder.
+data StayV1 {
+  owner_id: Text,
+  sitter_id: Text? = none,
+  invited: Text? = none,
   details: Details,
   currency: Currency,
   terms_history: List<DatedTerms>,
@@ -25,6 +70,8 @@ pub data Stay {
   stage: Stage = :open,
   changed_at: Moment,
 } where not terms_history.is_empty() and purchases.all(it => it.cost.bought_at <= changed_at)
+
+pub StayV1 is store.Row
 
 pub fn Stay.side_of(self, user_id: Str) -> Side? {
   claim (result is some(:owner)) == (user_id == @owner_id)
@@ -39,6 +86,8 @@ pub fn Stay.without_notes(self) -> Stay {
 }
 
 pub fn Stay.latest_terms(self) -> Terms { @terms_history[@terms_history.size - 1].terms }
+
+pub fn Stay.latest_last_day(self) -> DatedLastDay { @last_days[@last_days.size - 1] }
 
 pub fn Stay.position_of(self, purchase_id: Int) -> Size {
   claim if succeeds {
