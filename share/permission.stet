@@ -36,5 +36,13 @@ pub proof fn each_part_is_its_own(split: Split) {
 
 pub fn Split.total(self) -> Money { @within_limit + @approved + @after_silence + @unapproved }
 
-// Where a request stands at some moment. `silent` means that its wait is over, with no answer.
-pub type Standing = not_asked | waiting | silent | approved(amount: Price) | refused | withdrawn
+// Where a request stands at some moment. `silent` means that its wait is over, with no answer, and
+// `silence_ended` that the stay has come to an end since.
+pub type Standing =
+  | not_asked
+  | waiting
+  | silent
+  | silence_ended
+  | approved(amount: Price)
+  | refused
+  | withdrawn

@@ -29,29 +29,36 @@ pub data ListedRequest {
 export query list(user: User, db: State, now: Now, stay_id: Text) -> List<ListedRequest> {
   stay = access.open(db, user, stay_id).stay
   present = if stay.stage is :accepted(at) { at } else { stay.present(now) }
-  verdicts = judging.verdicts(stay)
+  (verdicts, silence_ends) = (judging.verdicts(stay), stay.silence_ends(present))
   var listed = List<ListedRequest>()
   for id, request in reverse stay.requests {
-    listed.push(describe(id, request, present, used: ledger.used(verdicts, :request(id))))
+    used = ledger.used(verdicts, :request(id))
+    listed.push(describe(id, request, present, silence_ends, used))
   }
 
   listed.sorted_by(it => it.standing is not :waiting)
 }
 
-fn describe(id: Size, request: Request, now: Moment, used: Money) -> ListedRequest {
-  standing = request.standing_at(now)
+fn describe(
+  id: Size,
+  request: Request,
+  now: Moment,
+  silence_ends: Moment?,
+  used: Money,
+) -> ListedRequest {
+  (standing, wait_ends) = (request.standing_at(now, silence_ends), request.wait_ends(silence_ends))
   ListedRequest {
     id,
     request,
-    wait_ends: request.wait_ends(),
+    wait_ends,
     standing,
-    minutes_left: if standing is :waiting and request.wait_ends() is some(wait_ends) {
-      (wait_ends - now).ms().ceil_div(60_000)
+    minutes_left: if standing is :waiting and wait_ends is some(end) {
+      (end - now).ms().ceil_div(60_000)
     } else {
       none
     },
     used,
-    left: max(request.allowed_at(now) - used, 0),
+    left: max(request.allowed_at(now, silence_ends) - used, 0),
   }
 }
 

@@ -114,11 +114,12 @@ export query mine(user: User, db: State, now: Now) -> List<Summary> {
 
 fn summary_of(db: State, opened: access.Opened, now: Moment) -> Summary {
   stay = opened.stay
-  judged = lines.of(stay)
+  (judged, present) = (lines.of(stay), stay.present(now))
+  silence_ends = stay.silence_ends(present)
   Summary {
     heading: heading_of(db, opened),
     totals: lines.totals(judged),
-    waiting: stay.requests.count(request => request.standing_at(stay.present(now)) is :waiting),
+    waiting: stay.requests.count(request => request.standing_at(present, silence_ends) is :waiting),
     balance: balance.of(judged, opened.payments(db), stay.stage),
   }
 }

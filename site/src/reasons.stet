@@ -15,6 +15,14 @@ pub view Reasons(stay: Heading, line: Line) {
         why={about_request(stay, use)}
       />
     }
+    if line.silence_ended is some(at) {
+      <Reason
+        stay={stay}
+        basis={:after_silence}
+        amount={0}
+        why="The stay was over, so silence allowed nothing from {wording.deadline(at)}."
+      />
+    }
     <Reason
       stay={stay}
       basis={:within_limit}
@@ -73,6 +81,7 @@ fn about_request(stay: Heading, use: RequestUse) -> Text {
     (:waiting | :silent, none) => "{name} needed the owner's answer, and had none yet."
     (:waiting, some(wait_ends)) => "{name} had no answer yet, and its wait ran until {wait_ends}."
     (:silent, some(wait_ends)) => "{name} asked for {wording.money(stay, use.amount)}, and had no answer when its wait ended on {wait_ends}{but_used_up}."
+    (:silence_ended, _) => "{name} had no answer, and silence had ended."
     (:approved(amount), _) =>
       "{name} had been approved up to {wording.money(stay, amount)}{but_used_up}."
     (:refused, _) => "{name} had already been refused."

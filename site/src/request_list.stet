@@ -77,6 +77,10 @@ view Status(stay: Heading, listed: ListedRequest) {
           <span>"There was no answer by {wording.deadline(wait_ends)}. {@balance}"</span>
         }
       }
+      :silence_ended => {
+        <strong class="ended">"Silence has ended"</strong>
+        <span>"The stay is over, so any more needs the owner's approval. {@balance}"</span>
+      }
       :approved(amount) => {
         <strong class="approved">"Approved up to {wording.money(stay, amount)}"</strong>
         <span>{@balance}</span>

@@ -77,7 +77,9 @@ pub fn refuse(edit stay: Stay, id: Size, note: Note, now: Moment) {
   // An owner can always say no, and unless the server's clock is behind, that counts at once.
   claim succeeds == is_open(old stay, id)
   claim if succeeds and now >= (old stay).changed_at + 1us {
-    every at: Moment { at < now or stay.requests[id].standing_at(at) is :refused }
+    every at: Moment {
+      at < now or stay.requests[id].standing_at(at, stay.silence_ends(at)) is :refused
+    }
   }
 
   claim if succeeds {

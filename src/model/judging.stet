@@ -4,6 +4,7 @@ part judging_proofs
 
 import /share/money { Limit }
 import /share/terms { Category }
+import ./last_day
 import ./ledger { Allowance, Charge, Verdict }
 import ./purchase { Cost, Purchase }
 import ./request { Request }
@@ -22,17 +23,22 @@ pub fn limit_at(history: [DatedTerms], category: Category, at: Moment) -> Limit 
 }
 
 // What one request allows a purchase that names it.
-fn request_allowance(requests: [Request], id: Size, cost: Cost) -> Allowance? {
+fn request_allowance(
+  requests: [Request],
+  id: Size,
+  cost: Cost,
+  silence_ends: Moment?,
+) -> Allowance? {
   claim every allowance: Allowance {
     (result == allowance)
       == (allowance.source == :request(id)
         and id < requests.size
-        and is_granted(requests[id], cost, allowance))
+        and is_granted(requests[id], cost, silence_ends, allowance))
   }
 
   request = try requests.get(id)
   if request.ask.category != cost.category { return none }
-  match request.standing_at(cost.bought_at) {
+  match request.standing_at(cost.bought_at, silence_ends) {
     :approved(amount) => Allowance { source: :request(id), basis: :approved, ceiling: amount }
     :silent => Allowance {
       source: :request(id),
@@ -58,11 +64,12 @@ pub fn charge_for(stay: Stay, cost: Cost) -> Charge {
     ceiling: limit_at(stay.terms_history, cost.category, cost.bought_at),
   }
 
-  Charge { amount: cost.amount, allowances: approved_first(answers(stay.requests, cost)) + [limit] }
+  Charge { amount: cost.amount, allowances: approved_first(answers(stay, cost)) + [limit] }
 }
 
-fn answers(requests: [Request], cost: Cost) -> List<Allowance?> {
-  cost.request_ids.map(id => request_allowance(requests, id, cost))
+fn answers(stay: Stay, cost: Cost) -> List<Allowance?> {
+  silence_ends = stay.silence_ends(cost.bought_at)
+  cost.request_ids.map(id => request_allowance(stay.requests, id, cost, silence_ends))
 }
 
 fn approved_first(answers: [Allowance?]) -> List<Allowance> {
@@ -154,6 +161,16 @@ pub fn verdicts(stay: Stay) -> List<Verdict> {
     every share in verdict.shares {
       if share.allowance.basis is :after_silence {
         share.allowance.source is :request(id) and stay.requests[id].wait is not :until_answered
+      }
+    }
+  }
+
+  // Nor is one who is home: from noon UTC on the day after what was then the last day.
+  claim every i, verdict in result {
+    every share in verdict.shares {
+      if share.allowance.basis is :after_silence
+          and last_day.in_force(stay.last_days, purchases[i].cost.bought_at) is some(dated) {
+        purchases[i].cost.bought_at < dated.day.start_of_day() + 24h + 12h
       }
     }
   }

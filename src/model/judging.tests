@@ -1,10 +1,13 @@
 // The sample stay has a vet limit of 200, and a wait of four hours.
-import /share/money { Money }
+import /share/money { Money, Price }
 import /share/permission { Basis }
 import /share/terms { Terms }
 import ./decisions
 import ./lines
-import ./samples { after, sample_terms, staffed_stay, vet_ask, vet_cost, vet_limit }
+import ./request { Ask }
+import ./samples {
+  after, ending_on, march, on_march, sample_terms, staffed_stay, vet_ask, vet_cost, vet_limit,
+}
 import ./spending
 
 // For each purchase: within the limit, approved, allowed after silence, and unapproved.
@@ -156,7 +159,8 @@ test "a refusal while a stay's clock is ahead spares a typed time, which is poin
 test "a wait that ended while the server's clock was ahead stays ended" {
   var stay = stay_with_request()
   decisions.change_terms(edit stay, sample_terms(), after(100h))
-  expect stay.requests[0].standing_at(stay.present(after(2h))) is :silent
+  present = stay.present(after(2h))
+  expect stay.requests[0].standing_at(present, stay.silence_ends(present)) is :silent
 }
 
 test "a cost can't be in the future, or for another category's request" {
@@ -219,4 +223,50 @@ test "a late entry is pointed out if it pushes another purchase onto a lowered l
   _ = spending.record(edit stay, vet_cost(80, 6h, [0]), after(9h))
   expect groups(stay) == [[0, 0, 80, 0], [80, 0, 70, 0]]
   expect lines.of(stay).map(line => line.is_entered_late) == [true, false]
+}
+
+// It's for the first request, in a category with no limit.
+fn plants(amount: Price, bought_at: Moment) -> Cost {
+  Cost { purpose: "Plants", category: :garden, amount, bought_at, request_ids: [0] }
+}
+
+fn stay_with_garden_request(asked_at: Moment) -> Stay {
+  var stay = staffed_stay()
+  spending.post_request(
+    edit stay,
+    Ask { category: :garden, amount: 50, purpose: "Bulbs" },
+    asked_at,
+  )
+  stay
+}
+
+test "a last day that's already past spares what was bought before it was saved" {
+  var stay = stay_with_garden_request(on_march(8, 9h))
+  _ = spending.record(edit stay, plants(10, on_march(9, 9h)), on_march(9, 9h))
+  decisions.change_details(edit stay, ending_on(march(5)), on_march(10, 9h))
+  for at in [on_march(10, 9h - 1us), on_march(10, 9h)] {
+    _ = spending.record(edit stay, plants(10, at), on_march(11, 9h))
+  }
+
+  expect groups(stay) == [[0, 0, 10, 0], [0, 0, 10, 0], [0, 0, 0, 10]]
+  expect lines.of(stay).map(line => line.is_entered_late) == [false, true, false]
+  expect lines.of(stay)[2].requests[0].standing is :silence_ended
+}
+
+test "a later last day doesn't reach back to what was bought while the stay was over" {
+  var stay = stay_with_garden_request(on_march(each(10, 16), 9h))
+  _ = spending.record(edit stay, plants(10, on_march(17, 9h)), on_march(17, 9h))
+  decisions.change_details(edit stay, ending_on(march(20)), on_march(18, 9h))
+  for at in [on_march(18, 9h - 1us), on_march(18, 9h), on_march(21, 12h)] {
+    _ = spending.record(edit stay, plants(10, at), on_march(22, 9h))
+  }
+
+  expect groups(stay) == [[0, 0, 0, 10], [0, 0, 0, 10], [0, 0, 10, 0], [0, 0, 0, 10]]
+}
+
+test "a new last day comes after a recorded purchase, whatever the clock says" {
+  var stay = stay_with_garden_request(on_march(8, 9h))
+  _ = spending.record(edit stay, plants(10, on_march(9, 9h)), on_march(9, 9h))
+  decisions.change_details(edit stay, ending_on(march(1)), on_march(each(3, 9), 9h))
+  expect groups(stay) == [[0, 0, 10, 0]]
 }

@@ -9,7 +9,7 @@ pub spec fn was_in_force(stay: Stay, cost: Cost, allowance: Allowance) -> Bool {
       and allowance.ceiling == limit_at(stay.terms_history, category, cost.bought_at)
     :request(id) => cost.request_ids.has(id)
       and id < stay.requests.size
-      and is_granted(stay.requests[id], cost, allowance)
+      and is_granted(stay.requests[id], cost, stay.silence_ends(cost.bought_at), allowance)
   }
 }
 
@@ -22,7 +22,12 @@ pub spec fn is_grounded(stay: Stay, cost: Cost, verdict: Verdict) -> Bool {
     }
 }
 
-spec fn is_granted(request: Request, cost: Cost, allowance: Allowance) -> Bool {
+spec fn is_granted(
+  request: Request,
+  cost: Cost,
+  silence_ends: Moment?,
+  allowance: Allowance,
+) -> Bool {
   was_refused = request.refusal is some(refusal) and refusal.at <= cost.bought_at
   was_withdrawn = request.withdrawn_at is some(at) and at <= cost.bought_at
   if was_refused or was_withdrawn or request.ask.category != cost.category { return false }
@@ -33,7 +38,16 @@ spec fn is_granted(request: Request, cost: Cost, allowance: Allowance) -> Bool {
   allowance.basis is :after_silence
     and request.wait.length is some(length)
     and request.asked_at + length <= cost.bought_at
+    and not (silence_ends is some(end) and end <= cost.bought_at)
     and allowance.ceiling == request.ask.amount
+}
+
+// Two stays with the same limits and requests give a cost the same limit and approvals.
+pub proof fn dates_only_affect_silence(a: Stay, b: Stay, cost: Cost, allowance: Allowance) {
+  require identical(a.terms_history, b.terms_history) and identical(a.requests, b.requests)
+  require allowance.basis is not :after_silence
+  claim charge_for(a, cost).allowances.has(allowance)
+    == charge_for(b, cost).allowances.has(allowance)
 }
 
 // A purchase never takes a limit or an approval past what that was when it was bought. It only uses
@@ -81,14 +95,17 @@ pub spec fn share_a_past(before: Stay, after: Stay) -> Bool {
 }
 
 spec fn allow_the_same(before: Stay, after: Stay, at: Moment) -> Bool {
-  (every category: Category {
-    limit_at(after.terms_history, category, at) == limit_at(before.terms_history, category, at)
-  })
+  ends = before.silence_ends(at)
+  after.silence_ends(at) == ends
+    and (every category: Category {
+      limit_at(after.terms_history, category, at) == limit_at(before.terms_history, category, at)
+    })
     and (every id, request in before.requests {
-      id < after.requests.size and after.requests[id].standing_at(at) == request.standing_at(at)
+      id < after.requests.size
+        and after.requests[id].standing_at(at, ends) == request.standing_at(at, ends)
     })
     and every id in before.requests.size..after.requests.size {
-      after.requests[id].standing_at(at) is :not_asked
+      after.requests[id].standing_at(at, ends) is :not_asked
     }
 }
 
@@ -119,10 +136,10 @@ proof fn same_charge(before: Stay, after: Stay, cost: Cost) {
   prove allow_the_same(before, after, cost.bought_at)
   prove every id: Size {
     identical(
-      request_allowance(after.requests, id, cost),
-      request_allowance(before.requests, id, cost),
+      request_allowance(after.requests, id, cost, after.silence_ends(cost.bought_at)),
+      request_allowance(before.requests, id, cost, before.silence_ends(cost.bought_at)),
     )
   }
 
-  prove identical(answers(after.requests, cost), answers(before.requests, cost))
+  prove identical(answers(after, cost), answers(before, cost))
 }

@@ -15,3 +15,16 @@ pub fn DatedLastDay.moved_to(self, day: time.Date, since: Moment) -> DatedLastDa
   silence_ends = if over_at(day) > since { over_at(day) } else { min(@silence_ends, since) }
   DatedLastDay { since, day, silence_ends }
 }
+
+// There's none before a stay was planned, or before silence had an end.
+pub fn in_force(history: [DatedLastDay], at: Moment) -> DatedLastDay? {
+  claim (result is none) == (every dated in history { dated.since > at })
+  claim if result is some(dated) { dated.since <= at }
+  claim every i in 0..history.size {
+    if history[i].since <= at and every j in i + 1..history.size { history[j].since > at } {
+      result == history[i]
+    }
+  }
+
+  history.last_where(dated => dated.since <= at)
+}

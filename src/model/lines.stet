@@ -4,7 +4,7 @@ import /share/permission { Basis, Split, Standing }
 import ./judging
 import ./ledger { Verdict }
 import ./purchase { Cost, Purchase }
-import ./request { Request }
+import ./request { Request, is_over }
 import ./stay { Stay }
 
 // A request that a purchase named, as it stood when that was bought.
@@ -25,6 +25,7 @@ pub data Line {
   sitter_pays: Money,  // Their offer, as far as there's anything unapproved for it to pay.
   limit: Money,        // The one that was in force.
   requests: List<RequestUse>,
+  silence_ended: Moment?,  // When, if the stay was over by the time that this was bought.
   // By the time that it was entered, a permission that it or a later purchase relies on had been
   // cut. That's kept, but only on the sitter's word for when this was bought.
   is_entered_late: Bool,
@@ -70,11 +71,12 @@ pub spec fn Line.adds_up(self) -> Bool {
 // A line never tells an owner that they approved, or kept silent, unless they did.
 spec fn Line.has_grounds_in(self, stay: Stay) -> Bool {
   cost = @purchase.cost
+  ends = stay.silence_ends(cost.bought_at)
   (@split.approved == 0 or any id in cost.request_ids {
-    stay.requests.get(id)?.standing_at(cost.bought_at) is some(:approved(_))
+    stay.requests.get(id)?.standing_at(cost.bought_at, ends) is some(:approved(_))
   })
     and (@split.after_silence == 0 or any id in cost.request_ids {
-      stay.requests.get(id)?.standing_at(cost.bought_at) is some(:silent)
+      stay.requests.get(id)?.standing_at(cost.bought_at, ends) is some(:silent)
     })
 }
 
@@ -92,15 +94,16 @@ fn line_for(
   claim result.has_grounds_in(stay)
 
   cost = purchase.cost
+  ends = stay.silence_ends(cost.bought_at)
   prove every share in verdict.shares {
     share.allowance.basis is not :approved or any id in cost.request_ids {
-      stay.requests.get(id)?.standing_at(cost.bought_at) is some(:approved(_))
+      stay.requests.get(id)?.standing_at(cost.bought_at, ends) is some(:approved(_))
     }
   }
 
   prove every share in verdict.shares {
     share.allowance.basis is not :after_silence or any id in cost.request_ids {
-      stay.requests.get(id)?.standing_at(cost.bought_at) is some(:silent)
+      stay.requests.get(id)?.standing_at(cost.bought_at, ends) is some(:silent)
     }
   }
 
@@ -109,21 +112,31 @@ fn line_for(
     split: verdict.split(),
     sitter_pays: min(purchase.offer, verdict.unapproved),
     limit: judging.limit_at(stay.terms_history, cost.category, cost.bought_at),
-    requests: cost.request_ids.map(id => use_of(stay.requests[id], id, cost, verdict, used[id])),
+    requests: cost.request_ids.map(
+      id => use_of(stay.requests[id], id, cost, ends, verdict, used[id])
+    ),
+    silence_ended: if is_over(cost.bought_at, ends) { ends } else { none },
     is_entered_late,
   }
 }
 
-fn use_of(request: Request, id: Size, cost: Cost, verdict: Verdict, used: Money) -> RequestUse {
+fn use_of(
+  request: Request,
+  id: Size,
+  cost: Cost,
+  silence_ends: Moment?,
+  verdict: Verdict,
+  used: Money,
+) -> RequestUse {
   RequestUse {
     id,
     purpose: request.ask.purpose,
     amount: request.ask.amount,
     asked_at: request.asked_at,
-    wait_ends: request.wait_ends(),
-    standing: request.standing_at(cost.bought_at),
+    wait_ends: request.wait_ends(silence_ends),
+    standing: request.standing_at(cost.bought_at, silence_ends),
     covered: verdict.used(:request(id)),
-    was_used_up: 0 < request.allowed_at(cost.bought_at) <= used,
+    was_used_up: 0 < request.allowed_at(cost.bought_at, silence_ends) <= used,
   }
 }
 
@@ -133,12 +146,13 @@ fn was_cut_before_entry(stay: Stay, purchases: [Purchase], verdicts: [Verdict]) 
   if verdicts[0].shares.is_empty() { return false }
   (category, entered_at) = (purchases[0].cost.category, purchases[0].recorded_at)
   limit = judging.limit_at(stay.terms_history, category, entered_at)
+  silence_ends = stay.silence_ends(entered_at)
   for i, purchase in purchases {
     if purchase.cost.category != category or purchase.recorded_at > entered_at { continue }
     for share in verdicts[i].shares {
       ceiling: Money = match share.allowance.source {
         :limit(_) => limit
-        :request(id) => stay.requests[id].allowed_at(entered_at)
+        :request(id) => stay.requests[id].allowed_at(entered_at, silence_ends)
       }
 
       if ceiling < share.allowance.ceiling { return true }

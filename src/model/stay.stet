@@ -89,6 +89,11 @@ pub fn Stay.latest_terms(self) -> Terms { @terms_history[@terms_history.size - 1
 
 pub fn Stay.latest_last_day(self) -> DatedLastDay { @last_days[@last_days.size - 1] }
 
+// When silence was to end, or had ended, as things stood at `at`.
+pub fn Stay.silence_ends(self, at: Moment) -> Moment? {
+  last_day.in_force(@last_days, at)?.silence_ends
+}
+
 pub fn Stay.position_of(self, purchase_id: Int) -> Size {
   claim if succeeds {
     result < @purchases.size and @purchases[result].id == purchase_id
