@@ -14,9 +14,15 @@ import ./state { State }
 // `used` is more than `limit` if that has been lowered since.
 pub data LimitUse { key category: Category, limit: Money, used: Money, left: Money }
 
-pub data CurrentTerms { terms: Terms, uses: List<LimitUse> }
+pub data CurrentTerms {
+  terms: Terms,
+  uses: List<LimitUse>,
+  silence_ends: Moment,
+  is_over: Bool,
+  needs_answer: Bool,  // Whether a request would, if it were posted now.
+}
 
-export query current(user: User, db: State, stay_id: Text) -> CurrentTerms {
+export query current(user: User, db: State, now: Now, stay_id: Text) -> CurrentTerms {
   stay = access.open(db, user, stay_id).stay
   (terms, verdicts) = (stay.latest_terms(), judging.verdicts(stay))
   uses = Category.all.map(category => {
@@ -24,7 +30,14 @@ export query current(user: User, db: State, stay_id: Text) -> CurrentTerms {
     LimitUse { category, limit, used, left: max(limit - used, 0) }
   })
 
-  CurrentTerms { terms, uses }
+  (present, silence_ends) = (stay.present(now), stay.latest_last_day().silence_ends)
+  CurrentTerms {
+    terms,
+    uses,
+    silence_ends,
+    is_over: silence_ends <= present,
+    needs_answer: stay.wait_to_tell(present) is :until_answered,
+  }
 }
 
 export mutation change(

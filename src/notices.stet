@@ -74,6 +74,9 @@ fn describe(name: Str, stay: Stay, deed: Deed) -> Text {
   var text = "{stay.details.home}: {name} {words}."
   if not deed.note.is_blank() { text.add("\n\n“{deed.note}”") }
   match deed.event {
+    :asked(_, _, :until_answered) if stay.latest_terms().wait is not :until_answered => text.add(
+      "\n\nThis needs your answer, since it came too late for silence to count. It isn't allowed unless you approve it, or make the last day later."
+    )
     :asked(_, _, :until_answered) =>
       text.add("\n\nThis needs your answer. It isn't allowed unless you approve it.")
     :asked(_, _, wait) =>

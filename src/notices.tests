@@ -15,13 +15,13 @@ import ./history
 
 with scenarios
 
-fn mail_to(name: Str, since: Checkpoint) -> List<Text> {
+pub fn mail_to(name: Str, since: Checkpoint) -> List<Text> {
   wait(5s)
   since.outgoing_calls("MAIL {name}@example.com").map(call => copy call.body)
 }
 
 // Starts after the mail about the invitation has gone.
-fn quiet_start() -> Checkpoint {
+pub fn quiet_start() -> Checkpoint {
   wait(5s)
   checkpoint()
 }

@@ -65,7 +65,8 @@ fn describe(
 export mutation post(user: User, edit db: State, edit tx: Tx, stay_id: Text, ask: Ask) {
   var stay = access.stay_to(db, user, stay_id, :ask)
   spending.post_request(edit stay, ask, tx.now)
-  deed = Deed { event: :asked(ask.purpose, ask.amount, stay.latest_terms().wait), note: ask.note }
+  wait = stay.wait_to_tell(stay.changed_at)
+  deed = Deed { event: :asked(ask.purpose, ask.amount, wait), note: ask.note }
   history.commit(edit db, edit tx, stay_id, stay, deed)
 }
 

@@ -2,15 +2,17 @@
 // It has a limit of 200 for the vet and none for the garden, and a wait of four hours.
 import calls { Edit }
 import tasks
-import test_tabs { BrowserTab, css }
-import server/scenarios { TestClient, move_clock }
+import test_tabs { BrowserTab, css, open_blank_tab }
+import server/scenarios { TestClient, becomes_true, move_clock }
 import /share/money { Money, Price }
 import /share/permission { Basis }
+import ./account { joined, sign_in_by_form }
 import ./history
-import ./invitations { olive_and_sam }
+import ./invitations { address, olive_and_sam }
 import ./main { play }
 import ./model/request { Ask }
 import ./model/samples { ending_on, march, on_march, sample_details, vet_ask }
+import ./notices { mail_to, quiet_start }
 import ./purchases { Entry, bought_now }
 import ./requests
 import ./sheet
@@ -127,6 +129,117 @@ test "a wait that wouldn't end before silence does needs an answer" with test_ta
     ]
     tab.visit("/")
     expect texts(tab, ".stay-card .badge") == ["1 request waiting"]
+  })
+}
+
+test "a sitter asks after the stay, and everything says that it needs an answer" with test_tabs {
+  play(() => {
+    (olive, sam, id) = olive_and_sam()
+    since = quiet_start()
+    skip_to(20, 9h)
+    tab = sam.open_tab("/stays/{id}")
+    expect texts(tab, ".wait") == [
+      "A new request needs the owner's answer, since it's too late for a wait of 4 hours. Silence ended on Mar 15, 12:00 PM.",
+    ]
+    tab.click("Ask to spend more")
+    expect texts(tab, "dialog hgroup p")
+      == ["This needs the owner's answer. It isn't allowed unless Olive approves it."]
+    tab.type("What's it for?", "Bulbs")
+    tab.type("Category", "Garden ($0.00 left)")
+    tab.type("How much more?", "80")
+    tab.click("Send the request")
+    expect texts(tab, ".standing > *") == needs_answer
+    [to_olive] = mail_to("olive", since) else panic("she gets one mail")
+    expect to_olive.contains("This needs your answer") and to_olive.contains("the last day later")
+    expect not to_olive.contains("within") and not to_olive.contains("go ahead")
+    tab.click("Discussion")
+    expect texts(tab, ".deed")[0]
+      == "Sam asked for $80.00 more, for “Bulbs”, which needs the owner's answer"
+
+    skip_to(22, 9h)
+    olive.send(Server.requests.approve(id, 0, 80, ""))
+    skip_to(22, 10h)
+    expect buy(sam, id, plants(80)) == [0, 80, 0, 0]
+  })
+}
+
+test "a form that's left open stops promising silence once it's too late" with test_tabs {
+  play(() => {
+    (_, sam, id) = olive_and_sam()
+    skip_to(15, 7h + 59m)
+    tab = sam.open_tab("/stays/{id}")
+    tab.click("Ask to spend more")
+    expect texts(tab, "dialog hgroup p") == [
+      "If Olive hasn't answered in 4 hours, you may spend up to this much on top of the limit. Silence ends on Mar 15, 12:00 PM, when the stay is over.",
+    ]
+    expect becomes_true(2m, () => tab.has_text(css("dialog"), "This needs the owner's answer."))
+    expect texts(tab, ".wait")[0].ends_with("Silence ends on Mar 15, 12:00 PM.")
+  })
+}
+
+test "the end is shown in the reader's time zone, and moves with the last day" with test_tabs {
+  play(() => {
+    (olive, sam, id) = olive_and_sam()
+    since = quiet_start()
+    skip_to(2, 9h)
+    sitter = open_blank_tab()
+    sitter.set_time_zone("America/New_York")
+    sitter.visit("/stays/{id}")
+    sign_in_by_form(sitter, "Sam", "a-password")
+    expect texts(sitter, ".wait")
+      == ["A new request is allowed after 4 hours with no answer. Silence ends on Mar 15, 8:00 AM."]
+
+    owner = olive.open_tab("/stays/{id}")
+    owner.click("Edit details")
+    owner.type("Last day", "2027-03-20")
+    owner.click("Save")
+    expect texts(owner, ".wait")[0].ends_with("Silence ends on Mar 21, 12:00 PM.")
+    expect becomes_true(5s, () => texts(sitter, ".wait")[0].ends_with("ends on Mar 21, 8:00 AM."))
+    sitter.click("Discussion")
+    expect texts(sitter, ".deed")[0]
+      == "Olive changed the last day from Mar 14, 2027 to Mar 20, 2027"
+    expect mail_to("sam", since).count(mail => mail.contains("changed the last day")) == 1
+
+    skip_to(16, 9h)
+    sam.send(Server.requests.post(id, garden_ask(50)))
+    skip_to(16, 14h)
+    expect buy(sam, id, plants(50)) == [0, 0, 50, 0]
+  })
+}
+
+test "the forms and the invitation give the end beside the wait" with test_tabs {
+  play(() => {
+    (owner, sam) = (joined("Olive").open_tab("/new"), joined("Sam"))
+    expect not owner.has_text(css("form"), "Silence ends")
+    (last_day, end) = each(("2027-03-20", "Mar 21"), ("9999-12-31", "Jan 1"))
+    words = "Silence ends on {end}, 12:00 PM, when the stay is over."
+    owner.type("Name of the home", "Rose Cottage")
+    owner.type("First day", "2027-03-10")
+    owner.type("Last day", last_day)
+    expect texts(owner, "form small")[0].contains(words)
+    owner.click("Create the stay")
+    owner.type("Your sitter's email", address("sam"))
+    owner.click("Invite")
+    expect texts(sam.open_tab("/"), ".invitation > p")[0].ends_with(words)
+
+    owner.click("Change limits")
+    expect texts(owner, "dialog small")[0].contains(words)
+    owner.type("Wait for my answer", "Until I answer")
+    expect not owner.has_text(css("dialog"), "Silence ends")
+    owner.click("Save")
+    expect texts(owner, ".wait")[0]
+      .ends_with("For earlier requests, silence ends on {end}, 12:00 PM.")
+  })
+}
+
+test "a later last day gives a request that came too late its own wait" with test_tabs {
+  play(() => {
+    (olive, sam, id) = olive_and_sam()
+    skip_to(16, 9h)
+    sam.send(Server.requests.post(id, garden_ask(50)))
+    skip_to(16, 10h + 30s)
+    _ = olive.send(Server.stays.describe(id, Edit.of(sample_details(), ending_on(march(20)))))
+    expect texts(sam.open_tab("/stays/{id}"), ".standing strong") == ["Waiting: 3h to go"]
   })
 }
 

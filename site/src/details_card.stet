@@ -40,7 +40,12 @@ view DetailsEditor(stay: Heading, on.close) {
         on.close()
       }
     >
-      <h2>"The stay's details"</h2>
+      <hgroup>
+        <h2>"The stay's details"</h2>
+        <p>
+          "A new last day moves the end of silence from now on, and your sitter is told. If it's later, silence may allow requests that you haven't answered, even those that came too late for it."
+        </p>
+      </hgroup>
       <DetailsFields details={edit @draft}/>
       <FormButtons submit="Save" on.cancel={on.close()}/>
     </form>

@@ -2,6 +2,7 @@
 import locale
 import router
 import widgets/dialog
+import ../../share/details { over_at }
 import ../../share/terms { Category }
 import ../../src/invitations { Invitation }
 import ../../src/stays { Heading }
@@ -61,7 +62,10 @@ pub view InvitationCard(invitation: Invitation) {
     <p>
       match invitation.terms.wait {
         :until_answered => "To spend more, you ask first, and the request needs the owner's answer."
-        wait => "To spend more, you ask first, and wait up to {wait.label} for an answer."
+        wait => {
+          "To spend more, you ask first, and wait up to {wait.label} for an answer. "
+          {wording.end_of_silence(over_at(invitation.last_day))}
+        }
       }
     </p>
     <div class="row">

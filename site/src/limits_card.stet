@@ -2,7 +2,6 @@
 import editing { Draft }
 import icons { Icon }
 import widgets/dialog
-import ../../share/terms { Terms }
 import ../../src/limits { CurrentTerms, LimitUse }
 import ../../src/stays { Heading }
 import ./parts { CategoryIcon, FormButtons }
@@ -22,19 +21,9 @@ pub view LimitsCard(stay: Heading, current: CurrentTerms) {
     <ul class="limits">
       for use in current.uses { <LimitRow stay={stay} use={use}/> }
     </ul>
-    <p class="wait">
-      <Icon name={icons.hourglass}/>
-      <span>
-        if current.terms.wait is :until_answered {
-          "A new request " <strong>"needs the owner's answer"</strong> ", however long that takes."
-        } else {
-          "A new request is allowed after " <strong>{current.terms.wait.label}</strong>
-          " with no answer."
-        }
-      </span>
-    </p>
+    <WaitRow current={current}/>
     if @is_editing {
-      <TermsEditor stay={stay} terms={current.terms} on.close={@is_editing = false}/>
+      <TermsEditor stay={stay} current={current} on.close={@is_editing = false}/>
     }
   </section>
 }
@@ -59,8 +48,30 @@ view LimitRow(stay: Heading, use: LimitUse) {
   </li>
 }
 
-view TermsEditor(stay: Heading, terms: Terms, on.close) {
-  var draft = Draft.of(terms)
+view WaitRow(current: CurrentTerms) {
+  live wait = current.terms.wait
+
+  <p class="wait">
+    <Icon name={icons.hourglass}/>
+    <span>
+      if @wait is :until_answered {
+        "A new request " <strong>"needs the owner's answer"</strong>
+        ", however long that takes. For earlier requests, silence "
+      } else if current.needs_answer {
+        "A new request " <strong>"needs the owner's answer"</strong>
+        ", since it's too late for a wait of {@wait.label}. Silence "
+      } else {
+        "A new request is allowed after " <strong>{@wait.label}</strong>
+        " with no answer. Silence "
+      }
+      if current.is_over { "ended on " } else { "ends on " }
+      <strong>{wording.deadline(current.silence_ends)}</strong> "."
+    </span>
+  </p>
+}
+
+view TermsEditor(stay: Heading, current: CurrentTerms, on.close) {
+  var draft = Draft.of(current.terms)
 
   <dialog.Dialog aria-label="Limits and wait" on.close={on.close()}>
     <form
@@ -77,7 +88,11 @@ view TermsEditor(stay: Heading, terms: Terms, on.close) {
           "A change applies from now on. Earlier purchases keep their limit, and earlier requests keep their wait."
         </p>
       </hgroup>
-      <TermsFields terms={edit @draft} currency={stay.currency}/>
+      <TermsFields
+        terms={edit @draft}
+        currency={stay.currency}
+        silence_ends={current.silence_ends}
+      />
       <FormButtons submit="Save" on.cancel={on.close()}/>
     </form>
   </dialog.Dialog>

@@ -1,6 +1,7 @@
 // Where an owner sets up a stay.
 import editing { Draft }
 import router
+import ../../share/details { over_at }
 import ../../share/money { Currency }
 import ../../src/stays { Plan }
 import ./layout { Settings }
@@ -40,7 +41,11 @@ view NewStay() at "/new" in Settings {
           </select>
         </label>
       </div>
-      <TermsFields terms={edit @draft.terms} currency={@draft.currency.value() else :usd}/>
+      <TermsFields
+        terms={edit @draft.terms}
+        currency={@draft.currency.value() else :usd}
+        silence_ends={@draft.details.last_day.value().map(over_at)}
+      />
     </div>
     <footer>
       <button type="button" on.click={router.push("/")}>"Cancel"</button>

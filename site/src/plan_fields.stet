@@ -5,6 +5,7 @@ import ../../share/money { Currency, Limit }
 import ../../share/terms { Category, Terms, Wait }
 import ./layout { Field }
 import ./parts { AmountField }
+import ./wording
 
 pub view DetailsFields(edit details: Draft<Details>) {
   <Field label="Name of the home" placeholder="Rose Cottage" value={edit @details.home} required/>
@@ -24,7 +25,7 @@ pub view DetailsFields(edit details: Draft<Details>) {
   </div>
 }
 
-pub view TermsFields(edit terms: Draft<Terms>, currency: Currency) {
+pub view TermsFields(edit terms: Draft<Terms>, currency: Currency, silence_ends: Moment?) {
   <div class="fields thirds">
     <LimitField category={:pet_food} currency={currency} limit={edit @terms.limits.pet_food}/>
     <LimitField category={:vet} currency={currency} limit={edit @terms.limits.vet}/>
@@ -45,6 +46,7 @@ pub view TermsFields(edit terms: Draft<Terms>, currency: Currency) {
         "A request needs your answer, and isn't allowed unless you approve it. "
       } else {
         "If you haven't refused a request by then, your sitter may spend what they asked for. Allow for flights and sleep. "
+        if silence_ends is some(at) { "{wording.end_of_silence(at)} " }
       }
       "A wait runs from when the request is posted, even if the mail is lost or the server is down."
     </small>

@@ -18,9 +18,11 @@ pub view AskDialog(stay: Heading, current: CurrentTerms, on.close) {
       <hgroup>
         <h2>"Ask to spend more"</h2>
         <p>
-          match current.terms.wait {
-            :until_answered => "This needs the owner's answer. It isn't allowed unless {stay.owner} approves it."
-            wait => "If {stay.owner} hasn't answered in {wait.label}, you may spend up to this much on top of the limit."
+          if current.needs_answer {
+            "This needs the owner's answer. It isn't allowed unless {stay.owner} approves it."
+          } else {
+            "If {stay.owner} hasn't answered in {current.terms.wait.label}, you may spend up to this much on top of the limit. "
+            {wording.end_of_silence(current.silence_ends)}
           }
         </p>
       </hgroup>

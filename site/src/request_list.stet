@@ -106,7 +106,9 @@ view Waiting(listed: ListedRequest) {
       value={max(wait_minutes - minutes_left, 0)}
       max={wait_minutes}
     ></progress>
-    <span>"Not allowed yet. With no answer, it will be from {wording.deadline(wait_ends)}."</span>
+    <span>
+      "Not allowed yet. With no answer, it will be from {wording.deadline(wait_ends)}, until the stay is over."
+    </span>
   } else {
     <strong>"Waiting for an answer"</strong>
     <span>"This needs the owner's answer, and isn't allowed unless they approve it."</span>

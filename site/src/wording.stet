@@ -53,6 +53,10 @@ pub fn moment(at: Moment) -> Text {
 // A time that's typed means the start of its minute, so the end of a wait is rounded up.
 pub fn deadline(at: Moment) -> Text { moment(at.round_up(1m)) }
 
+pub fn end_of_silence(at: Moment) -> Text {
+  "Silence ends on {deadline(at)}, when the stay is over."
+}
+
 pub fn minutes(count: Int) -> Text { locale.duration(1m * count) }
 
 pub table stage(current: Stage) -> Str {

@@ -5,10 +5,10 @@ import /share/details { Details, over_at }
 import /share/money { Currency }
 import /share/parties { Side }
 import /share/stage { Stage }
-import /share/terms { Terms }
+import /share/terms { Terms, Wait }
 import ./last_day { DatedLastDay }
 import ./purchase { Purchase }
-import ./request { Request }
+import ./request { Request, end_of_wait }
 
 // Terms that apply to whatever is bought from `since` on, until the next ones.
 pub data DatedTerms { since: Moment, terms: Terms }
@@ -92,6 +92,13 @@ pub fn Stay.latest_last_day(self) -> DatedLastDay { @last_days[@last_days.size -
 // When silence was to end, or had ended, as things stood at `at`.
 pub fn Stay.silence_ends(self, at: Moment) -> Moment? {
   last_day.in_force(@last_days, at)?.silence_ends
+}
+
+// The wait to tell people of, for a request that's posted at `at`. That's "Until I answer" if the
+// owner's wouldn't end before silence does.
+pub fn Stay.wait_to_tell(self, at: Moment) -> Wait {
+  wait = @latest_terms().wait
+  if end_of_wait(wait, at, @silence_ends(at)) is none { :until_answered } else { wait }
 }
 
 pub fn Stay.position_of(self, purchase_id: Int) -> Size {
