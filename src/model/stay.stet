@@ -91,6 +91,11 @@ pub fn Stay.latest_last_day(self) -> DatedLastDay { @last_days[@last_days.size -
 
 // When silence was to end, or had ended, as things stood at `at`.
 pub fn Stay.silence_ends(self, at: Moment) -> Moment? {
+  // It ends neither before nor after noon UTC on the day after the last day.
+  claim (result is some(end) and end <= at)
+    == (last_day.in_force(@last_days, at) is some(dated)
+      and dated.day.start_of_day() + 24h + 12h <= at)
+
   last_day.in_force(@last_days, at)?.silence_ends
 }
 
