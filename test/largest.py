@@ -1,10 +1,11 @@
-"""Posts 200 requests, 500 purchases and 200 payments, and checks the sheet before and after a restart."""
+"""Posts 200 requests, 500 purchases, 200 payments and most of a day's changes to the last day, and
+checks the sheet before and after a restart."""
 import sys
 import tempfile
 import urllib.error
 from decimal import Decimal
 
-from built_server import join, server, start_stay
+from built_server import join, plan, server, start_stay
 
 
 def fill(owner, sitter):
@@ -19,7 +20,16 @@ def fill(owner, sitter):
         owner("payments/record", stay_id=stay, transfer=transfer("owner"))
         sitter("payments/take_step", stay_id=stay, id=number * 2, step="confirm")
         sitter("payments/record", stay_id=stay, transfer=transfer("sitter"))
+    move_last_day(owner, stay)
     return stay
+
+
+def move_last_day(owner, stay):
+    """These come after the purchases, so judging each of those has to look past them all."""
+    was = plan()["details"]
+    for number in range(2000):
+        now = {**was, "last_day": f"{2028 + number}-01-01"}
+        was = owner("stays/describe", id=stay, typed={"was": was, "now": now})
 
 
 def transfer(payer):
