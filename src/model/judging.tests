@@ -270,3 +270,16 @@ test "a new last day comes after a recorded purchase, whatever the clock says" {
   decisions.change_details(edit stay, ending_on(march(1)), on_march(each(3, 9), 9h))
   expect groups(stay) == [[0, 0, 10, 0]]
 }
+
+test "a late entry isn't pointed out if what silence allowed has been given again in full" {
+  var stay = stay_with_garden_request(on_march(10, 9h))
+  way = each(1, 2, 3)
+  match way {
+    1 => decisions.change_details(edit stay, ending_on(march(20)), on_march(16, 9h))
+    2 => decisions.approve(edit stay, 0, 50, "", on_march(16, 9h))
+    else => decisions.approve(edit stay, 0, 49, "", on_march(16, 9h))
+  }
+
+  _ = spending.record(edit stay, plants(50, on_march(12, 9h)), on_march(17, 9h))
+  expect groups(stay) == [[0, 0, 50, 0]] and lines.of(stay)[0].is_entered_late == (way == 3)
+}
