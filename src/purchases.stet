@@ -88,12 +88,10 @@ export mutation correct(
   entry = typed.over(Entry.of(saved))
   cost = entry.cost(stay, tx.now)
   corrected = Purchase { ..saved, cost, paid_by: entry.paid_by }
-  if corrected != saved {
-    spending.correct(edit stay, id, cost, entry.paid_by, tx.now)
-    deed = Deed { event: :corrected(bought(saved), bought(corrected)), purchase_id: id }
-    history.commit(edit db, edit tx, stay_id, stay, deed)
-  }
-
+  if corrected == saved { return Entry.of(saved) }
+  spending.correct(edit stay, id, cost, entry.paid_by, tx.now)
+  deed = Deed { event: :corrected(bought(saved), bought(corrected)), purchase_id: id }
+  history.commit(edit db, edit tx, stay_id, stay, deed)
   Entry.of(corrected)
 }
 
