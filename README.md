@@ -18,46 +18,57 @@ It's written in Stet, and needs Node 22.15 or later.
 To see both sides, join twice, once in a private window.
 
 ## What's proved
-The proofs are about calls that return, and trust Stet's store and sign-in. A call that panics saves nothing.
+These limits apply to everything in this section.
+- **The proofs stop at the server.** They take a purchase's time, amount and named requests as they're saved. It's only tested that the page sends what was meant, such as the moment for a typed time, and shows what comes back. It's also only tested that each call passes on what it was sent, so that Refuse really saves a refusal, for example.
+- **They don't cover upgrading.** For a stay that an earlier release saved, it's only tested that its verdicts stay the same, and the proof that an owner decides on the sheet that they were shown doesn't apply. Silence in such a stay runs at least until its last change in that release, even if the stay was over by then.
+- **They trust Stet's store and sign-in, and the server's clock.** They're about calls that return, and a call that panics saves nothing.
 
-### The judging, for any stay at all
+### How a purchase is judged
 These are in src/model/judging.stet, stay.stet, lines.stet and settling.stet, and in src/sheet.stet.
 - Each cost is split with no cent lost or added.
-- A part counts as allowed after silence only if the full wait had passed by the purchase, with no refusal by then, and never through a request posted under "Until I answer". A part counts as approved or within the limit only if that approval or limit was in force then.
-- No part counts as allowed after silence if the stay was over at the purchase, which is from noon UTC on the day after the last day that was then in force, and no sooner. A stay from an earlier release has no last day in force until just after the last change that release made to it.
-- The stay's dates make no difference to which limit and approvals a purchase may use, or to how large those are.
-- No purchase takes a limit or an approval past what it was at the time, and the purchases that use a request never take more from it, in all, than it asked for.
-- A purchase uses approvals first, then silence, and then the limit. It takes nothing from the limit while a request that it names, and that gave permission at the time, still has room. No part is called unapproved while the limit, or a request that the purchase names, still had room for it.
-- The sheet that the server sends has one line for each purchase. Each of a line's four amounts is what that purchase's verdict has in that group, and each total is the sum of its group. The owner's share is all that was spent, less the unapproved parts that the sitter has offered to pay.
+- A part is allowed after silence only if the full wait had passed by the purchase, with no refusal by then. A request posted under "Until I answer" never allows that.
+- Silence allows nothing once the stay is over, and doesn't end sooner. The stay is over from noon UTC on the day after the last day, going by the last day that was set at the time of the purchase.
+- A part is approved or within the limit only if that approval or limit was in force at the purchase. The stay's dates make no difference to either.
+- No purchase takes a limit or an approval past what it was at the time, and a request never covers more, in all, than was asked for.
+- A purchase uses the approved requests that it names, then those allowed after silence, and then the limit, each only once those before it are used up. No part is unapproved while any of them has room for it.
+- The sheet has one line for each purchase, with that purchase's own four amounts, and each total is the sum of its group.
+- The owner's share is all that was spent, less the unapproved parts that the sitter has offered to pay.
 
-That stops at the server's reply. Which of two approvals or two silences goes first, the order of purchases at the same instant, and a line's reasons and "Entered late" mark are only tested. So are the length of each wait and which limit belongs to which category, since the claims read those from the same tables as the code.
+Only tested: the length of each wait, which limit belongs to which category, which of two approvals or two silences goes first, the order of purchases at the same instant, a purchase's reasons, and the "Entered late" mark.
 
-### The balance, for any purchases and payments
+### The balance
 These are in src/model/balance.stet and src/sheet.stet.
-- The balance that's sent with the sheet is the same for both people. It's the saved stay's owner's share, less purchases charged to the owner, less counted payments to the sitter, plus counted payments to the owner. Each of those lines is its own sum, and what's owed is never negative.
-- It's also given without the unapproved parts just while the owner is asked to pay some and hasn't accepted.
-- It says "Settled" just when the sheet is accepted, nothing is owed and no payment is waiting.
+- Both people are sent the same balance. It's the owner's share, less purchases charged to the owner, less counted payments to the sitter, plus counted payments to the owner. Each of those four figures is right too, and what's owed is never negative.
+- A second balance leaves out the unapproved parts. It's given just while the owner is asked to pay some and hasn't accepted.
+- A stay is "Settled" just when its sheet is accepted, nothing is owed and no payment is waiting.
 
-The balance in the list of stays, and the words and names on the page, are only tested.
+Only tested: the balance in the list of stays.
 
-### Every mutation, including any that's added later
-These are `State.rules` in src/state.stet, and src/model/fair_changes.stet and fair_payments.stet. They're checked on every change as well.
-- A stay begins at the present, with its first terms and last day, and no sitter, requests or purchases. Only its owner adds or deletes it, while it has no sitter.
-- Only the owner edits the details, invites, sets limits and answers requests. Only the sitter asks, withdraws, and changes purchases or receipts. Neither can be replaced.
-- Anyone else can only accept or decline an invitation, and only if it's to their own confirmed address. Which spellings are the same address is left to Stet's sign-in and mail libraries, and is only tested.
-- No limit, last day, request or answer is rewritten. Each is dated at the present, and so is a cost's entry, a handing in and an acceptance. The last day that judging goes by changes just when the one in the details does, and to the same day. No purchase is moved to a time after it was first entered.
-- A verdict only changes when the sitter adds, corrects or removes a cost. Nothing that an owner does changes one, even moving the last day, and nor does asking, withdrawing, offering to pay, changing only who paid, handing in or taking back.
-- Purchases and receipts don't change while the sheet is handed in. Only the owner can accept it or return it, and can only return a purchase that has an unapproved part. Once it's accepted, only the discussion and the payments can change.
-- Only a stay's two people record payments, once it has a sitter, in their own names and at the server's time. A payment counts only once its receiver has recorded or confirmed it. Only the receiver denies one, while it's waiting, and only the payer cancels one. Neither is undone, and no payment is edited or removed.
-- A change to the payments adds to the history, and changes no stay, so it leaves the sheet, the verdicts and the limits as they were. Such a change never moves the balance in its author's favor, which src/model/balance.stet proves from these rules.
-- Only a stay's two people add to its history, in their own names, and an entry is never edited, or removed while the stay lasts. Each change to the purchases or the last day adds one. A change that adds any entry but a refusal counts toward its author's daily limit. What an entry says is only tested.
+### Who can change what
+These hold for every change, including a kind that's added later, and are checked as each is saved too. They're `State.rules` in src/state.stet, with src/model/fair_changes.stet and fair_payments.stet. "The present" is the server's time, or a microsecond after the stay's last change if that's later.
+- A stay begins at the present, with its first limits, wait and last day, and no sitter, requests or purchases. Only its owner adds or deletes it, and only while it has no sitter.
+- Only the owner edits the details, invites, sets limits and answers requests. Only the sitter asks, withdraws, and changes purchases or receipts. Neither person can be replaced.
+- Anyone else can only accept or decline an invitation to their own confirmed address.
+- A limit, last day, request or answer is dated at the present, and is never rewritten. Entering a cost, handing in and accepting are dated at the present too.
+- When the owner changes the last day in the details, judging goes by the new one from that moment. Nothing else changes it.
+- A correction can't move a purchase to after it was first entered. Removing it and entering it again can.
+- A verdict changes only when the sitter adds, corrects or removes a cost. Nothing that the owner does changes one. Nor does asking, withdrawing, offering to pay, changing only who paid, handing in or taking back.
+- Purchases and receipts don't change while the sheet is handed in. Only the owner accepts or returns it, and can only return a purchase that has an unapproved part. Once it's accepted, only the discussion and the payments can change.
+- Only a stay's two people record payments, once it has a sitter, in their own names and at the server's time. No payment is edited or removed.
+- Only a payment's receiver can make it count, or deny it while it's waiting. Only its payer can cancel it. Denying and cancelling are final.
+- A step with a payment enters the history, and leaves the sheet, the verdicts and the limits as they were. It never moves the balance in favor of whoever took it (src/model/balance.stet).
+- Only a stay's two people add to its history, in their own names. An entry is never edited, and stays as long as the stay does. Each change to the purchases or the last day adds one.
+- Entries in the history count toward their author's daily limit, and can't take them past it.
 
-"The present" is the server's time, or a microsecond after the stay's last change if that's later. Nothing here can tell that the server's clock is wrong. The rules are about changes, so they don't test what an earlier release saved. That its stays keep their verdicts when they're upgraded is only tested.
+Only tested: which spellings are the same address, that Confirm makes a payment count and Deny doesn't, what an entry in the history says, and that a refusal is the only entry that's left out of the daily limit.
 
-### Today's exports
-- **The owner decides on the sheet that they were shown.** Accepting and returning only succeed for the handing in that the page names (src/review.stet), and one handing in always has the same purchases and verdicts (src/model/shown_sheet.stet). That the page names the one that it showed is only tested. The rules can't see a request, so a new way to decide would need that claim too.
-- **What's valid isn't refused.** `access.stay_to` lets in exactly those who may act at that stage. The functions in src/model/ that set limits, ask, answer, withdraw, record and correct fail just when they should, and so does the check of what's returned. Answering or withdrawing leaves the other requests alone, and correcting, removing or offering to pay leaves the other purchases. So do those that record, confirm, deny and cancel a payment, including the limit of 100 each, and `access.open_to_pay` lets in both people at every stage. That each export passes on what it was sent, and then succeeds unless the day's limit is reached, is only tested.
-- **A stay is private.** `access.open` gives it only to its owner and its sitter. For anyone else, the notes for the sitter make no difference to its refusal, or to the invitation that they're shown (src/privacy.stet). Once the sheet is accepted, they make none to what it gives the sitter either, and the owner still gets them. The compiler checks that nothing else looks inside a saved stay, apart from the rules, the indexes, and accepting or declining an invitation. It's only tested that the list of invitations, the replies to writes and the mail give nothing away, and that the notes leave a screen that's already open.
+### Deciding, being refused and privacy
+These are proved of today's calls, so a new call would need claims of its own.
+- **The owner decides on the sheet that they were shown.** The page says which handing in it showed, and accepting or returning succeeds only if that's still the current one (src/review.stet). One handing in always has the same purchases and verdicts (src/model/shown_sheet.stet). A payment can still move the balance meanwhile.
+- **The checks refuse only what they should.** Anyone who may act at the sheet's current stage is let in, and both people may deal with payments at every stage (src/access.stet). The checks in src/model/ then pass every valid limit, request, answer, withdrawal, cost, correction, return, payment and step with a payment, up to a stay's limits. That the whole call then succeeds, unless the day's limit is reached or the server is full, is only tested.
+- **A change touches only what it's about.** Answering or withdrawing a request leaves the other requests alone. Correcting, removing or offering to pay for a purchase leaves the other costs and offers alone, and a step with a payment leaves the other payments.
+- **A stay is private.** Only its owner and its sitter can open it (`access.open`). The compiler checks that nothing else looks inside a saved stay, apart from the rules, the indexes and the calls for an invitation.
+- **The notes for the sitter are private.** Nobody but the stay's two people learns anything of them by trying to open it, or from an invitation (src/privacy.stet). Once the sheet is accepted, the sitter learns nothing of them from opening it either, and the owner still gets them. It's only tested that the list of invitations, the replies to changes and the mail give nothing away, and that the notes leave a screen that's already open.
 
 ## What's only checked or tested
 Two things are checked at run time, and aren't proved of every mutation: only staff can set someone else's name, and no purchase is dated later than the present. The second is proved of recording and correcting.
