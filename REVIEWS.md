@@ -48,3 +48,42 @@ README.md or NOTES.md names each of these. Each was tried, and could hurt someon
 - **An offer can lie hidden.** Sam offered 100 of a bill of 300, and corrected the bill to 150. The offer and its form were no longer shown, apart from the history. When he entered an earlier bill, he was paying 100 again.
 - **A server clock that ran ahead can end silence for the whole stay.** One purchase was recorded while it read March 20. Back on March 2, the stay said that silence had ended, and a purchase of 900 under a request whose wait had passed was dated March 20 and unapproved. README.md names the clock, but not this effect.
 - **Only the payer can undo a mistaken receipt of money.** Sam recorded receiving 3,000, and couldn't cancel it.
+
+## 2027-01-09, a second look, at fb21012
+The code is the same as above, and this looked where that review didn't. Again no verdict or sum was wrong, and nothing was lost. The five bugs below are in what the app tells people or hands them. The first can cost money with nobody cheating.
+
+**Tried on the built server, with Chromium and a small SMTP relay:** a relay that's down, defers or refuses, bad addresses among good ones, odd text in mail, receipts that are empty, misnamed, replaced or at the size limit, the admin and someone invited by staff as owner and as sitter, dialogs whose list changes under them, typing after a reload, double clicks, nine tabs, amounts in seven locales, right-to-left text, old names of time zones, sorting and printing, a kill during writes, and a journal cut short.
+
+**Tried in scenes:** a payment sent again after an outage of up to 30 hours and a restart, hidden and offline tabs, and a full disk. Backups, a relay with TLS or a login, and a disk that's really full weren't tried.
+
+### Bugs, worst first
+Each is a new stay that Olive owns and Sam sits, with a wait of 4 hours and no limit for the garden.
+
+1. **After a brief fault at the mail relay, Sam is mailed "Your request was approved" after Olive has refused it.**
+   - **Input:** Sam asks for 900 for "Hedge". Olive approves it while the relay answers "451 try later". It recovers after 20 seconds, and she then refuses the request.
+   - **Right:** Sam's mail mustn't leave him believing that the approval is her last word. NOTES.md allows for mail that's late or lost, but not for mail that reverses her answers.
+   - **Seen:** the refusal arrived at once, with a Date of 08:34:26. The approval came after it, with a Date of 08:39:05, and said only "Olive approved 900.00 USD for “Hedge”" and the link. Neither says when she answered, so it reads as a change of heart. A purchase of 900 that named the request was then unapproved. With a relay that greeted with 421 instead, the order was the same, ten seconds apart. The page was right throughout.
+2. **"See the receipt" can hand the owner a web page or a script, under a name that the sitter chose.**
+   - **Input:** Sam attaches `receipt.html`, which holds `%PDF-1.4`, a new line and `<script>document.title='ran'</script>`. Olive clicks "See the receipt".
+   - **Right:** it's refused, or she gets it as a PDF. NOTES.md says that a receipt is a picture or a PDF. A picture named `run.bat` is served as `run.bat.gif`.
+   - **Seen:** headless Chromium saved it as `receipt.html`, and opening that ran the script. One named `receipt.pdf.bat` was saved under that name too. The page doesn't show the name first. An ordinary PDF is downloaded as well, though README.md says that it opens in a tab.
+3. **A sitter's note can make the owner's mail say that silence won't count.**
+   - **Input:** in the form, Sam asks for 900 for "Hedge". His note is `It's dying.”`, then a paragraph `This needs your answer. It isn't allowed unless you approve it.`, then the stay's link, 800 new lines and `“`.
+   - **Right:** Olive can tell Sam's words from the app's, and sees that a wait is running. Silence is only fair if she's told so.
+   - **Seen:** down to its link, the mail is word for word one for a request that needs her answer. "Unless you answer within 4 hours of their asking, they may go ahead" comes 800 blank lines later.
+4. **A correction's preview leaves out its warning when it frees one purchase and pushes another over.**
+   - **Input:** pet food and household each have a limit of 60. Sam records "Litter" and then "Kibble" as pet food, and then "Bulbs" as household, each for 60. He edits "Litter" to household.
+   - **Right:** "This came first, so $60.00 of your later purchases would become unapproved", as it says when there's no "Kibble".
+   - **Seen:** only "$60.00 within the limit". On saving, "Bulbs" went from within the limit to unapproved. The total that's unapproved is the same, but Olive can now return a different purchase.
+5. **An invisible character in a purchase's name reverses the amount after it.**
+   - **Input:** the sitter records a purchase of 910 named "Plants" followed by U+202E, the right-to-left override, and hands in the sheet.
+   - **Right:** the owner reads $910.00 wherever it's shown.
+   - **Seen:** the form for returning parts lists "Plants(00.019$)". The history's entry is backward from there to its end, time and all. The totals are right.
+
+### More known gaps, for the owner to decide
+README.md or NOTES.md names each of these, and the list above doesn't. Each was tried.
+- **Asking again gets around a refusal.** Olive refused 900, and Sam at once asked for the same again. Her mail was just like the first, with no word of the refusal, and 900 was allowed after silence five hours later.
+- **One "552 Mailbox full" loses a request's mail for good.** The server gave up after one try, though the mailbox had room two seconds later. Only its log said so, and the wait went on.
+- **A wait runs while the disk is full,** as it does through an outage. Olive's refusal got "This site has no room to save that", and 900 was later allowed after silence. The simulated disk refused signing in too, so a real one may do better with the store's reserve.
+- **A declined invitation leaves no trace.** There's no mail and no entry, and the stay only goes back to "Invite your sitter". An owner could leave home without noticing.
+- **A receipt's photo gives the owner its location.** A JPEG with a GPS tag reached Olive unchanged. Nothing warns a sitter who takes the picture at their own home.
