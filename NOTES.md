@@ -1,8 +1,7 @@
 # Notes
 
 ## Open questions
-1. **Should a later last day bring silence back for requests that are still unanswered?** For now it does, since the end of silence moves with the last day. That includes a request that needed the owner's answer only because it was asked too late, which is allowed at once if its wait has passed. The form for the last day and that request's mail both say so, and the owner can refuse it first.
-2. **Should the end of silence reach back to purchases from before the app had one?** For now it doesn't, since a purchase is judged by the permission of its time, and an accepted sheet never changes. So in a stay that an earlier release saved, silence ends no sooner than just after that stay's last change, and spending that was already recorded stays allowed, even if it came after the stay.
+None.
 
 ## Rules that always hold
 
@@ -22,7 +21,7 @@
 - A purchase takes nothing from the limit while a request that it names, and that gave permission at the time, still has room.
 - Silence is permission only if the full wait passed before the purchase, and the owner hadn't refused by then.
 - Nothing is ever allowed after silence through a request posted under "Until I answer".
-- Silence never permits a purchase that's made when the stay is already over. That's from noon UTC on the day after the last day, going by the last day that was in force at the purchase. Open question 2 has the one exception.
+- Silence never permits a purchase that's made when the stay is already over. That's from noon UTC on the day after the last day, going by the last day that was in force at the purchase. The one exception is a stay saved by a release in which silence had no end. There it runs at least until the stay's last change in that release, even for a purchase that's entered afterward.
 - Limits and approvals don't depend on the stay's dates.
 - An owner can refuse an open request even if they've reached their daily limit, or the server's memory is too full for other changes.
 - A request never covers more than was asked for, however many purchases name it.
@@ -55,6 +54,7 @@
 - A request that silence had allowed says, once the stay is over, that silence has ended. It has nothing left, and doesn't count as waiting. Either kind can still be approved, refused or withdrawn, and an approval counts what silence had covered as used.
 - The end of silence is shown beside the wait, on the stay's first screen, in the invitation and in the forms. The reasons and the preview of every purchase from then on say that the stay was over.
 - A new last day applies from when it's saved, as a limit does. If it's already past, silence ends at that moment, unless it had ended before, and that's the end that is shown. If it reopens a stay that was over, silence counts again from that moment, and not for what was bought in between.
+- A later last day brings silence back for requests that are still unanswered. That includes one that needed the owner's answer only because it was asked too late, which is allowed at once if its wait has passed. The form for the last day and that request's mail both say so, and the owner can refuse it first.
 - A wait runs from when the request is posted, even if its mail is late or lost, or the server is down. The owner is told so where they choose the wait.
 - A sitter may ask again after a refusal, and after the stay's last day. The new request has a wait of its own.
 - An approval doesn't reach back to a purchase that came before it. The owner can pay for that by accepting the sheet.
