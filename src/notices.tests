@@ -7,9 +7,11 @@ import ./limits
 import ./main { play }
 import ./model/request { Ask }
 import ./model/samples { march, sample_details, sample_terms, vet_ask, vet_limit }
+import ./payments { paid_by }
 import ./purchases { bought_now }
 import ./requests
 import ./review { seen_stage }
+import ./silence { skip_to }
 import ./stays { sample_plan }
 import ./history
 
@@ -174,5 +176,49 @@ test "each kind of notice goes to the other person, however many messages are wa
     for words in ["approved", "refused", "changed", "returned", "accepted"] {
       expect to_sam.count(mail => mail.contains("Olive {words}")) == 1
     }
+  })
+}
+
+pub fn hedge(note: Str = "") -> Ask {
+  Ask { category: :garden, amount: 900, purpose: "Hedge", note }
+}
+
+test "an approval that the relay deferred doesn't arrive after the refusal, and each says when" {
+  play(() => {
+    (olive, sam, id) = olive_and_sam()
+    skip_to(2, 9h)
+    sam.send(Server.requests.post(id, hedge()))
+    (since, is_deferring) = (quiet_start(), each(true, false))
+    skip_to(2, 10h)
+    if is_deferring { set_peer("smtp", :status(451)) }
+    olive.send(Server.requests.approve(id, 0, 900, ""))
+    wait(20s)
+    set_peer("smtp", :ok)
+    wait(41s)
+    olive.send(Server.requests.refuse(id, 0, ""))
+    wait(1h)
+
+    to_sam = mail_to("sam", since)
+    expect to_sam.size == 2 or (is_deferring and to_sam.size == 1)
+    last = to_sam[to_sam.size - 1]
+    expect last.contains("Olive refused “Hedge”") and last.contains("March 2, 2027 at 10:01 UTC")
+    for mail in to_sam[..to_sam.size - 1] {
+      expect mail.contains("Olive approved 900.00") and mail.contains("March 2, 2027 at 10:00 UTC")
+    }
+  })
+}
+
+test "nor does a payment's mail arrive after its cancelling" {
+  play(() => {
+    (olive, sam, id) = olive_and_sam()
+    since = quiet_start()
+    set_peer("smtp", :status(451))
+    olive.send(paid_by(:owner, id, 100))
+    wait(20s)
+    set_peer("smtp", :ok)
+    olive.send(Server.payments.take_step(id, 0, :cancel))
+    wait(1h)
+    expect mail_to("sam", since).last() is some(mail)
+      and mail.contains("Olive cancelled their payment of 100.00 USD")
   })
 }
