@@ -45,6 +45,9 @@ None.
 - Both people see the same balance. It's the owner's share, less purchases charged to the owner, less counted payments to the sitter, plus counted payments to the owner.
 - A stay is "Settled" just while its sheet is accepted, nothing is owed and no payment is waiting.
 
+### Mail
+- No mail reverses an answer. Mail about one request, one payment, the sheet, the limits and wait, or the last day never goes out after mail about a later step with the same thing, whoever each is for. It's sent first, or dropped.
+
 ## Other rules
 - A limit is for the whole stay, in each category. A request asks for more, on top of it.
 - A purchase uses the approved requests that it names, then those allowed after silence, and then the limit. The rest is unapproved. Two requests of one kind go in the order that it names them, and one that gave no permission at the time is passed over. Its reasons and its preview go in that order too, and say if a request that gave permission had all been used by earlier purchases, even one that this purchase didn't need.
@@ -80,6 +83,8 @@ None.
 - Returning some parts doesn't accept the others. Only a whole sheet is accepted, and that closes the stay to everything but messages and payments.
 - If the two never agree, the sheet stays open. The app shows what isn't in dispute, and moves no money.
 - Each person is mailed when the other asks, answers, changes the terms or the last day, writes, hands in or answers the sheet, or takes a step with a payment. Mail of one kind never waits behind a heap of another. Nobody is mailed when an invitation is declined.
+- Each mail about a stay says when its step was taken, in UTC and to the minute. That's the time of its entry in the history.
+- A mail that hasn't gone is dropped once a later step's has been tried, so a later one waits only for one that the relay is taking at that moment. A newer mail of the same kind about the sheet, the limits or the last day replaces one that's still queued. So the mail about a change of limits also gives them all.
 - A stay holds up to 500 purchases, 200 requests and 500 sets of limits. A purchase names up to 10 requests, and a person sends up to 20 invitations a day.
 - A person adds up to 3,000 entries a day to the histories of all their stays, by planning, changing a last day, asking, recording, writing and so on. A return counts once for each part. Days are in UTC.
 - A purchase can have one receipt, a picture or a PDF of up to 10 MB, and a person can keep 1 GB or 5,000 of them. A photo is kept as it came, with any location that it holds.

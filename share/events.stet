@@ -39,8 +39,14 @@ pub type Event =
   | cancelled(amount: Money)
   | changed_last_day(from: time.Date, to: time.Date)
 
-// `note` is what the person said as they did it, and `purchase_id` is what it concerns.
-pub data Deed { event: Event, note: Note = "", purchase_id: Int? = none }
+// `note` is what the person said as they did it, and an id is what it concerns.
+pub data Deed {
+  event: Event,
+  note: Note = "",
+  purchase_id: Int? = none,
+  request_id: Size? = none,
+  payment_id: Size? = none,
+}
 
 // Completes a sentence that begins with the person's name.
 pub fn Event.words(
@@ -50,7 +56,7 @@ pub fn Event.words(
   date: fn(time.Date) -> Text,
 ) -> Text {
   match self {
-    :planned(terms) => "planned the stay: {new_terms(terms, money)}"
+    :planned(terms) => "planned the stay: {all_terms(terms, money)}"
     :joined => "agreed to look after the home"
     :changed_terms(from, to) => "changed {differences(from, to, money)}"
     :changed_last_day(from, to) => "changed the last day from {date(from)} to {date(to)}"
@@ -93,7 +99,7 @@ pub table who_paid(paid_by: Side) -> Str {
   :owner  => "charged to the owner"
 }
 
-fn new_terms(terms: Terms, money: fn(Money) -> Text) -> Text {
+pub fn all_terms(terms: Terms, money: fn(Money) -> Text) -> Text {
   limits = Category.all
     .filter(category => terms.limits.on(category) > 0)
     .map(category => "{category.label} {money(terms.limits.on(category))}")

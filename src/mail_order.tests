@@ -17,13 +17,13 @@ import ./stays
 with scenarios
 
 // Each has up to four steps, and only its own mail has `words`.
-table Thing     | words: Str {
+table Matter    | words: Str {
+  expense_sheet | "sheet"
   hedge         | "“Hedge”"
   roses         | "“Roses”"
   cash          | " 11.00 USD"
   cheque        | " 22.00 USD"
   refund        | " 33.00 USD"
-  expense_sheet | "sheet"
   limit         | "limits"
   end_of_stay   | "last day has"
 }
@@ -47,7 +47,7 @@ fn suffer(mishap: Mishap) {
 }
 
 // Takes a thing's next step, and returns some words of its mail, or none if there are no more.
-fn take_step(olive: TestClient, sam: TestClient, id: Str, thing: Thing, taken: Size) -> Text? {
+fn take_step(olive: TestClient, sam: TestClient, id: Str, thing: Matter, taken: Size) -> Text? {
   (purpose, amount): (Text, Price) = match thing {
     :hedge | :cash => ("Hedge", 11)
     :roses | :cheque => ("Roses", 22)
@@ -96,11 +96,11 @@ fn take_step(olive: TestClient, sam: TestClient, id: Str, thing: Thing, taken: S
 
 // Returns, for each thing, the words of the steps that were taken, and its mail as the relay got
 // it.
-fn mail_after(moves: [(Mishap, Thing)]) -> List<(List<Text>, List<Text>)> {
+fn mail_after(moves: [(Mishap, Matter)]) -> List<(List<Text>, List<Text>)> {
   (olive, sam, id) = olive_and_sam()
   _ = sam.send(Server.purchases.record(id, bought_now("Caviar", :pet_food, 900)))
   since = quiet_start()
-  var steps = Thing.all.map(_ => List<Text>())
+  var steps = Matter.all.map(_ => List<Text>())
   for (mishap, thing) in moves {
     suffer(mishap)
     if take_step(olive, sam, id, thing, steps[Int(thing)].size) is some(words) {
@@ -111,28 +111,46 @@ fn mail_after(moves: [(Mishap, Thing)]) -> List<(List<Text>, List<Text>)> {
   suffer(:recover)
   wait(1h)
   mails = since.outgoing_calls("MAIL").map(it => Text("{it.header("subject")}\n{it.body}"))
-  Thing.all.map(thing => (copy steps[Int(thing)], mails.filter(it => it.contains(thing.words))))
+  Matter.all.map(thing => (copy steps[Int(thing)], mails.filter(it => it.contains(thing.words))))
+}
+
+fn check_order(moves: [(Mishap, Matter)]) {
+  for (steps, mails) in mail_after(moves) {
+    // A mail may come twice, if the relay hangs up on it.
+    var reached = 0
+    for mail in mails {
+      reached += steps[reached..].find_where(words => mail.contains(words))
+        else panic("this came after the mail about a later step: {mail}")
+    }
+
+    if steps.last() is some(words) { expect mails.last() is some(mail) and mail.contains(words) }
+  }
 }
 
 test "whatever goes wrong, a thing's mail goes in order, and ends with its last step" (
-  moves: List<(Mishap, Thing)>,
+  moves: List<(Mishap, Matter)>,
 ) {
   set_time_limit(5m)
-  play(() => {
-    for (steps, mails) in mail_after(moves) {
-      // A mail may come twice, if the relay hangs up on it.
-      var reached = 0
-      for mail in mails {
-        reached += steps[reached..].find_where(words => mail.contains(words))
-          else panic("this came after the mail about a later step: {mail}")
-      }
+  play(() => check_order(moves))
+}
 
-      if steps.last() is some(words) { expect mails.last() is some(mail) and mail.contains(words) }
+test "so it does if each thing's steps are deferred up to some point, with or without a restart" {
+  set_time_limit(5m)
+  (deferred, next) = (each(1..4), each(Mishap.nothing, :restart))
+  play(() => {
+    var moves = List<(Mishap, Matter)>()
+    for round in 0..=deferred {
+      mishap: Mishap = if round < deferred { :defer } else { :recover }
+      for i, thing in Matter.all.reversed() {
+        moves.push((if i == 1 { next } else { mishap }, thing))
+      }
     }
+
+    check_order(moves)
   })
 }
 
-test "if nothing does, each step is mailed once, however fast they come" (things: List<Thing>) {
+test "if nothing does, each step is mailed once, however fast they come" (things: List<Matter>) {
   set_time_limit(5m)
   play(() => {
     for (steps, mails) in mail_after(things.map(thing => (Mishap.nothing, thing))) {

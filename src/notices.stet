@@ -4,20 +4,23 @@
 import error
 import json { Json }
 import smtp
+import zone
 import server/backend { Tx }
 import server/jobs
 import server/mail
 import /share/events { Deed, Event }
+import /share/money { Money }
 import ./access
 import ./account
 import ./account_mail
 import ./addresses
+import ./mail_order { Step, Topic }
 import ./mail_settings { Mailer }
 import ./model/stay { Stay }
 import ./state { database, State }
 
 // With no `stay_id`, its link leads to the first screen.
-data Notice { to: Text, subject: Text, text: Text, stay_id: Text? }
+data Notice { to: Text, subject: Text, text: Text, stay_id: Text?, step: Step? = none }
 
 Notice is Json { is_saved = true }
 
@@ -65,12 +68,20 @@ pub fn tell_other_side(db: State, edit tx: Tx, stay_id: Str, stay: Stay, deed: D
   to = access.address_of(tx.members, other_id) else return
   text = describe(account.name_of(db, tx.user_id), stay, deed)
 
+  id = tx.new_id()
+  step = mail_order.thing_of(deed).map(thing => Step { thing, id })
+
   // The queue's owners take turns, so a heap of one kind of notice can't hold up another.
-  Notices {}.add(edit tx, "{stay_id} {subject}", Notice { to, subject, text, stay_id })
+  owner = "{stay_id} {subject}"
+
+  // Mail about one thing goes one at a time, so it mustn't heap up. The newest says all that
+  // counts.
+  if step is some(taken) and taken.thing.number is none { Notices {}.remove_for(edit tx, owner) }
+  Notices {}.add(edit tx, owner, Notice { to, subject, text, stay_id, step })
 }
 
 fn describe(name: Str, stay: Stay, deed: Deed) -> Text {
-  words = deed.event.words(amount => "{amount} {stay.currency.code}", at => "{at}", day => "{day}")
+  words = deed.event.words(amount => in_currency(stay, amount), at => "{at}", day => "{day}")
   var text = "{stay.details.home}: {name} {words}."
   if not deed.note.is_blank() { text.add("\n\n“{deed.note}”") }
   match deed.event {
@@ -81,6 +92,10 @@ fn describe(name: Str, stay: Stay, deed: Deed) -> Text {
       text.add("\n\nThis needs your answer. It isn't allowed unless you approve it.")
     :asked(_, _, wait) =>
       text.add("\n\nUnless you answer within {wait.label} of their asking, they may go ahead.")
+    // The mail about an earlier change may have been dropped.
+    :changed_terms(_, terms) => text.add(
+      "\n\nIn all, they're now: {events.all_terms(terms, amount => in_currency(stay, amount))}. For anything that isn't listed, ask first."
+    )
     :changed_last_day(_, _) => text.add(
       "\n\nSilence allows nothing from noon UTC on the day after the last day. What you've already bought is judged as it was."
     )
@@ -90,6 +105,8 @@ fn describe(name: Str, stay: Stay, deed: Deed) -> Text {
 
   text
 }
+
+fn in_currency(stay: Stay, amount: Money) -> Text { "{amount} {stay.currency.code}" }
 
 pub fn invite(db: State, edit tx: Tx, stay_id: Str, to: Str) {
   claim keeps_author(old tx, tx)
@@ -108,7 +125,33 @@ pub fn invite(db: State, edit tx: Tx, stay_id: Str, to: Str) {
 // Runs until the server stops. `account_mail.send_links` logs what's wrong with the settings.
 pub fn send_all() {
   (mailer, site_url) = account_mail.read_settings() catch _ { return }
-  Notices {}.run_calls(database, :one_peer, job => send(mailer, site_url, job))
+  Notices {}.run_calls(database, :one_peer, job => {
+    if job.value.stay_id is some(stay_id) and job.value.step is some(step) {
+      mail_order.send_in_turn(stay_id, step, () => send(mailer, site_url, job))
+    } else if not may_be_undone(database.state(), job.value) {
+      send(mailer, site_url, job)
+    }
+  })
+}
+
+// A notice that an earlier release queued has no `step`, so any mail on its topic that has been
+// tried since may have undone it.
+fn may_be_undone(db: State, notice: Notice) -> Bool {
+  notice.stay_id is some(stay_id)
+    and undone_by(notice.subject) is some(topic)
+    and db.last_mailed.count_under((stay_id, topic.name)) > 0
+}
+
+// These are that release's subjects. A request's own mail is always sent, as its wait may be
+// running.
+table undone_by(subject: Str) -> Topic? {
+  "Your request was approved"          => :request
+  "A payment awaits your answer"       => :payment
+  "Your payment was received"          => :payment
+  "Your payment was confirmed"         => :payment
+  "The expense sheet is ready for you" => :sheet
+  "The expense sheet was returned"     => :sheet
+  else                                 => none
 }
 
 fn send(mailer: Mailer, site_url: Href, job: jobs.Job<Notice>) {
@@ -116,11 +159,12 @@ fn send(mailer: Mailer, site_url: Href, job: jobs.Job<Notice>) {
   address = smtp.Address.parse_international(addresses.mailbox(notice.to))
     else fail jobs.give_up(error.other("a notice's address can't be mailed"))
   link: Href = if notice.stay_id is some(id) { "{site_url}/stays/{id}" } else { "{site_url}/" }
+  when = zone.format("%B %-d, %Y at %H:%M UTC", job.added_at)
   message = smtp.Mail {
     sender: smtp.Mailbox { name: "Asked Before Spending", address: mailer.sender },
     to: [smtp.Mailbox { name: "", address }],
     subject: notice.subject,
-    text: "{notice.text}\n\n{link}\n",
+    text: "{notice.text}\n\nWhen: {when}\n\n{link}\n",
   }
 
   jobs.require_sent(mail.try_send_smtp(mailer.relay, job.idempotency_key, message))

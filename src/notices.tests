@@ -222,3 +222,59 @@ test "nor does a payment's mail arrive after its cancelling" {
       and mail.contains("Olive cancelled their payment of 100.00 USD")
   })
 }
+
+test "a refusal doesn't wait behind a heap of requests, nor an acceptance behind handings in" {
+  play(() => {
+    (olive, sam, id) = olive_and_sam()
+    since = quiet_start()
+    set_peer("smtp", :slow(20s))
+    for _ in 0..200 {
+      sam.send(Server.requests.post(id, hedge()))
+      sam.send(Server.review.hand_in(id))
+      sam.send(Server.review.take_back(id))
+    }
+
+    olive.send(Server.requests.refuse(id, 100, ""))
+    sam.send(Server.review.hand_in(id))
+    olive.send(Server.review.accept(id, seen_stage(olive, id)))
+    wait(1m)
+    for words in ["refused", "accepted"] {
+      expect mail_to("sam", since).count(mail => mail.contains("Olive {words}")) == 1
+    }
+
+    // One request's refusal drops no other's mail.
+    wait(1h)
+    expect mail_to("olive", since).count(mail => mail.contains("Sam asked")) == 199
+  })
+}
+
+test "the mail about a change of limits has them all, since an earlier one may be dropped" {
+  play(() => {
+    (olive, _, id) = olive_and_sam()
+    since = quiet_start()
+    set_peer("smtp", :status(451))
+    _ = olive.send(Server.limits.change(id, Edit.of(sample_terms(), vet_limit(900))))
+    wait(20s)
+    set_peer("smtp", :ok)
+    _ = olive.send(Server.limits.change(id, Edit.of(vet_limit(900), vet_limit(5))))
+    wait(1h)
+    expect mail_to("sam", since).last() is some(mail)
+      and mail.contains("In all, they're now: Vet visits 5.00 USD, a wait of 4 hours.")
+  })
+}
+
+test "an approval that an earlier release queued is dropped once a later answer has been mailed" {
+  approval = json.decode_saved<Notice>(
+    `{"to":"sam@example.com","subject":"Your request was approved","text":"Yes","stay_id":"1"}`
+  )
+  var db = State {}
+  db.last_mailed.put(("1", "payment", 0), "a")
+  db.last_mailed.put(("2", "request", 0), "b")
+  expect not may_be_undone(db, approval)
+  db.last_mailed.put(("1", "request", 7), "c")
+  expect may_be_undone(db, approval)
+  expect not may_be_undone(db, Notice {
+    ..approval,
+    subject: "Your sitter is asking to spend more",
+  })
+}

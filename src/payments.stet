@@ -44,11 +44,13 @@ export mutation record(user: User, edit db: State, edit tx: Tx, stay_id: Text, t
 
   opened = access.open_to_pay(db, user, stay_id)
   var payments = opened.payments(db)
+  payment_id = payments.size
   payment.record(edit payments, transfer, opened.side, tx.now)
   db.save_payments(stay_id, payments)
   amount = transfer.amount
   event: Event = if transfer.payer == opened.side { :paid(amount) } else { :received(amount) }
-  history.add(edit db, edit tx, stay_id, opened.stay, Deed { event, note: transfer.note })
+  deed = Deed { event, note: transfer.note, payment_id }
+  history.add(edit db, edit tx, stay_id, opened.stay, deed)
 }
 
 export mutation take_step(
@@ -72,5 +74,5 @@ export mutation take_step(
   }
 
   db.save_payments(stay_id, payments)
-  history.add(edit db, edit tx, stay_id, opened.stay, Deed { event })
+  history.add(edit db, edit tx, stay_id, opened.stay, Deed { event, payment_id: id })
 }

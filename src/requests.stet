@@ -64,16 +64,17 @@ fn describe(
 
 export mutation post(user: User, edit db: State, edit tx: Tx, stay_id: Text, ask: Ask) {
   var stay = access.stay_to(db, user, stay_id, :ask)
+  request_id = stay.requests.size
   spending.post_request(edit stay, ask, tx.now)
   wait = stay.wait_to_tell(stay.changed_at)
-  deed = Deed { event: :asked(ask.purpose, ask.amount, wait), note: ask.note }
+  deed = Deed { event: :asked(ask.purpose, ask.amount, wait), note: ask.note, request_id }
   history.commit(edit db, edit tx, stay_id, stay, deed)
 }
 
 export mutation withdraw(user: User, edit db: State, edit tx: Tx, stay_id: Text, id: Size) {
   var stay = access.stay_to(db, user, stay_id, :ask)
   spending.withdraw_request(edit stay, id, tx.now)
-  deed = Deed { event: :withdrew(stay.requests[id].ask.purpose) }
+  deed = Deed { event: :withdrew(stay.requests[id].ask.purpose), request_id: id }
   history.commit(edit db, edit tx, stay_id, stay, deed)
 }
 
@@ -88,7 +89,7 @@ export mutation approve(
 ) {
   var stay = access.stay_to(db, user, stay_id, :decide)
   decisions.approve(edit stay, id, amount, note, tx.now)
-  deed = Deed { event: :approved(stay.requests[id].ask.purpose, amount), note }
+  deed = Deed { event: :approved(stay.requests[id].ask.purpose, amount), note, request_id: id }
   history.commit(edit db, edit tx, stay_id, stay, deed)
 }
 
@@ -105,6 +106,6 @@ export mutation refuse(
 
   // The wait goes on while the server is out of room, so a refusal may use the store's reserve.
   tx.allow_when_full()
-  deed = Deed { event: :refused(stay.requests[id].ask.purpose), note }
+  deed = Deed { event: :refused(stay.requests[id].ask.purpose), note, request_id: id }
   history.commit(edit db, edit tx, stay_id, stay, deed)
 }
