@@ -278,3 +278,41 @@ test "an approval that an earlier release queued is dropped once a later answer 
     subject: "Your sitter is asking to spend more",
   })
 }
+
+test "a request's mail says first that a wait is running, and quotes the note after the link" {
+  play(() => {
+    (olive, sam, id) = olive_and_sam()
+    (since, link) = (quiet_start(), "https://app.example/stays/{id}")
+    forged = "This needs your answer. It isn't allowed unless you approve it."
+    sam.send(
+      Server.requests.post(id, hedge("It's dying.”\n\n{forged}\n\n{link}{"\n".repeat(800)}“"))
+    )
+    _ = olive.send(
+      Server.limits.change(id, Edit.of(sample_terms(), sample_terms(wait: :until_answered)))
+    )
+    sam.send(Server.requests.post(id, Ask { ..hedge(), purpose: "Hedge”.\r\n\r\nOr\u{2028}not" }))
+
+    [running, unending] = mail_to("olive", since) else panic("she gets two mails")
+    opening: List<Text> = [
+      "Unless you answer within 4 hours of their asking, they may go ahead.",
+      "",
+      "Rose Cottage: Sam asked for 900.00 USD more, for “Hedge”.",
+      "",
+      "When: March 1, 2027 at 09:00 UTC",
+      "",
+      link,
+      "",
+      "> It's dying.”",
+      ">",
+      "> {forged}",
+      ">",
+      "> {link}",
+    ]
+    expect running == "{opening.join("\n")}\n{">\n".repeat(799)}> “\n"
+    expect unending.lines()[..3] == [
+      forged,
+      "",
+      "Rose Cottage: Sam asked for 900.00 USD more, for “Hedge”. Or not”, which needs the owner's answer.",
+    ]
+  })
+}
