@@ -20,12 +20,12 @@ fn post_join(name: Str, code: Text?) -> Reply {
 }
 
 // Returns none if joining doesn't take this address.
-pub fn joined_as(address: Str) -> TestClient? {
+pub fn joined_as(address: Str, name: Str = "Zoe") -> TestClient? {
   since = checkpoint()
-  anonymous().send(Server.account.join("Zoe", address, "a-password", none)) catch _ { return none }
+  anonymous().send(Server.account.join(name, address, "a-password", none)) catch _ { return none }
   wait(5s)
   code = copy last_as_reply(since.outgoing_calls("MAIL")).body.lines()[0]
-  joining = Server.account.join("Zoe", address, "a-password", Text(code))
+  joining = Server.account.join(name, address, "a-password", Text(code))
   as_user("Zoe").with_login(anonymous().post_call(joining))
 }
 

@@ -1,10 +1,11 @@
 import calls { Edit }
 import server/scenarios { Checkpoint, becomes_true, checkpoint, kill, set_peer, start, wait }
 import /share/details { Details }
-import ./account { joined }
+import ./account { joined, joined_as }
 import ./invitations { address, olive_and_sam }
 import ./limits
 import ./main { play }
+import ./model/payment { Transfer }
 import ./model/request { Ask }
 import ./model/samples { march, sample_details, sample_terms, vet_ask, vet_limit }
 import ./payments { paid_by }
@@ -314,5 +315,96 @@ test "a request's mail says first that a wait is running, and quotes the note af
       "",
       "Rose Cottage: Sam asked for 900.00 USD more, for “Hedge”. Or not”, which needs the owner's answer.",
     ]
+  })
+}
+
+// Some mail reader or other starts a new line at each of these.
+const line_breaks: List<Text> = [
+  "\r\n",
+  "\n",
+  "\r",
+  "\u{b}",
+  "\u{c}",
+  "\u{1c}",
+  "\u{1d}",
+  "\u{1e}",
+  "\u{85}",
+  "\u{2028}",
+  "\u{2029}",
+]
+
+type BreakIndex = Size where it < 11
+type Letter = Char where not "⟦⟧«»".contains("{it}")  // Those are the test's own marks.
+type Typing = List<(BreakIndex, Letter)> where it.size <= 12
+
+// Sends each kind of mail, with `typed` in ⟦these⟧ as each name and purpose, and in «these» as each
+// note.
+fn every_mail(typed: Str) -> List<Text> {
+  (name, note) = ("⟦{typed}⟧", "«{typed}»")
+  (some(olive), some(sam)) = (joined_as(address("olive"), name), joined_as(address("sam"), name))
+    else panic("any name will do")
+  var plan = sample_plan()
+  plan.details.home = name
+  (id, since) = (olive.send(Server.stays.create(plan)), quiet_start())
+  olive.send(Server.invitations.send(id, address("sam")))
+  sam.send(Server.invitations.accept(id))
+  asking = Server.requests.post(id, Ask { ..hedge(note), purpose: name })
+  sam.send(asking)
+  _ = olive.send(Server.stays.describe(id, Edit.of(plan.details, Details {
+    ..plan.details,
+    last_day: march(1),
+  })))
+
+  skip_to(3, 9h)
+  sam.send(asking)
+  _ = olive.send(
+    Server.limits.change(id, Edit.of(sample_terms(), sample_terms(wait: :until_answered)))
+  )
+  sam.send(asking)
+  olive.send(Server.requests.approve(id, 0, 5, note))
+  olive.send(Server.requests.refuse(id, 0, note))
+  sam.send(Server.requests.withdraw(id, 1))
+  _ = sam.send(Server.purchases.record(id, bought_now(name, :garden, 5)))
+  sam.send(Server.history.write(id, 1, note))
+  sam.send(Server.review.hand_in(id))
+  olive.send(Server.review.return_parts(id, seen_stage(olive, id), [1], note))
+  sam.send(Server.review.hand_in(id))
+  olive.send(Server.review.accept(id, seen_stage(olive, id)))
+  for person in [olive, sam, olive] {
+    person.send(Server.payments.record(id, Transfer { payer: :owner, amount: 5, note }))
+  }
+
+  sam.send(Server.payments.take_step(id, 0, :confirm))
+  sam.send(Server.payments.take_step(id, 2, :deny))
+  olive.send(Server.payments.take_step(id, 0, :cancel))
+  mail_to("olive", since) + mail_to("sam", since)
+}
+
+test "in no mail can what someone typed pass for the app's own words" (typing: Typing) {
+  set_time_limit(5m)
+  play(() => {
+    mails = every_mail(typing.map(((index, letter)) => "{line_breaks[index]}{letter}").join(""))
+    expect mails.size == 21
+    for mail in mails {
+      var plain = copy mail
+      for line_break in line_breaks { plain = plain.replace(line_break, "\n") }
+      lines = plain.lines()
+      link =
+        lines.find_where(line => line.starts_with("https://app.example/")) else panic("it has one")
+      for line in lines[..link] {
+        expect line.split_text("⟦").list().size == line.split_text("⟧").list().size
+        expect not line.contains("«") and not line.contains("»")
+      }
+
+      if lines.size > link + 1 {
+        expect lines[link + 1] == "" and lines[link + 2..].all(line => line.starts_with(">"))
+      }
+
+      if mail.contains("asked for") {
+        expect lines[0].starts_with("Unless you answer within")
+          or lines[0].starts_with("This needs your answer")
+        expect not lines[0].contains("⟦")
+      }
+    }
   })
 }
