@@ -47,6 +47,8 @@ None.
 
 ### Mail
 - No mail reverses an answer. Mail about one request, one payment, the sheet, the limits and wait, or the last day never goes out after mail about a later step with the same thing, whoever each is for. It's sent first, or dropped.
+- No mail hides that a wait is running. A request's mail says whether one is before anything that the sitter typed.
+- In every mail, a note comes after the app's own sentences and link, with each line marked as quoted. A name or a purpose stays on one line.
 
 ## Other rules
 - A limit is for the whole stay, in each category. A request asks for more, on top of it.

@@ -4,12 +4,14 @@
 import error
 import json { Json }
 import smtp
+import unicode
 import zone
 import server/backend { Tx }
 import server/jobs
 import server/mail
 import /share/events { Deed, Event }
 import /share/money { Money }
+import /share/terms { Wait }
 import ./access
 import ./account
 import ./account_mail
@@ -19,8 +21,15 @@ import ./mail_settings { Mailer }
 import ./model/stay { Stay }
 import ./state { database, State }
 
-// With no `stay_id`, its link leads to the first screen.
-data Notice { to: Text, subject: Text, text: Text, stay_id: Text?, step: Step? = none }
+// With no `stay_id`, its link leads to the first screen. The `note` goes after the link.
+data Notice {
+  to: Text,
+  subject: Text,
+  text: Text,
+  stay_id: Text?,
+  note: Text = "",
+  step: Step? = none,
+}
 
 Notice is Json { is_saved = true }
 
@@ -66,7 +75,7 @@ pub fn tell_other_side(db: State, edit tx: Tx, stay_id: Str, stay: Stay, deed: D
   sitter_id = stay.sitter_id else return
   other_id = if tx.user_id == sitter_id { stay.owner_id } else { sitter_id }
   to = access.address_of(tx.members, other_id) else return
-  text = describe(account.name_of(db, tx.user_id), stay, deed)
+  text = describe(account.name_of(db, tx.user_id), stay, deed.event)
 
   id = tx.new_id()
   step = mail_order.thing_of(deed).map(thing => Step { thing, id })
@@ -77,41 +86,55 @@ pub fn tell_other_side(db: State, edit tx: Tx, stay_id: Str, stay: Stay, deed: D
   // Mail about one thing goes one at a time, so it mustn't heap up. The newest says all that
   // counts.
   if step is some(taken) and taken.thing.number is none { Notices {}.remove_for(edit tx, owner) }
-  Notices {}.add(edit tx, owner, Notice { to, subject, text, stay_id, step })
+  Notices {}.add(edit tx, owner, Notice { to, subject, text, stay_id, note: deed.note, step })
 }
 
-fn describe(name: Str, stay: Stay, deed: Deed) -> Text {
-  words = deed.event.words(amount => in_currency(stay, amount), at => "{at}", day => "{day}")
-  var text = "{stay.details.home}: {name} {words}."
-  if not deed.note.is_blank() { text.add("\n\n“{deed.note}”") }
-  match deed.event {
-    :asked(_, _, :until_answered) if stay.latest_terms().wait is not :until_answered => text.add(
-      "\n\nThis needs your answer, since it came too late for silence to count. It isn't allowed unless you approve it, or make the last day later."
-    )
-    :asked(_, _, :until_answered) =>
-      text.add("\n\nThis needs your answer. It isn't allowed unless you approve it.")
-    :asked(_, _, wait) =>
-      text.add("\n\nUnless you answer within {wait.label} of their asking, they may go ahead.")
+fn describe(name: Str, stay: Stay, event: Event) -> Text {
+  words = event.words(amount => in_currency(stay, amount), at => "{at}", day => "{day}")
+  done = one_line("{stay.details.home}: {name} {words}.")
+  match event {
+    // This comes first, so that nothing the sitter typed can stand in for it.
+    :asked(_, _, wait) => "{about_wait(stay, wait)}\n\n{done}"
     // The mail about an earlier change may have been dropped.
-    :changed_terms(_, terms) => text.add(
-      "\n\nIn all, they're now: {events.all_terms(terms, amount => in_currency(stay, amount))}. For anything that isn't listed, ask first."
-    )
-    :changed_last_day(_, _) => text.add(
-      "\n\nSilence allows nothing from noon UTC on the day after the last day. What you've already bought is judged as it was."
-    )
-    :paid(_) => text.add("\n\nIt doesn't count unless you confirm it.")
-    else => {}
+    :changed_terms(_, terms) => "{done}\n\nIn all, they're now: {events.all_terms(terms, amount => in_currency(stay, amount))}. For anything that isn't listed, ask first."
+    :changed_last_day(_, _) => "{done}\n\nSilence allows nothing from noon UTC on the day after the last day. What you've already bought is judged as it was."
+    :paid(_) => "{done}\n\nIt doesn't count unless you confirm it."
+    else => done
   }
+}
 
-  text
+fn about_wait(stay: Stay, wait: Wait) -> Text {
+  match (wait, stay.latest_terms().wait) {
+    (:until_answered, :until_answered) =>
+      "This needs your answer. It isn't allowed unless you approve it."
+    (:until_answered, _) => "This needs your answer, since it came too late for silence to count. It isn't allowed unless you approve it, or make the last day later."
+    else => "Unless you answer within {wait.label} of their asking, they may go ahead."
+  }
 }
 
 fn in_currency(stay: Stay, amount: Money) -> Text { "{amount} {stay.currency.code}" }
 
+// Splits at anything that a mail reader may show as a line break.
+fn lines_of(typed: Str) -> List<Text> {
+  unicode
+    .split_where(typed.replace("\r\n", "\n"), c => {
+      c is '\n'..='\r' | '\u{1c}'..='\u{1e}' | '\u{85}' | '\u{2028}' | '\u{2029}'
+    })
+    .map(line => Text(line))
+}
+
+fn one_line(typed: Str) -> Text {
+  lines_of(typed).filter(line => not line.is_empty()).join(" ")
+}
+
+fn quoted(note: Str) -> Text {
+  lines_of(note).map(line => if line.is_empty() { ">\n" } else { "> {line}\n" }).join("")
+}
+
 pub fn invite(db: State, edit tx: Tx, stay_id: Str, to: Str) {
   claim keeps_author(old tx, tx)
 
-  name = account.name_of(db, tx.user_id)
+  name = one_line(account.name_of(db, tx.user_id))
   text =
     "{name} has asked you to look after their home. To answer, sign in or join with this address."
   Notices {}.add(edit tx, stay_id, Notice {
@@ -160,11 +183,12 @@ fn send(mailer: Mailer, site_url: Href, job: jobs.Job<Notice>) {
     else fail jobs.give_up(error.other("a notice's address can't be mailed"))
   link: Href = if notice.stay_id is some(id) { "{site_url}/stays/{id}" } else { "{site_url}/" }
   when = zone.format("%B %-d, %Y at %H:%M UTC", job.added_at)
+  note = if notice.note.is_blank() { "" } else { "\n{quoted(notice.note)}" }
   message = smtp.Mail {
     sender: smtp.Mailbox { name: "Asked Before Spending", address: mailer.sender },
     to: [smtp.Mailbox { name: "", address }],
     subject: notice.subject,
-    text: "{notice.text}\n\nWhen: {when}\n\n{link}\n",
+    text: "{notice.text}\n\nWhen: {when}\n\n{link}\n{note}",
   }
 
   jobs.require_sent(mail.try_send_smtp(mailer.relay, job.idempotency_key, message))

@@ -20,7 +20,9 @@ import ./stays
 
 with scenarios
 
-pub fn skip_to(day: Int, time_of_day: Duration) { move_clock(on_march(day, time_of_day) - Clock.now()) }
+pub fn skip_to(day: Int, time_of_day: Duration) {
+  move_clock(on_march(day, time_of_day) - Clock.now())
+}
 
 fn garden_ask(amount: Price) -> Ask { Ask { category: :garden, amount, purpose: "Bulbs" } }
 
