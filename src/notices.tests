@@ -4,7 +4,7 @@ import /share/details { Details }
 import ./account { joined, joined_as }
 import ./invitations { address, olive_and_sam }
 import ./limits
-import ./main { play }
+import ./main { play, skip_to }
 import ./model/payment { Transfer }
 import ./model/request { Ask }
 import ./model/samples { march, sample_details, sample_terms, vet_ask, vet_limit }
@@ -12,7 +12,6 @@ import ./payments { paid_by }
 import ./purchases { bought_now }
 import ./requests
 import ./review { seen_stage }
-import ./silence { skip_to }
 import ./stays { sample_plan }
 import ./history
 

@@ -9,7 +9,7 @@ import /share/permission { Basis }
 import ./account { joined, sign_in_by_form }
 import ./history
 import ./invitations { address, olive_and_sam }
-import ./main { play }
+import ./main { play, skip_to }
 import ./model/request { Ask }
 import ./model/samples { ending_on, march, on_march, sample_details, vet_ask }
 import ./notices { mail_to, quiet_start }
@@ -19,10 +19,6 @@ import ./sheet
 import ./stays
 
 with scenarios
-
-pub fn skip_to(day: Int, time_of_day: Duration) {
-  move_clock(on_march(day, time_of_day) - Clock.now())
-}
 
 fn garden_ask(amount: Price) -> Ask { Ask { category: :garden, amount, purpose: "Bulbs" } }
 
