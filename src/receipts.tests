@@ -1,6 +1,6 @@
 import calls { ExportCall, Seen }
 import test_tabs { css }
-import server/scenarios { anonymous, stored_rows }
+import server/scenarios { Reply, anonymous, stored_rows }
 import ./account { joined }
 import ./invitations { olive_and_sam }
 import ./main { play }
@@ -11,10 +11,14 @@ import ./sheet
 with scenarios
 
 pub fn attach_pdf(stay_id: Str, purchase_id: Int, words: Str) -> ExportCall<()> {
+  attach_file(stay_id, purchase_id, "receipt.pdf", concat(["%PDF-1.4 {words}"]))
+}
+
+fn attach_file(stay_id: Str, purchase_id: Int, name: Str, bytes: [u8]) -> ExportCall<()> {
   file: Upload<10_000_000> = Upload {
-    client_file_name: "receipt.pdf",
+    client_file_name: name,
     client_content_type: "application/pdf",
-    bytes: concat(["%PDF-1.4 {words}"]),
+    bytes,
   }
 
   Server.receipts.attach(stay_id, purchase_id, file)
@@ -50,5 +54,27 @@ test "a receipt is locked with its sheet, and goes with its purchase" {
     sam.send(Server.review.take_back(id))
     sam.send(Server.purchases.remove(id, Seen.of(sam.send(Server.sheet.get(id)).lines[0].purchase)))
     expect stored_rows("receipts").is_empty()
+  })
+}
+
+// A reply names its file twice, in ASCII and in full.
+fn given_names(reply: Reply) -> List<Text> {
+  (_, some(names)) =
+    reply.header("content-disposition").cut_text("; filename=\"") else panic("it's named")
+  (ascii, some(full)) = names.cut_text("\"; filename*=UTF-8''") else panic("it's named twice")
+  [ascii, full]
+}
+
+test "a PDF reaches the owner as one, whatever the sitter called it" {
+  play(() => {
+    (olive, sam, id) = olive_and_sam()
+    _ = sam.send(Server.purchases.record(id, bought_now("Kibble", :pet_food, 5)))
+    bytes = "%PDF-1.4\n<script>document.title='ran'</script>"
+    for name in ["receipt.html", "receipt.pdf.bat", "receipt", "kibble.pdf"] {
+      sam.send(attach_file(id, 1, name, bytes))
+      reply = olive.get("/receipts/{id}/1")
+      expect reply.body == bytes and reply.header("content-type") == "application/pdf"
+      expect given_names(reply).all(it => it.ends_with(".pdf"))
+    }
   })
 }
