@@ -78,3 +78,42 @@ test "a PDF reaches the owner as one, whatever the sitter called it" {
     }
   })
 }
+
+table Kind | start: Str         | media_type: Str   | given_as: Str {
+  pdf      | "%PDF-1.4\n"       | "application/pdf" | "attachment"
+  gif      | "GIF89a"           | "image/gif"       | "inline"
+  webp     | "RIFF0000WEBPVP8 " | "image/webp"      | "inline"
+}
+
+table Ending | text: Str {
+  pdf        | ".pdf"
+  capitals   | ".PDF"
+  gif        | ".gif"
+  html       | ".html"
+  bat        | ".bat"
+  dot        | "."
+  space      | " "
+  nul        | "\u{0}"
+  quote      | "\";"
+  folder     | "/"
+}
+
+// `padding` takes a name past any length at which it might be cut short.
+test "any receipt is given under a name that ends in its real kind" (
+  kind: Kind,
+  stem: Text,
+  padding: u8,
+  endings: List<Ending>,
+) {
+  play(() => {
+    (olive, sam, id) = olive_and_sam()
+    _ = sam.send(Server.purchases.record(id, bought_now("Kibble", :pet_food, 5)))
+    name = "{stem}{"a".repeat(padding)}{endings.map(it => it.text).join("")}"
+    bytes = "{kind.start}<script>document.title='ran'</script>"
+    sam.send(attach_file(id, 1, name, bytes))
+    reply = olive.get("/receipts/{id}/1")
+    expect reply.body == bytes and reply.header("content-type") == kind.media_type
+    expect reply.header("content-disposition").starts_with(kind.given_as)
+    for given in given_names(reply) { expect given.lower_ascii().ends_with(".{kind.name}") }
+  })
+}
