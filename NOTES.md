@@ -90,4 +90,5 @@ None.
 - A stay holds up to 500 purchases, 200 requests and 500 sets of limits. A purchase names up to 10 requests, and a person sends up to 20 invitations a day.
 - A person adds up to 3,000 entries a day to the histories of all their stays, by planning, changing a last day, asking, recording, writing and so on. A return counts once for each part. Days are in UTC.
 - A purchase can have one receipt, a picture or a PDF of up to 10 MB, and a person can keep 1 GB or 5,000 of them. A photo is kept as it came, with any location that it holds.
+- A receipt is given under a name that ends in its real kind, whenever it was attached. A PDF whose name doesn't end in .pdf is given as receipt.pdf.
 - A stay's own clock never runs backward, even after the server's ran ahead. If the server's is set back, waits in that stay stand still until it has caught up, and each change meanwhile is dated a microsecond after the last. A wait that ended by the wrong clock stays ended.

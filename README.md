@@ -87,7 +87,7 @@ The rest is only tested. That includes how much of a limit or a request is shown
 - src/state.stet has what's saved, and src/access.stet says who may see and do what. The other files in src/ export what the page calls, and each has its tests beside it.
 - site/ is the page, and share/ has the types that both sides use.
 
-The page uses Stet's look, data table, dialogs, tabs, toasts, uploads and icons. It leaves out the combobox, since each choice is among a few options that are better all in view, and extra/zoomable, since a receipt may be a PDF and opens in a tab of its own. Payments are cards, as requests are, and not a data table, since each may have a long note and buttons of its own.
+The page uses Stet's look, data table, dialogs, tabs, toasts, uploads and icons. It leaves out the combobox, since each choice is among a few options that are better all in view, and extra/zoomable, since a picture of a receipt opens in a tab of its own, and a PDF is downloaded. Payments are cards, as requests are, and not a data table, since each may have a long note and buttons of its own.
 
 ## Putting it online
 Stet's pages are experimental.

@@ -46,6 +46,13 @@ pub fn send(
   backend_uploads.send(request, caller, database.state(), folder, edit out, (db, user) => {
     opened = access.open(db, user, id)
     stored = db.receipts.get((id, purchase)) else fail calls.not_found()
-    opened.read(stored) else fail calls.not_found()
+    named_for_its_kind(opened.read(stored) else fail calls.not_found())
   })
+}
+
+// The sitter chose the name, and a download's ending decides what opens it. `backend_uploads.send`
+// mends a picture's by itself.
+fn named_for_its_kind(file: SavedFile) -> SavedFile {
+  if file.is_picture() or file.name.ends_with(".pdf") { return file }
+  SavedFile { ..file, name: "receipt.pdf" }
 }

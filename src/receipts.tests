@@ -110,10 +110,33 @@ test "any receipt is given under a name that ends in its real kind" (
     _ = sam.send(Server.purchases.record(id, bought_now("Kibble", :pet_food, 5)))
     name = "{stem}{"a".repeat(padding)}{endings.map(it => it.text).join("")}"
     bytes = "{kind.start}<script>document.title='ran'</script>"
-    sam.send(attach_file(id, 1, name, bytes))
+
+    // A test's client won't send every name, so this writes it into the request.
+    var call = sam.new_call(attach_file(id, 1, "THE_NAME", bytes))
+    escaped = name.replace("\"", "%22").replace("\r", "%0D").replace("\n", "%0A")
+    call.binary_body = call.binary_body?.replace("THE_NAME", escaped)
+    is_refused = name.is_empty() or name.contains("\u{0}")
+    expect call.send().status() == if is_refused { 400 } else { 200 }
+    if is_refused { return }
+
     reply = olive.get("/receipts/{id}/1")
     expect reply.body == bytes and reply.header("content-type") == kind.media_type
     expect reply.header("content-disposition").starts_with(kind.given_as)
     for given in given_names(reply) { expect given.lower_ascii().ends_with(".{kind.name}") }
+  })
+}
+
+test "however long its name is, a receipt's real ending isn't cut off" {
+  set_time_limit(2m)
+  play(() => {
+    (olive, sam, id) = olive_and_sam()
+    _ = sam.send(Server.purchases.record(id, bought_now("Kibble", :pet_food, 5)))
+    kind = each(Kind.pdf, :gif)
+    for length in 0..300 {
+      sam.send(attach_file(id, 1, "{"a".repeat(length)}.html.{kind.name}", kind.start))
+      for given in given_names(olive.get("/receipts/{id}/1")) {
+        expect given.ends_with(".{kind.name}")
+      }
+    }
   })
 }
