@@ -1,13 +1,14 @@
 import calls { Edit }
-import test_tabs { css }
+import test_tabs { BrowserTab, css }
 import server/scenarios { becomes_true, wait }
 import /share/terms { Terms }
 import ./invitations { olive_and_sam }
 import ./limits
-import ./main { play }
-import ./model/samples { ending_on, march, sample_details, sample_terms, vet_ask }
+import ./main { play, skip_to }
+import ./model/request { Ask }
+import ./model/samples { ending_on, march, on_march, sample_details, sample_terms, vet_ask }
 import ./payments { paid_by }
-import ./purchases { bought_now, spend_in_every_group }
+import ./purchases { Entry, bought_now, spend_in_every_group }
 import ./requests
 import ./review { seen_stage }
 import ./stays { sample_plan }
@@ -101,5 +102,57 @@ test "one person adds up to 3,000 entries a day, but can always refuse" {
     sam.send(Server.history.write(id, none, "Why not?"))
     wait(24h)
     olive.send(Server.history.write(id, none, "Hello"))
+  })
+}
+
+// Browsers put a narrow space before AM and PM.
+pub fn deeds(tab: BrowserTab) -> List<Text> {
+  tab.texts(css(".deed")).map(text => text.replace("\u{202f}", " "))
+}
+
+test "one entry shows that a correction named a request, and what else it changed" with test_tabs {
+  play(() => {
+    (_, sam, id) = olive_and_sam()
+    sam.send(Server.requests.post(id, Ask { category: :garden, amount: 50, purpose: "Hedge" }))
+    skip_to(2, 9h)
+    _ = sam.send(Server.purchases.record(id, bought_now("Plants", :garden, 50)))
+    tab = sam.open_tab("/stays/{id}/sheet?purchase=1")
+    expect tab.texts(css(".reasons strong")) == ["$50.00 unapproved"]
+    tab.click("Edit")
+    tab.click("Hedge (+$50.00)")
+    tab.click("It was charged to Olive's card or account")
+    tab.click("Save")
+    expect tab.texts(css(".reasons strong")) == ["$50.00 allowed after silence"]
+    tab.click("Edit")
+    tab.click("Hedge (+$50.00)")
+    tab.type("What did it cost?", "45")
+    tab.click("Save")
+    expect deeds(tab)[..2] == [
+      "Sam corrected “Plants” from $50.00 to $45.00, and from “Hedge” (request 1) to no request",
+      "Sam corrected “Plants” from no request to “Hedge” (request 1), and from paid by the sitter to charged to the owner",
+    ]
+  })
+}
+
+test "an entry shows that a correction changed the year" with test_tabs {
+  play(() => {
+    (_, sam, id) = olive_and_sam()
+    skip_to(2, 9h)
+    last_year = Entry {
+      ..bought_now("Kibble", :pet_food, 40),
+      when: :earlier(on_march(2, 8h) - 24h * 365),
+    }
+
+    _ = sam.send(Server.purchases.record(id, last_year))
+    tab = sam.open_tab("/stays/{id}/sheet?purchase=1")
+    expect tab.texts(css(".reasons strong")) == ["$40.00 unapproved"]
+    tab.click("Edit")
+    tab.type("Date and time", "2027-03-02T08:00")
+    tab.click("Save")
+    expect tab.texts(css(".reasons strong")) == ["$40.00 within the limit"]
+    expect deeds(tab) == [
+      "Sam corrected “Kibble” from bought Mar 2, 2026, 8:00 AM to bought Mar 2, 2027, 8:00 AM",
+      "Sam recorded “Kibble” ($40.00, Pet food, bought Mar 2, 2026, 8:00 AM)",
+    ]
   })
 }
