@@ -1,7 +1,9 @@
 import calls { Edit }
 import test_tabs { BrowserTab, css }
 import server/scenarios { becomes_true, wait }
-import /share/terms { Terms }
+import /share/money { Price }
+import /share/parties { Side }
+import /share/terms { Category, Terms }
 import ./invitations { olive_and_sam }
 import ./limits
 import ./main { play, skip_to }
@@ -154,5 +156,88 @@ test "an entry shows that a correction changed the year" with test_tabs {
       "Sam corrected “Kibble” from bought Mar 2, 2026, 8:00 AM to bought Mar 2, 2027, 8:00 AM",
       "Sam recorded “Kibble” ($40.00, Pet food, bought Mar 2, 2026, 8:00 AM)",
     ]
+  })
+}
+
+// Each of these is a part of a purchase, with what an entry has to show for it.
+table Name | text: Str {
+  bulbs    | "Bulbs"
+  seeds    | "Seeds"
+}
+
+table Amount | price: Price | shown: Str {
+  low        | 5            | "$5.00"
+  high       | 5.01         | "$5.01"
+}
+
+table Payer | side: Side | shown: Str {
+  sam       | :sitter    | "paid by the sitter"
+  olive     | :owner     | "charged to the owner"
+}
+
+table Time   | ago: Duration | shown: Str {
+  last_year  | 8760h         | "Mar 1, 2026, 8:00 AM"
+  yesterday  | 24h           | "Feb 28, 2027, 8:00 AM"
+  today      | 0s            | "Mar 1, 2027, 8:00 AM"
+  just_after | -1us          | "Mar 1, 2027, 8:00 AM"
+}
+
+// The first two requests look alike.
+table Use | category: Category | ids: List<Size> | shown: Str {
+  vet     | :vet               | []              | "no request"
+  scan    | :vet               | [2]             | "“X-ray” (request 3)"
+  garden  | :garden            | []              | "no request"
+  first   | :garden            | [0]             | "“Hedge” (request 1)"
+  second  | :garden            | [1]             | "“Hedge” (request 2)"
+  both    | :garden            | [0, 1]          | "“Hedge” (request 1) then “Hedge” (request 2)"
+  swapped | :garden            | [1, 0]          | "“Hedge” (request 2) then “Hedge” (request 1)"
+}
+
+data Version { name: Name, amount: Amount, payer: Payer, time: Time, use: Use }
+type Versions = List<Version> where 2 <= it.size <= 20
+
+fn Version.at(self) -> Moment { on_march(1, 8h) - @time.ago }
+
+fn Version.entry(self) -> Entry {
+  Entry {
+    purpose: @name.text,
+    category: @use.category,
+    amount: @amount.price,
+    when: :earlier(@at()),
+    request_ids: @use.ids,
+    paid_by: @payer.side,
+  }
+}
+
+// Two times in one minute have to be given in full.
+fn Version.parts(self, other: Version) -> List<Text> {
+  time = if @time.shown == other.time.shown { "{@at()}" } else { Text(@time.shown) }
+  [@name.text, @use.category.label, @amount.shown, time, @use.shown, @payer.shown]
+}
+
+test "each correction's entry shows everything that changed, before and after" (versions: Versions)
+    with test_tabs {
+  set_time_limit(5m)
+  play(() => {
+    (olive, sam, id) = olive_and_sam()
+    hedge = Ask { category: :garden, amount: 50, purpose: "Hedge" }
+    for ask in [hedge, hedge, vet_ask(50)] { sam.send(Server.requests.post(id, ask)) }
+    _ = sam.send(Server.purchases.record(id, versions[0].entry()))
+    pairs = List
+      .filled_by(versions.size - 1, i => (versions[i], versions[i + 1]))
+      .filter(it => it.0 != it.1)
+    for (was, now) in pairs {
+      _ = sam.send(Server.purchases.correct(id, 1, Edit.of(was.entry(), now.entry())))
+    }
+
+    shown = deeds(olive.open_tab("/stays/{id}/sheet?purchase=1")).reversed()
+    expect shown.size == 1 + pairs.size
+    for i, (was, now) in pairs {
+      for part, before in was.parts(now) {
+        after = now.parts(was)[part]
+        expect before == after
+          or shown[i + 1].cut_text(before).1 is some(rest) and rest.contains(after)
+      }
+    }
   })
 }
