@@ -14,6 +14,7 @@ None.
 - Only the sitter asks to spend more, withdraws a request, records or corrects purchases, and hands in the sheet.
 - Only the sitter changes a receipt, and not while the sheet is handed in or accepted.
 - Both can write in the discussion, and nobody else. Nobody can edit it, or the history of what was done, which gains an entry with each change to the purchases or the last day.
+- The history shows every change to a purchase. A correction's entry has everything that changed, before and after, including the year and the requests that it names, in their order. An entry from an earlier release doesn't have the requests.
 
 ### Permission
 - Every cent of a purchase is in exactly one of four groups: within the limit, approved, allowed after silence, or unapproved.
@@ -72,6 +73,7 @@ None.
 - Limits apply from when they're saved. The first day of the stay is only a reminder.
 - Purchases use a limit or a request in the order that they were bought, so entering an earlier one can push a later one over.
 - A purchase is marked "Entered late" if, by the time that it was entered or changed, a permission that it uses had been ended or lowered. So is one that comes before a recorded purchase in its category which uses such a permission, since it may have pushed that one onto it. The end of silence counts as ending one. A permission that has been given again in full by then, as by an approval or a later last day, doesn't count. A wholly unapproved purchase is never marked.
+- The history numbers requests from 1, in the order that they were asked, since two may have the same purpose. If a correction moves a time within one minute, its entry also gives both times in full, in UTC. The entries for recording and removing have the year and the requests too.
 - The sitter may offer to pay some or all of an unapproved part themselves. The owner's share is all that was spent, less those offers. An offer stands until it's changed, even if the unapproved part goes away and comes back.
 - A purchase was paid by the sitter, which includes spending cash that they were given, unless they say that it was charged to the owner's card or account. That goes for those saved before the app asked, too. The sheet shows which, and so does the download's last column.
 - A payment is from 0.01 to 1,000,000, and may have a note. One that its receiver records counts at once, and one that its payer records waits. Both people see every payment, newest first, with where it stands.

@@ -5,12 +5,16 @@ import ./parties { Side }
 import ./terms { Category, Terms, Wait }
 import ./texts { Note, Purpose }
 
+// `id` is the request's position in the stay's list.
+pub data NamedRequest { id: Size, purpose: Purpose }
+
 pub data Bought {
   purpose: Purpose,
   category: Category,
   amount: Money,
   at: Moment,
   paid_by: Side = :sitter,
+  requests: List<NamedRequest>? = none,  // Earlier releases didn't keep these.
 }
 
 pub type Event =
@@ -67,10 +71,9 @@ pub fn Event.words(
     :refused(purpose) => "refused “{purpose}”"
     :withdrew(purpose) => "withdrew the request for “{purpose}”"
     :recorded(bought) => "recorded {bought.words(money, moment)}"
+    // Only an earlier release's entry can have no difference.
     :corrected(from, to) if from == to => "changed which requests “{to.purpose}” was for"
-    :corrected(from, to) if to == Bought { ..from, paid_by: to.paid_by } =>
-      "corrected “{to.purpose}” from {who_paid(from.paid_by)} to {who_paid(to.paid_by)}"
-    :corrected(from, to) => "corrected {from.words(money, moment)} to {to.words(money, moment)}"
+    :corrected(from, to) => "corrected “{to.purpose}” {corrections(from, to, money, moment)}"
     :removed(bought) => "removed {bought.words(money, moment)}"
     :attached(purpose) => "attached a receipt for “{purpose}”"
     :offered(purpose, amount) if amount == 0 => "took back the offer to pay for “{purpose}”"
@@ -90,8 +93,37 @@ pub fn Event.words(
 }
 
 fn Bought.words(self, money: fn(Money) -> Text, moment: fn(Moment) -> Text) -> Text {
+  named = if @requests is some(requests) and not requests.is_empty() { ", for {in_order(requests)}" } else { "" }
   charged = if @paid_by is :owner { ", {who_paid(@paid_by)}" } else { "" }
-  "“{@purpose}” ({money(@amount)}, {@category.label}, bought {moment(@at)}{charged})"
+  "“{@purpose}” ({money(@amount)}, {@category.label}, bought {moment(@at)}{named}{charged})"
+}
+
+fn corrections(from: Bought, to: Bought, money: fn(Money) -> Text, moment: fn(Moment) -> Text) -> Text {
+  // A new field won't compile until it's listed here.
+  Bought { purpose, category, amount, at, paid_by, requests } = from
+  var changes = List<Text>()
+  if purpose != to.purpose { changes.push("from the name “{purpose}” to “{to.purpose}”") }
+  if category != to.category { changes.push("from {category.label} to {to.category.label}") }
+  if amount != to.amount { changes.push("from {money(amount)} to {money(to.amount)}") }
+  if at != to.at {
+    (was, is_now) = (moment(at), moment(to.at))
+
+    // Even a second can decide a verdict, so two times in one minute are given in full.
+    changes.push(if was == is_now { "from bought {was} ({at}) to bought {is_now} ({to.at})" } else { "from bought {was} to bought {is_now}" })
+  }
+
+  if requests is some(was) and to.requests is some(is_now) and was != is_now {
+    changes.push("from {in_order(was)} to {in_order(is_now)}")
+  }
+
+  if paid_by != to.paid_by { changes.push("from {who_paid(paid_by)} to {who_paid(to.paid_by)}") }
+  changes.join(", and ")
+}
+
+// Two requests may have the same purpose, so each is numbered in the order that it was asked.
+fn in_order(requests: [NamedRequest]) -> Text {
+  if requests.is_empty() { return "no request" }
+  requests.map(it => "“{it.purpose}” (request {it.id + 1})").join(" then ")
 }
 
 pub table who_paid(paid_by: Side) -> Str {

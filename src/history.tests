@@ -1,6 +1,7 @@
-import calls { Edit }
+import calls { Edit, Seen }
 import test_tabs { BrowserTab, css }
 import server/scenarios { becomes_true, wait }
+import /share/events { Bought, Event }
 import /share/money { Price }
 import /share/parties { Side }
 import /share/terms { Category, Terms }
@@ -13,6 +14,7 @@ import ./payments { paid_by }
 import ./purchases { Entry, bought_now, spend_in_every_group }
 import ./requests
 import ./review { seen_stage }
+import ./sheet
 import ./stays { sample_plan }
 
 with scenarios
@@ -66,7 +68,8 @@ test "a purchase has its own thread, which shows that its time was changed" with
     expect becomes_true(5s, () => sitter.is_visible("Was it really then?"))
     deeds = owner.texts(css(".deed"))
     expect deeds.size == 3 and deeds[0] == "Olive wrote about “Vet bill”"
-    expect deeds[1].contains("bought Mar 1, 2:00") and deeds[1].contains("bought Mar 1, 1:30")
+    expect deeds[1].contains("bought Mar 1, 2027, 2:00")
+      and deeds[1].contains("bought Mar 1, 2027, 1:30")
   })
 }
 
@@ -239,5 +242,27 @@ test "each correction's entry shows everything that changed, before and after" (
           or shown[i + 1].cut_text(before).1 is some(rest) and rest.contains(after)
       }
     }
+  })
+}
+
+test "an earlier release's entry, which has no requests, says what it can" {
+  was = Bought { purpose: "Plants", category: :garden, amount: 50, at: on_march(2, 9h) }
+  said = [was, Bought { ..was, amount: 45 }].map(now => {
+    Event.corrected(was, now).words(amount => "{amount}", at => "{at}", day => "{day}")
+  })
+
+  expect said
+    == ["changed which requests “Plants” was for", "corrected “Plants” from 50.00 to 45.00"]
+}
+
+test "recording and removing a purchase show its requests too" with test_tabs {
+  play(() => {
+    (olive, sam, id) = olive_and_sam()
+    sam.send(Server.requests.post(id, vet_ask(150)))
+    _ = sam.send(Server.purchases.record(id, bought_now("Vet bill", :vet, 5, [0])))
+    sam.send(Server.purchases.remove(id, Seen.of(sam.send(Server.sheet.get(id)).lines[0].purchase)))
+    bill = "“Vet bill” ($5.00, Vet visits, bought Mar 1, 2027, 9:00 AM, for “X-ray” (request 1))"
+    expect deeds(olive.open_tab("/stays/{id}/discussion"))[..2]
+      == ["Sam removed {bill}", "Sam recorded {bill}"]
   })
 }

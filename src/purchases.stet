@@ -1,7 +1,7 @@
 // Recording what was spent, and correcting it.
 import calls { Edit, Seen }
 import server/backend { Now, Tx, User }
-import /share/events { Bought, Deed }
+import /share/events { Bought, Deed, NamedRequest }
 import /share/money { Money, Price }
 import /share/parties { Side }
 import /share/terms { Category }
@@ -48,15 +48,12 @@ fn Entry.cost(self, stay: Stay, now: Moment) -> Cost {
   }
 }
 
-fn bought(purchase: Purchase) -> Bought {
-  cost = purchase.cost
-  Bought {
-    purpose: cost.purpose,
-    category: cost.category,
-    amount: cost.amount,
-    at: cost.bought_at,
-    paid_by: purchase.paid_by,
-  }
+// What the history keeps of a purchase.
+fn bought(stay: Stay, purchase: Purchase) -> Bought {
+  // A new field won't compile until it's listed here.
+  Cost { purpose, category, amount, bought_at, request_ids } = purchase.cost
+  requests = request_ids.map(id => NamedRequest { id, purpose: stay.requests[id].ask.purpose })
+  Bought { purpose, category, amount, at: bought_at, paid_by: purchase.paid_by, requests }
 }
 
 // Returns the new purchase's id.
@@ -70,7 +67,7 @@ export mutation record(
   var stay = access.stay_to(db, user, stay_id, :record)
   cost = entry.cost(stay, tx.now)
   id = spending.record(edit stay, cost, tx.now, paid_by: entry.paid_by)
-  deed = Deed { event: :recorded(bought(stay.purchase(id))), purchase_id: id }
+  deed = Deed { event: :recorded(bought(stay, stay.purchase(id))), purchase_id: id }
   history.commit(edit db, edit tx, stay_id, stay, deed)
   id
 }
@@ -90,7 +87,7 @@ export mutation correct(
   corrected = Purchase { ..saved, cost, paid_by: entry.paid_by }
   if corrected == saved { return Entry.of(saved) }
   spending.correct(edit stay, id, cost, entry.paid_by, tx.now)
-  deed = Deed { event: :corrected(bought(saved), bought(corrected)), purchase_id: id }
+  deed = Deed { event: :corrected(bought(stay, saved), bought(stay, corrected)), purchase_id: id }
   history.commit(edit db, edit tx, stay_id, stay, deed)
   Entry.of(corrected)
 }
@@ -106,7 +103,7 @@ export mutation remove(
   seen.check_unchanged(stay.purchase(seen.value.id))
   spending.remove(edit stay, seen.value.id)
   db.receipts.remove((stay_id, seen.value.id))
-  deed = Deed { event: :removed(bought(seen.value)), purchase_id: seen.value.id }
+  deed = Deed { event: :removed(bought(stay, seen.value)), purchase_id: seen.value.id }
   history.commit(edit db, edit tx, stay_id, stay, deed)
 }
 

@@ -1,7 +1,6 @@
 // One purchase, with the reasons for its verdict and what's been said about it.
 import calls
 import icons { Icon }
-import locale
 import widgets/dialog
 import ../../share/events
 import ../../src/purchases
@@ -53,7 +52,7 @@ view Title(stay: Heading, line: Line, on.close) {
     <div>
       <h2>{@cost.purpose}</h2>
       <small class="muted">
-        "{@cost.category.label} · bought {locale.date_time(@cost.bought_at)}"
+        "{@cost.category.label} · bought {wording.moment_with_year(@cost.bought_at)}"
       </small>
     </div>
     <div class="row">

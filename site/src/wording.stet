@@ -50,6 +50,8 @@ pub fn moment(at: Moment) -> Text {
   "{locale.moment_date(at, :month_and_day)}, {locale.moment_time(at)}"
 }
 
+pub fn moment_with_year(at: Moment) -> Text { locale.date_time(at) }
+
 // A time that's typed means the start of its minute, so the end of a wait is rounded up.
 pub fn deadline(at: Moment) -> Text { moment(at.round_up(1m)) }
 
@@ -67,5 +69,5 @@ pub table stage(current: Stage) -> Str {
 }
 
 pub fn event(stay: Heading, happened: Event) -> Text {
-  happened.words(amount => money(stay, amount), moment, day => locale.date(day))
+  happened.words(amount => money(stay, amount), moment_with_year, day => locale.date(day))
 }
