@@ -1,0 +1,109 @@
+// Scenes about the hour that happens twice when the clocks go back.
+import calls { Edit }
+import test_tabs { BrowserTab, css, open_blank_tab }
+import time
+import server/scenarios { TestClient, move_clock }
+import ./account { sign_in_by_form, signed_in }
+import ./history { deeds }
+import ./invitations { olive_and_sam }
+import ./main { play }
+import ./model/request { Ask }
+import ./model/samples { ending_on, sample_details }
+import ./requests
+import ./sheet
+import ./stays
+
+with scenarios
+
+fn utc(text: Str) -> Moment { time.parse("{text}Z") else panic("that's a time") }
+
+fn shows(tab: BrowserTab, words: Str) -> Bool {
+  tab.screen().replace("\u{202f}", " ").contains(words)
+}
+
+// Sam asks for 80 at `asked_at`, and has the stay open in a browser that's in `zone`.
+fn after_asking(zone: Str, asked_at: Moment) -> (BrowserTab, TestClient, Text) {
+  (olive, _, id) = olive_and_sam()
+  last_day = time.Date.of(2027, 12, 1) else panic("that's a day")
+  _ = olive.send(Server.stays.describe(id, Edit.of(sample_details(), ending_on(last_day))))
+  move_clock(asked_at - Clock.now())
+  sam = signed_in("sam")
+  sam.send(Server.requests.post(id, Ask { category: :garden, amount: 80, purpose: "Hedge" }))
+  tab = open_blank_tab()
+  tab.set_time_zone(zone)
+  tab.visit("/stays/{id}")
+  sign_in_by_form(tab, "Sam", "a-password")
+  (tab, sam, id)
+}
+
+fn fill_in(tab: BrowserTab, typed_time: Str) {
+  tab.click("Record a purchase")
+  tab.type("What did you buy?", "Plants")
+  tab.type("Category", "Garden")
+  tab.type("What did it cost?", "80")
+  tab.click("Hedge (+$80.00)")
+  tab.click("Earlier")
+  tab.type("Date and time", typed_time)
+}
+
+fn saved_times(sam: TestClient, id: Str) -> List<Moment> {
+  sam.send(Server.sheet.get(id)).lines.map(line => line.purchase.cost.bought_at)
+}
+
+const first = "The first one, before the clocks go back"
+const second = "The second one, after the clocks go back"
+
+test "a sitter has to say which 1:25 they mean, and the deadline says which 1:11" with test_tabs {
+  play(() => {
+    (tab, sam, id) = after_asking("America/New_York", utc("2027-11-07T02:10:30"))
+    expect shows(tab, "from Nov 7, 1:11 AM (the second one, after the clocks go back), until")
+    move_clock(utc("2027-11-07T12:00:00") - Clock.now())
+    (typed, choice, saved, verdict): (Str, Str?, Str, Str) = each(
+      ("01:25", some(second), "06:25", "allowed after silence"),
+      ("01:25", some(first), "05:25", "unapproved"),
+      ("02:25", none, "07:25", "allowed after silence"),
+    )
+    fill_in(tab, "2027-11-07T{typed}")
+    if choice is some(label) {
+      tab.click("Add to the sheet")
+      expect saved_times(sam, id).is_empty() and tab.count(css(".preview")) == 0
+      tab.click(label)
+    } else {
+      expect not tab.is_visible(first)
+    }
+
+    expect tab.texts(css(".preview strong")) == ["$80.00 {verdict}"]
+    tab.click("Add to the sheet")
+    expect saved_times(sam, id) == [utc("2027-11-07T{saved}:00")]
+    tab.visit("/stays/{id}/sheet?purchase=1")
+    expect tab.texts(css(".reasons strong")) == ["$80.00 {verdict}"]
+  })
+}
+
+test "a correction keeps the second 1:25, until it's changed to the first" with test_tabs {
+  play(() => {
+    (tab, sam, id) = after_asking("America/New_York", utc("2027-11-07T02:10:30"))
+    move_clock(utc("2027-11-07T12:00:00") - Clock.now())
+    fill_in(tab, "2027-11-07T01:25")
+    tab.click(second)
+    tab.click("Add to the sheet")
+
+    tab.visit("/stays/{id}/sheet?purchase=1")
+    tab.click("Edit")
+    tab.type("What did you buy?", "Shrubs")
+    tab.click("Save")
+    expect saved_times(sam, id) == [utc("2027-11-07T06:25:00")]
+    expect tab.texts(css(".reasons strong")) == ["$80.00 allowed after silence"]
+
+    tab.click("Edit")
+    expect tab.is_checked(second)
+    tab.click(first)
+    tab.click("Save")
+    expect saved_times(sam, id) == [utc("2027-11-07T05:25:00")]
+    expect tab.texts(css(".reasons strong")) == ["$80.00 unapproved"]
+    expect deeds(tab)[..2] == [
+      "Sam corrected “Shrubs” from bought Nov 7, 2027, 1:25 AM (the second one, after the clocks go back) to bought Nov 7, 2027, 1:25 AM (the first one, before the clocks go back)",
+      "Sam corrected “Shrubs” from the name “Plants” to “Shrubs”",
+    ]
+  })
+}
