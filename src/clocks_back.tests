@@ -2,6 +2,7 @@
 import calls { Edit }
 import test_tabs { BrowserTab, css, open_blank_tab }
 import time
+import tzdata
 import server/scenarios { TestClient, move_clock }
 import ./account { sign_in_by_form, signed_in }
 import ./history { deeds }
@@ -106,4 +107,58 @@ test "a correction keeps the second 1:25, until it's changed to the first" with 
       "Sam corrected “Shrubs” from the name “Plants” to “Shrubs”",
     ]
   })
+}
+
+// These go back by an hour, by half of one, by two, and across midnight.
+table Place | zone: Str {
+  new_york  | "America/New_York"
+  berlin    | "Europe/Berlin"
+  lord_howe | "Australia/Lord_Howe"
+  troll     | "Antarctica/Troll"
+  santiago  | "America/Santiago"
+}
+
+// Types the time that the clocks show at `meant`, and goes by the server's own table of zones.
+fn check_time(place: Place, from_change: Duration) {
+  local = tzdata.load(place.zone) else panic("that's a zone")
+  next = local.next_change(utc("2027-03-01T00:00:00")) else panic("its clocks change")
+  is_back = local.offset_at(next).seconds < local.offset_at(next - 1s).seconds
+  change = if is_back { next } else { local.next_change(next) else panic("they change again") }
+  meant = change + from_change
+  choice: Str? = match local.to_moment(local.to_local(meant)) {
+    :ambiguous(earlier, _) => if meant == earlier { first } else { second }
+    else => none
+  }
+
+  (tab, sam, id) = after_asking(place.zone, change + 5h)
+  fill_in(tab, local.format("%FT%H:%M", meant))
+  tab.click("Add to the sheet")
+  if choice is some(label) {
+    expect saved_times(sam, id).is_empty()
+    tab.click(label)
+    tab.click("Add to the sheet")
+  }
+
+  expect saved_times(sam, id) == [meant]
+  tab.visit("/stays/{id}/sheet?purchase=1")
+  which = if choice is some(label) { " ({label.lower_ascii()})" } else { "" }
+  for selector in ["tbody td:nth-child(2)", "dialog .titled small"] {
+    expect tab.texts(css(selector))[0]
+      .replace("\u{202f}", " ")
+      .ends_with("{local.format("%-I:%M %p", meant)}{which}")
+  }
+}
+
+type Minutes = Int where -130 <= it <= 130
+
+test "any time near the change is saved as it was meant, and shown as only that" (
+  place: Place,
+  minutes: Minutes,
+) with test_tabs {
+  set_time_limit(5m)
+  play(() => check_time(place, 1m * minutes))
+}
+
+test "so is each minute at an edge of the repeated hour" with test_tabs {
+  play(() => check_time(:new_york, 1m * each(-61, -60, -1, 0, 59, 60)))
 }

@@ -1,6 +1,7 @@
 // The page. Each screen is a view with an address. To add one, write it in a file of its own and
 // import that file here.
 import calls { CallError }
+import locale
 import site
 import ./layout { Layout }
 import ./account_screen
@@ -13,6 +14,10 @@ import ./people_screen
 import ./reset_screens
 import ./sheet_screen
 import ./welcome { Welcome }
+import ./wording
+
+// A clock can show one time twice, so no screen words a time for itself.
+claim never uses locale.moment_time except [wording.moment]
 
 // The page's settings, which an ordinary app leaves as they are.
 const config = site.Config {}
