@@ -93,12 +93,22 @@ pub fn Event.words(
 }
 
 fn Bought.words(self, money: fn(Money) -> Text, moment: fn(Moment) -> Text) -> Text {
-  named = if @requests is some(requests) and not requests.is_empty() { ", for {in_order(requests)}" } else { "" }
+  named = if @requests is some(requests) and not requests.is_empty() {
+    ", for {in_order(requests)}"
+  } else {
+    ""
+  }
+
   charged = if @paid_by is :owner { ", {who_paid(@paid_by)}" } else { "" }
   "“{@purpose}” ({money(@amount)}, {@category.label}, bought {moment(@at)}{named}{charged})"
 }
 
-fn corrections(from: Bought, to: Bought, money: fn(Money) -> Text, moment: fn(Moment) -> Text) -> Text {
+fn corrections(
+  from: Bought,
+  to: Bought,
+  money: fn(Money) -> Text,
+  moment: fn(Moment) -> Text,
+) -> Text {
   // A new field won't compile until it's listed here.
   Bought { purpose, category, amount, at, paid_by, requests } = from
   var changes = List<Text>()
@@ -109,14 +119,23 @@ fn corrections(from: Bought, to: Bought, money: fn(Money) -> Text, moment: fn(Mo
     (was, is_now) = (moment(at), moment(to.at))
 
     // Even a second can decide a verdict, so two times in one minute are given in full.
-    changes.push(if was == is_now { "from bought {was} ({at}) to bought {is_now} ({to.at})" } else { "from bought {was} to bought {is_now}" })
+    changes.push(
+      if was == is_now {
+        "from bought {was} ({at}) to bought {is_now} ({to.at})"
+      } else {
+        "from bought {was} to bought {is_now}"
+      }
+    )
   }
 
   if requests is some(was) and to.requests is some(is_now) and was != is_now {
     changes.push("from {in_order(was)} to {in_order(is_now)}")
   }
 
-  if paid_by != to.paid_by { changes.push("from {who_paid(paid_by)} to {who_paid(to.paid_by)}") }
+  if paid_by != to.paid_by {
+    changes.push("from {who_paid(paid_by)} to {who_paid(to.paid_by)}")
+  }
+
   changes.join(", and ")
 }
 

@@ -48,7 +48,7 @@ pub type State {
   pub payments: store.Table<Text, Private<List<Payment>>> = store.Table(),  // by the stay's id
   pub invitations_sent: store.Table<Text, DailyCount> = store.Table(),      // by the sender's id
   pub entries_added: store.Table<Text, DailyCount> = store.Table(),         // by their author's id
-  // The id of the latest step whose mail has been tried, by the stay's id, the topic and its number.
+  // The latest step whose mail has been tried, by the stay's id, the topic and its number.
   pub last_mailed: store.Table<(Text, Text, Int), Text> = store.Table(),
 }
 
@@ -97,7 +97,16 @@ pub State is saved_state.Stored {
   // This runs after every change, whichever mutation, job or sign-up made it. If a rule is broken,
   // nothing is saved. state.tests breaks them on purpose.
   fn rules(before: State, after: State, edit tx: saved_state.Tx) {
-    State { names, stays, history, receipts, payments, invitations_sent: _, entries_added, last_mailed: _ } = after
+    State {
+      names,
+      stays,
+      history,
+      receipts,
+      payments,
+      invitations_sent: _,
+      entries_added,
+      last_mailed: _,
+    } = after
 
     only_own_name = names.all_changes(before.names, (member_id, _, _) => member_id == tx.user_id)
     tx.guard_rule(
