@@ -69,6 +69,7 @@ None.
 - A purchase at the very instant that the wait ends is allowed. An answer or a new limit also applies from its very instant.
 - The time of a purchase is the sitter's word, and every edit of it is kept in the history. So one that's entered after a refusal, but dated before it, keeps its permission.
 - A time that's typed means the start of that minute, so the end of a wait is shown rounded up to the next one. Times are shown in the reader's own time zone.
+- If a typed time happens twice in the browser's zone, nothing is previewed or saved until the sitter has chosen which they mean, and they choose again if they type another. A correction that leaves the time alone keeps it, and can choose the other. Any time on the page that happens twice says which it is. The download doesn't, so that a spreadsheet still reads its cell as a time.
 - An unapproved amount doesn't use up a limit that's raised later.
 - Limits apply from when they're saved. The first day of the stay is only a reminder.
 - Purchases use a limit or a request in the order that they were bought, so entering an earlier one can push a later one over.

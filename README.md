@@ -77,6 +77,7 @@ The rest is only tested. That includes how much of a limit or a request is shown
 
 ## What it doesn't protect against
 - **A false time.** The time of a purchase is the sitter's word, and is only checked against when the purchase was first entered. One that's entered after a refusal but dated before it is marked "Entered late". So is one that's entered after silence has ended but dated before that. Nothing marks one that was made during a wait and is first entered with a later time, and if it was removed and entered again, only the history shows that. Either way the owner can't return what had permission at the time given.
+- **A browser in another time zone.** A typed time is read in the browser's zone, which may not be the home's, or where the purchase was made. If it happens twice there, the sitter is asked which they mean. One that the clocks skip is moved forward.
 - **A false word on who paid.** Whether a purchase was charged to the owner is the sitter's word, and can't be corrected once the sheet is accepted. Nor can the app make anyone confirm money that they were given, or cancel a payment that its receiver recorded by mistake.
 - **A server clock that ran ahead.** A stay that changed meanwhile keeps the later time until the server catches up. Until then a refusal or a lower limit is dated ahead too, so it stops a purchase that's entered as "Just now", but not one whose time is typed, which is marked "Entered late". A wait that ended by the wrong clock stays ended, and a newer one stands still.
 - **Lost mail, or an outage.** A wait runs from posting, so it can end though the owner was never told, or couldn't answer.

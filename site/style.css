@@ -10,6 +10,8 @@
 @media (min-width: 40rem) { .fields.thirds { grid-template-columns: repeat(3, 1fr) } }
 .plan, .plan > * { max-width: none }
 .choices { --gap: 1.5rem }
+/* Hides the widget's own tip, which can't say which it means of a time that happens twice. */
+.asked time { pointer-events: none }
 .grow { flex: 1 }
 @media (max-width: 30rem) { .grow { flex-basis: 100% } }
 blockquote { margin: 0; padding-inline-start: 0.8rem; border-inline-start: 3px solid var(--border); color: inherit }

@@ -10,6 +10,7 @@ import ./invitations { olive_and_sam }
 import ./main { play }
 import ./model/request { Ask }
 import ./model/samples { ending_on, sample_details }
+import ./purchases { bought_now }
 import ./requests
 import ./sheet
 import ./stays
@@ -161,4 +162,68 @@ test "any time near the change is saved as it was meant, and shown as only that"
 
 test "so is each minute at an edge of the repeated hour" with test_tabs {
   play(() => check_time(:new_york, 1m * each(-61, -60, -1, 0, 59, 60)))
+}
+
+test "a choice is only for the time that it was made for" with test_tabs {
+  play(() => {
+    (tab, sam, id) = after_asking("America/New_York", utc("2027-11-07T12:00:00"))
+    fill_in(tab, "2027-11-07T01:25")
+    tab.click(each(first, second))
+    tab.type("Date and time", "2027-11-07T01:30")
+    tab.click("Add to the sheet")
+    expect saved_times(sam, id).is_empty()
+      and not tab.is_checked(first)
+      and not tab.is_checked(second)
+    tab.click("Just now")
+    tab.click("Add to the sheet")
+    expect saved_times(sam, id).size == 1
+  })
+}
+
+test "a purchase that was entered as just now, in either hour, keeps its very moment"
+    with test_tabs {
+  play(() => {
+    (hour, own, other) = each(("05", first, second), ("06", second, first))
+    (tab, sam, id) = after_asking("America/New_York", utc("2027-11-07T{hour}:25:40"))
+    _ = sam.send(Server.purchases.record(id, bought_now("Plants", :garden, 80)))
+    saved = saved_times(sam, id)
+    tab.visit("/stays/{id}/sheet?purchase=1")
+    tab.click("Edit")
+    expect tab.is_checked(own)
+    tab.click(other)
+    tab.click(own)
+    tab.type("What did it cost?", "70")
+    tab.click("Save")
+    expect saved_times(sam, id) == saved
+      and deeds(tab)[0] == "Sam corrected “Plants” from $80.00 to $70.00"
+  })
+}
+
+test "a correction into that hour has to choose, and can go from the first to the second"
+    with test_tabs {
+  play(() => {
+    (tab, sam, id) = after_asking("America/New_York", utc("2027-11-07T12:00:00"))
+    _ = sam.send(Server.purchases.record(id, bought_now("Plants", :garden, 80)))
+    saved = saved_times(sam, id)
+    tab.visit("/stays/{id}/sheet?purchase=1")
+    tab.click("Edit")
+    tab.type("Date and time", "2027-11-07T01:25")
+    tab.click("Save")
+    expect saved_times(sam, id) == saved
+    tab.click(first)
+    tab.click("Save")
+    expect saved_times(sam, id) == [utc("2027-11-07T05:25:00")]
+    tab.click("Edit")
+    tab.click(second)
+    tab.click("Save")
+    expect saved_times(sam, id) == [utc("2027-11-07T06:25:00")]
+  })
+}
+
+test "the tip on when a request was asked says which time it was too" with test_tabs {
+  play(() => {
+    (tab, _, _) = after_asking("America/New_York", utc("2027-11-07T06:25:00"))
+    expect tab.attribute(css(".asked"), "title")?.replace("\u{202f}", " ")
+      == "Nov 7, 2027, 1:25 AM (the second one, after the clocks go back)"
+  })
 }

@@ -17,7 +17,7 @@ import ./welcome { Welcome }
 import ./wording
 
 // A clock can show one time twice, so no screen words a time for itself.
-claim never uses locale.moment_time except [wording.moment]
+claim never uses locale.moment_time except [wording.time_of_day]
 
 // The page's settings, which an ordinary app leaves as they are.
 const config = site.Config {}

@@ -12,6 +12,7 @@ import ../../src/stays { Heading }
 import ./layout { Field }
 import ./parts { AmountField, FormButtons }
 import ./reasons { Reasons }
+import ./repeated_time { Turn }
 import ./wording
 
 pub view RecordButton(stay: Heading, ...button) {
@@ -35,8 +36,7 @@ view RecordDialog(stay: Heading, on.close) {
       }
     >
       <h2>"Record a purchase"</h2>
-      <EntryFields stay={stay} entry={edit @draft} is_new={true}/>
-      if @draft.value() is some(entry) { <Preview stay={stay} entry={entry}/> }
+      <EntryFields stay={stay} entry={edit @draft}/>
       <FormButtons submit="Add to the sheet" on.cancel={on.close()}/>
     </form>
   </dialog.Dialog>
@@ -63,13 +63,12 @@ pub view CorrectionForm(stay: Heading, line: Line, on.close) {
     }
   >
     <h2>"Correct a purchase"</h2>
-    <EntryFields stay={stay} entry={edit @draft} is_new={false}/>
-    if @draft.value() is some(entry) { <Preview stay={stay} entry={entry} correcting={@id}/> }
+    <EntryFields stay={stay} entry={edit @draft} correcting={@id} saved_at={@cost.bought_at}/>
     <FormButtons submit="Save" on.cancel={on.close()}/>
   </form>
 }
 
-view Preview(stay: Heading, entry: Entry, correcting: Int? = none) {
+view Preview(stay: Heading, entry: Entry, correcting: Int?) {
   live answer = Server.purchases.preview(stay.id, correcting, entry)
   live shown = calls.keep_previous(@answer)
 
@@ -86,7 +85,20 @@ view Preview(stay: Heading, entry: Entry, correcting: Int? = none) {
   }
 }
 
-view EntryFields(stay: Heading, edit entry: Draft<Entry>, is_new: Bool) {
+view EntryFields(
+  stay: Heading,
+  edit entry: Draft<Entry>,
+  correcting: Int? = none,
+  saved_at: Moment? = none,
+) {
+  // The field reads a time that happens twice as the first. That only counts once the sitter has
+  // chosen it, or if it's the one that was saved.
+  var chosen: Moment? = none
+  live typed = @entry.when.earlier.value()
+  live repeated = if @typed is some(at) { repeated_time.of(at) } else { none }
+  live meant = if @chosen is none { saved_at } else { @chosen }
+  live is_time_clear = @repeated is none or @typed == @meant
+
   <Field label="What did you buy?" value={edit @entry.purpose} required autofocus/>
   <div class="fields">
     <div>
@@ -104,7 +116,7 @@ view EntryFields(stay: Heading, edit entry: Draft<Entry>, is_new: Bool) {
   // Neither is chosen at first, since the time decides which permission applies.
   <fieldset>
     <legend>"When did you buy it?"</legend>
-    if is_new {
+    if correcting is none {
       <div class="row choices">
         <label><input type="radio" value="just_now" checked={edit @entry.when}/>"Just now"</label>
         <label><input type="radio" value="earlier" checked={edit @entry.when}/>"Earlier"</label>
@@ -114,6 +126,27 @@ view EntryFields(stay: Heading, edit entry: Draft<Entry>, is_new: Bool) {
       <Field label="Date and time" type="datetime-local" value={edit @entry.when.earlier} required/>
     }
   </fieldset>
+  if @repeated is some(both) {
+    <fieldset>
+      <legend>"That time happens twice. Which do you mean?"</legend>
+      for turn in Turn.all {
+        <label>
+          <input
+            type="radio"
+            name="turn"
+            value={turn.name}
+            required
+            checked={@is_time_clear and @typed == both.at(turn)}
+            on.change={
+              @chosen = both.at(turn)
+              @entry.when.earlier.set(both.at(turn))
+            }
+          />
+          "The {turn.words}"
+        </label>
+      }
+    </fieldset>
+  }
   <fieldset>
     <legend>"Who paid?"</legend>
     <label>
@@ -126,6 +159,9 @@ view EntryFields(stay: Heading, edit entry: Draft<Entry>, is_new: Bool) {
     </label>
   </fieldset>
   <RequestChoices stay={stay} entry={edit @entry}/>
+  if @is_time_clear and @entry.value() is some(filled_in) {
+    <Preview stay={stay} entry={filled_in} correcting={correcting}/>
+  }
 }
 
 view RequestChoices(stay: Heading, edit entry: Draft<Entry>) {

@@ -47,7 +47,9 @@ view RequestCard(stay: Heading, listed: ListedRequest) {
         <h3>{@request.ask.purpose}</h3>
         <small class="muted">
           "{@request.ask.category.label} · asked "
-          <RelativeTime at={@request.asked_at} is_past={true}/>
+          <span class="asked" title={wording.moment_with_year(@request.asked_at)}>
+            <RelativeTime at={@request.asked_at} is_past={true}/>
+          </span>
         </small>
       </div>
       <strong class="amount">"+{wording.money(stay, @request.ask.amount)}"</strong>

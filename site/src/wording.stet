@@ -7,6 +7,7 @@ import ../../share/parties { Side }
 import ../../share/stage { Stage }
 import ../../src/sheet { Debt }
 import ../../src/stays { Heading }
+import ./repeated_time { Turn }
 
 pub fn dates(first_day: time.Date, last_day: time.Date) -> Text {
   "{locale.date(first_day, :month_and_day)} – {locale.date(last_day)}"
@@ -47,10 +48,17 @@ pub fn payments_to_answer(stay: Heading) -> Text {
 }
 
 pub fn moment(at: Moment) -> Text {
-  "{locale.moment_date(at, :month_and_day)}, {locale.moment_time(at)}"
+  "{locale.moment_date(at, :month_and_day)}, {time_of_day(at)}"
 }
 
-pub fn moment_with_year(at: Moment) -> Text { locale.date_time(at) }
+pub fn moment_with_year(at: Moment) -> Text { "{locale.moment_date(at)}, {time_of_day(at)}" }
+
+fn time_of_day(at: Moment) -> Text {
+  shown = locale.moment_time(at)
+  repeated = repeated_time.of(at) else return shown
+  turn: Turn = if at == repeated.first { :first } else { :second }
+  "{shown} (the {turn.words})"
+}
 
 // A time that's typed means the start of its minute, so the end of a wait is rounded up.
 pub fn deadline(at: Moment) -> Text { moment(at.round_up(1m)) }
