@@ -50,6 +50,12 @@ fn Entry.cost(self, stay: Stay, now: Moment) -> Cost {
 
 // What the history keeps of a purchase.
 fn bought(stay: Stay, purchase: Purchase) -> Bought {
+  spec cost = purchase.cost
+  claim (result.purpose, result.category, result.amount, result.at)
+    == (cost.purpose, cost.category, cost.amount, cost.bought_at)
+  claim result.paid_by == purchase.paid_by
+  claim result.requests is some(named) and named.map(it => it.id) == cost.request_ids
+
   // A new field won't compile until it's listed here.
   Cost { purpose, category, amount, bought_at, request_ids } = purchase.cost
   requests = request_ids.map(id => NamedRequest { id, purpose: stay.requests[id].ask.purpose })
