@@ -16,12 +16,24 @@ def fill(owner, sitter):
         owner("requests/approve", stay_id=stay, id=number, amount=5, note="n" * 1000)
     for number in range(500):
         sitter("purchases/record", stay_id=stay, entry=entry(number))
+    correct_everything(sitter, stay)
     for number in range(100):
         owner("payments/record", stay_id=stay, transfer=transfer("owner"))
         sitter("payments/take_step", stay_id=stay, id=number * 2, step="confirm")
         sitter("payments/record", stay_id=stay, transfer=transfer("sitter"))
     move_last_day(owner, stay)
     return stay
+
+
+def correct_everything(sitter, stay):
+    """Makes the longest entries that a history can have, and leaves the verdicts as they were."""
+    bought_at = sitter("sheet/get", stay_id=stay)["lines"][0]["purchase"]["cost"]["bought_at"]
+    was = {**entry(0), "when": {"earlier": bought_at}}
+    other = {**entry(499), "purpose": "q" * 120, "amount": 8, "when": {"earlier": "2020-01-01T00:00:00Z"}}
+    for before, after in [(was, other), (other, was)] * 25:
+        sitter("purchases/correct", stay_id=stay, id=1, typed={"was": before, "now": after})
+    entries = sitter("history/list", stay_id=stay, purchase_id=1, before=None)["entries"]
+    assert [len(it["deed"]["event"]["corrected"][1]["requests"]) for it in entries] == [10] * 50
 
 
 def move_last_day(owner, stay):
