@@ -60,7 +60,7 @@ These hold for every change, including a kind that's added later, and are checke
 - Only a stay's two people add to its history, in their own names. An entry is never edited, and stays as long as the stay does. Each change to the purchases or the last day adds one.
 - Entries in the history count toward their author's daily limit, and can't take them past it.
 
-Only tested: which spellings are the same address, that Confirm makes a payment count and Deny doesn't, what an entry in the history says, and that a refusal is the only entry that's left out of the daily limit.
+Only tested: which spellings are the same address, that Confirm makes a payment count and Deny doesn't, what an entry in the history says, including that a correction's shows all that changed, and that a refusal is the only entry that's left out of the daily limit.
 
 ### Deciding, being refused and privacy
 These are proved of today's calls, so a new call would need claims of its own.
@@ -73,14 +73,15 @@ These are proved of today's calls, so a new call would need claims of its own.
 ## What's only checked or tested
 Two things are checked at run time, and aren't proved of every mutation: only staff can set someone else's name, and no purchase is dated later than the present. The second is proved of recording and correcting.
 
-The rest is only tested. That includes how much of a limit or a request is shown as left, the end of silence that's shown, whether a request is listed as waiting or its silence as ended, the list of stays, which addresses can be invited, the preview of a cost, the mail, the download and everything on the page. The sheet and the balance are compared with slow models on generated stays, inviting is compared with joining on generated addresses, and src/state.tests breaks each rule on a stay, its payments or its history on purpose. Scenes cover two people acting at once, stale screens, lost replies, crashes and strangers, and scripts in test/ fill a stay to its limits on the built server, and refuse a request once its memory is full.
+The rest is only tested. That includes how much of a limit or a request is shown as left, the end of silence that's shown, whether a request is listed as waiting or its silence as ended, the list of stays, which addresses can be invited, the preview of a cost, the mail, the download and everything on the page. The sheet and the balance are compared with slow models on generated stays, inviting is compared with joining on generated addresses, and src/state.tests breaks each rule on a stay, its payments or its history on purpose. Other generated cases try the order of mail under faults at the relay and restarts, line breaks in all that a mail quotes, receipts' names, corrections, and times around a change of the clocks in five zones. Scenes cover two people acting at once, stale screens, lost replies, crashes and strangers, and scripts in test/ fill a stay to its limits on the built server, and refuse a request once its memory is full.
 
 ## What it doesn't protect against
 - **A false time.** The time of a purchase is the sitter's word, and is only checked against when the purchase was first entered. One that's entered after a refusal but dated before it is marked "Entered late". So is one that's entered after silence has ended but dated before that. Nothing marks one that was made during a wait and is first entered with a later time, and if it was removed and entered again, only the history shows that. Either way the owner can't return what had permission at the time given.
 - **A browser in another time zone.** A typed time is read in the browser's zone, which may not be the home's, or where the purchase was made. If it happens twice there, the sitter is asked which they mean. One that the clocks skip is moved forward.
 - **A false word on who paid.** Whether a purchase was charged to the owner is the sitter's word, and can't be corrected once the sheet is accepted. Nor can the app make anyone confirm money that they were given, or cancel a payment that its receiver recorded by mistake.
 - **A server clock that ran ahead.** A stay that changed meanwhile keeps the later time until the server catches up. Until then a refusal or a lower limit is dated ahead too, so it stops a purchase that's entered as "Just now", but not one whose time is typed, which is marked "Entered late". A wait that ended by the wrong clock stays ended, and a newer one stands still.
-- **Lost mail, or an outage.** A wait runs from posting, so it can end though the owner was never told, or couldn't answer.
+- **Lost mail, or an outage.** A wait runs from posting, so it can end though the owner was never told, or couldn't answer. A mail that's held up is dropped once one about a later step with the same thing has been tried, even if that one is then lost. Mail is handed to the relay in order, but may be reordered beyond it, so each says when its step was taken.
+- **Mail that an earlier release left in the queue.** It gains its time, but keeps its wording, and isn't put in order with other such mail. One that a later step could undo, such as an approval's, is dropped once this release has mailed about any request, any payment or the sheet, as the case may be, in that stay.
 - **Many accounts.** Anyone may join, and one account can add some tens of megabytes a day, so many of them could fill the server. Changes to a last day are limited only by the daily limit, and each makes its stay a little larger and slower to judge.
 
 ## Finding your way
@@ -88,7 +89,9 @@ The rest is only tested. That includes how much of a limit or a request is shown
 - src/state.stet has what's saved, and src/access.stet says who may see and do what. The other files in src/ export what the page calls, and each has its tests beside it.
 - site/ is the page, and share/ has the types that both sides use.
 
-The page uses Stet's look, data table, dialogs, tabs, toasts, uploads and icons. It leaves out the combobox, since each choice is among a few options that are better all in view, and extra/zoomable, since a picture of a receipt opens in a tab of its own, and a PDF is downloaded. Payments are cards, as requests are, and not a data table, since each may have a long note and buttons of its own.
+A picture of a receipt opens in a tab of its own, and a PDF is downloaded, under a name that ends in .pdf.
+
+The page uses Stet's look, data table, dialogs, tabs, toasts, uploads and icons. It leaves out the combobox, since each choice is among a few options that are better all in view, and extra/zoomable, since a receipt isn't shown in the page, and may be a PDF. Payments are cards, as requests are, and not a data table, since each may have a long note and buttons of its own.
 
 ## Putting it online
 Stet's pages are experimental.
@@ -100,6 +103,6 @@ For a hosting service, run `stet release --verify --target x86_64-linux-gnu` and
 - ADMIN_EMAIL and ADMIN_PASSWORD add an admin. Use an address that's yours, since its mail can reset the password. If no admin can sign in, a new address adds another.
 - SMTP is the mail relay's HOST:PORT, and SMTP_LOGIN is user:password@HOST if it needs a login. MAIL_FROM is the sender's address, and SITE_URL is where a mail's links lead. The relay has to offer SMTPUTF8 to reach an address such as zoë@example.com. Without these settings nobody can join, and no owner is told of a request. To try the built server on your own machine, set SMTP=log, which prints the mail.
 
-This release upgrades the saved stays, so going back to one from before silence had an end needs a backup.
+This release saves more in the history, and which mail has been tried, so going back to an earlier one needs a backup.
 
 Nobody has to be in charge. An admin, if you add one, gives roles and disables accounts at /people, and can demote or disable any other admin. Neither admins nor staff can see a stay.
