@@ -1,9 +1,11 @@
-"""Has strangers fill the server's memory, and checks that an owner can still refuse a request."""
+"""Has strangers fill the server's memory, and checks that an owner can still refuse a request,
+and that the sitter is mailed."""
 import sys
 import tempfile
 import urllib.error
+from pathlib import Path
 
-from built_server import join, plan, server, start_stay
+from built_server import eventually, join, plan, server, start_stay
 
 
 def fill_memory(strangers):
@@ -24,3 +26,4 @@ with tempfile.TemporaryDirectory() as folder, server(folder, STET_MEMORY="128M")
     fill_memory([join(f"mal{number}", folder) for number in range(8)])
     olive("requests/refuse", stay_id=stay, id=0, note="Not now.")
     assert olive("requests/list", stay_id=stay)[0]["standing"] == "refused"
+    eventually(lambda: "olive refused" in Path(f"{folder}/log").read_text())
