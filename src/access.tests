@@ -5,22 +5,24 @@ import server/scenarios { TestClient, anonymous }
 import server/two_worlds
 import /share/details { Details, HomeName, Instructions }
 import /share/texts { Note, Purpose }
-import ./account { joined, signed_in }
+import ./helpers/accounts { address, invited, joined, signed_in }
+import ./helpers/scenes {
+  attach_pdf, bought_now, olive_and_sam, paid_by, sample_plan, seen_stage, spend_in_every_group,
+}
 import ./history
-import ./invitations { address, olive_and_sam }
+import ./invitations
 import ./limits
 import ./main { play }
+import ./model/payment { Transfer }
 import ./model/request { Ask }
 import ./model/samples { after, march, sample_details, sample_terms, vet_limit }
-import ./model/payment { Transfer }
-import ./payments { paid_by }
-import ./people { invited }
-import ./purchases { bought_now, spend_in_every_group }
-import ./receipts { attach_pdf }
+import ./payments
+import ./people
+import ./purchases
 import ./requests
-import ./review { seen_stage }
+import ./review
 import ./sheet
-import ./stays { sample_plan }
+import ./stays
 
 // This fails if a user can see or change what's another's, or use what's only for staff. It finds
 // each export by itself. What the app is meant to share is listed here.

@@ -4,13 +4,13 @@ import test_tabs { BrowserTab, css, open_blank_tab }
 import time
 import tzdata
 import server/scenarios { TestClient, move_clock }
-import ./account { sign_in_by_form, signed_in }
+import ./helpers/accounts { sign_in_by_form, signed_in }
+import ./helpers/scenes { bought_now, olive_and_sam }
 import ./history { deeds }
-import ./invitations { olive_and_sam }
 import ./main { play }
 import ./model/request { Ask }
 import ./model/samples { ending_on, sample_details }
-import ./purchases { bought_now }
+import ./purchases
 import ./requests
 import ./sheet
 import ./stays

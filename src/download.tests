@@ -1,9 +1,9 @@
 import test_tabs
 import server/scenarios
-import ./account { joined }
-import ./invitations { olive_and_sam }
+import ./helpers/accounts { joined }
+import ./helpers/scenes { bought_now, charged_to_owner, olive_and_sam, spend_in_every_group }
 import ./main { play }
-import ./purchases { bought_now, charged_to_owner, spend_in_every_group }
+import ./purchases
 import ./review
 
 with scenarios

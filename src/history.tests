@@ -5,17 +5,19 @@ import /share/events { Bought, Event }
 import /share/money { Price }
 import /share/parties { Side }
 import /share/terms { Category, Terms }
-import ./invitations { olive_and_sam }
+import ./helpers/scenes {
+  bought_now, olive_and_sam, paid_by, sample_plan, seen_stage, skip_to, spend_in_every_group,
+}
 import ./limits
-import ./main { play, skip_to }
+import ./main { play }
 import ./model/request { Ask }
 import ./model/samples { ending_on, march, on_march, sample_details, sample_terms, vet_ask }
-import ./payments { paid_by }
-import ./purchases { Entry, bought_now, spend_in_every_group }
+import ./payments
+import ./purchases { Entry }
 import ./requests
-import ./review { seen_stage }
+import ./review
 import ./sheet
-import ./stays { sample_plan }
+import ./stays
 
 with scenarios
 

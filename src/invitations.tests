@@ -1,30 +1,14 @@
 import calls
 import test_tabs { css }
 import server/scenarios { TestClient, anonymous, becomes_true, checkpoint, wait }
-import ./account { joined, joined_as }
+import ./helpers/accounts { address, joined, joined_as }
+import ./helpers/scenes { olive_and_sam, sample_plan }
+import ./limits
 import ./main { play }
 import ./model/samples { sample_terms, vet_limit }
-import ./stays { sample_plan }
-import ./limits
+import ./stays
 
 with scenarios
-
-pub fn address(name: Str) -> Text { "{name}@example.com" }
-
-// Returns the id of a new stay, whose sitter has accepted.
-pub fn start_stay(owner: TestClient, sitter: TestClient, sitter_name: Str) -> Text {
-  id = owner.send(Server.stays.create(sample_plan()))
-  owner.send(Server.invitations.send(id, address(sitter_name)))
-  sitter.send(Server.invitations.accept(id))
-  id
-}
-
-// Gives the owner, the sitter and the id of the stay that most scenes use.
-pub fn olive_and_sam() -> (TestClient, TestClient, Text) {
-  (olive, sam) = (joined("Olive"), joined("Sam"))
-  id = start_stay(olive, sam, "Sam")
-  (olive, sam, id)
-}
 
 test "a sitter who joins after being invited sees the terms, and accepts" with test_tabs {
   play(() => {

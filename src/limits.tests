@@ -1,9 +1,10 @@
 import test_tabs { css }
 import server/scenarios
-import ./account { joined }
+import ./helpers/accounts { joined }
+import ./helpers/scenes { sample_plan }
 import ./main { play }
 import ./model/samples { sample_terms, vet_limit }
-import ./stays { sample_plan }
+import ./stays
 
 with scenarios
 

@@ -2,16 +2,15 @@
 import calls { Edit }
 import server/scenarios { TestClient, kill, set_peer, start, wait }
 import /share/money { Limit, Price }
-import ./invitations { olive_and_sam }
+import ./helpers/scenes { bought_now, olive_and_sam, paid_by, quiet_start, seen_stage }
 import ./limits
 import ./main { play }
 import ./model/request { Ask }
 import ./model/samples { ending_on, march, sample_terms, vet_limit }
-import ./notices { quiet_start }
-import ./payments { paid_by }
-import ./purchases { bought_now }
+import ./payments
+import ./purchases
 import ./requests
-import ./review { seen_stage }
+import ./review
 import ./stays
 
 with scenarios

@@ -1,8 +1,7 @@
 // Scenes run the real main on a simulated network, disk and clock. Each feature has its own, beside
-// it.
-import server/scenarios { move_clock }
-import ./account { joined }  // so that stet eval has it
-import ./model/samples { on_march }
+// it, and what they share is in helpers/.
+import server/scenarios
+import ./helpers/accounts { joined }  // so that stet eval has it
 
 // Starts the server and runs a scene. Put any settings that the server needs here, as in "LIMIT=5".
 pub fn play(scene: fn()) {
@@ -15,9 +14,4 @@ pub fn play(scene: fn()) {
   ]
 
   scenarios.run(main, settings: settings, scene)
-}
-
-// Sets the clock to a time in March, in UTC.
-pub fn skip_to(day: Int, time_of_day: Duration) {
-  move_clock(on_march(day, time_of_day) - Clock.now())
 }

@@ -1,32 +1,24 @@
 import calls { Edit }
 import server/scenarios { Checkpoint, becomes_true, checkpoint, kill, set_peer, start, wait }
 import /share/details { Details }
-import ./account { joined, joined_as }
-import ./invitations { address, olive_and_sam }
+import ./helpers/accounts { address, joined, joined_as }
+import ./helpers/scenes {
+  bought_now, mail_to, olive_and_sam, paid_by, quiet_start, sample_plan, seen_stage, skip_to,
+}
+import ./history
+import ./invitations
 import ./limits
-import ./main { play, skip_to }
+import ./main { play }
 import ./model/payment { Transfer }
 import ./model/request { Ask }
 import ./model/samples { march, sample_details, sample_terms, vet_ask, vet_limit }
-import ./payments { paid_by }
-import ./purchases { bought_now }
+import ./payments
+import ./purchases
 import ./requests
-import ./review { seen_stage }
-import ./stays { sample_plan }
-import ./history
+import ./review
+import ./stays
 
 with scenarios
-
-pub fn mail_to(name: Str, since: Checkpoint) -> List<Text> {
-  wait(5s)
-  since.outgoing_calls("MAIL {name}@example.com").map(call => copy call.body)
-}
-
-// Starts after the mail about the invitation has gone.
-pub fn quiet_start() -> Checkpoint {
-  wait(5s)
-  checkpoint()
-}
 
 test "an owner is told of a request and its wait, and the sitter of the answer" {
   play(() => {

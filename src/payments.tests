@@ -1,19 +1,15 @@
 import calls { ExportCall }
 import tasks
 import server/scenarios { TestClient, checkpoint, wait }
-import /share/money { Price }
 import /share/parties { Side }
-import ./account { joined }
-import ./invitations { address, olive_and_sam }
+import ./helpers/accounts { address, joined }
+import ./helpers/scenes { olive_and_sam, paid_by, sample_plan }
+import ./invitations
 import ./main { play }
 import ./model/payment { Status }
-import ./stays { sample_plan }
+import ./stays
 
 with scenarios
-
-pub fn paid_by(payer: Side, stay_id: Str, amount: Price) -> ExportCall<()> {
-  Server.payments.record(stay_id, Transfer { payer, amount })
-}
 
 fn statuses(person: TestClient, id: Str) -> List<Status> {
   person.send(Server.payments.list(id)).map(it => it.status)

@@ -1,45 +1,16 @@
 import tasks
 import test_tabs { BrowserTab, css, open_blank_tab }
 import server/scenarios { TestClient, kill, move_clock, start, wait }
-import ./account { sign_in_by_form }
-import ./invitations { olive_and_sam }
+import ./helpers/accounts { sign_in_by_form }
+import ./helpers/scenes { bought_now, olive_and_sam, spend_in_every_group }
+import ./limits
 import ./main { play }
 import ./model/samples { after, sample_terms, vet_ask, vet_limit }
 import ./requests
 import ./review
 import ./sheet
-import ./model/request
-import ./limits
 
 with scenarios
-
-pub fn bought_now(
-  purpose: Purpose,
-  category: Category,
-  amount: Price,
-  request_ids: RequestIds = [],
-) -> Entry {
-  Entry { purpose, category, amount, when: :just_now, request_ids }
-}
-
-pub fn charged_to_owner(entry: Entry) -> Entry { Entry { ..entry, paid_by: :owner } }
-
-// Gives the stay a different amount in each group: 242.50 within the limit, 30 approved, 150 after
-// silence and 37.25 unapproved. The vet bill is purchase 2, and the lock is 3.
-pub fn spend_in_every_group(owner: TestClient, sitter: TestClient, id: Str) {
-  _ = sitter.send(Server.purchases.record(id, bought_now("Kibble", :pet_food, 42.50)))
-  sitter.send(Server.requests.post(id, vet_ask(150)))
-  sitter.send(Server.requests.post(id, request.Ask {
-    category: :other,
-    amount: 45,
-    purpose: "Locksmith",
-  }))
-
-  owner.send(Server.requests.approve(id, 1, 30, ""))
-  wait(5h)
-  _ = sitter.send(Server.purchases.record(id, bought_now("Vet bill", :vet, 375, [0])))
-  _ = sitter.send(Server.purchases.record(id, bought_now("New lock", :other, 42.25, [1])))
-}
 
 fn fill_in(tab: BrowserTab, purpose: Str, category: Str, amount: Str) {
   tab.click("Record a purchase")

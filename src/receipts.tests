@@ -1,28 +1,14 @@
 import calls { ExportCall, Seen }
 import test_tabs { css }
 import server/scenarios { Reply, anonymous, stored_rows }
-import ./account { joined }
-import ./invitations { olive_and_sam }
+import ./helpers/accounts { joined }
+import ./helpers/scenes { attach_file, attach_pdf, bought_now, olive_and_sam }
 import ./main { play }
-import ./purchases { bought_now }
+import ./purchases
 import ./review
 import ./sheet
 
 with scenarios
-
-pub fn attach_pdf(stay_id: Str, purchase_id: Int, words: Str) -> ExportCall<()> {
-  attach_file(stay_id, purchase_id, "receipt.pdf", concat(["%PDF-1.4 {words}"]))
-}
-
-fn attach_file(stay_id: Str, purchase_id: Int, name: Str, bytes: [u8]) -> ExportCall<()> {
-  file: Upload<10_000_000> = Upload {
-    client_file_name: name,
-    client_content_type: "application/pdf",
-    bytes,
-  }
-
-  Server.receipts.attach(stay_id, purchase_id, file)
-}
 
 test "a sitter attaches a receipt, which only the two of them can fetch" with test_tabs {
   play(() => {

@@ -2,12 +2,12 @@ import calls { Edit }
 import tasks
 import test_tabs { css }
 import server/scenarios { TestClient, becomes_true, kill, start, wait }
-import ./account { signed_in }
-import ./invitations { olive_and_sam }
+import ./helpers/accounts { signed_in }
+import ./helpers/scenes { bought_now, olive_and_sam }
 import ./limits
 import ./main { play }
 import ./model/samples { sample_terms, vet_ask }
-import ./purchases { bought_now }
+import ./purchases
 
 with scenarios
 

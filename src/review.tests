@@ -3,22 +3,19 @@ import tasks
 import test_tabs { css }
 import server/scenarios { TestClient, becomes_true, checkpoint, wait }
 import /share/details { Details }
+import ./helpers/scenes {
+  attach_pdf, bought_now, olive_and_sam, paid_by, seen_stage, spend_in_every_group,
+}
 import ./history
-import ./invitations { olive_and_sam }
 import ./main { play }
 import ./model/samples { sample_details, vet_ask }
-import ./payments { paid_by }
-import ./purchases { bought_now, spend_in_every_group }
-import ./receipts { attach_pdf }
+import ./payments
+import ./purchases
 import ./requests
 import ./sheet
 import ./stays
 
 with scenarios
-
-pub fn seen_stage(person: TestClient, id: Str) -> Seen<Stage> {
-  Seen.of(person.send(Server.sheet.get(id)).stage)
-}
 
 fn handed_in() -> (TestClient, TestClient, Text) {
   (olive, sam, id) = olive_and_sam()

@@ -1,14 +1,16 @@
 // The balance, as the two people see it.
 import test_tabs { BrowserTab, css }
 import server/scenarios { TestClient, wait }
-import ./account { joined, signed_in }
-import ./invitations { olive_and_sam }
+import ./helpers/accounts { joined, signed_in }
+import ./helpers/scenes {
+  bought_now, charged_to_owner, olive_and_sam, paid_by, sample_plan, seen_stage,
+}
 import ./limits
 import ./main { play }
-import ./payments { paid_by }
-import ./purchases { bought_now, charged_to_owner }
-import ./review { seen_stage }
-import ./stays { sample_plan }
+import ./payments
+import ./purchases
+import ./review
+import ./stays
 
 with scenarios
 

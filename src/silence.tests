@@ -6,14 +6,13 @@ import test_tabs { BrowserTab, css, open_blank_tab }
 import server/scenarios { TestClient, becomes_true, move_clock }
 import /share/money { Money, Price }
 import /share/permission { Basis }
-import ./account { joined, sign_in_by_form }
+import ./helpers/accounts { address, joined, sign_in_by_form }
+import ./helpers/scenes { bought_now, mail_to, olive_and_sam, quiet_start, skip_to }
 import ./history
-import ./invitations { address, olive_and_sam }
-import ./main { play, skip_to }
+import ./main { play }
 import ./model/request { Ask }
 import ./model/samples { ending_on, march, on_march, sample_details, vet_ask }
-import ./notices { mail_to, quiet_start }
-import ./purchases { Entry, bought_now }
+import ./purchases { Entry }
 import ./requests
 import ./sheet
 import ./stays

@@ -1,19 +1,16 @@
 import test_tabs { css }
 import server/scenarios { anonymous, becomes_true }
-import ./account { joined }
-import ./invitations { address, olive_and_sam, start_stay }
+import ./helpers/accounts { address, joined }
+import ./helpers/scenes {
+  bought_now, olive_and_sam, paid_by, sample_plan, seen_stage, spend_in_every_group, start_stay,
+}
 import ./main { play }
 import ./model/samples { march, sample_details, sample_terms, vet_ask }
-import ./payments { paid_by }
-import ./purchases { bought_now, spend_in_every_group }
+import ./purchases
 import ./requests
-import ./review { seen_stage }
+import ./review
 
 with scenarios
-
-pub fn sample_plan() -> Plan {
-  Plan { details: sample_details(), currency: :usd, terms: sample_terms() }
-}
 
 test "an owner sets up a stay, and is told if its dates are backward" with test_tabs {
   play(() => {
