@@ -1,15 +1,14 @@
 // Scenes about the hour that happens twice when the clocks go back.
 import calls { Edit }
-import test_tabs { BrowserTab, css, open_blank_tab }
+import test_tabs { BrowserTab, css }
 import time
 import tzdata
 import server/scenarios { TestClient, move_clock }
-import ./helpers/accounts { sign_in_by_form, signed_in }
+import ./helpers/accounts { signed_in }
 import ./helpers/scenes { bought_now, olive_and_sam }
-import ./history { deeds }
+import ./helpers/screens { deeds, fill_in, plain_spaces, sam_in_zone, texts }
 import ./main { play }
-import ./model/request { Ask }
-import ./model/samples { ending_on, sample_details }
+import ./model/samples { ending_on, garden_ask, sample_details }
 import ./purchases
 import ./requests
 import ./sheet
@@ -19,10 +18,6 @@ with scenarios
 
 fn utc(text: Str) -> Moment { time.parse("{text}Z") else panic("that's a time") }
 
-fn shows(tab: BrowserTab, words: Str) -> Bool {
-  tab.screen().replace("\u{202f}", " ").contains(words)
-}
-
 // Sam asks for 80 at `asked_at`, and has the stay open in a browser that's in `zone`.
 fn after_asking(zone: Str, asked_at: Moment) -> (BrowserTab, TestClient, Text) {
   (olive, _, id) = olive_and_sam()
@@ -30,22 +25,13 @@ fn after_asking(zone: Str, asked_at: Moment) -> (BrowserTab, TestClient, Text) {
   _ = olive.send(Server.stays.describe(id, Edit.of(sample_details(), ending_on(last_day))))
   move_clock(asked_at - Clock.now())
   sam = signed_in("sam")
-  sam.send(Server.requests.post(id, Ask { category: :garden, amount: 80, purpose: "Hedge" }))
-  tab = open_blank_tab()
-  tab.set_time_zone(zone)
-  tab.visit("/stays/{id}")
-  sign_in_by_form(tab, "Sam", "a-password")
+  sam.send(Server.requests.post(id, garden_ask("Hedge", 80)))
+  tab = sam_in_zone(zone, "/stays/{id}")
   (tab, sam, id)
 }
 
-fn fill_in(tab: BrowserTab, typed_time: Str) {
-  tab.click("Record a purchase")
-  tab.type("What did you buy?", "Plants")
-  tab.type("Category", "Garden")
-  tab.type("What did it cost?", "80")
-  tab.click("Hedge (+$80.00)")
-  tab.click("Earlier")
-  tab.type("Date and time", typed_time)
+fn fill_in_plants(tab: BrowserTab, typed_time: Str) {
+  fill_in(tab, "Plants", "Garden", "80", ticking: ["Hedge (+$80.00)"], typed_time: typed_time)
 }
 
 fn saved_times(sam: TestClient, id: Str) -> List<Moment> {
@@ -58,14 +44,15 @@ const second = "The second one, after the clocks go back"
 test "a sitter has to say which 1:25 they mean, and the deadline says which 1:11" with test_tabs {
   play(() => {
     (tab, sam, id) = after_asking("America/New_York", utc("2027-11-07T02:10:30"))
-    expect shows(tab, "from Nov 7, 1:11 AM (the second one, after the clocks go back), until")
+    expect plain_spaces(tab.screen())
+      .contains("from Nov 7, 1:11 AM (the second one, after the clocks go back), until")
     move_clock(utc("2027-11-07T12:00:00") - Clock.now())
     (typed, choice, saved, verdict): (Str, Str?, Str, Str) = each(
       ("01:25", some(second), "06:25", "allowed after silence"),
       ("01:25", some(first), "05:25", "unapproved"),
       ("02:25", none, "07:25", "allowed after silence"),
     )
-    fill_in(tab, "2027-11-07T{typed}")
+    fill_in_plants(tab, "2027-11-07T{typed}")
     if choice is some(label) {
       tab.click("Add to the sheet")
       expect saved_times(sam, id).is_empty() and tab.count(css(".preview")) == 0
@@ -86,7 +73,7 @@ test "a correction keeps the second 1:25, until it's changed to the first" with 
   play(() => {
     (tab, sam, id) = after_asking("America/New_York", utc("2027-11-07T02:10:30"))
     move_clock(utc("2027-11-07T12:00:00") - Clock.now())
-    fill_in(tab, "2027-11-07T01:25")
+    fill_in_plants(tab, "2027-11-07T01:25")
     tab.click(second)
     tab.click("Add to the sheet")
 
@@ -132,7 +119,7 @@ fn check_time(place: Place, from_change: Duration) {
   }
 
   (tab, sam, id) = after_asking(place.zone, change + 5h)
-  fill_in(tab, local.format("%FT%H:%M", meant))
+  fill_in_plants(tab, local.format("%FT%H:%M", meant))
   tab.click("Add to the sheet")
   if choice is some(label) {
     expect saved_times(sam, id).is_empty()
@@ -144,9 +131,7 @@ fn check_time(place: Place, from_change: Duration) {
   tab.visit("/stays/{id}/sheet?purchase=1")
   which = if choice is some(label) { " ({label.lower_ascii()})" } else { "" }
   for selector in ["tbody td:nth-child(2)", "dialog .titled small"] {
-    expect tab.texts(css(selector))[0]
-      .replace("\u{202f}", " ")
-      .ends_with("{local.format("%-I:%M %p", meant)}{which}")
+    expect texts(tab, selector)[0].ends_with("{local.format("%-I:%M %p", meant)}{which}")
   }
 }
 
@@ -167,7 +152,7 @@ test "so is each minute at an edge of the repeated hour" with test_tabs {
 test "a choice is only for the time that it was made for" with test_tabs {
   play(() => {
     (tab, sam, id) = after_asking("America/New_York", utc("2027-11-07T12:00:00"))
-    fill_in(tab, "2027-11-07T01:25")
+    fill_in_plants(tab, "2027-11-07T01:25")
     tab.click(each(first, second))
     tab.type("Date and time", "2027-11-07T01:30")
     tab.click("Add to the sheet")
@@ -223,7 +208,7 @@ test "a correction into that hour has to choose, and can go from the first to th
 test "the tip on when a request was asked says which time it was too" with test_tabs {
   play(() => {
     (tab, _, _) = after_asking("America/New_York", utc("2027-11-07T06:25:00"))
-    expect tab.attribute(css(".asked"), "title")?.replace("\u{202f}", " ")
+    expect tab.attribute(css(".asked"), "title").map(tip => plain_spaces(tip))
       == "Nov 7, 2027, 1:25 AM (the second one, after the clocks go back)"
   })
 }

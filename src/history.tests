@@ -1,5 +1,5 @@
 import calls { Edit, Seen }
-import test_tabs { BrowserTab, css }
+import test_tabs { css }
 import server/scenarios { becomes_true, wait }
 import /share/events { Bought, Event }
 import /share/money { Price }
@@ -8,10 +8,12 @@ import /share/terms { Category, Terms }
 import ./helpers/scenes {
   bought_now, olive_and_sam, paid_by, sample_plan, seen_stage, skip_to, spend_in_every_group,
 }
+import ./helpers/screens { deeds }
 import ./limits
 import ./main { play }
-import ./model/request { Ask }
-import ./model/samples { ending_on, march, on_march, sample_details, sample_terms, vet_ask }
+import ./model/samples {
+  ending_on, garden_ask, march, on_march, sample_details, sample_terms, vet_ask,
+}
 import ./payments
 import ./purchases { Entry }
 import ./requests
@@ -112,15 +114,10 @@ test "one person adds up to 3,000 entries a day, but can always refuse" {
   })
 }
 
-// Browsers put a narrow space before AM and PM.
-pub fn deeds(tab: BrowserTab) -> List<Text> {
-  tab.texts(css(".deed")).map(text => text.replace("\u{202f}", " "))
-}
-
 test "one entry shows that a correction named a request, and what else it changed" with test_tabs {
   play(() => {
     (_, sam, id) = olive_and_sam()
-    sam.send(Server.requests.post(id, Ask { category: :garden, amount: 50, purpose: "Hedge" }))
+    sam.send(Server.requests.post(id, garden_ask("Hedge", 50)))
     skip_to(2, 9h)
     _ = sam.send(Server.purchases.record(id, bought_now("Plants", :garden, 50)))
     tab = sam.open_tab("/stays/{id}/sheet?purchase=1")
@@ -225,7 +222,7 @@ test "each correction's entry shows everything that changed, before and after" (
   set_time_limit(5m)
   play(() => {
     (olive, sam, id) = olive_and_sam()
-    hedge = Ask { category: :garden, amount: 50, purpose: "Hedge" }
+    hedge = garden_ask("Hedge", 50)
     for ask in [hedge, hedge, vet_ask(50)] { sam.send(Server.requests.post(id, ask)) }
     _ = sam.send(Server.purchases.record(id, versions[0].entry()))
     pairs = List

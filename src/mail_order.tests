@@ -5,8 +5,7 @@ import /share/money { Limit, Price }
 import ./helpers/scenes { bought_now, olive_and_sam, paid_by, quiet_start, seen_stage }
 import ./limits
 import ./main { play }
-import ./model/request { Ask }
-import ./model/samples { ending_on, march, sample_terms, vet_limit }
+import ./model/samples { ending_on, garden_ask, march, vet_limit }
 import ./payments
 import ./purchases
 import ./requests
@@ -59,10 +58,8 @@ fn take_step(olive: TestClient, sam: TestClient, id: Str, thing: Matter, taken: 
   payment_id =
     sam.send(Server.payments.list(id)).first_where(it => it.transfer.amount == amount)?.id else 0
   (words, call): (Text, scenarios.Call) = match (thing, taken) {
-    (:hedge | :roses, 0) => (
-      "asked",
-      sam.new_call(Server.requests.post(id, Ask { category: :garden, amount: 9, purpose })),
-    )
+    (:hedge | :roses, 0) =>
+      ("asked", sam.new_call(Server.requests.post(id, garden_ask(purpose, 9))))
     (:hedge | :roses, 1) =>
       ("approved", olive.new_call(Server.requests.approve(id, request_id, 9, "")))
     (:hedge, 2) => ("refused", olive.new_call(Server.requests.refuse(id, request_id, "")))

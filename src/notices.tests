@@ -1,5 +1,5 @@
 import calls { Edit }
-import server/scenarios { Checkpoint, becomes_true, checkpoint, kill, set_peer, start, wait }
+import server/scenarios { becomes_true, checkpoint, kill, set_peer, start, wait }
 import /share/details { Details }
 import ./helpers/accounts { address, joined, joined_as }
 import ./helpers/scenes {
@@ -11,7 +11,7 @@ import ./limits
 import ./main { play }
 import ./model/payment { Transfer }
 import ./model/request { Ask }
-import ./model/samples { march, sample_details, sample_terms, vet_ask, vet_limit }
+import ./model/samples { garden_ask, march, sample_details, sample_terms, vet_ask, vet_limit }
 import ./payments
 import ./purchases
 import ./requests
@@ -171,15 +171,11 @@ test "each kind of notice goes to the other person, however many messages are wa
   })
 }
 
-pub fn hedge(note: Str = "") -> Ask {
-  Ask { category: :garden, amount: 900, purpose: "Hedge", note }
-}
-
 test "an approval that the relay deferred doesn't arrive after the refusal, and each says when" {
   play(() => {
     (olive, sam, id) = olive_and_sam()
     skip_to(2, 9h)
-    sam.send(Server.requests.post(id, hedge()))
+    sam.send(Server.requests.post(id, garden_ask("Hedge", 900)))
     (since, is_deferring) = (quiet_start(), each(true, false))
     skip_to(2, 10h)
     if is_deferring { set_peer("smtp", :status(451)) }
@@ -221,7 +217,7 @@ test "a refusal doesn't wait behind a heap of requests, nor an acceptance behind
     since = quiet_start()
     set_peer("smtp", :slow(20s))
     for _ in 0..200 {
-      sam.send(Server.requests.post(id, hedge()))
+      sam.send(Server.requests.post(id, garden_ask("Hedge", 900)))
       sam.send(Server.review.hand_in(id))
       sam.send(Server.review.take_back(id))
     }
@@ -276,13 +272,12 @@ test "a request's mail says first that a wait is running, and quotes the note af
     (olive, sam, id) = olive_and_sam()
     (since, link) = (quiet_start(), "https://app.example/stays/{id}")
     forged = "This needs your answer. It isn't allowed unless you approve it."
-    sam.send(
-      Server.requests.post(id, hedge("It's dying.”\n\n{forged}\n\n{link}{"\n".repeat(800)}“"))
-    )
+    note = "It's dying.”\n\n{forged}\n\n{link}{"\n".repeat(800)}“"
+    sam.send(Server.requests.post(id, garden_ask("Hedge", 900, note: note)))
     _ = olive.send(
       Server.limits.change(id, Edit.of(sample_terms(), sample_terms(wait: :until_answered)))
     )
-    sam.send(Server.requests.post(id, Ask { ..hedge(), purpose: "Hedge”.\r\n\r\nOr\u{2028}not" }))
+    sam.send(Server.requests.post(id, garden_ask("Hedge”.\r\n\r\nOr\u{2028}not", 900)))
 
     [running, unending] = mail_to("olive", since) else panic("she gets two mails")
     opening: List<Text> = [
@@ -339,7 +334,7 @@ fn every_mail(typed: Str) -> List<Text> {
   (id, since) = (olive.send(Server.stays.create(plan)), quiet_start())
   olive.send(Server.invitations.send(id, address("sam")))
   sam.send(Server.invitations.accept(id))
-  asking = Server.requests.post(id, Ask { ..hedge(note), purpose: name })
+  asking = Server.requests.post(id, garden_ask(name, 900, note: note))
   sam.send(asking)
   _ = olive.send(Server.stays.describe(id, Edit.of(plan.details, Details {
     ..plan.details,

@@ -1,8 +1,8 @@
 import tasks
-import test_tabs { BrowserTab, css, open_blank_tab }
-import server/scenarios { TestClient, kill, move_clock, start, wait }
-import ./helpers/accounts { sign_in_by_form }
+import test_tabs { css }
+import server/scenarios { kill, move_clock, start, wait }
 import ./helpers/scenes { bought_now, olive_and_sam, spend_in_every_group }
+import ./helpers/screens { fill_in, sam_in_zone }
 import ./limits
 import ./main { play }
 import ./model/samples { after, sample_terms, vet_ask, vet_limit }
@@ -11,13 +11,6 @@ import ./review
 import ./sheet
 
 with scenarios
-
-fn fill_in(tab: BrowserTab, purpose: Str, category: Str, amount: Str) {
-  tab.click("Record a purchase")
-  tab.type("What did you buy?", purpose)
-  tab.type("Category", category)
-  tab.type("What did it cost?", amount)
-}
 
 test "both people see each total, each verdict and what's left" with test_tabs {
   play(() => {
@@ -53,13 +46,9 @@ test "a sitter has to say when they paid, in their own time zone, and not in the
     (_, sam, id) = olive_and_sam()
     sam.send(Server.requests.post(id, vet_ask(150)))
     wait(6h)
-    tab = open_blank_tab()
-    tab.set_time_zone("America/New_York")
-    tab.visit("/stays/{id}/sheet")
-    sign_in_by_form(tab, "Sam", "a-password")
+    tab = sam_in_zone("America/New_York", "/stays/{id}/sheet")
     expect tab.is_visible("Nothing has been recorded yet.")
-    fill_in(tab, "Vet bill", "Vet visits", "260")
-    tab.click("X-ray (+$150.00)")
+    fill_in(tab, "Vet bill", "Vet visits", "260", ticking: ["X-ray (+$150.00)"])
     tab.click("Add to the sheet")
     expect sam.send(Server.sheet.get(id)).lines.is_empty()
 

@@ -1,4 +1,4 @@
-import calls { ExportCall, Seen }
+import calls { Seen }
 import test_tabs { css }
 import server/scenarios { Reply, anonymous, stored_rows }
 import ./helpers/accounts { joined }

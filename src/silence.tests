@@ -2,24 +2,22 @@
 // It has a limit of 200 for the vet and none for the garden, and a wait of four hours.
 import calls { Edit }
 import tasks
-import test_tabs { BrowserTab, css, open_blank_tab }
-import server/scenarios { TestClient, becomes_true, move_clock }
+import test_tabs { css }
+import server/scenarios { TestClient, becomes_true }
 import /share/money { Money, Price }
 import /share/permission { Basis }
-import ./helpers/accounts { address, joined, sign_in_by_form }
+import ./helpers/accounts { address, joined }
 import ./helpers/scenes { bought_now, mail_to, olive_and_sam, quiet_start, skip_to }
+import ./helpers/screens { deeds, fill_in, sam_in_zone, texts }
 import ./history
 import ./main { play }
-import ./model/request { Ask }
-import ./model/samples { ending_on, march, on_march, sample_details, vet_ask }
+import ./model/samples { ending_on, garden_ask, march, on_march, sample_details, vet_ask }
 import ./purchases { Entry }
 import ./requests
 import ./sheet
 import ./stays
 
 with scenarios
-
-fn garden_ask(amount: Price) -> Ask { Ask { category: :garden, amount, purpose: "Bulbs" } }
 
 fn plants(amount: Price) -> Entry { bought_now("Plants", :garden, amount, [0]) }
 
@@ -29,11 +27,6 @@ fn buy(sam: TestClient, id: Str, entry: Entry) -> List<Money> {
   line = sam.send(Server.sheet.get(id)).lines.first_where(it => it.purchase.id == purchase_id)
     else panic("it was recorded")
   Basis.all.map(basis => line.split.part(basis))
-}
-
-// Browsers put a narrow space before AM and PM.
-fn texts(tab: BrowserTab, selector: Str) -> List<Text> {
-  tab.texts(css(selector)).map(text => text.replace("\u{202f}", " "))
 }
 
 const needs_answer: List<Text> = [
@@ -51,13 +44,14 @@ test "silence ends at noon, and the owner can still approve the request" with te
 
     skip_to(15, 12h)
     sitter = sam.open_tab("/stays/{id}")
-    sitter.click("Record a purchase")
-    sitter.type("What did you buy?", "Second bill")
-    sitter.type("Category", "Vet visits")
-    sitter.type("What did it cost?", "250")
-    sitter.click("X-ray (+$300.00)")
-    sitter.click("Earlier")
-    sitter.type("Date and time", "2027-03-15T12:00")
+    fill_in(
+      sitter,
+      "Second bill",
+      "Vet visits",
+      "250",
+      ticking: ["X-ray (+$300.00)"],
+      typed_time: "2027-03-15T12:00",
+    )
     reasons: List<Text> = [
       "“X-ray” had no answer, and silence had ended.",
       "The stay was over, so silence allowed nothing from Mar 15, 12:00 PM.",
@@ -98,7 +92,7 @@ test "a wait that ends a minute before silence does still counts down" with test
   play(() => {
     (_, sam, id) = olive_and_sam()
     skip_to(15, 7h + 59m - 1s)  // So that it has been posted by 7:59.
-    sam.send(Server.requests.post(id, garden_ask(50)))
+    sam.send(Server.requests.post(id, garden_ask("Bulbs", 50)))
     tab = sam.open_tab("/stays/{id}")
     [countdown, deadline] = texts(tab, ".standing > :not(progress)") else panic("it says both")
     expect countdown == "Waiting: 4h to go" and deadline.contains("from Mar 15, 11:59 AM")
@@ -111,7 +105,7 @@ test "a wait that wouldn't end before silence does needs an answer" with test_ta
   play(() => {
     (_, sam, id) = olive_and_sam()
     skip_to(15, 8h)
-    sam.send(Server.requests.post(id, garden_ask(50)))
+    sam.send(Server.requests.post(id, garden_ask("Bulbs", 50)))
     tab = sam.open_tab("/stays/{id}")
     expect texts(tab, ".standing > *") == needs_answer
 
@@ -150,8 +144,7 @@ test "a sitter asks after the stay, and everything says that it needs an answer"
     expect to_olive.contains("This needs your answer") and to_olive.contains("the last day later")
     expect not to_olive.contains("within") and not to_olive.contains("go ahead")
     tab.click("Discussion")
-    expect texts(tab, ".deed")[0]
-      == "Sam asked for $80.00 more, for “Bulbs”, which needs the owner's answer"
+    expect deeds(tab)[0] == "Sam asked for $80.00 more, for “Bulbs”, which needs the owner's answer"
 
     skip_to(22, 9h)
     olive.send(Server.requests.approve(id, 0, 80, ""))
@@ -179,10 +172,7 @@ test "the end is shown in the reader's time zone, and moves with the last day" w
     (olive, sam, id) = olive_and_sam()
     since = quiet_start()
     skip_to(2, 9h)
-    sitter = open_blank_tab()
-    sitter.set_time_zone("America/New_York")
-    sitter.visit("/stays/{id}")
-    sign_in_by_form(sitter, "Sam", "a-password")
+    sitter = sam_in_zone("America/New_York", "/stays/{id}")
     expect texts(sitter, ".wait")
       == ["A new request is allowed after 4 hours with no answer. Silence ends on Mar 15, 8:00 AM."]
 
@@ -193,12 +183,11 @@ test "the end is shown in the reader's time zone, and moves with the last day" w
     expect texts(owner, ".wait")[0].ends_with("Silence ends on Mar 21, 12:00 PM.")
     expect becomes_true(5s, () => texts(sitter, ".wait")[0].ends_with("ends on Mar 21, 8:00 AM."))
     sitter.click("Discussion")
-    expect texts(sitter, ".deed")[0]
-      == "Olive changed the last day from Mar 14, 2027 to Mar 20, 2027"
+    expect deeds(sitter)[0] == "Olive changed the last day from Mar 14, 2027 to Mar 20, 2027"
     expect mail_to("sam", since).count(mail => mail.contains("changed the last day")) == 1
 
     skip_to(16, 9h)
-    sam.send(Server.requests.post(id, garden_ask(50)))
+    sam.send(Server.requests.post(id, garden_ask("Bulbs", 50)))
     skip_to(16, 14h)
     expect buy(sam, id, plants(50)) == [0, 0, 50, 0]
   })
@@ -233,7 +222,7 @@ test "a later last day gives a request that came too late its own wait" with tes
   play(() => {
     (olive, sam, id) = olive_and_sam()
     skip_to(16, 9h)
-    sam.send(Server.requests.post(id, garden_ask(50)))
+    sam.send(Server.requests.post(id, garden_ask("Bulbs", 50)))
     skip_to(16, 10h + 30s)
     _ = olive.send(Server.stays.describe(id, Edit.of(sample_details(), ending_on(march(20)))))
     expect texts(sam.open_tab("/stays/{id}"), ".standing strong") == ["Waiting: 3h to go"]
@@ -244,7 +233,7 @@ test "either kind of request can be refused or withdrawn after the stay" with te
   play(() => {
     (olive, sam, id) = olive_and_sam()
     skip_to(each(10, 16), 9h)
-    sam.send(Server.requests.post(id, garden_ask(50)))
+    sam.send(Server.requests.post(id, garden_ask("Bulbs", 50)))
     sam.send(Server.requests.post(id, vet_ask(50)))
     skip_to(17, 9h)
     owner = olive.open_tab("/stays/{id}")
@@ -263,7 +252,7 @@ test "an earlier last day ends silence sooner" {
     skip_to(2, 9h)
     _ = olive.send(Server.stays.describe(id, Edit.of(sample_details(), ending_on(march(5)))))
     skip_to(3, 9h)
-    sam.send(Server.requests.post(id, garden_ask(50)))
+    sam.send(Server.requests.post(id, garden_ask("Bulbs", 50)))
     skip_to(5, 9h)
     expect buy(sam, id, plants(20)) == [0, 0, 20, 0]
     skip_to(7, 9h)
@@ -275,7 +264,7 @@ test "a purchase that's entered after silence has ended keeps it, and is marked"
   play(() => {
     (olive, sam, id) = olive_and_sam()
     skip_to(10, 9h)
-    sam.send(Server.requests.post(id, garden_ask(50)))
+    sam.send(Server.requests.post(id, garden_ask("Bulbs", 50)))
     (entered_on, is_marked) = each((14, false), (16, true))
     skip_to(entered_on, 9h)
     expect buy(sam, id, Entry { ..plants(50), when: :earlier(on_march(12, 9h)) }) == [0, 0, 50, 0]
@@ -287,7 +276,7 @@ test "a purchase that's entered after silence has ended keeps it, and is marked"
 test "a purchase that crosses a new last day is judged by whichever was saved first" {
   play(() => {
     (olive, sam, id) = olive_and_sam()
-    sam.send(Server.requests.post(id, garden_ask(50)))
+    sam.send(Server.requests.post(id, garden_ask("Bulbs", 50)))
     skip_to(10, 9h)
     simulate(only: [], () => {
       crossing = [

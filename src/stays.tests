@@ -5,7 +5,7 @@ import ./helpers/scenes {
   bought_now, olive_and_sam, paid_by, sample_plan, seen_stage, spend_in_every_group, start_stay,
 }
 import ./main { play }
-import ./model/samples { march, sample_details, sample_terms, vet_ask }
+import ./model/samples { march, vet_ask }
 import ./purchases
 import ./requests
 import ./review

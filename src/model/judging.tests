@@ -1,19 +1,13 @@
 // The sample stay has a vet limit of 200, and a wait of four hours.
-import /share/money { Money, Price }
-import /share/permission { Basis }
+import /share/money { Price }
 import /share/terms { Terms }
 import ./decisions
 import ./lines
-import ./request { Ask }
 import ./samples {
-  after, ending_on, march, on_march, sample_terms, staffed_stay, vet_ask, vet_cost, vet_limit,
+  after, ending_on, garden_ask, groups, march, on_march, sample_terms, staffed_stay, vet_ask,
+  vet_cost, vet_limit,
 }
 import ./spending
-
-// For each purchase: within the limit, approved, allowed after silence, and unapproved.
-pub fn groups(stay: Stay) -> List<List<Money>> {
-  verdicts(stay).map(verdict => Basis.all.map(basis => verdict.split().part(basis)))
-}
 
 // Sam asks for 150 more, an hour in.
 fn stay_with_request() -> Stay {
@@ -232,11 +226,7 @@ fn plants(amount: Price, bought_at: Moment) -> Cost {
 
 fn stay_with_garden_request(asked_at: Moment) -> Stay {
   var stay = staffed_stay()
-  spending.post_request(
-    edit stay,
-    Ask { category: :garden, amount: 50, purpose: "Bulbs" },
-    asked_at,
-  )
+  spending.post_request(edit stay, garden_ask("Bulbs", 50), asked_at)
   stay
 }
 

@@ -1,8 +1,11 @@
-// Values that the tests start from.
+// Values that the tests start from, and a way to read back their verdicts.
 import time
 import /share/details { Details }
-import /share/money { Limit, Price }
+import /share/money { Limit, Money, Price }
+import /share/permission { Basis }
 import /share/terms { Limits, Terms, Wait }
+import /share/texts { Note, Purpose }
+import ./judging
 import ./last_day { DatedLastDay }
 import ./purchase { Cost, RequestIds }
 import ./request { Ask }
@@ -45,8 +48,17 @@ pub fn staffed_stay() -> Stay { Stay { ..sample_stay(), sitter_id: "sam" } }
 
 pub fn vet_ask(amount: Price) -> Ask { Ask { category: :vet, amount, purpose: "X-ray" } }
 
+pub fn garden_ask(purpose: Purpose, amount: Price, note: Note = "") -> Ask {
+  Ask { category: :garden, amount, purpose, note }
+}
+
 pub fn vet_cost(amount: Price, elapsed: Duration, request_ids: RequestIds = []) -> Cost {
   Cost { purpose: "Vet bill", category: :vet, amount, bought_at: after(elapsed), request_ids }
 }
 
 pub fn vet_limit(vet: Limit) -> Terms { Terms { ..sample_terms(), limits: Limits { vet } } }
+
+// For each purchase: within the limit, approved, allowed after silence, and unapproved.
+pub fn groups(stay: Stay) -> List<List<Money>> {
+  judging.verdicts(stay).map(verdict => Basis.all.map(basis => verdict.split().part(basis)))
+}

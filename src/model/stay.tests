@@ -1,6 +1,5 @@
-import ./judging { groups }
 import ./lines
-import ./samples { on_march, sample_details, staffed_stay, vet_ask, vet_cost }
+import ./samples { groups, on_march, sample_details, staffed_stay, vet_ask, vet_cost }
 import ./spending
 
 // Sam's request of March 10 had no answer, and he spent 100 of it on the day of the last change.
