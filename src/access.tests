@@ -65,7 +65,7 @@ test "neither a stranger nor an admin can tell what a sitter has bought" with sc
   })
 }
 
-test "nor can they tell what has been paid" with scenarios {
+test "neither a stranger nor an admin can tell what has been paid" with scenarios {
   set_time_limit(5m)
   two_worlds.run(play, worlds => {
     (_, sam, id) = olive_and_sam()

@@ -137,7 +137,7 @@ fn check_time(place: Place, from_change: Duration) {
 
 type Minutes = Int where -130 <= it <= 130
 
-test "any time near the change is saved as it was meant, and shown as only that" (
+test "any time near the clocks going back is saved as it was meant, and shown as only that" (
   place: Place,
   minutes: Minutes,
 ) with test_tabs {
@@ -145,11 +145,12 @@ test "any time near the change is saved as it was meant, and shown as only that"
   play(() => check_time(place, 1m * minutes))
 }
 
-test "so is each minute at an edge of the repeated hour" with test_tabs {
+test "each minute at an edge of the repeated hour is saved and shown as it was meant"
+    with test_tabs {
   play(() => check_time(:new_york, 1m * each(-61, -60, -1, 0, 59, 60)))
 }
 
-test "a choice is only for the time that it was made for" with test_tabs {
+test "a choice of first or second is forgotten once another time is typed" with test_tabs {
   play(() => {
     (tab, sam, id) = after_asking("America/New_York", utc("2027-11-07T12:00:00"))
     fill_in_plants(tab, "2027-11-07T01:25")
@@ -165,7 +166,7 @@ test "a choice is only for the time that it was made for" with test_tabs {
   })
 }
 
-test "a purchase that was entered as just now, in either hour, keeps its very moment"
+test "a purchase entered as just now in the repeated hour keeps its moment when it's corrected"
     with test_tabs {
   play(() => {
     (hour, own, other) = each(("05", first, second), ("06", second, first))
@@ -184,7 +185,7 @@ test "a purchase that was entered as just now, in either hour, keeps its very mo
   })
 }
 
-test "a correction into that hour has to choose, and can go from the first to the second"
+test "a correction into the repeated hour has to choose, and can go from the first to the second"
     with test_tabs {
   play(() => {
     (tab, sam, id) = after_asking("America/New_York", utc("2027-11-07T12:00:00"))
@@ -205,7 +206,7 @@ test "a correction into that hour has to choose, and can go from the first to th
   })
 }
 
-test "the tip on when a request was asked says which time it was too" with test_tabs {
+test "the tip on when a request was asked says which of a repeated time it was" with test_tabs {
   play(() => {
     (tab, _, _) = after_asking("America/New_York", utc("2027-11-07T06:25:00"))
     expect tab.attribute(css(".asked"), "title").map(tip => plain_spaces(tip))

@@ -254,7 +254,7 @@ test "an earlier release's entry, which has no requests, says what it can" {
     == ["changed which requests “Plants” was for", "corrected “Plants” from 50.00 to 45.00"]
 }
 
-test "recording and removing a purchase show its requests too" with test_tabs {
+test "the entries for recording and removing a purchase show its requests" with test_tabs {
   play(() => {
     (olive, sam, id) = olive_and_sam()
     sam.send(Server.requests.post(id, vet_ask(150)))

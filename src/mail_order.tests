@@ -130,7 +130,7 @@ test "whatever goes wrong, a thing's mail goes in order, and ends with its last 
   play(() => check_order(moves))
 }
 
-test "so it does if each thing's steps are deferred up to some point, with or without a restart" {
+test "mail goes in order if each thing's first steps are deferred, with or without a restart" {
   set_time_limit(5m)
   (deferred, next) = (each(1..4), each(Mishap.nothing, :restart))
   play(() => {
@@ -146,7 +146,9 @@ test "so it does if each thing's steps are deferred up to some point, with or wi
   })
 }
 
-test "if nothing does, each step is mailed once, however fast they come" (things: List<Matter>) {
+test "if nothing goes wrong, each step is mailed once, however fast they come" (
+  things: List<Matter>,
+) {
   set_time_limit(5m)
   play(() => {
     for (steps, mails) in mail_after(things.map(thing => (Mishap.nothing, thing))) {

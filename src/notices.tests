@@ -196,7 +196,7 @@ test "an approval that the relay deferred doesn't arrive after the refusal, and 
   })
 }
 
-test "nor does a payment's mail arrive after its cancelling" {
+test "a payment's mail that the relay deferred doesn't arrive after its cancelling" {
   play(() => {
     (olive, sam, id) = olive_and_sam()
     since = quiet_start()

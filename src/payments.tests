@@ -14,7 +14,7 @@ fn statuses(person: TestClient, id: Str) -> List<Status> {
   person.send(Server.payments.list(id)).map(it => it.status)
 }
 
-test "each step enters the history, and mails the other person" {
+test "each step with a payment enters the history, and mails the other person" {
   play(() => {
     (olive, sam, id) = olive_and_sam()
     wait(5s)
@@ -84,7 +84,7 @@ test "there's no payment until the sitter has accepted" {
   })
 }
 
-test "a third person is told what they would be if there were no such stay" {
+test "a stranger who tries a stay's payments is answered as if there were no such stay" {
   play(() => {
     (olive, _, id) = olive_and_sam()
     olive.send(paid_by(:owner, id, 5))
@@ -103,7 +103,7 @@ test "a third person is told what they would be if there were no such stay" {
   })
 }
 
-test "each person records up to 100, and can still confirm and cancel" {
+test "each person records up to 100 payments, and can still confirm and cancel" {
   play(() => {
     (olive, sam, id) = olive_and_sam()
     for number in 0..100 { sam.send(paid_by(Side.all[number % 2], id, 1)) }
@@ -127,7 +127,7 @@ test "a payment is saved once, even if the server crashes or its disk fails" {
   })
 }
 
-test "steps that cross are taken one at a time, and none is lost" {
+test "steps with payments that cross are taken one at a time, and none is lost" {
   play(() => {
     (olive, sam, id) = olive_and_sam()
     olive.send(paid_by(:owner, id, 300))

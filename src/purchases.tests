@@ -172,7 +172,8 @@ test "the reasons say when a request had all been used" with test_tabs {
   })
 }
 
-test "so does the preview, but not of a request that just wasn't needed" with test_tabs {
+test "the preview says that a request had all been used, but not of one that just wasn't needed"
+    with test_tabs {
   play(() => {
     (_, sam, id) = olive_and_sam()
     for ask in [vet_ask(20), vet_ask(50), vet_ask(100)] { sam.send(Server.requests.post(id, ask)) }

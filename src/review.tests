@@ -263,7 +263,8 @@ test "a payment doesn't stop an acceptance, and those after it neither show nor 
   })
 }
 
-test "nor does one that's recorded while the owner is confirming or returning" with test_tabs {
+test "a payment that's recorded while the owner is accepting or returning doesn't stop them"
+    with test_tabs {
   play(() => {
     (olive, sam, id) = handed_in()
     (first, second) =

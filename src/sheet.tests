@@ -48,7 +48,7 @@ fn hand_in_and_accept(olive: TestClient, sam: TestClient, id: Str) {
   olive.send(Server.review.accept(id, seen_stage(olive, id)))
 }
 
-test "cash that was left counts once the sitter confirms it, and so does the change"
+test "cash that was left, and the change from it, each count once they're confirmed"
     with test_tabs {
   play(() => {
     var (olive, sam, id) = olive_and_sam()

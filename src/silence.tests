@@ -167,7 +167,8 @@ test "a form that's left open stops promising silence once it's too late" with t
   })
 }
 
-test "the end is shown in the reader's time zone, and moves with the last day" with test_tabs {
+test "the end of silence is shown in the reader's time zone, and moves with the last day"
+    with test_tabs {
   play(() => {
     (olive, sam, id) = olive_and_sam()
     since = quiet_start()
@@ -193,7 +194,7 @@ test "the end is shown in the reader's time zone, and moves with the last day" w
   })
 }
 
-test "the forms and the invitation give the end beside the wait" with test_tabs {
+test "the forms and the invitation give the end of silence beside the wait" with test_tabs {
   play(() => {
     (owner, sam) = (joined("Olive").open_tab("/new"), joined("Sam"))
     expect not owner.has_text(css("form"), "Silence ends")
@@ -229,7 +230,8 @@ test "a later last day gives a request that came too late its own wait" with tes
   })
 }
 
-test "either kind of request can be refused or withdrawn after the stay" with test_tabs {
+test "after the stay, a request can be refused or withdrawn, whether or not it came too late"
+    with test_tabs {
   play(() => {
     (olive, sam, id) = olive_and_sam()
     skip_to(each(10, 16), 9h)

@@ -435,7 +435,7 @@ test "a purchase can't be changed with nothing added to the history" {
   expect broken_rule(before, "sam", current => current.save("1", stay)).contains("in the history")
 }
 
-test "nor can the last day" {
+test "the last day can't be changed with nothing added to the history" {
   var stay = busy_stay(:open)
   before = with_stay(stay)
   decisions.change_details(edit stay, ending_on(march(20)), after(10h))

@@ -51,7 +51,7 @@ test "an approved X-ray leaves the limit for a checkup, in either order" {
     == [[0, 150, 0, 0], [200, 0, 0, 0]]
 }
 
-test "so does one that's bought just as the wait ends, and a refusal changes neither" {
+test "an X-ray bought just as the wait ends leaves the limit for a checkup, refused or not" {
   var stay = stay_with_request()
   _ = spending.record(edit stay, vet_cost(150, 5h, [0]), after(5h))
   _ = spending.record(edit stay, vet_cost(200, 6h), after(6h))

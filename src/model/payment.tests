@@ -12,7 +12,7 @@ test "a payment counts at once only if its receiver records it" {
   expect recorded(payer, receiver)[0].status is :counted
 }
 
-test "its receiver answers one that's waiting, and its payer cancels one that hasn't ended" {
+test "a waiting payment is answered by its receiver, and its payer cancels one that hasn't ended" {
   (payer, receiver) = each((Side.owner, Side.sitter), (Side.sitter, Side.owner))
   (status, payer_may, receiver_may) = each<(Status, List<Step>, List<Step>)>(
     (:waiting, [:cancel], [:confirm, :deny]),
