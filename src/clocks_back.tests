@@ -1,11 +1,11 @@
-// Scenes about the hour that happens twice when the clocks go back.
+// Scenes about the hour that happens twice when the clocks go back, and the one that they skip.
 import calls { Edit }
 import test_tabs { BrowserTab, css }
 import time
 import tzdata
 import server/scenarios { TestClient, move_clock }
 import ./helpers/accounts { signed_in }
-import ./helpers/scenes { bought_now, olive_and_sam }
+import ./helpers/scenes { bought_now, olive_and_sam, skip_to }
 import ./helpers/screens { deeds, fill_in, plain_spaces, sam_in_zone, texts }
 import ./main { play }
 import ./model/samples { ending_on, garden_ask, sample_details }
@@ -211,5 +211,19 @@ test "the tip on when a request was asked says which of a repeated time it was" 
     (tab, _, _) = after_asking("America/New_York", utc("2027-11-07T06:25:00"))
     expect tab.attribute(css(".asked"), "title").map(tip => plain_spaces(tip))
       == "Nov 7, 2027, 1:25 AM (the second one, after the clocks go back)"
+  })
+}
+
+test "a time that the clocks skip is moved forward, with nothing asked" with test_tabs {
+  play(() => {
+    (_, sam, id) = olive_and_sam()
+    skip_to(14, 12h)
+    tab = sam_in_zone("America/New_York", "/stays/{id}/sheet")
+    fill_in(tab, "Kibble", "Pet food", "40", typed_time: "2027-03-14T02:30")
+    expect not tab.is_visible(first) and not tab.is_visible(second)
+    tab.click("Add to the sheet")
+    expect saved_times(sam, id) == [utc("2027-03-14T07:30:00")]
+    expect texts(tab, "tbody td:nth-child(2)") == ["Mar 14, 3:30 AM"]
+    expect texts(tab, ".totals dd") == ["$40.00", "$0.00", "$0.00", "$0.00"]
   })
 }

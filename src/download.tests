@@ -1,10 +1,15 @@
 import test_tabs
-import server/scenarios
+import server/scenarios { wait }
 import ./helpers/accounts { joined }
-import ./helpers/scenes { bought_now, charged_to_owner, olive_and_sam, spend_in_every_group }
+import ./helpers/scenes {
+  bought_now, charged_to_owner, mail_to, olive_and_sam, quiet_start, sample_plan,
+  spend_in_every_group,
+}
+import ./helpers/screens { texts }
 import ./main { play }
 import ./purchases
 import ./review
+import ./stays { Plan }
 
 with scenarios
 
@@ -27,5 +32,27 @@ test "the download has each purchase in its groups, in the reader's time" with t
 
     link = olive.open_tab("/stays/{id}/sheet").attribute("Download", "href") else ""
     expect olive.get(link).contains("Kibble") and joined("Mal").get(link).status() == 404
+  })
+}
+
+test "mail and the download give euros, a formula is defused, and an unknown zone is UTC"
+    with test_tabs {
+  play(() => {
+    (olive, sam, id) = olive_and_sam(plan: Plan { ..sample_plan(), currency: :eur })
+    since = quiet_start()
+    _ = sam.send(Server.purchases.record(id, bought_now("=1+1", :pet_food, 75)))
+    expect texts(sam.open_tab("/stays/{id}/sheet"), "td .tag")
+      == ["€60.00 within the limit", "€15.00 unapproved"]
+    sam.send(Server.review.hand_in(id))
+    wait(10s)
+    sam.send(Server.review.take_back(id))
+    [to_olive] = mail_to("olive", since) else panic("she gets one mail")
+    expect to_olive.contains("the owner's share at 75.00 EUR")
+
+    [headings, row] = olive.get("/downloads/{id}?zone_name=Mars/Olympus").body.lines()
+      else panic("there's one purchase")
+    expect headings.contains("Bought (UTC)") and headings.contains("Cost (EUR)")
+    expect row
+      == `"2027-03-01 09:00","'=1+1","Pet food","75.00","60.00","0.00","0.00","15.00","0.00","Sitter"`
   })
 }

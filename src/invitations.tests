@@ -2,7 +2,8 @@ import calls
 import test_tabs { css }
 import server/scenarios { TestClient, anonymous, becomes_true, checkpoint, wait }
 import ./helpers/accounts { address, joined, joined_as }
-import ./helpers/scenes { olive_and_sam, sample_plan }
+import ./helpers/scenes { mail_to, olive_and_sam, quiet_start, sample_plan }
+import ./helpers/screens { deeds }
 import ./limits
 import ./main { play }
 import ./model/samples { sample_terms, vet_limit }
@@ -188,5 +189,22 @@ test "an invitation finds its account whichever way the domain is written" {
     expect other.send(Server.invitations.accept(id)) fails e and e.kind is :not_found
     expect ann.send(Server.invitations.mine()).size == 1
     ann.send(Server.invitations.accept(id))
+  })
+}
+
+test "an invitation that's declined leaves no mail and no entry" with test_tabs {
+  play(() => {
+    (olive, sam) = (joined("Olive"), joined("Sam"))
+    id = olive.send(Server.stays.create(sample_plan()))
+    olive.send(Server.invitations.send(id, address("sam")))
+    (owner, sitter, since) = (olive.open_tab("/stays/{id}"), sam.open_tab("/"), quiet_start())
+    sitter.click("Decline Rose Cottage")
+    sitter.click("Decline")
+    expect sitter.is_visible("No stays yet")
+    expect becomes_true(5s, () => owner.is_visible("Invite your sitter"))
+    expect mail_to("olive", since).is_empty()
+    owner.click("Discussion")
+    [only] = deeds(owner) else panic("there's one entry")
+    expect only.starts_with("Olive planned the stay")
   })
 }

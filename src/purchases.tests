@@ -1,11 +1,11 @@
 import tasks
 import test_tabs { css }
-import server/scenarios { kill, move_clock, start, wait }
-import ./helpers/scenes { bought_now, olive_and_sam, spend_in_every_group }
-import ./helpers/screens { fill_in, sam_in_zone }
+import server/scenarios { TestClient, kill, move_clock, start, wait }
+import ./helpers/scenes { bought_now, olive_and_sam, skip_to, spend_in_every_group }
+import ./helpers/screens { deeds, fill_in, sam_in_zone, texts }
 import ./limits
 import ./main { play }
-import ./model/samples { after, sample_terms, vet_ask, vet_limit }
+import ./model/samples { after, garden_ask, sample_terms, vet_ask, vet_limit }
 import ./requests
 import ./review
 import ./sheet
@@ -380,4 +380,35 @@ test "a mistyped time can be moved later, up to when it was first entered" with 
     tab.click("Save")
     expect tab.texts(css(".totals dd")) == ["$5.00", "$0.00", "$0.00", "$0.00"]
   })
+}
+
+test "a purchase that's moved to another category gives back what it took from its requests"
+    with test_tabs {
+  play(() => {
+    (_, sam, id) = olive_and_sam()
+    for purpose in ["Hedge", "Roses"] {
+      sam.send(Server.requests.post(id, garden_ask(purpose, 50)))
+    }
+
+    skip_to(2, 9h)
+    tab = sam.open_tab("/stays/{id}/sheet")
+    fill_in(tab, "Plants", "Garden", "70", ticking: ["Roses (+$50.00)", "Hedge (+$50.00)"])
+    tab.click("Just now")
+    tab.click("Add to the sheet")
+    expect texts(tab, ".totals dd") == ["$0.00", "$0.00", "$70.00", "$0.00"]
+    expect left_of_requests(sam, id) == [("Roses", 0), ("Hedge", 30)]
+
+    tab.click("Plants")
+    tab.click("Edit")
+    tab.type("Category", "Pet food")
+    tab.click("Save")
+    expect texts(tab, ".reasons strong") == ["$60.00 within the limit", "$10.00 unapproved"]
+    expect left_of_requests(sam, id) == [("Roses", 50), ("Hedge", 50)]
+    expect deeds(tab)[0]
+      == "Sam corrected “Plants” from Garden to Pet food, and from “Roses” (request 2) then “Hedge” (request 1) to no request"
+  })
+}
+
+fn left_of_requests(person: TestClient, id: Str) -> List<(Text, Money)> {
+  person.send(Server.requests.list(id)).map(it => (Text(it.request.ask.purpose), it.left))
 }

@@ -3,6 +3,7 @@ import test_tabs { css }
 import server/scenarios { Reply, anonymous, stored_rows }
 import ./helpers/accounts { joined }
 import ./helpers/scenes { attach_file, attach_pdf, bought_now, olive_and_sam }
+import ./helpers/screens { deeds }
 import ./main { play }
 import ./purchases
 import ./review
@@ -124,5 +125,25 @@ test "however long its name is, a receipt's real ending isn't cut off" {
         expect given.ends_with(".{kind.name}")
       }
     }
+  })
+}
+
+test "a PDF receipt that's replaced with a picture is shown, and both enter the history"
+    with test_tabs {
+  play(() => {
+    (olive, sam, id) = olive_and_sam()
+    _ = sam.send(Server.purchases.record(id, bought_now("Kibble", :pet_food, 5)))
+    sitter = sam.open_tab("/stays/{id}/sheet?purchase=1")
+    sitter.add_file("kibble.pdf", "application/pdf", "%PDF-1.4 one bag")
+    sitter.type(css("input[type=file]"), "kibble.pdf")
+    expect sitter.is_visible("Replace it")
+    sitter.add_file("till.gif", "image/gif", "GIF89a one till")
+    sitter.type(css("input[type=file]"), "till.gif")
+
+    owner = olive.open_tab("/stays/{id}/sheet?purchase=1")
+    reply = olive.get(owner.attribute("See the receipt", "href") else "")
+    expect reply.body == "GIF89a one till" and reply.header("content-type") == "image/gif"
+    expect reply.header("content-disposition").starts_with("inline")
+    expect deeds(owner).count(it => it == "Sam attached a receipt for “Kibble”") == 2
   })
 }

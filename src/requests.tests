@@ -3,11 +3,12 @@ import tasks
 import test_tabs { css }
 import server/scenarios { TestClient, becomes_true, kill, start, wait }
 import ./helpers/accounts { signed_in }
-import ./helpers/scenes { bought_now, olive_and_sam }
+import ./helpers/scenes { bought_now, olive_and_sam, skip_to }
+import ./helpers/screens { texts }
 import ./limits
 import ./main { play }
-import ./model/samples { sample_terms, vet_ask }
-import ./purchases
+import ./model/samples { garden_ask, on_march, sample_terms, vet_ask }
+import ./purchases { Entry }
 
 with scenarios
 
@@ -183,5 +184,62 @@ test "of a refusal and a withdrawal that cross, just one counts" {
       expect saved[0] != saved[1]
       expect standing(sam, id) == if saved[0] { Standing.refused } else { Standing.withdrawn }
     })
+  })
+}
+
+test "a request that's asked again after a refusal has a wait of its own" with test_tabs {
+  play(() => {
+    (olive, sam, id) = olive_and_sam()
+    asking = Server.requests.post(id, garden_ask("Hedge", 90))
+    skip_to(2, 9h)
+    sam.send(asking)
+    skip_to(2, 10h)
+    olive.send(Server.requests.refuse(id, 0, ""))
+    skip_to(2, 11h)
+    sam.send(asking)
+    skip_to(2, 14h)
+    _ = sam.send(Server.purchases.record(id, bought_now("Twine", :garden, 30, [0, 1])))
+    skip_to(2, 16h)
+    _ = sam.send(Server.purchases.record(id, bought_now("Plants", :garden, 100, [0, 1])))
+
+    tab = olive.open_tab("/stays/{id}/sheet?purchase=1")
+    expect texts(tab, ".reasons strong") == ["$30.00 unapproved"]
+    reasons = texts(tab, ".reasons span")
+    expect reasons[0] == "“Hedge” had already been refused."
+    expect reasons[1].starts_with("“Hedge” had no answer yet")
+    tab.visit("/stays/{id}/sheet?purchase=2")
+    expect texts(tab, ".reasons strong") == ["$90.00 allowed after silence", "$10.00 unapproved"]
+  })
+}
+
+test "a withdrawn request covers only what was bought between its wait and its withdrawal"
+    with test_tabs {
+  play(() => {
+    (olive, sam, id) = olive_and_sam()
+    skip_to(2, 9h)
+    sam.send(Server.requests.post(id, garden_ask("Hedge", 90)))
+    skip_to(2, 14h)
+    _ = sam.send(Server.purchases.record(id, bought_now("Plants", :garden, 40, [0])))
+    skip_to(2, 15h)
+    sam.send(Server.requests.withdraw(id, 0))
+    skip_to(2, 16h)
+    _ = sam.send(Server.purchases.record(id, bought_now("Twine", :garden, 20, [0])))
+    too_soon = Entry { ..bought_now("Gloves", :garden, 10, [0]), when: :earlier(on_march(2, 8h)) }
+    _ = sam.send(Server.purchases.record(id, too_soon))
+
+    tab = olive.open_tab("/stays/{id}/sheet?purchase=1")
+    expect texts(tab, ".reasons strong") == ["$40.00 allowed after silence"]
+    tab.visit("/stays/{id}/sheet?purchase=2")
+    expect texts(tab, ".reasons strong") == ["$20.00 unapproved"]
+    expect texts(tab, ".reasons span")[0] == "“Hedge” had already been withdrawn."
+    tab.visit("/stays/{id}/sheet?purchase=3")
+    expect texts(tab, ".reasons strong") == ["$10.00 unapproved"]
+    expect texts(tab, ".reasons span")[0]
+      == "“Hedge” wasn't asked until Mar 2, 9:00 AM, after this purchase."
+    tab.click("Close")
+    expect tab.is_visible("Gloves") and not tab.is_visible("Entered late")
+    tab.click("Permissions")
+    expect texts(tab, ".standing > *")
+      == ["Withdrawn", "The $40.00 that was spent before then stays allowed."]
   })
 }

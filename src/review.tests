@@ -6,6 +6,7 @@ import /share/details { Details }
 import ./helpers/scenes {
   attach_pdf, bought_now, olive_and_sam, paid_by, seen_stage, spend_in_every_group,
 }
+import ./helpers/screens { deeds, texts }
 import ./history
 import ./main { play }
 import ./model/samples { sample_details, vet_ask }
@@ -290,5 +291,27 @@ test "of an acceptance and a taking back that cross, just one counts" {
       expect saved[0] != saved[1]
       expect (seen_stage(sam, id).value is :accepted(_)) == saved[0]
     })
+  })
+}
+
+test "an offer comes back with its unapproved part, until the sitter offers 0" with test_tabs {
+  play(() => {
+    (olive, sam, id) = olive_and_sam()
+    _ = sam.send(Server.purchases.record(id, bought_now("Vet bill", :vet, 300)))
+    tab = sam.open_tab("/stays/{id}/sheet?purchase=1")
+    tab.type("I'll pay this much myself", "80")
+    tab.click("Offer")
+    expect olive.send(Server.sheet.get(id)).settlement.owner_share == 220
+    for (cost, owner_share) in [("150", "$150.00"), ("300", "$220.00")] {
+      tab.click("Edit")
+      tab.type("What did it cost?", cost)
+      tab.click("Save")
+      expect texts(tab, ".sum dd") == [owner_share]
+    }
+
+    tab.type("I'll pay this much myself", "0")
+    tab.click("Offer")
+    expect olive.send(Server.sheet.get(id)).settlement.owner_share == 300
+    expect deeds(tab)[0] == "Sam took back the offer to pay for “Vet bill”"
   })
 }

@@ -29,17 +29,17 @@ pub fn sample_plan() -> Plan {
 }
 
 // Returns the id of a new stay, whose sitter has accepted.
-pub fn start_stay(owner: TestClient, sitter: TestClient, sitter_name: Str) -> Text {
-  id = owner.send(Server.stays.create(sample_plan()))
+pub fn start_stay(owner: TestClient, sitter: TestClient, sitter_name: Str, plan: Plan = sample_plan()) -> Text {
+  id = owner.send(Server.stays.create(plan))
   owner.send(Server.invitations.send(id, address(sitter_name)))
   sitter.send(Server.invitations.accept(id))
   id
 }
 
 // Gives the owner, the sitter and the id of the stay that most scenes use.
-pub fn olive_and_sam() -> (TestClient, TestClient, Text) {
+pub fn olive_and_sam(plan: Plan = sample_plan()) -> (TestClient, TestClient, Text) {
   (olive, sam) = (joined("Olive"), joined("Sam"))
-  id = start_stay(olive, sam, "Sam")
+  id = start_stay(olive, sam, "Sam", plan: plan)
   (olive, sam, id)
 }
 
