@@ -394,3 +394,41 @@ test "in no mail can what someone typed pass for the app's own words" (typing: T
     }
   })
 }
+
+// Each kind's subject, and its text down to the time. X is a name or a purpose.
+const wordings: List<Text> = [
+  "Will you house-sit? | X has asked you to look after their home. To answer, sign in or join with this address.",
+  "Your sitter has accepted | X: X agreed to look after the home.",
+  "Your sitter is asking to spend more | Unless you answer within 4 hours of their asking, they may go ahead.\n\nX: X asked for 900.00 USD more, for “X”.",
+  "The last day has changed | X: X changed the last day from 2027-03-14 to 2027-03-01.\n\nSilence allows nothing from noon UTC on the day after the last day. What you've already bought is judged as it was.",
+  "Your sitter is asking to spend more | This needs your answer, since it came too late for silence to count. It isn't allowed unless you approve it, or make the last day later.\n\nX: X asked for 900.00 USD more, for “X”, which needs the owner's answer.",
+  "The limits or the wait have changed | X: X changed the wait from 4 hours to “Until I answer” (a request needs the owner's answer).\n\nIn all, they're now: Pet food 60.00 USD, Vet visits 200.00 USD, Repairs 100.00 USD, a wait of “Until I answer” (a request needs the owner's answer). For anything that isn't listed, ask first.",
+  "Your sitter is asking to spend more | This needs your answer. It isn't allowed unless you approve it.\n\nX: X asked for 900.00 USD more, for “X”, which needs the owner's answer.",
+  "Your request was approved | X: X approved 5.00 USD for “X”.",
+  "Your request was refused | X: X refused “X”.",
+  "A request was withdrawn | X: X withdrew the request for “X”.",
+  "You have a new message | X: X wrote about “X”.",
+  "The expense sheet is ready for you | X: X handed in the sheet, with the owner's share at 5.00 USD.",
+  "The expense sheet was returned | X: X returned “X” for discussion.",
+  "The expense sheet was accepted | X: X accepted the sheet, with the owner's share at 5.00 USD.",
+  "A payment awaits your answer | X: X recorded paying 5.00 USD.\n\nIt doesn't count unless you confirm it.",
+  "Your payment was received | X: X recorded receiving 5.00 USD.",
+  "Your payment was confirmed | X: X confirmed receiving 5.00 USD.",
+  "Your payment was denied | X: X denied receiving 5.00 USD.",
+  "A payment to you was cancelled | X: X cancelled their payment of 5.00 USD.",
+]
+
+test "each kind of mail has its own subject and words" {
+  play(() => {
+    since = checkpoint()
+    _ = every_mail("x")
+    notices = since.outgoing_calls("MAIL").filter(it => it.header("subject") != "Your code to join")
+    said = notices.map(mail => {
+      text = mail.body.cut_text("\n\nWhen: ").0.replace("⟦x⟧", "X")
+      Text("{mail.header("subject")} | {text}")
+    })
+
+    for words in said { expect wordings.has(words) }
+    for words in wordings { expect said.has(words) }
+  })
+}
