@@ -4,20 +4,17 @@
 import error
 import json { Json }
 import smtp
-import unicode
-import zone
 import server/backend { Tx }
 import server/jobs
 import server/mail
-import /share/events { Deed, Event }
-import /share/money { Money }
-import /share/terms { Wait }
+import /share/events { Deed }
 import ./access
 import ./account
 import ./account_mail
 import ./addresses
 import ./mail_order { Step, Topic }
 import ./mail_settings { Mailer }
+import ./mail_wording
 import ./model/stay { Stay }
 import ./state { database, State }
 
@@ -40,27 +37,6 @@ Notices is jobs.Queue {
   Value = Notice
 }
 
-// Purchases aren't mailed one by one, since the owner gets the whole sheet.
-table subject_for(event: Event) -> Str? {
-  :joined                 => "Your sitter has accepted"
-  :changed_terms(_, _)    => "The limits or the wait have changed"
-  :changed_last_day(_, _) => "The last day has changed"
-  :asked(_, _, _)         => "Your sitter is asking to spend more"
-  :approved(_, _)         => "Your request was approved"
-  :refused(_)             => "Your request was refused"
-  :withdrew(_)            => "A request was withdrawn"
-  :handed_in(_)           => "The expense sheet is ready for you"
-  :returned(_)            => "The expense sheet was returned"
-  :accepted(_)            => "The expense sheet was accepted"
-  :wrote(_)               => "You have a new message"
-  :paid(_)                => "A payment awaits your answer"
-  :received(_)            => "Your payment was received"
-  :confirmed(_)           => "Your payment was confirmed"
-  :denied(_)              => "Your payment was denied"
-  :cancelled(_)           => "A payment to you was cancelled"
-  else                    => none
-}
-
 // This is all that the proofs of `State.rules` need to know about queuing a notice.
 pub spec fn keeps_author(before: Tx, after: Tx) -> Bool {
   after.user_id == before.user_id
@@ -71,11 +47,11 @@ pub spec fn keeps_author(before: Tx, after: Tx) -> Bool {
 pub fn tell_other_side(db: State, edit tx: Tx, stay_id: Str, stay: Stay, deed: Deed) {
   claim keeps_author(old tx, tx)
 
-  subject = subject_for(deed.event) else return
+  subject = mail_wording.subject_for(deed.event) else return
   sitter_id = stay.sitter_id else return
   other_id = if tx.user_id == sitter_id { stay.owner_id } else { sitter_id }
   to = access.address_of(tx.members, other_id) else return
-  text = describe(account.name_of(db, tx.user_id), stay, deed.event)
+  text = mail_wording.opening_for(account.name_of(db, tx.user_id), stay, deed.event)
 
   id = tx.new_id()
   step = mail_order.thing_of(deed).map(thing => Step { thing, id })
@@ -89,60 +65,12 @@ pub fn tell_other_side(db: State, edit tx: Tx, stay_id: Str, stay: Stay, deed: D
   Notices {}.add(edit tx, owner, Notice { to, subject, text, stay_id, note: deed.note, step })
 }
 
-fn describe(name: Str, stay: Stay, event: Event) -> Text {
-  words = event.words(amount => in_currency(stay, amount), at => "{at}", day => "{day}")
-  done = one_line("{stay.details.home}: {name} {words}.")
-  match event {
-    // This comes first, so that nothing the sitter typed can stand in for it.
-    :asked(_, _, wait) => "{about_wait(stay, wait)}\n\n{done}"
-    // The mail about an earlier change may have been dropped.
-    :changed_terms(_, terms) => "{done}\n\nIn all, they're now: {events.all_terms(terms, amount => in_currency(stay, amount))}. For anything that isn't listed, ask first."
-    :changed_last_day(_, _) => "{done}\n\nSilence allows nothing from noon UTC on the day after the last day. What you've already bought is judged as it was."
-    :paid(_) => "{done}\n\nIt doesn't count unless you confirm it."
-    else => done
-  }
-}
-
-fn about_wait(stay: Stay, wait: Wait) -> Text {
-  match (wait, stay.latest_terms().wait) {
-    (:until_answered, :until_answered) =>
-      "This needs your answer. It isn't allowed unless you approve it."
-    (:until_answered, _) => "This needs your answer, since it came too late for silence to count. It isn't allowed unless you approve it, or make the last day later."
-    else => "Unless you answer within {wait.label} of their asking, they may go ahead."
-  }
-}
-
-fn in_currency(stay: Stay, amount: Money) -> Text { "{amount} {stay.currency.code}" }
-
-// Splits at anything that a mail reader may show as a line break.
-fn lines_of(typed: Str) -> List<Text> {
-  unicode
-    .split_where(typed.replace("\r\n", "\n"), c => {
-      c is '\n'..='\r' | '\u{1c}'..='\u{1e}' | '\u{85}' | '\u{2028}' | '\u{2029}'
-    })
-    .map(line => Text(line))
-}
-
-fn one_line(typed: Str) -> Text {
-  lines_of(typed).filter(line => not line.is_empty()).join(" ")
-}
-
-fn quoted(note: Str) -> Text {
-  lines_of(note).map(line => if line.is_empty() { ">\n" } else { "> {line}\n" }).join("")
-}
-
 pub fn invite(db: State, edit tx: Tx, stay_id: Str, to: Str) {
   claim keeps_author(old tx, tx)
 
-  name = one_line(account.name_of(db, tx.user_id))
-  text =
-    "{name} has asked you to look after their home. To answer, sign in or join with this address."
-  Notices {}.add(edit tx, stay_id, Notice {
-    to,
-    subject: "Will you house-sit?",
-    text,
-    stay_id: none,
-  })
+  subject = mail_wording.invitation_subject
+  text = mail_wording.invitation_opening(account.name_of(db, tx.user_id))
+  Notices {}.add(edit tx, stay_id, Notice { to, subject, text, stay_id: none })
 }
 
 // Runs until the server stops. `account_mail.send_links` logs what's wrong with the settings.
@@ -182,13 +110,11 @@ fn send(mailer: Mailer, site_url: Href, job: jobs.Job<Notice>) {
   address = smtp.Address.parse_international(addresses.mailbox(notice.to))
     else fail jobs.give_up(error.other("a notice's address can't be mailed"))
   link: Href = if notice.stay_id is some(id) { "{site_url}/stays/{id}" } else { "{site_url}/" }
-  when = zone.format("%B %-d, %Y at %H:%M UTC", job.added_at)
-  note = if notice.note.is_blank() { "" } else { "\n{quoted(notice.note)}" }
   message = smtp.Mail {
     sender: smtp.Mailbox { name: "Asked Before Spending", address: mailer.sender },
     to: [smtp.Mailbox { name: "", address }],
     subject: notice.subject,
-    text: "{notice.text}\n\nWhen: {when}\n\n{link}\n{note}",
+    text: mail_wording.whole_text(notice.text, job.added_at, link, notice.note),
   }
 
   jobs.require_sent(mail.try_send_smtp(mailer.relay, job.idempotency_key, message))
