@@ -5,8 +5,9 @@ import json { Json }
 import server/jobs
 import server/rules
 import server/slots
+import server/store
 import /share/events { Deed }
-import ./state { database }
+import ./state { State, database }
 
 pub type Topic = request | payment | sheet | terms | last_day
 
@@ -17,10 +18,12 @@ pub data Thing { topic: Topic, number: Size? = none }
 
 pub Thing is Json
 
-// A later step's `id` sorts after an earlier one's.
-pub data Step { thing: Thing, id: Text }
+pub fn Thing.is_one_of_a_kind(self) -> Bool { @number is none }
 
-pub Step is Json
+// What a mail is about, and where it comes among that thing's mail: a later `id` sorts after.
+pub data Stamp { thing: Thing, id: Text }
+
+pub Stamp is Json
 
 // There's no `else`, so a new kind of event has to be put on one side or the other.
 pub fn thing_of(deed: Deed) -> Thing? {
@@ -41,27 +44,43 @@ pub fn thing_of(deed: Deed) -> Thing? {
   }
 }
 
+// For each thing in each stay, the id of the latest stamp whose mail has been tried. Only this
+// module reads or writes it.
+pub type LastMailed = store.Table<Key, Text>
+
+// A table's key can't hold a variant such as Topic, so this is how a Thing is saved in one.
+type Key = (Text, Text, Int)
+
+// A topic has either numbers or none, so the 0 can't be taken for a first request or payment.
+fn Thing.key_in(self, stay_id: Str) -> Key { (stay_id, @topic.name, @number else 0) }
+
+// Whether mail about any of a stay's things on this topic has been tried.
+pub fn has_tried_any(db: State, stay_id: Str, topic: Topic) -> Bool {
+  db.last_mailed.count_under((stay_id, topic.name)) > 0
+}
+
 // A try has a minute, and this leaves half of that for sending.
 const longest_wait = 30s
 
 // Calls `send`, unless a later step's mail has been tried. It waits for a mail about the same thing
 // that's on its way out, but never for one that has failed or is still in the queue.
-pub fn send_in_turn(stay_id: Str, step: Step, send: fn() fails error.Error) {
-  key = (Text(stay_id), Text(step.thing.topic.name), Int(step.thing.number else 0))
-  ran = slots.run_when_free("mail {key.0} {key.1} {key.2}", () => 1, longest_wait, () => {
-    if mark_tried(key, step.id) { send() }
+pub fn send_in_turn(stay_id: Str, stamp: Stamp, send: fn() fails error.Error) {
+  slot = "mail {stay_id} {json.encode(stamp.thing)}"
+  ran = slots.run_when_free(slot, () => 1, longest_wait, () => {
+    if mark_tried(stay_id, stamp) { send() }
   })
 
   if ran is none { fail jobs.again_in(1s) }
 }
 
-// Returns false if a later step has been marked. This is saved before the mail is sent, since the
+// Returns false if a later stamp has been marked. This is saved before the mail is sent, since the
 // server may die just after the relay has taken it.
-fn mark_tried(key: (Text, Text, Int), step_id: Str) -> Bool {
+fn mark_tried(stay_id: Str, stamp: Stamp) -> Bool {
+  key = stamp.thing.key_in(stay_id)
   database.change(rules.no_caller(), (db, tx) => {
-    if db.last_mailed.get(key) is some(latest) and latest > step_id { return false }
+    if db.last_mailed.get(key) is some(latest) and latest > stamp.id { return false }
     tx.allow_when_full()
-    db.last_mailed.put(key, step_id)
+    db.last_mailed.put(key, stamp.id)
     true
   })
 }

@@ -157,3 +157,8 @@ test "if nothing goes wrong, each step is mailed once, however fast they come" (
     }
   })
 }
+
+test "a thing's key is the one that earlier releases saved" {
+  expect Thing { topic: :payment, number: 7 }.key_in("1") == ("1", "payment", 7)
+  expect Thing { topic: :last_day }.key_in("1") == ("1", "last_day", 0)
+}

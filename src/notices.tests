@@ -251,20 +251,17 @@ test "the mail about a change of limits has them all, since an earlier one may b
   })
 }
 
-test "an approval that an earlier release queued is dropped once a later answer has been mailed" {
-  approval = json.decode_saved<Notice>(
-    `{"to":"sam@example.com","subject":"Your request was approved","text":"Yes","stay_id":"1"}`
-  )
-  var db = State {}
-  db.last_mailed.put(("1", "payment", 0), "a")
-  db.last_mailed.put(("2", "request", 0), "b")
-  expect not may_be_undone(db, approval)
-  db.last_mailed.put(("1", "request", 7), "c")
-  expect may_be_undone(db, approval)
-  expect not may_be_undone(db, Notice {
-    ..approval,
-    subject: "Your sitter is asking to spend more",
-  })
+test "a notice that's waiting in the queue is read under the names that it was saved by" {
+  saved = `{"to":"sam@example.com","subject":"Hi","text":"Yes","stay_id":"1","note":"Do","step":{"thing":{"topic":"request","number":7},"id":"a"}}`
+  stamp = Stamp { thing: mail_order.Thing { topic: :request, number: 7 }, id: "a" }
+  expect json.decode_saved<Notice>(saved) == Notice {
+    to: "sam@example.com",
+    subject: "Hi",
+    opening: "Yes",
+    stay_id: "1",
+    note: "Do",
+    stamp,
+  }
 }
 
 test "a request's mail says first that a wait is running, and quotes the note after the link" {

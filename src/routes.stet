@@ -8,7 +8,7 @@ import ./download
 import ./history
 import ./invitations
 import ./limits
-import ./notices
+import ./mail_delivery
 import ./payments
 import ./people
 import ./purchases
@@ -47,7 +47,7 @@ pub fn add(edit router: backend.Router) {
   backend.add_sign_out(edit router, database)
   router.background(() => account_mail.send_codes(database))
   router.background(() => account_mail.send_links(database))
-  router.background(() => notices.send_all())
+  router.background(() => mail_delivery.send_notices())
 }
 
 // Says who sent each request.

@@ -11,6 +11,7 @@ import /share/events { Deed }
 import ./access
 import ./addresses
 import ./daily_limits
+import ./mail_order
 import ./model/fair_changes { Author, Rule }
 import ./model/fair_payments
 import ./model/payment { Payment }
@@ -48,8 +49,7 @@ pub type State {
   pub payments: store.Table<Text, Private<List<Payment>>> = store.Table(),  // by the stay's id
   pub invitations_sent: store.Table<Text, DailyCount> = store.Table(),      // by the sender's id
   pub entries_added: store.Table<Text, DailyCount> = store.Table(),         // by their author's id
-  // The latest step whose mail has been tried, by the stay's id, the topic and its number.
-  pub last_mailed: store.Table<(Text, Text, Int), Text> = store.Table(),
+  pub last_mailed: mail_order.LastMailed = store.Table(),
 }
 
 pub State is store.Tables

@@ -29,7 +29,12 @@ pub fn sample_plan() -> Plan {
 }
 
 // Returns the id of a new stay, whose sitter has accepted.
-pub fn start_stay(owner: TestClient, sitter: TestClient, sitter_name: Str, plan: Plan = sample_plan()) -> Text {
+pub fn start_stay(
+  owner: TestClient,
+  sitter: TestClient,
+  sitter_name: Str,
+  plan: Plan = sample_plan(),
+) -> Text {
   id = owner.send(Server.stays.create(plan))
   owner.send(Server.invitations.send(id, address(sitter_name)))
   sitter.send(Server.invitations.accept(id))
