@@ -21,6 +21,7 @@ pub type Event =
   | planned(terms: Terms)
   | joined
   | changed_terms(from: Terms, to: Terms)
+  // `wait` is saved as "Until I answer" for any request that needed an answer, even a late one.
   | asked(purpose: Purpose, amount: Money, wait: Wait)
   | approved(purpose: Purpose, amount: Money)
   | refused(purpose: Purpose)

@@ -30,13 +30,13 @@ export query current(user: User, db: State, now: Now, stay_id: Text) -> CurrentT
     LimitUse { category, limit, used, left: max(limit - used, 0) }
   })
 
-  (present, silence_ends) = (stay.present(now), stay.latest_last_day().silence_ends)
+  present = stay.time_at(stay.present(now))
   CurrentTerms {
     terms,
     uses,
-    silence_ends,
-    is_over: silence_ends <= present,
-    needs_answer: stay.wait_to_tell(present) is :until_answered,
+    silence_ends: present.silence_ends else panic("every last day is dated by the stay's present"),
+    is_over: present.is_over(),
+    needs_answer: stay.outlook_if_asked(present.at) is not :allowed_from(_),
   }
 }
 

@@ -3,7 +3,6 @@
 import zone
 import /share/events { Event }
 import /share/money { Money }
-import /share/terms { Wait }
 import ./mail_quoting { one_line, quoted }
 import ./model/stay { Stay }
 
@@ -47,7 +46,7 @@ pub fn opening_for(name: Str, stay: Stay, event: Event) -> Text {
   done = one_line("{stay.details.home}: {name} {words}.")
   match event {
     // This comes first, so that nothing the sitter typed can stand in for it.
-    :asked(_, _, wait) => "{about_wait(stay, wait)}\n\n{done}"
+    :asked(_, _, _) => "{about_wait(stay)}\n\n{done}"
     // The mail about an earlier change may have been dropped.
     :changed_terms(_, terms) => "{done}\n\nIn all, they're now: {events.all_terms(terms, amount => in_currency(stay, amount))}. For anything that isn't listed, ask first."
     :changed_last_day(_, _) => "{done}\n\nSilence allows nothing from noon UTC on the day after the last day. What you've already bought is judged as it was."
@@ -56,12 +55,12 @@ pub fn opening_for(name: Str, stay: Stay, event: Event) -> Text {
   }
 }
 
-fn about_wait(stay: Stay, wait: Wait) -> Text {
-  match (wait, stay.latest_terms().wait) {
-    (:until_answered, :until_answered) =>
-      "This needs your answer. It isn't allowed unless you approve it."
-    (:until_answered, _) => "This needs your answer, since it came too late for silence to count. It isn't allowed unless you approve it, or make the last day later."
-    else => "Unless you answer within {wait.label} of their asking, they may go ahead."
+// The request is the stay's latest change.
+fn about_wait(stay: Stay) -> Text {
+  match stay.outlook_if_asked(stay.changed_at) {
+    :allowed_from(_) => "Unless you answer within {stay.latest_terms().wait.label} of their asking, they may go ahead."
+    :switched_off => "This needs your answer. It isn't allowed unless you approve it."
+    :too_late => "This needs your answer, since it came too late for silence to count. It isn't allowed unless you approve it, or make the last day later."
   }
 }
 

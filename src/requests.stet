@@ -3,6 +3,7 @@ import server/backend { Now, Tx, User }
 import /share/events { Deed }
 import /share/money { Money, Price }
 import /share/permission { Standing }
+import /share/terms { Wait }
 import /share/texts { Note }
 import ./access
 import ./history
@@ -11,6 +12,7 @@ import ./model/judging
 import ./model/ledger
 import ./model/request { Ask, Request }
 import ./model/spending
+import ./model/stay_time { StayTime }
 import ./state { State }
 
 // The server works out `standing` and `minutes_left`, so that a phone whose clock is fast can't
@@ -28,37 +30,31 @@ pub data ListedRequest {
 // Those that are waiting come first, and then the newest. Time stops when the stay is closed.
 export query list(user: User, db: State, now: Now, stay_id: Text) -> List<ListedRequest> {
   stay = access.open(db, user, stay_id).stay
-  present = if stay.stage is :accepted(at) { at } else { stay.present(now) }
-  (verdicts, silence_ends) = (judging.verdicts(stay), stay.silence_ends(present))
+  present = stay.time_at(if stay.stage is :accepted(at) { at } else { stay.present(now) })
+  verdicts = judging.verdicts(stay)
   var listed = List<ListedRequest>()
   for id, request in reverse stay.requests {
     used = ledger.used(verdicts, :request(id))
-    listed.push(describe(id, request, present, silence_ends, used))
+    listed.push(describe(id, request, present, used))
   }
 
   listed.sorted_by(it => it.standing is not :waiting)
 }
 
-fn describe(
-  id: Size,
-  request: Request,
-  now: Moment,
-  silence_ends: Moment?,
-  used: Money,
-) -> ListedRequest {
-  (standing, wait_ends) = (request.standing_at(now, silence_ends), request.wait_ends(silence_ends))
+fn describe(id: Size, request: Request, present: StayTime, used: Money) -> ListedRequest {
+  (standing, wait_ends) = (request.standing_at(present), request.wait_ends(present))
   ListedRequest {
     id,
     request,
     wait_ends,
     standing,
     minutes_left: if standing is :waiting and wait_ends is some(end) {
-      (end - now).ms().ceil_div(60_000)
+      (end - present.at).ms().ceil_div(60_000)
     } else {
       none
     },
     used,
-    left: max(request.allowed_at(now, silence_ends) - used, 0),
+    left: max(request.allowed_at(present) - used, 0),
   }
 }
 
@@ -66,7 +62,10 @@ export mutation post(user: User, edit db: State, edit tx: Tx, stay_id: Text, ask
   var stay = access.stay_to(db, user, stay_id, :ask)
   request_id = stay.requests.size
   spending.post_request(edit stay, ask, tx.now)
-  wait = stay.wait_to_tell(stay.changed_at)
+
+  // An entry says only that an answer is needed, and not why.
+  needs_answer = stay.outlook_if_asked(stay.changed_at) is not :allowed_from(_)
+  wait: Wait = if needs_answer { :until_answered } else { stay.latest_terms().wait }
   deed = Deed { event: :asked(ask.purpose, ask.amount, wait), note: ask.note, request_id }
   history.commit(edit db, edit tx, stay_id, stay, deed)
 }

@@ -114,12 +114,11 @@ export query mine(user: User, db: State, now: Now) -> List<Summary> {
 
 fn summary_of(db: State, opened: access.Opened, now: Moment) -> Summary {
   stay = opened.stay
-  (judged, present) = (lines.of(stay), stay.present(now))
-  silence_ends = stay.silence_ends(present)
+  (judged, present) = (lines.of(stay), stay.time_at(stay.present(now)))
   Summary {
     heading: heading_of(db, opened),
     totals: lines.totals(judged),
-    waiting: stay.requests.count(request => request.standing_at(present, silence_ends) is :waiting),
+    waiting: stay.requests.count(request => request.standing_at(present) is :waiting),
     balance: balance.of(judged, opened.payments(db), stay.stage),
   }
 }

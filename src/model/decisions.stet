@@ -78,7 +78,7 @@ pub fn refuse(edit stay: Stay, id: Size, note: Note, now: Moment) {
   claim succeeds == is_open(old stay, id)
   claim if succeeds and now >= (old stay).changed_at + 1us {
     every at: Moment {
-      at < now or stay.requests[id].standing_at(at, stay.silence_ends(at)) is :refused
+      at < now or stay.requests[id].standing_at(stay.time_at(at)) is :refused
     }
   }
 

@@ -9,6 +9,7 @@ import ./ledger { Allowance, Charge, Verdict }
 import ./purchase { Cost, Purchase }
 import ./request { Request }
 import ./stay { DatedTerms, Stay }
+import ./stay_time { StayTime }
 
 // Before the first terms were set, nothing was allowed.
 pub fn limit_at(history: [DatedTerms], category: Category, at: Moment) -> Limit {
@@ -26,19 +27,19 @@ pub fn limit_at(history: [DatedTerms], category: Category, at: Moment) -> Limit 
 fn request_allowance(
   requests: [Request],
   id: Size,
-  cost: Cost,
-  silence_ends: Moment?,
+  category: Category,
+  bought: StayTime,
 ) -> Allowance? {
   claim every allowance: Allowance {
     (result == allowance)
       == (allowance.source == :request(id)
         and id < requests.size
-        and is_granted(requests[id], cost, silence_ends, allowance))
+        and is_granted(requests[id], category, bought, allowance))
   }
 
   request = try requests.get(id)
-  if request.ask.category != cost.category { return none }
-  match request.standing_at(cost.bought_at, silence_ends) {
+  if request.ask.category != category { return none }
+  match request.standing_at(bought) {
     :approved(amount) => Allowance { source: :request(id), basis: :approved, ceiling: amount }
     :silent => Allowance {
       source: :request(id),
@@ -68,8 +69,8 @@ pub fn charge_for(stay: Stay, cost: Cost) -> Charge {
 }
 
 fn answers(stay: Stay, cost: Cost) -> List<Allowance?> {
-  silence_ends = stay.silence_ends(cost.bought_at)
-  cost.request_ids.map(id => request_allowance(stay.requests, id, cost, silence_ends))
+  bought = stay.time_at(cost.bought_at)
+  cost.request_ids.map(id => request_allowance(stay.requests, id, cost.category, bought))
 }
 
 fn approved_first(answers: [Allowance?]) -> List<Allowance> {

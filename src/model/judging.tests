@@ -154,7 +154,7 @@ test "a wait that ended while the server's clock was ahead stays ended" {
   var stay = stay_with_request()
   decisions.change_terms(edit stay, sample_terms(), after(100h))
   present = stay.present(after(2h))
-  expect stay.requests[0].standing_at(present, stay.silence_ends(present)) is :silent
+  expect stay.requests[0].standing_at(stay.time_at(present)) is :silent
 }
 
 test "a cost can't be in the future, or for another category's request" {

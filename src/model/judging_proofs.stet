@@ -9,7 +9,7 @@ pub spec fn was_in_force(stay: Stay, cost: Cost, allowance: Allowance) -> Bool {
       and allowance.ceiling == limit_at(stay.terms_history, category, cost.bought_at)
     :request(id) => cost.request_ids.has(id)
       and id < stay.requests.size
-      and is_granted(stay.requests[id], cost, stay.silence_ends(cost.bought_at), allowance)
+      and is_granted(stay.requests[id], cost.category, stay.time_at(cost.bought_at), allowance)
   }
 }
 
@@ -24,21 +24,21 @@ pub spec fn is_grounded(stay: Stay, cost: Cost, verdict: Verdict) -> Bool {
 
 spec fn is_granted(
   request: Request,
-  cost: Cost,
-  silence_ends: Moment?,
+  category: Category,
+  bought: StayTime,
   allowance: Allowance,
 ) -> Bool {
-  was_refused = request.refusal is some(refusal) and refusal.at <= cost.bought_at
-  was_withdrawn = request.withdrawn_at is some(at) and at <= cost.bought_at
-  if was_refused or was_withdrawn or request.ask.category != cost.category { return false }
-  if request.approval is some(approval) and approval.at <= cost.bought_at {
+  was_refused = request.refusal is some(refusal) and refusal.at <= bought.at
+  was_withdrawn = request.withdrawn_at is some(at) and at <= bought.at
+  if was_refused or was_withdrawn or request.ask.category != category { return false }
+  if request.approval is some(approval) and approval.at <= bought.at {
     return allowance.basis is :approved and allowance.ceiling == approval.amount
   }
 
   allowance.basis is :after_silence
     and request.wait.length is some(length)
-    and request.asked_at + length <= cost.bought_at
-    and not (silence_ends is some(end) and end <= cost.bought_at)
+    and request.asked_at + length <= bought.at
+    and not (bought.silence_ends is some(end) and end <= bought.at)
     and allowance.ceiling == request.ask.amount
 }
 
@@ -95,17 +95,16 @@ pub spec fn share_a_past(before: Stay, after: Stay) -> Bool {
 }
 
 spec fn allow_the_same(before: Stay, after: Stay, at: Moment) -> Bool {
-  ends = before.silence_ends(at)
-  after.silence_ends(at) == ends
+  time = before.time_at(at)
+  after.time_at(at) == time
     and (every category: Category {
       limit_at(after.terms_history, category, at) == limit_at(before.terms_history, category, at)
     })
     and (every id, request in before.requests {
-      id < after.requests.size
-        and after.requests[id].standing_at(at, ends) == request.standing_at(at, ends)
+      id < after.requests.size and after.requests[id].standing_at(time) == request.standing_at(time)
     })
     and every id in before.requests.size..after.requests.size {
-      after.requests[id].standing_at(at, ends) is :not_asked
+      after.requests[id].standing_at(time) is :not_asked
     }
 }
 
@@ -136,8 +135,8 @@ proof fn same_charge(before: Stay, after: Stay, cost: Cost) {
   prove allow_the_same(before, after, cost.bought_at)
   prove every id: Size {
     identical(
-      request_allowance(after.requests, id, cost, after.silence_ends(cost.bought_at)),
-      request_allowance(before.requests, id, cost, before.silence_ends(cost.bought_at)),
+      request_allowance(after.requests, id, cost.category, after.time_at(cost.bought_at)),
+      request_allowance(before.requests, id, cost.category, before.time_at(cost.bought_at)),
     )
   }
 

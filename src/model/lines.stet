@@ -3,9 +3,10 @@ import /share/money { Money }
 import /share/permission { Basis, Split, Standing }
 import ./judging
 import ./ledger { Verdict }
-import ./purchase { Cost, Purchase }
-import ./request { Request, is_over }
+import ./purchase { Purchase }
+import ./request { Request }
 import ./stay { Stay }
+import ./stay_time { StayTime }
 
 // A request that a purchase named, as it stood when that was bought.
 pub data RequestUse {
@@ -71,13 +72,12 @@ pub spec fn Line.adds_up(self) -> Bool {
 // A line never tells an owner that they approved, or kept silent, unless they did.
 spec fn Line.has_grounds_in(self, stay: Stay) -> Bool {
   cost = @purchase.cost
-  ends = stay.silence_ends(cost.bought_at)
+  bought = stay.time_at(cost.bought_at)
   (@split.approved == 0 or any id in cost.request_ids {
-    stay.requests.get(id)?.standing_at(cost.bought_at, ends) is some(:approved(_))
+    stay.requests.get(id)?.standing_at(bought) is some(:approved(_))
   })
-    and (@split.after_silence == 0 or any id in cost.request_ids {
-      stay.requests.get(id)?.standing_at(cost.bought_at, ends) is some(:silent)
-    })
+    and (@split.after_silence == 0
+      or any id in cost.request_ids { stay.requests.get(id)?.standing_at(bought) is some(:silent) })
 }
 
 // `used` is how much the earlier purchases took from each request.
@@ -94,17 +94,16 @@ fn line_for(
   claim result.has_grounds_in(stay)
 
   cost = purchase.cost
-  ends = stay.silence_ends(cost.bought_at)
+  bought = stay.time_at(cost.bought_at)
   prove every share in verdict.shares {
     share.allowance.basis is not :approved or any id in cost.request_ids {
-      stay.requests.get(id)?.standing_at(cost.bought_at, ends) is some(:approved(_))
+      stay.requests.get(id)?.standing_at(bought) is some(:approved(_))
     }
   }
 
   prove every share in verdict.shares {
-    share.allowance.basis is not :after_silence or any id in cost.request_ids {
-      stay.requests.get(id)?.standing_at(cost.bought_at, ends) is some(:silent)
-    }
+    share.allowance.basis is not :after_silence
+      or any id in cost.request_ids { stay.requests.get(id)?.standing_at(bought) is some(:silent) }
   }
 
   Line {
@@ -112,10 +111,8 @@ fn line_for(
     split: verdict.split(),
     sitter_pays: min(purchase.offer, verdict.unapproved),
     limit: judging.limit_at(stay.terms_history, cost.category, cost.bought_at),
-    requests: cost.request_ids.map(
-      id => use_of(stay.requests[id], id, cost, ends, verdict, used[id])
-    ),
-    silence_ended: if is_over(cost.bought_at, ends) { ends } else { none },
+    requests: cost.request_ids.map(id => use_of(stay.requests[id], id, bought, verdict, used[id])),
+    silence_ended: if bought.is_over() { bought.silence_ends } else { none },
     is_entered_late,
   }
 }
@@ -123,8 +120,7 @@ fn line_for(
 fn use_of(
   request: Request,
   id: Size,
-  cost: Cost,
-  silence_ends: Moment?,
+  bought: StayTime,
   verdict: Verdict,
   used: Money,
 ) -> RequestUse {
@@ -133,10 +129,10 @@ fn use_of(
     purpose: request.ask.purpose,
     amount: request.ask.amount,
     asked_at: request.asked_at,
-    wait_ends: request.wait_ends(silence_ends),
-    standing: request.standing_at(cost.bought_at, silence_ends),
+    wait_ends: request.wait_ends(bought),
+    standing: request.standing_at(bought),
     covered: verdict.used(:request(id)),
-    was_used_up: 0 < request.allowed_at(cost.bought_at, silence_ends) <= used,
+    was_used_up: 0 < request.allowed_at(bought) <= used,
   }
 }
 
@@ -146,13 +142,13 @@ fn was_cut_before_entry(stay: Stay, purchases: [Purchase], verdicts: [Verdict]) 
   if verdicts[0].shares.is_empty() { return false }
   (category, entered_at) = (purchases[0].cost.category, purchases[0].recorded_at)
   limit = judging.limit_at(stay.terms_history, category, entered_at)
-  silence_ends = stay.silence_ends(entered_at)
+  entered = stay.time_at(entered_at)
   for i, purchase in purchases {
     if purchase.cost.category != category or purchase.recorded_at > entered_at { continue }
     for share in verdicts[i].shares {
       ceiling: Money = match share.allowance.source {
         :limit(_) => limit
-        :request(id) => stay.requests[id].allowed_at(entered_at, silence_ends)
+        :request(id) => stay.requests[id].allowed_at(entered)
       }
 
       if ceiling < share.allowance.ceiling { return true }

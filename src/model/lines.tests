@@ -7,7 +7,7 @@ import /share/permission { Basis }
 import /share/terms { Category, Limits, Terms, Wait }
 import ./decisions
 import ./ledger { Source }
-import ./purchase { RequestIds }
+import ./purchase { Cost, RequestIds }
 import ./request { Ask }
 import ./samples { after, ending_on, march, on_march, staffed_stay, vet_cost }
 import ./spending

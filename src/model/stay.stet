@@ -5,10 +5,11 @@ import /share/details { Details, over_at }
 import /share/money { Currency }
 import /share/parties { Side }
 import /share/stage { Stage }
-import /share/terms { Terms, Wait }
+import /share/terms { Terms }
 import ./last_day { DatedLastDay }
 import ./purchase { Purchase }
-import ./request { Request, end_of_wait }
+import ./request { Outlook, Request }
+import ./stay_time { StayTime }
 
 // Terms that apply to whatever is bought from `since` on, until the next ones.
 pub data DatedTerms { since: Moment, terms: Terms }
@@ -89,21 +90,20 @@ pub fn Stay.latest_terms(self) -> Terms { @terms_history[@terms_history.size - 1
 
 pub fn Stay.latest_last_day(self) -> DatedLastDay { @last_days[@last_days.size - 1] }
 
-// When silence was to end, or had ended, as things stood at `at`.
-pub fn Stay.silence_ends(self, at: Moment) -> Moment? {
-  // It ends neither before nor after noon UTC on the day after the last day.
-  claim (result is some(end) and end <= at)
+pub fn Stay.time_at(self, at: Moment) -> StayTime {
+  claim result.at == at
+
+  // Silence ends neither before nor after noon UTC on the day after the last day.
+  claim (result.silence_ends is some(end) and end <= at)
     == (last_day.in_force(@last_days, at) is some(dated)
       and dated.day.start_of_day() + 24h + 12h <= at)
 
-  last_day.in_force(@last_days, at)?.silence_ends
+  stay_time.of(@last_days, at)
 }
 
-// The wait to tell people of, for a request that's posted at `at`. That's "Until I answer" if the
-// owner's wouldn't end before silence does.
-pub fn Stay.wait_to_tell(self, at: Moment) -> Wait {
-  wait = @latest_terms().wait
-  if end_of_wait(wait, at, @silence_ends(at)) is none { :until_answered } else { wait }
+// For a request that's posted at `at`, under the latest wait.
+pub fn Stay.outlook_if_asked(self, at: Moment) -> Outlook {
+  request.outlook(@latest_terms().wait, at, @time_at(at))
 }
 
 pub fn Stay.position_of(self, purchase_id: Int) -> Size {

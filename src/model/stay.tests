@@ -40,3 +40,9 @@ test "silence ends in an earlier release's stay, on time or else just after its 
 
   expect groups(stay) == [[0, 0, 100, 0], [0, 0, 10, 0], [10, 0, 0, 0]]
 }
+
+test "an earlier release's stay has an end of silence at its present, even if the clock is behind" {
+  stay = saved_earlier(on_march(12, 9h))
+  present = stay.present(on_march(each(2, 12, 13), 9h))
+  expect stay.time_at(present).silence_ends == on_march(15, 12h)
+}
