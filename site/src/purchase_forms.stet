@@ -4,6 +4,7 @@ import editing { Draft }
 import icons { Icon }
 import widgets/dialog
 import widgets/toasts
+import ../../share/parties { Side }
 import ../../share/terms { Category }
 import ../../src/purchases { Entry }
 import ../../src/requests
@@ -12,7 +13,7 @@ import ../../src/stays { Heading }
 import ./layout { Field }
 import ./parts { AmountField, FormButtons }
 import ./reasons { Reasons }
-import ./repeated_time { Turn }
+import ./time_fields { TimeFields }
 import ./wording
 
 pub view RecordButton(stay: Heading, ...button) {
@@ -63,7 +64,7 @@ pub view CorrectionForm(stay: Heading, line: Line, on.close) {
     }
   >
     <h2>"Correct a purchase"</h2>
-    <EntryFields stay={stay} entry={edit @draft} correcting={@id} saved_at={@cost.bought_at}/>
+    <EntryFields stay={stay} entry={edit @draft} correcting={line}/>
     <FormButtons submit="Save" on.cancel={on.close()}/>
   </form>
 }
@@ -85,20 +86,8 @@ view Preview(stay: Heading, entry: Entry, correcting: Int?) {
   }
 }
 
-view EntryFields(
-  stay: Heading,
-  edit entry: Draft<Entry>,
-  correcting: Int? = none,
-  saved_at: Moment? = none,
-) {
-  // The field reads a time that happens twice as the first. That only counts once the sitter has
-  // chosen it, or if it's the one that was saved.
-  var chosen: Moment? = none
-  live typed = @entry.when.earlier.value()
-  live repeated = if @typed is some(at) { repeated_time.of(at) } else { none }
-  live meant = if @chosen is none { saved_at } else { @chosen }
-  live is_time_clear = @repeated is none or @typed == @meant
-
+// `correcting` is the purchase as it was saved, unless this is a new one.
+view EntryFields(stay: Heading, edit entry: Draft<Entry>, correcting: read Line? = none) {
   <Field label="What did you buy?" value={edit @entry.purpose} required autofocus/>
   <div class="fields">
     <div>
@@ -112,56 +101,29 @@ view EntryFields(
     </div>
     <AmountField label="What did it cost?" currency={stay.currency} value={edit @entry.amount}/>
   </div>
-
-  // Neither is chosen at first, since the time decides which permission applies.
-  <fieldset>
-    <legend>"When did you buy it?"</legend>
-    if correcting is none {
-      <div class="row choices">
-        <label><input type="radio" value="just_now" checked={edit @entry.when}/>"Just now"</label>
-        <label><input type="radio" value="earlier" checked={edit @entry.when}/>"Earlier"</label>
-      </div>
-    }
-    if @entry.when.earlier.is_on() {
-      <Field label="Date and time" type="datetime-local" value={edit @entry.when.earlier} required/>
-    }
-  </fieldset>
-  if @repeated is some(both) {
-    <fieldset>
-      <legend>"That time happens twice. Which do you mean?"</legend>
-      for turn in Turn.all {
-        <label>
-          <input
-            type="radio"
-            name="turn"
-            value={turn.name}
-            required
-            checked={@is_time_clear and @typed == both.at(turn)}
-            on.change={
-              @chosen = both.at(turn)
-              @entry.when.earlier.set(both.at(turn))
-            }
-          />
-          "The {turn.words}"
-        </label>
+  <TimeFields when={edit @entry.when} saved_at={correcting?.purchase.cost.bought_at}>
+    view below(is_time_clear) {
+      <PayerChoice stay={stay} paid_by={edit @entry.paid_by}/>
+      <RequestChoices stay={stay} entry={edit @entry}/>
+      if is_time_clear and @entry.value() is some(filled_in) {
+        <Preview stay={stay} entry={filled_in} correcting={correcting?.purchase.id}/>
       }
-    </fieldset>
-  }
+    }
+  </TimeFields>
+}
+
+view PayerChoice(stay: Heading, edit paid_by: Draft<Side>) {
   <fieldset>
     <legend>"Who paid?"</legend>
     <label>
-      <input type="radio" value="sitter" checked={edit @entry.paid_by}/>
+      <input type="radio" value="sitter" checked={edit @paid_by}/>
       "I did, with my own money or cash that I was given"
     </label>
     <label>
-      <input type="radio" value="owner" checked={edit @entry.paid_by}/>
+      <input type="radio" value="owner" checked={edit @paid_by}/>
       "It was charged to {stay.owner}'s card or account"
     </label>
   </fieldset>
-  <RequestChoices stay={stay} entry={edit @entry}/>
-  if @is_time_clear and @entry.value() is some(filled_in) {
-    <Preview stay={stay} entry={filled_in} correcting={correcting}/>
-  }
 }
 
 view RequestChoices(stay: Heading, edit entry: Draft<Entry>) {

@@ -7,7 +7,7 @@ import ./wording
 
 pub view Reasons(stay: Heading, line: Line) {
   <ul class="reasons">
-    for use in line.requests.sorted_by(it => turn(it.standing)) {
+    for use in line.requests.sorted_by(it => order_of_use(it.standing)) {
       <Reason
         stay={stay}
         basis={if use.standing is :silent { :after_silence } else { :approved }}
@@ -41,7 +41,7 @@ pub view Reasons(stay: Heading, line: Line) {
 }
 
 // Requests are listed as they're used, and then come those that were passed over.
-table turn(standing: Standing) -> Int {
+table order_of_use(standing: Standing) -> Int {
   :approved(_) => 1
   :silent      => 2
   else         => 3
