@@ -1,11 +1,13 @@
 // What the server saves, and the rules that it follows. Rows are held in memory, and each change is
 // synced to a log on disk before the reply is sent.
+part state_rules
+
 import time
 import server/attachments
 import server/backend_uploads { SavedFile }
 import server/members
-import server/private_rows { Private, Reader }
-import server/saved_state
+import server/private_rows { Private }
+import server/saved_state { Tx }
 import server/store
 import /share/events { Deed }
 import ./access
@@ -95,158 +97,76 @@ pub State is saved_state.Stored {
   staff_role = Role.staff.rank()  // The lowest rank for an export that takes `Staff`.
 
   // This runs after every change, whichever mutation, job or sign-up made it. If a rule is broken,
-  // nothing is saved. state.tests breaks them on purpose.
-  fn rules(before: State, after: State, edit tx: saved_state.Tx) {
+  // nothing is saved. state_rules.stet has the conditions, and state.tests breaks them on purpose.
+  fn rules(before: State, after: State, edit tx: Tx) {
+    // A new table won't compile until it's listed here, so that its rules aren't forgotten.
     State {
-      names,
-      stays,
-      history,
-      receipts,
-      payments,
+      names: _,
+      stays: _,
+      history: _,
+      receipts: _,
+      payments: _,
       invitations_sent: _,
-      entries_added,
+      entries_added: _,
       last_mailed: _,
     } = after
 
-    only_own_name = names.all_changes(before.names, (member_id, _, _) => member_id == tx.user_id)
     tx.guard_rule(
       "only staff can set someone else's name",
-      only_own_name or tx.role >= Role.staff.rank(),
+      only_staff_name_others(before, after, tx),
     )
-
-    starts_and_ends = stays.all_changes(before.stays, (id, old_row, new_row) => {
-      if old_row is not none and new_row is not none { return true }
-      stay = (old_row else new_row)?.read(private_rows.read_as(id)) else return false
-      stay.owner_id == tx.user_id and stay.sitter_id is none
-    })
 
     kept_starts = tx.keeps_rule(
       "only its owner adds or deletes a stay, while it has no sitter",
-      starts_and_ends,
+      only_owner_adds_or_deletes(before, after, tx),
     )
     proved require kept_starts
 
-    blank = stays.all_changes(before.stays, (id, old_row, new_row) => {
-      (none, some(added)) = (old_row, new_row) else return true
-      added.read(private_rows.read_as(id)) is some(stay) and fair_changes.starts_blank(stay, tx.now)
-    })
-
-    kept_blank = tx.keeps_rule("a stay begins now, with nothing but its terms", blank)
+    kept_blank = tx.keeps_rule(
+      "a stay begins now, with nothing but its terms",
+      new_stays_are_blank(before, after, tx),
+    )
     proved require kept_blank
 
-    is_fixed = history.all_changes(before.history, (key, old_row, new_row) => {
-      if old_row is not none { return new_row is none and not stays.has(key.0) }
-      reader = private_rows.read_as(key.0)
-      entry = new_row?.read(reader) else return false
-      stored = stays.get(key.0) else return false
-      stay = stored.read(reader) else return false
-      entry.by == tx.user_id and entry.at == tx.now and stay.side_of(tx.user_id) is not none
-    })
-
-    kept_history = tx.keeps_rule("only a stay's people add to its history, as themselves", is_fixed)
+    kept_history = tx.keeps_rule(
+      "only a stay's people add to its history, as themselves",
+      history_is_only_added_to(before, after, tx),
+    )
     proved require kept_history
 
-    used_before = daily_limits.used_today(before.entries_added, tx.user_id, tx.now)
-    used = daily_limits.used_today(entries_added, tx.user_id, tx.now)
-    is_counted = history.all_changes(before.history, (key, _, new_row) => {
-      entry = new_row?.read(private_rows.read_as(key.0)) else return true
-      weight = daily_limits.weight(entry.deed.event)
-      weight == 0 or used_before + weight <= used <= daily_limits.max_entries
-    })
-
-    kept_count = tx.keeps_rule("each entry counts toward its author's daily limit", is_counted)
+    kept_count = tx.keeps_rule(
+      "each entry counts toward its author's daily limit",
+      entries_are_counted(before, after, tx),
+    )
     proved require kept_count
 
-    // A purchase's time is the sitter's word, so the owner has to be able to see each edit. The
-    // sitter has to be able to see when the end of silence was moved.
-    is_on_record = stays.all_changes(before.stays, (id, old_row, new_row) => {
-      (some(old_stay), some(new_stay)) = (old_row, new_row) else return true
-      reader = private_rows.read_as(id)
-      (some(was), some(will_be)) = (old_stay.read(reader), new_stay.read(reader)) else return false
-      (will_be.purchases == was.purchases and will_be.details.last_day == was.details.last_day)
-        or history.count_under(id) > before.history.count_under(id)
-    })
-
-    kept_record =
-      tx.keeps_rule("each change to the purchases or the last day is in the history", is_on_record)
+    kept_record = tx.keeps_rule(
+      "each change to the purchases or the last day is in the history",
+      edits_are_on_record(before, after),
+    )
     proved require kept_record
 
-    own_receipts = receipts.all_changes(before.receipts, (key, _, _) => {
-      stored = stays.get(key.0) else return false
-      stay = stored.read(private_rows.read_as(key.0)) else return false
-      is_with_sitter(stay, tx.user_id)
-    })
-
-    kept_receipts =
-      tx.keeps_rule("only the sitter changes a receipt, while they have the sheet", own_receipts)
+    kept_receipts = tx.keeps_rule(
+      "only the sitter changes a receipt, while they have the sheet",
+      only_sitter_changes_receipts(before, after, tx),
+    )
     proved require kept_receipts
 
-    own_word = payments.all_changes(before.payments, (id, old_row, new_row) => {
-      reader = private_rows.read_as(id)
-      stored = stays.get(id) else return false
-      stay = stored.read(reader) else return false
-      side = stay.side_of(tx.user_id) else return false
-      will_be = new_row?.read(reader) else return false
-      was = old_row?.read(reader) else []
-      stay.sitter_id is not none and fair_payments.is_fair(was, will_be, side, tx.now)
-    })
-
-    kept_word = tx.keeps_rule(
+    kept_payments = tx.keeps_rule(
       "only a stay's two people change its payments, as fair_payments.stet allows",
-      own_word,
+      payments_are_fair(before, after, tx),
     )
-    proved require kept_word
+    proved require kept_payments
 
-    stands_apart = payments.all_changes(before.payments, (id, _, _) => {
-      stays.all_changes(before.stays, (_, _, _) => false)
-        and history.count_under(id) > before.history.count_under(id)
-    })
-
-    kept_apart =
-      tx.keeps_rule("a step with a payment is in the history, and changes no stay", stands_apart)
+    kept_apart = tx.keeps_rule(
+      "a step with a payment is in the history, and changes no stay",
+      payments_change_only_history(before, after),
+    )
     proved require kept_apart
 
-    fair = every_edit(before, after, private_rows.read_as, (was, will_be) => {
-      fair_changes.broken_rule(was, will_be, author(tx, was)) is none
-    })
-
-    // This only names the broken rule for the log.
-    if not fair {
-      for rule in Rule.all {
-        holds = every_edit(before, after, private_rows.read_as, (was, will_be) => {
-          fair_changes.broken_rule(was, will_be, author(tx, was)) != rule
-        })
-
-        tx.guard_rule(rule.words, holds)
-      }
-    }
-
-    kept_fair = tx.keeps_rule("each edit of a stay keeps every rule in fair_changes.stet", fair)
+    is_fair = edits_are_fair(before, after, tx)
+    if not is_fair { name_unfair_edits(before, after, edit tx) }
+    kept_fair = tx.keeps_rule("each edit of a stay keeps every rule in fair_changes.stet", is_fair)
     proved require kept_fair
   }
-}
-
-fn author(tx: saved_state.Tx, stay: Stay) -> Author {
-  is_addressee = access.is_addressee(tx.members, tx.user_id, stay)
-  Author { id: tx.user_id, is_addressee, now: tx.now }
-}
-
-fn is_with_sitter(stay: Stay, user_id: Str) -> Bool {
-  stay.sitter_id == user_id and stay.stage is :open | :returned(_, _)
-}
-
-// Tests each stay that has been edited. Only `rules` may make a Reader, so it passes the means.
-fn every_edit(
-  before: State,
-  after: State,
-  reader_for: fn(Str) -> Reader,
-  is_fair: fn(Stay, Stay) -> Bool,
-) -> Bool {
-  after.stays.all_changes(before.stays, (id, old_row, new_row) => {
-    (some(old_stay), some(new_stay)) = (old_row, new_row) else return true
-    reader = reader_for(id)
-    old_stay.read(reader) is some(was)
-      and new_stay.read(reader) is some(will_be)
-      and is_fair(was, will_be)
-  })
 }
