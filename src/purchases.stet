@@ -93,23 +93,10 @@ export mutation correct(
   cost = entry.cost(stay, tx.now)
   corrected = Purchase { ..saved, cost, paid_by: entry.paid_by }
   if corrected == saved { return Entry.of(saved) }
-  stay = with_correction(stay, corrected, tx.now)
+  stay = spending.with_correction(stay, id, cost, entry.paid_by, tx.now)
   deed = Deed { event: :corrected(bought(stay, saved), bought(stay, corrected)), purchase_id: id }
   history.commit(edit db, edit tx, stay_id, stay, deed)
   Entry.of(corrected)
-}
-
-// This returns a new stay so that the proof of `State.rules` goes by these claims. That proof runs
-// out of search if it has to follow the edit itself.
-fn with_correction(was: Stay, corrected: Purchase, now: Moment) -> Stay {
-  claim if succeeds { is_fair_to(:record, was, result, now) }
-  claim if succeeds {
-    result.owner_id == was.owner_id and result.sitter_id == was.sitter_id
-  }
-
-  var stay = copy was
-  spending.correct(edit stay, corrected.id, corrected.cost, corrected.paid_by, now)
-  stay
 }
 
 export mutation remove(

@@ -105,6 +105,19 @@ pub fn correct(edit stay: Stay, id: Int, cost: Cost, paid_by: Side, now: Moment)
   }
 }
 
+// A mutation calls this in place of `correct`. The proof of `State.rules` runs out of search if it
+// has to follow that edit itself, but can go by these claims about a new stay.
+pub fn with_correction(was: Stay, id: Int, cost: Cost, paid_by: Side, now: Moment) -> Stay {
+  claim if succeeds { is_fair_to(:record, was, result, now) }
+  claim if succeeds {
+    result.owner_id == was.owner_id and result.sitter_id == was.sitter_id
+  }
+
+  var stay = copy was
+  correct(edit stay, id, cost, paid_by, now)
+  stay
+}
+
 pub fn remove(edit stay: Stay, id: Int) {
   claim if succeeds { stay.purchases.size == (old stay).purchases.size - 1 }
   claim if succeeds { keeps_other_purchases(old stay, stay, id) }
