@@ -1,6 +1,6 @@
 // Handing in the sheet, and the owner's answer to it.
 import calls { Seen }
-import server/backend { Now, Tx, User }
+import server/backend { Tx, User }
 import /share/events { Deed }
 import /share/money { Limit }
 import /share/stage { Stage }

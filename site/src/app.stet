@@ -19,7 +19,6 @@ import ./wording
 // A clock can show one time twice, so no screen words a time for itself.
 claim never uses locale.moment_time except [wording.time_of_day]
 
-// The page's settings, which an ordinary app leaves as they are.
 const config = site.Config {}
 
 // This takes a screen's place if there's no such address, or if a query that the screen awaits is
