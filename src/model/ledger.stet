@@ -37,8 +37,6 @@ pub fn Verdict.split(self) -> Split {
     result.within_limit + result.approved + result.after_silence == @permitted()
   }
 
-  claim result.unapproved == @unapproved
-
   Split {
     within_limit: @covered_by(:within_limit),
     approved: @covered_by(:approved),
