@@ -10,6 +10,7 @@ import ./main { play }
 import ./payments
 import ./purchases
 import ./review
+import ./sheet
 import ./stays
 
 with scenarios
