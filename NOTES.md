@@ -19,7 +19,7 @@
 
 ### The sheet
 - The owner can return only unapproved parts. Whatever had permission is always in the owner's share.
-- The owner decides on the sheet that they were shown. Purchases and receipts can't change while it's handed in, and never change once it's accepted.
+- The owner decides on the sheet that they were shown. Purchases and receipts can't change while it's handed in, and an accepted sheet never changes.
 
 ### Payments and the balance
 - Only a stay's two people record payments, in their own names, once it has a sitter. No payment is edited or removed.

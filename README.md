@@ -146,6 +146,6 @@ Take a backup before you upgrade. An earlier release may not start on data that 
 Whatever an earlier release saved or queued still works, with these differences.
 - **The proofs don't cover the upgrade.** It's only tested that an older stay's verdicts stay the same, and the proof that an owner decides on the sheet that they were shown doesn't apply to it.
 - **Silence once had no end.** In a stay that was saved then, it runs at least until the stay's last change before the upgrade, even if the stay was over by then. That holds for a purchase that's entered afterward too.
-- **Payments once weren't recorded.** A purchase from then counts as paid by the sitter, and an accepted stay isn't settled until its payments have been recorded.
+- **Payments once weren't recorded.** A purchase from then counts as paid by the sitter, and an accepted stay on which anything is owed isn't settled until the payment is recorded.
 - **The history once didn't keep a purchase's requests.** An entry from then doesn't show them.
 - **Mail once wasn't kept in order.** Any that's still queued from then gains its time, but keeps its wording, and isn't put in order with other such mail. One that a later step could undo, such as an approval's, is dropped once newer mail has been tried about any request, any payment or the sheet, as the case may be, in that stay.
