@@ -8,7 +8,6 @@ import /share/terms { Category }
 import /share/texts { Purpose }
 import ./access
 import ./history
-import ./model/fair_changes { is_fair_to }
 import ./model/lines { Line }
 import ./model/purchase { Cost, Purchase, RequestIds }
 import ./model/spending
